@@ -1,0 +1,123 @@
+// Works out what one line looks like on paper. The ledger makes bold by striking a character twice,
+// and underlines with `_`, after going back with a backspace or a carriage return.
+
+const backspace: u8 = 0x08
+const escape: u8 = 0x1b
+const tab_width = 8
+
+// One column of a row. Underscores are counted apart from the character that they're struck under.
+pub type Cell { char: Char = ' ', strikes: Size = 0, underscores: Size = 0 }
+
+pub type Row { pub readonly cells: List<Cell> = [] }
+
+pub fn Cell.shown(self) -> Char { @char }
+
+pub fn Cell.is_bold(self) -> Bool { @strikes > 1 }
+
+pub fn Cell.is_underlined(self) -> Bool { @underscores > 0 }
+
+pub fn Row.text(self) -> Text {
+  var text = ""
+  for cell in @cells { text.push_char(cell.char) }
+  text
+}
+
+// Returns one row, unless different characters were struck in the same column. The later ones then
+// go in further rows, so that none is lost.
+pub fn resolve(line: [u8]) -> List<Row> {
+  var rows: List<Row> = [Row {}], column = 0, at = 0
+  while at < line.size {
+    (char, size) = next_char(line, at)
+    match line[at] {
+      '\r' => column = 0
+      '\t' => column += tab_width - column % tab_width
+      overprint.backspace => if column > 0 { column -= 1 }
+      overprint.escape => at += command_size(line[at + 1..])
+      0..=0x1f | 0x7f => {}
+      ' ' => column += 1
+      else => {
+        strike(edit rows, column, char)
+        column += 1
+      }
+    }
+
+    at += size
+  }
+
+  rows[0].restore_underscores()
+  rows
+}
+
+// A byte that isn't UTF-8 is read as Latin-1, which has the pound sign of most old programs.
+fn next_char(line: [u8], at: Int) -> (Char, Size) {
+  (char, size) = line.decode_char(at) else (Char(line[at]), 1)
+  (if 0x80 <= Int(char) < 0xa0 { '\u{fffd}' } else { char }, size)
+}
+
+fn strike(edit rows: List<Row>, column: Int, char: Char) {
+  if char == '_' {
+    rows[0].cells.grow_to(column + 1, Cell {})
+    rows[0].cells[column].underscores += 1
+    return
+  }
+
+  index = rows.find_where(row => row.has_room(column, char)) else rows.size
+  rows.grow_to(index + 1, Row {})
+  edit cells = rows[index].cells
+  cells.grow_to(column + 1, Cell {})
+  cells[column].char = char
+  cells[column].strikes += 1
+}
+
+fn Row.has_room(self, column: Int, char: Char) -> Bool {
+  cell = @cells.get(column) else return true
+  cell.strikes == 0 or cell.char == char
+}
+
+// An underscore with nothing over it is a character of its own, as in GL_100, unless it continues
+// the underlining of a word next to it, as it does between two words.
+fn Row.restore_underscores(edit self) {
+  if @cells.all(cell => cell.underscores == 0) { return }
+  from_left = underlining_reach(@cells)
+  from_right = underlining_reach(@cells.reversed()).reversed()
+  for column in 0..@cells.size {
+    edit cell = @cells[column]
+    underscores = max(from_left[column], from_right[column])
+    if cell.strikes == 0 and cell.underscores > underscores {
+      cell = Cell { char: '_', strikes: cell.underscores - underscores, underscores }
+    }
+  }
+}
+
+// For each cell, how many times the word before it was underlined, if that line reaches the cell.
+fn underlining_reach(cells: [Cell]) -> List<Size> {
+  var reach = List<Size>(), passes: Size = 0
+  for cell in cells {
+    passes = if cell.strikes > 0 { cell.underscores } else { min(passes, cell.underscores) }
+    reach.push(passes)
+  }
+
+  reach
+}
+
+const ansi_parameters = ascii_set("0123456789;?")
+const pcl_parameters = ascii_set_where(c => c is '0'..='9' | 'a'..='z' | '.' | '+' | '-')
+
+// The size of the command that follows an ESC, for an ANSI, PCL or Epson printer. Such commands
+// choose a font or a pitch, and print nothing.
+fn command_size(after: [u8]) -> Int {
+  first = after.first() else return 0
+  match first {
+    '[' => size_with_final(after, after.skip(1, ansi_parameters), '~')
+    '&' | '(' | ')' | '*' => size_with_final(after, after.skip(1, pcl_parameters), 'Z')
+    '-' | '!' | '3' | 'A' | 'C' | 'N' | 'Q' | 'R' | 'S' | 'W' | 'k' | 'l' | 't' | 'x' =>
+      min(2, after.size)
+    '0'..='~' => 1
+    else => 0
+  }
+}
+
+// What has no proper final byte isn't a command, and is printed.
+fn size_with_final(after: [u8], final_at: Int, highest: u8) -> Int {
+  if after.get(final_at) is some(final) and '@' <= final <= highest { final_at + 1 } else { 0 }
+}

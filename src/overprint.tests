@@ -1,0 +1,75 @@
+fn texts(line: [u8]) -> List<Text> { resolve(line).map(row => row.text()) }
+
+// One letter for each column: b for bold, u for underlined, B for both, and a dot for neither.
+fn styles(line: [u8]) -> Text {
+  resolve(line)[0].cells.map(cell => style_letter(cell.is_bold(), cell.is_underlined())).join("")
+}
+
+table style_letter(is_bold: Bool, is_underlined: Bool) -> Str {
+  true  | true  => "B"
+  true  | false => "b"
+  false | true  => "u"
+  false | false => "."
+}
+
+test "bold and underlining by backspace" {
+  line = "A\u{8}A_\u{8}BC\u{8}__\u{8}D\u{8}DE"
+  expect texts(line) == ["ABCDE"]
+  expect styles(line) == "buuB."
+}
+
+test "bold and underlining by a second pass over the line" {
+  line = "NET PAY  12\r         12\r_______\r\n"
+  expect texts(line) == ["NET PAY  12"]
+  expect styles(line) == "uuuuuuu..bb"
+  expect texts("A B\r___\r___") == ["A B"]
+}
+
+test "an underscore that underlines nothing is kept" {
+  expect texts("GL_100  Signed ____") == ["GL_100  Signed ____"]
+  expect texts("GL_100\r______") == ["GL_100"]
+  expect styles("GL_1\rGL_1") == "bbbb"
+}
+
+test "characters that clash are all kept" { expect texts("100.00\r100.01") == ["100.00", "     1"] }
+
+test "tabs, and a backspace at the margin" { expect texts("\u{8}a\tb  ") == ["a       b"] }
+
+test "printer commands print nothing" {
+  expect texts("\u{1b}[4wa\u{1b}(s16.67Hb\u{1b}-1c\u{1b}@\u{f}d\u{1b}") == ["abcd"]
+  expect texts("\u{1b}[12 apples") == ["[12 apples"]
+}
+
+test "UTF-8 and Latin-1" {
+  expect texts("€\u{8}€5") == ["€5"]
+  expect texts([0xa3, '5', 0x9b]) == ["£5\u{fffd}"]
+}
+
+table Letter | text: Str {
+  a          | "a"
+  one        | "1"
+  pound      | "£"
+}
+
+test "styled text reads the same, however it's struck" (
+  letters: List<(Letter, Bool, Bool)>,
+  uses_backspace: Bool,
+) {
+  var plain = "", second = "", third = "", backspaced = ""
+  for (letter, is_bold, is_underlined) in letters {
+    plain.add(letter.text)
+    second.add(if is_bold { letter.text } else { " " })
+    third.add(if is_underlined { "_" } else { " " })
+    if is_underlined { backspaced.add("_\u{8}") }
+    if is_bold { backspaced.add("{letter.text}\u{8}") }
+    backspaced.add(letter.text)
+  }
+
+  line = if uses_backspace { backspaced } else { "{plain}\r{second}\r{third}" }
+  expect texts(line) == [plain]
+  expect styles(line) == letters.map(((_, bold, under)) => style_letter(bold, under)).join("")
+}
+
+test "any bytes give text that's safe to show" (line: List<u8>) {
+  expect texts(line).all(text => text.chars.all(c => Int(c) >= 0x20 and not 0x7f <= Int(c) < 0xa0))
+}
