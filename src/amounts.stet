@@ -1,0 +1,93 @@
+// Reads sums of money as ledgers print them, exactly.
+
+pub type Money = Decimal(2)
+
+// Ledgers disagree on which of debit and credit is negative, so the side is kept as it's printed.
+pub table Side | mark: Str {
+  unmarked     | ""
+  debit        | " DR"
+  credit       | " CR"
+}
+
+pub data Amount { money: Money, side: Side = :unmarked }
+
+pub fn Amount.text(self) -> Text { "{@money.text().with_commas()}{@side.mark}" }
+
+// One word that's a number. `has_cents` tells 12.00 from a count or an account number such as 12.
+data Figure { amount: Amount, has_cents: Bool }
+
+table side_of(mark: Str) -> Side? {
+  ""                  => :unmarked
+  "DR" or "DB" or "D" => :debit
+  "CR" or "C"         => :credit
+  else                => none
+}
+
+const number_start = ascii_set("0123456789.")
+const number_bytes = ascii_set("0123456789.,'")
+const separators = ascii_set(".,'")
+
+fn is_sign_or_currency(char: Char) -> Bool { char is '-' | '+' | '(' | ')' | '$' | '£' | '€' | '¥' }
+
+fn has_minus(marks: Str) -> Bool { marks.chars.any(char => char is '-' | '(' | ')') }
+
+// Reads an upper-case word such as 1,234.56, ($5.00), 12.50-, 1.234,56 or 7.00CR.
+fn read_figure(word: Str) -> Figure? {
+  start = try word.find_in(number_start)
+  end = word.skip(start, number_bytes)
+  (before, after) = (word[..start], word[end..])
+  var signs = copy before, letters = ""
+  for char in after.chars {
+    if is_sign_or_currency(char) { signs.push_char(char) } else { letters.push_char(char) }
+  }
+
+  if not signs.chars.all(is_sign_or_currency) { return none }
+  side = try side_of(letters)
+  (cents, has_cents) = try read_cents(word[start..end])
+  money = Money.units(if has_minus(signs) { -cents } else { cents })
+  Figure { amount: Amount { money, side }, has_cents }
+}
+
+// Also says whether the cents were written out.
+fn read_cents(number: Str) -> (Int, Bool)? {
+  mark_at = number.size - 3
+  has_cents = mark_at >= 0 and number[mark_at] is '.' | ','
+  (whole, cents) = if has_cents {
+    (number[..mark_at], number[mark_at + 1..])
+  } else {
+    (number, "00")
+  }
+
+  if has_cents and whole.has(number[mark_at]) { return none }  // It's a date, such as 06.01.27.
+
+  groups = whole.split_in(separators).list()
+  if groups.size > 1 and groups[groups.size - 1].size != 3 { return none }
+  (try Int.of(try "{groups.join("")}{cents}".parse_digits(10)), has_cents)
+}
+
+// Whether the word is surely money, and not just a number.
+pub fn is_money(word: Str) -> Bool { read_figure(word) is some(figure) and figure.has_cents }
+
+// Reads all the amounts among some upper-case words, with any signs and sides that stand apart from
+// their digits. Returns none if a word has digits and isn't an amount, since skipping it would
+// leave a total unchecked.
+pub fn read_all(words: [Text]) -> List<Amount>? {
+  var found = List<Amount>(), is_minus_pending = false
+  for word in words {
+    if word.bytes.any(byte => byte.is_digit()) {
+      var amount = (try read_figure(word)).amount
+      if is_minus_pending { amount.make_negative() }
+      is_minus_pending = false
+      found.push(amount)
+    } else if word.chars.all(is_sign_or_currency) {
+      if word != ")" and has_minus(word) { is_minus_pending = true }
+    } else if side_of(word) is some(side) and edit found.last() is some(last) {
+      last.side = side
+    }
+  }
+
+  if is_minus_pending and edit found.last() is some(last) { last.make_negative() }
+  found
+}
+
+fn Amount.make_negative(edit self) { @money = -@money.abs() }
