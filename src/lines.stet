@@ -1,0 +1,170 @@
+// Recognizes what one printed line says about its report: a heading, a page number, a total that's
+// carried, or the end.
+import unicode
+import ./amounts { Amount }
+import ./overprint
+
+// "Page 2 of 5". `stands_apart` means that it ends the line, in a column of its own.
+pub data PageLabel { number: Size, of: Size?, stands_apart: Bool }
+
+// The list is none if the line's amounts can't be read.
+pub type Role = brought(List<Amount>?) | carried(List<Amount>?) | total | end_mark | other
+
+pub data Line {
+  // The words in capitals, less those that vary from page to page, such as the time.
+  title: Text,
+  label: PageLabel?,
+  role: Role,
+  has_money: Bool,
+  has_text: Bool,
+}
+
+// The size of the first line of `printed`, with the line feed, vertical tab or form feed at its
+// end.
+pub fn first_size(printed: [u8]) -> Size {
+  claim result <= printed.size and (result > 0 or printed.is_empty())
+
+  end = printed.find_where(byte => byte is 0x0a..=0x0c) else return printed.size
+  end + 1
+}
+
+pub fn read(printed: [u8]) -> Line {
+  rows = overprint.resolve(printed)
+  text = unicode.upper(rows[0].text())
+  var words = without_stamps(split_words(text))
+  label = take_page_label(edit words, text)
+  has_money = words.any(word => amounts.is_money(word))
+  title = words.filter(word => is_title_word(word)).join(" ")
+  role = role_of(words, title, has_money, is_legible: rows.size == 1)
+  Line { title, label, role, has_money, has_text: not text.is_empty() }
+}
+
+// Leader dots, stars, bars and the colon after a label separate words as a space does.
+fn split_words(text: Str) -> List<Text> {
+  var spaced = copy text.bytes
+  for at, byte in text.bytes {
+    before = text.get(at - 1)
+    is_leader = byte == '.' and (before == '.' or text.get(at + 1) == '.')
+    ends_label = byte == ':' and not (before is some('0'..='9'))
+    if is_leader or ends_label or byte is '*' | '|' { spaced[at] = ' ' }
+  }
+
+  spaced.utf8_lossy().words().map(word => copy word)
+}
+
+fn is_title_word(word: Str) -> Bool {
+  if word.trim_chars(brackets) is "CONTINUED" | "CONT" | "CONT'D" | "CONTD" { return false }
+  word == "&" or word.chars.any(char => char.is_digit() or unicode.is_letter(char))
+}
+
+const brackets = ascii_set("().")
+const date_separators = ascii_set("/-.")
+
+// Removes dates and times, with labels such as "RUN DATE".
+fn without_stamps(words: [Text]) -> List<Text> {
+  var kept = List<Text>()
+  for at, word in words {
+    if is_date(word) or is_time(word) {
+      while kept.last() is some("RUN" | "DATE" | "TIME" | "PRINTED") { _ = kept.pop() }
+    } else if not (word is "AM" | "PM" and at > 0 and is_time(words[at - 1])) {
+      kept.push(word)
+    }
+  }
+
+  kept
+}
+
+// 06/01/27, 2027-01-06 or 06-JAN-27, but not the amount 1.234.567.
+fn is_date(word: Str) -> Bool {
+  [first, middle, last] = word.split_in(date_separators).list() else return false
+  is_month = (is_number(middle) and middle.size <= 2)
+    or (middle.size == 3 and middle.bytes.all(byte => byte.is_letter()))
+  is_number(first) and is_month and is_number(last)
+}
+
+fn is_time(word: Str) -> Bool {
+  word.has(':') and word.trim_suffix("AM").trim_suffix("PM").split(':').all(part => is_number(part))
+}
+
+fn is_number(word: Str) -> Bool {
+  not word.is_empty() and word.bytes.all(byte => byte.is_digit())
+}
+
+// Removes each "PAGE 2" from the words, and returns the one that numbers this page, if any does.
+fn take_page_label(edit words: List<Text>, text: Str) -> PageLabel? {
+  var kept = List<Text>(), label: PageLabel? = none, at = 0
+  while at < words.size {
+    (number, of, size) = page_number_at(words[at..]) else {
+      kept.push(words[at])
+      at += 1
+      continue
+    }
+
+    at += size
+    if kept.last() is some("TO" | "FROM" | "ON" | "SEE") { continue }  // It's about another page.
+    has_own_column = text.starts_with("PAGE") or text.contains("  PAGE")
+    label = PageLabel { number, of, stands_apart: at == words.size and has_own_column }
+  }
+
+  words = kept
+  found = try label
+
+  // An entry may mention a page, as in "Advert, back page 2   150.00".
+  if found.stands_apart or not words.any(word => amounts.is_money(word)) { found } else { none }
+}
+
+// Reads PAGE 2, PAGE NO. 2, PAGE 2 OF 5 or PAGE 2/5, and also returns how many words that took.
+fn page_number_at(words: [Text]) -> (Size, Size?, Size)? {
+  if words[0].trim_chars(brackets) != "PAGE" { return none }
+  at = if words.get(1) is some("NO" | "NO." | "#") { 2 } else { 1 }
+  (digits, after_slash) = (try words.get(at)).cut('/')
+  number = try read_count(digits)
+  if after_slash is some(of) { return (number, try read_count(of), at + 1) }
+  if words.get(at + 1) is some("OF" | "/") and words.get(at + 2) is some(of) {
+    if read_count(of) is some(count) { return (number, count, at + 3) }
+  }
+
+  (number, none, at + 1)
+}
+
+fn read_count(digits: Str) -> Size? { Size.of(try digits.trim_chars(brackets).parse_digits(10)) }
+
+fn role_of(words: [Text], title: Str, has_money: Bool, is_legible: Bool) -> Role {
+  for at in 0..words.size {
+    (direction, size) = carry_label_at(words[at..]) else continue
+
+    // Other numbers before the label are account numbers and the like.
+    start = words[..at].find_where(word => amounts.is_money(word)) else at
+    totals = if is_legible { read_totals(words[start..at] + words[at + size..]) } else { none }
+    return match direction {
+      :brought => :brought(totals)
+      :carried => :carried(totals)
+    }
+  }
+
+  if has_money {
+    return if words.any(word => word is "TOTAL" | "TOTALS") { :total } else { :other }
+  }
+
+  if title.words().list() is ["END", "OF", "REPORT" | "LISTING", ..] { :end_mark } else { :other }
+}
+
+fn read_totals(words: [Text]) -> List<Amount>? {
+  totals = try amounts.read_all(words)
+  if totals.is_empty() { none } else { totals }
+}
+
+type Direction = brought | carried
+
+// Also returns how many words the label takes.
+fn carry_label_at(words: [Text]) -> (Direction, Size)? {
+  first = words[0].trim_chars(brackets)
+  if first is "B/F" | "B/FWD" { return (:brought, 1) }
+  if first is "C/F" | "C/FWD" { return (:carried, 1) }
+  if (try words.get(1)).trim_chars(brackets) is not "FORWARD" | "FWD" { return none }
+  match first {
+    "BROUGHT" | "BALANCE" => (:brought, 2)
+    "CARRIED" | "CARRY" => (:carried, 2)
+    else => none
+  }
+}
