@@ -1,0 +1,193 @@
+// Splits what the printer gets into pages, and reads each page's heading, number and totals.
+import ./amounts { Amount }
+import ./lines { Line }
+
+const form_feed: u8 = 0x0c
+
+// A page number counts as part of the header if it's within this many lines of text from the top.
+const header_lines = 5
+
+pub type Totals = absent | unreadable | amounts(List<Amount>)
+
+// What a page says about itself.
+pub data Facts {
+  heading: Text = "",
+  number: Size? = none,
+  of: Size? = none,  // the 5 in "page 2 of 5"
+  brought: Totals = :absent,
+  carried: Totals = :absent,
+  has_end_mark: Bool = false,
+  // Whether the page was printed to its foot, as a form feed, an end mark or a closing total shows.
+  is_whole: Bool = true,
+}
+
+pub data Page { printed: List<u8>, facts: Facts }
+
+pub spec fn bytes_of(pages: [Page]) -> [u8] { pages.flat_map(page => page.printed) }
+
+pub type Pager {
+  // Which line of a page is its heading, counting from 1 and only those with words.
+  heading_line: Int,
+  // What has been printed and isn't yet part of a page.
+  pub readonly pending: List<u8> = [],
+  // How much of `pending` is blank sheets, which stay with the page that follows them.
+  blank_size: Size = 0,
+}
+
+pub fn Pager.new(heading_line: Int) -> Pager { Pager { heading_line } }
+
+// Returns the pages that form feeds in these bytes have finished.
+pub fn Pager.print(edit self, bytes: [u8]) -> List<Page> {
+  claim bytes_of(result) + @pending == old @pending + bytes
+
+  var finished = List<Page>()
+  for at, byte in bytes {
+    invariant bytes_of(finished) + @pending == old @pending + bytes[..at]
+
+    @pending.push(byte)
+    if byte == form_feed { finished.append(@eject()) }
+  }
+
+  finished
+}
+
+// Takes what's pending as pages, unless it's blank.
+pub fn Pager.eject(edit self) -> List<Page> {
+  claim bytes_of(result) + @pending == old @pending
+
+  pages = @peek()
+  if not pages.is_empty() { @pending.clear() }
+  @blank_size = @pending.size
+  pages
+}
+
+// The pages that `eject` would return.
+pub fn Pager.peek(self) -> List<Page> {
+  claim result.is_empty() or bytes_of(result) == @pending
+
+  cut(@pending, read_pages(@pending, @blank_size, @heading_line))
+}
+
+// Cuts `printed` at the offset where each page starts.
+fn cut(printed: [u8], found: [(Size, Facts)]) -> List<Page> {
+  claim result.is_empty() or bytes_of(result) == printed
+
+  var pages = List<Page>(), start = 0
+  for index, (_, facts) in found {
+    invariant 0 <= start <= printed.size and bytes_of(pages) == printed[..start]
+    invariant pages.size == index and (index == 0 or index < found.size or start == printed.size)
+
+    end = if index + 1 < found.size { found[index + 1].0 } else { printed.size }
+    pages.push(Page { printed: printed[start..end], facts })
+    start = end
+  }
+
+  pages
+}
+
+// Returns each page's offset and facts. There's no form feed after `from`, but for one at the end.
+fn read_pages(printed: [u8], from: Size, heading_line: Int) -> List<(Size, Facts)> {
+  var sheet = List<Line>(), offsets = List<Size>(), at = from
+  while at < printed.size {
+    size = lines.first_size(printed[at..])
+    line = lines.read(printed[at..at + size])
+    if line.has_text {
+      sheet.push(line)
+      offsets.push(at)
+    }
+
+    at += size
+  }
+
+  tops = page_tops(sheet)
+  List.filled_by(tops.size, index => {
+    end = tops.get(index + 1) else sheet.size
+    is_fed_out = end < sheet.size or printed.last() == form_feed
+    (offsets[tops[index]], facts_of(sheet[tops[index]..end], heading_line, is_fed_out))
+  })
+}
+
+// The lines at which pages start. Continuous paper has no form feeds, and a ledger may leave out
+// the one between two reports, so a sheet may have several page numbers, each on a page of its own.
+fn page_tops(sheet: [Line]) -> List<Int> {
+  if sheet.is_empty() { return [] }
+  var tops: List<Int> = [0]
+  var numbered = sheet.find_where(line => line.label is not none) else return tops
+  is_in_header = numbered < header_lines and not sheet[..numbered].any(line => line.has_money)
+  for at in numbered + 1..sheet.size {
+    if not numbers_another_page(sheet[numbered..=at], is_last: is_last_line(sheet, at)) { continue }
+    tops.push(
+      numbered
+        + 1
+        + if is_in_header {
+          header_start(sheet[numbered + 1..at], sheet[tops[tops.size - 1]..numbered])
+        } else {
+          Int(sheet[numbered + 1].role is :end_mark)
+        }
+    )
+    numbered = at
+  }
+
+  tops
+}
+
+fn is_last_line(sheet: [Line], at: Int) -> Bool {
+  sheet[at + 1..].all(line => line.role is :end_mark)
+}
+
+// `span` runs from a line that has a page's number to a later line, which is the one in question.
+fn numbers_another_page(span: [Line], is_last: Bool) -> Bool {
+  (first, line) = (span[0], span[span.size - 1])
+  label = line.label else return false
+  if is_last and label.number == first.label?.number { return false }  // A footer repeats it.
+  label.stands_apart or line.title == first.title
+}
+
+// Where the next header starts in `between`, the lines between two page numbers. It's taken to
+// have as many lines over its page number as the last one did, or all that follow an end mark.
+fn header_start(between: [Line], last_header: [Line]) -> Int {
+  if between.find_last_where(line => line.role is :end_mark) is some(mark) { return mark + 1 }
+  body_size = between.find_last_where(line => line.has_money or line.role is not :other) else -1
+  max(body_size + 1, between.size - last_header.size)
+}
+
+fn facts_of(page: [Line], heading_line: Int, is_fed_out: Bool) -> Facts {
+  label = page.first_where(line => line.label is not none)?.label
+  titled = page.filter(line => not line.title.is_empty())
+  has_end_mark = page.any(line => line.role is :end_mark)
+  ends_with_total = page.last_where(line => line.has_money)?.role is some(:total | :carried(_))
+  Facts {
+    heading: titled.get(heading_line - 1)?.title else "",
+    number: label?.number,
+    of: label?.of,
+    brought: brought_totals(page),
+    carried: carried_totals(page),
+    has_end_mark,
+    is_whole: is_fed_out or has_end_mark or ends_with_total,
+  }
+}
+
+// The totals that are brought forward at the top. Later ones, below an entry, open other accounts.
+fn brought_totals(page: [Line]) -> Totals {
+  first = page.find_where(line => line.role is :brought(_)) else return :absent
+  size = page[first..].find_where(line => line.has_money and line.role is not :brought(_))
+    else (page.size - first)
+  join_totals(page[first..first + size].filter(line => line.role is :brought(_)))
+}
+
+fn carried_totals(page: [Line]) -> Totals {
+  last = page.find_last_where(line => line.role is :carried(_)) else return :absent
+  entry =
+    page[..last].find_last_where(line => line.has_money and line.role is not :carried(_)) else -1
+  join_totals(page[entry + 1..=last].filter(line => line.role is :carried(_)))
+}
+
+fn join_totals(carry_lines: [Line]) -> Totals {
+  var all = List<Amount>()
+  for line in carry_lines {
+    if line.role is not :brought(some(_)) | :carried(some(_)) { return :unreadable }
+    if line.role is :brought(some(amounts)) | :carried(some(amounts)) { all.extend(amounts) }
+  }
+
+  :amounts(all)
+}

@@ -1,0 +1,65 @@
+import ./amounts { Money }
+
+fn split(text: Str, heading_line: Int = 1) -> List<Page> {
+  var pager = Pager.new(heading_line)
+  pager.print(text.replace("^L", "\u{c}")) + pager.eject()
+}
+
+fn texts(text: Str) -> List<Text> {
+  split(text).map(page => page.printed.utf8_lossy().replace("\u{c}", "^L"))
+}
+
+fn cents(all: [Int]) -> Totals { :amounts(all.map(n => Amount { money: Money.units(n) })) }
+
+test "a form feed ends a page, and blank sheets aren't pages" {
+  expect texts("^L\r\n^Lone\n^L^Ltwo^L\u{1b}@\n") == ["^L\r\n^Lone\n^L", "^Ltwo^L"]
+}
+
+test "a page's facts" {
+  page = "\n06/01/27  Page 2 of 3\nAcme\nDay book\nB/F 1.00\nPens 2.00\nC/F 3.00\nPage total 2.00^L"
+  expect split(page, heading_line: 2).map(each => each.facts) == [
+    Facts { heading: "DAY BOOK", number: 2, of: 3, brought: cents([100]), carried: cents([300]) },
+  ]
+}
+
+test "totals may take several lines, and an account's own balances aren't among them" {
+  facts = split("B/F 1.00\n---\nB/F 2.00\nC/F 9.00\nB/F 8.00\nC/F 3.00\n---\nC/F 4.00")[0].facts
+  expect facts.brought == cents([100, 200]) and facts.carried == cents([300, 400])
+  expect split("C/F 1.00\nC/F ###")[0].facts.carried == :unreadable
+}
+
+test "a page is whole once something closes it" {
+  expect not split("Pens 2.00\n")[0].facts.is_whole
+  expect split("Pens 2.00\n{each("^L", "END OF REPORT", "Total 2.00\n====")}")[0].facts.is_whole
+}
+
+test "without form feeds, each page number has a page of its own" {
+  pages: List<Text> = each(
+    ["Acme\nBook  Page 1\nPens 1.00\nmemo\n", "Acme\nBook  Page 2\nInk 2.00\n"],
+    ["Book page 1\nPens 1.00\n", "Book page 1\nPens 1.00\n", "Tax  Page 1\nmemo\n"],
+    ["Book  Page 1\nEnd of report\n", "Acme\nTax  Page 1\nInk 2.00\n"],
+    ["Book\nPens 1.00\nPage 1\n", "Book\nInk 2.00\nPage 2\nEnd of report\n", "Tax\nPage 1\n"],
+  )
+  expect texts(pages.join("")) == pages
+}
+
+test "a footer or a memo doesn't start a page" {
+  expect split("Book  Page 1\nAdvert, front page 1\nPens 1.00\nPage 1\n^L").size == 1
+}
+
+table Scrap | text: Str {
+  header    | "Book  Page 1\n"
+  footer    | "Page 2\n"
+  entry     | "Pens 1.00\n"
+  carry     | "C/F 1.00\n"
+  end       | "End of report\n"
+  blank     | "\n"
+  feed      | "\u{c}"
+}
+
+test "any lines are split without loss" (scraps: List<Scrap>) {
+  text = scraps.map(scrap => scrap.text).join("")
+  pages = split(text).map(page => page.printed.utf8_lossy())
+  expect text.strip_prefix(pages.join("")) is some(rest) and rest.replace("\u{c}", "").is_blank()
+  expect pages.all(page => not page.replace("\u{c}", "").is_blank())
+}
