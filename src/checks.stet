@@ -1,0 +1,157 @@
+// Checks a report's page numbers and the totals carried between its pages.
+import ./pages { Facts, Totals }
+
+// A report is unchecked if nothing is wrong with it, but it has no page numbers to go by.
+pub type Verdict = complete | incomplete | unchecked
+
+// `page` is the number on the page, or else its position.
+pub type Problem =
+  | missing_pages(first: Int, last: Int)
+  | out_of_order(page: Int)
+  | no_number(page: Int)
+  | wrong_count(page: Int, of: Int)
+  | totals_differ(from: Int, carried: Totals, to: Int, brought: Totals)
+  | carried_to_nowhere(page: Int)
+  | cut_off
+
+pub data Findings { verdict: Verdict, problems: List<Problem> }
+
+// What "complete" means, in the clerk's terms.
+pub spec fn is_sound(pages: [Facts], was_interrupted: Bool) -> Bool {
+  last = pages.last() else return false
+  says_it_is_last = last.has_end_mark or (last.of == pages.size and last.is_whole)
+  (every at, page in pages {
+    page.number == at + 1 and (page.of is none or page.of == pages.size)
+  })
+    and (every at in 1..pages.size {
+      pages[at - 1].carried == pages[at].brought and pages[at].brought is not :unreadable
+    })
+    and (says_it_is_last or (last.carried is :absent and not was_interrupted))
+}
+
+// `was_interrupted` means that printing stopped for some other reason than that the ledger was
+// done.
+pub fn check(pages: [Facts], was_interrupted: Bool) -> Findings {
+  require not pages.is_empty()
+  claim (result.verdict is :complete) == is_sound(pages, was_interrupted)
+  claim (result.verdict is :incomplete) == not result.problems.is_empty()
+
+  // Only a report with no page numbers at all is let off without being sound.
+  claim if result.verdict is :unchecked {
+    every page in pages { page.number is none }
+  }
+
+  // A total that changes between two pages always marks the report, with page numbers or without.
+  claim every at in 1..pages.size {
+    if pages[at - 1].carried != pages[at].brought { result.verdict is :incomplete }
+  }
+
+  is_numbered = pages.any(page => page.number is not none)
+  numbering = if is_numbered { numbering_problems(pages) } else { [] }
+  problems = numbering + carry_problems(pages) + ending_problems(pages, was_interrupted)
+  verdict: Verdict = if not problems.is_empty() {
+    :incomplete
+  } else if is_numbered {
+    :complete
+  } else {
+    :unchecked
+  }
+
+  Findings { verdict, problems }
+}
+
+// No page that the report mentions, by its number or by "of N", is absent from a complete report.
+pub proof fn no_page_is_missing(pages: [Facts], was_interrupted: Bool, at: Size, wanted: Size) {
+  require at < pages.size and is_sound(pages, was_interrupted)
+  require 1 <= wanted <= max(pages[at].number else 0, pages[at].of else 0)
+  claim wanted <= pages.size and pages[wanted - 1].number == wanted
+}
+
+// Whether the report says that this page ends it.
+pub fn is_marked_last(page: Facts) -> Bool {
+  page.has_end_mark or (page.is_whole and page.number is not none and page.number == page.of)
+}
+
+fn numbering_problems(pages: [Facts]) -> List<Problem> {
+  claim result.is_empty() == every at, page in pages {
+    page.number == at + 1 and (page.of is none or page.of == pages.size)
+  }
+
+  var problems = List<Problem>(), highest = 0
+  for at, page in pages {
+    invariant problems.is_empty() == every done in 0..at { pages[done].number == done + 1 }
+    invariant if problems.is_empty() { highest == at }
+
+    number = page.number else {
+      highest += 1
+      problems.push(:no_number(highest))
+      continue
+    }
+
+    if number > highest + 1 { problems.push(:missing_pages(highest + 1, number - 1)) }
+    if number <= highest { problems.push(:out_of_order(number)) }
+    highest = max(highest, number)
+  }
+
+  if pages.find_where(page => page.of is some(of) and of != highest) is some(at) {
+    of = pages[at].of else panic("that page has a count")
+    page = page_name(pages, at)
+    problems.push(
+      if of > highest { :missing_pages(highest + 1, of) } else { :wrong_count(page, of) }
+    )
+  }
+
+  problems
+}
+
+fn carry_problems(pages: [Facts]) -> List<Problem> {
+  claim result.is_empty() == every at in 1..pages.size {
+    pages[at - 1].carried == pages[at].brought and pages[at].brought is not :unreadable
+  }
+
+  var problems = List<Problem>()
+  for at in 1..pages.size {
+    (carried, brought) = (pages[at - 1].carried, pages[at].brought)
+    if carried != brought or brought is :unreadable {
+      problems.push(
+        :totals_differ(page_name(pages, at - 1), carried, page_name(pages, at), brought)
+      )
+    }
+  }
+
+  problems
+}
+
+// A last page may carry a balance to the next period, but only if it says that it's the last.
+fn ending_problems(pages: [Facts], was_interrupted: Bool) -> List<Problem> {
+  at = pages.size - 1
+  var problems = List<Problem>()
+  if is_marked_last(pages[at]) { return problems }
+  if pages[at].carried is not :absent { problems.push(:carried_to_nowhere(page_name(pages, at))) }
+  if was_interrupted { problems.push(:cut_off) }
+  problems
+}
+
+fn page_name(pages: [Facts], at: Int) -> Int { pages[at].number else (at + 1) }
+
+pub fn Problem.text(self) -> Text {
+  match self {
+    :missing_pages(first, last) if first == last => "Page {first} is missing."
+    :missing_pages(first, last) => "Pages {first} to {last} are missing."
+    :out_of_order(page) => "Page {page} is out of order."
+    :no_number(page) => "What should be page {page} has no page number."
+    :wrong_count(page, of) =>
+      "Page {page} says that the report has {of.with_noun("page", "pages")}, but it has more."
+    :totals_differ(from, carried, to, brought) => "Page {from} carries forward {totals_text(carried)}, and page {to} brings forward {totals_text(brought)}."
+    :carried_to_nowhere(page) => "Page {page} carries a total forward, but no page follows it."
+    :cut_off => "Printing was cut off before the report said that it had ended."
+  }
+}
+
+fn totals_text(totals: Totals) -> Text {
+  match totals {
+    :absent => "nothing"
+    :unreadable => "a total that can't be read"
+    :amounts(amounts) => amounts.map(amount => amount.text()).join(" / ")
+  }
+}
