@@ -1,0 +1,114 @@
+import ./samples { day_book, form_feed }
+
+fn summaries(reports: [Report]) -> List<Text> {
+  reports.map(report => "{report.heading()}, {report.pages.size}, {report.check().verdict}")
+}
+
+fn print_all(text: Str) -> List<Text> {
+  var printer = Printer.new(1)
+  summaries(printer.print(text) + printer.finish(was_interrupted: false))
+}
+
+test "a report is over as soon as its last page is, however long the pause between its bursts" {
+  text = day_book()
+  at = each(0..text.size - "0\r\n{form_feed}".size)
+  var printer = Printer.new(1)
+  expect printer.print(text[..at]).is_empty()
+  expect printer.go_quiet().is_empty()
+  expect summaries(printer.print(text[at..])) == ["DAY BOOK, 3, complete"]
+}
+
+test "a report that has lost a page is filed in one piece" {
+  expect print_all(day_book(each([2, 3], [1, 3], [1, 2]))) == ["DAY BOOK, 2, incomplete"]
+}
+
+test "a reprint is a report of its own" {
+  expect print_all(day_book([1, 2, 1, 2, 3]))
+    == ["DAY BOOK, 2, incomplete", "DAY BOOK, 3, complete"]
+  expect print_all(day_book([1, 2, 2, 3])) == ["DAY BOOK, 2, incomplete", "DAY BOOK, 2, incomplete"]
+}
+
+test "a page under another heading joins a report only if it takes over its totals" {
+  expect print_all("A  Page 1{form_feed}B  Page 2") == ["A, 1, complete", "B, 1, incomplete"]
+  expect print_all("A  Page 1\nC/F 1.00{form_feed}Page 2\nB/F 1.00") == ["A, 2, complete"]
+}
+
+test "a pause ends a report that looks finished" {
+  var printer = Printer.new(1)
+  expect printer.print("TAX  Page 1\nDue 1.00\n{each(form_feed, "Total 1.00\n", "End of report")}")
+    == []
+  expect summaries(printer.go_quiet()) == ["TAX, 1, complete"]
+  expect printer.go_quiet().is_empty()
+}
+
+test "a pause doesn't end a report that promises more" {
+  var printer = Printer.new(1)
+  _ = printer.print(
+    each(
+      "TAX  Page 1\nDue 1.00\n",
+      "TAX  Page 1 of 2{form_feed}",
+      "TAX  Page 1\nC/F 1.00{form_feed}",
+    )
+  )
+  expect printer.go_quiet().is_empty()
+}
+
+table Damage | verdict: checks.Verdict {
+  undamaged  | :complete
+  lost_page  | :incomplete
+  cent_out   | :incomplete
+  cent_in    | :incomplete
+}
+
+type PageCount = Int where 3 <= it <= 6
+type Heading = rent | sales
+
+data Job {
+  heading: Heading,
+  pages: PageCount,
+  says_count: Bool,
+  damage: Damage,
+  at: u8,
+  start: i32,
+}
+
+fn money(cents: Int) -> Text {
+  "{(cents.abs() / 100).with_commas()}.{(cents.abs() % 100).zero_pad(2)}{if cents < 0 { "-" } else { "" }}"
+}
+
+// A first page is never lost here, since the rest could then pass for part of the job before it.
+fn Job.text(self, separator: Str) -> Text {
+  damaged = 2 + Int(@at) % (@pages - 1)
+  var text = ""
+  for number in 1..=@pages {
+    if @damage is :lost_page and number == damaged { continue }
+    count = if @says_count { " of {@pages}" } else { "" }
+    brought = Int(@start) + number - 1 + Int(@damage is :cent_in and number == damaged)
+    carried = Int(@start) + number - Int(@damage is :cent_out and number + 1 == damaged)
+    text.add("{@heading}   10:0{number}   Page {number}{count}\r\n")
+    text.add("Brought forward {money(brought)}\r\nEntry 0.01\r\n")
+    foot = "{if number < @pages { "Carried forward" } else { "Total" }} {money(carried)}"
+    text.add("{foot}\r{foot}\r\n{separator}")
+  }
+
+  text
+}
+
+test "each job comes out as one report, with the verdict that its damage calls for" (
+  jobs: List<Job>,
+  has_form_feeds: Bool,
+  burst_size: u8,
+) {
+  texts = jobs.map(job => job.text(if has_form_feeds { form_feed } else { "" }))
+  var printer = Printer.new(1), reports = List<Report>()
+  for burst in texts.join("").bytes.chunks(Int(burst_size) + 1) {
+    reports.append(printer.print(burst))
+  }
+
+  reports.append(printer.finish(was_interrupted: false))
+
+  expect reports.map(report => report.printed().utf8_lossy()) == texts
+  expect reports.map(report => report.check().verdict) == jobs.map(job => job.damage.verdict)
+  expect reports.map(report => copy report.heading())
+    == jobs.map(job => job.heading.name.upper_ascii())
+}

@@ -1,0 +1,14 @@
+// Reports for tests to print.
+
+pub const form_feed = "\u{c}"
+
+// Page `number` of a three-page day book, which carries 100.00 more from each page to the next.
+pub fn day_book_page(number: Int) -> Text {
+  brought = if number > 1 { "Brought forward  {number - 1}00.00\r\n" } else { "" }
+  foot = if number < 3 { "Carried forward" } else { "Total          " }
+  "DAY BOOK   Page {number} of 3\r\n{brought}Pens             100.00\r\n{foot}  {number}00.00\r\n\u{c}"
+}
+
+pub fn day_book(numbers: [Int] = [1, 2, 3]) -> Text {
+  numbers.map(number => day_book_page(number)).join("")
+}
