@@ -8,7 +8,7 @@ const tab_width = 8
 // One column of a row. Underscores are counted apart from the character that they're struck under.
 pub type Cell { char: Char = ' ', strikes: Size = 0, underscores: Size = 0 }
 
-pub type Row { pub readonly cells: List<Cell> = [] }
+pub data Row { cells: List<Cell> = [] }
 
 pub fn Cell.shown(self) -> Char { @char }
 

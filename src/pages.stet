@@ -2,7 +2,7 @@
 import ./amounts { Amount }
 import ./lines { Line }
 
-const form_feed: u8 = 0x0c
+pub const form_feed: u8 = 0x0c
 
 // A page number counts as part of the header if it's within this many lines of text from the top.
 const header_lines = 5

@@ -1,4 +1,5 @@
 // Reports for tests to print.
+import ./printer { Printer, Report }
 
 pub const form_feed = "\u{c}"
 
@@ -11,4 +12,10 @@ pub fn day_book_page(number: Int) -> Text {
 
 pub fn day_book(numbers: [Int] = [1, 2, 3]) -> Text {
   numbers.map(number => day_book_page(number)).join("")
+}
+
+// The first report in `text`.
+pub fn report_of(text: Str) -> Report {
+  var printer = Printer.new(1)
+  (printer.print(text) + printer.finish(was_interrupted: false))[0]
 }

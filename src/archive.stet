@@ -1,0 +1,78 @@
+// The folder of filed reports. Each heading has a folder, and each report a numbered one inside it,
+// such as day-book/0002-INCOMPLETE.
+import io
+import tasks
+import unicode
+import ./checks { Verdict }
+import ./documents
+import ./printer { Report }
+
+// A report is written here, and then moved into place whole. No heading's folder has a dot.
+const draft = ".draft"
+
+// Well within a file system's limit of 255.
+const max_name_bytes = 120
+
+// Several clerks may share the folder, and this is how long one waits for another to file a report.
+pub const lock_wait = 60s
+
+pub data Filed { path: Text, verdict: Verdict }
+
+pub fn file(archive: io.Folder, report: Report) -> Filed {
+  // Nothing is written or removed outside the draft, and the draft only moves to a name that's
+  // free.
+  claim before io.Folder.save_with(_, path, _, _, _) { path.starts_with(".draft/") }
+  claim before io.Folder.remove_tree(_, path, _) { path == ".draft" }
+  claim never uses files except [
+    io.Folder.lock,
+    io.Folder.list_names,
+    io.Folder.make_folders,
+    io.Folder.save_with,
+    io.Folder.remove_tree,
+    io.Folder.rename_new,
+  ]
+
+  findings = report.check()
+  _lock = archive.lock(lock_wait)
+  archive.remove_tree(draft)
+  archive.make_folders(draft)
+  archive.save_with(".draft/printed.prn", add => add(report.printed()))
+  archive.save_with(".draft/report.txt", add => {
+    documents.write_text(report, findings, piece => add_and_yield(add, piece))
+  })
+
+  archive.save_with(".draft/report.html", add => {
+    documents.write_html(report, findings, piece => add_and_yield(add, piece))
+  })
+
+  folder = folder_name(report.heading())
+  archive.make_folders(folder)
+  path = "{folder}/{next_number(archive.list_names(folder)).zero_pad(4)}{suffix(findings.verdict)}"
+  archive.rename_new(draft, path)
+  Filed { path, verdict: findings.verdict }
+}
+
+// Lets the clerk's screen have a turn between the pages of a long report.
+fn add_and_yield(add: fn([u8]) fails io.Error, piece: [u8]) {
+  add(piece)
+  _ = tasks.yield_now()
+}
+
+table suffix(verdict: Verdict) -> Str {
+  :complete   => ""
+  :incomplete => "-INCOMPLETE"
+  :unchecked  => "-UNCHECKED"
+}
+
+fn folder_name(heading: Str) -> Text {
+  lower = unicode.lower(heading)
+  words = unicode.split_where(lower, char => not (char.is_digit() or unicode.is_letter(char)))
+  name = words.filter(word => not word.is_empty()).join("-")
+  if name.is_empty() { "untitled" } else { name.first_bytes(max_name_bytes).trim_suffix("-") }
+}
+
+// Numbers only rise, so that the oldest of a heading's reports always comes first.
+fn next_number(names: [Text]) -> Int {
+  numbers = names.filter_map(name => Size.of(try name.cut('-').0.parse_digits(10)))
+  (numbers.max() else 0) + 1
+}

@@ -1,0 +1,50 @@
+import system { FakeDisk }
+import ./samples { day_book, report_of }
+
+with Fs, Disk, FileInfo, FileControl = FakeDisk.new()
+
+fn file_text(printed: Str) -> Text {
+  file(io.Folder.open_or_create("reports"), report_of(printed)).path
+}
+
+test "a report is filed under its heading, with the bytes that were printed" {
+  expect file_text(day_book()) == "day-book/0001"
+  expect io.list_names("reports") == ["day-book"]
+  expect io.list_names("reports/day-book/0001") == ["printed.prn", "report.html", "report.txt"]
+  expect io.read_text("reports/day-book/0001/printed.prn") == day_book()
+}
+
+test "a reprint gets the next number, and leaves the original as it was" {
+  _ = file_text(day_book())
+  before = copy Fs.files
+  expect file_text(day_book([1, 3])) == "day-book/0002-INCOMPLETE"
+  expect file_text("DAY BOOK") == "day-book/0003-UNCHECKED"
+  expect file_text(day_book()) == "day-book/0004"
+  expect before.all((path, contents) => Fs.files.get(path) == contents)
+}
+
+test "several clerks can file at once" {
+  paths = tasks.map_index(4, clerk => file_text("TAX  Page 1\nClerk {clerk}"))
+  expect paths.sorted() == ["tax/0001", "tax/0002", "tax/0003", "tax/0004"]
+  for clerk, path in paths {
+    expect Fs.files.get("reports/{path}/printed.prn") == "TAX  Page 1\nClerk {clerk}".bytes
+  }
+}
+
+test "a report that can't be written isn't filed in part" {
+  Fs.free_bytes = 400
+  expect file_text(day_book()) fails io.Error { reason: :full, .. }
+  expect not io.exists("reports/day-book")
+  Fs.free_bytes = 1 << 20
+  expect file_text(day_book()) == "day-book/0001"
+}
+
+expect folder_name("../../ETC/PASSWD") == "etc-passwd"
+expect folder_name("GRAND LIVRE GÉNÉRAL & CO.") == "grand-livre-général-co"
+expect folder_name("") == "untitled"
+expect folder_name("É".repeat(500)).size == 120
+
+test "any heading gives a plain name" (heading: Text) {
+  name = folder_name(heading)
+  expect 0 < name.size <= 120 and not name.has('/') and not name.has('.') and not name.has(0)
+}
