@@ -45,6 +45,8 @@ fn Routed.add(edit self, device: Device, bytes: [u8]) {
   }
 }
 
+pub fn Switch.new() -> Switch { Switch {} }
+
 pub fn nothing() -> ProofOnly<List<u8>> { proof_only([]) }
 
 // Routes the next piece of output. `rest` is only for the claim, and stands for whatever follows.

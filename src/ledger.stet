@@ -1,0 +1,89 @@
+// The program that's being run, on a pseudo-terminal of its own.
+import exec
+import net
+import system
+import tasks
+import unix
+
+const chunk_bytes = 65_536
+
+// How soon to look again at a terminal that nobody had open. The ledger may open it again.
+const retry_time = 20ms
+
+pub type Ledger { child: exec.Child, terminal: net.ConnId }
+
+// Its terminal starts with the size and the modes of the clerk's.
+pub fn Ledger.start(command: Command) -> Ledger {
+  (columns, rows) = screen_size()
+  options = exec.Start {
+    input: :terminal,
+    output: :terminal,
+    error: :terminal,
+    rows,
+    columns,
+    terminal_modes: keyboard_modes(),
+  }
+
+  child = match exec.start(command, options) {
+    :started(started) => started
+    :not_runnable => fail system.FsError.invalid
+    :failed(reason) => fail reason
+  }
+
+  terminal = Exec.stream(child, :input) else panic("the ledger has a terminal")
+  Ledger { child, terminal }
+}
+
+fn screen_size() -> (Int, Int) {
+  :ok(columns, rows) = Terminal.size(:output) else return (80, 24)
+  (columns, rows)
+}
+
+fn keyboard_modes() -> exec.TerminalModes? {
+  if not Terminal.is_terminal(:input) { return none }
+  :ok(keyboard) = Exec.standard_stream(:input) else return none
+  :ok(modes) = Exec.modes(keyboard) else return none
+  modes
+}
+
+pub fn Ledger.match_screen_size(self) {
+  (columns, rows) = screen_size()
+  _ = Exec.resize(@terminal, rows, columns)  // This only fails if the ledger is gone.
+}
+
+// Waits for output, and loses none if it's canceled.
+pub fn Ledger.read(self, edit output: List<u8>) {
+  if Net.read(@terminal, edit output, chunk_bytes) is not :ok(_) { _ = tasks.sleep(retry_time) }
+}
+
+// Sends as many keys as there's room for, and removes those. It never waits, or a ledger that's
+// busy printing and a relay that's sending it keys would each wait for the other.
+pub fn Ledger.send(self, edit keys: List<u8>) {
+  if Net.write_some(@terminal, keys) is :sent(count) { keys.remove_range(0, count) }
+}
+
+// Returns the exit code as a shell reports it, or none if the wait was canceled.
+pub fn Ledger.wait_for_exit(self) -> u8? { exit_code(exec.wait_for_end(@child)) }
+
+// Does what closing a terminal would, but keeps what the ledger writes on its way out. It's killed
+// if it hasn't ended in that time.
+pub fn Ledger.hang_up(self, time: Duration, edit output: List<u8>) -> u8 {
+  _ = Exec.signal(@child, :hup, true)
+  @drain(time, edit output)
+  exit_code(exec.stop(@child, :hup, 1s)) else unix.SignalKind.kill.exit_code()
+}
+
+// Reads until nobody has the terminal open, or the time is up.
+pub fn Ledger.drain(self, time: Duration, edit output: List<u8>) {
+  tasks.limit_waits(time, () => {
+    while Net.read(@terminal, edit output, chunk_bytes) is :ok(_) {}
+  })
+}
+
+fn exit_code(end: exec.StopResult) -> u8? {
+  match end {
+    :exited(code) => u8(code)
+    :killed(signal) => u8(128 + signal)
+    :gone | :timed_out => none
+  }
+}

@@ -1,0 +1,122 @@
+// Stands between the ledger and the clerk's terminal. Keys go one way, and the other way, output is
+// divided between the screen and the printer.
+import io
+import sockets
+import tasks
+import unix
+import ./ledger { Ledger }
+import ./switching { Routed, Switch }
+
+// No more is read from the keyboard while this many keys are waiting for the ledger to take them.
+const max_waiting_keys = 65_536
+const key_retry_time = 20ms
+const end_of_file: u8 = 0x04
+
+// How long the ledger, and then the screen, get to finish after a hang-up.
+const hang_up_time = 3s
+
+// How long to go on reading after the ledger has ended, if something else still has its terminal.
+const drain_time = 500ms
+
+// `is_tidy` means that the ledger succeeded, and left the printer off.
+pub data Ending { exit_code: u8, is_tidy: Bool, screen_failure: io.Error? }
+
+type Relay {
+  switch: Switch,
+  keys: List<u8> = [],
+  has_keyboard: Bool = true,
+  unshown: List<u8> = [],
+  screen_failure: io.Error? = none,
+}
+
+// Relays until the ledger ends, the screen goes away or this task is canceled. `print` gets what's
+// meant for the printer.
+pub fn run(ledger: Ledger, signals: sockets.SignalQueue, print: fn([u8])) -> Ending {
+  var relay = Relay { switch: Switch.new() }, exit_code: u8? = none
+  mode_before = take_keyboard()
+  while exit_code is none and relay.screen_failure is none and not tasks.is_canceled() {
+    exit_code = relay.take_turn(ledger, signals, print)
+  }
+
+  ending = tasks.uncanceled(forever, () => relay.finish(ledger, exit_code, print))
+  if mode_before is some(mode) { _ = Terminal.set_input_mode(mode) }
+  ending
+}
+
+// Lets every key through to the ledger, even Ctrl-C, and returns the mode to go back to.
+fn take_keyboard() -> unix.InputMode? {
+  if not Terminal.is_terminal(:input) { return none }
+  :done(before) = Terminal.set_input_mode(:raw) else return none
+  before
+}
+
+// Waits for something to happen, and deals with it. Returns the ledger's exit code if it has ended.
+fn Relay.take_turn(
+  edit self,
+  ledger: Ledger,
+  signals: sockets.SignalQueue,
+  print: fn([u8]),
+) -> u8? {
+  var output = List<u8>()
+  (_, typed, signal, exit_code, _) = tasks.race(
+    () => ledger.read(edit output),
+    () => @wait_for_keys(),
+    () => signals.next(),
+    () => ledger.wait_for_exit(),
+    () => tasks.sleep(if @keys.is_empty() { forever } else { key_retry_time }),
+  )
+
+  @deliver(@switch.route(output), print)
+  @show()
+  @take_keys(typed)
+  if not @keys.is_empty() { ledger.send(edit @keys) }
+
+  // A shell resets the terminal while this program is stopped.
+  if signal is some(:cont) { _ = take_keyboard() }
+  if signal is not none { ledger.match_screen_size() }
+  exit_code
+}
+
+// Hangs up on the ledger unless it has ended by itself, and passes on the last of its output.
+fn Relay.finish(edit self, ledger: Ledger, own_exit_code: u8?, print: fn([u8])) -> Ending {
+  var output = List<u8>()
+  exit_code = own_exit_code else ledger.hang_up(hang_up_time, edit output)
+  ledger.drain(drain_time, edit output)
+  @deliver(@switch.route(output), print)
+  @deliver(@switch.finish(), print)
+  tasks.limit_waits(if own_exit_code is none { hang_up_time } else { forever }, () => @show())
+  is_tidy = own_exit_code == 0 and @switch.device is :screen
+  Ending { exit_code, is_tidy, screen_failure: @screen_failure }
+}
+
+fn Relay.deliver(edit self, routed: Routed, print: fn([u8])) {
+  if not routed.printer.is_empty() { print(routed.printer) }
+  @unshown.extend(routed.screen)
+}
+
+fn Relay.show(edit self) {
+  if @unshown.is_empty() or @screen_failure is not none { return }
+  io.write_stdout(@unshown) catch e {
+    if e.reason is not :canceled { @screen_failure = e }
+    return
+  }
+
+  @unshown.clear()
+}
+
+fn Relay.wait_for_keys(self) -> Stdin.read {
+  if @has_keyboard and @keys.size < max_waiting_keys { return Stdin.read(max_waiting_keys) }
+  _ = tasks.sleep(forever)
+  :canceled
+}
+
+fn Relay.take_keys(edit self, typed: Stdin.read) {
+  match typed {
+    :ok(keys) => @keys.extend(keys)
+    :timed_out | :canceled => {}
+    :closed | :failed(_) | :malformed => {
+      @keys.extend([end_of_file, end_of_file])  // The first may only end an unfinished line.
+      @has_keyboard = false
+    }
+  }
+}

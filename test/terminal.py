@@ -1,0 +1,138 @@
+#!/usr/bin/env python3
+"""Runs the built program on a real pseudo-terminal, with shell commands for ledgers."""
+import fcntl
+import os
+import pathlib
+import select
+import signal
+import struct
+import subprocess
+import tempfile
+import termios
+import time
+import unittest
+
+PROGRAM = os.environ["PROGRAM"]
+ON, OFF = r"\033[5i", r"\033[4i"
+PATIENCE = 60
+
+
+class Session:
+    """A clerk's terminal, with the relay running on it."""
+
+    def __init__(self, script, folder):
+        self.master, self.slave = os.openpty()
+        self.resize(30, 100)
+        self.modes = termios.tcgetattr(self.slave)
+        self.screen = b""
+        self.process = subprocess.Popen(
+            [PROGRAM, "--reports", folder, "sh", "-c", script],
+            stdin=self.slave,
+            stdout=self.slave,
+            stderr=subprocess.PIPE,
+            start_new_session=True,
+            preexec_fn=lambda: fcntl.ioctl(0, termios.TIOCSCTTY, 0),
+        )
+
+    def resize(self, rows, columns):
+        fcntl.ioctl(self.master, termios.TIOCSWINSZ, struct.pack("4H", rows, columns, 0, 0))
+
+    def type(self, keys):
+        os.write(self.master, keys)
+
+    def watch(self, is_done):
+        deadline = time.monotonic() + PATIENCE
+        while not is_done():
+            assert time.monotonic() < deadline, f"timed out, with {self.screen[-300:]!r} shown"
+            if select.select([self.master], [], [], 0.02)[0]:
+                self.screen += os.read(self.master, 65536)
+
+    def see(self, text):
+        self.watch(lambda: text in self.screen)
+
+    def end(self):
+        self.watch(lambda: self.process.poll() is not None)
+        self.watch(lambda: not select.select([self.master], [], [], 0.1)[0])
+        return self.process.returncode
+
+    def close(self):
+        self.process.kill()
+        self.process.communicate()
+        os.close(self.slave)
+
+
+class RelayTest(unittest.TestCase):
+    def setUp(self):
+        self.folder = pathlib.Path(tempfile.mkdtemp(dir="."))
+
+    def start(self, script):
+        session = Session(script, self.folder)
+        self.addCleanup(session.close)
+        return session
+
+    def reports(self):
+        files = self.folder.glob("[a-z]*/*/printed.prn")
+        return {str(file.parent.relative_to(self.folder)): file.read_bytes() for file in files}
+
+    def test_codes_in_pieces(self):
+        clerk = self.start(
+            r"printf 'menu\n\033'; sleep .1; printf '[5'; sleep .1; printf 'iTAX  Page 1\n\033[';"
+            r"sleep .1; printf '4idone\n'"
+        )
+        self.assertEqual(clerk.end(), 0)
+        self.assertEqual(clerk.screen, b"menu\r\ndone\r\n")
+        self.assertEqual(self.reports(), {"tax/0001": b"TAX  Page 1\r\n"})
+        self.assertEqual(termios.tcgetattr(clerk.slave), clerk.modes)
+
+    def test_every_byte_passes_both_ways(self):
+        clerk = self.start("stty raw -echo; printf 'ready\\n'; head -c 256")
+        clerk.see(b"ready")
+        clerk.type(bytes(range(256)))
+        self.assertEqual(clerk.end(), 0)
+        self.assertEqual(clerk.screen, b"ready\n" + bytes(range(256)))
+
+    def test_size_follows_the_window(self):
+        clerk = self.start("trap 'stty size; exit' WINCH; stty size; while :; do sleep .1; done")
+        clerk.see(b"30 100")
+        clerk.resize(40, 132)
+        clerk.see(b"40 132")
+
+    def test_ctrl_c_goes_to_the_ledger(self):
+        clerk = self.start("trap 'exit 7' INT; echo ready; while :; do sleep .1; done")
+        clerk.see(b"ready")
+        clerk.type(b"\x03")
+        self.assertEqual(clerk.end(), 7)
+
+    def test_a_signal_keeps_the_last_words(self):
+        clerk = self.start(
+            f"trap \"printf '{ON}bye'; exit\" HUP; printf '{ON}TAX  Page 1\\n{OFF}ready';"
+            "while :; do sleep .1; done 2>/dev/null"
+        )
+        clerk.see(b"ready")
+        clerk.process.terminate()
+        self.assertEqual(clerk.end(), 128 + signal.SIGTERM)
+        self.assertEqual(self.reports(), {"tax/0001-INCOMPLETE": b"TAX  Page 1\r\nbye"})
+        self.assertEqual(termios.tcgetattr(clerk.slave), clerk.modes)
+
+    def test_closing_the_window(self):
+        clerk = self.start(f"trap '' HUP; printf '{ON}TAX  Page 1\\n{OFF}ready'; sleep 100")
+        clerk.see(b"ready")
+        os.close(clerk.master)
+        self.assertEqual(clerk.process.wait(PATIENCE), 128 + signal.SIGHUP)
+        self.assertEqual(self.reports(), {"tax/0001-INCOMPLETE": b"TAX  Page 1\r\n"})
+
+    def test_a_process_left_behind_does_not_hold_the_terminal(self):
+        clerk = self.start("trap '' HUP; sleep 100 & echo bye")
+        self.assertEqual(clerk.end(), 0)
+        self.assertEqual(clerk.screen, b"bye\r\n")
+
+    def test_input_from_a_pipe(self):
+        # Far more than a terminal buffers, to a ledger that writes as it reads.
+        keys = b"entry\n" * 100_000 + b"last"
+        command = [PROGRAM, "--reports", self.folder, "sh", "-c", "tee typed"]
+        subprocess.run(command, input=keys, stdout=subprocess.DEVNULL, timeout=PATIENCE, check=True)
+        self.assertEqual(pathlib.Path("typed").read_bytes(), keys)
+
+
+if __name__ == "__main__":
+    unittest.main()
