@@ -72,7 +72,7 @@ fn folder_name(heading: Str) -> Text {
 }
 
 // Numbers only rise, so that the oldest of a heading's reports always comes first.
-fn next_number(names: [Text]) -> Int {
+pub fn next_number(names: [Text]) -> Int {
   numbers = names.filter_map(name => Size.of(try name.cut('-').0.parse_digits(10)))
   (numbers.max() else 0) + 1
 }

@@ -1,13 +1,16 @@
 // deskprinter [OPTION]... PROGRAM [ARGUMENT]...
 import cli
 import exec
+import io
 import queue
 import sockets
 import system
 import tasks
-import ./filing { Desk }
+import ./documents
+import ./filing { Desk, Outcome }
 import ./ledger { Ledger }
 import ./relay { Ending }
+import ./spool
 
 // Runs PROGRAM on this terminal, and files what it sends to the terminal's printer as reports.
 data Options {
@@ -43,8 +46,8 @@ fn serve(ledger: Ledger, edit desk: Desk, wait: Duration, signals: sockets.Signa
     cable => tasks.all(
       () => tasks.uncanceled(forever, () => {
         loop {
-          match tasks.limit_waits(wait, () => queue.pop(cable)) {
-            :ok(bytes) => desk.print(bytes)
+          match tasks.limit_waits(wait, () => queue.pop_many(cable, queue_size)) {
+            :ok(pieces) => desk.print(pieces.flat_map(piece => piece))
             :not_yet => desk.go_quiet()
             :done => break
           }
@@ -63,39 +66,64 @@ fn serve(ledger: Ledger, edit desk: Desk, wait: Duration, signals: sockets.Signa
     )
   )
 
-  tasks.uncanceled(forever, () => desk.finish(was_interrupted: not ending.is_tidy))
   ending
 }
 
 fn say(message: Str) { Log.line("deskprinter: {system.unquoted_line(message)}") }
 
-fn main() -> u8 {
-  options = cli.read<Options>("deskprinter") catch e { return cli.report(e) }
-  folder: Path = options.reports?.path() else "reports"
-  var desk = Desk.open(folder, options.heading_line) catch e {
-    say("can't file reports in {e.unquoted()}")
-    return relay_failed
+// Tells the clerk what became of the reports, and returns whether they were all filed.
+fn announce(outcome: Outcome, folder: Path) -> Bool {
+  for filed in outcome.filed { say("filed {folder}/{filed.path}") }
+  e = outcome.failure else return true
+  if outcome.unsaved.is_empty() {
+    say("some reports aren't filed, and are kept for the next session: {e.unquoted()}")
+    return false
   }
+
+  say("some reports can't be saved, so here they are: {e.unquoted()}")
+  for report in outcome.unsaved {
+    documents.write_text(report, report.check(), piece => Stdout.write(piece))
+  }
+
+  false
+}
+
+fn recover_spools(root: io.Folder, folder: Path, heading_line: Int) {
+  for name in spool.names(root) {
+    found = filing.recover(root, name, heading_line) catch e {
+      say("can't recover what an earlier session printed: {e.unquoted()}")
+      continue
+    }
+
+    if found is some(outcome) { _ = announce(outcome, folder) }
+  }
+}
+
+fn run(options: Options, folder: Path) -> u8 {
+  root = io.Folder.open_or_create(folder)
+  var desk = Desk.open(root, options.heading_line)
+  recover_spools(root, folder, options.heading_line)
 
   command = exec.any_program(options.program.setting(), options.arguments.texts())
   ledger = Ledger.start(command) catch reason {
+    _ = desk.close(was_interrupted: false)
     say("can't run {options.program.text()}: {reason}")
     return if reason is :missing { not_found } else { not_runnable }
   }
 
-  (ending, signal) = sockets.until_signal([:term, :hup, :int, :quit], shutdown_time, () => {
-    sockets.receive_signals(
-      [:winch, :cont],
-      signals => serve(ledger, edit desk, options.wait, signals),
-    )
-  })
+  ((ending, outcome), signal) = sockets.until_signal(
+    [:term, :hup, :int, :quit],
+    shutdown_time,
+    () => {
+      ending = sockets.receive_signals([:winch, :cont], signals => {
+        serve(ledger, edit desk, options.wait, signals)
+      })
 
-  for filed in desk.filed { say("filed {folder}/{filed.path}") }
-  if desk.failure is some(e) {
-    say("couldn't file {desk.waiting.size.with_noun("report", "reports")}: {e.unquoted()}")
-    return relay_failed
-  }
+      (ending, tasks.uncanceled(forever, () => desk.close(was_interrupted: not ending.is_tidy)))
+    },
+  )
 
+  if not announce(outcome, folder) { return relay_failed }
   if signal is some(kind) { return kind.exit_code() }
   if ending.screen_failure is some(e) {
     say("the screen's output was lost: {e.unquoted()}")
@@ -103,4 +131,12 @@ fn main() -> u8 {
   }
 
   ending.exit_code
+}
+
+fn main() -> u8 {
+  options = cli.read<Options>("deskprinter") catch e { return cli.report(e) }
+  run(options, options.reports?.path() else "reports") catch e {
+    say("can't file reports in {e.unquoted()}")
+    relay_failed
+  }
 }
