@@ -62,6 +62,14 @@ pub fn Ledger.send(self, edit keys: List<u8>) {
   if Net.write_some(@terminal, keys) is :sent(count) { keys.remove_range(0, count) }
 }
 
+// Whether the terminal itself would put these keys in the ledger's output, with none that
+// interrupts the ledger among them.
+pub fn Ledger.would_only_echo(self, keys: [u8]) -> Bool {
+  :ok(modes) = Exec.modes(@terminal) else return false
+  interrupts = keys.has(modes.character(:intr)) or keys.has(modes.character(:quit))
+  modes.has(:echo) and not (modes.has(:isig) and interrupts)
+}
+
 // Returns the exit code as a shell reports it, or none if the wait was canceled.
 pub fn Ledger.wait_for_exit(self) -> u8? { exit_code(exec.wait_for_end(@child)) }
 

@@ -12,6 +12,9 @@ const max_waiting_keys = 65_536
 const key_retry_time = 20ms
 const end_of_file: u8 = 0x04
 
+// A ledger that's silent for this long with the printer on may be waiting for a key.
+const key_hold_time = 10s
+
 // How long the ledger, and then the screen, get to finish after a hang-up.
 const hang_up_time = 3s
 
@@ -23,6 +26,7 @@ pub data Ending { exit_code: u8, is_tidy: Bool, screen_failure: io.Error? }
 
 type Relay {
   switch: Switch,
+  last_output: MonotonicTime,
   keys: List<u8> = [],
   has_keyboard: Bool = true,
   unshown: List<u8> = [],
@@ -32,7 +36,8 @@ type Relay {
 // Relays until the ledger ends, the screen goes away or this task is canceled. `print` gets what's
 // meant for the printer.
 pub fn run(ledger: Ledger, signals: sockets.SignalQueue, print: fn([u8])) -> Ending {
-  var relay = Relay { switch: Switch.new() }, exit_code: u8? = none
+  var relay = Relay { switch: Switch.new(), last_output: Clock.monotonic() }
+  var exit_code: u8? = none
   mode_before = take_keyboard()
   while exit_code is none and relay.screen_failure is none and not tasks.is_canceled() {
     exit_code = relay.take_turn(ledger, signals, print)
@@ -66,10 +71,11 @@ fn Relay.take_turn(
     () => tasks.sleep(if @keys.is_empty() { forever } else { key_retry_time }),
   )
 
+  if not output.is_empty() { @last_output = Clock.monotonic() }
   @deliver(@switch.route(output), print)
   @show()
   @take_keys(typed)
-  if not @keys.is_empty() { ledger.send(edit @keys) }
+  if not @keys.is_empty() and not @holds_keys(ledger) { ledger.send(edit @keys) }
 
   // A shell resets the terminal while this program is stopped.
   if signal is some(:cont) { _ = take_keyboard() }
@@ -102,6 +108,13 @@ fn Relay.show(edit self) {
   }
 
   @unshown.clear()
+}
+
+// Keys that are typed ahead wait while the printer is on, or their echo would land in the report.
+fn Relay.holds_keys(self, ledger: Ledger) -> Bool {
+  @switch.device is :printer
+    and Clock.monotonic() - @last_output < key_hold_time
+    and ledger.would_only_echo(@keys)
 }
 
 fn Relay.wait_for_keys(self) -> Stdin.read {

@@ -103,6 +103,29 @@ class RelayTest(unittest.TestCase):
         clerk.type(b"\x03")
         self.assertEqual(clerk.end(), 7)
 
+    def test_typing_ahead_stays_out_of_the_report(self):
+        clerk = self.start(
+            f"printf 'ready{ON}TAX  Page 1\\n'; for n in 1 2 3 4 5 6 7 8; do sleep .3; printf .; done;"
+            f"printf '{OFF}'; read key; echo got $key"
+        )
+        clerk.see(b"ready")
+        clerk.type(b"42\r")
+        self.assertEqual(clerk.end(), 0)
+        self.assertEqual(clerk.screen, b"ready42\r\ngot 42\r\n")
+        self.assertEqual(self.reports(), {"tax/0001": b"TAX  Page 1\r\n........"})
+
+    def test_ctrl_c_stops_a_report(self):
+        clerk = self.start(f"printf 'ready{ON}TAX  Page 1\\n'; while :; do sleep .1; echo; done")
+        clerk.see(b"ready")
+        clerk.type(b"\x03")
+        self.assertEqual(clerk.end(), 128 + signal.SIGINT)
+
+    def test_a_ledger_that_waits_with_the_printer_on_gets_its_key(self):
+        clerk = self.start(f"printf 'ready{ON}'; read key; printf '{OFF}got %s' $key")
+        clerk.see(b"ready")
+        clerk.type(b"y\r")
+        clerk.see(b"got y")
+
     def test_a_signal_keeps_the_last_words(self):
         clerk = self.start(
             f"trap \"printf '{ON}bye'; exit\" HUP; printf '{ON}TAX  Page 1\\n{OFF}ready';"
