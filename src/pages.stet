@@ -115,7 +115,7 @@ fn page_tops(sheet: [Line]) -> List<Int> {
   var numbered = sheet.find_where(line => line.label is not none) else return tops
   is_in_header = numbered < header_lines and not sheet[..numbered].any(line => line.has_money)
   for at in numbered + 1..sheet.size {
-    if not numbers_another_page(sheet[numbered..=at], is_last: is_last_line(sheet, at)) { continue }
+    if not numbers_another_page(sheet, numbered, at) { continue }
     tops.push(
       numbered
         + 1
@@ -131,16 +131,21 @@ fn page_tops(sheet: [Line]) -> List<Int> {
   tops
 }
 
-fn is_last_line(sheet: [Line], at: Int) -> Bool {
-  sheet[at + 1..].all(line => line.role is :end_mark)
+// Whether the page number on line `at` is another page's than the one on line `numbered`.
+fn numbers_another_page(sheet: [Line], numbered: Int, at: Int) -> Bool {
+  (first, line) = (sheet[numbered], sheet[at])
+  label = line.label else return false
+  if label.number == first.label?.number and is_footer(sheet[numbered..at], sheet[at + 1..]) {
+    return false
+  }
+
+  label.stands_apart or line.title == first.title
 }
 
-// `span` runs from a line that has a page's number to a later line, which is the one in question.
-fn numbers_another_page(span: [Line], is_last: Bool) -> Bool {
-  (first, line) = (span[0], span[span.size - 1])
-  label = line.label else return false
-  if is_last and label.number == first.label?.number { return false }  // A footer repeats it.
-  label.stands_apart or line.title == first.title
+// A footer is a page's last line, but for an end mark, which may come above or below it.
+fn is_footer(above: [Line], below: [Line]) -> Bool {
+  [next] = below else return below.is_empty()
+  next.role is :end_mark and not above.any(line => line.role is :end_mark)
 }
 
 // Where the next header starts in `between`, the lines between two page numbers. It's taken to

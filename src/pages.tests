@@ -37,6 +37,7 @@ test "without form feeds, each page number has a page of its own" {
   pages: List<Text> = each(
     ["Acme\nBook  Page 1\nPens 1.00\nmemo\n", "Acme\nBook  Page 2\nInk 2.00\n"],
     ["Book page 1\nPens 1.00\n", "Book page 1\nPens 1.00\n", "Tax  Page 1\nmemo\n"],
+    ["Book  Page 1\nEnd of report\n", "Rejects  Page 1\nEnd of report\n"],
     ["Book  Page 1\nEnd of report\n", "Acme\nTax  Page 1\nInk 2.00\n"],
     ["Book\nPens 1.00\nPage 1\n", "Book\nInk 2.00\nPage 2\nEnd of report\n", "Tax\nPage 1\n"],
   )
@@ -45,6 +46,7 @@ test "without form feeds, each page number has a page of its own" {
 
 test "a footer or a memo doesn't start a page" {
   expect split("Book  Page 1\nAdvert, front page 1\nPens 1.00\nPage 1\n^L").size == 1
+  expect split("Book  Page 1\n{each("Page 1\nEnd of report", "End of report\nPage 1")}").size == 1
 }
 
 table Scrap | text: Str {
