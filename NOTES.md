@@ -10,6 +10,9 @@ SPEC.md has no sample of the ledger's output, so these are decided without one.
 - **Is a report complete if nothing marks its last page?** We say yes, unless it promises more, by
   "page 2 of 3" or by a total that's carried forward. Pages lost from the end of such a report
   can't be noticed.
+- **How long does the ledger pause within a report?** We assume under 30 seconds, after a whole page
+  that promises no more. After a longer pause, the pages so far are filed as a complete report, and
+  the rest as an incomplete one. `--wait` changes the time.
 
 ## Rules that must always hold
 1. Everything that the ledger sends shows up on my screen or in a report, once and in order, even
@@ -19,3 +22,34 @@ SPEC.md has no sample of the ledger's output, so these are decided without one.
 4. A reprint never overwrites or changes a report that's already filed.
 5. A report that's printed in several bursts is filed as one, and two reports aren't filed as one.
 6. I can keep working while a report prints, and I get my terminal back as it was.
+
+## Other rules
+- A page ends at a form feed. On paper without them, each page number starts a page, or ends one if
+  it's in the footer. Blank pages aren't counted, and blank paper after the last report isn't filed.
+- A page number is `PAGE 2`, `PAGE NO. 2`, `PAGE 2 OF 5` or `PAGE 2/5`, in any case, and not after
+  `TO`, `FROM`, `ON` or `SEE`. On a line with an amount, it has to end the line, in its own column.
+- A heading leaves out page numbers, dates, times and "continued". With none, it's `untitled`.
+- A page joins the report before it if its number is higher, or it has none, and it has the same
+  heading or brings forward the totals that were carried. Page 1 always starts a report.
+- Totals are labeled `CARRIED FORWARD`, `CARRY FORWARD`, `C/F`, `BROUGHT FORWARD`, `BALANCE FORWARD`
+  or `B/F`, and `FWD` may stand for `FORWARD` or `F`. A page's first run of brought lines and its
+  last run of carried lines count. Their amounts are compared in order, and not by column.
+- An amount has two decimal places or none. `-5.00`, `5.00-` and `(5.00)` are equal, and `5.00 CR`
+  only equals `5.00 CR`. A total that can't be read, or that's on only one of the two pages, makes
+  the report incomplete.
+- The first page may bring an opening balance forward. The last may carry a closing one only if it's
+  marked as the last, by `PAGE 3 OF 3`, `END OF REPORT` or `END OF LISTING`.
+- A report is filed when the form feed after its marked last page arrives, when a page of the next
+  one has ended, or when the session ends. A pause of `--wait` files it too, if it promises no more
+  and its last page has a form feed, an end mark or a closing `TOTAL`.
+- If the session ends with the printer on, by a signal or with an exit code other than 0, the report
+  that's open is incomplete, unless its last page is marked. So is one recovered after a crash.
+- A crash just as a report is filed may file it a second time. Recovery uses the recovering
+  session's `--heading-line`.
+- Different characters that are struck in one column are all kept, on extra lines. Font commands are
+  dropped, and bytes that aren't UTF-8 are read as Latin-1. printed.prn has them all as they came.
+- While the printer is on and the terminal echoes, typed keys wait, unless they include Ctrl-C or
+  Ctrl-\ or the ledger has been silent for 10 seconds. A key that's typed in the instant before the
+  printer goes on can still be echoed into the report, as on a real terminal.
+- SIGTERM, SIGINT, SIGQUIT or a closed window hangs up on the ledger, which gets about 4 seconds to
+  end. When standard input ends, the ledger gets Ctrl-D twice.

@@ -58,6 +58,7 @@ pub fn Printer.go_quiet(edit self) -> List<Report> {
 // Returns every report, whether it's finished or not. Only blank paper stays behind.
 pub fn Printer.finish(edit self, was_interrupted: Bool) -> List<Report> {
   claim bytes_in(result) + held_by(self) == held_by(old self)
+  claim @open.is_empty()
 
   var reports = bind(edit @open, @pager.eject())
   if not @open.is_empty() {
