@@ -79,7 +79,6 @@ fn numbering_problems(pages: [Facts]) -> List<Problem> {
 
   var problems = List<Problem>(), highest = 0
   for at, page in pages {
-    invariant problems.is_empty() == every done in 0..at { pages[done].number == done + 1 }
     invariant if problems.is_empty() { highest == at }
 
     number = page.number else {

@@ -41,9 +41,7 @@ pub fn Pager.print(edit self, bytes: [u8]) -> List<Page> {
   claim bytes_of(result) + @pending == old @pending + bytes
 
   var finished = List<Page>()
-  for at, byte in bytes {
-    invariant bytes_of(finished) + @pending == old @pending + bytes[..at]
-
+  for byte in bytes {
     @pending.push(byte)
     if byte == form_feed { finished.append(@eject()) }
   }

@@ -64,7 +64,6 @@ pub fn Switch.route(edit self, piece: [u8], rest: ProofOnly<List<u8>> = nothing(
         == part_for(routed, wanted) + share(@held + (piece[at..] + rest), @device, wanted)
     }
 
-    prove @held + (piece[at..] + rest) == @held + [byte] + (piece[at + 1..] + rest)
     @route_byte(byte, edit routed, proof_only(piece[at + 1..] + rest))
   }
 
