@@ -23,6 +23,7 @@ pub fn file(archive: io.Folder, report: Report) -> Filed {
   // free.
   claim before io.Folder.save_with(_, path, _, _, _) { path.starts_with(".draft/") }
   claim before io.Folder.remove_tree(_, path, _) { path == ".draft" }
+  claim before io.Folder.rename_new(_, from, _, _, _) { from == ".draft" }
   claim never uses files except [
     io.Folder.lock,
     io.Folder.list_names,
