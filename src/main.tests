@@ -1,7 +1,7 @@
 // These tests run the real main on a simulated machine, with a scripted ledger.
 import exec { Script, ScriptStep }
 import server/scenarios { CommandResult, becomes_true, read_file, run_command, start_command }
-import ./samples { day_book, form_feed }
+import ./samples { day_book, form_feed, paper }
 
 const on = "\u{1b}[5i"
 const off = "\u{1b}[4i"
@@ -184,5 +184,39 @@ test "two clerks who print the same report at once get a copy each" {
     results = tasks.map_index(2, _ => run_command("ledger"))
     expect results.all(result => result.exit_code == 0)
     expect archived() == ["reports/day-book/0001/printed.prn", "reports/day-book/0002/printed.prn"]
+  })
+}
+
+// Prints the pages in one session, which has to file just these reports, and then runs `scene`.
+fn with_filed(pages: [Str], reports: [Str], scene: fn()) {
+  with_ledger([:stdout("{on}{paper(pages)}{off}")], () => {
+    expect run_command("ledger").exit_code == 0
+    expect archived() == reports.map(report => "reports/{report}/printed.prn")
+    scene()
+  })
+}
+
+fn text_of(report: Str) -> Text {
+  read_file("reports/{report}/report.txt") else panic("it was filed")
+}
+
+test "a report that stops at a promise of more is incomplete" {
+  with_filed(
+    ["DAY BOOK   PAGE 1 / Pens 1.00 / Continued on page 2"],
+    ["day-book/0001-INCOMPLETE"],
+    () => {
+      expect text_of("day-book/0001-INCOMPLETE").lines()[1]
+        == "*** Page 1 promises another page, but no page follows it."
+    },
+  )
+}
+
+test "a promised page is waited for" {
+  first = paper(["DAY BOOK   PAGE 1 / Pens 1.00 / *** CONTINUED ***"])
+  second = paper(["DAY BOOK   PAGE 2 / (continued) / Ink 2.00"])
+  with_ledger([:stdout("{on}{first}{off}"), :sleep(3s), :stdout("{on}{second}{off}")], () => {
+    expect run_command("--wait 1s ledger").exit_code == 0
+    expect archived() == ["reports/day-book/0001/printed.prn"]
+    expect printed("day-book/0001") == first + second
   })
 }

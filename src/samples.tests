@@ -19,3 +19,8 @@ pub fn report_of(text: Str) -> Report {
   var printer = Printer.new(1)
   (printer.print(text) + printer.finish(was_interrupted: false))[0]
 }
+
+// Each page ends in a form feed, and " / " parts its lines.
+pub fn paper(pages: [Str]) -> Text {
+  pages.map(page => "{page.replace(" / ", "\r\n")}\r\n{form_feed}").join("")
+}
