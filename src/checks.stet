@@ -27,6 +27,7 @@ pub spec fn is_sound(pages: [Facts], was_interrupted: Bool) -> Bool {
       pages[at - 1].carried == pages[at].brought and pages[at].brought is not :unreadable
     })
     and (says_it_is_last or (last.carried is :absent and not was_interrupted))
+    and (not last.ends_with_continued or last.has_end_mark or last.of == pages.size)
 }
 
 // `was_interrupted` means that printing stopped for some other reason than that the ledger was
@@ -44,6 +45,11 @@ pub fn check(pages: [Facts], was_interrupted: Bool) -> Findings {
   // A total that changes between two pages always marks the report, with page numbers or without.
   claim every at in 1..pages.size {
     if pages[at - 1].carried != pages[at].brought { result.verdict is :incomplete }
+  }
+
+  // So does a last page that says "continued" and isn't marked as the last.
+  claim if pages.last() is some(last) and last.ends_with_continued and not last.has_end_mark {
+    result.verdict is :incomplete or (last.of is not none and last.of == last.number)
   }
 
   is_numbered = pages.any(page => page.number is not none)

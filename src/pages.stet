@@ -17,6 +17,7 @@ pub data Facts {
   brought: Totals = :absent,
   carried: Totals = :absent,
   has_end_mark: Bool = false,
+  ends_with_continued: Bool = false,  // as in "Continued on page 3"
   // Whether the page was printed to its foot, as a form feed, an end mark or a closing total shows.
   is_whole: Bool = true,
 }

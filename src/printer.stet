@@ -97,6 +97,8 @@ fn follows(previous: Facts, page: Facts) -> Bool {
 }
 
 fn looks_finished(last: Facts) -> Bool {
+  claim if last.ends_with_continued { result == checks.is_marked_last(last) }
+
   if checks.is_marked_last(last) { return true }
   last.is_whole and last.carried is :absent and (last.of else 0) <= (last.number else 0)
 }

@@ -112,3 +112,67 @@ test "each job comes out as one report, with the verdict that its damage calls f
   expect reports.map(report => copy report.heading())
     == jobs.map(job => job.heading.name.upper_ascii())
 }
+
+table Continued | text: Str {
+  continued     | "Continued"
+  cont          | "CONT"
+  contd         | "contd."
+  cont_d        | "Cont'd"
+}
+
+table Onward          | text: Str {
+  unsaid              | ""
+  on_page             | " on page 2"
+  on_page_in_brackets | " (on  page 2)"
+  on_next_page        | " ON NEXT PAGE"
+  overleaf            | " - overleaf"
+}
+
+table Frame | before: Str | after: Str {
+  bare      | ""          | ""
+  round     | "("         | ")"
+  square    | "   ["      | "]"
+  angled    | "<< "       | " >>"
+  stars     | "***"       | "***"
+  dots      | "..."       | "."
+  dashes    | "--"        | "--"
+  ruled     | "-----\r\n" | "\r\n\r\n-----"
+}
+
+// Where a page has its number. A footer may come above or below the page's closing line.
+type Numbering = header | second_line | footer_above | footer_below | header_and_footer
+
+fn Numbering.page(self, heading: Str, number: Int, closing: Str) -> Text {
+  label = "PAGE {number}"
+  entries = if number > 1 { "(continued)\r\nInk 2.00" } else { "Total 1.00" }
+  match self {
+    :header => "{heading}   {label}\r\n{entries}\r\n{closing}"
+    :second_line => "{heading}\r\n{label}\r\n{entries}\r\n{closing}"
+    :footer_above => "{heading}\r\n{entries}\r\n{label}\r\n{closing}"
+    :footer_below => "{heading}\r\n{entries}\r\n{closing}- {label} -\r\n"
+    :header_and_footer => "{heading}   {label}\r\n{entries}\r\n{label}\r\n{closing}"
+  }
+}
+
+test "a report that promises a page waits for it, and is complete only if it comes" (
+  continued: Continued,
+  onward: Onward,
+  frame: Frame,
+  numbering: Numbering,
+  has_form_feeds: Bool,
+) {
+  // Without form feeds, each page number has a page of its own.
+  feed = if has_form_feeds or numbering is :header_and_footer { form_feed } else { "" }
+  promise = "{frame.before}{continued.text}{onward.text}{frame.after}\r\n"
+  sequels: List<(Text, List<Text>)> = [
+    ("", ["BOOK, 1, incomplete"]),
+    (numbering.page("BOOK", 2, ""), ["BOOK, 2, complete"]),
+    (numbering.page("TAX", 1, ""), ["BOOK, 1, incomplete", "TAX, 1, complete"]),
+  ]
+  for (sequel, expected) in sequels {
+    var printer = Printer.new(1)
+    expect printer.print(numbering.page("BOOK", 1, promise) + feed).is_empty()
+    expect summaries(printer.go_quiet()) == []
+    expect summaries(printer.print(sequel) + printer.finish(was_interrupted: false)) == expected
+  }
+}
