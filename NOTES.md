@@ -39,6 +39,12 @@ SPEC.md has no sample of the ledger's output, so these are decided without one.
   the report incomplete.
 - The first page may bring an opening balance forward. The last may carry a closing one only if it's
   marked as the last, by `PAGE 3 OF 3`, `END OF REPORT` or `END OF LISTING`.
+- A page promises another if its last line of words is `CONTINUED`, `CONT`, `CONTD` or `CONT'D`,
+  alone or followed by `ON PAGE n`, `ON NEXT PAGE` or `OVERLEAF`, in any case and with any
+  punctuation. Lines with only a page number, a date or a time don't count. If no page follows, the
+  report is incomplete and its top names that page, unless the page is marked as the last.
+- "(continued)" above a page's entries promises nothing. On paper without form feeds, one that
+  could end a page or start the next is taken to end the first.
 - A report is filed when the form feed after its marked last page arrives, when a page of the next
   one has ended, or when the session ends. A pause of `--wait` files it too, if it promises no more
   and its last page has a form feed, an end mark or a closing `TOTAL`.

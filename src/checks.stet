@@ -12,6 +12,7 @@ pub type Problem =
   | wrong_count(page: Int, of: Int)
   | totals_differ(from: Int, carried: Totals, to: Int, brought: Totals)
   | carried_to_nowhere(page: Int)
+  | continued_to_nowhere(page: Int)
   | cut_off
 
 pub data Findings { verdict: Verdict, problems: List<Problem> }
@@ -133,6 +134,13 @@ fn ending_problems(pages: [Facts], was_interrupted: Bool) -> List<Problem> {
   var problems = List<Problem>()
   if is_marked_last(pages[at]) { return problems }
   if pages[at].carried is not :absent { problems.push(:carried_to_nowhere(page_name(pages, at))) }
+
+  // "Page 3 of 3" outranks "continued", even if no form feed has followed it.
+  is_counted_last = pages[at].of is not none and pages[at].of == pages[at].number
+  if pages[at].ends_with_continued and not is_counted_last {
+    problems.push(:continued_to_nowhere(page_name(pages, at)))
+  }
+
   if was_interrupted { problems.push(:cut_off) }
   problems
 }
@@ -149,6 +157,7 @@ pub fn Problem.text(self) -> Text {
       "Page {page} says that the report has {of.with_noun("page", "pages")}, but it has more."
     :totals_differ(from, carried, to, brought) => "Page {from} carries forward {totals_text(carried)}, and page {to} brings forward {totals_text(brought)}."
     :carried_to_nowhere(page) => "Page {page} carries a total forward, but no page follows it."
+    :continued_to_nowhere(page) => "Page {page} promises another page, but no page follows it."
     :cut_off => "Printing was cut off before the report said that it had ended."
   }
 }

@@ -1,5 +1,5 @@
 // Recognizes what one printed line says about its report: a heading, a page number, a total that's
-// carried, or the end.
+// carried, that it's continued, or the end.
 import unicode
 import ./amounts { Amount }
 import ./overprint
@@ -17,7 +17,12 @@ pub data Line {
   role: Role,
   has_money: Bool,
   has_text: Bool,
+  // Whether the whole line is "Continued", "Cont'd on page 3" or the like.
+  says_continued: Bool = false,
 }
+
+// A page number, a date or a row of dashes doesn't count.
+pub fn Line.has_words(self) -> Bool { @says_continued or not @title.is_empty() }
 
 // The size of the first line of `printed`, with the line feed, vertical tab or form feed at its
 // end.
@@ -31,6 +36,17 @@ pub fn first_size(printed: [u8]) -> Size {
 pub fn read(printed: [u8]) -> Line {
   rows = overprint.resolve(printed)
   text = unicode.upper(rows[0].text())
+  if says_continued(text) {
+    return Line {
+      title: "",
+      label: none,
+      role: :other,
+      has_money: false,
+      has_text: true,
+      says_continued: true,
+    }
+  }
+
   var words = without_stamps(split_words(text))
   label = take_page_label(edit words, text)
   has_money = words.any(word => amounts.is_money(word))
@@ -52,9 +68,27 @@ fn split_words(text: Str) -> List<Text> {
   spaced.utf8_lossy().words().map(word => copy word)
 }
 
+fn says_continued(text: Str) -> Bool {
+  if not text.contains("CONT") { return false }  // This spares most lines the splitting.
+  words: List<Text> = unicode
+    .split_where(text, char => not (is_alphanumeric(char) or char == '\''))
+    .filter(word => not word.is_empty())
+    .map(word => copy word)
+  if not is_continued(words[0]) { return false }
+  match words[1..] {
+    [] | ["OVERLEAF"] | ["ON", "NEXT", "PAGE"] => true
+    ["ON", "PAGE", number] => is_number(number)
+    else => false
+  }
+}
+
+fn is_continued(word: Str) -> Bool { word is "CONTINUED" | "CONT" | "CONT'D" | "CONTD" }
+
+fn is_alphanumeric(char: Char) -> Bool { char.is_digit() or unicode.is_letter(char) }
+
 fn is_title_word(word: Str) -> Bool {
-  if word.trim_chars(brackets) is "CONTINUED" | "CONT" | "CONT'D" | "CONTD" { return false }
-  word == "&" or word.chars.any(char => char.is_digit() or unicode.is_letter(char))
+  if is_continued(word.trim_chars(brackets)) { return false }
+  word == "&" or word.chars.any(is_alphanumeric)
 }
 
 const brackets = ascii_set("().")

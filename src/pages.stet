@@ -113,17 +113,23 @@ fn page_tops(sheet: [Line]) -> List<Int> {
   var tops: List<Int> = [0]
   var numbered = sheet.find_where(line => line.label is not none) else return tops
   is_in_header = numbered < header_lines and not sheet[..numbered].any(line => line.has_money)
+  is_below_entries = sheet[..numbered].any(line => line.has_money and line.role is not :brought(_))
   for at in numbered + 1..sheet.size {
-    if not numbers_another_page(sheet, numbered, at) { continue }
-    tops.push(
-      numbered
-        + 1
-        + if is_in_header {
-          header_start(sheet[numbered + 1..at], sheet[tops[tops.size - 1]..numbered])
-        } else {
-          Int(sheet[numbered + 1].role is :end_mark)
-        }
-    )
+    if not numbers_another_page(sheet, numbered, at, is_below_entries) { continue }
+    between = sheet[numbered + 1..at]
+    start = if is_in_header {
+      header_start(
+        between,
+        sheet[tops[tops.size - 1]..numbered],
+        is_page_1: sheet[at].label?.number == 1,
+      )
+    } else if sheet[numbered + 1].role is :end_mark {
+      1
+    } else {
+      continued_size(between)
+    }
+
+    tops.push(numbered + 1 + start)
     numbered = at
   }
 
@@ -131,28 +137,43 @@ fn page_tops(sheet: [Line]) -> List<Int> {
 }
 
 // Whether the page number on line `at` is another page's than the one on line `numbered`.
-fn numbers_another_page(sheet: [Line], numbered: Int, at: Int) -> Bool {
+fn numbers_another_page(sheet: [Line], numbered: Int, at: Int, is_below_entries: Bool) -> Bool {
   (first, line) = (sheet[numbered], sheet[at])
   label = line.label else return false
   if label.number == first.label?.number and is_footer(sheet[numbered..at], sheet[at + 1..]) {
-    return false
+    // It repeats the header's number, unless the first was just such a footer, below the entries.
+    return line.title == first.title and is_below_entries
   }
 
   label.stands_apart or line.title == first.title
 }
 
-// A footer is a page's last line, but for an end mark, which may come above or below it.
+// A footer is a page's last line, but for an end mark or a "continued", which may come above or
+// below it.
 fn is_footer(above: [Line], below: [Line]) -> Bool {
-  [next] = below else return below.is_empty()
-  next.role is :end_mark and not above.any(line => line.role is :end_mark)
+  if below.is_empty() { return true }
+  size = continued_size(below)
+  only_closes = (size > 0 and not below[size..].any(line => line.has_words()))
+    or (below.size == 1 and below[0].role is :end_mark)
+  only_closes and not above.any(line => line.role is :end_mark)
+}
+
+// How many lines it takes to get past a "continued" that's the next thing said, or 0 if it isn't.
+fn continued_size(next: [Line]) -> Int {
+  at = next.find_where(line => line.has_words() or line.label is not none) else return 0
+  if next[at].says_continued { at + 1 } else { 0 }
 }
 
 // Where the next header starts in `between`, the lines between two page numbers. It's taken to
 // have as many lines over its page number as the last one did, or all that follow an end mark.
-fn header_start(between: [Line], last_header: [Line]) -> Int {
+fn header_start(between: [Line], last_header: [Line], is_page_1: Bool) -> Int {
   if between.find_last_where(line => line.role is :end_mark) is some(mark) { return mark + 1 }
   body_size = between.find_last_where(line => line.has_money or line.role is not :other) else -1
-  max(body_size + 1, between.size - last_header.size)
+  start = max(body_size + 1, between.size - last_header.size)
+
+  // A "continued" is the foot of the page before, unless it's under a later page's heading.
+  if not is_page_1 { return start + continued_size(between[start..]) }
+  max(start, (between.find_last_where(line => line.says_continued) else -1) + 1)
 }
 
 fn facts_of(page: [Line], heading_line: Int, is_fed_out: Bool) -> Facts {
@@ -167,6 +188,7 @@ fn facts_of(page: [Line], heading_line: Int, is_fed_out: Bool) -> Facts {
     brought: brought_totals(page),
     carried: carried_totals(page),
     has_end_mark,
+    ends_with_continued: page.last_where(line => line.has_words())?.says_continued == true,
     is_whole: is_fed_out or has_end_mark or ends_with_total,
   }
 }

@@ -100,5 +100,6 @@ fn looks_finished(last: Facts) -> Bool {
   claim if last.ends_with_continued { result == checks.is_marked_last(last) }
 
   if checks.is_marked_last(last) { return true }
+  if last.ends_with_continued { return false }
   last.is_whole and last.carried is :absent and (last.of else 0) <= (last.number else 0)
 }

@@ -176,3 +176,21 @@ test "a report that promises a page waits for it, and is complete only if it com
     expect summaries(printer.print(sequel) + printer.finish(was_interrupted: false)) == expected
   }
 }
+
+test "other uses of the word promise nothing, and a marked last page stays the last" {
+  page = each(
+    "BOOK  Page 1\n(continued)\nPens 1.00\n",
+    "BOOK  Page 1\nPens 1.00\nContinued\nSigned for Acme\n",
+    "BOOK  Page 1\nContinued losses\n",
+    "BOOK  Page 1\nContinued on page 2  5.00\n",
+    "BOOK  Page 1\nDiscontinued\n",
+    "BOOK  Page 1 of 1\nPens 1.00\nContinued\n",
+    "BOOK  Page 1\nEnd of report\nContinued\n",
+  )
+  expect print_all("{page}{each("", form_feed)}") == ["BOOK, 1, complete"]
+}
+
+test "a promise counts without page numbers" {
+  expect print_all("BOOK\nContinued{form_feed}") == ["BOOK, 1, incomplete"]
+  expect print_all("BOOK\nContinued{form_feed}BOOK\nInk 2.00") == ["BOOK, 2, unchecked"]
+}
