@@ -220,3 +220,23 @@ test "a promised page is waited for" {
     expect printed("day-book/0001") == first + second
   })
 }
+
+const headed_page = "DAY BOOK   PAGE 1 / Details  Amount / Pens 1.00"
+const page_with_column_titles = "PAGE 2 / Details  Amount / Ink 2.00"
+const page_with_only_entries = "PAGE 3 / Tape 3.00 / END OF REPORT"
+
+test "a report with its heading only on page 1 is filed as one" {
+  pages = [headed_page, page_with_column_titles, page_with_only_entries]
+  with_filed(pages, ["day-book/0001"], () => { expect printed("day-book/0001") == paper(pages) })
+}
+
+test "a report with its heading only on page 1 is incomplete if it loses a page" {
+  with_filed([headed_page, page_with_only_entries], ["day-book/0001-INCOMPLETE"], () => {
+    expect text_of("day-book/0001-INCOMPLETE").lines()[1] == "*** Page 2 is missing."
+  })
+}
+
+test "a page with a heading of its own stays out of the report before it" {
+  pages = ["DAY BOOK   PAGE 1 / Pens 1.00", "VAT RETURN   PAGE 2 / Ink 2.00"]
+  with_filed(pages, ["day-book/0001", "vat-return/0001-INCOMPLETE"], () => {})
+}
