@@ -194,3 +194,61 @@ test "a promise counts without page numbers" {
   expect print_all("BOOK\nContinued{form_feed}") == ["BOOK, 1, incomplete"]
   expect print_all("BOOK\nContinued{form_feed}BOOK\nInk 2.00") == ["BOOK, 2, unchecked"]
 }
+
+// How a page after the first begins, if it's printed at all. # is its number, and @ the heading.
+table Opening     | text: Str {
+  lost            | ""
+  heading         | "@   PAGE #\r\nInk 2.00"
+  column_titles   | "PAGE #\r\nDetails  Amount\r\nInk 2.00"
+  numbered_titles | "DETAILS     AMOUNT   PAGE #\r\nInk 2.00"
+  entry           | "PAGE #\r\nTape #.00"
+  continued       | "PAGE #\r\n[continued]\r\nTape #.00"
+  continued_from  | "PAGE #\r\n(Continued from page 1)\r\nTape #.00"
+  nothing         | "PAGE #"
+}
+
+// A report that carries no totals. A stray is a later page of some other report, printed after it.
+data Listing { heading: Heading, later: List<Opening>, has_end_page: Bool, has_stray: Bool }
+
+fn Listing.text(self, feed: Str) -> Text {
+  var text = "{@heading}   PAGE 1\r\nDetails  Amount\r\nPens 1.00\r\n{feed}"
+  for at, opening in @later {
+    if opening is :lost { continue }
+    text.add("{opening.text.replace("#", "{at + 2}").replace("@", @heading.name)}\r\n{feed}")
+  }
+
+  if @has_end_page {
+    text.add("PAGE {@later.size + 2}\r\nEND OF REPORT\r\n{feed}")
+  }
+
+  text
+}
+
+// A lost page shows only if a later one is printed.
+fn Listing.shows_a_gap(self) -> Bool {
+  first_lost = @later.find(:lost) else return false
+  @has_end_page or @later[first_lost..].any(opening => opening is not :lost)
+}
+
+test "a report is filed as one however its later pages begin, and takes no other report's page" (
+  listings: List<Listing>,
+  has_form_feeds: Bool,
+) {
+  feed = if has_form_feeds { form_feed } else { "" }
+  var expected = List<(Text, checks.Verdict)>()
+  for listing in listings {
+    expected.push((listing.text(feed), if listing.shows_a_gap() { :incomplete } else { :complete }))
+    if listing.has_stray {
+      other = if listing.heading is :rent { Heading.sales } else { Heading.rent }
+      number = listing.later.size + 3
+      expected.push(
+        ("{other}   PAGE {number}\r\nDetails  Amount\r\nInk 2.00\r\n{feed}", :incomplete)
+      )
+    }
+  }
+
+  var printer = Printer.new(1)
+  reports = printer.print(expected.map(each => copy each.0).join(""))
+    + printer.finish(was_interrupted: false)
+  expect reports.map(report => (report.printed().utf8_lossy(), report.check().verdict)) == expected
+}
