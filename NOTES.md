@@ -28,9 +28,14 @@ SPEC.md has no sample of the ledger's output, so these are decided without one.
   it's in the footer. Blank pages aren't counted, and blank paper after the last report isn't filed.
 - A page number is `PAGE 2`, `PAGE NO. 2`, `PAGE 2 OF 5` or `PAGE 2/5`, in any case, and not after
   `TO`, `FROM`, `ON` or `SEE`. On a line with an amount, it has to end the line, in its own column.
-- A heading leaves out page numbers, dates, times and "continued". With none, it's `untitled`.
+- A heading leaves out page numbers, dates, times, "continued" and "continued from page 1". With
+  none, it's `untitled`.
 - A page joins the report before it if its number is higher, or it has none, and it has the same
   heading or brings forward the totals that were carried. Page 1 always starts a report.
+- A page has no heading of its own if the line that would be its heading is absent, holds an amount
+  with cents, is the end mark, or has the same words as a line of the report's first page. Such a
+  page also joins, but only if it has a number, and that's higher than the one before. A page before
+  it with no number counts as page 1.
 - Totals are labeled `CARRIED FORWARD`, `CARRY FORWARD`, `C/F`, `BROUGHT FORWARD`, `BALANCE FORWARD`
   or `B/F`, and `FWD` may stand for `FORWARD` or `F`. A page's first run of brought lines and its
   last run of carried lines count. Their amounts are compared in order, and not by column.

@@ -135,7 +135,15 @@ fn take_page_label(edit words: List<Text>, text: Str) -> PageLabel? {
     }
 
     at += size
-    if kept.last() is some("TO" | "FROM" | "ON" | "SEE") { continue }  // It's about another page.
+    if kept.last() is some("TO" | "FROM" | "ON" | "SEE") {
+      // It's about another page. Of "continued from page 1", nothing is left for a heading.
+      if kept.last_items(2) is [word, "FROM"] and is_continued(word.trim_chars(brackets)) {
+        _ = kept.pop()
+      }
+
+      continue
+    }
+
     has_own_column = text.starts_with("PAGE") or text.contains("  PAGE")
     label = PageLabel { number, of, stands_apart: at == words.size and has_own_column }
   }

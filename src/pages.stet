@@ -12,6 +12,8 @@ pub type Totals = absent | unreadable | amounts(List<Amount>)
 // What a page says about itself.
 pub data Facts {
   heading: Text = "",
+  // Whether the line that would be the heading is absent, holds an amount or is the end mark.
+  lacks_heading: Bool = false,
   number: Size? = none,
   of: Size? = none,  // the 5 in "page 2 of 5"
   brought: Totals = :absent,
@@ -23,6 +25,11 @@ pub data Facts {
 }
 
 pub data Page { printed: List<u8>, facts: Facts }
+
+// The words of each of the page's lines, as a heading would have them.
+pub fn Page.titles(self) -> Set<Text> {
+  Set.of(read_lines(@printed, 0).0.map(line => copy line.title))
+}
 
 pub spec fn bytes_of(pages: [Page]) -> [u8] { pages.flat_map(page => page.printed) }
 
@@ -86,6 +93,17 @@ fn cut(printed: [u8], found: [(Size, Facts)]) -> List<Page> {
 
 // Returns each page's offset and facts. There's no form feed after `from`, but for one at the end.
 fn read_pages(printed: [u8], from: Size, heading_line: Int) -> List<(Size, Facts)> {
+  (sheet, offsets) = read_lines(printed, from)
+  tops = page_tops(sheet)
+  List.filled_by(tops.size, index => {
+    end = tops.get(index + 1) else sheet.size
+    is_fed_out = end < sheet.size or printed.last() == form_feed
+    (offsets[tops[index]], facts_of(sheet[tops[index]..end], heading_line, is_fed_out))
+  })
+}
+
+// Returns the lines that have text, and the offset of each.
+fn read_lines(printed: [u8], from: Size) -> (List<Line>, List<Size>) {
   var sheet = List<Line>(), offsets = List<Size>(), at = from
   while at < printed.size {
     size = lines.first_size(printed[at..])
@@ -98,12 +116,7 @@ fn read_pages(printed: [u8], from: Size, heading_line: Int) -> List<(Size, Facts
     at += size
   }
 
-  tops = page_tops(sheet)
-  List.filled_by(tops.size, index => {
-    end = tops.get(index + 1) else sheet.size
-    is_fed_out = end < sheet.size or printed.last() == form_feed
-    (offsets[tops[index]], facts_of(sheet[tops[index]..end], heading_line, is_fed_out))
-  })
+  (sheet, offsets)
 }
 
 // The lines at which pages start. Continuous paper has no form feeds, and a ledger may leave out
@@ -179,10 +192,12 @@ fn header_start(between: [Line], last_header: [Line], is_page_1: Bool) -> Int {
 fn facts_of(page: [Line], heading_line: Int, is_fed_out: Bool) -> Facts {
   label = page.first_where(line => line.label is not none)?.label
   titled = page.filter(line => not line.title.is_empty())
+  heading = titled.get(heading_line - 1)
   has_end_mark = page.any(line => line.role is :end_mark)
   ends_with_total = page.last_where(line => line.has_money)?.role is some(:total | :carried(_))
   Facts {
-    heading: titled.get(heading_line - 1)?.title else "",
+    heading: heading?.title else "",
+    lacks_heading: heading.map(line => line.has_money or line.role is :end_mark) else true,
     number: label?.number,
     of: label?.of,
     brought: brought_totals(page),

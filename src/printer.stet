@@ -25,6 +25,8 @@ pub type Printer {
   pager: Pager,
   // The pages so far of the report that's being printed.
   open: List<Page> = [],
+  // The titles on the first of those pages. They're read when the next page arrives.
+  first_titles: Set<Text> = Set(),
 }
 
 pub fn Printer.new(heading_line: Int) -> Printer { Printer { pager: Pager.new(heading_line) } }
@@ -42,7 +44,7 @@ pub fn Printer.held(self) -> List<u8> {
 pub fn Printer.print(edit self, bytes: [u8]) -> List<Report> {
   claim bytes_in(result) + held_by(self) == held_by(old self) + bytes
 
-  bind(edit @open, @pager.print(bytes))
+  bind(edit @open, edit @first_titles, @pager.print(bytes))
 }
 
 // Call this when nothing has been printed for a while. A report that looks unfinished stays open,
@@ -60,7 +62,7 @@ pub fn Printer.finish(edit self, was_interrupted: Bool) -> List<Report> {
   claim bytes_in(result) + held_by(self) == held_by(old self)
   claim @open.is_empty()
 
-  var reports = bind(edit @open, @pager.eject())
+  var reports = bind(edit @open, edit @first_titles, @pager.eject())
   if not @open.is_empty() {
     reports.push(Report { pages: replace(edit @open, []), was_interrupted })
   }
@@ -68,14 +70,15 @@ pub fn Printer.finish(edit self, was_interrupted: Bool) -> List<Report> {
   reports
 }
 
-fn bind(edit open: List<Page>, pages: [Page]) -> List<Report> {
+fn bind(edit open: List<Page>, edit first_titles: Set<Text>, pages: [Page]) -> List<Report> {
   claim bytes_in(result) + bytes_of(open) == bytes_of(old open) + bytes_of(pages)
 
   var reports = List<Report>()
   for at, page in pages {
     invariant bytes_in(reports) + bytes_of(open) == bytes_of(old open) + bytes_of(pages[..at])
 
-    if open.last() is some(previous) and not follows(previous.facts, page.facts) {
+    if open.size == 1 { first_titles = open[0].titles() }
+    if open.last() is some(previous) and not follows(previous.facts, page.facts, first_titles) {
       reports.push(Report { pages: replace(edit open, []) })
     }
 
@@ -88,11 +91,14 @@ fn bind(edit open: List<Page>, pages: [Page]) -> List<Report> {
 
 // Whether `page` belongs to the same report as the one before it. A gap in the numbers doesn't part
 // them, so that a report which has lost a page is still filed in one piece.
-fn follows(previous: Facts, page: Facts) -> Bool {
+fn follows(previous: Facts, page: Facts, first_titles: Set<Text>) -> Bool {
   if page.number is some(number) and number <= (previous.number else 1) { return false }
   if page.heading == previous.heading { return true }
 
-  // Some reports have their heading only on the first page.
+  // Some reports have their heading only on the first page, and go on with column titles or
+  // entries.
+  has_own_heading = not page.lacks_heading and not first_titles.has(page.heading)
+  if page.number is some(number) and number > 1 and not has_own_heading { return true }
   page.brought is :amounts(_) and page.brought == previous.carried
 }
 

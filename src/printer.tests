@@ -1,4 +1,4 @@
-import ./samples { day_book, form_feed }
+import ./samples { day_book, form_feed, paper }
 
 fn summaries(reports: [Report]) -> List<Text> {
   reports.map(report => "{report.heading()}, {report.pages.size}, {report.check().verdict}")
@@ -251,4 +251,28 @@ test "a report is filed as one however its later pages begin, and takes no other
   reports = printer.print(expected.map(each => copy each.0).join(""))
     + printer.finish(was_interrupted: false)
   expect reports.map(report => (report.printed().utf8_lossy(), report.check().verdict)) == expected
+}
+
+test "a page with no heading of its own joins only by a higher number" {
+  top = each("PAGE 1", "PAGE 2", "")
+  reports =
+    print_all(paper(["BOOK  PAGE 1 / Details", "PAGE 2", "{top} / {each("Details", "Ink 2.00")}"]))
+  expect reports.size == 2 and reports[0] == "BOOK, 2, complete"
+}
+
+test "page 1 starts a report even after a page 0" {
+  expect print_all(paper(["BOOK  PAGE 0", "PAGE 1 / Ink 2.00"]))
+    == ["BOOK, 1, incomplete", "INK 2.00, 1, complete"]
+}
+
+test "only the open report's first page has the lines that a page may repeat" {
+  expect print_all(paper(["BOOK  PAGE 1", "BOOK  PAGE 2 / Tax", "TAX  PAGE 3"]))
+    == ["BOOK, 2, complete", "TAX, 1, incomplete"]
+  expect print_all(paper(["INDEX  PAGE 1 / Tax", "BOOK  PAGE 1", "TAX  PAGE 2"]))
+    == ["INDEX, 1, complete", "BOOK, 1, complete", "TAX, 1, incomplete"]
+}
+
+test "the totals of a page with no heading are checked" {
+  expect print_all(paper(["BOOK  PAGE 1 / C/F 1.00", "PAGE 2 / B/F 1.01"]))
+    == ["BOOK, 2, incomplete"]
 }
