@@ -240,3 +240,24 @@ test "a page with a heading of its own stays out of the report before it" {
   pages = ["DAY BOOK   PAGE 1 / Pens 1.00", "VAT RETURN   PAGE 2 / Ink 2.00"]
   with_filed(pages, ["day-book/0001", "vat-return/0001-INCOMPLETE"], () => {})
 }
+
+test "a date with its month in letters stays in the text, and out of the folder's name" {
+  dates = ["6 JAN 2027", "Thursday, January 7, 2027", "RUN DATE 08JAN27", "9th January 27"]
+  pages = dates.map(date => "DAY BOOK   {date}   PAGE 1 OF 1")
+  reports = ["day-book/0001", "day-book/0002", "day-book/0003", "day-book/0004"]
+  with_filed(pages.map(page => page[..]), reports, () => {
+    for at, report in reports { expect text_of(report).contains(dates[at]) }
+  })
+}
+
+test "a report that prints over midnight is filed as one" {
+  pages = [
+    "DAY BOOK   31 DEC 2026   PAGE 1 / Pens 1.00",
+    "DAY BOOK   1 JAN 2027   PAGE 2 / Ink 2.00",
+  ]
+  with_filed(pages, ["day-book/0001"], () => {})
+}
+
+test "a month with no day stays in the folder's name" {
+  with_filed(["BUDGET MAY 2027   PAGE 1 OF 1"], ["budget-may-2027/0001"], () => {})
+}
