@@ -61,3 +61,84 @@ test "the end of a report" {
 }
 
 test "no bytes cause a panic" (printed: List<u8>) { _ = read(printed) }
+
+type Day = Int where 1 <= it <= 31
+type Year = Int where 0 <= it <= 99
+type Weekday = monday | tuesday | wednesday | thursday | friday | saturday | sunday
+
+type Month =
+  | january
+  | february
+  | march
+  | april
+  | may
+  | june
+  | july
+  | august
+  | september
+  | sept
+  | october
+  | november
+  | december
+
+type DateForm = day_first | month_first | run_together | dashed | in_digits
+
+data Date {
+  form: DateForm,
+  weekday: Weekday?,
+  day: Day,
+  month: Month,
+  year: Year,
+  has_short_names: Bool,
+  has_century: Bool,
+  has_ordinal: Bool,
+  has_commas: Bool,
+}
+
+fn Date.text(self) -> Text {
+  letters = if @has_short_names { 3 } else { 9 }
+  month = @month.name.first_bytes(letters)
+  ordinal = match @day {
+    1 | 21 | 31 => "st"
+    2 | 22 => "nd"
+    3 | 23 => "rd"
+    else => "th"
+  }
+
+  day = "{@day}{if @has_ordinal { ordinal } else { "" }}"
+  year = "{if @has_century { "20" } else { "" }}{@year.zero_pad(2)}"
+  comma = if @has_commas { "," } else { "" }
+  date = match @form {
+    :day_first => "{day} {month}{comma} {year}"
+    :month_first => "{month} {day}{comma} {year}"
+    :run_together => "{@day.zero_pad(2)}{month}{year}"
+    :dashed => "{@day}-{month}-{year}"
+    :in_digits => "{@day}/01/{year}"
+  }
+
+  weekday = @weekday else return date
+  "{weekday.name.first_bytes(letters)}{comma} {date}"
+}
+
+// @ is where the date goes, and `undated` says the same without it.
+table DatedLine | text: Str                         | undated: Str {
+  alone         | "@"                               | "-"
+  first         | "@ Day book Page 2"               | "Day book Page 2"
+  middle        | "Day book   @   Page 2 of 3"      | "Day book   Page 2 of 3"
+  labeled       | "Day book   Run date: @, 9:05 PM" | "Day book"
+  bracketed     | "Day book (@)"                    | "Day book"
+  after_page    | "Day book  Page 12 @"             | "Day book  Page 12"
+  after_number  | "Store 12  @"                     | "Store 12"
+  after_period  | "Budget May 27  @"                | "Budget May 27"
+  before_period | "@  May 2027 budget"              | "May 2027 budget"
+  before_year   | "@  2027 budget"                  | "2027 budget"
+  range         | "Day book @ to @   Page 2"        | "Day book - to -   Page 2"
+  brought       | "Brought forward @ 2000"          | "Brought forward 2000"
+  carried       | "Carried forward at @  12  5.00"  | "Carried forward at  12  5.00"
+}
+
+test "a date changes nothing that's read from a line" (date: Date) {
+  for line in DatedLine.all {
+    expect read(line.text.replace("@", date.text())) == read(line.undated)
+  }
+}
