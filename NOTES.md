@@ -30,6 +30,17 @@ SPEC.md has no sample of the ledger's output, so these are decided without one.
   `TO`, `FROM`, `ON` or `SEE`. On a line with an amount, it has to end the line, in its own column.
 - A heading leaves out page numbers, dates, times, "continued" and "continued from page 1". With
   none, it's `untitled`.
+- A date is `06/01/27`, `2027-01-06`, `06-JAN-27`, `6 JAN 2027`, `JANUARY 6, 2027` or `06JAN27`, in
+  brackets or not. The month is English, in full, its first three letters or `SEPT`, in any case, and
+  the year has two or four digits. Where spaces part them, the day may end in `ST`, `ND`, `RD` or
+  `TH`, and a comma before the year is optional. A weekday just before a date, in full or three
+  letters, goes with it, as do the labels `RUN`, `DATE`, `TIME` and `PRINTED`.
+- A month with no day names a period, and stays in the heading. A page's number isn't a day, and nor
+  is a number above 31, or one with three or more spaces after it. Where two readings overlap, as in
+  `WEEK 12 JAN 16, 2027`, the date is the one with fewer spaces, or else the one with a comma or a
+  four-digit year, or else the first.
+- A date beside a carried total isn't among its amounts. There, a number is only a year if it's at
+  most one space from the rest of the date, and has two digits or begins with 19 or 20.
 - A page joins the report before it if its number is higher, or it has none, and it has the same
   heading or brings forward the totals that were carried. Page 1 always starts a report.
 - A page has no heading of its own if the line that would be its heading is absent, holds an amount

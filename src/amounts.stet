@@ -65,6 +65,11 @@ fn read_cents(number: Str) -> (Int, Bool)? {
   (try Int.of(try "{groups.join("")}{cents}".parse_digits(10)), has_cents)
 }
 
+// Whether the word is all digits.
+pub fn is_number(word: Str) -> Bool {
+  not word.is_empty() and word.bytes.all(byte => byte.is_digit())
+}
+
 // Whether the word is surely money, and not just a number.
 pub fn is_money(word: Str) -> Bool { read_figure(word) is some(figure) and figure.has_cents }
 

@@ -1,7 +1,8 @@
 // Recognizes what one printed line says about its report: a heading, a page number, a total that's
 // carried, that it's continued, or the end.
 import unicode
-import ./amounts { Amount }
+import ./amounts { Amount, is_number }
+import ./dates
 import ./overprint
 
 // "Page 2 of 5". `stands_apart` means that it ends the line, in a column of its own.
@@ -47,7 +48,7 @@ pub fn read(printed: [u8]) -> Line {
     }
   }
 
-  var words = without_stamps(split_words(text))
+  var words = words_without_stamps(space_out(text))
   label = take_page_label(edit words, text)
   has_money = words.any(word => amounts.is_money(word))
   title = words.filter(word => is_title_word(word)).join(" ")
@@ -56,7 +57,7 @@ pub fn read(printed: [u8]) -> Line {
 }
 
 // Leader dots, stars, bars and the colon after a label separate words as a space does.
-fn split_words(text: Str) -> List<Text> {
+fn space_out(text: Str) -> Text {
   var spaced = copy text.bytes
   for at, byte in text.bytes {
     before = text.get(at - 1)
@@ -65,7 +66,7 @@ fn split_words(text: Str) -> List<Text> {
     if is_leader or ends_label or byte is '*' | '|' { spaced[at] = ' ' }
   }
 
-  spaced.utf8_lossy().words().map(word => copy word)
+  spaced.utf8_lossy()
 }
 
 fn says_continued(text: Str) -> Bool {
@@ -92,36 +93,48 @@ fn is_title_word(word: Str) -> Bool {
 }
 
 const brackets = ascii_set("().")
-const date_separators = ascii_set("/-.")
 
-// Removes dates and times, with labels such as "RUN DATE".
-fn without_stamps(words: [Text]) -> List<Text> {
-  var kept = List<Text>()
-  for at, word in words {
-    if is_date(word) or is_time(word) {
-      while kept.last() is some("RUN" | "DATE" | "TIME" | "PRINTED") { _ = kept.pop() }
-    } else if not (word is "AM" | "PM" and at > 0 and is_time(words[at - 1])) {
-      kept.push(word)
+// Leaves out dates and times, with labels such as "RUN DATE", and the numbers of other pages.
+fn words_without_stamps(text: Str) -> List<Text> {
+  words: List<Text> = text.words().map(word => copy word)
+  has_totals = any at in 0..words.size { carry_label_at(words[at..]) is not none }
+  var kept = List<Text>(), at = 0, rest = text.trim_start()
+  while at < words.size {
+    before: Str = if at > 0 { words[at - 1] } else { "" }
+    var size = 1
+    if page_number_at(words[at..]) is some((_, _, page_size)) {
+      // It's taken whole, so that "PAGE 1  MAY 2027" has no date.
+      size = page_size
+      if before is not "TO" | "FROM" | "ON" | "SEE" {
+        kept.extend(words[at..at + size])
+      } else if kept.last_items(2) is [word, "FROM"] and is_continued(word.trim_chars(brackets)) {
+        _ = kept.pop()  // Or it would be the heading of a page that's "continued from page 1".
+      }
+    } else if dates.word_count(rest, is_among_totals: has_totals) is some(date_size) {
+      size = date_size
+      if kept.last() is some(word) and dates.is_weekday(word) { _ = kept.pop() }
+      drop_stamp_labels(edit kept)
+    } else if is_time(words[at]) {
+      drop_stamp_labels(edit kept)
+    } else if not (words[at].trim_chars(dates.punctuation) is "AM" | "PM" and is_time(before)) {
+      kept.push(words[at])
     }
+
+    for word in words[at..at + size] { rest = rest[word.size..].trim_start() }
+    at += size
   }
 
   kept
 }
 
-// 06/01/27, 2027-01-06 or 06-JAN-27, but not the amount 1.234.567.
-fn is_date(word: Str) -> Bool {
-  [first, middle, last] = word.split_in(date_separators).list() else return false
-  is_month = (is_number(middle) and middle.size <= 2)
-    or (middle.size == 3 and middle.bytes.all(byte => byte.is_letter()))
-  is_number(first) and is_month and is_number(last)
+fn drop_stamp_labels(edit words: List<Text>) {
+  while words.last() is some("RUN" | "DATE" | "TIME" | "PRINTED") { _ = words.pop() }
 }
 
 fn is_time(word: Str) -> Bool {
-  word.has(':') and word.trim_suffix("AM").trim_suffix("PM").split(':').all(part => is_number(part))
-}
-
-fn is_number(word: Str) -> Bool {
-  not word.is_empty() and word.bytes.all(byte => byte.is_digit())
+  if not word.has(':') { return false }
+  clock = word.trim_chars(dates.punctuation).trim_suffix("AM").trim_suffix("PM")
+  clock.split(':').all(part => is_number(part))
 }
 
 // Removes each "PAGE 2" from the words, and returns the one that numbers this page, if any does.
@@ -135,15 +148,6 @@ fn take_page_label(edit words: List<Text>, text: Str) -> PageLabel? {
     }
 
     at += size
-    if kept.last() is some("TO" | "FROM" | "ON" | "SEE") {
-      // It's about another page. Of "continued from page 1", nothing is left for a heading.
-      if kept.last_items(2) is [word, "FROM"] and is_continued(word.trim_chars(brackets)) {
-        _ = kept.pop()
-      }
-
-      continue
-    }
-
     has_own_column = text.starts_with("PAGE") or text.contains("  PAGE")
     label = PageLabel { number, of, stands_apart: at == words.size and has_own_column }
   }

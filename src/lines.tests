@@ -127,6 +127,7 @@ table DatedLine | text: Str                         | undated: Str {
   middle        | "Day book   @   Page 2 of 3"      | "Day book   Page 2 of 3"
   labeled       | "Day book   Run date: @, 9:05 PM" | "Day book"
   bracketed     | "Day book (@)"                    | "Day book"
+  with_time     | "Day book (@ 9:05 PM)"            | "Day book"
   after_page    | "Day book  Page 12 @"             | "Day book  Page 12"
   after_number  | "Store 12  @"                     | "Store 12"
   after_period  | "Budget May 27  @"                | "Budget May 27"
@@ -141,4 +142,38 @@ test "a date changes nothing that's read from a line" (date: Date) {
   for line in DatedLine.all {
     expect read(line.text.replace("@", date.text())) == read(line.undated)
   }
+}
+
+test "dates as ledgers space and punctuate them" {
+  date =
+    each("Jan  6,  2027", "6 MAY       2027", "MAY       16, 2027", "Jan 6,2027", "Wed. 6 Sept. 27")
+  expect read("Day book   {date}").title == "DAY BOOK"
+  expect read("Week 12 Jan 16, 2027").title == "WEEK 12"
+}
+
+test "what only looks like part of a date stays in a title" {
+  text = each(
+    "BUDGET MAY 27",
+    "ACCOUNT 45 MAY 2027",
+    "STORE 12   MAY 2027",
+    "SALES 6 MAY",
+    "6 MAYOR 27",
+    "6 MAY 202",
+    "6THJAN27",
+    "SUN ALLIANCE",
+    "FRIDAY MAY 2027",
+    "RENT 6 JAN 27.00",
+    "RENT JAN 12,50",
+  )
+  expect read(text).title == text.words().list().join(" ")
+}
+
+test "a page's number isn't the day of the period after it" {
+  line = read("Budget  {each("Page 2", "Page 2 of 3")} May 2027")
+  expect line.title == "BUDGET MAY 2027" and line.label?.number == 2
+}
+
+test "a carried total isn't the year of a date" {
+  expect role_text("C/F 31 Jan  2027  5.00") == "carried 31.00 2,027.00 5.00"
+  expect role_text("C/F 31 Jan 1200 5.00") == "carried 31.00 1,200.00 5.00"
 }

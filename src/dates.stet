@@ -1,0 +1,124 @@
+// Recognizes dates in a line that's in capitals.
+import ./amounts { is_number }
+
+const months: List<Text> = [
+  "JANUARY", "FEBRUARY", "MARCH", "APRIL", "MAY", "JUNE", "JULY", "AUGUST", "SEPTEMBER", "OCTOBER",
+  "NOVEMBER", "DECEMBER",
+]
+
+const weekdays: List<Text> = [
+  "MONDAY", "TUESDAY", "WEDNESDAY", "THURSDAY", "FRIDAY", "SATURDAY", "SUNDAY",
+]
+
+const digits = ascii_set("0123456789")
+const letters = ascii_set_where(c => c is 'A'..='Z')
+const alphanumerics = ascii_set_where(c => c is '0'..='9' | 'A'..='Z')
+const separators = ascii_set("/-.")
+const padding = ascii_set(" ,.")
+pub const punctuation = ascii_set("()[],.")
+
+// A number that's this many spaces away is in another column, as the 12 in "STORE 12   MAY 2027"
+// is.
+const column_gap = 3
+
+// How many words the date at the start of `text` takes, if there is one. `is_among_totals` means
+// that the line's other numbers are amounts to be checked, so none may be mistaken for a year.
+pub fn word_count(text: Str, is_among_totals: Bool) -> Size? {
+  bare = text.trim_start_chars(punctuation)
+  word = bare.cut(' ').0.trim_end_chars(punctuation)
+  if word.is_empty() { return none }
+  if is_in_one_word(word) { return 1 }
+  date = try spelled_at(bare)
+  is_date = if is_among_totals { date.has_plain_year } else { not date.has_likelier_rival(bare) }
+  if is_date { bare[..date.end].words().count() } else { none }
+}
+
+pub fn is_weekday(word: Str) -> Bool { is_one_of(weekdays, word.trim_chars(punctuation)) }
+
+// 06/01/27, 2027-01-06, 06-JAN-27 or 06JAN27, but not the amount 1.234.567.
+fn is_in_one_word(word: Str) -> Bool {
+  month_at = word.skip(0, digits)
+  if month_at == 0 { return false }
+  year_at = word.skip(month_at, letters)
+  if year_at > month_at {
+    return is_day(word[..month_at])
+      and is_month(word[month_at..year_at])
+      and is_year(word[year_at..])
+  }
+
+  [first, middle, last] = word.split_in(separators).list() else return false
+  could_be_month = (is_number(middle) and middle.size <= 2)
+    or (middle.size == 3 and middle.skip(0, letters) == 3)
+    or is_month(middle)
+  is_number(first) and could_be_month and is_number(last)
+}
+
+// 6 JAN 2027 or JANUARY 6, 2027.
+data Spelled {
+  second_at: Int,
+  year_at: Int,
+  end: Int,
+  spaces: Int,
+  // Whether a comma or a century shows that the year isn't a day.
+  has_marked_year: Bool,
+  // Whether the year is unlike an amount: it follows closely, and any century is 19 or 20.
+  has_plain_year: Bool,
+}
+
+fn spelled_at(text: Str) -> Spelled? {
+  (first, first_gap, second_at) = part_at(text, 0)
+  if not is_day(first) and not is_month(first) { return none }
+  (second, second_gap, year_at) = part_at(text, second_at)
+  year = part_at(text, year_at).0
+  end = year_at + year.size
+  ends_word = text.get(text.skip(end, punctuation)) is none | some(' ')
+  if not is_year(year) or not ends_word or amounts.is_money(text[second_at..end]) { return none }
+
+  // Any gap may follow the month, since ledgers pad its name to a fixed width.
+  (day, after_day, month) = if is_day(first) {
+    (first, first_gap, second)
+  } else {
+    (second, second_gap, first)
+  }
+
+  if not is_day(day) or not is_month(month) or after_day.count(" ") >= column_gap { return none }
+  Spelled {
+    second_at,
+    year_at,
+    end,
+    spaces: text[..end].count(" "),
+    has_marked_year: year.size == 4 or second_gap.has(','),
+    has_plain_year: second_gap.count(" ") <= 1 and (year.size == 2 or year[..2] is "19" | "20"),
+  }
+}
+
+// The letters and digits at `at`, the padding after them, and where that ends.
+fn part_at(text: Str, at: Int) -> (Str, Str, Int) {
+  end = text.skip(at, alphanumerics)
+  next = text.skip(end, padding)
+  (text[at..end], text[end..next], next)
+}
+
+// Two readings overlap in "WEEK 12 JAN 16, 2027". The date is the one that's set closer together,
+// or else the one with a marked year, or else the first.
+fn Spelled.has_likelier_rival(self, text: Str) -> Bool {
+  [@second_at, @year_at].any(at => {
+    rival = spelled_at(text[at..]) else return false
+    (rival.spaces, not rival.has_marked_year) < (@spaces, not @has_marked_year)
+  })
+}
+
+fn is_day(word: Str) -> Bool {
+  size = word.skip(0, digits)
+  day = word[..size].parse_digits(10) else return false
+  size <= 2 and 1 <= day <= 31 and word[size..] is "" | "ST" | "ND" | "RD" | "TH"
+}
+
+fn is_month(word: Str) -> Bool { word == "SEPT" or is_one_of(months, word) }
+
+fn is_year(word: Str) -> Bool { word.size is 2 | 4 and is_number(word) }
+
+// In full, or by its first three letters.
+fn is_one_of(names: [Text], word: Str) -> Bool {
+  names.any(name => word == name or word == name[..3])
+}
