@@ -76,7 +76,7 @@ pub fn is_money(word: Str) -> Bool { read_figure(word) is some(figure) and figur
 // Reads all the amounts among some upper-case words, with any signs and sides that stand apart from
 // their digits. Returns none if a word has digits and isn't an amount, since skipping it would
 // leave a total unchecked.
-pub fn read_all(words: [Text]) -> List<Amount>? {
+pub fn read_all(words: [Str]) -> List<Amount>? {
   var found = List<Amount>(), is_minus_pending = false
   for word in words {
     if word.bytes.any(byte => byte.is_digit()) {

@@ -1,5 +1,5 @@
 fn shown(text: Str) -> Text? {
-  (try read_all(text.words().map(word => copy word))).map(amount => amount.text()).join(" | ")
+  (try read_all(text.words().list())).map(amount => amount.text()).join(" | ")
 }
 
 expect shown("1,234.56 $0.07 .50 12 1.234,56 1'000.00")
@@ -24,7 +24,7 @@ expect is_money("0.00") and not is_money("4010") and not is_money("V1.02")
 test "every amount reads back to the cent" (cents: Int, side: Side) {
   if cents == Int.min_value() { return }  // Its digits are one past the largest amount.
   amount = Amount { money: Money.units(cents), side }
-  expect read_all(amount.text().words().map(word => copy word)) == [amount]
+  expect read_all(amount.text().words().list()) == [amount]
 }
 
-test "no words cause a panic" (words: List<Text>) { _ = read_all(words) }
+test "no words cause a panic" (words: List<Text>) { _ = read_all(words.map(word => word[..])) }

@@ -48,7 +48,8 @@ pub fn read(printed: [u8]) -> Line {
     }
   }
 
-  var words = words_without_stamps(space_out(text))
+  spaced = space_out(text)
+  var words = words_without_stamps(spaced)
   label = take_page_label(edit words, text)
   has_money = words.any(word => amounts.is_money(word))
   title = words.filter(word => is_title_word(word)).join(" ")
@@ -71,10 +72,9 @@ fn space_out(text: Str) -> Text {
 
 fn says_continued(text: Str) -> Bool {
   if not text.contains("CONT") { return false }  // This spares most lines the splitting.
-  words: List<Text> = unicode
+  words = unicode
     .split_where(text, char => not (is_alphanumeric(char) or char == '\''))
     .filter(word => not word.is_empty())
-    .map(word => copy word)
   if not is_continued(words[0]) { return false }
   match words[1..] {
     [] | ["OVERLEAF"] | ["ON", "NEXT", "PAGE"] => true
@@ -95,10 +95,10 @@ fn is_title_word(word: Str) -> Bool {
 const brackets = ascii_set("().")
 
 // Leaves out dates and times, with labels such as "RUN DATE", and the numbers of other pages.
-fn words_without_stamps(text: Str) -> List<Text> {
-  words: List<Text> = text.words().map(word => copy word)
+fn words_without_stamps(text: Str) -> List<Str> {
+  words = text.words().list()
   has_totals = any at in 0..words.size { carry_label_at(words[at..]) is not none }
-  var kept = List<Text>(), at = 0, rest = text.trim_start()
+  var kept = List<Str>(), at = 0, rest = text.trim_start()
   while at < words.size {
     before: Str = if at > 0 { words[at - 1] } else { "" }
     var size = 1
@@ -127,7 +127,7 @@ fn words_without_stamps(text: Str) -> List<Text> {
   kept
 }
 
-fn drop_stamp_labels(edit words: List<Text>) {
+fn drop_stamp_labels(edit words: List<Str>) {
   while words.last() is some("RUN" | "DATE" | "TIME" | "PRINTED") { _ = words.pop() }
 }
 
@@ -138,8 +138,9 @@ fn is_time(word: Str) -> Bool {
 }
 
 // Removes each "PAGE 2" from the words, and returns the one that numbers this page, if any does.
-fn take_page_label(edit words: List<Text>, text: Str) -> PageLabel? {
-  var kept = List<Text>(), label: PageLabel? = none, at = 0
+fn take_page_label(edit words: List<Str>, text: Str) -> PageLabel? {
+  if not text.contains("PAGE") { return none }
+  var kept = List<Str>(), label: PageLabel? = none, at = 0
   while at < words.size {
     (number, of, size) = page_number_at(words[at..]) else {
       kept.push(words[at])
@@ -160,7 +161,7 @@ fn take_page_label(edit words: List<Text>, text: Str) -> PageLabel? {
 }
 
 // Reads PAGE 2, PAGE NO. 2, PAGE 2 OF 5 or PAGE 2/5, and also returns how many words that took.
-fn page_number_at(words: [Text]) -> (Size, Size?, Size)? {
+fn page_number_at(words: [Str]) -> (Size, Size?, Size)? {
   if words[0].trim_chars(brackets) != "PAGE" { return none }
   at = if words.get(1) is some("NO" | "NO." | "#") { 2 } else { 1 }
   (digits, after_slash) = (try words.get(at)).cut('/')
@@ -175,7 +176,7 @@ fn page_number_at(words: [Text]) -> (Size, Size?, Size)? {
 
 fn read_count(digits: Str) -> Size? { Size.of(try digits.trim_chars(brackets).parse_digits(10)) }
 
-fn role_of(words: [Text], title: Str, has_money: Bool, is_legible: Bool) -> Role {
+fn role_of(words: [Str], title: Str, has_money: Bool, is_legible: Bool) -> Role {
   for at in 0..words.size {
     (direction, size) = carry_label_at(words[at..]) else continue
 
@@ -195,7 +196,7 @@ fn role_of(words: [Text], title: Str, has_money: Bool, is_legible: Bool) -> Role
   if title.words().list() is ["END", "OF", "REPORT" | "LISTING", ..] { :end_mark } else { :other }
 }
 
-fn read_totals(words: [Text]) -> List<Amount>? {
+fn read_totals(words: [Str]) -> List<Amount>? {
   totals = try amounts.read_all(words)
   if totals.is_empty() { none } else { totals }
 }
@@ -203,14 +204,15 @@ fn read_totals(words: [Text]) -> List<Amount>? {
 type Direction = brought | carried
 
 // Also returns how many words the label takes.
-fn carry_label_at(words: [Text]) -> (Direction, Size)? {
+fn carry_label_at(words: [Str]) -> (Direction, Size)? {
   first = words[0].trim_chars(brackets)
   if first is "B/F" | "B/FWD" { return (:brought, 1) }
   if first is "C/F" | "C/FWD" { return (:carried, 1) }
-  if (try words.get(1)).trim_chars(brackets) is not "FORWARD" | "FWD" { return none }
-  match first {
-    "BROUGHT" | "BALANCE" => (:brought, 2)
-    "CARRIED" | "CARRY" => (:carried, 2)
-    else => none
+  direction: Direction = match first {
+    "BROUGHT" | "BALANCE" => :brought
+    "CARRIED" | "CARRY" => :carried
+    else => return none
   }
+
+  if (try words.get(1)).trim_chars(brackets) is "FORWARD" | "FWD" { (direction, 2) } else { none }
 }
