@@ -1,18 +1,10 @@
 # Notes
 
 ## Open questions
-SPEC.md has no sample of the ledger's output, so these are decided without one.
-
-- **Which codes switch the printer?** We take the ANSI and VT100 ones, `ESC [ 5 i` and `ESC [ 4 i`.
-- **What makes a carried total right?** We require each total that a page carries forward to be the
-  one that the next page brings forward. We don't add up the entries, because we can't tell them
-  from subtotals and running balances. So a total that's wrong in the same way on both pages passes.
-- **Is a report complete if nothing marks its last page?** We say yes, unless it promises more, by
-  "page 2 of 3" or by a total that's carried forward. Pages lost from the end of such a report
-  can't be noticed.
-- **How long does the ledger pause within a report?** We assume under 30 seconds, after a whole page
-  that promises no more. After a longer pause, the pages so far are filed as a complete report, and
-  the rest as an incomplete one. `--wait` changes the time.
+- **Does `CONTINUED   PAGE 1`, with the page's own number on the same line, promise a page?** We say
+  no, since it isn't one of the wordings below. Nor is `TO BE CONTINUED`.
+- **Is a last page with only `END OF REPORT` on it part of the report?** We say yes, and don't take
+  that line for a heading. Nor do we take `CONTINUED FROM PAGE 1` for one.
 
 ## Rules that must always hold
 1. Everything that the ledger sends shows up on my screen or in a report, once and in order, even
@@ -20,10 +12,15 @@ SPEC.md has no sample of the ledger's output, so these are decided without one.
 2. A report with a missing page is never filed as complete.
 3. A report whose carried total is off, even by one cent, is never filed as complete.
 4. A reprint never overwrites or changes a report that's already filed.
-5. A report that's printed in several bursts is filed as one, and two reports aren't filed as one.
+5. One report is filed as one, even if it's printed in several bursts or has its heading only on
+   page 1, and two reports aren't filed as one. A page with another report's heading joins only if
+   it brings forward the totals that were carried.
 6. I can keep working while a report prints, and I get my terminal back as it was.
+7. A report whose last page promises another is never filed as complete.
+8. The date that a report was printed on never changes the folder that it's filed under.
 
 ## Other rules
+- Only `ESC [ 5 i` and `ESC [ 4 i` switch the printer.
 - A page ends at a form feed. On paper without them, each page number starts a page, or ends one if
   it's in the footer. Blank pages aren't counted, and blank paper after the last report isn't filed.
 - A page number is `PAGE 2`, `PAGE NO. 2`, `PAGE 2 OF 5` or `PAGE 2/5`, in any case, and not after
@@ -47,6 +44,8 @@ SPEC.md has no sample of the ledger's output, so these are decided without one.
   with cents, is the end mark, or has the same words as a line of the report's first page. Such a
   page also joins, but only if it has a number, and that's higher than the one before. A page before
   it with no number counts as page 1.
+- Each total that a page carries forward has to be the one that the next page brings forward.
+  Entries aren't added up.
 - Totals are labeled `CARRIED FORWARD`, `CARRY FORWARD`, `C/F`, `BROUGHT FORWARD`, `BALANCE FORWARD`
   or `B/F`, and `FWD` may stand for `FORWARD` or `F`. A page's first run of brought lines and its
   last run of carried lines count. Their amounts are compared in order, and not by column.
@@ -61,9 +60,12 @@ SPEC.md has no sample of the ledger's output, so these are decided without one.
   report is incomplete and its top names that page, unless the page is marked as the last.
 - "(continued)" above a page's entries promises nothing. On paper without form feeds, one that
   could end a page or start the next is taken to end the first.
+- A report needs no mark on its last page to be complete, so long as that page promises no more, by
+  "page 2 of 3", a carried total or "continued".
 - A report is filed when the form feed after its marked last page arrives, when a page of the next
   one has ended, or when the session ends. A pause of `--wait` files it too, if it promises no more
-  and its last page has a form feed, an end mark or a closing `TOTAL`.
+  and its last page has a form feed, an end mark or a closing `TOTAL`. That pause is 30 seconds by
+  default, and pages that come after it are filed as another report.
 - If the session ends with the printer on, by a signal or with an exit code other than 0, the report
   that's open is incomplete, unless its last page is marked. So is one recovered after a crash.
 - A crash just as a report is filed may file it a second time. Recovery uses the recovering
