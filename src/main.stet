@@ -125,8 +125,8 @@ fn run(options: Options, folder: Path) -> u8 {
 
   if not announce(outcome, folder) { return relay_failed }
   if signal is some(kind) { return kind.exit_code() }
-  if ending.screen_failure is some(e) {
-    say("the screen's output was lost: {e.unquoted()}")
+  if ending.screen_failure is some(reason) {
+    say("the screen's output was lost: {reason}")
     return relay_failed
   }
 

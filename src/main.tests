@@ -64,6 +64,23 @@ test "a signal files what has been printed" {
   })
 }
 
+test "a screen that's lost ends the session, and what has been printed is filed" {
+  steps: List<ScriptStep> = [
+    :stdout("{on}{day_book([1])}{off}"),
+    :sleep(2s),
+    :stdout("Menu"),
+    :sleep(1h),
+  ]
+  with_ledger(steps, () => {
+    clerk = start_command("ledger")
+    scenarios.wait(1s)
+    clerk.close_output()
+    expect clerk.wait_for_exit(1m) == 125
+    expect clerk.stderr().contains("the screen's output was lost")
+    expect printed("day-book/0001-INCOMPLETE") == day_book([1])
+  })
+}
+
 test "the ledger isn't started if its reports would have nowhere to go" {
   with_ledger([:stdout("Menu")], () => {
     scenarios.write_file("taken", "")

@@ -1,7 +1,7 @@
 // Stands between the ledger and the clerk's terminal. Keys go one way, and the other way, output is
 // divided between the screen and the printer.
-import io
 import sockets
+import system
 import tasks
 import unix
 import ./ledger { Ledger }
@@ -18,11 +18,14 @@ const key_hold_time = 10s
 // How long the ledger, and then the screen, get to finish after a hang-up.
 const hang_up_time = 3s
 
+// How long a write to the screen may go on after a signal. What's left of it is written later.
+const write_grace_time = 2s
+
 // How long to go on reading after the ledger has ended, if something else still has its terminal.
 const drain_time = 500ms
 
 // `is_tidy` means that the ledger succeeded, and left the printer off.
-pub data Ending { exit_code: u8, is_tidy: Bool, screen_failure: io.Error? }
+pub data Ending { exit_code: u8, is_tidy: Bool, screen_failure: system.FsError? }
 
 type Relay {
   switch: Switch,
@@ -30,7 +33,7 @@ type Relay {
   keys: List<u8> = [],
   has_keyboard: Bool = true,
   unshown: List<u8> = [],
-  screen_failure: io.Error? = none,
+  screen_failure: system.FsError? = none,
 }
 
 // Relays until the ledger ends, the screen goes away or this task is canceled. `print` gets what's
@@ -102,12 +105,13 @@ fn Relay.deliver(edit self, routed: Routed, print: fn([u8])) {
 
 fn Relay.show(edit self) {
   if @unshown.is_empty() or @screen_failure is not none { return }
-  io.write_stdout(@unshown) catch e {
-    if e.reason is not :canceled { @screen_failure = e }
-    return
+  match Stdout.write_unbuffered(@unshown, write_grace_time.ms()) {
+    :done => @unshown.clear()
+    :torn(count) => @unshown.remove_range(0, count)
+    :canceled | :timed_out => {}
+    :failed(reason) => @screen_failure = reason
+    :malformed => @screen_failure = :other
   }
-
-  @unshown.clear()
 }
 
 // Keys that are typed ahead wait while the printer is on, or their echo would land in the report.

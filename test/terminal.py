@@ -137,6 +137,16 @@ class RelayTest(unittest.TestCase):
         self.assertEqual(self.reports(), {"tax/0001-INCOMPLETE": b"TAX  Page 1\r\nbye"})
         self.assertEqual(termios.tcgetattr(clerk.slave), clerk.modes)
 
+    def test_a_signal_repeats_nothing_on_a_stalled_screen(self):
+        clerk = self.start("seq 1000000")
+        clerk.see(b"1\r\n")
+        time.sleep(1)  # The screen fills up, partway through a write.
+        clerk.process.terminate()
+        time.sleep(2.5)  # That write is given up after 2 seconds.
+        self.assertEqual(clerk.end(), 128 + signal.SIGTERM)
+        sent = b"".join(b"%d\r\n" % number for number in range(1, 1_000_001))
+        self.assertTrue(sent.startswith(clerk.screen))
+
     def test_closing_the_window(self):
         clerk = self.start(f"trap '' HUP; printf '{ON}TAX  Page 1\\n{OFF}ready'; sleep 100")
         clerk.see(b"ready")
