@@ -3,7 +3,64 @@
 import ./checks
 import ./pages { Facts, Page, Pager, bytes_of }
 
-pub data Report { pages: List<Page>, was_interrupted: Bool = false } where not pages.is_empty()
+pub type Report { pub readonly pages: List<Page>, pub readonly was_interrupted: Bool = false }
+  where not pages.is_empty()
+  claim is_one_report(@pages)
+
+// Whether `page` belongs to the report that began with `first` and has got as far as `previous`.
+pub spec fn belongs(first: Page, previous: Facts, page: Facts) -> Bool {
+  opaque
+  comes_later = page.number is some(number) and number > 1 and number > (previous.number else 1)
+  takes_over_totals = previous.carried is :amounts(_) and previous.carried == page.brought
+  has_no_heading =
+    page.lacks_heading or (titles_of(first) is some(titles) and titles.has(page.heading))
+  if checks.is_marked_last(previous) {
+    false
+  } else if page.heading == previous.heading or takes_over_totals {
+    comes_later or page.number is none
+  } else {
+    comes_later and has_no_heading
+  }
+}
+
+// It's optional for the prover's sake, to which a call that doesn't return is none.
+fn titles_of(page: Page) -> Set<Text>? { page.titles() }
+
+pub spec fn is_one_report(pages: [Page]) -> Bool {
+  every at in 1..pages.size { belongs(pages[0], pages[at - 1].facts, pages[at].facts) }
+}
+
+pub spec fn last_page(report: Report) -> Facts { report.pages[report.pages.size - 1].facts }
+
+pub spec fn ends_before(report: Report, page: Page) -> Bool {
+  not belongs(report.pages[0], last_page(report), page.facts)
+}
+
+// None of these reports is the rest of the one before it.
+pub spec fn are_separate(reports: [Report]) -> Bool {
+  every at in 1..reports.size { ends_before(reports[at - 1], reports[at].pages[0]) }
+}
+
+// Nor can the last have more to come: it says so, or the `open` pages start another.
+pub spec fn are_over(reports: [Report], open: [Page]) -> Bool {
+  report = reports.last() else return true
+  are_separate(reports)
+    and if open.size == 0 {
+      checks.is_marked_last(last_page(report))
+    } else {
+      ends_before(report, open[0])
+    }
+}
+
+// Whatever the headings and totals say, a report never starts again, repeats the page before, or
+// goes on after its end.
+pub proof fn no_report_runs_into_another(report: Report, at: Size) {
+  require 1 <= at < report.pages.size
+  claim report.pages[at].facts.number != 1 and not report.pages[at - 1].facts.has_end_mark
+  claim if report.pages[at].facts.number is some(number) {
+    number > (report.pages[at - 1].facts.number else 0)
+  }
+}
 
 pub spec fn bytes_in(reports: [Report]) -> [u8] {
   reports.flat_map(report => bytes_of(report.pages))
@@ -28,6 +85,14 @@ pub type Printer {
   // The titles on the first of those pages. They're read when the next page arrives.
   first_titles: Set<Text> = Set(),
 }
+  claim is_under_way(@open, @first_titles)
+
+spec fn is_under_way(open: [Page], first_titles: Set<Text>) -> Bool {
+  last = open.last() else return true
+  is_one_report(open)
+    and not checks.is_marked_last(last.facts)
+    and (open.size == 1 or identical(some(first_titles), titles_of(open[0])))
+}
 
 pub fn Printer.new(heading_line: Int) -> Printer { Printer { pager: Pager.new(heading_line) } }
 
@@ -43,6 +108,8 @@ pub fn Printer.held(self) -> List<u8> {
 // Returns the reports that these bytes show to be over.
 pub fn Printer.print(edit self, bytes: [u8]) -> List<Report> {
   claim bytes_in(result) + held_by(self) == held_by(old self) + bytes
+  claim are_over(result, @open)
+  claim every report in result { not report.was_interrupted }
 
   bind(edit @open, edit @first_titles, @pager.print(bytes))
 }
@@ -61,6 +128,15 @@ pub fn Printer.go_quiet(edit self) -> List<Report> {
 pub fn Printer.finish(edit self, was_interrupted: Bool) -> List<Report> {
   claim bytes_in(result) + held_by(self) == held_by(old self)
   claim @open.is_empty()
+  claim are_separate(result)
+
+  // An interruption falls on the last report alone, and not on one that says it has ended.
+  claim every at, report in result {
+    report.was_interrupted
+      == (was_interrupted
+        and at == result.size - 1
+        and not checks.is_marked_last(last_page(report)))
+  }
 
   var reports = bind(edit @open, edit @first_titles, @pager.eject())
   if not @open.is_empty() {
@@ -71,11 +147,16 @@ pub fn Printer.finish(edit self, was_interrupted: Bool) -> List<Report> {
 }
 
 fn bind(edit open: List<Page>, edit first_titles: Set<Text>, pages: [Page]) -> List<Report> {
+  proved require is_under_way(open, first_titles)
   claim bytes_in(result) + bytes_of(open) == bytes_of(old open) + bytes_of(pages)
+  claim is_under_way(open, first_titles) and are_over(result, open)
+  claim every report in result { not report.was_interrupted }
 
   var reports = List<Report>()
   for at, page in pages {
     invariant bytes_in(reports) + bytes_of(open) == bytes_of(old open) + bytes_of(pages[..at])
+    invariant is_under_way(open, first_titles) and are_over(reports, open)
+    invariant every report in reports { not report.was_interrupted }
 
     if open.size == 1 { first_titles = open[0].titles() }
     if open.last() is some(previous) and not follows(previous.facts, page.facts, first_titles) {
@@ -92,13 +173,19 @@ fn bind(edit open: List<Page>, edit first_titles: Set<Text>, pages: [Page]) -> L
 // Whether `page` belongs to the same report as the one before it. A gap in the numbers doesn't part
 // them, so that a report which has lost a page is still filed in one piece.
 fn follows(previous: Facts, page: Facts, first_titles: Set<Text>) -> Bool {
-  if page.number is some(number) and number <= (previous.number else 1) { return false }
+  claim every first: Page {
+    if identical(some(first_titles), titles_of(first)) and not checks.is_marked_last(previous) {
+      result == belongs(first, previous, page)
+    }
+  }
+
+  if page.number is some(number) and number <= max(previous.number else 1, 1) { return false }
   if page.heading == previous.heading { return true }
 
   // Some reports have their heading only on the first page, and go on with column titles or
   // entries.
   has_own_heading = not page.lacks_heading and not first_titles.has(page.heading)
-  if page.number is some(number) and number > 1 and not has_own_heading { return true }
+  if page.number is not none and not has_own_heading { return true }
   page.brought is :amounts(_) and page.brought == previous.carried
 }
 

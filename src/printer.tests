@@ -263,6 +263,8 @@ test "a page with no heading of its own joins only by a higher number" {
 test "page 1 starts a report even after a page 0" {
   expect print_all(paper(["BOOK  PAGE 0", "PAGE 1 / Ink 2.00"]))
     == ["BOOK, 1, incomplete", "INK 2.00, 1, complete"]
+  expect print_all(paper(["BOOK  PAGE 0", "BOOK  PAGE 1"]))
+    == ["BOOK, 1, incomplete", "BOOK, 1, complete"]
 }
 
 test "only the open report's first page has the lines that a page may repeat" {
