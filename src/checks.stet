@@ -76,6 +76,12 @@ pub proof fn no_page_is_missing(pages: [Facts], was_interrupted: Bool, at: Size,
 
 // Whether the report says that this page ends it.
 pub fn is_marked_last(page: Facts) -> Bool {
+  claim if page.has_end_mark {
+    result
+  } else {
+    result == (page.is_whole and page.of is some(of) and page.number == of)
+  }
+
   page.has_end_mark or (page.is_whole and page.number is not none and page.number == page.of)
 }
 

@@ -60,6 +60,7 @@ pub fn Pager.print(edit self, bytes: [u8]) -> List<Page> {
 // Takes what's pending as pages, unless it's blank.
 pub fn Pager.eject(edit self) -> List<Page> {
   claim bytes_of(result) + @pending == old @pending
+  claim result == (old self).peek()
 
   pages = @peek()
   if not pages.is_empty() { @pending.clear() }

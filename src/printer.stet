@@ -114,10 +114,25 @@ pub fn Printer.print(edit self, bytes: [u8]) -> List<Report> {
   bind(edit @open, edit @first_titles, @pager.print(bytes))
 }
 
+// Whether a page says that it's the last, or was printed to its foot and promises no more.
+pub spec fn may_be_last(page: Facts) -> Bool {
+  counts_more = page.of is some(of) and of > (page.number else 0)
+  promises_more = counts_more or page.carried is not :absent or page.ends_with_continued
+  checks.is_marked_last(page) or (page.is_whole and not promises_more)
+}
+
 // Call this when nothing has been printed for a while. A report that looks unfinished stays open,
 // since the ledger may be waiting for the clerk.
 pub fn Printer.go_quiet(edit self) -> List<Report> {
   claim bytes_in(result) + held_by(self) == held_by(old self)
+  claim are_separate(result) and every report in result { not report.was_interrupted }
+
+  // A pause ends the report if its latest page may be its last, and otherwise changes nothing.
+  claim if (old @open + (old @pager).peek()).last() is some(page) and may_be_last(page.facts) {
+    @open.is_empty() and result.last() is some(report) and last_page(report) == page.facts
+  } else {
+    result.is_empty() and identical(self, old self)
+  }
 
   unejected = @pager.peek()
   last = unejected.last() else @open.last() else return []
@@ -129,6 +144,9 @@ pub fn Printer.finish(edit self, was_interrupted: Bool) -> List<Report> {
   claim bytes_in(result) + held_by(self) == held_by(old self)
   claim @open.is_empty()
   claim are_separate(result)
+  claim if (old @open + (old @pager).peek()).last() is some(page) {
+    result.last() is some(report) and last_page(report) == page.facts
+  }
 
   // An interruption falls on the last report alone, and not on one that says it has ended.
   claim every at, report in result {
@@ -146,10 +164,15 @@ pub fn Printer.finish(edit self, was_interrupted: Bool) -> List<Report> {
   reports
 }
 
+spec fn latest_page(reports: [Report], open: [Page]) -> Facts? {
+  if open.last() is some(page) { page.facts } else { last_page(try reports.last()) }
+}
+
 fn bind(edit open: List<Page>, edit first_titles: Set<Text>, pages: [Page]) -> List<Report> {
   proved require is_under_way(open, first_titles)
   claim bytes_in(result) + bytes_of(open) == bytes_of(old open) + bytes_of(pages)
   claim is_under_way(open, first_titles) and are_over(result, open)
+  claim latest_page(result, open) == (old open + pages).last()?.facts
   claim every report in result { not report.was_interrupted }
 
   var reports = List<Report>()
@@ -157,6 +180,7 @@ fn bind(edit open: List<Page>, edit first_titles: Set<Text>, pages: [Page]) -> L
     invariant bytes_in(reports) + bytes_of(open) == bytes_of(old open) + bytes_of(pages[..at])
     invariant is_under_way(open, first_titles) and are_over(reports, open)
     invariant every report in reports { not report.was_interrupted }
+    invariant latest_page(reports, open) == (old open + pages[..at]).last()?.facts
 
     if open.size == 1 { first_titles = open[0].titles() }
     if open.last() is some(previous) and not follows(previous.facts, page.facts, first_titles) {
