@@ -17,16 +17,60 @@ pub fn Cell.is_bold(self) -> Bool { @strikes > 1 }
 pub fn Cell.is_underlined(self) -> Bool { @underscores > 0 }
 
 pub fn Row.text(self) -> Text {
+  claim result.bytes == @cells.flat_map(cell => "{cell.shown()}".bytes)
+
   var text = ""
   for cell in @cells { text.push_char(cell.char) }
   text
 }
 
+pub spec data Strike { column: Int, char: Char }
+
+// The characters that a print head strikes for this line.
+pub spec fn strikes(line: [u8]) -> [Strike] { strikes_from(line, 0, 0) }
+
+spec fn strikes_from(line: [u8], at: Int, column: Int) -> [Strike] {
+  opaque
+
+  decreases line.size - at
+
+  if not 0 <= at < line.size <= 1 << 48 { return [] }  // No list is longer than that.
+  (char, size) = next_char(line, at)
+  match line[at] {
+    '\r' => strikes_from(line, at + 1, 0)
+    '\t' => strikes_from(line, at + 1, column + 8 - column % 8)
+    0x08 => strikes_from(line, at + 1, max(column - 1, 0))
+    0x1b => strikes_from(line, at + 1 + command_size(line[at + 1..]), column)
+    0..=0x1f | 0x7f => strikes_from(line, at + 1, column)
+    ' ' => strikes_from(line, at + 1, column + 1)
+    else => [Strike { column, char }] + strikes_from(line, at + size, column + 1)
+  }
+}
+
+// Whether the character is in its column of this row. An underscore may be there as underlining.
+pub spec fn shows(row: Row, struck: Strike) -> Bool {
+  if not 0 <= struck.column < row.cells.size { return false }
+  cell = row.cells[struck.column]
+  (cell.strikes > 0 and cell.char == struck.char) or (struck.char == '_' and cell.underscores > 0)
+}
+
+pub spec fn is_shown(rows: [Row], struck: Strike) -> Bool {
+  any row in rows { shows(row, struck) }
+}
+
 // Returns one row, unless different characters were struck in the same column. The later ones then
 // go in further rows, so that none is lost.
 pub fn resolve(line: [u8]) -> List<Row> {
+  claim every struck in strikes(line) { is_shown(result, struck) }
+  claim result.size > 0 and result[0].cells.is_empty() == (strikes(line).size == 0)
+
   var rows: List<Row> = [Row {}], column = 0, at = 0
+  spec var done: List<Strike> = []
   while at < line.size {
+    invariant at >= 0 and column >= 0 and strikes(line) == done + strikes_from(line, at, column)
+    invariant every struck in done { is_shown(rows, struck) }
+    invariant rows.size > 0 and rows[0].cells.is_empty() == (done.size == 0)
+
     (char, size) = next_char(line, at)
     match line[at] {
       '\r' => column = 0
@@ -37,6 +81,7 @@ pub fn resolve(line: [u8]) -> List<Row> {
       ' ' => column += 1
       else => {
         strike(edit rows, column, char)
+        spec done = done + [Strike { column, char }]
         column += 1
       }
     }
@@ -50,11 +95,22 @@ pub fn resolve(line: [u8]) -> List<Row> {
 
 // A byte that isn't UTF-8 is read as Latin-1, which has the pound sign of most old programs.
 fn next_char(line: [u8], at: Int) -> (Char, Size) {
+  require 0 <= at < line.size
+  claim result.1 >= 1
+  claim if line[at] < 0x80 { result == (Char(line[at]), 1) }
+
   (char, size) = line.decode_char(at) else (Char(line[at]), 1)
   (if 0x80 <= Int(char) < 0xa0 { '\u{fffd}' } else { char }, size)
 }
 
 fn strike(edit rows: List<Row>, column: Int, char: Char) {
+  claim is_shown(rows, Strike { column, char })
+  claim every struck: Strike {
+    if is_shown(old rows, struck) { is_shown(rows, struck) }
+  }
+
+  claim rows.size > 0 and not rows[0].cells.is_empty()
+
   if char == '_' {
     rows[0].cells.grow_to(column + 1, Cell {})
     rows[0].cells[column].underscores += 1
@@ -77,6 +133,11 @@ fn Row.has_room(self, column: Int, char: Char) -> Bool {
 // An underscore with nothing over it is a character of its own, as in GL_100, unless it continues
 // the underlining of a word next to it, as it does between two words.
 fn Row.restore_underscores(edit self) {
+  claim @cells.size == old @cells.size
+  claim every struck: Strike {
+    if shows(old self, struck) { shows(self, struck) }
+  }
+
   if @cells.all(cell => cell.underscores == 0) { return }
   from_left = underlining_reach(@cells)
   from_right = underlining_reach(@cells.reversed()).reversed()
@@ -106,6 +167,8 @@ const pcl_parameters = ascii_set_where(c => c is '0'..='9' | 'a'..='z' | '.' | '
 // The size of the command that follows an ESC, for an ANSI, PCL or Epson printer. Such commands
 // choose a font or a pitch, and print nothing.
 fn command_size(after: [u8]) -> Int {
+  claim 0 <= result <= after.size
+
   first = after.first() else return 0
   match first {
     '[' => size_with_final(after, after.skip(1, ansi_parameters), '~')
