@@ -27,7 +27,31 @@ pub fn Line.has_words(self) -> Bool { @says_continued or not @title.is_empty() }
 
 // The size of the first line of `printed`, with the line feed, vertical tab or form feed at its
 // end.
+pub spec fn line_size(printed: [u8]) -> Int {
+  claim 0 <= result <= printed.size and (result > 0 or printed.size == 0)
+
+  if printed.find_where(byte => byte is 0x0a..=0x0c) is some(end) { end + 1 } else { printed.size }
+}
+
+// Whether no character is struck on any line.
+pub spec fn is_blank(printed: [u8]) -> Bool {
+  opaque
+  size = line_size(printed)
+  size == 0 or (overprint.strikes(printed[..size]).size == 0 and is_blank(printed[size..]))
+}
+
+pub proof fn blank_sheets_join(sheets: [u8], rest: [u8]) {
+  require is_blank(sheets), is_blank(rest), sheets.size == 0 or sheets.last() == 0x0c
+  claim is_blank(sheets + rest)
+
+  if sheets.size > 0 {
+    prove line_size(sheets + rest) == line_size(sheets)
+    blank_sheets_join(sheets[line_size(sheets)..], rest)
+  }
+}
+
 pub fn first_size(printed: [u8]) -> Size {
+  claim result == line_size(printed)
   claim result <= printed.size and (result > 0 or printed.is_empty())
 
   end = printed.find_where(byte => byte is 0x0a..=0x0c) else return printed.size
@@ -35,7 +59,10 @@ pub fn first_size(printed: [u8]) -> Size {
 }
 
 pub fn read(printed: [u8]) -> Line {
+  claim result.has_text == (overprint.strikes(printed).size > 0)
+
   rows = overprint.resolve(printed)
+  has_text = not rows[0].cells.is_empty()
   text = unicode.upper(rows[0].text())
   if says_continued(text) {
     return Line {
@@ -43,7 +70,7 @@ pub fn read(printed: [u8]) -> Line {
       label: none,
       role: :other,
       has_money: false,
-      has_text: true,
+      has_text,
       says_continued: true,
     }
   }
@@ -54,7 +81,7 @@ pub fn read(printed: [u8]) -> Line {
   has_money = words.any(word => amounts.is_money(word))
   title = words.filter(word => is_title_word(word)).join(" ")
   role = role_of(words, title, has_money, is_legible: rows.size == 1)
-  Line { title, label, role, has_money, has_text: not text.is_empty() }
+  Line { title, label, role, has_money, has_text }
 }
 
 // Leader dots, stars, bars and the colon after a label separate words as a space does.

@@ -1,6 +1,6 @@
 // Splits what the printer gets into pages, and reads each page's heading, number and totals.
 import ./amounts { Amount }
-import ./lines { Line }
+import ./lines { Line, is_blank }
 
 pub const form_feed: u8 = 0x0c
 
@@ -41,6 +41,8 @@ pub type Pager {
   // How much of `pending` is blank sheets, which stay with the page that follows them.
   blank_size: Size = 0,
 }
+  claim @blank_size <= @pending.size and is_blank(@pending[..@blank_size])
+  claim @blank_size == 0 or @pending.get(@blank_size - 1) == form_feed
 
 pub fn Pager.new(heading_line: Int) -> Pager { Pager { heading_line } }
 
@@ -61,16 +63,22 @@ pub fn Pager.print(edit self, bytes: [u8]) -> List<Page> {
 pub fn Pager.eject(edit self) -> List<Page> {
   claim bytes_of(result) + @pending == old @pending
   claim result == (old self).peek()
+  claim is_blank(@pending)
 
   pages = @peek()
   if not pages.is_empty() { @pending.clear() }
-  @blank_size = @pending.size
+
+  // An unfinished sheet is read again from its top, since it may stop inside a font command.
+  if @pending.is_empty() or @pending.last() == form_feed { @blank_size = @pending.size }
   pages
 }
 
 // The pages that `eject` would return.
 pub fn Pager.peek(self) -> List<Page> {
   claim result.is_empty() or bytes_of(result) == @pending
+  claim if result.is_empty() { is_blank(@pending) } by {
+    lines.blank_sheets_join(@pending[..@blank_size], @pending[@blank_size..])
+  }
 
   cut(@pending, read_pages(@pending, @blank_size, @heading_line))
 }
@@ -78,6 +86,7 @@ pub fn Pager.peek(self) -> List<Page> {
 // Cuts `printed` at the offset where each page starts.
 fn cut(printed: [u8], found: [(Size, Facts)]) -> List<Page> {
   claim result.is_empty() or bytes_of(result) == printed
+  claim result.size == found.size
 
   var pages = List<Page>(), start = 0
   for index, (_, facts) in found {
@@ -94,6 +103,9 @@ fn cut(printed: [u8], found: [(Size, Facts)]) -> List<Page> {
 
 // Returns each page's offset and facts. There's no form feed after `from`, but for one at the end.
 fn read_pages(printed: [u8], from: Size, heading_line: Int) -> List<(Size, Facts)> {
+  require from <= printed.size
+  claim result.is_empty() == is_blank(printed[from..])
+
   (sheet, offsets) = read_lines(printed, from)
   tops = page_tops(sheet)
   List.filled_by(tops.size, index => {
@@ -105,8 +117,14 @@ fn read_pages(printed: [u8], from: Size, heading_line: Int) -> List<(Size, Facts
 
 // Returns the lines that have text, and the offset of each.
 fn read_lines(printed: [u8], from: Size) -> (List<Line>, List<Size>) {
+  require from <= printed.size
+  claim result.0.is_empty() == is_blank(printed[from..])
+
   var sheet = List<Line>(), offsets = List<Size>(), at = from
   while at < printed.size {
+    invariant at <= printed.size
+    invariant is_blank(printed[from..]) == (sheet.is_empty() and is_blank(printed[at..]))
+
     size = lines.first_size(printed[at..])
     line = lines.read(printed[at..at + size])
     if line.has_text {
@@ -123,6 +141,8 @@ fn read_lines(printed: [u8], from: Size) -> (List<Line>, List<Size>) {
 // The lines at which pages start. Continuous paper has no form feeds, and a ledger may leave out
 // the one between two reports, so a sheet may have several page numbers, each on a page of its own.
 fn page_tops(sheet: [Line]) -> List<Int> {
+  claim result.is_empty() == sheet.is_empty()
+
   if sheet.is_empty() { return [] }
   var tops: List<Int> = [0]
   var numbered = sheet.find_where(line => line.label is not none) else return tops

@@ -1,6 +1,7 @@
 // Gathers pages into reports. It never sees where a burst begins or ends, just as paper doesn't, so
 // how the ledger divides its output can't change the reports.
 import ./checks
+import ./lines { is_blank }
 import ./pages { Facts, Page, Pager, bytes_of }
 
 pub type Report { pub readonly pages: List<Page>, pub readonly was_interrupted: Bool = false }
@@ -129,7 +130,10 @@ pub fn Printer.go_quiet(edit self) -> List<Report> {
 
   // A pause ends the report if its latest page may be its last, and otherwise changes nothing.
   claim if (old @open + (old @pager).peek()).last() is some(page) and may_be_last(page.facts) {
-    @open.is_empty() and result.last() is some(report) and last_page(report) == page.facts
+    @open.is_empty()
+      and is_blank(held_by(self))
+      and result.last() is some(report)
+      and last_page(report) == page.facts
   } else {
     result.is_empty() and identical(self, old self)
   }
@@ -142,7 +146,7 @@ pub fn Printer.go_quiet(edit self) -> List<Report> {
 // Returns every report, whether it's finished or not. Only blank paper stays behind.
 pub fn Printer.finish(edit self, was_interrupted: Bool) -> List<Report> {
   claim bytes_in(result) + held_by(self) == held_by(old self)
-  claim @open.is_empty()
+  claim @open.is_empty() and is_blank(held_by(self))
   claim are_separate(result)
   claim if (old @open + (old @pager).peek()).last() is some(page) {
     result.last() is some(report) and last_page(report) == page.facts

@@ -53,6 +53,13 @@ test "a pause doesn't end a report that promises more" {
   expect printer.go_quiet().is_empty()
 }
 
+test "a pause inside a font command doesn't turn it into text" {
+  var printer = Printer.new(1)
+  expect printer.print("TAX  Page 1{form_feed}\u{1b}").is_empty()
+  expect summaries(printer.go_quiet()) == ["TAX, 1, complete"]
+  expect summaries(printer.print("E{day_book()}")) == ["DAY BOOK, 3, complete"]
+}
+
 table Damage | verdict: checks.Verdict {
   undamaged  | :complete
   lost_page  | :incomplete
