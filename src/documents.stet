@@ -22,11 +22,42 @@ pub fn write_text<E>(report: Report, findings: Findings, add: fn([u8]) fails E) 
     add("\n")
   }
 
-  for page in report.pages {
-    var text = ""
-    each_row(page, row => text.add("{row.text()}\n"))
-    add("{text}\u{c}")
+  for page in report.pages { add(page_text(page)) }
+}
+
+// All that `write_text` writes, in one piece.
+pub fn text(report: Report) -> List<u8> {
+  claim result.ends_with(report.pages.flat_map(page => typed(page)))
+
+  var whole = List<u8>()
+  write_text(report, report.check(), piece => whole.extend(piece))
+  whole
+}
+
+// A page's rows, with a character for each column.
+pub spec fn typed(page: Page) -> [u8] { as_lines(rows_on(page.printed, 0)) + [0x0c] }
+
+spec fn as_lines(rows: [Row]) -> [u8] { rows.flat_map(row => overprint.spelled(row) + ['\n']) }
+
+fn page_text(page: Page) -> Text {
+  claim result.bytes == typed(page)
+
+  var written = "", at = 0
+  while at < page.printed.size {
+    invariant 0 <= at <= page.printed.size
+    invariant as_lines(rows_on(page.printed, 0))
+      == written.bytes + as_lines(rows_on(page.printed[at..], 0))
+
+    add_lines(next_rows(page.printed, edit at), edit written)
   }
+
+  written + "\u{c}"
+}
+
+fn add_lines(rows: [Row], edit written: Text) {
+  claim written.bytes == (old written).bytes + as_lines(rows)
+
+  for row in rows { written.add("{row.text()}\n") }
 }
 
 const style: Html = embed "style.html"
@@ -42,8 +73,11 @@ pub fn write_html<E>(report: Report, findings: Findings, add: fn([u8]) fails E) 
   add(top.text())
 
   for page in report.pages {
-    var runs = List<Html>()
-    each_row(page, row => add_runs(row, edit runs))
+    var runs = List<Html>(), at = 0
+    while at < page.printed.size {
+      for row in next_rows(page.printed, edit at) { add_runs(row, edit runs) }
+    }
+
     sheet: Html = "<pre>\n{runs}</pre>\n"
     add(sheet.text())
   }
@@ -62,20 +96,60 @@ fn add_runs(row: Row, edit runs: List<Html>) {
   runs.push("\n")
 }
 
-// Leaves out the blank sheets before the page, and the blank lines at its foot.
-fn each_row(page: Page, show: fn(Row)) {
-  var rest = page.printed[..], blank_lines = 0
-  while not rest.is_empty() {
-    line = rest[..lines.first_size(rest)]
-    rest = rest[line.size..]
-    rows = overprint.resolve(line)
-    if rows[0].cells.is_empty() {
-      blank_lines = if line.last() == pages.form_feed { 0 } else { blank_lines + 1 }
-      continue
-    }
+// All the rows of each line that has a character on it, after the `gap` of blank lines above it.
+spec fn rows_on(printed: [u8], gap: Int) -> [Row] {
+  opaque
 
-    for _ in 0..blank_lines { show(Row {}) }
-    blank_lines = 0
-    for row in rows { show(row) }
+  decreases printed.size
+
+  if not 0 < printed.size <= 1 << 48 { return [] }  // No list is longer than that.
+  size = lines.line_size(printed)
+  if overprint.strikes(printed[..size]).size == 0 {
+    return rows_on(printed[size..], if printed[size - 1] == 0x0c { 0 } else { gap + 1 })
   }
+
+  range_list(0, gap).map(_ => Row {})
+    + (resolved(printed[..size]) else [])
+    + rows_on(printed[size..], 0)
+}
+
+spec fn struck_on(printed: [u8]) -> [overprint.Strike] {
+  opaque
+  size = lines.line_size(printed)
+  if size == 0 {
+    []
+  } else {
+    overprint.strikes(printed[..size]) + struck_on(printed[size..])
+  }
+}
+
+// It's optional for the prover's sake, to which a call that doesn't return is none.
+fn resolved(line: [u8]) -> List<Row>? { overprint.resolve(line) }
+
+// Takes the next line that has text, and returns its rows, after any blank ones above it. That
+// leaves out the blank sheets before a page, and the blank lines at its foot.
+fn next_rows(printed: [u8], edit at: Int) -> List<Row> {
+  require 0 <= at <= printed.size
+  claim 0 <= at <= printed.size
+  claim rows_on(printed[old at..], 0) == result + rows_on(printed[at..], 0)
+
+  // No character is passed over: it's in these rows, or still to come.
+  claim every struck in struck_on(printed[old at..]) {
+    overprint.is_shown(result, struck) or struck_on(printed[at..]).has(struck)
+  }
+
+  var blank_lines = 0
+  while at < printed.size {
+    invariant 0 <= blank_lines <= at <= printed.size
+    invariant rows_on(printed[old at..], 0) == rows_on(printed[at..], blank_lines)
+    invariant struck_on(printed[old at..]) == struck_on(printed[at..])
+
+    line = printed[at..at + lines.first_size(printed[at..])]
+    at += line.size
+    rows = overprint.resolve(line)
+    if not rows[0].cells.is_empty() { return List.filled(blank_lines, Row {}) + rows }
+    blank_lines = if line.last() == pages.form_feed { 0 } else { blank_lines + 1 }
+  }
+
+  []
 }

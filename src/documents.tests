@@ -1,11 +1,6 @@
 import ./samples { form_feed, report_of }
 
-fn text_of(printed: Str) -> Text {
-  report = report_of(printed)
-  var out = List<u8>()
-  write_text(report, report.check(), piece => out.extend(piece))
-  out.utf8_lossy()
-}
+fn text_of(printed: Str) -> Text { text(report_of(printed)).utf8_lossy() }
 
 fn html_of(printed: Str) -> Text {
   report = report_of(printed)
@@ -31,4 +26,36 @@ test "the web page has the bold and underlining, and no markup from the ledger" 
   html = html_of("NET <i> 12\rNET\r___     __\n")
   expect html.ends_with("<pre>\n<b><u>NET</u></b> &lt;i&gt; <u>12</u>\n</pre>\n")
   expect html.contains("<title>NET &lt;I&gt; 12</title>")
+}
+
+// What the ledger may send, and the characters that it puts on paper.
+table Stroke      | sent: Str        | inked: Str {
+  digit           | "1"              | "1"
+  letter          | "m"              | "m"
+  pound           | "£"              | "£"
+  bracket         | "<"              | "<"
+  space           | " "              | ""
+  tab             | "\t"             | ""
+  backspace       | "\u{8}"          | ""
+  carriage_return | "\r"             | ""
+  line_feed       | "\n"             | ""
+  vertical_tab    | "\u{b}"          | ""
+  ansi_command    | "\u{1b}[1;4m"    | ""
+  pcl_command     | "\u{1b}(s16.67H" | ""
+  epson_command   | "\u{1b}E"        | ""
+  epson_setting   | "\u{1b}-1"       | ""
+}
+
+// The claims take the program's word for where a font command ends, and this doesn't.
+test "both documents have just the characters that were put on paper" (strokes: List<Stroke>) {
+  printed = "{strokes.map(stroke => stroke.sent).join("")}\nX"
+  inked = "{strokes.map(stroke => stroke.inked).join("")}X"
+  in_text = text_of(printed).cut_text("\n\n").1 else panic("it has a warning")
+  var in_html = copy html_of(printed).cut_text("<pre>").1 else panic("it has a page")
+  for tag in ["<b>", "</b>", "</pre>"] { in_html = in_html.replace(tag, "") }
+  expect in_html.replace("&lt;", "<") == "\n{in_text.trim_suffix(form_feed)}\n"
+
+  shown = in_text.trim_suffix(form_feed).words().list().join("")
+  expect Set.of(shown.char_list()) == Set.of(inked.char_list())
+  if not strokes.has(:backspace) and not strokes.has(:carriage_return) { expect shown == inked }
 }

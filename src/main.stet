@@ -81,10 +81,7 @@ fn announce(outcome: Outcome, folder: Path) -> Bool {
   }
 
   say("some reports can't be saved, so here they are: {e.unquoted()}")
-  for report in outcome.unsaved {
-    documents.write_text(report, report.check(), piece => Stdout.write(piece))
-  }
-
+  for report in outcome.unsaved { Stdout.write(documents.text(report)) }
   false
 }
 

@@ -16,8 +16,10 @@ pub fn Cell.is_bold(self) -> Bool { @strikes > 1 }
 
 pub fn Cell.is_underlined(self) -> Bool { @underscores > 0 }
 
+pub spec fn spelled(row: Row) -> [u8] { row.cells.flat_map(cell => "{cell.char}".bytes) }
+
 pub fn Row.text(self) -> Text {
-  claim result.bytes == @cells.flat_map(cell => "{cell.shown()}".bytes)
+  claim result.bytes == spelled(self)
 
   var text = ""
   for cell in @cells { text.push_char(cell.char) }
