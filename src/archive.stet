@@ -18,9 +18,18 @@ pub const lock_wait = 60s
 
 pub data Filed { path: Text, verdict: Verdict }
 
+spec fn is_named_for(path: Str, verdict: Verdict) -> Bool {
+  match verdict {
+    :complete => path.bytes.last() is some('0'..='9')
+    :incomplete => path.ends_with("-INCOMPLETE")
+    :unchecked => path.ends_with("-UNCHECKED")
+  }
+}
+
 pub fn file(archive: io.Folder, report: Report) -> Filed {
   // Nothing is written or removed outside the draft, and the draft only moves to a name that's
   // free.
+  claim before io.Folder.save(_, path, _, _, _) { path.starts_with(".draft/") }
   claim before io.Folder.save_with(_, path, _, _, _) { path.starts_with(".draft/") }
   claim before io.Folder.remove_tree(_, path, _) { path == ".draft" }
   claim before io.Folder.rename_new(_, from, _, _, _) { from == ".draft" }
@@ -28,29 +37,44 @@ pub fn file(archive: io.Folder, report: Report) -> Filed {
     io.Folder.lock,
     io.Folder.list_names,
     io.Folder.make_folders,
+    io.Folder.save,
     io.Folder.save_with,
     io.Folder.remove_tree,
     io.Folder.rename_new,
   ]
 
-  findings = report.check()
+  // The name that it moves to tells the verdict, and by then its documents are written.
+  claim before io.Folder.rename_new(_, _, to, _, _) { is_named_for(to, report.check().verdict) }
+  claim before io.Folder.rename_new(_, _, _, _, _) {
+    io.Folder.save(path: ".draft/printed.prn", data: report.printed()) returned _
+      and io.Folder.save_with(path: ".draft/report.txt") returned _
+      and io.Folder.save_with(path: ".draft/report.html") returned _
+  }
+
+  claim before documents.write_text(written, _) { written == report }
+  claim before documents.write_html(written, _) { written == report }
+  claim if succeeds {
+    any io.Folder.rename_new(_, _, to, _, _) returned _ { to == result.path }
+  }
+
+  verdict = report.check().verdict
   _lock = archive.lock(lock_wait)
   archive.remove_tree(draft)
   archive.make_folders(draft)
-  archive.save_with(".draft/printed.prn", add => add(report.printed()))
+  archive.save(".draft/printed.prn", report.printed())
   archive.save_with(".draft/report.txt", add => {
-    documents.write_text(report, findings, piece => add_and_yield(add, piece))
+    documents.write_text(report, piece => add_and_yield(add, piece))
   })
 
   archive.save_with(".draft/report.html", add => {
-    documents.write_html(report, findings, piece => add_and_yield(add, piece))
+    documents.write_html(report, piece => add_and_yield(add, piece))
   })
 
   folder = folder_name(report.heading())
   archive.make_folders(folder)
-  path = "{folder}/{next_number(archive.list_names(folder)).zero_pad(4)}{suffix(findings.verdict)}"
+  path = "{folder}/{next_number(archive.list_names(folder)).zero_pad(4)}{suffix(verdict)}"
   archive.rename_new(draft, path)
-  Filed { path, verdict: findings.verdict }
+  Filed { path, verdict }
 }
 
 // Lets the clerk's screen have a turn between the pages of a long report.

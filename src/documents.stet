@@ -14,24 +14,37 @@ table banner(verdict: checks.Verdict) -> Str {
   :unchecked  => "UNCHECKED: this report has no page numbers, so a page could be missing."
 }
 
-// Each page ends with a form feed. A complete report has nothing added to it.
-pub fn write_text<E>(report: Report, findings: Findings, add: fn([u8]) fails E) {
-  if findings.verdict is not :complete {
-    add("*** {banner(findings.verdict)}\n")
-    for problem in findings.problems { add("*** {problem.text()}\n") }
-    add("\n")
-  }
-
+// Each page ends with a form feed.
+pub fn write_text<E>(report: Report, add: fn([u8]) fails E) {
+  add(warning(report.check()))
   for page in report.pages { add(page_text(page)) }
 }
 
 // All that `write_text` writes, in one piece.
 pub fn text(report: Report) -> List<u8> {
-  claim result.ends_with(report.pages.flat_map(page => typed(page)))
+  spec body = report.pages.flat_map(page => typed(page))
+  claim result.ends_with(body)
+  claim match report.check().verdict {
+    :complete => result == body
+    :incomplete => result.starts_with("*** INCOMPLETE")
+    :unchecked => result.starts_with("*** UNCHECKED")
+  }
 
   var whole = List<u8>()
-  write_text(report, report.check(), piece => whole.extend(piece))
+  write_text(report, piece => whole.extend(piece))
   whole
+}
+
+fn warning(findings: Findings) -> Text {
+  claim match findings.verdict {
+    :complete => result.is_empty()
+    :incomplete => result.starts_with("*** INCOMPLETE")
+    :unchecked => result.starts_with("*** UNCHECKED")
+  }
+
+  if findings.verdict is :complete { return "" }
+  problems = findings.problems.map(problem => "*** {problem.text()}\n").join("")
+  "*** {banner(findings.verdict)}\n{problems}\n"
 }
 
 // A page's rows, with a character for each column.
@@ -62,25 +75,50 @@ fn add_lines(rows: [Row], edit written: Text) {
 
 const style: Html = embed "style.html"
 
-pub fn write_html<E>(report: Report, findings: Findings, add: fn([u8]) fails E) {
+pub fn write_html<E>(report: Report, add: fn([u8]) fails E) {
+  add(html_top(report.heading(), report.check()).text())
+  for page in report.pages { add(page_html(page).text()) }
+}
+
+// All that `write_html` writes, in one piece.
+pub fn html(report: Report) -> List<u8> {
+  claim result.starts_with(html_top(report.heading(), report.check()).text())
+
+  var whole = List<u8>()
+  spec var is_begun = false
+  write_html(report, piece => {
+    invariant if is_begun {
+      whole.starts_with(html_top(report.heading(), report.check()).text())
+    } else {
+      whole.is_empty()
+    }
+
+    whole.extend(piece)
+    spec is_begun = true
+  })
+
+  whole
+}
+
+fn html_top(heading: Str, findings: Findings) -> Html {
+  claim banner(findings.verdict) called and banner.calls.size == 1
+
   var problems = List<Html>()
   for problem in findings.problems { problems.push("<p>{problem.text()}</p>") }
-  top: Html = """
-    <!doctype html><meta charset="utf-8"><title>{report.heading()}</title>{style}
+  """
+    <!doctype html><meta charset="utf-8"><title>{heading}</title>{style}
     <header class="{findings.verdict.name}"><strong>{banner(findings.verdict)}</strong>{problems}</header>
 
     """
-  add(top.text())
+}
 
-  for page in report.pages {
-    var runs = List<Html>(), at = 0
-    while at < page.printed.size {
-      for row in next_rows(page.printed, edit at) { add_runs(row, edit runs) }
-    }
-
-    sheet: Html = "<pre>\n{runs}</pre>\n"
-    add(sheet.text())
+fn page_html(page: Page) -> Html {
+  var runs = List<Html>(), at = 0
+  while at < page.printed.size {
+    for row in next_rows(page.printed, edit at) { add_runs(row, edit runs) }
   }
+
+  "<pre>\n{runs}</pre>\n"
 }
 
 fn add_runs(row: Row, edit runs: List<Html>) {

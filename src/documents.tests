@@ -2,12 +2,7 @@ import ./samples { form_feed, report_of }
 
 fn text_of(printed: Str) -> Text { text(report_of(printed)).utf8_lossy() }
 
-fn html_of(printed: Str) -> Text {
-  report = report_of(printed)
-  var out = List<u8>()
-  write_html(report, report.check(), piece => out.extend(piece))
-  out.utf8_lossy()
-}
+fn html_of(printed: Str) -> Text { html(report_of(printed)).utf8_lossy() }
 
 test "the text has the layout, without the overprinting" {
   expect text_of(

@@ -217,6 +217,29 @@ fn text_of(report: Str) -> Text {
   read_file("reports/{report}/report.txt") else panic("it was filed")
 }
 
+test "the folder's name and both documents give the same verdict" {
+  cases: List<(Text, Text, Text)> = [
+    (day_book(), "0001", "Complete"),
+    (day_book([2, 3]), "0001-INCOMPLETE", "INCOMPLETE"),
+    (
+      day_book().replace_first("forward  100.00", "forward  100.01"),
+      "0001-INCOMPLETE",
+      "INCOMPLETE",
+    ),
+    ("DAY BOOK  PAGE 1\nContinued", "0001-INCOMPLETE", "INCOMPLETE"),
+    ("DAY BOOK", "0001-UNCHECKED", "UNCHECKED"),
+  ]
+  (report, name, word) = each(cases)
+  with_ledger([:stdout("{on}{report}{off}")], () => {
+    expect run_command("ledger").stderr == "deskprinter: filed reports/day-book/{name}\n"
+    expect text_of("day-book/{name}")
+      .starts_with(if name == "0001" { "DAY BOOK" } else { "*** {word}:" })
+    html = read_file("reports/day-book/{name}/report.html") else panic("it was filed")
+    expect html.cut_text("<pre>").0
+      .contains("<header class=\"{word.lower_ascii()}\"><strong>{word}:")
+  })
+}
+
 test "a report that stops at a promise of more is incomplete" {
   with_filed(
     ["DAY BOOK   PAGE 1 / Pens 1.00 / Continued on page 2"],

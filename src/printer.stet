@@ -76,6 +76,14 @@ pub fn Report.printed(self) -> List<u8> {
 }
 
 pub fn Report.check(self) -> checks.Findings {
+  claim (result.verdict is :complete)
+    == checks.is_sound(@pages.map(page => page.facts), @was_interrupted)
+  claim if result.verdict is :unchecked {
+    (every page in @pages { page.facts.number is none })
+      and (every at in 1..@pages.size { @pages[at - 1].facts.carried == @pages[at].facts.brought })
+      and (last_page(self).has_end_mark or not last_page(self).ends_with_continued)
+  }
+
   checks.check(@pages.map(page => page.facts), @was_interrupted)
 }
 
