@@ -5,6 +5,7 @@ import tasks
 import unicode
 import ./checks { Verdict }
 import ./documents
+import ./pages { bytes_of }
 import ./printer { Report }
 
 // A report is written here, and then moved into place whole. No heading's folder has a dot.
@@ -16,7 +17,8 @@ const max_name_bytes = 120
 // Several clerks may share the folder, and this is how long one waits for another to file a report.
 pub const lock_wait = 60s
 
-pub data Filed { path: Text, verdict: Verdict }
+// Only `file` makes one, so it shows that these bytes were saved at this path.
+pub type Filed { pub readonly path: Text, pub readonly printed: ProofOnly<List<u8>> }
 
 spec fn is_named_for(path: Str, verdict: Verdict) -> Bool {
   match verdict {
@@ -57,6 +59,8 @@ pub fn file(archive: io.Folder, report: Report) -> Filed {
     any io.Folder.rename_new(_, _, to, _, _) returned _ { to == result.path }
   }
 
+  claim if succeeds { result.printed == bytes_of(report.pages) }
+
   verdict = report.check().verdict
   _lock = archive.lock(lock_wait)
   archive.remove_tree(draft)
@@ -74,7 +78,7 @@ pub fn file(archive: io.Folder, report: Report) -> Filed {
   archive.make_folders(folder)
   path = "{folder}/{next_number(archive.list_names(folder)).zero_pad(4)}{suffix(verdict)}"
   archive.rename_new(draft, path)
-  Filed { path, verdict }
+  Filed { path, printed: proof_only(bytes_of(report.pages)) }
 }
 
 // Lets the clerk's screen have a turn between the pages of a long report.

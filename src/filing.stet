@@ -2,7 +2,8 @@
 // the session, since the clerk may be in the middle of an entry. Reports wait for the next try.
 import io
 import ./archive { Filed }
-import ./printer { Printer, Report }
+import ./lines { is_blank }
+import ./printer { Printer, Report, bytes_in, held_by }
 import ./spool { Spool }
 
 pub type Desk {
@@ -16,37 +17,75 @@ pub type Desk {
   filed: List<Filed> = [],
   failure: io.Error? = none,
 }
+  claim if @is_spooled {
+    @spool.contents == bytes_in(@waiting.items()) + held_by(@printer)
+  }
+
+pub spec fn bytes_filed(filed: [Filed]) -> [u8] { filed.flat_map(each => each.printed) }
+
+spec fn unfiled_by(desk: Desk) -> [u8] { bytes_in(desk.waiting.items()) + held_by(desk.printer) }
+
+// All that the desk has been given, in order: what's filed, what's waiting and what's still open.
+pub spec fn caught_by(desk: Desk) -> [u8] { bytes_filed(desk.filed) + unfiled_by(desk) }
 
 // `failure` says why some reports aren't filed. They're in the spool, or else in `unsaved`.
 pub data Outcome { filed: List<Filed>, failure: io.Error?, unsaved: List<Report> }
 
 pub fn Desk.open(root: io.Folder, heading_line: Int) -> Desk {
+  claim if succeeds { caught_by(result).size == 0 }
+
   Desk { root, printer: Printer.new(heading_line), spool: Spool.create(root) }
 }
 
 // Files what's in a spool, if its session has died.
 pub fn recover(root: io.Folder, spool_name: Str, heading_line: Int) -> Outcome? {
-  left = try Spool.adopt(root, spool_name)
-  var printer = Printer.new(heading_line)
-  reports = printer.print(left.read())
-  var desk = Desk { root, printer, spool: left }
-  desk.file(reports)
+  claim if succeeds and result is some(outcome) and outcome.failure is none {
+    any Spool.read(_) returned bytes { is_all_but_blank(bytes_filed(outcome.filed), bytes) }
+  }
+
+  var left = try Spool.adopt(root, spool_name)
+  var printer = Printer.new(heading_line), waiting = Deque<Report>()
+  line_up(printer.print(left.read()), edit waiting)
+  var desk = Desk { root, printer, spool: left, waiting }
   desk.close(was_interrupted: true)
 }
 
 pub fn Desk.print(edit self, bytes: [u8]) {
+  claim caught_by(self) == caught_by(old self) + bytes
+
   if @is_spooled {
     @spool.add(bytes) catch _ { @is_spooled = false }
   }
 
   reports = @printer.print(bytes)
-  if not reports.is_empty() { @file(reports) }
+  if reports.is_empty() { return }
+  line_up(reports, edit @waiting)
+  @file()
 }
 
-pub fn Desk.go_quiet(edit self) { @file(@printer.go_quiet()) }
+pub fn Desk.go_quiet(edit self) {
+  claim caught_by(self) == caught_by(old self)
+
+  line_up(@printer.go_quiet(), edit @waiting)
+  @file()
+}
+
+// Whether `kept` is the whole of `caught`, but for blank paper at its end.
+pub spec fn is_all_but_blank(kept: [u8], caught: [u8]) -> Bool {
+  kept.is_prefix_of(caught) and is_blank(caught[kept.size..])
+}
 
 pub fn Desk.close(edit self, was_interrupted: Bool) -> Outcome {
-  @file(@printer.finish(was_interrupted))
+  // What isn't filed is handed back, or else stays in the spool, and either way a failure is told.
+  claim is_all_but_blank(bytes_filed(result.filed) + bytes_in(result.unsaved), caught_by(old self))
+    or (result.failure is not none
+      and result.unsaved.is_empty()
+      and @spool.contents is some(kept)
+      and bytes_filed(result.filed) + kept == caught_by(old self))
+  claim if result.failure is none { result.unsaved.is_empty() } else { Spool.remove never called }
+
+  line_up(@printer.finish(was_interrupted), edit @waiting)
+  @file()
 
   // If this fails, the next session finds the spool and removes it.
   if @waiting.is_empty() {
@@ -57,14 +96,22 @@ pub fn Desk.close(edit self, was_interrupted: Bool) -> Outcome {
   Outcome { filed: @filed, failure: @failure, unsaved }
 }
 
+fn line_up(take reports: List<Report>, edit waiting: Deque<Report>) {
+  claim waiting.items() == (old waiting).items() + old reports
+
+  for report in take reports { waiting.push_back(report) }
+}
+
 // A report leaves the spool only after it's filed, so a crash in between files it twice.
-fn Desk.file(edit self, take reports: List<Report>) {
-  for report in take reports { @waiting.push_back(report) }
+fn Desk.file(edit self) {
+  claim caught_by(self) == caught_by(old self) and identical(@printer, old @printer)
+  claim (@failure is none) == @waiting.is_empty()
+
   count_before = @filed.size
   @failure = none
-  @file_waiting() catch e { @failure = e }
+  file_waiting(@root, edit @waiting, edit @filed) catch e { @failure = e }
   if @filed.size > count_before or not @is_spooled {
-    @spool.replace(@unfiled()) catch _ {
+    @spool.replace(unfiled(@waiting, @printer)) catch _ {
       @is_spooled = false
       return
     }
@@ -73,15 +120,32 @@ fn Desk.file(edit self, take reports: List<Report>) {
   }
 }
 
-fn Desk.file_waiting(edit self) {
-  while @waiting.first() is some(report) {
-    @filed.push(archive.file(@root, report))
-    _ = @waiting.pop_front()
+fn file_waiting(root: io.Folder, edit waiting: Deque<Report>, edit filed: List<Filed>) {
+  claim bytes_filed(filed) + bytes_in(waiting.items())
+    == bytes_filed(old filed) + bytes_in((old waiting).items())
+  claim filed.size > (old filed).size or waiting.items() == (old waiting).items()
+  claim succeeds == waiting.is_empty()
+
+  while waiting.first() is some(report) {
+    invariant bytes_filed(filed) + bytes_in(waiting.items())
+      == bytes_filed(old filed) + bytes_in((old waiting).items())
+    invariant filed.size >= (old filed).size
+    invariant filed.size > (old filed).size or waiting.items() == (old waiting).items()
+
+    filed.push(archive.file(root, report))
+    _ = waiting.pop_front()
   }
 }
 
-fn Desk.unfiled(self) -> List<u8> {
+fn unfiled(waiting: Deque<Report>, printer: Printer) -> List<u8> {
+  claim result == bytes_in(waiting.items()) + held_by(printer)
+
   var bytes = List<u8>()
-  for report in @waiting { bytes.append(report.printed()) }
-  bytes + @printer.held()
+  for at in 0..waiting.size {
+    invariant bytes == bytes_in(waiting.items()[..at])
+
+    bytes.append(waiting[at].printed())
+  }
+
+  bytes + printer.held()
 }

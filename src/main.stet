@@ -6,11 +6,26 @@ import queue
 import sockets
 import system
 import tasks
+import ./archive
 import ./documents
 import ./filing { Desk, Outcome }
 import ./ledger { Ledger }
 import ./relay { Ending }
 import ./spool
+
+// Only these reach the disk, so no other code can change a report that's filed.
+claim never uses files except [
+  files.read,
+  exec.start,
+  io.Folder.open_or_create,
+  io.Folder.subfolder,
+  io.Folder.lock,
+  io.Folder.make_folders,
+  archive.file,
+  spool.Spool.add,
+  spool.Spool.replace,
+  spool.Spool.remove,
+]
 
 // Runs PROGRAM on this terminal, and files what it sends to the terminal's printer as reports.
 data Options {

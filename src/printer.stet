@@ -103,7 +103,11 @@ spec fn is_under_way(open: [Page], first_titles: Set<Text>) -> Bool {
     and (open.size == 1 or identical(some(first_titles), titles_of(open[0])))
 }
 
-pub fn Printer.new(heading_line: Int) -> Printer { Printer { pager: Pager.new(heading_line) } }
+pub fn Printer.new(heading_line: Int) -> Printer {
+  claim held_by(result).size == 0
+
+  Printer { pager: Pager.new(heading_line) }
+}
 
 pub spec fn held_by(printer: Printer) -> [u8] { bytes_of(printer.open) + printer.pager.pending }
 
