@@ -51,9 +51,25 @@ pub fn Ledger.match_screen_size(self) {
   _ = Exec.resize(@terminal, rows, columns)  // This only fails if the ledger is gone.
 }
 
+// All the output that has been read from the ledger.
+pub spec fn heard() -> [u8] { Ledger.receive.calls.flat_map(call => call.result else []) }
+
+// Returns the next piece of output. It's empty if the wait ended without any.
+fn Ledger.receive(self) -> List<u8> {
+  claim Net.read.calls.size == 1 and any Net.read(_, into, _) returned _ { into == result }
+
+  var piece = List<u8>()
+  _ = Net.read(@terminal, edit piece, chunk_bytes)
+  piece
+}
+
 // Waits for output, and loses none if it's canceled.
-pub fn Ledger.read(self, edit output: List<u8>) {
-  if Net.read(@terminal, edit output, chunk_bytes) is not :ok(_) { _ = tasks.sleep(retry_time) }
+pub fn Ledger.read(self) -> List<u8> {
+  claim result == heard()
+
+  piece = @receive()
+  if piece.is_empty() { _ = tasks.sleep(retry_time) }
+  piece
 }
 
 // Sends as many keys as there's room for, and removes those. It never waits, or a ledger that's
@@ -76,6 +92,8 @@ pub fn Ledger.wait_for_exit(self) -> u8? { exit_code(exec.wait_for_end(@child)) 
 // Does what closing a terminal would, but keeps what the ledger writes on its way out. It's killed
 // if it hasn't ended in that time.
 pub fn Ledger.hang_up(self, time: Duration, edit output: List<u8>) -> u8 {
+  claim output == old output + heard()
+
   _ = Exec.signal(@child, :hup, true)
   @drain(time, edit output)
   exit_code(exec.stop(@child, :hup, 1s)) else unix.SignalKind.kill.exit_code()
@@ -83,8 +101,14 @@ pub fn Ledger.hang_up(self, time: Duration, edit output: List<u8>) -> u8 {
 
 // Reads until nobody has the terminal open, or the time is up.
 pub fn Ledger.drain(self, time: Duration, edit output: List<u8>) {
+  claim output == old output + heard()
+
   tasks.limit_waits(time, () => {
-    while Net.read(@terminal, edit output, chunk_bytes) is :ok(_) {}
+    loop {
+      piece = @receive()
+      if piece.is_empty() { break }
+      output.append(piece)
+    }
   })
 }
 

@@ -4,8 +4,8 @@ import sockets
 import system
 import tasks
 import unix
-import ./ledger { Ledger }
-import ./switching { Routed, Switch }
+import ./ledger { Ledger, heard }
+import ./switching { Routed, Switch, share }
 
 // No more is read from the keyboard while this many keys are waiting for the ledger to take them.
 const max_waiting_keys = 65_536
@@ -36,13 +36,50 @@ type Relay {
   screen_failure: system.FsError? = none,
 }
 
+// All that standard output has taken.
+spec fn shown() -> [u8] {
+  Stdout.write_unbuffered.calls.flat_map(call => match call.result {
+    some(:done) => call.args.data
+    some(:torn(count)) => call.args.data[..count.clamp(0, call.args.data.size)]
+    else => []
+  })
+}
+
+// All that `print` has been given.
+spec fn printed() -> [u8] { pass_on.calls.flat_map(call => call.result?.bytes else []) }
+
+data Passed { bytes: ProofOnly<List<u8>> }
+
+// Claims can't see a call of `print`, so make each one through this.
+fn pass_on(bytes: [u8], print: fn([u8])) -> Passed {
+  print(bytes)
+  Passed { bytes: proof_only(bytes) }
+}
+
+// Whether all that was heard since `start` went through the switch, and on to its device.
+spec fn has_relayed(start: Relay, now: Relay) -> Bool {
+  now.switch.stream == start.switch.stream + heard()
+    and now.switch.to_printer == start.switch.to_printer + printed()
+    and start.switch.to_screen.is_prefix_of(now.switch.to_screen)
+    and start.unshown + now.switch.to_screen[start.switch.to_screen.size..] == shown() + now.unshown
+}
+
 // Relays until the ledger ends, the screen goes away or this task is canceled. `print` gets what's
 // meant for the printer.
 pub fn run(ledger: Ledger, signals: sockets.SignalQueue, print: fn([u8])) -> Ending {
+  // Each device gets its share of all that's read, once and in order. If the screen stops short of
+  // that, the result says so.
+  claim printed() == share(heard(), :screen, :printer)
+  claim shown().is_prefix_of(share(heard(), :screen, :screen))
+  claim if result.screen_failure is none { shown() == share(heard(), :screen, :screen) }
+
   var relay = Relay { switch: Switch.new(), last_output: Clock.monotonic() }
   var exit_code: u8? = none
   mode_before = take_keyboard()
   while exit_code is none and relay.screen_failure is none and not tasks.is_canceled() {
+    invariant relay.switch.stream == heard() and relay.switch.to_printer == printed()
+    invariant relay.switch.to_screen == shown() + relay.unshown
+
     exit_code = relay.take_turn(ledger, signals, print)
   }
 
@@ -65,9 +102,10 @@ fn Relay.take_turn(
   signals: sockets.SignalQueue,
   print: fn([u8]),
 ) -> u8? {
-  var output = List<u8>()
-  (_, typed, signal, exit_code, _) = tasks.race(
-    () => ledger.read(edit output),
+  claim has_relayed(old self, self)
+
+  (output, typed, signal, exit_code, _) = tasks.race(
+    () => ledger.read(),
     () => @wait_for_keys(),
     () => signals.next(),
     () => ledger.wait_for_exit(),
@@ -88,22 +126,32 @@ fn Relay.take_turn(
 
 // Hangs up on the ledger unless it has ended by itself, and passes on the last of its output.
 fn Relay.finish(edit self, ledger: Ledger, own_exit_code: u8?, print: fn([u8])) -> Ending {
+  claim old @switch.to_printer + printed() == share(old @switch.stream + heard(), :screen, :printer)
+  claim (old @switch.to_screen).is_prefix_of(share(old @switch.stream + heard(), :screen, :screen))
+    and old @unshown
+        + share(old @switch.stream + heard(), :screen, :screen)[old @switch.to_screen.size..]
+      == shown() + @unshown
+  claim if result.screen_failure is none { @unshown.is_empty() }
+
   var output = List<u8>()
   exit_code = own_exit_code else ledger.hang_up(hang_up_time, edit output)
   ledger.drain(drain_time, edit output)
   @deliver(@switch.route(output), print)
   @deliver(@switch.finish(), print)
   tasks.limit_waits(if own_exit_code is none { hang_up_time } else { forever }, () => @show())
+  if not @unshown.is_empty() and @screen_failure is none { @screen_failure = :busy }
   is_tidy = own_exit_code == 0 and @switch.device is :screen
   Ending { exit_code, is_tidy, screen_failure: @screen_failure }
 }
 
 fn Relay.deliver(edit self, routed: Routed, print: fn([u8])) {
-  if not routed.printer.is_empty() { print(routed.printer) }
+  if not routed.printer.is_empty() { _ = pass_on(routed.printer, print) }
   @unshown.extend(routed.screen)
 }
 
 fn Relay.show(edit self) {
+  claim old @unshown == shown() + @unshown
+
   if @unshown.is_empty() or @screen_failure is not none { return }
   match Stdout.write_unbuffered(@unshown, write_grace_time.ms()) {
     :done => @unshown.clear()
