@@ -35,6 +35,61 @@ test "the screen gets the menus, and the archive gets the report" {
   })
 }
 
+// A step of a session. # is its position, so that a repeat or a swap shows.
+table Output   | text: Str {
+  printer_on   | "\u{1b}[5i"
+  printer_off  | "\u{1b}[4i"
+  half_a_code  | "\u{1b}[4"
+  cursor_code  | "\u{1b}[5A"
+  entry        | "\nEntry #.00\n"
+  first_page   | "\nTAX  Page 1\nDue #.00\n\u{c}"
+  whole_report | "\nVAT  Page 1 of 1\nDue #.00\n\u{c}"
+  feed         | "\u{c}"
+  pause        | ""
+}
+
+type Session = List<Output> where it.size <= 24
+type PieceSize = Int where 1 <= it <= 40
+
+test "all of a session's output is on the screen or in a report, once and in order" (
+  session: Session,
+  piece_size: PieceSize,
+  fills_disk: Bool,
+) {
+  var steps: List<ScriptStep> = [:sleep(2s)]
+  var screen = "", caught = "", is_printing = false
+  outputs: List<Output> =
+    [:printer_on] + session + [:printer_on, :entry, :printer_off, :half_a_code]
+  for at, output in outputs {
+    text = output.text.replace("#", "{at}")
+    for piece in text.bytes.chunks(piece_size) {
+      steps.extend([:stdout(piece.utf8_lossy()), :sleep(1ms)])
+    }
+
+    match output {
+      :printer_on | :printer_off => is_printing = output is :printer_on
+      :pause => steps.push(:sleep(40s))
+      else => if is_printing { caught.add(text) } else { screen.add(text) }
+    }
+  }
+
+  with_ledger(steps + [:read_until("quit")], () => {
+    clerk = start_command("ledger")
+    scenarios.wait(1s)
+    if fills_disk { scenarios.set_disk_fault(:full, optional: true) }
+    scenarios.wait(1m)
+    scenarios.set_disk_fault(:ok)
+    clerk.type_text("quit")
+    expect clerk.wait_for_exit(1h) == 0
+    expect clerk.stdout() == screen
+
+    paths =
+      clerk.stderr().lines().map(line => "{line.trim_prefix("deskprinter: filed ")}/printed.prn")
+    expect paths.sorted() == archived()
+    expect paths.map(path => read_file(path) else panic("it was listed")).join("") == caught
+  })
+}
+
 test "a report with no marked end is filed after a pause, while the clerk works" {
   report = "Acme\nTAX  Page 1\n{form_feed}"
   with_ledger([:stdout("{on}{report}{off}"), :read_until("quit")], () => {

@@ -40,15 +40,15 @@ class Session:
     def type(self, keys):
         os.write(self.master, keys)
 
-    def watch(self, is_done):
-        deadline = time.monotonic() + PATIENCE
+    def watch(self, is_done, patience=PATIENCE):
+        deadline = time.monotonic() + patience
         while not is_done():
             assert time.monotonic() < deadline, f"timed out, with {self.screen[-300:]!r} shown"
             if select.select([self.master], [], [], 0.02)[0]:
                 self.screen += os.read(self.master, 65536)
 
-    def see(self, text):
-        self.watch(lambda: text in self.screen)
+    def see(self, text, patience=PATIENCE):
+        self.watch(lambda: text in self.screen, patience)
 
     def end(self):
         self.watch(lambda: self.process.poll() is not None)
@@ -113,6 +113,24 @@ class RelayTest(unittest.TestCase):
         self.assertEqual(clerk.end(), 0)
         self.assertEqual(clerk.screen, b"ready42\r\ngot 42\r\n")
         self.assertEqual(self.reports(), {"tax/0001": b"TAX  Page 1\r\n........"})
+
+    def test_work_goes_on_while_filing_waits(self):
+        clerk = self.start(
+            f"echo ready; read key; printf '{ON}TAX  Page 1 of 1\\f{OFF}printed';"
+            "read key; echo got $key"
+        )
+        clerk.see(b"ready")
+        other_clerk = os.open(self.folder, os.O_RDONLY)
+        fcntl.flock(other_clerk, fcntl.LOCK_EX)
+        clerk.type(b"\r")
+        clerk.see(b"printed")
+        time.sleep(0.5)
+        clerk.type(b"42\r")
+        clerk.see(b"got 42", patience=20)  # Filing waits for a minute.
+        self.assertEqual(self.reports(), {})
+        os.close(other_clerk)
+        self.assertEqual(clerk.end(), 0)
+        self.assertEqual(self.reports(), {"tax/0001": b"TAX  Page 1 of 1\f"})
 
     def test_ctrl_c_stops_a_report(self):
         clerk = self.start(f"printf 'ready{ON}TAX  Page 1\\n'; while :; do sleep .1; echo; done")
