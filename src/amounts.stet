@@ -17,14 +17,15 @@ pub fn Amount.text(self) -> Text { "{@money.text().with_commas()}{@side.mark}" }
 data Figure { amount: Amount, has_cents: Bool }
 
 table side_of(mark: Str) -> Side? {
-  ""                  => :unmarked
-  "DR" or "DB" or "D" => :debit
-  "CR" or "C"         => :credit
-  else                => none
+  ""                             => :unmarked
+  "DR" or "DB" or "D" or "DEBIT" => :debit
+  "CR" or "C" or "CREDIT"        => :credit
+  else                           => none
 }
 
 const number_start = ascii_set("0123456789.")
 const number_bytes = ascii_set("0123456789.,'")
+const side_punctuation = ascii_set("()[].,")
 const separators = ascii_set(".,'")
 
 fn is_sign_or_currency(char: Char) -> Bool { char is '-' | '+' | '(' | ')' | '$' | '£' | '€' | '¥' }
@@ -78,21 +79,49 @@ pub fn is_money(word: Str) -> Bool { read_figure(word) is some(figure) and figur
 // leave a total unchecked.
 pub fn read_all(words: [Str]) -> List<Amount>? {
   var found = List<Amount>(), is_minus_pending = false
+
+  var pending_side: Side? = none
+  are_sides_first = has_sides_first(words)
   for word in words {
-    if word.bytes.any(byte => byte.is_digit()) {
+    if has_digits(word) {
       var amount = (try read_figure(word)).amount
       if is_minus_pending { amount.make_negative() }
       is_minus_pending = false
+      if pending_side.take() is some(side) {
+        if amount.side is not :unmarked { return none }
+        amount.side = side
+      }
+
       found.push(amount)
     } else if word.chars.all(is_sign_or_currency) {
       if word != ")" and has_minus(word) { is_minus_pending = true }
-    } else if side_of(word) is some(side) and edit found.last() is some(last) {
-      last.side = side
+    } else if lone_side(word) is some(side) {
+      if are_sides_first {
+        pending_side = side
+      } else if edit found.last() is some(last) {
+        last.side = side
+      }
     }
   }
 
   if is_minus_pending and edit found.last() is some(last) { last.make_negative() }
   found
+}
+
+fn has_digits(word: Str) -> Bool { word.bytes.any(byte => byte.is_digit()) }
+
+fn lone_side(word: Str) -> Side? {
+  mark = word.trim_chars(side_punctuation)
+  if mark.is_empty() { none } else { side_of(mark) }
+}
+
+// As in "DR 5.00  CR 6.00", where one comes just before the first amount, and none after the last.
+fn has_sides_first(words: [Str]) -> Bool {
+  first = words.find_where(word => has_digits(word)) else return false
+  last = words.find_last_where(word => has_digits(word)) else return false
+  first > 0
+    and lone_side(words[first - 1]) is not none
+    and words[last + 1..].all(word => lone_side(word) is none)
 }
 
 fn Amount.make_negative(edit self) { @money = -@money.abs() }

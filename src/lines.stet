@@ -75,7 +75,8 @@ pub fn read(printed: [u8]) -> Line {
     }
   }
 
-  spaced = space_out(text)
+  var spaced = space_out(text)
+  if carry_label_end(spaced) is some(end) { spaced = space_out_totals(spaced, end) }
   var words = words_without_stamps(spaced)
   label = take_page_label(edit words, text)
   has_money = words.any(word => amounts.is_money(word))
@@ -95,6 +96,55 @@ fn space_out(text: Str) -> Text {
   }
 
   spaced.utf8_lossy()
+}
+
+// Where what may be a total's label ends, with any punctuation that closes it.
+fn carry_label_end(text: Str) -> Int? {
+  if not text.has('F') { return none }  // This spares most lines the search.
+  for ending in ["FORWARD", "FWD", "C/F", "B/F"] {
+    end = (text.bytes.find_bytes(ending) else continue) + ending.size
+    if goes_on_as_a_word(text[end..].cut(' ').0) { continue }
+    words = text[..end].split_in(label_separators).filter(word => not word.is_empty()).last_items(2)
+    if any at in 0..words.size { carry_label_at(words[at..]) is not none } {
+      return text.skip(end, label_closers)
+    }
+  }
+
+  none
+}
+
+// As in FORWARDED, or a reference such as C/F123.
+fn goes_on_as_a_word(rest: Str) -> Bool {
+  rest.get(0) is some('A'..='Z' | '0'..='9') and not amounts.is_money(rest)
+}
+
+const label_separators = ascii_set(" -_=")
+const label_closers = ascii_set(".,;)]>")
+const label_punctuation = ascii_set(".,;()[]<>")
+
+// Parts the totals from their label and from any leader of dashes or underscores, and moves a
+// minus that trails an amount up to it, so that it isn't taken for the next one's.
+fn space_out_totals(text: Str, label_end: Int) -> Text {
+  var spaced = copy text.bytes
+  for at, byte in text.bytes {
+    is_leader = byte == '-' and (text.get(at - 1) == '-' or text.get(at + 1) == '-')
+    if is_leader or byte is '_' | '=' { spaced[at] = ' ' }
+  }
+
+  spaced.insert(label_end, ' ')
+  close_up_minuses(spaced.utf8_lossy())
+}
+
+// A trailing minus is one space from the amount before it, and further from anything after it.
+fn close_up_minuses(text: Str) -> Text {
+  var closed = "", rest = text
+  while rest.cut_text(" -  ") is (before, some(after)) {
+    is_trailing = before.split(' ').last() is some(word) and amounts.is_money(word)
+    closed.add("{before}{if is_trailing { "-   " } else { " -  " }}")
+    rest = after
+  }
+
+  closed + rest
 }
 
 fn says_continued(text: Str) -> Bool {
@@ -129,7 +179,9 @@ fn words_without_stamps(text: Str) -> List<Str> {
   while at < words.size {
     before: Str = if at > 0 { words[at - 1] } else { "" }
     var size = 1
-    if page_number_at(words[at..]) is some((_, _, page_size)) {
+    if has_totals and words[at].trim_chars(brackets) == "PAGE" and names_a_page(before) {
+      // This word is left out, so that the total in "TO NEXT PAGE  12" isn't a page number.
+    } else if page_number_at(words[at..]) is some((_, _, page_size)) {
       // It's taken whole, so that "PAGE 1  MAY 2027" has no date.
       size = page_size
       if before is not "TO" | "FROM" | "ON" | "SEE" {
@@ -152,6 +204,11 @@ fn words_without_stamps(text: Str) -> List<Str> {
   }
 
   kept
+}
+
+fn names_a_page(word: Str) -> Bool {
+  word.trim_chars(brackets) is "NEXT" | "FOLLOWING" | "THIS" | "LAST" | "PREVIOUS" | "PREV"
+    | "PRECEDING" | "PRIOR"
 }
 
 fn drop_stamp_labels(edit words: List<Str>) {
@@ -232,7 +289,7 @@ type Direction = brought | carried
 
 // Also returns how many words the label takes.
 fn carry_label_at(words: [Str]) -> (Direction, Size)? {
-  first = words[0].trim_chars(brackets)
+  first = words[0].trim_chars(label_punctuation)
   if first is "B/F" | "B/FWD" { return (:brought, 1) }
   if first is "C/F" | "C/FWD" { return (:carried, 1) }
   direction: Direction = match first {
@@ -241,5 +298,9 @@ fn carry_label_at(words: [Str]) -> (Direction, Size)? {
     else => return none
   }
 
-  if (try words.get(1)).trim_chars(brackets) is "FORWARD" | "FWD" { (direction, 2) } else { none }
+  if (try words.get(1)).trim_chars(label_punctuation) is "FORWARD" | "FWD" {
+    (direction, 2)
+  } else {
+    none
+  }
 }

@@ -285,3 +285,32 @@ test "the totals of a page with no heading are checked" {
   expect print_all(paper(["BOOK  PAGE 1 / C/F 1.00", "PAGE 2 / B/F 1.01"]))
     == ["BOOK, 2, incomplete"]
 }
+
+// # is the label.
+test "a total that differs is noticed, however its line is set out" {
+  (right, wrong) = each(
+    ("# 5.00 Cr.", "# 5.00 Dr."),
+    ("# 5.00 (CR)", "# 5.00"),
+    ("# 5.00 credit", "# 5.00 debit"),
+    ("# CR 5.00", "# DR 5.00"),
+    ("# DR 5.00  CR 6.00", "# CR 5.00  CR 6.00"),
+    ("# 5.00 -   6.00 -", "# 5.00     6.00 -"),
+    ("# 5.00 -   6.00", "# 5.00     6.00 -"),
+    ("# to next page  12  5.00", "# to next page  13  5.00"),
+    ("# from previous page  .50  5.00", "# from previous page  .51  5.00"),
+    ("# ----- 5.00", "# ----- 5.00-"),
+    ("#-----5.00", "#-----5.01"),
+    ("#_____5.00", "#_____5.01"),
+    ("#=5.00", "#=5.01"),
+    ("#, 5.00", "#, 5.01"),
+    ("#.5.00", "#.5.01"),
+    ("#1,000,000.00", "#1,000,000.01"),
+    ("[#] 5.00", "[#] 5.01"),
+  )
+  (carried, brought) = each(("Carried forward", "Brought forward"), ("C/F", "B/Fwd"))
+  first = "BOOK  PAGE 1 / {right.replace("#", carried)}"
+  for (line, verdict) in [(right, "complete"), (wrong, "incomplete")] {
+    second = "BOOK  PAGE 2 / {line.replace("#", brought)}"
+    expect print_all(paper([first, second])) == ["BOOK, 2, {verdict}"]
+  }
+}
