@@ -250,15 +250,24 @@ fn page_number_at(words: [Str]) -> (Size, Size?, Size)? {
   at = if words.get(1) is some("NO" | "NO." | "#") { 2 } else { 1 }
   (digits, after_slash) = (try words.get(at)).cut('/')
   number = try read_count(digits)
-  if after_slash is some(of) { return (number, try read_count(of), at + 1) }
+  if after_slash is some(of) { return (number, try read_page_count(of), at + 1) }
   if words.get(at + 1) is some("OF" | "/") and words.get(at + 2) is some(of) {
-    if read_count(of) is some(count) { return (number, count, at + 3) }
+    if read_page_count(of) is some(count) { return (number, count, at + 3) }
   }
 
   (number, none, at + 1)
 }
 
-fn read_count(digits: Str) -> Size? { Size.of(try digits.trim_chars(brackets).parse_digits(10)) }
+fn read_count(word: Str) -> Size? {
+  digits = word.trim_chars(brackets)
+  count = try Size.of(try digits.replace(",", "").parse_digits(10))
+  if digits.has(',') and digits != count.with_commas() { none } else { count }
+}
+
+const count_closers = ascii_set(".,;:)]>-")
+
+// Punctuation mustn't hide the count, or the report's last pages could be lost unnoticed.
+fn read_page_count(word: Str) -> Size? { read_count(word.trim_end_chars(count_closers)) }
 
 fn role_of(words: [Str], title: Str, has_money: Bool, is_legible: Bool) -> Role {
   for at in 0..words.size {

@@ -32,6 +32,8 @@ test "page numbers" {
   expect page_of(each("PAGE 2", "Ledger Page:0002", "PAGE NO. 2  LEDGER", "- page 2 -"))
     == (2, none)
   expect page_of(each("Page 2 of 5", "(PAGE 2/5)", "V 1.02  PAGE 2 / 5  06/01/27")) == (2, 5)
+  expect page_of("Page 1,000 of 1,200") == (1000, 1200)
+  expect page_of(each("Notes, page 2, apply", "Page 2,3")) is none
 }
 
 test "a mention of a page doesn't number this one" {

@@ -220,13 +220,18 @@ fn facts_of(page: [Line], heading_line: Int, is_fed_out: Bool) -> Facts {
     heading: heading?.title else "",
     lacks_heading: heading.map(line => line.has_money or line.role is :end_mark) else true,
     number: label?.number,
-    of: label?.of,
+    of: page_count(page, label?.number),
     brought: brought_totals(page),
     carried: carried_totals(page),
     has_end_mark,
     ends_with_continued: page.last_where(line => line.has_words())?.says_continued == true,
     is_whole: is_fed_out or has_end_mark or ends_with_total,
   }
+}
+
+// A footer may give the count that the header leaves out.
+fn page_count(page: [Line], number: Size?) -> Size? {
+  page.first_where(line => line.label?.number == number and line.label?.of is not none)?.label?.of
 }
 
 // The totals that are brought forward at the top. Later ones, below an entry, open other accounts.

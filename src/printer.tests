@@ -314,3 +314,14 @@ test "a total that differs is noticed, however its line is set out" {
     expect print_all(paper([first, second])) == ["BOOK, 2, {verdict}"]
   }
 }
+
+test "a count of pages is noticed in the footer, before punctuation and with commas" {
+  page = each(
+    "BOOK  PAGE 1 / Pens 1.00 / PAGE 1 OF 2",
+    "BOOK  PAGE 1 OF 2, 06/01/27",
+    "BOOK  PAGE 1/2; 06/01/27",
+    "BOOK  PAGE 1 OF 2-----",
+    "BOOK  PAGE 1 OF 1,200",
+  )
+  expect print_all(paper([page])) == ["BOOK, 1, incomplete"]
+}
