@@ -233,7 +233,9 @@ fn take_page_label(edit words: List<Str>, text: Str) -> PageLabel? {
     }
 
     at += size
-    has_own_column = text.starts_with("PAGE") or text.contains("  PAGE")
+    has_own_column = text.starts_with("PAGE")
+      or text.contains("  PAGE")
+      or (text.contains("  (PAGE") and is_heading(kept))
     label = PageLabel { number, of, stands_apart: at == words.size and has_own_column }
   }
 
@@ -242,6 +244,10 @@ fn take_page_label(edit words: List<Str>, text: Str) -> PageLabel? {
 
   // An entry may mention a page, as in "Advert, back page 2   150.00".
   if found.stands_apart or not words.any(word => amounts.is_money(word)) { found } else { none }
+}
+
+fn is_heading(words: [Str]) -> Bool {
+  words.any(word => is_title_word(word)) and not words.any(word => amounts.is_money(word))
 }
 
 // Reads PAGE 2, PAGE NO. 2, PAGE 2 OF 5 or PAGE 2/5, and also returns how many words that took.

@@ -146,12 +146,17 @@ fn page_tops(sheet: [Line]) -> List<Int> {
   if sheet.is_empty() { return [] }
   var tops: List<Int> = [0]
   var numbered = sheet.find_where(line => line.label is not none) else return tops
-  is_in_header = numbered < header_lines and not sheet[..numbered].any(line => line.has_money)
-  is_below_entries = sheet[..numbered].any(line => line.has_money and line.role is not :brought(_))
+  var is_in_header = could_be_header(sheet[..numbered])
+  var is_below_entries = has_entries(sheet[..numbered])
+  footers = plain_footers(sheet)
   for at in numbered + 1..sheet.size {
-    if not numbers_another_page(sheet, numbered, at, is_below_entries) { continue }
     between = sheet[numbered + 1..at]
-    start = if is_in_header {
+    footed_top = if is_in_header and footers.has(at) { next_report_start(between) } else { none }
+    has_lost_start = footed_top is some(top) and opens_with_brought(between[top..])
+    is_another_page = numbers_another_page(sheet, numbered, at, is_below_entries)
+      or (has_lost_start and has_no_footers(sheet, tops, numbered))
+    if not is_another_page { continue }
+    var start = if is_in_header {
       header_start(
         between,
         sheet[tops[tops.size - 1]..numbered],
@@ -163,11 +168,78 @@ fn page_tops(sheet: [Line]) -> List<Int> {
       continued_size(between)
     }
 
+    // The next report may have its numbers at the other end of the page. If it has lost its start,
+    // they may not begin again, but it then brings a total forward.
+    begins_again = (sheet[at].label?.number else 0) <= (sheet[numbered].label?.number else 0)
+    if not is_in_header {
+      is_in_header =
+        could_be_header(between[start..]) and (begins_again or opens_with_brought(sheet[at + 1..]))
+    } else if footed_top is some(top) and (begins_again or has_lost_start) {
+      (start, is_in_header) = (top, false)
+    }
+
+    is_below_entries = not is_in_header and (is_below_entries or has_entries(between[start..]))
     tops.push(numbered + 1 + start)
     numbered = at
   }
 
   tops
+}
+
+fn could_be_header(above_number: [Line]) -> Bool {
+  above_number.size < header_lines and not above_number.any(line => line.has_money)
+}
+
+// Whether the page before the one that's numbered on this line is of the same report, and has its
+// number only once.
+fn has_no_footers(sheet: [Line], tops: [Int], numbered: Int) -> Bool {
+  [top, end] = tops.last_items(2) else return false
+  sheet[numbered].label?.number != 1 and sheet[top..end].count(line => line.label is not none) == 1
+}
+
+// The first line with an amount, unless a page number comes before it.
+fn first_entry(rest: [Line]) -> read Line? {
+  line = try rest.first_where(each => each.has_money or each.label is not none)
+  if line.has_money { line } else { none }
+}
+
+fn opens_with_brought(rest: [Line]) -> Bool { first_entry(rest)?.role is some(:brought(_)) }
+
+fn has_entries(page: [Line]) -> Bool {
+  page.any(line => line.has_money and line.role is not :brought(_))
+}
+
+// The lines whose page number stands alone just under the entries, as each later one does, up to
+// one that has no entries below it.
+fn plain_footers(sheet: [Line]) -> Set<Int> {
+  var footers = Set<Int>(), has_entries_below = false, is_next_a_footer = false
+  for at in reverse 1..sheet.size {
+    (above, line) = (sheet[at - 1], sheet[at])
+    if line.label is none {
+      if line.has_money { has_entries_below = true }
+      continue
+    }
+
+    is_under_entries = line.title.is_empty() and (above.has_money or above.says_continued)
+    is_next_a_footer = is_under_entries and (is_next_a_footer or not has_entries_below)
+    if is_next_a_footer { footers.add(at) }
+    has_entries_below = false
+  }
+
+  footers
+}
+
+// Where the last entries of `between` start, with their heading, if an end mark or a closing total
+// comes before that.
+fn next_report_start(between: [Line]) -> Int? {
+  last_entry = try between.find_last_where(line => line.has_money)
+  for at in reverse 1..=last_entry {
+    role = between[at - 1].role
+    is_heading = not between[at].has_money
+    if role is :end_mark or (role is :total | :carried(_) and is_heading) { return at }
+  }
+
+  none
 }
 
 // Whether the page number on line `at` is another page's than the one on line `numbered`.
@@ -179,7 +251,11 @@ fn numbers_another_page(sheet: [Line], numbered: Int, at: Int, is_below_entries:
     return line.title == first.title and is_below_entries
   }
 
-  label.stands_apart or line.title == first.title
+  if label.stands_apart or line.title == first.title { return true }
+
+  // Alone on its line, as "- Page 1 -" is, it's this page's footer or else another page's number.
+  has_more_entries = first_entry(sheet[at + 1..])?.role is some(:other | :brought(_))
+  line.title.is_empty() and (label.number != first.label?.number or has_more_entries)
 }
 
 // A footer is a page's last line, but for an end mark or a "continued", which may come above or

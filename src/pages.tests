@@ -45,11 +45,21 @@ test "without form feeds, each page number has a page of its own" {
     ["Acme\nBook  Page 1\nPens 1.00\nContinued\n", "Page 2\nInk 2.00\n"],
     ["Acme\nBook\nPage 1\nmemo\nContinued\n", "Tax  Page 1\nInk 2.00\n"],
     ["Acme\nBook\nPage 1\nPens 1.00\n", "Tax\n(continued)\nPage 2\nInk 2.00\n"],
+    ["Book\nPens 1.00\nPage 1\n", "Page 1\nTax\nC/F 1.00\n", "Page 2\nTax\nB/F 1.01\n"],
+    ["Book  Page 1\nTotal 1.00\n", "Tax\nC/F 1.00\nPage 1\n", "Tax\nB/F 1.01\nPage 2\n"],
+    ["Page 1\nBook\nTotal 1.00\nInk\nTotal 2.00\n", "Page 1\nTax\nDue 3.00\n"],
+    ["Book  Page 1\nTotal 1.00\nInk\nTotal 2.00\n", "Page 2\nEnd of report\n"],
+    ["Book\nPens 1.00\nPage 1\n", "Book\nmemo\nPage 2\n", "Book\nInk 2.00\nPage 3\n"],
+    ["Book  (Page 1)\nPens 1.00\n", "Tax  (Page 1)\nDue 2.00\n", "(Page 1)\nRent\nDue 3.00\n"],
+    ["Book  Page 1\nPens 1.00\n- Page 1 -\n", "Book  Page 2\nAdvert 2.00  (page 7)\n- Page 2 -\n"],
+    ["Book  Page 1\n", "Book  Page 2\nTotal 1.00\n", "Tax\nB/F 2.00\nPage 2\n"],
   )
   expect texts(pages.join("")) == pages
 }
 
 test "a footer or a memo doesn't start a page" {
+  expect split("Book  Page 1\nPens 1.00\n- Page 1 -\nC/F 1.00\n^L").size == 1
+  expect split("Book  Page 2\nTotal 1.00\nRent\nB/F 2.00\nPage 2\n^L").size == 1
   expect split("Book  Page 1\nAdvert, front page 1\nPens 1.00\nPage 1\n^L").size == 1
   expect split("Book  Page 1\n{each("Page 1\nEnd of report", "End of report\nPage 1")}").size == 1
 }

@@ -1,0 +1,224 @@
+// The verdict is proved from what's read off the pages. These tests cover the reading: they draw
+// reports in many layouts, damage them, and judge by what was done to them.
+import ./checks { Verdict }
+import ./printer { Printer, Report }
+import ./samples { form_feed }
+
+// @ is the heading, # the page's number, and % the lines with amounts.
+table Frame      | text: Str {
+  beside_heading | "@   06/01/27   #\n%"
+  below_heading  | "@\nRun date: 6 Jan 2027 9:05 PM\n#\n\nDetails  Amount\n-------\n%"
+  above_heading  | "#\n@\n%"
+  footer         | "@\nDetails  Amount\n%\n- # -\n"
+}
+
+// # is the number, and % the count.
+table Numbering | text: Str {
+  plain         | "Page #"
+  numbered      | "PAGE NO. 00#"
+  colon         | "Page:#"
+  of            | "Page # of %"
+  slash         | "(PAGE #/%)"
+}
+
+// % is the amounts.
+table Wording | carried: Str                      | brought: Str {
+  in_full     | "Carried forward   %"             | "Brought forward   %"
+  balance     | "CARRY FWD: %"                    | "BALANCE FORWARD: %"
+  short       | "4010 Total c/f ...... %"         | "31/12/26  B/F  %"
+  dashed      | "C/Fwd----- %"                    | "B/Fwd.  %"
+  onward      | "Carried forward to next page  %" | "Brought forward from previous page  %"
+  by_number   | "C/F to page 9  %"                | "B/F from page 8  %"
+}
+
+// % is the digits.
+table Sign    | positive: Str | negative: Str {
+  leading     | "%"           | "-%"
+  trailing    | "£%"          | "£%-"
+  brackets    | "$%"          | "($%)"
+  credit      | "%"           | "%CR"
+  sides       | "% Dr."       | "% Cr."
+  sides_first | "DR %"        | "CR %"
+}
+
+table Digits | thousands: Str | point: Str {
+  bare       | ""             | "."
+  english    | ","            | "."
+  german     | "."            | ","
+  swiss      | "'"            | "."
+}
+
+type Emphasis = plain | struck_twice | backspaced | underlined | font_command
+type Columns = Int where 1 <= it <= 3
+
+data Layout {
+  frame: Frame,
+  numbering: Numbering,
+  wording: Wording,
+  sign: Sign,
+  digits: Digits,
+  emphasis: Emphasis,
+  columns: Columns,
+  has_line_per_total: Bool,
+  has_opening_balance: Bool,
+  has_end_mark: Bool,
+}
+
+type Damage = undamaged | lost_pages | wrong_carried | wrong_brought | lost_carried | lost_brought
+type Slip = cent_more | cent_less | other_sign
+type Heading = rent | sales
+type PageCount = Int where 2 <= it <= 5
+type Choice = Int where 0 <= it < 12
+
+data Job {
+  heading: Heading,
+  pages: PageCount,
+  start: i32,
+  damage: Damage,
+  slip: Slip,
+  at: Choice,
+  column: Choice,
+  lost: u8,
+}
+
+// Any of the pages may be lost, the first and the last too, but not all of them.
+fn Job.has_lost(self, number: Int) -> Bool {
+  mask = 1 + Int(@lost) % ((1 << @pages) - 2)
+  @damage is :lost_pages and ((mask >> (number - 1)) & 1) == 1
+}
+
+// The totals at the foot of page `number`, as a line with these kinds of damage shows them.
+fn Job.totals(self, number: Int, columns: Int, wrong: Damage, lost: Damage) -> List<Int> {
+  // They're odd, so none is its own negative.
+  var totals =
+    List.filled_by(columns, column => 2 * (Int(@start) + 500 * number - 70_000 * column) + 1)
+  if number != 1 + @at % (@pages - 1) { return totals }
+  if @damage == lost { return [] }
+  if @damage == wrong {
+    edit total = totals[@column % columns]
+    total = match @slip {
+      :cent_more => total + 1
+      :cent_less => total - 1
+      :other_sign => -total
+    }
+  }
+
+  totals
+}
+
+fn Layout.money(self, cents: Int) -> Text {
+  whole = (cents.abs() / 100).with_commas().replace(",", @digits.thousands)
+  form = if cents < 0 { @sign.negative } else { @sign.positive }
+  form.replace("%", "{whole}{@digits.point}{(cents.abs() % 100).zero_pad(2)}")
+}
+
+fn Emphasis.line(self, text: Str) -> Text {
+  match self {
+    :plain => "{text}\n"
+    :struck_twice => "{text}\r{text}\r\n"
+    :backspaced => "{text.char_list().map(char => "{char}\u{8}{char}").join("")}\n"
+    :underlined => "{text}\r{"_".repeat(text.char_count())}\r\n"
+    :font_command => "\u{1b}[1m{text}\u{1b}[0m\n"
+  }
+}
+
+fn Layout.total_lines(self, wording: Str, totals: [Int]) -> Text {
+  var text = ""
+  for group in totals.chunks(if @has_line_per_total { 1 } else { @columns }) {
+    text.add(@emphasis.line(wording.replace("%", group.map(cents => @money(cents)).join("   "))))
+  }
+
+  text
+}
+
+fn Layout.page(self, job: Job, number: Int) -> Text {
+  brought = job.totals(number - 1, @columns, :wrong_brought, :lost_brought)
+  carried = job.totals(number, @columns, :wrong_carried, :lost_carried)
+  var body = ""
+  if number > 1 or @has_opening_balance { body.add(@total_lines(@wording.brought, brought)) }
+  body.add("Advert, back page 7   {@money(1000)}\n")
+  body.add(@total_lines(if number < job.pages { @wording.carried } else { "Total  %" }, carried))
+  label = @numbering.text.replace("#", "{number}").replace("%", "{job.pages}")
+  page = @frame.text.replace("@", job.heading.name).replace("#", label).replace("%", body)
+  if @has_end_mark and number == job.pages { "{page}*** End of report ***\n" } else { page }
+}
+
+fn Layout.text(self, job: Job, feed: Str) -> Text {
+  var text = ""
+  for number in 1..=job.pages {
+    if not job.has_lost(number) { text.add(@page(job, number) + feed) }
+  }
+
+  text
+}
+
+fn Job.verdict(self) -> Verdict {
+  if @damage is :undamaged { :complete } else { :incomplete }
+}
+
+fn reports_in(text: Str, burst_size: u8) -> List<(Text, Verdict)> {
+  var printer = Printer.new(1), reports = List<Report>()
+  for burst in text.bytes.chunks(Int(burst_size) + 1) { reports.append(printer.print(burst)) }
+  reports.append(printer.finish(was_interrupted: false))
+  reports.map(report => (report.printed().utf8_lossy(), report.check().verdict))
+}
+
+test "in any layout, a report is filed as one, and is complete only if it's undamaged" (
+  layout: Layout,
+  drawn: Job,
+  has_form_feeds: Bool,
+  burst_size: u8,
+) {
+  for damage in Damage.all {
+    job = Job { ..drawn, damage }
+    text = layout.text(job, if has_form_feeds { form_feed } else { "" })
+    expect reports_in(text, burst_size) == [(text, job.verdict())]
+  }
+}
+
+type Session = List<(Layout, Job)> where it.size <= 6
+
+// Leaves out the lines above a page number. Without form feeds, the paper can't show whether those
+// head one report or close the one before.
+fn without_headings(text: Str) -> Text {
+  text.lines()
+    .filter(line => line is not "rent" | "sales" and not line.starts_with("Run date"))
+    .join("\n")
+}
+
+test "among other reports, only a whole and undamaged one is complete" (
+  session: Session,
+  has_form_feeds: Bool,
+  burst_size: u8,
+) {
+  var expected = List<(Text, Verdict)>(), sound = List<Text>(), is_split_clear = true
+  for at, (layout, drawn) in session {
+    // With the same totals, the start of one job and the end of the next would make a sound report.
+    job = Job { ..drawn, start: drawn.start / 100 * 10 + i32(at) }
+    text = layout.text(job, if has_form_feeds { form_feed } else { "" })
+    expected.push((text, job.verdict()))
+    if job.damage is :undamaged { sound.push(without_headings(text)) }
+
+    // What's left of a job that has lost its start can pass for part of the one before it.
+    if job.has_lost(1) { is_split_clear = false }
+
+    if has_form_feeds or at == 0 or session[at - 1].0.frame == layout.frame { continue }
+
+    // A lone page with a header, and then a footer with the same number, can pass for one page.
+    if layout.frame is :footer and session[at - 1].1.has_lost(2) { is_split_clear = false }
+
+    // If its heading is taken for the foot of the job before, only a total ties page 1 to the rest.
+    if layout.frame is :below_heading {
+      is_split_clear = false
+      carries_nothing = job.totals(1, 1, :wrong_carried, :lost_carried).is_empty()
+      if carries_nothing { sound.push(without_headings(layout.page(job, 1))) }
+    }
+  }
+
+  reports = reports_in(expected.map(each => copy each.0).join(""), burst_size)
+  for (text, verdict) in reports {
+    if not sound.has(without_headings(text)) { expect (text, verdict) == (text, :incomplete) }
+  }
+
+  if is_split_clear { expect reports == expected }
+}
