@@ -187,6 +187,7 @@ spec fn latest_page(reports: [Report], open: [Page]) -> Facts? {
 fn bind(edit open: List<Page>, edit first_titles: Set<Text>, pages: [Page]) -> List<Report> {
   proved require is_under_way(open, first_titles)
   claim bytes_in(result) + bytes_of(open) == bytes_of(old open) + bytes_of(pages)
+  claim result.flat_map(report => report.pages) + open == old open + pages
   claim is_under_way(open, first_titles) and are_over(result, open)
   claim latest_page(result, open) == (old open + pages).last()?.facts
   claim every report in result { not report.was_interrupted }
@@ -194,6 +195,7 @@ fn bind(edit open: List<Page>, edit first_titles: Set<Text>, pages: [Page]) -> L
   var reports = List<Report>()
   for at, page in pages {
     invariant bytes_in(reports) + bytes_of(open) == bytes_of(old open) + bytes_of(pages[..at])
+    invariant reports.flat_map(report => report.pages) + open == old open + pages[..at]
     invariant is_under_way(open, first_titles) and are_over(reports, open)
     invariant every report in reports { not report.was_interrupted }
     invariant latest_page(reports, open) == (old open + pages[..at]).last()?.facts
