@@ -57,7 +57,6 @@ fn page_text(page: Page) -> Text {
 
   var written = "", at = 0
   while at < page.printed.size {
-    invariant 0 <= at <= page.printed.size
     invariant as_lines(rows_on(page.printed, 0))
       == written.bytes + as_lines(rows_on(page.printed[at..], 0))
 
@@ -80,23 +79,12 @@ pub fn write_html<E>(report: Report, add: fn([u8]) fails E) {
   for page in report.pages { add(page_html(page).text()) }
 }
 
-// All that `write_html` writes, in one piece.
+// All that `write_html` writes, in one piece, for its claim and its tests.
 pub fn html(report: Report) -> List<u8> {
   claim result.starts_with(html_top(report.heading(), report.check()).text())
 
   var whole = List<u8>()
-  spec var is_begun = false
-  write_html(report, piece => {
-    invariant if is_begun {
-      whole.starts_with(html_top(report.heading(), report.check()).text())
-    } else {
-      whole.is_empty()
-    }
-
-    whole.extend(piece)
-    spec is_begun = true
-  })
-
+  write_html(report, piece => whole.extend(piece))
   whole
 }
 

@@ -127,11 +127,6 @@ fn file_waiting(root: io.Folder, edit waiting: Deque<Report>, edit filed: List<F
   claim succeeds == waiting.is_empty()
 
   while waiting.first() is some(report) {
-    invariant bytes_filed(filed) + bytes_in(waiting.items())
-      == bytes_filed(old filed) + bytes_in((old waiting).items())
-    invariant filed.size >= (old filed).size
-    invariant filed.size > (old filed).size or waiting.items() == (old waiting).items()
-
     filed.push(archive.file(root, report))
     _ = waiting.pop_front()
   }

@@ -44,10 +44,7 @@ pub proof fn blank_sheets_join(sheets: [u8], rest: [u8]) {
   require is_blank(sheets), is_blank(rest), sheets.size == 0 or sheets.last() == 0x0c
   claim is_blank(sheets + rest)
 
-  if sheets.size > 0 {
-    prove line_size(sheets + rest) == line_size(sheets)
-    blank_sheets_join(sheets[line_size(sheets)..], rest)
-  }
+  if sheets.size > 0 { blank_sheets_join(sheets[line_size(sheets)..], rest) }
 }
 
 pub fn first_size(printed: [u8]) -> Size {

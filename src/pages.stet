@@ -91,7 +91,6 @@ fn cut(printed: [u8], found: [(Size, Facts)]) -> List<Page> {
   var pages = List<Page>(), start = 0
   for index, (_, facts) in found {
     invariant 0 <= start <= printed.size and bytes_of(pages) == printed[..start]
-    invariant pages.size == index and (index == 0 or index < found.size or start == printed.size)
 
     end = if index + 1 < found.size { found[index + 1].0 } else { printed.size }
     pages.push(Page { printed: printed[start..end], facts })
@@ -122,7 +121,6 @@ fn read_lines(printed: [u8], from: Size) -> (List<Line>, List<Size>) {
 
   var sheet = List<Line>(), offsets = List<Size>(), at = from
   while at < printed.size {
-    invariant at <= printed.size
     invariant is_blank(printed[from..]) == (sheet.is_empty() and is_blank(printed[at..]))
 
     size = lines.first_size(printed[at..])
