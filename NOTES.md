@@ -1,6 +1,14 @@
 # Notes
 
 ## Open questions
+- **Does the ledger print reports of different layouts with no form feed between them?** If so, two
+  cases can't be told from the paper, unless the first report has an end mark. If the second has
+  more lines above its page number, they're taken for the foot of the first. Its page 1 then has the
+  wrong heading, and unless totals tie it to page 2, it's filed alone, perhaps as complete. And a
+  lone page with its number in the header, followed by one with that number in the footer, is taken
+  for one page.
+- **Should the spool remember pauses?** It doesn't. So two reports that only a pause had parted, and
+  that couldn't be filed, may be recovered as one.
 - **Does `CONTINUED   PAGE 1`, with the page's own number on the same line, promise a page?** We say
   no, since it isn't one of the wordings below. Nor is `TO BE CONTINUED`.
 - **Is a last page with only `END OF REPORT` on it part of the report?** We say yes, and don't take
@@ -22,9 +30,11 @@
 ## Other rules
 - Only `ESC [ 5 i` and `ESC [ 4 i` switch the printer.
 - A page ends at a form feed. On paper without them, each page number starts a page, or ends one if
-  it's in the footer. Blank pages aren't counted, and blank paper after the last report isn't filed.
+  it's in the footer, which may differ from one report to the next. Blank pages aren't counted, and
+  blank paper after the last report isn't filed.
 - A page number is `PAGE 2`, `PAGE NO. 2`, `PAGE 2 OF 5` or `PAGE 2/5`, in any case, and not after
   `TO`, `FROM`, `ON` or `SEE`. On a line with an amount, it has to end the line, in its own column.
+  The count may be in the footer alone, and may have commas or be followed by punctuation.
 - A heading leaves out page numbers, dates, times, "continued" and "continued from page 1". With
   none, it's `untitled`.
 - A date is `06/01/27`, `2027-01-06`, `06-JAN-27`, `6 JAN 2027`, `JANUARY 6, 2027` or `06JAN27`, in
@@ -39,7 +49,8 @@
 - A date beside a carried total isn't among its amounts. There, a number is only a year if it's at
   most one space from the rest of the date, and has two digits or begins with 19 or 20.
 - A page joins the report before it if its number is higher, or it has none, and it has the same
-  heading or brings forward the totals that were carried. Page 1 always starts a report.
+  heading as the page before or brings forward the totals that were carried. Page 1 always starts a
+  report, and so does the page after one that's marked as the last.
 - A page has no heading of its own if the line that would be its heading is absent, holds an amount
   with cents, is the end mark, or has the same words as a line of the report's first page. Such a
   page also joins, but only if it has a number, and that's higher than the one before. A page before
@@ -49,6 +60,12 @@
 - Totals are labeled `CARRIED FORWARD`, `CARRY FORWARD`, `C/F`, `BROUGHT FORWARD`, `BALANCE FORWARD`
   or `B/F`, and `FWD` may stand for `FORWARD` or `F`. A page's first run of brought lines and its
   last run of carried lines count. Their amounts are compared in order, and not by column.
+- A label may be in brackets, or touch its amount or a leader of dots, dashes, `_` or `=`. A whole
+  number before it is an account number, and one after `NEXT PAGE` or the like is a total.
+- A side is `DR`, `DB`, `D`, `DEBIT`, `CR`, `C` or `CREDIT`, and as a word of its own it may have a
+  full stop or brackets. It goes with the amount before it, unless a line has one just before its
+  first amount and none after its last. A lone minus goes with the next amount, unless there's none,
+  or it's one space from the amount before and further from the next.
 - An amount has two decimal places or none. `-5.00`, `5.00-` and `(5.00)` are equal, and `5.00 CR`
   only equals `5.00 CR`. A total that can't be read, or that's on only one of the two pages, makes
   the report incomplete.
@@ -68,8 +85,9 @@
   default, and pages that come after it are filed as another report.
 - If the session ends with the printer on, by a signal or with an exit code other than 0, the report
   that's open is incomplete, unless its last page is marked. So is one recovered after a crash.
-- A crash just as a report is filed may file it a second time. Recovery uses the recovering
-  session's `--heading-line`.
+- A crash or a disk failure just as a report is filed may file it a second time. If a report is
+  shown because it can't be saved, the next session still files any part that reached the spool.
+  Recovery uses the recovering session's `--heading-line`.
 - Different characters that are struck in one column are all kept, on extra lines. Font commands are
   dropped, and bytes that aren't UTF-8 are read as Latin-1. printed.prn has them all as they came.
 - While the printer is on and the terminal echoes, typed keys wait, unless they include Ctrl-C or

@@ -45,29 +45,66 @@ promises no more.
 - It doesn't show that a page with no heading of its own belongs to this report. Such a page joins
   if its number is higher than the one before, and the paper can't show whether it's really from
   another report that lost its start.
+- It doesn't check totals whose labels aren't among those in NOTES.md.
+- Without form feeds, it relies on a guess at where one report ends and the next begins, which can
+  be wrong if their layouts differ. NOTES.md has the known cases.
 - It says nothing of output that's switched by any other code, which goes to the screen.
 
 ## What's proved
-- Every byte but the switching codes is routed to the screen or the printer, whichever is on, once
-  and in order, however the output is cut into pieces.
-- Splitting pages and joining reports never loses, repeats or reorders a byte. Each is in a report,
-  or still held for the next one.
+Each part says where its proof stops. The rule numbers are those of NOTES.md.
+
+**Nothing is lost or repeated (rule 1).**
+- Of all that's read from the ledger, every byte but the switching codes goes to the screen or is
+  passed on for filing, whichever is on, once and in order, however the output is cut into pieces.
+  If the screen doesn't take it all, it gets the start, and the relay returns a failure.
+- All that filing is given is in a filed report, waiting to be filed or still open, once and in
+  order, whichever writes fail. The spool has been sent just what's unfiled, unless its last write
+  failed. A report's printed.prn is saved with just its bytes.
+- When a session ends, all is filed but for blank paper, on which no character is struck. Otherwise
+  filing returns a failure, and keeps the rest in the spool or hands it back to be shown. A
+  recovery that has no failure files all that it read from the spool, but for blank paper.
+- A report's text has the rows of each line that has a character on it, in order, and each
+  character that was struck is in its column of one of them. An underscore may become underlining,
+  which only report.html shows.
+- Only tested: the queue between the relay and filing, showing what's handed back, and putting the
+  text in report.txt. So are where a font command ends and how bytes outside ASCII are read, on
+  which the proofs take the program's word. They also trust the disk to keep what it accepted, and
+  a new spool to be empty. They don't cover a crash, or a rename that fails after taking effect,
+  and either can file a report twice.
+
+**A faulty report is marked (rules 2, 3 and 7).**
 - Given what was read from its pages, a report is complete exactly when its pages run 1, 2, 3 up to
   any "of N", each brings forward just what the one before carried, the last either says that it's
   the last or carries nothing and wasn't cut off, and it doesn't stop at "continued" on a page that
   isn't marked as the last. Such a stop, or any difference in a carried total, makes it incomplete.
-- A page that was read as ending in "continued" doesn't look finished, unless it's marked as the
-  last. That a pause then leaves its report open is only tested.
-- Filing a report writes and removes files only in a draft folder, and moves that into place by a
-  rename that refuses to replace anything.
+- Its folder's name ends in `-INCOMPLETE`, `-UNCHECKED` or a digit, as the verdict calls for.
+- Its text starts with `*** INCOMPLETE` or `*** UNCHECKED`, or if it's complete, has nothing added.
+- Its web page starts with a header that's made from the same verdict.
+- Only tested: the words in that header, and reading page numbers, totals and "continued" from a
+  page. For that, reports are drawn in many layouts with up to three totals a page, and lose any of
+  their pages or a line of totals, or have a total that's a cent out or has the wrong sign.
 
-## What's only tested
-- Resolving overprinting, reading headings, page numbers, totals and "continued" from a page, and
-  leaving dates out of headings.
-- Where pages and reports end, which report a page with no heading joins, and that only blank paper
-  is still held when a session ends.
-- Getting the routed bytes to the screen and the disk, with the verdict in the folder's name and in
-  the documents.
+**Originals stay (rule 4).**
+- Filing a report writes and removes files only in a draft folder, and once its three files are
+  saved, moves that into place by a rename that refuses to replace anything.
+- Only filing and the spool write or remove files, which the compiler checks. That the spool's
+  writes stay in its own folder is only tested.
+
+**One report is filed as one (rule 5).**
+- Given what was read from them, a page joins the open report exactly when the rules in NOTES.md say
+  that it should. No report has a page 1 after its first page, or any page after its end mark.
+- A pause ends the open report exactly when its latest page is marked as the last, or was printed
+  to its foot and promises no more. Otherwise it leaves the pages as they are.
+- An interruption marks only the last report, and not one that says it has ended.
+- Only tested: where pages end, reading their headings, and timing the pause. In a drawn session,
+  the exact split is expected except where a first page is lost, or in the two cases without form
+  feeds that NOTES.md leaves open.
+
+## What else is only tested
+- Bold and underlining, the pages of report.html, and leaving dates out of headings (rule 8).
+- Whole drawn sessions, from the ledger's output to the screen and the files, with pauses and a
+  disk that fills up for a while.
 - Recovery from kills, power cuts and a full disk, and sessions that share a folder, in simulation.
-- Keys, signals, window sizes and restoring the terminal, on a real pseudo-terminal.
-- Two reports of 10,000 pages, 40 MB in all, which take about 3 seconds and 50 MB of memory.
+- Keys, signals, window sizes, a stalled screen, working while filing waits, and restoring the
+  terminal (rule 6), on a real pseudo-terminal.
+- Two reports of 10,000 pages, 40 MB in all, which take about 5 seconds and 55 MB of memory.
