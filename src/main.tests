@@ -56,6 +56,7 @@ test "all of a session's output is on the screen or in a report, once and in ord
   piece_size: PieceSize,
   fills_disk: Bool,
 ) {
+  set_time_limit(120s)
   var steps: List<ScriptStep> = [:sleep(2s)]
   var screen = "", caught = "", is_printing = false
   outputs: List<Output> =
