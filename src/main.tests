@@ -357,3 +357,7 @@ test "a report that prints over midnight is filed as one" {
 test "a month with no day stays in the folder's name" {
   with_filed(["BUDGET MAY 2027   PAGE 1 OF 1"], ["budget-may-2027/0001"], () => {})
 }
+
+test "a numbered end mark just under a footer is the last page" {
+  with_filed(["BOOK / Pens 1.00 / PAGE 1 / END OF REPORT  PAGE 2"], ["book/0001"], () => {})
+}
