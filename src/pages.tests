@@ -80,3 +80,31 @@ test "any lines are split without loss" (scraps: List<Scrap>) {
   expect text.strip_prefix(pages.join("")) is some(rest) and rest.replace("\u{c}", "").is_blank()
   expect pages.all(page => not page.replace("\u{c}", "").is_blank())
 }
+
+table Words | text: Str {
+  nothing   | ""
+  rule      | "-----"
+  heading   | "Book"
+  other     | "Tax"
+  entry     | "Pens 1.00"
+  brought   | "B/F 1.00"
+  carried   | "C/F 1.00"
+  total     | "Total 1.00"
+  continued | "Continued"
+  end       | "End of report"
+}
+
+table Number | text: Str {
+  unnumbered | ""
+  first      | "  Page 1"
+  second     | "  Page 2 of 2"
+  dashed     | " - Page 1 -"
+}
+
+test "whatever shares a line with a page number, each line is on one page" (
+  drawn: List<(Words, Number)>,
+) {
+  text = "{drawn.map(((words, number)) => "{words.text}{number.text}\n").join("")}X"
+  pages = texts(text)
+  expect pages.join("") == text and pages.all(page => not page.is_blank())
+}
