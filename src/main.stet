@@ -100,10 +100,16 @@ fn announce(outcome: Outcome, folder: Path) -> Bool {
   false
 }
 
+// What crashed a session is still in its spool, and mustn't keep every later one from starting.
 fn recover_spools(root: io.Folder, folder: Path, heading_line: Int) {
   for name in spool.names(root) {
-    found = filing.recover(root, name, heading_line) catch e {
-      say("can't recover what an earlier session printed: {e.unquoted()}")
+    found = tasks.isolated(() => filing.recover(root, name, heading_line)) catch e {
+      reason = match e {
+        io.Error(error) => "{error.unquoted()}"
+        tasks.StopReport(_) => "{folder}/.spool/{name}: reading it stops this program"
+      }
+
+      say("can't recover what an earlier session printed: {reason}")
       continue
     }
 
