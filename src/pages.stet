@@ -160,7 +160,7 @@ fn page_tops(sheet: [Line]) -> List<Int> {
         sheet[tops[tops.size - 1]..numbered],
         is_page_1: sheet[at].label?.number == 1,
       )
-    } else if sheet[numbered + 1].role is :end_mark {
+    } else if between.first()?.role is some(:end_mark) {
       1
     } else {
       continued_size(between)
