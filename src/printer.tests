@@ -325,3 +325,12 @@ test "a count of pages is noticed in the footer, before punctuation and with com
   )
   expect print_all(paper([page])) == ["BOOK, 1, incomplete"]
 }
+
+test "a footer that repeats the header's number needn't be the page's last line" {
+  expect print_all(paper(["BOOK  PAGE 1 / Pens 1.00 / PAGE 1 OF 2 / -----"]))
+    == ["BOOK, 1, incomplete"]
+  expect print_all(paper([
+    "BOOK  PAGE 1 / Pens 1.00 / PAGE 1 / C/F 1.00",
+    "BOOK  PAGE 2 / B/F 1.01 / PAGE 2",
+  ])) == ["BOOK, 2, incomplete"]
+}
