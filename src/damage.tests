@@ -176,6 +176,35 @@ test "in any layout, a report is filed as one, and is complete only if it's unda
   }
 }
 
+// # is the page's number.
+table Footer | text: Str {
+  alone      | "#\n"
+  ruled      | "-------\n#\n-------\n"
+  dashed     | "- # -\nConfidential\n"
+  noted      | "#\nConfidential\n"
+  stamped    | "Acme   #\nPrinted 06/01/27 9:05\n"
+}
+
+test "a footer that repeats the header's number changes neither the pages nor the verdict" (
+  drawn: Layout,
+  job: Job,
+  footer: Footer,
+  is_above_total: Bool,
+) {
+  layout = Layout { ..drawn, frame: :beside_heading }
+  var text = ""
+  for number in 1..=job.pages {
+    if job.has_lost(number) { continue }
+    var page = layout.page(job, number)
+    carried = job.totals(number, layout.columns, :wrong_carried, :lost_carried)
+    total = if is_above_total { layout.total_lines(layout.wording.carried, carried) } else { "" }
+    page.insert(page.trim_suffix(total).size, footer.text.replace("#", "Page {number}"))
+    text.add(page + form_feed)
+  }
+
+  expect reports_in(text, 255) == [(text, job.verdict())]
+}
+
 type Session = List<(Layout, Job)> where it.size <= 6
 
 // Leaves out the lines above a page number. Without form feeds, the paper can't show whether those
