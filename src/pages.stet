@@ -249,21 +249,27 @@ fn numbers_another_page(sheet: [Line], numbered: Int, at: Int, is_below_entries:
     return line.title == first.title and is_below_entries
   }
 
-  if label.stands_apart or line.title == first.title { return true }
+  if line.title == first.title { return true }
+  if not line.title.is_empty() { return label.stands_apart }
 
   // Alone on its line, as "- Page 1 -" is, it's this page's footer or else another page's number.
-  has_more_entries = first_entry(sheet[at + 1..])?.role is some(:other | :brought(_))
-  line.title.is_empty() and (label.number != first.label?.number or has_more_entries)
+  next = first_entry(sheet[at + 1..])?.role
+  if label.number != first.label?.number or next is some(:other | :brought(_)) { return true }
+
+  // The next report may have no entries.
+  has_ended = sheet[numbered..at].last_items(header_lines).any(above => above.role is :end_mark)
+  label.stands_apart and label.number == 1 and (has_ended or next is some(:total))
 }
 
-// A footer is a page's last line, but for an end mark or a "continued", which may come above or
-// below it.
+// A footer is a page's last line of words, but for an end mark, a "continued" or carried totals,
+// which may come above or below it.
 fn is_footer(above: [Line], below: [Line]) -> Bool {
-  if below.is_empty() { return true }
-  size = continued_size(below)
-  only_closes = (size > 0 and not below[size..].any(line => line.has_words()))
-    or (below.size == 1 and below[0].role is :end_mark)
-  only_closes and not above.any(line => line.role is :end_mark)
+  if not below.all(line => line.label is none and only_closes(line)) { return false }
+  not below.any(line => line.has_words()) or not above.any(line => line.role is :end_mark)
+}
+
+fn only_closes(line: Line) -> Bool {
+  line.title.is_empty() or line.role is :end_mark | :carried(_)
 }
 
 // How many lines it takes to get past a "continued" that's the next thing said, or 0 if it isn't.

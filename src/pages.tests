@@ -38,6 +38,8 @@ test "without form feeds, each page number has a page of its own" {
     ["Acme\nBook  Page 1\nPens 1.00\nmemo\n", "Acme\nBook  Page 2\nInk 2.00\n"],
     ["Book page 1\nPens 1.00\n", "Book page 1\nPens 1.00\n", "Tax  Page 1\nmemo\n"],
     ["Book  Page 1\nEnd of report\n", "Rejects  Page 1\nEnd of report\n"],
+    ["Book  Page 1\nEnd of report\n", "Page 1\nRejects\nNone\n"],
+    ["Book  Page 1\nPens 1.00\n", "Page 1\nRejects\nTotal 0.00\n"],
     ["Book  Page 1\nEnd of report\n", "Acme\nTax  Page 1\nInk 2.00\n"],
     ["Book\nPens 1.00\nPage 1\n", "Book\nInk 2.00\nPage 2\nEnd of report\n", "Tax\nPage 1\n"],
     ["Book\nPens 1.00\nPage 1\n", "Tax\nInk 2.00\nPage 1\n"],
