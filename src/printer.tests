@@ -306,6 +306,12 @@ test "a total that differs is noticed, however its line is set out" {
     ("#.5.00", "#.5.01"),
     ("#1,000,000.00", "#1,000,000.01"),
     ("[#] 5.00", "[#] 5.01"),
+    ("Bal.# 5.00", "Bal.# 5.01"),
+    ("│#│ 5.00│", "│#│ 5.01│"),
+    ("Forward sales #-----5.00", "Forward sales #-----5.01"),
+    ("5.00#", "5.01#"),
+    ("CR 5.00 #", "DR 5.00 #"),
+    ("- 5.00 #", "5.00 #"),
   )
   (carried, brought) = each(("Carried forward", "Brought forward"), ("C/F", "B/Fwd"))
   first = "BOOK  PAGE 1 / {right.replace("#", carried)}"
