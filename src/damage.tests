@@ -176,6 +176,30 @@ test "in any layout, a report is filed as one, and is complete only if it's unda
   }
 }
 
+// What may touch a label at either end.
+const marks = " .,;:-_=+*#~'\"!|()[]<>¦│║\u{a0}"
+
+test "a total is compared, whichever side of it the label is on, and whatever touches the label" (
+  layout: Layout,
+  cents: i32,
+  is_label_last: Bool,
+  words: u8,
+) {
+  total = 2 * Int(cents) + 1
+  wordings = [("C/F", "B/F"), ("carried forward", "brought fwd"), ("carried-fwd", "brought-fwd")]
+  (carried, brought) = wordings[Int(words) % wordings.size]
+  for mark in marks.chars {
+    label = "{mark}@{if mark == '(' { ')' } else { mark }}"
+    line = if is_label_last { "%  Forward sales{label}" } else { "Bal{label}  %" }
+    first = "BOOK  PAGE 1\n{line.replace("@", carried).replace("%", layout.money(total))}"
+    for next in [total, total + 1, -total] {
+      second = "BOOK  PAGE 2\n{line.replace("@", brought).replace("%", layout.money(next))}"
+      text = "{first}{form_feed}{second}"
+      expect reports_in(text, 255) == [(text, if next == total { :complete } else { :incomplete })]
+    }
+  }
+}
+
 // # is the page's number.
 table Footer | text: Str {
   alone      | "#\n"
