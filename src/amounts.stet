@@ -74,19 +74,28 @@ pub fn is_number(word: Str) -> Bool {
 // Whether the word is surely money, and not just a number.
 pub fn is_money(word: Str) -> Bool { read_figure(word) is some(figure) and figure.has_cents }
 
+// Where the first sum of money starts, with any sign or side that stands just before it.
+pub fn find_money(words: [Str]) -> Int? {
+  first = try words.find_where(word => is_money(word))
+  other = words[..first].find_last_where(word => {
+    not word.chars.all(is_sign_or_currency) and lone_side(word) is none
+  })
+
+  (other else -1) + 1
+}
+
 // Reads all the amounts among some upper-case words, with any signs and sides that stand apart from
 // their digits. Returns none if a word has digits and isn't an amount, since skipping it would
 // leave a total unchecked.
 pub fn read_all(words: [Str]) -> List<Amount>? {
-  var found = List<Amount>(), is_minus_pending = false
-
+  var found = List<Amount>(), pending_signs = ""
   var pending_side: Side? = none
   are_sides_first = has_sides_first(words)
   for word in words {
     if has_digits(word) {
       var amount = (try read_figure(word)).amount
-      if is_minus_pending { amount.make_negative() }
-      is_minus_pending = false
+      amount.add_signs(pending_signs)
+      pending_signs.clear()
       if pending_side.take() is some(side) {
         if amount.side is not :unmarked { return none }
         amount.side = side
@@ -94,7 +103,7 @@ pub fn read_all(words: [Str]) -> List<Amount>? {
 
       found.push(amount)
     } else if word.chars.all(is_sign_or_currency) {
-      if word != ")" and has_minus(word) { is_minus_pending = true }
+      pending_signs.add(word)
     } else if lone_side(word) is some(side) {
       if are_sides_first {
         pending_side = side
@@ -104,7 +113,7 @@ pub fn read_all(words: [Str]) -> List<Amount>? {
     }
   }
 
-  if is_minus_pending and edit found.last() is some(last) { last.make_negative() }
+  if edit found.last() is some(last) { last.add_signs(pending_signs) }
   found
 }
 
@@ -124,4 +133,7 @@ fn has_sides_first(words: [Str]) -> Bool {
     and words[last + 1..].all(word => lone_side(word) is none)
 }
 
-fn Amount.make_negative(edit self) { @money = -@money.abs() }
+// A lone minus may be just a dash, so it mustn't make 5.00 and 5.00- equal.
+fn Amount.add_signs(edit self, signs: Str) {
+  if signs.has('(') { @money = -@money.abs() } else if signs.has('-') { @money = -@money }
+}

@@ -73,7 +73,7 @@ pub fn read(printed: [u8]) -> Line {
   }
 
   var spaced = space_out(text)
-  if carry_label_end(spaced) is some(end) { spaced = space_out_totals(spaced, end) }
+  if set_carry_label_apart(spaced) is some(apart) { spaced = space_out_totals(apart) }
   var words = words_without_stamps(spaced)
   label = take_page_label(edit words, text)
   has_money = words.any(word => amounts.is_money(word))
@@ -89,46 +89,59 @@ fn space_out(text: Str) -> Text {
     before = text.get(at - 1)
     is_leader = byte == '.' and (before == '.' or text.get(at + 1) == '.')
     ends_label = byte == ':' and not (before is some('0'..='9'))
-    if is_leader or ends_label or byte is '*' | '|' { spaced[at] = ' ' }
+    if is_leader or ends_label or byte is '*' | '|' | '!' { spaced[at] = ' ' }
   }
 
-  spaced.utf8_lossy()
+  if text.is_ascii() { return spaced.utf8_lossy() }
+  unicode.split_where(spaced.utf8_lossy(), char => char is '\u{a0}' | '¦' | '─'..='╿').join(" ")
 }
 
-// Where what may be a total's label ends, with any punctuation that closes it.
-fn carry_label_end(text: Str) -> Int? {
+// If the line has a total's label, parts that from whatever touches it.
+fn set_carry_label_apart(text: Str) -> Text? {
   if not text.has('F') { return none }  // This spares most lines the search.
-  for ending in ["FORWARD", "FWD", "C/F", "B/F"] {
-    end = (text.bytes.find_bytes(ending) else continue) + ending.size
-    if goes_on_as_a_word(text[end..].cut(' ').0) { continue }
-    words = text[..end].split_in(label_separators).filter(word => not word.is_empty()).last_items(2)
-    if any at in 0..words.size { carry_label_at(words[at..]) is not none } {
-      return text.skip(end, label_closers)
-    }
+  for start, byte in text.bytes {
+    if byte is not 'B' | 'C' { continue }
+    end = start + (carry_label_size(text[start..]) else continue)
+    (before, after) = (text[..start], text[end..])
+    if is_inside_a_reference(before.cut_last(' ').1 else before, after.cut(' ').0) { continue }
+    label = text[start..end].replace("-", " ")
+    return "{before.trim_end_chars(label_openers)} {label} {after.trim_start_chars(label_closers)}"
   }
 
   none
 }
 
-// As in FORWARDED, or a reference such as C/F123.
-fn goes_on_as_a_word(rest: Str) -> Bool {
-  rest.get(0) is some('A'..='Z' | '0'..='9') and not amounts.is_money(rest)
+// How many bytes the label at the start of `text` takes, if there is one.
+fn carry_label_size(text: Str) -> Int? {
+  if text.starts_with("CARRY-FORWARD") { return none }  // It's a noun, as in "loss carry-forward".
+  first_end = text.skip(if text.get(1) == '/' { 2 } else { 0 }, letters)
+  second_at = text.skip(first_end, label_separators)
+  second_end = text.skip(second_at, letters)
+  (_, word_count) = try carry_label_at([text[..first_end], text[second_at..second_end]])
+  if word_count == 1 { first_end } else { second_end }
 }
 
+// As C/F is in AC/F, 12/C/F or C/F123.
+fn is_inside_a_reference(before: Str, after: Str) -> Bool {
+  (before.bytes.last() is some('A'..='Z' | '0'..='9' | '/') and not amounts.is_money(before))
+    or (after.get(0) is some('0'..='9') and not amounts.is_money(after))
+}
+
+const letters = ascii_set_where(c => c is 'A'..='Z')
 const label_separators = ascii_set(" -_=")
+const label_openers = ascii_set("([<")
 const label_closers = ascii_set(".,;)]>")
 const label_punctuation = ascii_set(".,;()[]<>")
 
-// Parts the totals from their label and from any leader of dashes or underscores, and moves a
-// minus that trails an amount up to it, so that it isn't taken for the next one's.
-fn space_out_totals(text: Str, label_end: Int) -> Text {
+// Parts the totals from any leader of dashes or underscores, and moves a minus that trails an
+// amount up to it, so that it isn't taken for the next one's.
+fn space_out_totals(text: Str) -> Text {
   var spaced = copy text.bytes
   for at, byte in text.bytes {
     is_leader = byte == '-' and (text.get(at - 1) == '-' or text.get(at + 1) == '-')
     if is_leader or byte is '_' | '=' { spaced[at] = ' ' }
   }
 
-  spaced.insert(label_end, ' ')
   close_up_minuses(spaced.utf8_lossy())
 }
 
@@ -277,7 +290,7 @@ fn role_of(words: [Str], title: Str, has_money: Bool, is_legible: Bool) -> Role 
     (direction, size) = carry_label_at(words[at..]) else continue
 
     // Other numbers before the label are account numbers and the like.
-    start = words[..at].find_where(word => amounts.is_money(word)) else at
+    start = amounts.find_money(words[..at]) else at
     totals = if is_legible { read_totals(words[start..at] + words[at + size..]) } else { none }
     return match direction {
       :brought => :brought(totals)

@@ -50,6 +50,7 @@ test "carried totals" {
   expect role_text("B/FWD 1 234.56") == "brought 1.00 234.56"
   expect role_text("Carried forward-----5.00 -   6.00") == "carried -5.00 6.00"
   expect role_text(each("Invoice C/F123  5.00", "Balance forwarded  5.00")) == "other"
+  expect role_text(each("Ref AC/F  5.00", "Ref 12/C/F  5.00", "Loss carry-forward")) == "other"
 }
 
 test "a total that can't be read isn't guessed at" {
