@@ -328,6 +328,10 @@ test "a count of pages is noticed in the footer, before punctuation and with com
     "BOOK  PAGE 1/2; 06/01/27",
     "BOOK  PAGE 1 OF 2-----",
     "BOOK  PAGE 1 OF 1,200",
+    "BOOK  PAGE  1 OF120",
+    "BOOK  PAGE 1 (OF 2)",
+    "BOOK  PAGE 1 /2",
+    "BOOK  PAGE 1 OF 2=====",
   )
   expect print_all(paper([page])) == ["BOOK, 1, incomplete"]
 }
