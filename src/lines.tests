@@ -36,6 +36,18 @@ test "page numbers" {
   expect page_of(each("Notes, page 2, apply", "Page 2,3")) is none
 }
 
+test "a page's number and count are read, however they're spaced and closed" (
+  number: u16,
+  of: u16,
+) {
+  for middle in [" of ", " of", " (of ", "/", " /", "/  ", " / "] {
+    for mark in " .,;:-_=+*#~'\"!|()[]<>│".chars {
+      line = read("Book  Page {number}{middle}{of}{mark}")
+      expect (line.title, line.label?.number, line.label?.of) == ("BOOK", Size(number), Size(of))
+    }
+  }
+}
+
 test "a mention of a page doesn't number this one" {
   text = each("Continued on page 3", "Back page 2  150.00", "PAGE TOTAL 5", "Homepage 2", "PAGE")
   expect page_of(text) is none
