@@ -266,24 +266,33 @@ fn page_number_at(words: [Str]) -> (Size, Size?, Size)? {
   at = if words.get(1) is some("NO" | "NO." | "#") { 2 } else { 1 }
   (digits, after_slash) = (try words.get(at)).cut('/')
   number = try read_count(digits)
-  if after_slash is some(of) { return (number, try read_page_count(of), at + 1) }
-  if words.get(at + 1) is some("OF" | "/") and words.get(at + 2) is some(of) {
-    if read_page_count(of) is some(count) { return (number, count, at + 3) }
+  if after_slash is some(touching) {
+    (of, size) = try page_count_at(touching, words.get(at + 1))
+    return (number, of, at + size)
   }
 
-  (number, none, at + 1)
+  link = (words.get(at + 1) else "").trim_prefix("(")
+  touching = link.strip_prefix("OF") else link.strip_prefix("/") else return (number, none, at + 1)
+  (of, size) = page_count_at(touching, words.get(at + 2)) else return (number, none, at + 1)
+  (number, of, at + 1 + size)
 }
+
+// Reads the count that's `touching` an OF or a slash, or else is the `next` word. Also returns how
+// many words the two take.
+fn page_count_at(touching: Str, next: Str?) -> (Size, Size)? {
+  (word, size) = if touching.is_empty() { (try next, 2) } else { (touching, 1) }
+
+  // Punctuation mustn't hide the count, or the report's last pages could be lost unnoticed.
+  (try read_count(word.trim_end_chars(marks)), size)
+}
+
+const marks = ascii_set_where(c => c is not '0'..='9' | 'A'..='Z')
 
 fn read_count(word: Str) -> Size? {
   digits = word.trim_chars(brackets)
   count = try Size.of(try digits.replace(",", "").parse_digits(10))
   if digits.has(',') and digits != count.with_commas() { none } else { count }
 }
-
-const count_closers = ascii_set(".,;:)]>-")
-
-// Punctuation mustn't hide the count, or the report's last pages could be lost unnoticed.
-fn read_page_count(word: Str) -> Size? { read_count(word.trim_end_chars(count_closers)) }
 
 fn role_of(words: [Str], title: Str, has_money: Bool, is_legible: Bool) -> Role {
   for at in 0..words.size {
