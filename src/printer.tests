@@ -344,3 +344,9 @@ test "a footer that repeats the header's number needn't be the page's last line"
     "BOOK  PAGE 2 / B/F 1.01 / PAGE 2",
   ])) == ["BOOK, 2, incomplete"]
 }
+
+test "the end of a report's period isn't the end of the report" {
+  period = "End of report period: 31/12/26"
+  pages = paper(["BOOK  PAGE 1 / {period} / C/F 5.00", "BOOK  PAGE 2 / {period} / B/F 5.01"])
+  expect print_all(pages) == ["BOOK, 2, incomplete"]
+}
