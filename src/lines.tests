@@ -77,6 +77,21 @@ test "the end of a report" {
   expect role_text("Grand total:  10.00") == "total"
 }
 
+type Letter = u8 where 'a' <= it <= 'z'
+
+test "an end mark has only a code, a stamp or another column after it" (letters: List<Letter>) {
+  word = "x{letters.map(letter => "{Char(letter)}").join("")}"
+  for mark in ["End of report", "*** END OF LISTING"] {
+    for after in [" @", " @: 31/12/26", " @=12", " for @ ***"] {
+      expect role_text(mark + after.replace("@", word)) == "other"
+    }
+
+    for after in ["   @", " - @", " *** @", " (@)", " @100", " printed 06/01/27", " page 2"] {
+      expect role_text(mark + after.replace("@", word)) == "end mark"
+    }
+  }
+}
+
 test "no bytes cause a panic" (printed: List<u8>) { _ = read(printed) }
 
 type Day = Int where 1 <= it <= 31
