@@ -78,7 +78,7 @@ pub fn read(printed: [u8]) -> Line {
   label = take_page_label(edit words, text)
   has_money = words.any(word => amounts.is_money(word))
   title = words.filter(word => is_title_word(word)).join(" ")
-  role = role_of(words, title, has_money, is_legible: rows.size == 1)
+  role = role_of(spaced, words, title, has_money, is_legible: rows.size == 1)
   Line { title, label, role, has_money, has_text }
 }
 
@@ -294,7 +294,7 @@ fn read_count(word: Str) -> Size? {
   if digits.has(',') and digits != count.with_commas() { none } else { count }
 }
 
-fn role_of(words: [Str], title: Str, has_money: Bool, is_legible: Bool) -> Role {
+fn role_of(text: Str, words: [Str], title: Str, has_money: Bool, is_legible: Bool) -> Role {
   for at in 0..words.size {
     (direction, size) = carry_label_at(words[at..]) else continue
 
@@ -311,7 +311,16 @@ fn role_of(words: [Str], title: Str, has_money: Bool, is_legible: Bool) -> Role 
     return if words.any(word => word is "TOTAL" | "TOTALS") { :total } else { :other }
   }
 
-  if title.words().list() is ["END", "OF", "REPORT" | "LISTING", ..] { :end_mark } else { :other }
+  if is_end_mark(text, title) { :end_mark } else { :other }
+}
+
+// A code such as GL100 may follow it, but not more of the phrase, as in "END OF REPORT PERIOD".
+fn is_end_mark(text: Str, title: Str) -> Bool {
+  words = title.words().list()
+  if words is not ["END", "OF", "REPORT" | "LISTING", ..] { return false }
+  next = words.get(3) else return true
+  size = next.skip(0, letters)
+  size == 0 or next.get(size) is some('0'..='9') or not text.contains("{words[2]} {next}")
 }
 
 fn read_totals(words: [Str]) -> List<Amount>? {
