@@ -110,6 +110,13 @@ test "a ledger that fails, or leaves the printer on, has cut its report off" {
   })
 }
 
+test "a ledger that fails partway down its counted last page has cut it off" {
+  page = "TAX  Page 1 of 1\nDue 5.00\n{each("Account total 5.00\nRent\n", "Total 1,23")}"
+  with_ledger([:stdout("{on}{page}")], 3, () => {
+    expect run_command("ledger").stderr == "deskprinter: filed reports/tax/0001-INCOMPLETE\n"
+  })
+}
+
 test "a signal files what has been printed" {
   with_ledger([:stdout("{on}{day_book([1])}"), :sleep(1h)], () => {
     clerk = start_command("ledger", has_terminal: true)
