@@ -176,6 +176,20 @@ test "in any layout, a report is filed as one, and is complete only if it's unda
   }
 }
 
+test "a report that's interrupted partway down its last page is incomplete" (
+  drawn: Layout,
+  job: Job,
+  lost_size: u8,
+) {
+  layout = Layout { ..drawn, has_end_mark: false }
+  pages = layout.text(Job { ..job, damage: :undamaged }, form_feed).trim_suffix(form_feed)
+  text = "{pages}Rates\nDue  1,234.56\nTotal  1,234.56\n"
+  var printer = Printer.new(1)
+  reports = printer.print(text.bytes[..text.size - Int(lost_size) % 64])
+    + printer.finish(was_interrupted: true)
+  expect reports.map(report => report.check().verdict) == [:incomplete]
+}
+
 // What may touch a label at either end.
 const marks = " .,;:-_=+*#~'\"!|()[]<>¦│║\u{a0}"
 
