@@ -27,7 +27,8 @@ pub spec fn is_sound(pages: [Facts], was_interrupted: Bool) -> Bool {
     and (every at in 1..pages.size {
       pages[at - 1].carried == pages[at].brought and pages[at].brought is not :unreadable
     })
-    and (says_it_is_last or (last.carried is :absent and not was_interrupted))
+    and (says_it_is_last or last.carried is :absent)
+    and (not was_interrupted or last.has_end_mark or (says_it_is_last and last.is_fed_out))
     and (not last.ends_with_continued or last.has_end_mark or last.of == pages.size)
 }
 
@@ -51,6 +52,11 @@ pub fn check(pages: [Facts], was_interrupted: Bool) -> Findings {
   // So does a last page that says "continued" and isn't marked as the last.
   claim if pages.last() is some(last) and last.ends_with_continued and not last.has_end_mark {
     result.verdict is :incomplete or (last.of is not none and last.of == last.number)
+  }
+
+  // And so does an interruption partway down a page, whatever its number and totals say.
+  claim if was_interrupted and pages.last() is some(last) and not last.is_fed_out {
+    result.verdict is :incomplete or last.has_end_mark
   }
 
   is_numbered = pages.any(page => page.number is not none)
@@ -83,6 +89,11 @@ pub fn is_marked_last(page: Facts) -> Bool {
   }
 
   page.has_end_mark or (page.is_whole and page.number is not none and page.number == page.of)
+}
+
+// Whether nothing of the report can come after this page. A total at its end may be a subtotal.
+pub fn has_surely_ended(page: Facts) -> Bool {
+  page.has_end_mark or (page.is_fed_out and is_marked_last(page))
 }
 
 fn numbering_problems(pages: [Facts]) -> List<Problem> {
@@ -138,8 +149,10 @@ fn carry_problems(pages: [Facts]) -> List<Problem> {
 fn ending_problems(pages: [Facts], was_interrupted: Bool) -> List<Problem> {
   at = pages.size - 1
   var problems = List<Problem>()
-  if is_marked_last(pages[at]) { return problems }
-  if pages[at].carried is not :absent { problems.push(:carried_to_nowhere(page_name(pages, at))) }
+  if has_surely_ended(pages[at]) { return problems }
+  if pages[at].carried is not :absent and not is_marked_last(pages[at]) {
+    problems.push(:carried_to_nowhere(page_name(pages, at)))
+  }
 
   // "Page 3 of 3" outranks "continued", even if no form feed has followed it.
   is_counted_last = pages[at].of is not none and pages[at].of == pages[at].number

@@ -20,8 +20,10 @@ pub data Facts {
   carried: Totals = :absent,
   has_end_mark: Bool = false,
   ends_with_continued: Bool = false,  // as in "Continued on page 3"
-  // Whether the page was printed to its foot, as a form feed, an end mark or a closing total shows.
+  // Whether the page looks printed to its foot, by a form feed, an end mark or a total at its end.
   is_whole: Bool = true,
+  // Whether a form feed or another page follows it.
+  is_fed_out: Bool = true,
 }
 
 pub data Page { printed: List<u8>, facts: Facts }
@@ -306,6 +308,7 @@ fn facts_of(page: [Line], heading_line: Int, is_fed_out: Bool) -> Facts {
     has_end_mark,
     ends_with_continued: page.last_where(line => line.has_words())?.says_continued == true,
     is_whole: is_fed_out or has_end_mark or ends_with_total,
+    is_fed_out,
   }
 }
 

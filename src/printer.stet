@@ -164,17 +164,18 @@ pub fn Printer.finish(edit self, was_interrupted: Bool) -> List<Report> {
     result.last() is some(report) and last_page(report) == page.facts
   }
 
-  // An interruption falls on the last report alone, and not on one that says it has ended.
+  // An interruption falls on the last report alone, and not on one that has surely ended.
   claim every at, report in result {
     report.was_interrupted
       == (was_interrupted
         and at == result.size - 1
-        and not checks.is_marked_last(last_page(report)))
+        and not checks.has_surely_ended(last_page(report)))
   }
 
   var reports = bind(edit @open, edit @first_titles, @pager.eject())
-  if not @open.is_empty() {
-    reports.push(Report { pages: replace(edit @open, []), was_interrupted })
+  if not @open.is_empty() { reports.push(Report { pages: replace(edit @open, []) }) }
+  if was_interrupted and edit reports.last() is some(last) {
+    last.was_interrupted = not checks.has_surely_ended(last.pages[last.pages.size - 1].facts)
   }
 
   reports
