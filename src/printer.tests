@@ -350,3 +350,13 @@ test "the end of a report's period isn't the end of the report" {
   pages = paper(["BOOK  PAGE 1 / {period} / C/F 5.00", "BOOK  PAGE 2 / {period} / B/F 5.01"])
   expect print_all(pages) == ["BOOK, 2, incomplete"]
 }
+
+test "a heading that says it's continued is the same heading" {
+  heading = each("BOOK [CONTINUED]", "BOOK, CONTINUED", "BOOK(CONT'D)")
+  expect print_all(paper(["BOOK  PAGE 1", "{heading}  PAGE 3"])) == ["BOOK, 2, incomplete"]
+}
+
+test "a promised page may be numbered as any page is" {
+  promise = "Continued on page {each("1,000", "2 of 3", "no. 2")}"
+  expect print_all(paper(["BOOK  PAGE 1 / {promise}"])) == ["BOOK, 1, incomplete"]
+}
