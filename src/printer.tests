@@ -131,6 +131,10 @@ table Onward          | text: Str {
   unsaid              | ""
   on_page             | " on page 2"
   on_page_in_brackets | " (on  page 2)"
+  on_page_with_commas | " on page 1,000"
+  on_page_no          | " on page no. 2"
+  on_page_of          | " on page 2 of 3"
+  on_page_with_slash  | " on page 2/3"
   on_next_page        | " ON NEXT PAGE"
   overleaf            | " - overleaf"
 }
@@ -181,6 +185,15 @@ test "a report that promises a page waits for it, and is complete only if it com
     expect printer.print(numbering.page("BOOK", 1, promise) + feed).is_empty()
     expect summaries(printer.go_quiet()) == []
     expect summaries(printer.print(sequel) + printer.finish(was_interrupted: false)) == expected
+  }
+}
+
+test "no way of adding the word to a heading changes it" (continued: Continued, frame: Frame) {
+  for heading in ["DAY BOOK", "SALES (UK)", "ACME LTD.", "DISCONT CONTROL"] {
+    for gap in [" ", ", ", "; ", "-", " - ", "/"] {
+      said = "{frame.before.trim()}{continued.text}{frame.after.trim()}"
+      expect lines.read("{heading}{gap}{said}  Page 2").title == heading
+    }
   }
 }
 
