@@ -77,7 +77,7 @@ pub fn read(printed: [u8]) -> Line {
   var words = words_without_stamps(spaced)
   label = take_page_label(edit words, text)
   has_money = words.any(word => amounts.is_money(word))
-  title = words.filter(word => is_title_word(word)).join(" ")
+  title = title_of(words)
   role = role_of(spaced, words, title, has_money, is_legible: rows.size == 1)
   Line { title, label, role, has_money, has_text }
 }
@@ -166,18 +166,44 @@ fn says_continued(text: Str) -> Bool {
   match words[1..] {
     [] | ["OVERLEAF"] | ["ON", "NEXT", "PAGE"] => true
     ["ON", "PAGE", number] => is_number(number)
+    ["ON", "PAGE", ..] => ends_with_page_number(text)
     else => false
   }
+}
+
+fn ends_with_page_number(text: Str) -> Bool {
+  start = text.bytes.find_bytes("PAGE") else return false
+  words = text[start..].trim_end_chars(marks).words().list()
+  page_number_at(words) is some((_, _, size)) and size == words.size
 }
 
 fn is_continued(word: Str) -> Bool { word is "CONTINUED" | "CONT" | "CONT'D" | "CONTD" }
 
 fn is_alphanumeric(char: Char) -> Bool { char.is_digit() or unicode.is_letter(char) }
 
-fn is_title_word(word: Str) -> Bool {
-  if is_continued(word.trim_chars(brackets)) { return false }
-  word == "&" or word.chars.any(is_alphanumeric)
+fn title_of(words: [Str]) -> Text {
+  var kept = List<Str>()
+  for word in words {
+    start = before_continued(word)
+    if is_title_word(start else word) { kept.push(start else word) }
+    if start is not none and kept.pop() is some(last) { kept.push(last.trim_end_chars(joiners)) }
+  }
+
+  kept.join(" ")
 }
+
+// What may join "continued" to the heading before it.
+const joiners = ascii_set(",;-/([<")
+
+// The rest of a word that ends in "continued", such as "BOOK(CONT'D)" or "[CONTINUED]".
+fn before_continued(word: Str) -> Str? {
+  at = try word.bytes.find_last_bytes("CONT")
+  start = word[..at]
+  is_apart = start.bytes.last_items(1).all(byte => joiners.has(byte) or byte == '.')
+  if is_apart and is_continued(word[at..].trim_end_chars(marks)) { start } else { none }
+}
+
+fn is_title_word(word: Str) -> Bool { word == "&" or word.chars.any(is_alphanumeric) }
 
 const brackets = ascii_set("().")
 
@@ -257,7 +283,7 @@ fn take_page_label(edit words: List<Str>, text: Str) -> PageLabel? {
 }
 
 fn is_heading(words: [Str]) -> Bool {
-  words.any(word => is_title_word(word)) and not words.any(word => amounts.is_money(word))
+  not title_of(words).is_empty() and not words.any(word => amounts.is_money(word))
 }
 
 // Reads PAGE 2, PAGE NO. 2, PAGE 2 OF 5 or PAGE 2/5, and also returns how many words that took.
