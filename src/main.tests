@@ -361,6 +361,11 @@ test "a report that prints over midnight is filed as one" {
   with_filed(pages, ["day-book/0001"], () => {})
 }
 
+test "a date stays out of the folder's name as Unix and fixed-width fields print it" {
+  date = each("Wed Jan  6 14:35:33 2027", " 1/ 6/27", "2027-01-06T14:35:33", "DATE=06/01/27")
+  with_filed(["DAY BOOK   {date}   PAGE 1"], ["day-book/0001"], () => {})
+}
+
 test "a month with no day stays in the folder's name" {
   with_filed(["BUDGET MAY 2027   PAGE 1 OF 1"], ["budget-may-2027/0001"], () => {})
 }
