@@ -113,7 +113,17 @@ type Month =
   | november
   | december
 
-type DateForm = day_first | month_first | run_together | dashed | in_digits
+type DateForm =
+  | day_first
+  | month_first
+  | run_together
+  | dashed
+  | dashed_month_first
+  | in_digits
+  | padded
+  | iso
+  | unix
+  | unix_with_zone
 
 data Date {
   form: DateForm,
@@ -145,7 +155,12 @@ fn Date.text(self) -> Text {
     :month_first => "{month} {day}{comma} {year}"
     :run_together => "{@day.zero_pad(2)}{month}{year}"
     :dashed => "{@day}-{month}-{year}"
+    :dashed_month_first => "{month}-{@day}-{year}"
     :in_digits => "{@day}/01/{year}"
+    :padded => "1/{"{@day}".pad_start(2)}/{year}"
+    :iso => "{year}-01-{@day.zero_pad(2)}T14:35:33"
+    :unix => "{month} {"{@day}".pad_start(2)} 14:35:33 20{@year.zero_pad(2)}"
+    :unix_with_zone => "{@day} {month} 02:35:33 PM GMT 20{@year.zero_pad(2)}"
   }
 
   weekday = @weekday else return date
@@ -153,21 +168,25 @@ fn Date.text(self) -> Text {
 }
 
 // @ is where the date goes, and `undated` says the same without it.
-table DatedLine | text: Str                         | undated: Str {
-  alone         | "@"                               | "-"
-  first         | "@ Day book Page 2"               | "Day book Page 2"
-  middle        | "Day book   @   Page 2 of 3"      | "Day book   Page 2 of 3"
-  labeled       | "Day book   Run date: @, 9:05 PM" | "Day book"
-  bracketed     | "Day book (@)"                    | "Day book"
-  with_time     | "Day book (@ 9:05 PM)"            | "Day book"
-  after_page    | "Day book  Page 12 @"             | "Day book  Page 12"
-  after_number  | "Store 12  @"                     | "Store 12"
-  after_period  | "Budget May 27  @"                | "Budget May 27"
-  before_period | "@  May 2027 budget"              | "May 2027 budget"
-  before_year   | "@  2027 budget"                  | "2027 budget"
-  range         | "Day book @ to @   Page 2"        | "Day book - to -   Page 2"
-  brought       | "Brought forward @ 2000"          | "Brought forward 2000"
-  carried       | "Carried forward at @  12  5.00"  | "Carried forward at  12  5.00"
+table DatedLine | text: Str                          | undated: Str {
+  alone         | "@"                                | "-"
+  first         | "@ Day book Page 2"                | "Day book Page 2"
+  middle        | "Day book   @   Page 2 of 3"       | "Day book   Page 2 of 3"
+  labeled       | "Day book   Run date: @, 9:05 PM"  | "Day book"
+  with_equals   | "Day book   Run date=@; 9:05 a.m." | "Day book"
+  angled        | "Day book <@>"                     | "Day book"
+  ruled         | "Day book ---@---"                 | "Day book"
+  with_colon    | "@: Day book"                      | "Day book"
+  bracketed     | "Day book (@)"                     | "Day book"
+  with_time     | "Day book (@ 9:05 PM)"             | "Day book"
+  after_page    | "Day book  Page 12 @"              | "Day book  Page 12"
+  after_number  | "Store 12  @"                      | "Store 12"
+  after_period  | "Budget May 27  @"                 | "Budget May 27"
+  before_period | "@  May 2027 budget"               | "May 2027 budget"
+  before_year   | "@  2027 budget"                   | "2027 budget"
+  range         | "Day book @ to @   Page 2"         | "Day book - to -   Page 2"
+  brought       | "Brought forward @ 2000"           | "Brought forward 2000"
+  carried       | "Carried forward at @  12  5.00"   | "Carried forward at  12  5.00"
 }
 
 test "a date changes nothing that's read from a line" (date: Date) {
