@@ -184,10 +184,13 @@ test "a report that's interrupted partway down its last page is incomplete" (
   layout = Layout { ..drawn, has_end_mark: false }
   pages = layout.text(Job { ..job, damage: :undamaged }, form_feed).trim_suffix(form_feed)
   text = "{pages}Rates\nDue  1,234.56\nTotal  1,234.56\n"
+  printed = text.bytes[..text.size - Int(lost_size) % 64]
   var printer = Printer.new(1)
-  reports = printer.print(text.bytes[..text.size - Int(lost_size) % 64])
-    + printer.finish(was_interrupted: true)
-  expect reports.map(report => report.check().verdict) == [:incomplete]
+  reports = printer.print(printed) + printer.finish(was_interrupted: true)
+
+  // A page number that's cut short at a zero is lower than the one before, so it starts a report.
+  count = if printed.ends_with("NO. 0") or printed.ends_with("NO. 00") { 2 } else { 1 }
+  expect reports.map(report => report.check().verdict) == List.filled(count, Verdict.incomplete)
 }
 
 // What may touch a label at either end.
