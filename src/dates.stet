@@ -15,7 +15,7 @@ const letters = ascii_set_where(c => c is 'A'..='Z')
 const alphanumerics = ascii_set_where(c => c is '0'..='9' | 'A'..='Z')
 const separators = ascii_set("/-.")
 const padding = ascii_set(" ,.")
-pub const punctuation = ascii_set("()[],.")
+pub const punctuation = ascii_set("()[]<>,.;:-=_")
 
 // A number that's this many spaces away is in another column, as the 12 in "STORE 12   MAY 2027"
 // is.
@@ -27,7 +27,9 @@ pub fn word_count(text: Str, is_among_totals: Bool) -> Size? {
   bare = text.trim_start_chars(punctuation)
   word = bare.cut(' ').0.trim_end_chars(punctuation)
   if word.is_empty() { return none }
-  if is_in_one_word(word) { return 1 }
+  if is_in_one_word(without_time(word)) { return 1 }
+  if word.ends_with("/") { return padded_word_count(bare) }
+  if unix_word_count(bare) is some(count) { return count }
   date = try spelled_at(bare)
   is_date = if is_among_totals { date.has_plain_year } else { not date.has_likelier_rival(bare) }
   if is_date { bare[..date.end].words().count() } else { none }
@@ -35,10 +37,67 @@ pub fn word_count(text: Str, is_among_totals: Bool) -> Size? {
 
 pub fn is_weekday(word: Str) -> Bool { is_one_of(weekdays, word.trim_chars(punctuation)) }
 
-// 06/01/27, 2027-01-06, 06-JAN-27 or 06JAN27, but not the amount 1.234.567.
+pub fn is_time(word: Str) -> Bool {
+  clock = word.trim_chars(punctuation).trim_suffix("AM").trim_suffix("PM")
+  clock.has(':') and clock.split(':').all(part => is_number(part))
+}
+
+pub fn is_am_or_pm(word: Str) -> Bool {
+  word.trim_chars(punctuation) is "AM" | "PM" | "A.M" | "P.M"
+}
+
+// What comes before the time in 2027-01-06T14:35 or 06/01/27-14:35.
+fn without_time(word: Str) -> Str {
+  colon = word.find(':') else return word
+  start = word[..colon].trim_end_chars(digits)
+  start.strip_suffix("T") else start.strip_suffix("-") else word
+}
+
+// The first words of `text`, up to `count` of them.
+fn first_words(text: Str, count: Int) -> List<Str> {
+  var words = List<Str>()
+  for word in text.words() {
+    if words.size == count { break }
+    words.push(word.trim_end_chars(punctuation))
+  }
+
+  words
+}
+
+// 1/ 6/27, whose numbers are padded with spaces.
+fn padded_word_count(text: Str) -> Size? {
+  words = first_words(text, 3)
+  last = try words.find_where(word => not word.ends_with("/"))
+  if not words[last].has('.') and is_in_one_word(words[..=last].join("")) { last + 1 } else { none }
+}
+
+// JAN 6 14:35:33 2027, which may have PM and a time zone before its year.
+fn unix_word_count(text: Str) -> Size? {
+  start = part_at(text, 0).0
+  if not is_day(start) and not is_month(start) { return none }
+  words = first_words(text, 6)
+  [first, second, time, ..] = words else return none
+  is_date = (is_month(first) and is_day(second)) or (is_day(first) and is_month(second))
+  if not is_date or not is_time(time) { return none }
+  year_at = 3 + try words[3..].find_where(word => not is_am_or_pm(word) and not is_zone(word))
+  follows_closely = text.contains("{words[year_at - 1]} {words[year_at]}")
+  if is_full_year(words[year_at]) and follows_closely { year_at + 1 } else { none }
+}
+
+// As GMT and CEST do, nearly all end in T.
+fn is_zone(word: Str) -> Bool {
+  word == "UTC" or (word.size is 3 | 4 and word.ends_with("T"))
+}
+
+// 06/01/27, 2027-01-06, 06-JAN-27, JAN-06-27 or 06JAN27, but not the amount 1.234.567.
 fn is_in_one_word(word: Str) -> Bool {
   month_at = word.skip(0, digits)
-  if month_at == 0 { return false }
+  if month_at == 0 {
+    if word.has('.') or word.find_in(separators) is none { return false }
+    [month, day, year] = word.split_in(separators).list() else return false
+    return is_month(month) and is_day(day) and is_year(year)
+  }
+
   year_at = word.skip(month_at, letters)
   if year_at > month_at {
     return is_day(word[..month_at])
@@ -88,7 +147,7 @@ fn spelled_at(text: Str) -> Spelled? {
     end,
     spaces: text[..end].count(" "),
     has_marked_year: year.size == 4 or second_gap.has(','),
-    has_plain_year: second_gap.count(" ") <= 1 and (year.size == 2 or year[..2] is "19" | "20"),
+    has_plain_year: second_gap.count(" ") <= 1 and (year.size == 2 or is_full_year(year)),
   }
 }
 
@@ -99,10 +158,11 @@ fn part_at(text: Str, at: Int) -> (Str, Str, Int) {
   (text[at..end], text[end..next], next)
 }
 
-// Two readings overlap in "WEEK 12 JAN 16, 2027". The date is the one that's set closer together,
-// or else the one with a marked year, or else the first.
+// Two readings overlap in "WEEK 12 JAN 16, 2027". The date is the one with a time inside it, or
+// else the one that's set closer together, or else the one with a marked year, or else the first.
 fn Spelled.has_likelier_rival(self, text: Str) -> Bool {
   [@second_at, @year_at].any(at => {
+    if unix_word_count(text[at..]) is not none { return true }
     rival = spelled_at(text[at..]) else return false
     (rival.spaces, not rival.has_marked_year) < (@spaces, not @has_marked_year)
   })
@@ -117,6 +177,10 @@ fn is_day(word: Str) -> Bool {
 fn is_month(word: Str) -> Bool { word == "SEPT" or is_one_of(months, word) }
 
 fn is_year(word: Str) -> Bool { word.size is 2 | 4 and is_number(word) }
+
+fn is_full_year(word: Str) -> Bool {
+  word.size == 4 and is_number(word) and word[..2] is "19" | "20"
+}
 
 // In full, or by its first three letters.
 fn is_one_of(names: [Text], word: Str) -> Bool {

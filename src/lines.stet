@@ -82,13 +82,14 @@ pub fn read(printed: [u8]) -> Line {
   Line { title, label, role, has_money, has_text }
 }
 
-// Leader dots, stars, bars and the colon after a label separate words as a space does.
+// Leader dots, stars, bars and the colon or = after a label separate words as a space does.
 fn space_out(text: Str) -> Text {
   var spaced = copy text.bytes
   for at, byte in text.bytes {
     before = text.get(at - 1)
     is_leader = byte == '.' and (before == '.' or text.get(at + 1) == '.')
-    ends_label = byte == ':' and not (before is some('0'..='9'))
+    ends_label = (byte == ':' and not (before is some('0'..='9')))
+      or (byte == '=' and text[..at].last_bytes(4) is "DATE" | "TIME")
     if is_leader or ends_label or byte is '*' | '|' | '!' { spaced[at] = ' ' }
   }
 
@@ -229,9 +230,9 @@ fn words_without_stamps(text: Str) -> List<Str> {
       size = date_size
       if kept.last() is some(word) and dates.is_weekday(word) { _ = kept.pop() }
       drop_stamp_labels(edit kept)
-    } else if is_time(words[at]) {
+    } else if dates.is_time(words[at]) {
       drop_stamp_labels(edit kept)
-    } else if not (words[at].trim_chars(dates.punctuation) is "AM" | "PM" and is_time(before)) {
+    } else if not (dates.is_am_or_pm(words[at]) and dates.is_time(before)) {
       kept.push(words[at])
     }
 
@@ -249,12 +250,6 @@ fn names_a_page(word: Str) -> Bool {
 
 fn drop_stamp_labels(edit words: List<Str>) {
   while words.last() is some("RUN" | "DATE" | "TIME" | "PRINTED") { _ = words.pop() }
-}
-
-fn is_time(word: Str) -> Bool {
-  if not word.has(':') { return false }
-  clock = word.trim_chars(dates.punctuation).trim_suffix("AM").trim_suffix("PM")
-  clock.split(':').all(part => is_number(part))
 }
 
 // Removes each "PAGE 2" from the words, and returns the one that numbers this page, if any does.

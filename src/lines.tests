@@ -208,6 +208,7 @@ test "what only looks like part of a date stays in a title" {
     "ACCOUNT 45 MAY 2027",
     "STORE 12   MAY 2027",
     "SALES 6 MAY",
+    "BRANCH 12: SALES",
     "6 MAYOR 27",
     "6 MAY 202",
     "6THJAN27",
@@ -227,4 +228,6 @@ test "a page's number isn't the day of the period after it" {
 test "a carried total isn't the year of a date" {
   expect role_text("C/F 31 Jan  2027  5.00") == "carried 31.00 2,027.00 5.00"
   expect role_text("C/F 31 Jan 1200 5.00") == "carried 31.00 1,200.00 5.00"
+  expect role_text("C/F 31 Jan 9:05  2027") == "carried 31.00 2,027.00"
+  expect role_text("C/F {each("1/ 5.00", "JAN-12.50")}  6.00") == "carried unreadable"
 }
