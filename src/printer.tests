@@ -373,3 +373,8 @@ test "a promised page may be numbered as any page is" {
   promise = "Continued on page {each("1,000", "2 of 3", "no. 2")}"
   expect print_all(paper(["BOOK  PAGE 1 / {promise}"])) == ["BOOK, 1, incomplete"]
 }
+
+test "an account's code in a heading isn't a date" {
+  expect print_all(paper(["ACCOUNT 10-20-300  PAGE 1", "ACCOUNT 10-20-400  PAGE 2"]))
+    == ["ACCOUNT 10-20-300, 1, complete", "ACCOUNT 10-20-400, 1, incomplete"]
+}
