@@ -220,6 +220,19 @@ test "what only looks like part of a date stays in a title" {
   expect read(text).title == text.words().list().join(" ")
 }
 
+test "three numbers stay in a title unless they can be a day, a month and a year" {
+  parts = ["00", "1", "12", "13", "31", "45", "300", "2027", "4010"]
+  (a, b, c) = (each(parts), each(parts), each(parts))
+  could_be_date = [(a, b, c), (b, a, c), (c, b, a)].any(((day, month, year)) => {
+    day is "1" | "12" | "13" | "31" and month is "1" | "12" and (year.size == 2 or year == "2027")
+  })
+
+  for separator in ["-", "/", "."] {
+    text = "ACCOUNT {[a, b, c].join(separator)}"
+    expect read(text).title == if could_be_date { "ACCOUNT" } else { text[..] }
+  }
+}
+
 test "a page's number isn't the day of the period after it" {
   line = read("Budget  {each("Page 2", "Page 2 of 3")} May 2027")
   expect line.title == "BUDGET MAY 2027" and line.label?.number == 2
