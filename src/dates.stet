@@ -27,7 +27,7 @@ pub fn word_count(text: Str, is_among_totals: Bool) -> Size? {
   bare = text.trim_start_chars(punctuation)
   word = bare.cut(' ').0.trim_end_chars(punctuation)
   if word.is_empty() { return none }
-  if is_in_one_word(without_time(word)) { return 1 }
+  if is_in_one_word(without_time(word)) or (is_among_totals and has_date_shape(word)) { return 1 }
   if word.ends_with("/") { return padded_word_count(bare) }
   if unix_word_count(bare) is some(count) { return count }
   date = try spelled_at(bare)
@@ -89,28 +89,37 @@ fn is_zone(word: Str) -> Bool {
   word == "UTC" or (word.size is 3 | 4 and word.ends_with("T"))
 }
 
-// 06/01/27, 2027-01-06, 06-JAN-27, JAN-06-27 or 06JAN27, but not the amount 1.234.567.
+// 06/01/27, 2027-01-06, 06-JAN-27, JAN-06-27 or 06JAN27, but not the account 10-20-300.
 fn is_in_one_word(word: Str) -> Bool {
-  month_at = word.skip(0, digits)
-  if month_at == 0 {
-    if word.has('.') or word.find_in(separators) is none { return false }
-    [month, day, year] = word.split_in(separators).list() else return false
-    return is_month(month) and is_day(day) and is_year(year)
-  }
-
-  year_at = word.skip(month_at, letters)
-  if year_at > month_at {
+  if word.find_in(separators) is none {
+    month_at = word.skip(0, digits)
+    year_at = word.skip(month_at, letters)
     return is_day(word[..month_at])
       and is_month(word[month_at..year_at])
       and is_year(word[year_at..])
   }
 
   [first, middle, last] = word.split_in(separators).list() else return false
-  could_be_month = (is_number(middle) and middle.size <= 2)
-    or (middle.size == 3 and middle.skip(0, letters) == 3)
-    or is_month(middle)
-  is_number(first) and could_be_month and is_number(last)
+  if is_month(first) and word.has('.') { return false }  // It ends in an amount, as JAN-12.50 does.
+
+  // Any three letters will do in the middle, where the month needn't be English.
+  is_month_in_middle = could_be_month(middle) or (middle.size == 3 and middle.skip(0, letters) == 3)
+  (is_day(first) and is_month_in_middle and could_be_year(last))
+    or (could_be_year(first) and is_month_in_middle and is_day(last))
+    or (could_be_month(first) and is_day(middle) and could_be_year(last))
 }
+
+// As the blank date 00/00/00 has, and the amount 1.234.567 hasn't.
+fn has_date_shape(word: Str) -> Bool {
+  parts = word.split_in(separators).list()
+  parts.size == 3 and parts[1].size <= 2 and parts.all(part => is_number(part))
+}
+
+fn could_be_month(word: Str) -> Bool {
+  (word.size <= 2 and word.parse_digits(10) is some(1..=12)) or is_month(word)
+}
+
+fn could_be_year(word: Str) -> Bool { (word.size == 2 and is_number(word)) or is_full_year(word) }
 
 // 6 JAN 2027 or JANUARY 6, 2027.
 data Spelled {
@@ -147,7 +156,7 @@ fn spelled_at(text: Str) -> Spelled? {
     end,
     spaces: text[..end].count(" "),
     has_marked_year: year.size == 4 or second_gap.has(','),
-    has_plain_year: second_gap.count(" ") <= 1 and (year.size == 2 or is_full_year(year)),
+    has_plain_year: second_gap.count(" ") <= 1 and could_be_year(year),
   }
 }
 

@@ -59,6 +59,7 @@ test "carried totals" {
   expect role_text("4010 Total c/f to page 3 ......$**12.00") == "carried 12.00"
   expect role_text("31/12/26  Balance brought forward:7.00") == "brought 7.00"
   expect role_text("7.00 CR  (B/F from page 1)") == "brought 7.00 CR"
+  expect role_text("B/F  {each("00/00/00", "10-20-300")}  7.00") == "brought 7.00"
   expect role_text("B/FWD 1 234.56") == "brought 1.00 234.56"
   expect role_text("Carried forward-----5.00 -   6.00") == "carried -5.00 6.00"
   expect role_text(each("Invoice C/F123  5.00", "Balance forwarded  5.00")) == "other"
