@@ -40,6 +40,10 @@ test "printer commands print nothing" {
   expect texts("\u{1b}[12 apples") == ["[12 apples"]
 }
 
+test "an amount in double height gains no digits" {
+  expect texts("\u{1b}w1500.00\u{1b}w0") == ["500.00"]
+}
+
 test "UTF-8 and Latin-1" {
   expect texts("€\u{8}€5") == ["€5"]
   expect texts([0xa3, '5', 0x9b]) == ["£5\u{fffd}"]
