@@ -44,6 +44,15 @@ test "an amount in double height gains no digits" {
   expect texts("\u{1b}w1500.00\u{1b}w0") == ["500.00"]
 }
 
+test "no setting of an Epson's type or spacing is printed" (first: u8, second: u8) {
+  for letter in " !+-/3AIJNQRSUWaijklmpqrstwx".bytes {
+    expect texts(concat(["a", [escape, letter, first], "b"])) == ["ab"]
+  }
+
+  expect texts(concat(["a", [escape, '$', first, second], "b"])) == ["ab"]
+  expect texts(concat(["a", [escape, 'C', 0, first], "b"])) == ["ab"]
+}
+
 test "UTF-8 and Latin-1" {
   expect texts("€\u{8}€5") == ["€5"]
   expect texts([0xa3, '5', 0x9b]) == ["£5\u{fffd}"]
