@@ -166,6 +166,9 @@ fn underlining_reach(cells: [Cell]) -> List<Size> {
 const ansi_parameters = ascii_set("0123456789;?")
 const pcl_parameters = ascii_set_where(c => c is '0'..='9' | 'a'..='z' | '.' | '+' | '-')
 
+// The Epson commands that take one byte.
+const epson_settings = ascii_set(" !+-/3ACIJNQRSUWaijklmpqrstwx")
+
 // The size of the command that follows an ESC, for an ANSI, PCL or Epson printer. Such commands
 // choose a font or a pitch, and print nothing.
 fn command_size(after: [u8]) -> Int {
@@ -175,8 +178,9 @@ fn command_size(after: [u8]) -> Int {
   match first {
     '[' => size_with_final(after, after.skip(1, ansi_parameters), '~')
     '&' | '(' | ')' | '*' => size_with_final(after, after.skip(1, pcl_parameters), 'Z')
-    '-' | '!' | '3' | 'A' | 'C' | 'N' | 'Q' | 'R' | 'S' | 'W' | 'k' | 'l' | 't' | 'x' =>
-      min(2, after.size)
+    '$' => min(3, after.size)
+    'C' if after.get(1) == 0 => min(3, after.size)
+    _ if epson_settings.has(first) => min(2, after.size)
     '0'..='~' => 1
     else => 0
   }
