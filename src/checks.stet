@@ -54,6 +54,11 @@ pub fn check(pages: [Facts], was_interrupted: Bool) -> Findings {
     result.verdict is :incomplete or (last.of is not none and last.of == last.number)
   }
 
+  // So does a total that's carried to no page, unless its page is marked as the last.
+  claim if pages.last() is some(last) and last.carried is not :absent and not last.has_end_mark {
+    result.verdict is :incomplete or (last.of is not none and last.of == last.number)
+  }
+
   // And so does an interruption partway down a page, whatever its number and totals say.
   claim if was_interrupted and pages.last() is some(last) and not last.is_fed_out {
     result.verdict is :incomplete or last.has_end_mark

@@ -43,6 +43,8 @@ pub fn recover(root: io.Folder, spool_name: Str, heading_line: Int) -> Outcome? 
     any Spool.read(_) returned bytes { is_all_but_blank(bytes_filed(outcome.filed), bytes) }
   }
 
+  claim before Desk.close(_, was_interrupted) { was_interrupted }
+
   var left = try Spool.adopt(root, spool_name)
   var printer = Printer.new(heading_line), waiting = Deque<Report>()
   line_up(printer.print(left.read()), edit waiting)
@@ -65,6 +67,7 @@ pub fn Desk.print(edit self, bytes: [u8]) {
 
 pub fn Desk.go_quiet(edit self) {
   claim caught_by(self) == caught_by(old self)
+  claim Printer.go_quiet called and (@failure is none) == @waiting.is_empty()
 
   line_up(@printer.go_quiet(), edit @waiting)
   @file()
@@ -83,6 +86,7 @@ pub fn Desk.close(edit self, was_interrupted: Bool) -> Outcome {
       and @spool.contents is some(kept)
       and bytes_filed(result.filed) + kept == caught_by(old self))
   claim if result.failure is none { result.unsaved.is_empty() } else { Spool.remove never called }
+  claim before Printer.finish(_, passed) { passed == was_interrupted }
 
   line_up(@printer.finish(was_interrupted), edit @waiting)
   @file()
