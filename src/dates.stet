@@ -27,6 +27,9 @@ pub fn word_count(text: Str, is_among_totals: Bool) -> Size? {
   bare = text.trim_start_chars(punctuation)
   word = bare.cut(' ').0.trim_end_chars(punctuation)
   if word.is_empty() { return none }
+
+  // Every date starts with a digit or a month, which spares most words the rest.
+  if not word[0].is_digit() and not is_month(word[..word.skip(0, letters)]) { return none }
   if is_in_one_word(without_time(word)) or (is_among_totals and has_date_shape(word)) { return 1 }
   if word.ends_with("/") { return padded_word_count(bare) }
   if unix_word_count(bare) is some(count) { return count }
