@@ -1,16 +1,33 @@
 # Notes
 
 ## Open questions
+A few real printouts would settle most of these. In each but the last, a faulty report can be filed
+as complete.
 - **Does the ledger print reports of different layouts with no form feed between them?** If so, two
-  cases can't be told from the paper, unless the first report has an end mark. If the second has
-  more lines above its page number, they're taken for the foot of the first. Its page 1 then has the
-  wrong heading, and unless totals tie it to page 2, it's filed alone, perhaps as complete. And a
-  lone page with its number in the header, followed by one with that number in the footer, is taken
-  for one page.
+  cases are cut wrongly, unless the first report has an end mark. If the second has more lines above
+  its page number, they're taken for the foot of the first. Its pages then have the wrong heading,
+  and unless totals tie page 1 to page 2, it may be filed alone. And a lone page with its number in
+  the header is taken for one page with the next, if that has the same number in its footer, or has
+  no entries. An option for the page's length would settle both.
+- **Can an entry or a list of contents end in `PAGE 2`, in its own column?** We say that starts a
+  page, even between form feeds, so it tears the report or stands in for a lost page 2. So does a
+  footer such as `ACME   PAGE 1` that repeats the header's number and has more words under it. We
+  could cut only at form feeds, if the ledger always sends them.
+- **Does a total's column matter?** We say no, so 5.00 carried as a debit and brought as a credit
+  passes if only the column shows that. We also pass over totals on an unlabeled second line, one
+  that overflowed to `*****` beside one that can be read, and other marks of a sign, such as `OD`.
+- **Do other wordings promise a page?** We say no to all but those below, such as `TO BE CONTINUED`,
+  `CONTINUED ON THE NEXT PAGE`, and `CONTINUED` beside a date or the page's own number. Taking them
+  all would mark a last page that only says it's a continuation.
+- **Should a pause end a report after a subtotal, or while the screen is stalled?** It does, since
+  any line with `TOTAL` may close a page, and a stalled screen stops the ledger. Asking for a form
+  feed or an end mark would leave some reports unfiled until the next one.
 - **Should the spool remember pauses?** It doesn't. So two reports that only a pause had parted, and
-  that couldn't be filed, may be recovered as one.
-- **Does `CONTINUED   PAGE 1`, with the page's own number on the same line, promise a page?** We say
-  no, since it isn't one of the wordings below. Nor is `TO BE CONTINUED`.
+  that couldn't be filed, may be recovered as one, under the first one's heading. To remember them,
+  it would need a format of its own in place of the printer's bytes.
+- **Which printer is the ledger set up for?** We drop the common ANSI, PCL and Epson commands. Others,
+  such as `ESC # 6`, show as text, and a setting of 10 to 12, as in `ESC A 12`, still ends a line or
+  a page. With one known printer, we could read all of its commands.
 - **Is a last page with only `END OF REPORT` on it part of the report?** We say yes, and don't take
   that line for a heading. Nor do we take `CONTINUED FROM PAGE 1` for one.
 
@@ -34,7 +51,11 @@
   blank paper after the last report isn't filed.
 - A page number is `PAGE 2`, `PAGE NO. 2`, `PAGE 2 OF 5` or `PAGE 2/5`, in any case, and not after
   `TO`, `FROM`, `ON` or `SEE`. On a line with an amount, it has to end the line, in its own column.
-  The count may be in the footer alone, and may have commas or be followed by punctuation.
+  The count may be in the footer alone, and may have commas, touch its `OF`, be in round brackets
+  with it, or be followed by punctuation.
+- A footer may repeat the header's number. Rules, dates, carried totals, "continued" and the end mark
+  may come under it, and so may other words if only the footer has the number alone on its line.
+- Stars, `|`, `!`, box-drawing characters and no-break spaces part words, as a space does.
 - A heading leaves out page numbers, dates, times, "continued" and "continued from page 1". With
   none, it's `untitled`.
 - A date is `06/01/27`, `2027-01-06`, `06-JAN-27`, `6 JAN 2027`, `JANUARY 6, 2027` or `06JAN27`, in
@@ -42,7 +63,10 @@
   the year has two or four digits. Where spaces part them, the day may end in `ST`, `ND`, `RD` or
   `TH`, and a comma before the year is optional. A weekday just before a date, in full or three
   letters, goes with it, as do the labels `RUN`, `DATE`, `TIME` and `PRINTED`.
-- A month with no day names a period, and stays in the heading. A page's number isn't a day, and nor
+- `1/ 6/27`, `JAN-06-27`, `2027-01-06T14:35` and `JAN 6 14:35:33 GMT 2027` are dates too. Three
+  numbers that can't be a day, a month and a year, such as `10-20-300`, stay in a heading. So do
+  `2027 JAN 06`, and a weekday or a time zone after a date.
+ a period, and stays in the heading. A page's number isn't a day, and nor
   is a number above 31, or one with three or more spaces after it. Where two readings overlap, as in
   `WEEK 12 JAN 16, 2027`, the date is the one with fewer spaces, or else the one with a comma or a
   four-digit year, or else the first.
@@ -60,17 +84,19 @@
 - Totals are labeled `CARRIED FORWARD`, `CARRY FORWARD`, `C/F`, `BROUGHT FORWARD`, `BALANCE FORWARD`
   or `B/F`, and `FWD` may stand for `FORWARD` or `F`. A page's first run of brought lines and its
   last run of carried lines count. Their amounts are compared in order, and not by column.
-- A label may be in brackets, or touch its amount or a leader of dots, dashes, `_` or `=`. A whole
-  number before it is an account number, and one after `NEXT PAGE` or the like is a total.
+- A label may touch punctuation or an amount with cents, and may have a hyphen for its space, but
+  `CARRY-FORWARD` and references such as `12/C/F` aren't labels. A whole number before a label is an
+  account number, and one after `NEXT PAGE` or the like is a total.
 - A side is `DR`, `DB`, `D`, `DEBIT`, `CR`, `C` or `CREDIT`, and as a word of its own it may have a
   full stop or brackets. It goes with the amount before it, unless a line has one just before its
   first amount and none after its last. A lone minus goes with the next amount, unless there's none,
-  or it's one space from the amount before and further from the next.
+  or it's one space from the amount before and further from the next. It reverses the sign.
 - An amount has two decimal places or none. `-5.00`, `5.00-` and `(5.00)` are equal, and `5.00 CR`
   only equals `5.00 CR`. A total that can't be read, or that's on only one of the two pages, makes
   the report incomplete.
 - The first page may bring an opening balance forward. The last may carry a closing one only if it's
-  marked as the last, by `PAGE 3 OF 3`, `END OF REPORT` or `END OF LISTING`.
+  marked as the last, by `PAGE 3 OF 3`, `END OF REPORT` or `END OF LISTING`. Those two mark nothing
+  if a word of letters follows after one space, as in `END OF REPORT PERIOD`.
 - A page promises another if its last line of words is `CONTINUED`, `CONT`, `CONTD` or `CONT'D`,
   alone or followed by `ON PAGE n`, `ON NEXT PAGE` or `OVERLEAF`, in any case and with any
   punctuation. Lines with only a page number, a date or a time don't count. If no page follows, the
@@ -84,10 +110,13 @@
   and its last page has a form feed, an end mark or a closing `TOTAL`. That pause is 30 seconds by
   default, and pages that come after it are filed as another report.
 - If the session ends with the printer on, by a signal or with an exit code other than 0, the report
-  that's open is incomplete, unless its last page is marked. So is one recovered after a crash.
+  that's open is incomplete, unless it has an end mark, or a form feed after `PAGE 3 OF 3`. So is
+  one recovered after a crash.
 - A crash or a disk failure just as a report is filed may file it a second time. If a report is
   shown because it can't be saved, the next session still files any part that reached the spool.
-  Recovery uses the recovering session's `--heading-line`.
+  Recovery uses the recovering session's `--heading-line`. A spool that can't be recovered is named
+  and left, and the ledger still starts.
+- Once the ledger has ended, a process that it left behind is heard for only half a second.
 - Different characters that are struck in one column are all kept, on extra lines. Font commands are
   dropped, and bytes that aren't UTF-8 are read as Latin-1. printed.prn has them all as they came.
 - While the printer is on and the terminal echoes, typed keys wait, unless they include Ctrl-C or

@@ -41,17 +41,22 @@ promises no more.
 - It doesn't show that the last page arrived, unless that's marked, as by `PAGE 3 OF 3` or
   `END OF REPORT`. Pages lost after one with no "of N", carried total or "continued" go unnoticed.
 - If the ledger pauses for over 30 seconds (`--wait`) after such a page, the pages so far are filed
-  as complete, and the rest as an incomplete report.
+  as complete, and the rest as an incomplete report. So they are if it pauses after a subtotal on
+  such a page or on the last one, or if a stalled screen holds it up that long.
+- If printing is cut off inside the heading or the number of the page after such a page, only that
+  scrap may be marked.
 - It doesn't show that a page with no heading of its own belongs to this report. Such a page joins
   if its number is higher than the one before, and the paper can't show whether it's really from
   another report that lost its start.
 - It doesn't check totals whose labels aren't among those in NOTES.md.
 - Without form feeds, it relies on a guess at where one report ends and the next begins, which can
-  be wrong if their layouts differ. NOTES.md has the known cases.
+  be wrong if their layouts differ.
+- The open questions in NOTES.md have the other known ways for a faulty report to pass.
 - It says nothing of output that's switched by any other code, which goes to the screen.
 
 ## What's proved
-Each part says where its proof stops. The rule numbers are those of NOTES.md.
+Each part says where its proof stops. None shows that the program can't crash, which is only
+tested. The rule numbers are those of NOTES.md.
 
 **Nothing is lost or repeated (rule 1).**
 - Of all that's read from the ledger, every byte but the switching codes goes to the screen or is
@@ -75,8 +80,10 @@ Each part says where its proof stops. The rule numbers are those of NOTES.md.
 **A faulty report is marked (rules 2, 3 and 7).**
 - Given what was read from its pages, a report is complete exactly when its pages run 1, 2, 3 up to
   any "of N", each brings forward just what the one before carried, the last either says that it's
-  the last or carries nothing and wasn't cut off, and it doesn't stop at "continued" on a page that
-  isn't marked as the last. Such a stop, or any difference in a carried total, makes it incomplete.
+  the last or carries nothing, it doesn't stop at "continued" on a page that isn't marked as the
+  last, and any interruption came after its end mark or after its counted last page was fed out.
+- With page numbers or without, it's incomplete if a carried total differs, if an unmarked last page
+  carries a total or says "continued", or if it's interrupted partway down a page with no end mark.
 - Its folder's name ends in `-INCOMPLETE`, `-UNCHECKED` or a digit, as the verdict calls for.
 - Its text starts with `*** INCOMPLETE` or `*** UNCHECKED`, or if it's complete, has nothing added.
 - Its web page starts with a header that's made from the same verdict.
@@ -95,10 +102,12 @@ Each part says where its proof stops. The rule numbers are those of NOTES.md.
   that it should. No report has a page 1 after its first page, or any page after its end mark.
 - A pause ends the open report exactly when its latest page is marked as the last, or was printed
   to its foot and promises no more. Otherwise it leaves the pages as they are.
-- An interruption marks only the last report, and not one that says it has ended.
-- Only tested: where pages end, reading their headings, and timing the pause. In a drawn session,
-  the exact split is expected except where a first page is lost, or in the two cases without form
-  feeds that NOTES.md leaves open.
+- An interruption marks only the last report, and not one that has an end mark, or whose counted
+  last page was fed out.
+- Only tested: where pages end, reading their headings and end marks, timing the pause, and telling
+  that a session was interrupted. In a drawn session, the exact split is expected except where a
+  first page is lost, or in the two cases without form feeds that NOTES.md leaves open. In one of
+  those, it lets a page 1 be filed alone as complete.
 
 ## What else is only tested
 - Bold and underlining, the pages of report.html, and leaving dates out of headings (rule 8).
