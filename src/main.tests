@@ -373,3 +373,13 @@ test "a month with no day stays in the folder's name" {
 test "a numbered end mark just under a footer is the last page" {
   with_filed(["BOOK / Pens 1.00 / PAGE 1 / END OF REPORT  PAGE 2"], ["book/0001"], () => {})
 }
+
+fn page_count(report: Str) -> Int { text_of(report).count(form_feed) }
+
+test "a footer with words under it stays on its page" {
+  pages = [
+    "DAY BOOK   PAGE 1 / Pens 1.00 / ACME   PAGE 1 / Registered in England",
+    "DAY BOOK   PAGE 2 / Ink 2.00 / ACME   PAGE 2 / Registered in England",
+  ]
+  with_filed(pages, ["day-book/0001"], () => { expect page_count("day-book/0001") == 2 })
+}
