@@ -246,6 +246,36 @@ test "a footer that repeats the header's number changes neither the pages nor th
   expect reports_in(text, 255) == [(text, job.verdict())]
 }
 
+// What may be beside a footer's number, or on a line under it.
+table SmallPrint | text: Str {
+  nothing        | ""
+  company        | "Acme"
+  heading        | "rent"
+  notice         | "Registered in England No. 1234567"
+  stamp          | "Printed 06/01/27 9:05"
+  rule           | "-------"
+}
+
+test "no words in or under a footer change the pages or the verdict" (
+  drawn: Layout,
+  job: Job,
+  beside: SmallPrint,
+  under: List<SmallPrint>,
+  burst_size: u8,
+) {
+  // The end mark is left out, since a page number under it may start another report.
+  layout = Layout { ..drawn, has_end_mark: false }
+  if layout.frame is :footer { return }  // It has no number for a footer to repeat.
+  small_print = under.map(line => "{line.text}\n").join("")
+  var text = ""
+  for number in 1..=job.pages {
+    if job.has_lost(number) { continue }
+    text.add("{layout.page(job, number)}{beside.text}   Page {number}\n{small_print}{form_feed}")
+  }
+
+  expect reports_in(text, burst_size) == [(text, job.verdict())]
+}
+
 type Session = List<(Layout, Job)> where it.size <= 6
 
 // Leaves out the lines above a page number. Without form feeds, the paper can't show whether those
