@@ -55,6 +55,8 @@ as complete.
   with it, or be followed by punctuation.
 - A footer may repeat the header's number. Rules, dates, carried totals, "continued" and the end mark
   may come under it, and so may other words if only the footer has the number alone on its line.
+- A line that repeats its page's number, with no amount or page number between it and the form feed,
+  is a footer whatever words follow, unless an end mark comes above it on that page.
 - Stars, `|`, `!`, box-drawing characters and no-break spaces part words, as a space does.
 - A heading leaves out page numbers, dates, times, "continued" and "continued from page 1". With
   none, it's `untitled`.

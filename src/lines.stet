@@ -25,6 +25,11 @@ pub data Line {
 // A page number, a date or a row of dashes doesn't count.
 pub fn Line.has_words(self) -> Bool { @says_continued or not @title.is_empty() }
 
+// A carried total is an amount even if it has no cents.
+pub fn Line.has_amount(self) -> Bool {
+  @has_money or @role is :brought(some(_)) | :carried(some(_))
+}
+
 // The size of the first line of `printed`, with the line feed, vertical tab or form feed at its
 // end.
 pub spec fn line_size(printed: [u8]) -> Int {

@@ -108,10 +108,11 @@ fn read_pages(printed: [u8], from: Size, heading_line: Int) -> List<(Size, Facts
   claim result.is_empty() == is_blank(printed[from..])
 
   (sheet, offsets) = read_lines(printed, from)
-  tops = page_tops(sheet)
+  has_form_feed = printed.last() == form_feed
+  tops = page_tops(sheet, has_form_feed)
   List.filled_by(tops.size, index => {
     end = tops.get(index + 1) else sheet.size
-    is_fed_out = end < sheet.size or printed.last() == form_feed
+    is_fed_out = end < sheet.size or has_form_feed
     (offsets[tops[index]], facts_of(sheet[tops[index]..end], heading_line, is_fed_out))
   })
 }
@@ -140,7 +141,7 @@ fn read_lines(printed: [u8], from: Size) -> (List<Line>, List<Size>) {
 
 // The lines at which pages start. Continuous paper has no form feeds, and a ledger may leave out
 // the one between two reports, so a sheet may have several page numbers, each on a page of its own.
-fn page_tops(sheet: [Line]) -> List<Int> {
+fn page_tops(sheet: [Line], has_form_feed: Bool) -> List<Int> {
   claim result.is_empty() == sheet.is_empty()
 
   if sheet.is_empty() { return [] }
@@ -153,7 +154,9 @@ fn page_tops(sheet: [Line]) -> List<Int> {
     between = sheet[numbered + 1..at]
     footed_top = if is_in_header and footers.has(at) { next_report_start(between) } else { none }
     has_lost_start = footed_top is some(top) and opens_with_brought(between[top..])
-    is_another_page = numbers_another_page(sheet, numbered, at, is_below_entries)
+    is_at_foot = sheet[at].label is not none
+      and is_footer(sheet[tops[tops.size - 1]..at], sheet[at + 1..], has_form_feed)
+    is_another_page = numbers_another_page(sheet, numbered, at, is_at_foot, is_below_entries)
       or (has_lost_start and has_no_footers(sheet, tops, numbered))
     if not is_another_page { continue }
     var start = if is_in_header {
@@ -243,10 +246,16 @@ fn next_report_start(between: [Line]) -> Int? {
 }
 
 // Whether the page number on line `at` is another page's than the one on line `numbered`.
-fn numbers_another_page(sheet: [Line], numbered: Int, at: Int, is_below_entries: Bool) -> Bool {
+fn numbers_another_page(
+  sheet: [Line],
+  numbered: Int,
+  at: Int,
+  is_at_foot: Bool,
+  is_below_entries: Bool,
+) -> Bool {
   (first, line) = (sheet[numbered], sheet[at])
   label = line.label else return false
-  if label.number == first.label?.number and is_footer(sheet[numbered..at], sheet[at + 1..]) {
+  if label.number == first.label?.number and is_at_foot {
     // It repeats the header's number, unless the first was just such a footer, below the entries.
     return line.title == first.title and is_below_entries
   }
@@ -264,9 +273,11 @@ fn numbers_another_page(sheet: [Line], numbered: Int, at: Int, is_below_entries:
 }
 
 // A footer is a page's last line of words, but for an end mark, a "continued" or carried totals,
-// which may come above or below it.
-fn is_footer(above: [Line], below: [Line]) -> Bool {
-  if not below.all(line => line.label is none and only_closes(line)) { return false }
+// which may come above or below it. Before a form feed, any words but amounts may be below it.
+fn is_footer(above: [Line], below: [Line], has_form_feed: Bool) -> Bool {
+  is_last = below.all(line => line.label is none and only_closes(line))
+    or (has_form_feed and below.all(line => line.label is none and not line.has_amount()))
+  if not is_last { return false }
   not below.any(line => line.has_words()) or not above.any(line => line.role is :end_mark)
 }
 

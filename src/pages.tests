@@ -66,6 +66,18 @@ test "a footer or a memo doesn't start a page" {
   expect split("Book  Page 1\n{each("Page 1\nEnd of report", "End of report\nPage 1")}").size == 1
 }
 
+test "a repeated number with words under it starts a page, unless it's a footer" {
+  pages: List<Text> = each(
+    ["Book  Page 1\nEnd of report\n", "Tax  Page 1\nNone^L"],
+    ["Book\nPens 1.00\nEnd of report\nPage 1\n", "Tax  Page 1\nNone^L"],
+    ["Book  Page 1\nPens 1.00\n", "Tax  Page 1\nDetails\nDue 2.00^L"],
+    ["Book  Page 1\nPens 1.00\n", "Tax  Page 1\nDetails\nC/F 200^L"],
+    ["Book  Page 1\nPens 1.00\n", "Tax  Page 1\nNone\n", "Tax  Page 2\nNone^L"],
+    ["Book  Page 1\nEnd of report\n", "Tax  Page 1\nDue 2.00\nAcme  Page 1\nRegistered^L"],
+  )
+  expect texts(pages.join("")) == pages
+}
+
 table Scrap | text: Str {
   header    | "Book  Page 1\n"
   footer    | "Page 2\n"
