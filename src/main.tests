@@ -383,3 +383,38 @@ test "a footer with words under it stays on its page" {
   ]
   with_filed(pages, ["day-book/0001"], () => { expect page_count("day-book/0001") == 2 })
 }
+
+// Prints each part in a burst of its own, and expects one complete day book of `count` pages.
+fn expect_one_day_book(bursts: [Text], count: Int) {
+  steps = bursts.flat_map(burst => [ScriptStep.stdout("{on}{burst}{off}"), :sleep(1m)])
+  with_ledger(steps, () => {
+    expect run_command("ledger").stderr == "deskprinter: filed reports/day-book/0001\n"
+    expect printed("day-book/0001") == bursts.join("")
+    expect page_count("day-book/0001") == count
+  })
+}
+
+test "a printer's setting ends neither a page nor a line, even in a burst of its own" {
+  cases: List<(List<Text>, Int)> = [
+    (
+      [
+        "DAY BOOK   PAGE 1\r\nPens 1.00\r\n\u{1b}",
+        "A",
+        "\u{c}",
+        paper(["Ink 2.00 / END OF REPORT"]),
+      ],
+      1,
+    ),
+    (
+      [
+        "DAY BOOK   PAGE 1\r\nC/F \u{1b}",
+        "l",
+        "\n",
+        paper(["1.00", "DAY BOOK   PAGE 2 / B/F 1.00 / END OF REPORT"]),
+      ],
+      2,
+    ),
+  ]
+  (bursts, count) = each(cases)
+  expect_one_day_book(if each(true, false) { bursts } else { [bursts.join("")] }, count)
+}

@@ -84,6 +84,13 @@ class RelayTest(unittest.TestCase):
         self.assertEqual(self.reports(), {"tax/0001": b"TAX  Page 1\r\n"})
         self.assertEqual(termios.tcgetattr(clerk.slave), clerk.modes)
 
+    def test_a_setting_of_ten_ends_no_line(self):
+        # Unless it's raw, the ledger's terminal puts a carriage return before that byte.
+        pages = r"BOOK  PAGE 1\nC/F \033l\0121.00\n\fBOOK  PAGE 2\nB/F 1.00\nEND OF REPORT\n\f"
+        for modes in "opost onlcr", "-opost":
+            self.assertEqual(self.start(f"stty {modes}; printf '{ON}{pages}{OFF}'").end(), 0)
+        self.assertEqual(sorted(self.reports()), ["book/0001", "book/0002"])
+
     def test_every_byte_passes_both_ways(self):
         clerk = self.start("stty raw -echo; printf 'ready\\n'; head -c 256")
         clerk.see(b"ready")
