@@ -1,4 +1,5 @@
-import ./samples { form_feed, report_of }
+import ./printer { Printer }
+import ./samples { day_book, form_feed, report_of }
 
 fn text_of(printed: Str) -> Text { text(report_of(printed)).utf8_lossy() }
 
@@ -53,4 +54,44 @@ test "both documents have just the characters that were put on paper" (strokes: 
   shown = in_text.trim_suffix(form_feed).words().list().join("")
   expect Set.of(shown.char_list()) == Set.of(inked.char_list())
   if not strokes.has(:backspace) and not strokes.has(:carriage_return) { expect shown == inked }
+}
+
+// Small settings are the ones that look like a line's end or another command.
+type Setting = u8 where it <= 31
+type Command = one(letter: u8, Setting) | inches(Setting) | position(Setting, Setting)
+
+const letters = " !+-/3AIJNQRSUWaijklmpqrstwx"
+
+// A terminal that isn't raw adds a carriage return to each byte 10.
+fn Command.bytes(self, is_raw: Bool) -> List<u8> {
+  sent: List<u8> = match self {
+    :one(letter, setting) => [0x1b, letters[Int(letter) % letters.size], setting]
+    :inches(setting) => [0x1b, 'C', 0, setting]
+    // No paper is wide enough for a high byte above 3.
+    :position(low, high) => [0x1b, '$', low, if is_raw { high } else { high % 4 }]
+  }
+
+  if is_raw { sent } else { sent.replace("\n", "\r\n") }
+}
+
+test "commands change nothing that's filed, whatever their settings and wherever they are" (
+  commands: List<(u8, Command)>,
+  is_raw: Bool,
+  burst_size: u8,
+) {
+  plain = day_book()
+  var sent = List<u8>()
+  for at, byte in plain.bytes {
+    // A setting of 13 between the two bytes of a line's end can't be told from a 10.
+    for (place, command) in commands {
+      if Int(place) == at and byte != '\n' { sent.extend(command.bytes(is_raw)) }
+    }
+
+    sent.push(byte)
+  }
+
+  var printer = Printer.new(1), reports = List<Report>()
+  for burst in sent.chunks(Int(burst_size) + 1) { reports.append(printer.print(burst)) }
+  expect reports.map(report => report.printed()) == [sent]
+  expect text(reports[0]).utf8_lossy() == text_of(plain)
 }
