@@ -121,6 +121,8 @@ as complete.
 - Once the ledger has ended, a process that it left behind is heard for only half a second.
 - Different characters that are struck in one column are all kept, on extra lines. Font commands are
   dropped, and bytes that aren't UTF-8 are read as Latin-1. printed.prn has them all as they came.
+- The setting of a command that's dropped, such as the 12 in `ESC A 12`, never ends a line or a
+  page. A last setting of 13 with a 10 after it is one setting, since that's how a terminal sends 10.
 - While the printer is on and the terminal echoes, typed keys wait, unless they include Ctrl-C or
   Ctrl-\ or the ledger has been silent for 10 seconds. A key that's typed in the instant before the
   printer goes on can still be echoed into the report, as on a real terminal.

@@ -2,6 +2,7 @@
 // carried, that it's continued, or the end.
 import unicode
 import ./amounts { Amount, is_number }
+import ./commands { State, state_after }
 import ./dates
 import ./overprint
 
@@ -31,11 +32,30 @@ pub fn Line.has_amount(self) -> Bool {
 }
 
 // The size of the first line of `printed`, with the line feed, vertical tab or form feed at its
-// end.
-pub spec fn line_size(printed: [u8]) -> Int {
+// end. A command's setting is none of those.
+pub spec fn line_size(printed: [u8]) -> Int { size_from(:text, printed) }
+
+spec fn size_from(state: State, printed: [u8]) -> Int {
   claim 0 <= result <= printed.size and (result > 0 or printed.size == 0)
 
-  if printed.find_where(byte => byte is 0x0a..=0x0c) is some(end) { end + 1 } else { printed.size }
+  if printed.size == 0 { return 0 }
+  next = state.next(printed[0])
+  if next.ends_line() { 1 } else { 1 + size_from(next, printed[1..]) }
+}
+
+// A line that has ended stays as it is, whatever follows.
+proof fn line_stays(state: State, sheets: [u8], rest: [u8]) {
+  require sheets.size > 0, state_after(state, sheets) is :sheet_end
+  claim size_from(state, sheets + rest) == size_from(state, sheets)
+  claim is_fed_out(sheets[size_from(state, sheets)..])
+
+  next = state.next(sheets[0])
+  if not next.ends_line() { line_stays(next, sheets[1..], rest) }
+}
+
+// Whether there's nothing after the last form feed.
+pub spec fn is_fed_out(printed: [u8]) -> Bool {
+  printed.size == 0 or state_after(:text, printed) is :sheet_end
 }
 
 // Whether no character is struck on any line.
@@ -46,18 +66,28 @@ pub spec fn is_blank(printed: [u8]) -> Bool {
 }
 
 pub proof fn blank_sheets_join(sheets: [u8], rest: [u8]) {
-  require is_blank(sheets), is_blank(rest), sheets.size == 0 or sheets.last() == 0x0c
+  require is_blank(sheets), is_blank(rest), is_fed_out(sheets)
   claim is_blank(sheets + rest)
 
-  if sheets.size > 0 { blank_sheets_join(sheets[line_size(sheets)..], rest) }
+  if sheets.size > 0 {
+    line_stays(:text, sheets, rest)
+    blank_sheets_join(sheets[line_size(sheets)..], rest)
+  }
 }
 
 pub fn first_size(printed: [u8]) -> Size {
   claim result == line_size(printed)
   claim result <= printed.size and (result > 0 or printed.is_empty())
 
-  end = printed.find_where(byte => byte is 0x0a..=0x0c) else return printed.size
-  end + 1
+  var state = State.text
+  for at, byte in printed {
+    invariant line_size(printed) == at + size_from(state, printed[at..])
+
+    state = state.next(byte)
+    if state.ends_line() { return at + 1 }
+  }
+
+  printed.size
 }
 
 pub fn read(printed: [u8]) -> Line {

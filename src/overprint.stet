@@ -1,5 +1,6 @@
 // Works out what one line looks like on paper. The ledger makes bold by striking a character twice,
 // and underlines with `_`, after going back with a backspace or a carriage return.
+import ./commands
 
 const backspace: u8 = 0x08
 const escape: u8 = 0x1b
@@ -42,7 +43,7 @@ spec fn strikes_from(line: [u8], at: Int, column: Int) -> [Strike] {
     '\r' => strikes_from(line, at + 1, 0)
     '\t' => strikes_from(line, at + 1, column + 8 - column % 8)
     0x08 => strikes_from(line, at + 1, max(column - 1, 0))
-    0x1b => strikes_from(line, at + 1 + command_size(line[at + 1..]), column)
+    0x1b => strikes_from(line, at + 1 + commands.size(line[at + 1..]), column)
     0..=0x1f | 0x7f => strikes_from(line, at + 1, column)
     ' ' => strikes_from(line, at + 1, column + 1)
     else => [Strike { column, char }] + strikes_from(line, at + size, column + 1)
@@ -78,7 +79,7 @@ pub fn resolve(line: [u8]) -> List<Row> {
       '\r' => column = 0
       '\t' => column += tab_width - column % tab_width
       overprint.backspace => if column > 0 { column -= 1 }
-      overprint.escape => at += command_size(line[at + 1..])
+      overprint.escape => at += commands.size(line[at + 1..])
       0..=0x1f | 0x7f => {}
       ' ' => column += 1
       else => {
@@ -161,32 +162,4 @@ fn underlining_reach(cells: [Cell]) -> List<Size> {
   }
 
   reach
-}
-
-const ansi_parameters = ascii_set("0123456789;?")
-const pcl_parameters = ascii_set_where(c => c is '0'..='9' | 'a'..='z' | '.' | '+' | '-')
-
-// The Epson commands that take one byte.
-const epson_settings = ascii_set(" !+-/3ACIJNQRSUWaijklmpqrstwx")
-
-// The size of the command that follows an ESC, for an ANSI, PCL or Epson printer. Such commands
-// choose a font or a pitch, and print nothing.
-fn command_size(after: [u8]) -> Int {
-  claim 0 <= result <= after.size
-
-  first = after.first() else return 0
-  match first {
-    '[' => size_with_final(after, after.skip(1, ansi_parameters), '~')
-    '&' | '(' | ')' | '*' => size_with_final(after, after.skip(1, pcl_parameters), 'Z')
-    '$' => min(3, after.size)
-    'C' if after.get(1) == 0 => min(3, after.size)
-    _ if epson_settings.has(first) => min(2, after.size)
-    '0'..='~' => 1
-    else => 0
-  }
-}
-
-// What has no proper final byte isn't a command, and is printed.
-fn size_with_final(after: [u8], final_at: Int, highest: u8) -> Int {
-  if after.get(final_at) is some(final) and '@' <= final <= highest { final_at + 1 } else { 0 }
 }

@@ -1,5 +1,6 @@
 // Splits what the printer gets into pages, and reads each page's heading, number and totals.
 import ./amounts { Amount }
+import ./commands { State, state_after }
 import ./lines { Line, is_blank }
 
 pub const form_feed: u8 = 0x0c
@@ -42,9 +43,11 @@ pub type Pager {
   pub readonly pending: List<u8> = [],
   // How much of `pending` is blank sheets, which stay with the page that follows them.
   blank_size: Size = 0,
+  // Where `pending` leaves the printer, which tells a form feed from a command's setting.
+  state: State = :text,
 }
   claim @blank_size <= @pending.size and is_blank(@pending[..@blank_size])
-  claim @blank_size == 0 or @pending.get(@blank_size - 1) == form_feed
+  claim lines.is_fed_out(@pending[..@blank_size]) and @state == state_after(:text, @pending)
 
 pub fn Pager.new(heading_line: Int) -> Pager { Pager { heading_line } }
 
@@ -54,8 +57,10 @@ pub fn Pager.print(edit self, bytes: [u8]) -> List<Page> {
 
   var finished = List<Page>()
   for byte in bytes {
+    proof commands.states_join(:text, @pending, [byte])
     @pending.push(byte)
-    if byte == form_feed { finished.append(@eject()) }
+    @state = @state.next(byte)
+    if @state is :sheet_end { finished.append(@eject()) }
   }
 
   finished
@@ -68,10 +73,13 @@ pub fn Pager.eject(edit self) -> List<Page> {
   claim is_blank(@pending)
 
   pages = @peek()
-  if not pages.is_empty() { @pending.clear() }
+  if not pages.is_empty() {
+    @pending.clear()
+    @state = :text
+  }
 
   // An unfinished sheet is read again from its top, since it may stop inside a font command.
-  if @pending.is_empty() or @pending.last() == form_feed { @blank_size = @pending.size }
+  if @pending.is_empty() or @state is :sheet_end { @blank_size = @pending.size }
   pages
 }
 
@@ -82,7 +90,10 @@ pub fn Pager.peek(self) -> List<Page> {
     lines.blank_sheets_join(@pending[..@blank_size], @pending[@blank_size..])
   }
 
-  cut(@pending, read_pages(@pending, @blank_size, @heading_line))
+  cut(
+    @pending,
+    read_pages(@pending, @blank_size, @heading_line, has_form_feed: @state is :sheet_end),
+  )
 }
 
 // Cuts `printed` at the offset where each page starts.
@@ -102,13 +113,17 @@ fn cut(printed: [u8], found: [(Size, Facts)]) -> List<Page> {
   pages
 }
 
-// Returns each page's offset and facts. There's no form feed after `from`, but for one at the end.
-fn read_pages(printed: [u8], from: Size, heading_line: Int) -> List<(Size, Facts)> {
+// Returns each page's offset and facts. There's no form feed after `from`, but for any at the end.
+fn read_pages(
+  printed: [u8],
+  from: Size,
+  heading_line: Int,
+  has_form_feed: Bool,
+) -> List<(Size, Facts)> {
   require from <= printed.size
   claim result.is_empty() == is_blank(printed[from..])
 
   (sheet, offsets) = read_lines(printed, from)
-  has_form_feed = printed.last() == form_feed
   tops = page_tops(sheet, has_form_feed)
   List.filled_by(tops.size, index => {
     end = tops.get(index + 1) else sheet.size
