@@ -418,3 +418,24 @@ test "a printer's setting ends neither a page nor a line, even in a burst of its
   (bursts, count) = each(cases)
   expect_one_day_book(if each(true, false) { bursts } else { [bursts.join("")] }, count)
 }
+
+const first_page = "DAY BOOK   PAGE 1\r\nPens 1.00\r\n\u{c}"
+const last_page = "DAY BOOK   PAGE 2\r\nInk 2.00\r\nEND OF REPORT\r\n\u{c}"
+
+fn filed_lines(reports: [Str]) -> Text {
+  reports.map(report => "deskprinter: filed reports/day-book/{report}\n").join("")
+}
+
+test "a pause between two pages ends the report only if the printer is off" {
+  is_on = each(true, false)
+  (before, after) = if is_on { ("", "") } else { (off, on) }
+  steps: List<ScriptStep> = [
+    :stdout("{on}{first_page}{before}"),
+    :sleep(3s),
+    :stdout("{after}{last_page}{off}"),
+  ]
+  with_ledger(steps, () => {
+    expect run_command("--wait 1s ledger").stderr
+      == if is_on { filed_lines(["0001"]) } else { filed_lines(["0001", "0002-INCOMPLETE"]) }
+  })
+}

@@ -15,18 +15,20 @@ import unittest
 PROGRAM = os.environ["PROGRAM"]
 ON, OFF = r"\033[5i", r"\033[4i"
 PATIENCE = 60
+FIRST_PAGE = rf"printf '{ON}DAY BOOK   PAGE 1\nPens 1.00\n\f{OFF}ready'"
+LAST_PAGE = rf"printf '{ON}DAY BOOK   PAGE 2\nInk 2.00\nEND OF REPORT\n\f{OFF}'"
 
 
 class Session:
     """A clerk's terminal, with the relay running on it."""
 
-    def __init__(self, script, folder):
+    def __init__(self, script, folder, options):
         self.master, self.slave = os.openpty()
         self.resize(30, 100)
         self.modes = termios.tcgetattr(self.slave)
         self.screen = b""
         self.process = subprocess.Popen(
-            [PROGRAM, "--reports", folder, "sh", "-c", script],
+            [PROGRAM, "--reports", folder, *options, "sh", "-c", script],
             stdin=self.slave,
             stdout=self.slave,
             stderr=subprocess.PIPE,
@@ -65,8 +67,8 @@ class RelayTest(unittest.TestCase):
     def setUp(self):
         self.folder = pathlib.Path(tempfile.mkdtemp(dir="."))
 
-    def start(self, script):
-        session = Session(script, self.folder)
+    def start(self, script, *options):
+        session = Session(script, self.folder, options)
         self.addCleanup(session.close)
         return session
 
@@ -171,6 +173,25 @@ class RelayTest(unittest.TestCase):
         self.assertEqual(clerk.end(), 128 + signal.SIGTERM)
         sent = b"".join(b"%d\r\n" % number for number in range(1, 1_000_001))
         self.assertTrue(sent.startswith(clerk.screen))
+
+    def test_a_stalled_screen_ends_no_report(self):
+        pathlib.Path("menu").write_bytes(b"x" * 400_000)
+        clerk = self.start(f"{FIRST_PAGE}; cat menu; {LAST_PAGE}", "--wait", "1s")
+        clerk.see(b"ready")
+        time.sleep(3)
+        self.assertEqual(clerk.end(), 0)
+        self.assertEqual(clerk.screen, b"ready" + b"x" * 400_000)
+        self.assertEqual(list(self.reports()), ["day-book/0001"])
+
+    def test_ctrl_s_ends_no_report(self):
+        script = f"stty -echo; {FIRST_PAGE}; read key; {LAST_PAGE}"
+        clerk = self.start(script, "--wait", "2s")
+        clerk.see(b"ready")
+        clerk.type(b"\x13\r")
+        time.sleep(4)
+        clerk.type(b"\x11")
+        self.assertEqual(clerk.end(), 0)
+        self.assertEqual(list(self.reports()), ["day-book/0001"])
 
     def test_closing_the_window(self):
         clerk = self.start(f"trap '' HUP; printf '{ON}TAX  Page 1\\n{OFF}ready'; sleep 100")
