@@ -439,3 +439,61 @@ test "a pause between two pages ends the report only if the printer is off" {
       == if is_on { filed_lines(["0001"]) } else { filed_lines(["0001", "0002-INCOMPLETE"]) }
   })
 }
+
+// It takes a second over each #.
+type SlowScreen {}
+
+SlowScreen is system.Stdout {
+  fn write(self, data: [u8]) { Stdout.write(data) }
+
+  fn flush(self) -> Stdout.flush { Stdout.flush() }
+
+  fn write_unbuffered(self, data: [u8], more_ms: Int) -> Stdout.write_unbuffered {
+    _ = tasks.sleep(1s * data.count(byte => byte == '#'))
+    Stdout.write_unbuffered(data, more_ms)
+  }
+}
+
+fn main_on_slow_screen() -> u8 {
+  with Stdout = SlowScreen {} { main() }
+}
+
+// How the time between two pages is spent.
+type Delay = idle | working | printer_on | stalled | stopped_by_key
+type Seconds = Int where 1 <= it <= 12
+type Delays = List<(Delay, Seconds)> where it.size <= 8
+
+test "a report is ended just when the printer has been off, and the screen free, for the wait" (
+  delays: Delays,
+) {
+  set_time_limit(120s)
+  var steps: List<ScriptStep> = [:read_until("go"), :stdout("{on}{first_page}{off}")]
+  for (delay, seconds) in delays {
+    // A scripted ledger is never held up, so it sleeps for as long as a real one would be.
+    sleep = ScriptStep.sleep(1s * seconds)
+    match delay {
+      :idle | :stopped_by_key => steps.push(sleep)
+      :working => for _ in 0..seconds { steps.extend([:stdout("Menu"), :sleep(1s)]) }
+      :printer_on => steps.extend([:stdout(on), sleep, :stdout(off)])
+      :stalled => steps.extend([:stdout("#".repeat(seconds)), sleep])
+    }
+  }
+
+  steps.push(:stdout("{on}{last_page}{off}"))
+  scenarios.run(main_on_slow_screen, autostart: false, () => {
+    Exec.register("ledger", Script { steps })
+    clerk = start_command("--wait 10500ms ledger")
+    scenarios.wait(1s)
+    clerk.type_text("go")
+    for (delay, seconds) in delays {
+      if delay is :stopped_by_key { clerk.type_text("\u{13}") }
+      scenarios.wait(1s * seconds)
+      if delay is :stopped_by_key { clerk.type_text("\u{11}") }
+    }
+
+    expect clerk.wait_for_exit(5m) == 0
+    pause = delays.sum(((delay, seconds)) => if delay is :idle | :working { seconds } else { 0 })
+    expect clerk.stderr()
+      == if pause <= 10 { filed_lines(["0001"]) } else { filed_lines(["0001", "0002-INCOMPLETE"]) }
+  })
+}
