@@ -38,8 +38,8 @@ as complete.
 3. A report whose carried total is off, even by one cent, is never filed as complete.
 4. A reprint never overwrites or changes a report that's already filed.
 5. One report is filed as one, even if it's printed in several bursts or has its heading only on
-   page 1, and two reports aren't filed as one. A page with another report's heading joins only if
-   it brings forward the totals that were carried.
+   page 1, and however long my screen holds it up. Two reports aren't filed as one. A page with
+   another report's heading joins only if it brings forward the totals that were carried.
 6. I can keep working while a report prints, and I get my terminal back as it was.
 7. A report whose last page promises another is never filed as complete.
 8. The date that a report was printed on never changes the folder that it's filed under.
@@ -111,6 +111,9 @@ as complete.
   one has ended, or when the session ends. A pause of `--wait` files it too, if it promises no more
   and its last page has a form feed, an end mark or a closing `TOTAL`. That pause is 30 seconds by
   default, and pages that come after it are filed as another report.
+- Only time with the printer off and the screen not stalled counts toward that pause, and it adds up
+  from the last byte printed. The screen is stalled while it hasn't taken what it was sent, and from
+  Ctrl-S to Ctrl-Q if the ledger's terminal stops for those.
 - If the session ends with the printer on, by a signal or with an exit code other than 0, the report
   that's open is incomplete, unless it has an end mark, or a form feed after `PAGE 3 OF 3`. So is
   one recovered after a crash.

@@ -107,7 +107,7 @@ fn line_up(take reports: List<Report>, edit waiting: Deque<Report>) {
 }
 
 // A report leaves the spool only after it's filed, so a crash in between files it twice.
-fn Desk.file(edit self) {
+pub fn Desk.file(edit self) {
   claim caught_by(self) == caught_by(old self) and identical(@printer, old @printer)
   claim (@failure is none) == @waiting.is_empty()
 

@@ -72,10 +72,31 @@ pub fn Ledger.read(self) -> List<u8> {
   piece
 }
 
-// Sends as many keys as there's room for, and removes those. It never waits, or a ledger that's
+// Sends as many keys as there's room for, and returns how many. It never waits, or a ledger that's
 // busy printing and a relay that's sending it keys would each wait for the other.
-pub fn Ledger.send(self, edit keys: List<u8>) {
-  if Net.write_some(@terminal, keys) is :sent(count) { keys.remove_range(0, count) }
+pub fn Ledger.send(self, keys: [u8]) -> Int {
+  if Net.write_some(@terminal, keys) is :sent(count) { count } else { 0 }
+}
+
+// Whether its terminal holds up the ledger's output after these keys, as it does from Ctrl-S until
+// Ctrl-Q.
+pub fn Ledger.is_stopped_after(self, keys: [u8], was_stopped: Bool) -> Bool {
+  // A terminal stops by default, so assume that it does if it won't say.
+  modes = if Exec.modes(@terminal) is :ok(found) { found } else { exec.TerminalModes {} }
+  if not modes.has(:ixon) { return false }
+  signal_keys = [modes.character(:intr), modes.character(:quit), modes.character(:susp)]
+  var is_stopped = was_stopped
+  for key in keys {
+    if key == modes.character(:stop) {
+      is_stopped = true
+    } else if key == modes.character(:start)
+        or modes.has(:ixany)
+        or (modes.has(:isig) and signal_keys.has(key)) {
+      is_stopped = false
+    }
+  }
+
+  is_stopped
 }
 
 // Whether the terminal itself would put these keys in the ledger's output, with none that

@@ -54,27 +54,31 @@ const queue_size = 4096
 // How long the last reports may take to file after a signal.
 const shutdown_time = 2m
 
+// What the relay tells the desk.
+type Event = printed(List<u8>) | paused
+
 // The desk and the relay each have a task, so that filing doesn't hold up the screen. A signal only
 // cancels the relay, and the desk goes on until it has all that was printed.
 fn serve(ledger: Ledger, edit desk: Desk, wait: Duration, signals: sockets.SignalQueue) -> Ending {
-  (_, ending) = queue.Queue<List<u8>>.new(queue_size).with_handle(
+  (_, ending) = queue.Queue<Event>.new(queue_size).with_handle(
     cable => tasks.all(
       () => tasks.uncanceled(forever, () => {
         loop {
           match tasks.limit_waits(wait, () => queue.pop_many(cable, queue_size)) {
-            :ok(pieces) => desk.print(pieces.flat_map(piece => piece))
-            :not_yet => desk.go_quiet()
+            :ok(events) => hand_over(events, edit desk)
+            :not_yet => desk.file()  // An earlier try may have failed.
             :done => break
           }
         }
       }),
       () => {
-        ending = relay.run(ledger, signals, bytes => {
-          if not tasks.uncanceled(forever, () => queue.put(cable, copy bytes)) {
-            panic("the queue is open until the relay ends")
-          }
-        })
-
+        ending = relay.run(
+          ledger,
+          signals,
+          wait,
+          bytes => send(cable, :printed(copy bytes)),
+          () => send(cable, :paused),
+        )
         queue.close(cable)
         ending
       },
@@ -82,6 +86,23 @@ fn serve(ledger: Ledger, edit desk: Desk, wait: Duration, signals: sockets.Signa
   )
 
   ending
+}
+
+fn send(cable: fn(take queue.Request<Event>) -> queue.Response<Event>, take event: Event) {
+  if not tasks.uncanceled(forever, () => queue.put(cable, event)) {
+    panic("the queue is open until the relay ends")
+  }
+}
+
+// Pieces with no pause between them go together, so that the spool is synced once for them all.
+fn hand_over(events: [Event], edit desk: Desk) {
+  for run in events.chunks_by(event => event is :paused) {
+    if run[0] is :paused {
+      desk.go_quiet()
+    } else {
+      desk.print(run.flat_map(event => if event is :printed(bytes) { bytes[..] } else { [] }))
+    }
+  }
 }
 
 fn say(message: Str) { Log.line("deskprinter: {system.unquoted_line(message)}") }

@@ -226,7 +226,8 @@ test "a report that can't be saved at all goes to the screen" {
 }
 
 test "filing is tried again once the disk has room" {
-  with_ledger([:sleep(2s), :stdout("{on}{day_book()}{off}"), :read_until("quit")], () => {
+  output = "{on}{day_book()}{each(off, "")}"
+  with_ledger([:sleep(2s), :stdout(output), :read_until("quit")], () => {
     clerk = start_command("ledger")
     scenarios.wait(1s)
     scenarios.set_disk_fault(:full)

@@ -30,6 +30,12 @@ pub data Ending { exit_code: u8, is_tidy: Bool, screen_failure: system.FsError? 
 type Relay {
   switch: Switch,
   last_output: MonotonicTime,
+  // The pause that ends a report, and how much of it has passed since the last byte was printed.
+  // That's none once the pause has been told.
+  wait: Duration,
+  paused_for: Duration? = none,
+  // Whether the clerk has stopped the screen, as with Ctrl-S.
+  is_stopped: Bool = false,
   keys: List<u8> = [],
   has_keyboard: Bool = true,
   unshown: List<u8> = [],
@@ -65,15 +71,21 @@ spec fn has_relayed(start: Relay, now: Relay) -> Bool {
 }
 
 // Relays until the ledger ends, the screen goes away or this task is canceled. `print` gets what's
-// meant for the printer.
-pub fn run(ledger: Ledger, signals: sockets.SignalQueue, print: fn([u8])) -> Ending {
+// meant for the printer, and `pause` is called when printing has paused for `wait`.
+pub fn run(
+  ledger: Ledger,
+  signals: sockets.SignalQueue,
+  wait: Duration,
+  print: fn([u8]),
+  pause: fn(),
+) -> Ending {
   // Each device gets its share of all that's read, once and in order. If the screen stops short of
   // that, the result says so.
   claim printed() == share(heard(), :screen, :printer)
   claim shown().is_prefix_of(share(heard(), :screen, :screen))
   claim if result.screen_failure is none { shown() == share(heard(), :screen, :screen) }
 
-  var relay = Relay { switch: Switch.new(), last_output: Clock.monotonic() }
+  var relay = Relay { switch: Switch.new(), last_output: Clock.monotonic(), wait }
   var exit_code: u8? = none
   mode_before = take_keyboard()
   while exit_code is none and relay.screen_failure is none and not tasks.is_canceled() {
@@ -81,6 +93,10 @@ pub fn run(ledger: Ledger, signals: sockets.SignalQueue, print: fn([u8])) -> End
     invariant relay.switch.to_screen == shown() + relay.unshown
 
     exit_code = relay.take_turn(ledger, signals, print)
+    if relay.paused_for is some(time) and time >= wait {
+      relay.paused_for = none
+      pause()
+    }
   }
 
   ending = tasks.uncanceled(forever, () => relay.finish(ledger, exit_code, print))
@@ -104,19 +120,26 @@ fn Relay.take_turn(
 ) -> u8? {
   claim has_relayed(old self, self)
 
+  // Only this wait counts toward a pause. The rest of a turn is where a slow screen holds it up.
+  paused_for = if @switch.device is :screen and not @is_stopped { @paused_for } else { none }
+  until_pause = paused_for.map(time => @wait - time) else forever
+  start = Clock.monotonic()
   (output, typed, signal, exit_code, _) = tasks.race(
     () => ledger.read(),
     () => @wait_for_keys(),
     () => signals.next(),
     () => ledger.wait_for_exit(),
-    () => tasks.sleep(if @keys.is_empty() { forever } else { key_retry_time }),
+    () => tasks.sleep(
+      if @keys.is_empty() { until_pause } else { min(until_pause, key_retry_time) }
+    ),
   )
 
+  if paused_for is some(time) { @paused_for = time + (Clock.monotonic() - start) }
   if not output.is_empty() { @last_output = Clock.monotonic() }
   @deliver(@switch.route(output), print)
   @show()
   @take_keys(typed)
-  if not @keys.is_empty() and not @holds_keys(ledger) { ledger.send(edit @keys) }
+  if not @keys.is_empty() and not @holds_keys(ledger) { @send_keys(ledger) }
 
   // A shell resets the terminal while this program is stopped.
   if signal is some(:cont) { _ = take_keyboard() }
@@ -145,7 +168,11 @@ fn Relay.finish(edit self, ledger: Ledger, own_exit_code: u8?, print: fn([u8])) 
 }
 
 fn Relay.deliver(edit self, routed: Routed, print: fn([u8])) {
-  if not routed.printer.is_empty() { _ = pass_on(routed.printer, print) }
+  if not routed.printer.is_empty() {
+    _ = pass_on(routed.printer, print)
+    @paused_for = 0s
+  }
+
   @unshown.extend(routed.screen)
 }
 
@@ -167,6 +194,12 @@ fn Relay.holds_keys(self, ledger: Ledger) -> Bool {
   @switch.device is :printer
     and Clock.monotonic() - @last_output < key_hold_time
     and ledger.would_only_echo(@keys)
+}
+
+fn Relay.send_keys(edit self, ledger: Ledger) {
+  count = ledger.send(@keys)
+  @is_stopped = ledger.is_stopped_after(@keys[..count], @is_stopped)
+  @keys.remove_range(0, count)
 }
 
 fn Relay.wait_for_keys(self) -> Stdin.read {

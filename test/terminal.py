@@ -193,6 +193,15 @@ class RelayTest(unittest.TestCase):
         self.assertEqual(clerk.end(), 0)
         self.assertEqual(list(self.reports()), ["day-book/0001"])
 
+    def test_a_pause_is_timed_whenever_the_screen_is_not_stopped(self):
+        cases = ("ixon", b"\x13\x11"), ("ixon", b"\x13\x03"), ("ixany", b"\x13x"), ("-ixon", b"\x13")
+        for count, (modes, keys) in enumerate(cases, start=1):
+            script = f"trap '' INT; stty {modes}; {FIRST_PAGE}; sleep 100"
+            clerk = self.start(script, "--wait", "1s")
+            clerk.see(b"ready")
+            clerk.type(keys)
+            clerk.watch(lambda: len(self.reports()) == count)
+
     def test_closing_the_window(self):
         clerk = self.start(f"trap '' HUP; printf '{ON}TAX  Page 1\\n{OFF}ready'; sleep 100")
         clerk.see(b"ready")
