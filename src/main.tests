@@ -498,3 +498,28 @@ test "a report is ended just when the printer has been off, and the screen free,
       == if pause <= 10 { filed_lines(["0001"]) } else { filed_lines(["0001", "0002-INCOMPLETE"]) }
   })
 }
+
+const promises: List<Text> = [
+  "TO BE CONTINUED",
+  "Cont/d...",
+  "Continued on the next page",
+  "CONTINUED   06/01/27",
+  "CONTINUED   PAGE 1",
+]
+
+test "a promise in other words, or beside a date or its page's number, needs its page" {
+  promise = each(promises)
+  first = "{each("DAY BOOK   PAGE 1", "DAY BOOK")} / Pens 1.00 / {promise}"
+  with_filed([first], ["day-book/0001-INCOMPLETE"], () => {})
+}
+
+test "such a promise is kept by the next page" {
+  promise = each(promises)
+  first = "DAY BOOK   PAGE 1 / Pens 1.00 / {promise}"
+  with_filed([first, "DAY BOOK   PAGE 2 / Ink 2.00"], ["day-book/0001"], () => {})
+}
+
+test "a page that's headed as continued keeps its number, and promises nothing" {
+  pages = ["DAY BOOK   PAGE 1 / Pens 1.00", "CONTINUED   PAGE 2 / Ink 2.00"]
+  with_filed(pages, ["day-book/0001"], () => {})
+}
