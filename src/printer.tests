@@ -125,6 +125,7 @@ table Continued | text: Str {
   cont          | "CONT"
   contd         | "contd."
   cont_d        | "Cont'd"
+  cont_slash_d  | "Cont/d"
 }
 
 table Onward          | text: Str {
@@ -136,6 +137,7 @@ table Onward          | text: Str {
   on_page_of          | " on page 2 of 3"
   on_page_with_slash  | " on page 2/3"
   on_next_page        | " ON NEXT PAGE"
+  on_the_next_page    | ", on the next page"
   overleaf            | " - overleaf"
 }
 
@@ -148,6 +150,19 @@ table Frame | before: Str | after: Str {
   dots      | "..."       | "."
   dashes    | "--"        | "--"
   ruled     | "-----\r\n" | "\r\n\r\n-----"
+}
+
+// What may share a line with a promise on page 1, which goes at the @.
+table Stamp    | text: Str {
+  unstamped    | "@"
+  date         | "@   06/01/27"
+  spelled_date | "@ 6 Jan 2027"
+  padded_date  | "@   1/ 6/27"
+  date_first   | "Run date: Wed 6 Jan 27 @"
+  time         | "@...9:05 p.m."
+  number       | "@   PAGE 1"
+  number_first | "Page 1, @"
+  all_three    | "14:35  @  2027-01-06  (Page No. 1)"
 }
 
 // Where a page has its number. A footer may come above or below the page's closing line.
@@ -165,8 +180,13 @@ fn Numbering.page(self, heading: Str, number: Int, closing: Str) -> Text {
   }
 }
 
+fn wording(continued: Continued, says_to_be: Bool) -> Str {
+  if says_to_be and continued is :continued { "To be continued" } else { continued.text }
+}
+
 test "a report that promises a page waits for it, and is complete only if it comes" (
   continued: Continued,
+  says_to_be: Bool,
   onward: Onward,
   frame: Frame,
   numbering: Numbering,
@@ -174,7 +194,7 @@ test "a report that promises a page waits for it, and is complete only if it com
 ) {
   // Without form feeds, each page number has a page of its own.
   feed = if has_form_feeds or numbering is :header_and_footer { form_feed } else { "" }
-  promise = "{frame.before}{continued.text}{onward.text}{frame.after}\r\n"
+  promise = "{frame.before}{wording(continued, says_to_be)}{onward.text}{frame.after}\r\n"
   sequels: List<(Text, List<Text>)> = [
     ("", ["BOOK, 1, incomplete"]),
     (numbering.page("BOOK", 2, ""), ["BOOK, 2, complete"]),
@@ -185,6 +205,26 @@ test "a report that promises a page waits for it, and is complete only if it com
     expect printer.print(numbering.page("BOOK", 1, promise) + feed).is_empty()
     expect summaries(printer.go_quiet()) == []
     expect summaries(printer.print(sequel) + printer.finish(was_interrupted: false)) == expected
+  }
+}
+
+test "a date, a time or the page's own number beside a promise changes nothing" (
+  continued: Continued,
+  says_to_be: Bool,
+  onward: Onward,
+  frame: Frame,
+  numbering: Numbering,
+  has_form_feeds: Bool,
+) {
+  for stamp in Stamp.all {
+    // Without form feeds, each page number has a page of its own.
+    is_repeated = numbering is :header_and_footer or stamp is :number | :number_first | :all_three
+    feed = if has_form_feeds or is_repeated { form_feed } else { "" }
+    line = stamp.text.replace("@", "{wording(continued, says_to_be)}{onward.text}")
+    first = numbering.page("BOOK", 1, "{frame.before}{line}{frame.after}\r\n") + feed
+    expect (first, print_all(first)) == (first, ["BOOK, 1, incomplete"])
+    expect (first, print_all(first + numbering.page("BOOK", 2, "")))
+      == (first, ["BOOK, 2, complete"])
   }
 }
 
@@ -204,6 +244,9 @@ test "other uses of the word promise nothing, and a marked last page stays the l
     "BOOK  Page 1\nContinued losses\n",
     "BOOK  Page 1\nContinued on page 2  5.00\n",
     "BOOK  Page 1\nDiscontinued\n",
+    "BOOK  Page 1\nContinued from page 1   06/01/27\n",
+    "BOOK  Page 1\nContinued on 06/01/27\n",
+    "BOOK  Page 1\nRent to be continued   06/01/27\n",
     "BOOK  Page 1 of 1\nPens 1.00\nContinued\n",
     "BOOK  Page 1\nEnd of report\nContinued\n",
   )
