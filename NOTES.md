@@ -99,9 +99,10 @@ as complete.
 - The first page may bring an opening balance forward. The last may carry a closing one only if it's
   marked as the last, by `PAGE 3 OF 3`, `END OF REPORT` or `END OF LISTING`. Those two mark nothing
   if a word of letters follows after one space, as in `END OF REPORT PERIOD`.
-- A page promises another if its last line of words is `CONTINUED`, `CONT`, `CONTD` or `CONT'D`,
-  alone or followed by `ON PAGE n`, `ON NEXT PAGE` or `OVERLEAF`, in any case and with any
-  punctuation. Lines with only a page number, a date or a time don't count. If no page follows, the
+- A page promises another if its last line of words is `CONTINUED`, `TO BE CONTINUED`, `CONT`,
+  `CONTD`, `CONT'D` or `CONT/D`, alone or followed by `ON PAGE n`, `ON NEXT PAGE`,
+  `ON THE NEXT PAGE` or `OVERLEAF`, in any case and with any punctuation. A date, a time or the
+  page's own number may be beside it, and lines with only those don't count. If no page follows, the
   report is incomplete and its top names that page, unless the page is marked as the last.
 - "(continued)" above a page's entries promises nothing. On paper without form feeds, one that
   could end a page or start the next is taken to end the first.

@@ -19,7 +19,7 @@ pub data Line {
   role: Role,
   has_money: Bool,
   has_text: Bool,
-  // Whether the whole line is "Continued", "Cont'd on page 3" or the like.
+  // Whether it's "Continued", "Cont'd on page 3" or the like, but for a date, a time or its label.
   says_continued: Bool = false,
 }
 
@@ -96,10 +96,11 @@ pub fn read(printed: [u8]) -> Line {
   rows = overprint.resolve(printed)
   has_text = not rows[0].cells.is_empty()
   text = unicode.upper(rows[0].text())
-  if says_continued(text) {
+  if beside_promise(text) is some(beside) {
+    var rest = beside.words().list()
     return Line {
       title: "",
-      label: none,
+      label: take_page_label(edit rest, text),
       role: :other,
       has_money: false,
       has_text,
@@ -193,14 +194,63 @@ fn close_up_minuses(text: Str) -> Text {
   closed + rest
 }
 
-fn says_continued(text: Str) -> Bool {
-  if not text.contains("CONT") { return false }  // This spares most lines the splitting.
-  words = unicode
-    .split_where(text, char => not (is_alphanumeric(char) or char == '\''))
-    .filter(word => not word.is_empty())
-  if not is_continued(words[0]) { return false }
-  match words[1..] {
-    [] | ["OVERLEAF"] | ["ON", "NEXT", "PAGE"] => true
+// If the line is a promise of another page, returns any page number that's beside it.
+fn beside_promise(line: Str) -> Text? {
+  if not line.contains("CONT") { return none }  // This spares most lines the splitting.
+  text = line.replace("CONT'D", "CONTD").replace("CONT/D", "CONTD")
+  words = alphanumeric_runs(text)
+  at = try words.find_where(word => is_continued(text[word.start..word.end]))
+  has_to_be =
+    words[..=at].last_items(3).map(word => text[word.start..word.end]) == ["TO", "BE", "CONTINUED"]
+  before = try only_page_number(text_of(text, words[..if has_to_be { at - 2 } else { at }]))
+
+  // Only the rest of the line shows where a promise ends, as in "ON NEXT PAGE  6 JAN 2027".
+  for end in at + 1..=min(at + longest_promise, words.size) {
+    if not is_promise(text_of(text, words[at..end])) { continue }
+    if only_page_number(text_of(text, words[end..])) is some(after) { return "{before} {after}" }
+  }
+
+  none
+}
+
+// CONTINUED ON PAGE NO. n OF n, where commas may part each number in six.
+const longest_promise = 17
+
+data Span { start: Int, end: Int }
+
+fn alphanumeric_runs(text: Str) -> List<Span> {
+  var runs = List<Span>()
+  for (start, char) in unicode.char_indices(text) {
+    if not is_alphanumeric(char) { continue }
+    end = start + char.utf8_size()
+    if edit runs.last() is some(run) and run.end == start {
+      run.end = end
+    } else {
+      runs.push(Span { start, end })
+    }
+  }
+
+  runs
+}
+
+// From the start of the first run to the end of the last.
+fn text_of(text: Str, runs: [Span]) -> Str {
+  if runs.is_empty() { "" } else { text[runs[0].start..runs[runs.size - 1].end] }
+}
+
+// The text without its dates and times, unless it has other words than a page number.
+fn only_page_number(text: Str) -> Text? {
+  spaced = space_out(text)
+  var words = words_without_stamps(spaced)
+  unstamped = words.join(" ")
+  _ = take_page_label(edit words, text)
+  if words.any(word => word.chars.any(is_alphanumeric)) { none } else { unstamped }
+}
+
+// `text` starts with a word for "continued".
+fn is_promise(text: Str) -> Bool {
+  match alphanumeric_runs(text)[1..].map(run => text[run.start..run.end]) {
+    [] | ["OVERLEAF"] | ["ON", "NEXT", "PAGE"] | ["ON", "THE", "NEXT", "PAGE"] => true
     ["ON", "PAGE", number] => is_number(number)
     ["ON", "PAGE", ..] => ends_with_page_number(text)
     else => false
@@ -209,11 +259,11 @@ fn says_continued(text: Str) -> Bool {
 
 fn ends_with_page_number(text: Str) -> Bool {
   start = text.bytes.find_bytes("PAGE") else return false
-  words = text[start..].trim_end_chars(marks).words().list()
+  words = text[start..].words().list()
   page_number_at(words) is some((_, _, size)) and size == words.size
 }
 
-fn is_continued(word: Str) -> Bool { word is "CONTINUED" | "CONT" | "CONT'D" | "CONTD" }
+fn is_continued(word: Str) -> Bool { word is "CONTINUED" | "CONT" | "CONT'D" | "CONT/D" | "CONTD" }
 
 fn is_alphanumeric(char: Char) -> Bool { char.is_digit() or unicode.is_letter(char) }
 

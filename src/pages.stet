@@ -272,7 +272,8 @@ fn numbers_another_page(
   label = line.label else return false
   if label.number == first.label?.number and is_at_foot {
     // It repeats the header's number, unless the first was just such a footer, below the entries.
-    return line.title == first.title and is_below_entries
+    has_page_between = sheet[numbered + 1..at].any(each => not each.title.is_empty())
+    return line.title == first.title and is_below_entries and has_page_between
   }
 
   if line.title == first.title { return true }
