@@ -256,11 +256,18 @@ table SmallPrint | text: Str {
   rule           | "-------"
 }
 
+// A page that says "Continued" in place of carrying totals.
+fn Layout.promising_page(self, job: Job, number: Int) -> Text {
+  body = "Pens 1.00\n{if number < job.pages { "Continued\n" } else { "" }}"
+  @frame.text.replace("@", job.heading.name).replace("#", "Page {number}").replace("%", body)
+}
+
 test "no words in or under a footer change the pages or the verdict" (
   drawn: Layout,
   job: Job,
   beside: SmallPrint,
   under: List<SmallPrint>,
+  carries_totals: Bool,
   burst_size: u8,
 ) {
   // The end mark is left out, since a page number under it may start another report.
@@ -270,10 +277,17 @@ test "no words in or under a footer change the pages or the verdict" (
   var text = ""
   for number in 1..=job.pages {
     if job.has_lost(number) { continue }
-    text.add("{layout.page(job, number)}{beside.text}   Page {number}\n{small_print}{form_feed}")
+    page = if carries_totals {
+      layout.page(job, number)
+    } else {
+      layout.promising_page(job, number)
+    }
+
+    text.add("{page}{beside.text}   Page {number}\n{small_print}{form_feed}")
   }
 
-  expect reports_in(text, burst_size) == [(text, job.verdict())]
+  is_sound = job.damage is :undamaged or (not carries_totals and job.damage is not :lost_pages)
+  expect reports_in(text, burst_size) == [(text, if is_sound { :complete } else { :incomplete })]
 }
 
 type Session = List<(Layout, Job)> where it.size <= 6

@@ -228,6 +228,14 @@ test "a date, a time or the page's own number beside a promise changes nothing" 
   }
 }
 
+test "a footer that repeats the header's number doesn't hide the promise above it" {
+  footer = "{each("ACME   ", "")}PAGE 1{each("", " / Registered in England")}"
+  first = "BOOK   PAGE 1 / Pens 1.00 / Continued / {footer}"
+  expect print_all(paper([first])) == ["BOOK, 1, incomplete"]
+  expect print_all(paper([first, "BOOK   PAGE 2 / (continued) / Ink 2.00 / ACME   PAGE 2"]))
+    == ["BOOK, 2, complete"]
+}
+
 test "no way of adding the word to a heading changes it" (continued: Continued, frame: Frame) {
   for heading in ["DAY BOOK", "SALES (UK)", "ACME LTD.", "DISCONT CONTROL"] {
     for gap in [" ", ", ", "; ", "-", " - ", "/"] {
