@@ -104,6 +104,7 @@ as complete.
   `ON THE NEXT PAGE` or `OVERLEAF`, in any case and with any punctuation. A date, a time or the
   page's own number may be beside it, and lines with only those don't count. If no page follows, the
   report is incomplete and its top names that page, unless the page is marked as the last.
+- A footer that repeats the page's number doesn't hide a promise just above it, whatever its words.
 - "(continued)" above a page's entries promises nothing. On paper without form feeds, one that
   could end a page or start the next is taken to end the first.
 - A report needs no mark on its last page to be complete, so long as that page promises no more, by

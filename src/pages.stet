@@ -333,10 +333,21 @@ fn facts_of(page: [Line], heading_line: Int, is_fed_out: Bool) -> Facts {
     brought: brought_totals(page),
     carried: carried_totals(page),
     has_end_mark,
-    ends_with_continued: page.last_where(line => line.has_words())?.says_continued == true,
+    ends_with_continued: ends_with_promise(page) or ends_with_promise(above_footer(page)),
     is_whole: is_fed_out or has_end_mark or ends_with_total,
     is_fed_out,
   }
+}
+
+fn ends_with_promise(page: [Line]) -> Bool {
+  page.last_where(line => line.has_words())?.says_continued == true
+}
+
+// The page without any footer that repeats its number, and the small print under that.
+fn above_footer(page: [Line]) -> [Line] {
+  at = page.find_last_where(line => line.label is not none) else return page
+  is_repeated = page[..at].any(line => line.label?.number == page[at].label?.number)
+  if is_repeated and not page[at..].any(line => line.has_amount()) { page[..at] } else { page }
 }
 
 // A footer may give the count that the header leaves out.
