@@ -523,3 +523,31 @@ test "a page that's headed as continued keeps its number, and promises nothing" 
   pages = ["DAY BOOK   PAGE 1 / Pens 1.00", "CONTINUED   PAGE 2 / Ink 2.00"]
   with_filed(pages, ["day-book/0001"], () => {})
 }
+
+fn with_totals_filed(carried: Str, brought: Str, report: Str) {
+  first = "DAY BOOK   PAGE 1 / {carried}"
+  with_filed([first, "DAY BOOK   PAGE 2 / {brought} / END OF REPORT"], [report], () => {})
+}
+
+test "totals that differ in a year or a side, or that have overflowed, mark the report" {
+  (carried, brought) = each(
+    ("C/F 31 JAN 12 5.00", "B/F 31 JAN 13 5.00"),
+    ("C/F 5.00 OD", "B/F 5.00"),
+    ("Credit balance c/f 5.00", "Debit balance b/f 5.00"),
+    ("C/F  5.00  ********", "B/F  5.00  ********"),
+    ("C/F  5.00  ########", "B/F  5.00  ########"),
+  )
+  with_totals_filed(carried, brought, "day-book/0001-INCOMPLETE")
+}
+
+test "totals that only differ in how they're dated or set out are equal" {
+  (carried, brought) = each(
+    ("C/F 31 JAN 27 5.00", "B/F 1 FEB 27 5.00"),
+    ("C/F 31 DEC 2026 5.00", "B/F 1 JAN 2027 5.00"),
+    ("C/F 5.00 OD", "B/F 5.00OD"),
+    ("Credit balance c/f 5.00", "B/F 5.00 CR"),
+    ("Credit card c/f 5.00", "B/F 5.00"),
+    ("***** C/F  5.00 *****", "B/F  *****5.00"),
+  )
+  with_totals_filed(carried, brought, "day-book/0001")
+}
