@@ -217,6 +217,93 @@ test "a total is compared, whichever side of it the label is on, and whatever to
   }
 }
 
+// # is the year's last two digits, which could be a total if a space sets them off.
+table Dating   | text: Str     | sets_year_off: Bool {
+  undated      | ""            | false
+  day_first    | "31 Jan #"    | true
+  month_first  | "Feb 1, #"    | true
+  bracketed    | "(1st May #)" | true
+  in_digits    | "31/01/#"     | false
+  padded       | "1/ 6/#"      | false
+  dashed       | "31-Jan-#"    | false
+  with_century | "31 Jan 20#"  | false
+}
+
+table Side  | mark: Str {
+  unmarked  | ""
+  debit     | "DR"
+  credit    | "CR"
+  overdrawn | "OD"
+}
+
+type SideStyle = apart | touching | first | balance_first | balance_last | balance_on_each
+
+// % is the line, and * is a star or a #.
+table Trim  | text: Str     | overflows: Bool {
+  untrimmed | "%"           | false
+  starred   | "% ****"      | false
+  framed    | "* % *******" | false
+  led_in    | "To ***** %"  | false
+  overflown | "%  *****"    | true
+  boxed     | "│%│*******│" | true
+}
+
+data TotalLine { dating: Dating, is_date_first: Bool, style: SideStyle, has_stars: Bool }
+
+fn TotalLine.text(self, label: Str, year: Int, sides: [Side], trim: Trim) -> Text {
+  var style = @style
+  if sides.has(:unmarked) and style is not :touching { style = :apart }
+  var totals = ""
+  for at, side in sides {
+    total = "{at + 5}.00"
+    is_named = side is :debit | :credit
+    totals.add(match style {
+      :touching => "  {total}{side.mark}"
+      :first => "  {side.mark} {total}"
+      :balance_first | :balance_last if is_named and side == sides[0] => "  {total}"
+      :balance_on_each if sides.all(each => each is :debit | :credit) => "  {side} balance {total}"
+      else => "  {total} {side.mark}"
+    })
+  }
+
+  date = @dating.text.replace("#", "{year}")
+  balance = if sides[0] is :debit | :credit { "{sides[0]} balance" } else { "" }
+  words = match style {
+    :balance_first => "{balance} {label}"
+    :balance_last => "{label}, {balance}"
+    else => copy label
+  }
+
+  line = if @is_date_first { "{date}  {words}{totals}" } else { "{words} {date}{totals}" }
+  trim.text.replace("*", if @has_stars { "*" } else { "#" }).replace("%", line)
+}
+
+type Sides = List<Side> where 1 <= it.size <= 3
+
+test "two lines of totals match just when they say the same, however each is set out" (
+  carried: TotalLine,
+  brought: TotalLine,
+  sides: Sides,
+  column: Choice,
+  trims: (Trim, Trim),
+) {
+  for side in Side.all {
+    var other_sides = copy sides[..]
+    other_sides[column % sides.size] = side
+    for (year, (top, bottom)) in [
+      (12, (Trim.untrimmed, Trim.untrimmed)),
+      (13, (:untrimmed, :untrimmed)),
+      (12, trims),
+    ] {
+      first = "BOOK  PAGE 1\n{carried.text("c/f", 12, sides, top)}"
+      text = "{first}{form_feed}BOOK  PAGE 2\n{brought.text("b/f", year, other_sides, bottom)}"
+      years_differ = year != 12 and carried.dating.sets_year_off and brought.dating.sets_year_off
+      differs = other_sides != sides or years_differ or top.overflows or bottom.overflows
+      expect reports_in(text, 255) == [(text, if differs { :incomplete } else { :complete })]
+    }
+  }
+}
+
 // # is the page's number.
 table Footer | text: Str {
   alone      | "#\n"
