@@ -74,6 +74,8 @@ as complete.
   four-digit year, or else the first.
 - A date beside a carried total isn't among its amounts. There, a number is only a year if it's at
   most one space from the rest of the date, and has two digits or begins with 19 or 20.
+- Where a total's carried and brought lines both have a two-digit year that a space sets off, as in
+  `31 JAN 12`, those must be equal. If a line has several different ones, they're compared in order.
 - A page joins the report before it if its number is higher, or it has none, and it has the same
   heading as the page before or brings forward the totals that were carried. Page 1 always starts a
   report, and so does the page after one that's marked as the last.
@@ -89,10 +91,15 @@ as complete.
 - A label may touch punctuation or an amount with cents, and may have a hyphen for its space, but
   `CARRY-FORWARD` and references such as `12/C/F` aren't labels. A whole number before a label is an
   account number, and one after `NEXT PAGE` or the like is a total.
-- A side is `DR`, `DB`, `D`, `DEBIT`, `CR`, `C` or `CREDIT`, and as a word of its own it may have a
-  full stop or brackets. It goes with the amount before it, unless a line has one just before its
-  first amount and none after its last. A lone minus goes with the next amount, unless there's none,
-  or it's one space from the amount before and further from the next. It reverses the sign.
+- A side is `DR`, `DB`, `D`, `DEBIT`, `CR`, `C`, `CREDIT` or `OD`, and as a word of its own it may
+  have a full stop or brackets. It goes with the amount before it, unless a line has one just before
+  its first amount and none after its last. A lone minus goes with the next amount, unless there's
+  none, or it's one space from the amount before and further from the next. It reverses the sign.
+- `OD` equals only `OD`, and a total with both that and another side after it can't be read.
+- `DEBIT` or `CREDIT` just before `BALANCE` gives its side to that line's totals that have none. If
+  a line has both, each goes with the totals after it, or before it if a total comes first.
+- After the label, a word of five or more `*` or `#` is a total that can't be read, unless the line
+  starts with that mark too. It may touch the label, but not an amount, as the stars in `*****5.00` do.
 - An amount has two decimal places or none. `-5.00`, `5.00-` and `(5.00)` are equal, and `5.00 CR`
   only equals `5.00 CR`. A total that can't be read, or that's on only one of the two pages, makes
   the report incomplete.

@@ -7,6 +7,7 @@ pub table Side | mark: Str {
   unmarked     | ""
   debit        | " DR"
   credit       | " CR"
+  overdrawn    | " OD"
 }
 
 pub data Amount { money: Money, side: Side = :unmarked }
@@ -20,6 +21,7 @@ table side_of(mark: Str) -> Side? {
   ""                             => :unmarked
   "DR" or "DB" or "D" or "DEBIT" => :debit
   "CR" or "C" or "CREDIT"        => :credit
+  "OD"                           => :overdrawn
   else                           => none
 }
 
@@ -86,7 +88,7 @@ pub fn find_money(words: [Str]) -> Int? {
 
 // Reads all the amounts among some upper-case words, with any signs and sides that stand apart from
 // their digits. Returns none if a word has digits and isn't an amount, since skipping it would
-// leave a total unchecked.
+// leave a total unchecked, or if OD and another side follow one amount.
 pub fn read_all(words: [Str]) -> List<Amount>? {
   var found = List<Amount>(), pending_signs = ""
   var pending_side: Side? = none
@@ -108,6 +110,10 @@ pub fn read_all(words: [Str]) -> List<Amount>? {
       if are_sides_first {
         pending_side = side
       } else if edit found.last() is some(last) {
+        if last.side is not :unmarked and (last.side is :overdrawn) != (side is :overdrawn) {
+          return none
+        }
+
         last.side = side
       }
     }
@@ -117,7 +123,7 @@ pub fn read_all(words: [Str]) -> List<Amount>? {
   found
 }
 
-fn has_digits(word: Str) -> Bool { word.bytes.any(byte => byte.is_digit()) }
+pub fn has_digits(word: Str) -> Bool { word.bytes.any(byte => byte.is_digit()) }
 
 fn lone_side(word: Str) -> Side? {
   mark = word.trim_chars(side_punctuation)

@@ -11,6 +11,7 @@ expect shown("5.00CR 5.00 CR 5.00 DR EUR 5.00") == "5.00 CR | 5.00 CR | 5.00 DR 
 expect shown("DR 5.00 CR. 6.00 7.00") == "5.00 DR | 6.00 CR | 7.00"
 expect shown("FUND C 5.00 DR 6.00 CR") == "5.00 DR | 6.00 CR"
 expect shown("DR 5.00CR") is none
+expect shown("5.00 OD CR") is none and shown("5.00CR OD") is none
 
 test "what has digits but isn't an amount can't be read" {
   expect shown(each("12.5", "1O0.00", "1,23.00", "06.01.27", "5.00X", "X5.00", "1.2345")) is none

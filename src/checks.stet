@@ -11,11 +11,21 @@ pub type Problem =
   | no_number(page: Int)
   | wrong_count(page: Int, of: Int)
   | totals_differ(from: Int, carried: Totals, to: Int, brought: Totals)
+  | years_differ(from: Int, carried: Text, to: Int, brought: Text)
   | carried_to_nowhere(page: Int)
   | continued_to_nowhere(page: Int)
   | cut_off
 
 pub data Findings { verdict: Verdict, problems: List<Problem> }
+
+// Where a total has a year beside it on both pages, it's the same one.
+pub spec fn years_agree(page: Facts, next: Facts) -> Bool {
+  every at in 0..min(page.carried_years.size, next.brought_years.size) {
+    page.carried_years[at].is_empty()
+      or next.brought_years[at].is_empty()
+      or page.carried_years[at] == next.brought_years[at]
+  }
+}
 
 // What "complete" means, in the clerk's terms.
 pub spec fn is_sound(pages: [Facts], was_interrupted: Bool) -> Bool {
@@ -27,6 +37,7 @@ pub spec fn is_sound(pages: [Facts], was_interrupted: Bool) -> Bool {
     and (every at in 1..pages.size {
       pages[at - 1].carried == pages[at].brought and pages[at].brought is not :unreadable
     })
+    and (every at in 1..pages.size { years_agree(pages[at - 1], pages[at]) })
     and (says_it_is_last or last.carried is :absent)
     and (not was_interrupted or last.has_end_mark or (says_it_is_last and last.is_fed_out))
     and (not last.ends_with_continued or last.has_end_mark or last.of == pages.size)
@@ -47,6 +58,11 @@ pub fn check(pages: [Facts], was_interrupted: Bool) -> Findings {
   // A total that changes between two pages always marks the report, with page numbers or without.
   claim every at in 1..pages.size {
     if pages[at - 1].carried != pages[at].brought { result.verdict is :incomplete }
+  }
+
+  // So does a year beside it that changes, which may really be a total.
+  claim every at in 1..pages.size {
+    if not years_agree(pages[at - 1], pages[at]) { result.verdict is :incomplete }
   }
 
   // So does a last page that says "continued" and isn't marked as the last.
@@ -134,7 +150,9 @@ fn numbering_problems(pages: [Facts]) -> List<Problem> {
 
 fn carry_problems(pages: [Facts]) -> List<Problem> {
   claim result.is_empty() == every at in 1..pages.size {
-    pages[at - 1].carried == pages[at].brought and pages[at].brought is not :unreadable
+    pages[at - 1].carried == pages[at].brought
+      and pages[at].brought is not :unreadable
+      and years_agree(pages[at - 1], pages[at])
   }
 
   var problems = List<Problem>()
@@ -144,10 +162,25 @@ fn carry_problems(pages: [Facts]) -> List<Problem> {
       problems.push(
         :totals_differ(page_name(pages, at - 1), carried, page_name(pages, at), brought)
       )
+    } else if changed_year(pages[at - 1], pages[at]) is some((before, after)) {
+      problems.push(:years_differ(page_name(pages, at - 1), before, page_name(pages, at), after))
     }
   }
 
   problems
+}
+
+fn changed_year(page: Facts, next: Facts) -> (Text, Text)? {
+  claim (result is none) == years_agree(page, next)
+
+  for at, carried in page.carried_years {
+    brought = next.brought_years.get(at) else break
+    if not carried.is_empty() and not brought.is_empty() and carried != brought {
+      return (carried, brought)
+    }
+  }
+
+  none
 }
 
 // A last page may carry a balance to the next period, but only if it says that it's the last.
@@ -180,6 +213,7 @@ pub fn Problem.text(self) -> Text {
     :wrong_count(page, of) =>
       "Page {page} says that the report has {of.with_noun("page", "pages")}, but it has more."
     :totals_differ(from, carried, to, brought) => "Page {from} carries forward {totals_text(carried)}, and page {to} brings forward {totals_text(brought)}."
+    :years_differ(from, carried, to, brought) => "Page {from} carries forward a year or a total of {carried}, and page {to} brings forward {brought}."
     :carried_to_nowhere(page) => "Page {page} carries a total forward, but no page follows it."
     :continued_to_nowhere(page) => "Page {page} promises another page, but no page follows it."
     :cut_off => "Printing was cut off before the report said that it had ended."

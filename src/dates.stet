@@ -38,6 +38,12 @@ pub fn word_count(text: Str, is_among_totals: Bool) -> Size? {
   if is_date { bare[..date.end].words().count() } else { none }
 }
 
+// The year of the date that has these words, if it's two digits that a space sets off.
+pub fn short_year(date: [Str]) -> Str? {
+  year = date[date.size - 1].trim_chars(punctuation)
+  if year.size == 2 and is_number(year) { year } else { none }
+}
+
 pub fn is_weekday(word: Str) -> Bool { is_one_of(weekdays, word.trim_chars(punctuation)) }
 
 pub fn is_time(word: Str) -> Bool {

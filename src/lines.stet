@@ -1,7 +1,7 @@
 // Recognizes what one printed line says about its report: a heading, a page number, a total that's
 // carried, that it's continued, or the end.
 import unicode
-import ./amounts { Amount, is_number }
+import ./amounts { Amount, Side, is_number }
 import ./commands { State, state_after }
 import ./dates
 import ./overprint
@@ -17,6 +17,8 @@ pub data Line {
   title: Text,
   label: PageLabel?,
   role: Role,
+  // The years beside its totals that could be totals themselves, as in "C/F 31 JAN 12  5.00".
+  years: Text = "",
   has_money: Bool,
   has_text: Bool,
   // Whether it's "Continued", "Cont'd on page 3" or the like, but for a date, a time or its label.
@@ -109,43 +111,67 @@ pub fn read(printed: [u8]) -> Line {
   }
 
   var spaced = space_out(text)
-  if set_carry_label_apart(spaced) is some(apart) { spaced = space_out_totals(apart) }
-  var words = words_without_stamps(spaced)
+  carry_label = find_carry_label(spaced)
+  if carry_label is some(span) { spaced = space_out_totals(set_apart(spaced, span)) }
+  var years = List<Text>(), words = words_without_stamps(spaced, edit years)
   label = take_page_label(edit words, text)
   has_money = words.any(word => amounts.is_money(word))
   title = title_of(words)
-  role = role_of(spaced, words, title, has_money, is_legible: rows.size == 1)
-  Line { title, label, role, has_money, has_text }
+  is_legible = rows.size == 1 and not has_overflow(text, carry_label?.end else 0)
+  role = role_of(spaced, words, title, has_money, is_legible)
+  Line { title, label, role, years: years.join(" and "), has_money, has_text }
 }
 
 // Leader dots, stars, bars and the colon or = after a label separate words as a space does.
-fn space_out(text: Str) -> Text {
+fn space_out(text: Str, keeps_stars: Bool = false) -> Text {
   var spaced = copy text.bytes
   for at, byte in text.bytes {
     before = text.get(at - 1)
     is_leader = byte == '.' and (before == '.' or text.get(at + 1) == '.')
     ends_label = (byte == ':' and not (before is some('0'..='9')))
       or (byte == '=' and text[..at].last_bytes(4) is "DATE" | "TIME")
-    if is_leader or ends_label or byte is '*' | '|' | '!' { spaced[at] = ' ' }
+    is_divider = byte is '|' | '!' or (byte == '*' and not keeps_stars)
+    if is_leader or ends_label or is_divider { spaced[at] = ' ' }
   }
 
   if text.is_ascii() { return spaced.utf8_lossy() }
   unicode.split_where(spaced.utf8_lossy(), char => char is '\u{a0}' | '¦' | '─'..='╿').join(" ")
 }
 
-// If the line has a total's label, parts that from whatever touches it.
-fn set_carry_label_apart(text: Str) -> Text? {
+// Whether a field after the label is filled with stars or #, as one is when its total doesn't fit.
+// If the line starts with the same mark, they only frame it.
+fn has_overflow(text: Str, label_end: Int) -> Bool {
+  if not text.contains("*****") and not text.contains("#####") { return false }
+  fields = space_out_totals(
+    space_out(text, keeps_stars: true)[label_end..].trim_start_chars(label_closers)
+  )
+  fields.words().any(word => {
+    word.size >= 5
+      and word.bytes.all(byte => byte is '*' | '#')
+      and unicode.trim(text)[0] != word[0]
+  })
+}
+
+data Span { start: Int, end: Int }
+
+fn find_carry_label(text: Str) -> Span? {
   if not text.has('F') { return none }  // This spares most lines the search.
   for start, byte in text.bytes {
     if byte is not 'B' | 'C' { continue }
     end = start + (carry_label_size(text[start..]) else continue)
     (before, after) = (text[..start], text[end..])
     if is_inside_a_reference(before.cut_last(' ').1 else before, after.cut(' ').0) { continue }
-    label = text[start..end].replace("-", " ")
-    return "{before.trim_end_chars(label_openers)} {label} {after.trim_start_chars(label_closers)}"
+    return Span { start, end }
   }
 
   none
+}
+
+// Parts a total's label from whatever touches it.
+fn set_apart(text: Str, label: Span) -> Text {
+  before = text[..label.start].trim_end_chars(label_openers)
+  after = text[label.end..].trim_start_chars(label_closers)
+  "{before} {text[label.start..label.end].replace("-", " ")} {after}"
 }
 
 // How many bytes the label at the start of `text` takes, if there is one.
@@ -216,8 +242,6 @@ fn beside_promise(line: Str) -> Text? {
 // CONTINUED ON PAGE NO. n OF n, where commas may part each number in six.
 const longest_promise = 17
 
-data Span { start: Int, end: Int }
-
 fn alphanumeric_runs(text: Str) -> List<Span> {
   var runs = List<Span>()
   for (start, char) in unicode.char_indices(text) {
@@ -241,7 +265,7 @@ fn text_of(text: Str, runs: [Span]) -> Str {
 // The text without its dates and times, unless it has other words than a page number.
 fn only_page_number(text: Str) -> Text? {
   spaced = space_out(text)
-  var words = words_without_stamps(spaced)
+  var years = List<Text>(), words = words_without_stamps(spaced, edit years)
   unstamped = words.join(" ")
   _ = take_page_label(edit words, text)
   if words.any(word => word.chars.any(is_alphanumeric)) { none } else { unstamped }
@@ -293,8 +317,9 @@ fn is_title_word(word: Str) -> Bool { word == "&" or word.chars.any(is_alphanume
 
 const brackets = ascii_set("().")
 
-// Leaves out dates and times, with labels such as "RUN DATE", and the numbers of other pages.
-fn words_without_stamps(text: Str) -> List<Str> {
+// Leaves out dates and times, with labels such as "RUN DATE", and the numbers of other pages. On a
+// line of totals, it adds each new short year to `years`.
+fn words_without_stamps(text: Str, edit years: List<Text>) -> List<Str> {
   words = text.words().list()
   has_totals = any at in 0..words.size { carry_label_at(words[at..]) is not none }
   var kept = List<Str>(), at = 0, rest = text.trim_start()
@@ -313,6 +338,12 @@ fn words_without_stamps(text: Str) -> List<Str> {
       }
     } else if dates.word_count(rest, is_among_totals: has_totals) is some(date_size) {
       size = date_size
+      if has_totals
+          and dates.short_year(words[at..at + size]) is some(year)
+          and years.last() != year {
+        years.push(year)
+      }
+
       if kept.last() is some(word) and dates.is_weekday(word) { _ = kept.pop() }
       drop_stamp_labels(edit kept)
     } else if dates.is_time(words[at]) {
@@ -403,10 +434,7 @@ fn read_count(word: Str) -> Size? {
 fn role_of(text: Str, words: [Str], title: Str, has_money: Bool, is_legible: Bool) -> Role {
   for at in 0..words.size {
     (direction, size) = carry_label_at(words[at..]) else continue
-
-    // Other numbers before the label are account numbers and the like.
-    start = amounts.find_money(words[..at]) else at
-    totals = if is_legible { read_totals(words[start..at] + words[at + size..]) } else { none }
+    totals = if is_legible { read_totals(words, at, size) } else { none }
     return match direction {
       :brought => :brought(totals)
       :carried => :carried(totals)
@@ -429,9 +457,40 @@ fn is_end_mark(text: Str, title: Str) -> Bool {
   size == 0 or next.get(size) is some('0'..='9') or not text.contains("{words[2]} {next}")
 }
 
-fn read_totals(words: [Str]) -> List<Amount>? {
-  totals = try amounts.read_all(words)
-  if totals.is_empty() { none } else { totals }
+fn read_totals(words: [Str], label_at: Int, label_size: Int) -> List<Amount>? {
+  // Other numbers before the label are account numbers and the like.
+  start = amounts.find_money(words[..label_at]) else label_at
+  var kept = List<Str>(), balances = List<Side>(), balances_before = List<Int>()
+  for at, word in words {
+    if balance_side(words[at..]) is some(side) {
+      balances.push(side)
+    } else if at >= start and not label_at <= at < label_at + label_size {
+      kept.push(word)
+      if amounts.has_digits(word) { balances_before.push(balances.size) }
+    }
+  }
+
+  var totals = try amounts.read_all(kept)
+  if totals.is_empty() { return none }
+  if balances.is_empty() { return totals }
+
+  // If there are several, each comes before its totals or else each after them, as the first does.
+  for index, count in balances_before {
+    nearest = if balances_before[0] > 0 { count - 1 } else { min(count, balances.size - 1) }
+    if totals[index].side is :unmarked { totals[index].side = balances[nearest] }
+  }
+
+  totals
+}
+
+// The side, if the words start with DEBIT BALANCE or CREDIT BALANCE.
+fn balance_side(words: [Str]) -> Side? {
+  if (try words.get(1)).trim_chars(marks) != "BALANCE" { return none }
+  match words[0].trim_chars(marks) {
+    "DEBIT" => :debit
+    "CREDIT" => :credit
+    else => none
+  }
 }
 
 type Direction = brought | carried

@@ -71,6 +71,12 @@ test "a total that can't be read isn't guessed at" {
   expect role_text(text) == "carried unreadable"
 }
 
+test "a balance's side goes only to the totals that have none" {
+  expect role_text("5.00  6.00 DR  Credit balance c/f") == "carried 5.00 CR 6.00 DR"
+  expect role_text("(Debit balance forward)  5.00  6.00 OD") == "brought 5.00 DR 6.00 OD"
+  expect role_text("C/F 5.00 debit balance  6.00 credit balance") == "carried 5.00 DR 6.00 CR"
+}
+
 test "the end of a report" {
   expect role_text("*** End of report ***") == "end mark"
   expect role_text("End of report fee  10.00") == "other"
@@ -190,9 +196,13 @@ table DatedLine | text: Str                          | undated: Str {
   carried       | "Carried forward at @  12  5.00"   | "Carried forward at  12  5.00"
 }
 
-test "a date changes nothing that's read from a line" (date: Date) {
+test "a date changes nothing that's read from a line, but for a short year beside a total" (
+  date: Date,
+) {
+  is_set_off = date.form is :day_first | :month_first and not date.has_century
   for line in DatedLine.all {
-    expect read(line.text.replace("@", date.text())) == read(line.undated)
+    years = if is_set_off and line is :brought | :carried { date.year.zero_pad(2) } else { "" }
+    expect read(line.text.replace("@", date.text())) == Line { ..read(line.undated), years }
   }
 }
 

@@ -19,6 +19,9 @@ pub data Facts {
   of: Size? = none,  // the 5 in "page 2 of 5"
   brought: Totals = :absent,
   carried: Totals = :absent,
+  // For each of those totals, any years on its line that could be totals too.
+  brought_years: List<Text> = [],
+  carried_years: List<Text> = [],
   has_end_mark: Bool = false,
   ends_with_continued: Bool = false,  // as in "Continued on page 3"
   // Whether the page looks printed to its foot, by a form feed, an end mark or a total at its end.
@@ -325,13 +328,17 @@ fn facts_of(page: [Line], heading_line: Int, is_fed_out: Bool) -> Facts {
   heading = titled.get(heading_line - 1)
   has_end_mark = page.any(line => line.role is :end_mark)
   ends_with_total = page.last_where(line => line.has_money)?.role is some(:total | :carried(_))
+  (brought, brought_years) = join_totals(brought_lines(page))
+  (carried, carried_years) = join_totals(carried_lines(page))
   Facts {
     heading: heading?.title else "",
     lacks_heading: heading.map(line => line.has_money or line.role is :end_mark) else true,
     number: label?.number,
     of: page_count(page, label?.number),
-    brought: brought_totals(page),
-    carried: carried_totals(page),
+    brought,
+    carried,
+    brought_years,
+    carried_years,
     has_end_mark,
     ends_with_continued: ends_with_promise(page) or ends_with_promise(above_footer(page)),
     is_whole: is_fed_out or has_end_mark or ends_with_total,
@@ -356,26 +363,29 @@ fn page_count(page: [Line], number: Size?) -> Size? {
 }
 
 // The totals that are brought forward at the top. Later ones, below an entry, open other accounts.
-fn brought_totals(page: [Line]) -> Totals {
-  first = page.find_where(line => line.role is :brought(_)) else return :absent
+fn brought_lines(page: [Line]) -> List<Line> {
+  first = page.find_where(line => line.role is :brought(_)) else return []
   size = page[first..].find_where(line => line.has_money and line.role is not :brought(_))
     else (page.size - first)
-  join_totals(page[first..first + size].filter(line => line.role is :brought(_)))
+  page[first..first + size].filter(line => line.role is :brought(_))
 }
 
-fn carried_totals(page: [Line]) -> Totals {
-  last = page.find_last_where(line => line.role is :carried(_)) else return :absent
+fn carried_lines(page: [Line]) -> List<Line> {
+  last = page.find_last_where(line => line.role is :carried(_)) else return []
   entry =
     page[..last].find_last_where(line => line.has_money and line.role is not :carried(_)) else -1
-  join_totals(page[entry + 1..=last].filter(line => line.role is :carried(_)))
+  page[entry + 1..=last].filter(line => line.role is :carried(_))
 }
 
-fn join_totals(carry_lines: [Line]) -> Totals {
-  var all = List<Amount>()
+// Also returns the years on each total's line.
+fn join_totals(carry_lines: [Line]) -> (Totals, List<Text>) {
+  if carry_lines.is_empty() { return (:absent, []) }
+  var all = List<Amount>(), years = List<Text>()
   for line in carry_lines {
-    if line.role is not :brought(some(_)) | :carried(some(_)) { return :unreadable }
+    if line.role is not :brought(some(_)) | :carried(some(_)) { return (:unreadable, []) }
     if line.role is :brought(some(amounts)) | :carried(some(amounts)) { all.extend(amounts) }
+    years.grow_to(all.size, line.years)
   }
 
-  :amounts(all)
+  (:amounts(all), years)
 }

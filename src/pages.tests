@@ -18,7 +18,15 @@ test "a form feed ends a page, and blank sheets aren't pages" {
 test "a page's facts" {
   page = "\n06/01/27  Page 2 of 3\nAcme\nDay book\nB/F 1.00\nPens 2.00\nC/F 3.00\nPage total 2.00^L"
   expect split(page, heading_line: 2).map(each => each.facts) == [
-    Facts { heading: "DAY BOOK", number: 2, of: 3, brought: cents([100]), carried: cents([300]) },
+    Facts {
+      heading: "DAY BOOK",
+      number: 2,
+      of: 3,
+      brought: cents([100]),
+      carried: cents([300]),
+      brought_years: [""],
+      carried_years: [""],
+    },
   ]
 }
 

@@ -385,6 +385,15 @@ test "a total that differs is noticed, however its line is set out" {
   }
 }
 
+test "each total is compared with the years on its own line" {
+  first = "BOOK  PAGE 1 / C/F 5.00 / C/F 31 JAN 12  6.00  7.00"
+  second = "BOOK  PAGE 2 / B/F 1 JAN 11  5.00 / B/F 6.00 / B/F 1 FEB #  7.00"
+  expect print_all(paper([first, second.replace("#", "12")])) == ["BOOK, 2, complete"]
+  problems = samples.report_of(paper([first, second.replace("#", "13")])).check().problems
+  expect problems.map(problem => problem.text())
+    == ["Page 1 carries forward a year or a total of 12, and page 2 brings forward 13."]
+}
+
 test "a count of pages is noticed in the footer, before punctuation and with commas" {
   page = each(
     "BOOK  PAGE 1 / Pens 1.00 / PAGE 1 OF 2",
