@@ -551,3 +551,24 @@ test "totals that only differ in how they're dated or set out are equal" {
   )
   with_totals_filed(carried, brought, "day-book/0001")
 }
+
+test "a sheet with only the end mark is filed with its report" {
+  pages = ["DAY BOOK   PAGE 1 / Pens 1.00", "*** END OF REPORT ***"]
+  with_filed(pages, ["day-book/0001"], () => {
+    expect text_of("day-book/0001").contains("*** END OF REPORT ***")
+  })
+}
+
+test "an end sheet isn't the page that was promised" {
+  first = each(
+    "DAY BOOK   PAGE 1 / Pens 1.00 / C/F 1.00",
+    "DAY BOOK   PAGE 1 / Pens 1.00 / Continued",
+    "DAY BOOK   PAGE 1 OF 2 / Pens 1.00",
+  )
+  with_filed([first, "*** END OF REPORT ***"], ["day-book/0001-INCOMPLETE"], () => {})
+}
+
+test "an end sheet with no report open is filed alone" {
+  pages = ["DAY BOOK   PAGE 1 OF 1 / Pens 1.00", "*** END OF REPORT ***"]
+  with_filed(pages, ["day-book/0001", "end-of-report/0001-UNCHECKED"], () => {})
+}
