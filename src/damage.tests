@@ -377,6 +377,40 @@ test "no words in or under a footer change the pages or the verdict" (
   expect reports_in(text, burst_size) == [(text, if is_sound { :complete } else { :incomplete })]
 }
 
+table EndSheet | text: Str {
+  bare         | "END OF REPORT"
+  starred      | "\n\n*** End of listing ***\n"
+  ruled        | "-------\nEnd of report  GL100\n-------\nPrinted 06/01/27 9:05\n"
+}
+
+test "an end sheet ends the open report, and neither mends nor spoils it" (
+  drawn: Layout,
+  job: Job,
+  sheet: EndSheet,
+  carries_totals: Bool,
+  burst_size: u8,
+) {
+  // A report whose last page is marked is no longer open.
+  layout = Layout { ..drawn, numbering: :plain, has_end_mark: false }
+  var text = ""
+  for number in 1..=job.pages {
+    if job.has_lost(number) { continue }
+    page = if carries_totals {
+      layout.page(job, number)
+    } else {
+      layout.promising_page(job, number)
+    }
+
+    text.add(page + form_feed)
+  }
+
+  text.add(sheet.text + form_feed)
+  next = "{job.heading}   Page 9\n"
+  is_sound = job.damage is :undamaged or (not carries_totals and job.damage is not :lost_pages)
+  expect reports_in(text + next, burst_size)
+    == [(text, if is_sound { :complete } else { :incomplete }), (next, :incomplete)]
+}
+
 type Session = List<(Layout, Job)> where it.size <= 6
 
 // Leaves out the lines above a page number. Without form feeds, the paper can't show whether those
