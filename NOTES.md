@@ -83,6 +83,9 @@ as complete.
   with cents, is the end mark, or has the same words as a line of the report's first page. Such a
   page also joins, but only if it has a number, and that's higher than the one before. A page before
   it with no number counts as page 1.
+- A sheet with no page number and no words but the end mark belongs to the open report, and ends it.
+  It isn't counted as a page, so if the page before promised more, the report stays incomplete. With
+  no report open, as after `PAGE 3 OF 3`, it's filed alone. With a number, it's a page like any other.
 - Each total that a page carries forward has to be the one that the next page brings forward.
   Entries aren't added up.
 - Totals are labeled `CARRIED FORWARD`, `CARRY FORWARD`, `C/F`, `BROUGHT FORWARD`, `BALANCE FORWARD`

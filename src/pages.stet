@@ -23,11 +23,17 @@ pub data Facts {
   brought_years: List<Text> = [],
   carried_years: List<Text> = [],
   has_end_mark: Bool = false,
+  has_other_words: Bool = true,       // than the end mark
   ends_with_continued: Bool = false,  // as in "Continued on page 3"
   // Whether the page looks printed to its foot, by a form feed, an end mark or a total at its end.
   is_whole: Bool = true,
   // Whether a form feed or another page follows it.
   is_fed_out: Bool = true,
+}
+
+// It ends a report without being one of its pages.
+pub fn Facts.is_end_sheet(self) -> Bool {
+  @has_end_mark and not @has_other_words and @number is none
 }
 
 pub data Page { printed: List<u8>, facts: Facts }
@@ -340,6 +346,7 @@ fn facts_of(page: [Line], heading_line: Int, is_fed_out: Bool) -> Facts {
     brought_years,
     carried_years,
     has_end_mark,
+    has_other_words: page.any(line => line.has_words() and line.role is not :end_mark),
     ends_with_continued: ends_with_promise(page) or ends_with_promise(above_footer(page)),
     is_whole: is_fed_out or has_end_mark or ends_with_total,
     is_fed_out,

@@ -17,6 +17,8 @@ pub spec fn belongs(first: Page, previous: Facts, page: Facts) -> Bool {
     page.lacks_heading or (titles_of(first) is some(titles) and titles.has(page.heading))
   if checks.is_marked_last(previous) {
     false
+  } else if page.is_end_sheet() {
+    true
   } else if page.heading == previous.heading or takes_over_totals {
     comes_later or page.number is none
   } else {
@@ -75,16 +77,30 @@ pub fn Report.printed(self) -> List<u8> {
   @pages.flat_map(page => page.printed)
 }
 
+// An end sheet isn't counted, unless it's all there is.
+fn Report.page_count(self) -> Int {
+  size = @pages.size
+  if size > 1 and @pages[size - 1].facts.is_end_sheet() { size - 1 } else { size }
+}
+
 pub fn Report.check(self) -> checks.Findings {
-  claim (result.verdict is :complete)
-    == checks.is_sound(@pages.map(page => page.facts), @was_interrupted)
+  spec counted = @pages[..@page_count()].map(page => page.facts)
+  claim (result.verdict is :complete) == checks.is_sound(counted, @was_interrupted)
   claim if result.verdict is :unchecked {
     (every page in @pages { page.facts.number is none })
-      and (every at in 1..@pages.size { @pages[at - 1].facts.carried == @pages[at].facts.brought })
-      and (last_page(self).has_end_mark or not last_page(self).ends_with_continued)
+      and (every at in 1..counted.size { counted[at - 1].carried == counted[at].brought })
+      and (counted.last() is some(last) and (last.has_end_mark or not last.ends_with_continued))
   }
 
-  checks.check(@pages.map(page => page.facts), @was_interrupted)
+  // An end sheet never stands in for a page that was promised.
+  claim if @pages.last_items(2) is [page, sheet] and sheet.facts.is_end_sheet() {
+    facts = page.facts
+    counts_more = facts.number is some(number) and facts.of is some(of) and of > number
+    says_more = facts.ends_with_continued and (facts.of is none or facts.of != facts.number)
+    if counts_more or says_more or facts.carried is not :absent { result.verdict is :incomplete }
+  }
+
+  checks.check(@pages[..@page_count()].map(page => page.facts), @was_interrupted)
 }
 
 pub type Printer {
@@ -223,7 +239,7 @@ fn follows(previous: Facts, page: Facts, first_titles: Set<Text>) -> Bool {
   }
 
   if page.number is some(number) and number <= max(previous.number else 1, 1) { return false }
-  if page.heading == previous.heading { return true }
+  if page.heading == previous.heading or page.is_end_sheet() { return true }
 
   // Some reports have their heading only on the first page, and go on with column titles or
   // entries.
