@@ -195,6 +195,25 @@ test "the next session files what a dead one had caught" {
   })
 }
 
+test "a spool that can't be recovered is named and left, and the others are filed by their heading" {
+  (broken, sound) = each((1, 2), (2, 1))
+  report = paper(["ACME LTD / DAY BOOK   PAGE 1 / Pens 1.00 / END OF REPORT"])
+  with_ledger([:stdout("Menu")], () => {
+    scenarios.write_file("reports/.spool/{broken}/unfiled.prn/inside", "kept")
+    scenarios.write_file("reports/.spool/{sound}/unfiled.prn", report)
+    result = run_command("--heading-line 2 ledger")
+    expect result.exit_code == 0 and result.stdout == "Menu"
+    expect result.stderr.lines().sorted() == [
+      "deskprinter: can't recover what an earlier session printed: reports/.spool/{broken}/unfiled.prn: it's a folder",
+      "deskprinter: filed reports/day-book/0001",
+    ]
+
+    expect archived() == ["reports/day-book/0001/printed.prn"]
+    expect printed("day-book/0001") == report
+    expect read_file("reports/.spool/{broken}/unfiled.prn/inside") == "kept"
+  })
+}
+
 test "a session leaves a live one's spool alone" {
   with_report_under_way(clerk => {
     expect run_command("idle") == CommandResult {}
