@@ -42,6 +42,7 @@ pub type State =
 
 // The ledger's terminal sends each byte 10 as 13 and 10, even if it's a setting.
 pub fn State.next(self, byte: u8) -> State {
+  if self is :text and byte >= ' ' { return :text }  // This spares most bytes the rest.
   match (self, byte) {
     (:two_settings_due, _) | (:page_length_due, 0) => :one_setting_due
     (:one_setting_due | :page_length_due, 13) => :set_to_13

@@ -77,15 +77,26 @@ pub proof fn blank_sheets_join(sheets: [u8], rest: [u8]) {
   }
 }
 
+proof fn skip_plain_text(printed: [u8], size: Int) {
+  require 0 <= size <= printed.size
+  require every at in 0..size { printed[at] is not 0x0a..=0x0c | 0x1b }
+  claim size_from(:text, printed) == size + size_from(:text, printed[size..])
+
+  if size > 0 { skip_plain_text(printed[1..], size - 1) }
+}
+
 pub fn first_size(printed: [u8]) -> Size {
   claim result == line_size(printed)
   claim result <= printed.size and (result > 0 or printed.is_empty())
 
+  // Most lines have no command, and this finds their ends more quickly.
+  start = printed.find_where(byte => byte is 0x0a..=0x0c | 0x1b) else printed.size
+  proof skip_plain_text(printed, start)
   var state = State.text
-  for at, byte in printed {
+  for at in start..printed.size {
     invariant line_size(printed) == at + size_from(state, printed[at..])
 
-    state = state.next(byte)
+    state = state.next(printed[at])
     if state.ends_line() { return at + 1 }
   }
 
