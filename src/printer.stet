@@ -89,6 +89,7 @@ pub fn Report.check(self) -> checks.Findings {
   claim if result.verdict is :unchecked {
     (every page in @pages { page.facts.number is none })
       and (every at in 1..counted.size { counted[at - 1].carried == counted[at].brought })
+      and (every at in 1..counted.size { checks.years_agree(counted[at - 1], counted[at]) })
       and (counted.last() is some(last) and (last.has_end_mark or not last.ends_with_continued))
   }
 
