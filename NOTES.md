@@ -1,35 +1,14 @@
 # Notes
 
 ## Open questions
-A few real printouts would settle most of these. In each but the last, a faulty report can be filed
-as complete.
-- **Does the ledger print reports of different layouts with no form feed between them?** If so, two
-  cases are cut wrongly, unless the first report has an end mark. If the second has more lines above
-  its page number, they're taken for the foot of the first. Its pages then have the wrong heading,
-  and unless totals tie page 1 to page 2, it may be filed alone. And a lone page with its number in
-  the header is taken for one page with the next, if that has the same number in its footer, or has
-  no entries. An option for the page's length would settle both.
-- **Can an entry or a list of contents end in `PAGE 2`, in its own column?** We say that starts a
-  page, even between form feeds, so it tears the report or stands in for a lost page 2. So does a
-  footer such as `ACME   PAGE 1` that repeats the header's number and has more words under it. We
-  could cut only at form feeds, if the ledger always sends them.
-- **Does a total's column matter?** We say no, so 5.00 carried as a debit and brought as a credit
-  passes if only the column shows that. We also pass over totals on an unlabeled second line, one
-  that overflowed to `*****` beside one that can be read, and other marks of a sign, such as `OD`.
-- **Do other wordings promise a page?** We say no to all but those below, such as `TO BE CONTINUED`,
-  `CONTINUED ON THE NEXT PAGE`, and `CONTINUED` beside a date or the page's own number. Taking them
-  all would mark a last page that only says it's a continuation.
-- **Should a pause end a report after a subtotal, or while the screen is stalled?** It does, since
-  any line with `TOTAL` may close a page, and a stalled screen stops the ledger. Asking for a form
-  feed or an end mark would leave some reports unfiled until the next one.
-- **Should the spool remember pauses?** It doesn't. So two reports that only a pause had parted, and
-  that couldn't be filed, may be recovered as one, under the first one's heading. To remember them,
-  it would need a format of its own in place of the printer's bytes.
-- **Which printer is the ledger set up for?** We drop the common ANSI, PCL and Epson commands. Others,
-  such as `ESC # 6`, show as text, and a setting of 10 to 12, as in `ESC A 12`, still ends a line or
-  a page. With one known printer, we could read all of its commands.
-- **Is a last page with only `END OF REPORT` on it part of the report?** We say yes, and don't take
-  that line for a heading. Nor do we take `CONTINUED FROM PAGE 1` for one.
+- **Can a footer with words under it also have a carried total under it, or lack a form feed?** We
+  take such a line to start a page, unless its number is alone on it. That tears the report, and its
+  top may be filed as complete. Taking it for a footer would join two reports with no form feed
+  between them.
+- **Does an overflowed field keep its punctuation, as `**,***.**` does?** We only notice one that's
+  all `*` or `#`, so beside a total that can be read, the other kind passes.
+- **Does an end sheet ever follow `PAGE 3 OF 3`?** That page's form feed files the report, so the
+  sheet is filed alone. To join it, we'd have to hold every counted report open for longer.
 
 ## Rules that must always hold
 1. Everything that the ledger sends shows up on my screen or in a report, once and in order, even
@@ -68,7 +47,7 @@ as complete.
 - `1/ 6/27`, `JAN-06-27`, `2027-01-06T14:35` and `JAN 6 14:35:33 GMT 2027` are dates too. Three
   numbers that can't be a day, a month and a year, such as `10-20-300`, stay in a heading. So do
   `2027 JAN 06`, and a weekday or a time zone after a date.
- a period, and stays in the heading. A page's number isn't a day, and nor
+- A month with no day names a period, and stays in the heading. A page's number isn't a day, and nor
   is a number above 31, or one with three or more spaces after it. Where two readings overlap, as in
   `WEEK 12 JAN 16, 2027`, the date is the one with fewer spaces, or else the one with a comma or a
   four-digit year, or else the first.
@@ -85,7 +64,7 @@ as complete.
   it with no number counts as page 1.
 - A sheet with no page number and no words but the end mark belongs to the open report, and ends it.
   It isn't counted as a page, so if the page before promised more, the report stays incomplete. With
-  no report open, as after `PAGE 3 OF 3`, it's filed alone. With a number, it's a page like any other.
+  no report open, it's filed alone. With a number, it's a page like any other.
 - Each total that a page carries forward has to be the one that the next page brings forward.
   Entries aren't added up.
 - Totals are labeled `CARRIED FORWARD`, `CARRY FORWARD`, `C/F`, `BROUGHT FORWARD`, `BALANCE FORWARD`
@@ -102,7 +81,7 @@ as complete.
 - `DEBIT` or `CREDIT` just before `BALANCE` gives its side to that line's totals that have none. If
   a line has both, each goes with the totals after it, or before it if a total comes first.
 - After the label, a word of five or more `*` or `#` is a total that can't be read, unless the line
-  starts with that mark too. It may touch the label, but not an amount, as the stars in `*****5.00` do.
+  starts with that mark too. It may touch the label. The stars in `*****5.00` are only padding.
 - An amount has two decimal places or none. `-5.00`, `5.00-` and `(5.00)` are equal, and `5.00 CR`
   only equals `5.00 CR`. A total that can't be read, or that's on only one of the two pages, makes
   the report incomplete.
@@ -137,7 +116,7 @@ as complete.
 - Different characters that are struck in one column are all kept, on extra lines. Font commands are
   dropped, and bytes that aren't UTF-8 are read as Latin-1. printed.prn has them all as they came.
 - The setting of a command that's dropped, such as the 12 in `ESC A 12`, never ends a line or a
-  page. A last setting of 13 with a 10 after it is one setting, since that's how a terminal sends 10.
+  page. If a command ends in 13 and 10, those are one setting, since that's how a terminal sends 10.
 - While the printer is on and the terminal echoes, typed keys wait, unless they include Ctrl-C or
   Ctrl-\ or the ledger has been silent for 10 seconds. A key that's typed in the instant before the
   printer goes on can still be echoed into the report, as on a real terminal.

@@ -23,7 +23,7 @@ A report with no page numbers is marked `-UNCHECKED`. Options go before the prog
 |-|-|
 | `--reports FOLDER` | Where to file reports, if not in `./reports`. Several sessions can share it. |
 | `--heading-line N` | Which line of a page is its heading. Use 2 if the company's name comes first. |
-| `--wait TIME` | The pause, 30s by default, that ends a report which looks finished but doesn't say so. |
+| `--wait TIME` | The pause, 30s by default, that ends a report which looks finished but doesn't say so. Only time with the printer off and the screen not stalled counts. |
 
 It adds nothing to the screen while the ledger runs, and lists what it filed at the end. Unfiled
 pages are kept in `reports/.spool`, so after a crash or a failure to file, the next session files
@@ -39,20 +39,40 @@ promises no more.
 - It doesn't show that the entries add up. Totals are only compared from one page to the next, so
   one that's wrong in the same way on both pages passes.
 - It doesn't show that the last page arrived, unless that's marked, as by `PAGE 3 OF 3` or
-  `END OF REPORT`. Pages lost after one with no "of N", carried total or "continued" go unnoticed.
-- If the ledger pauses for over 30 seconds (`--wait`) after such a page, the pages so far are filed
-  as complete, and the rest as an incomplete report. So they are if it pauses after a subtotal on
-  such a page or on the last one, or if a stalled screen holds it up that long.
+  `END OF REPORT`. Pages lost after one with no "of N", carried total or "continued" go unnoticed,
+  even if a sheet with only the end mark follows.
+- If the ledger pauses with the printer off for over 30 seconds (`--wait`) after such a page, the
+  pages so far are filed as complete, and the rest as an incomplete report. So they are if it pauses
+  that way after a subtotal on such a page or on the last one, since any `TOTAL` may close a page.
 - If printing is cut off inside the heading or the number of the page after such a page, only that
   scrap may be marked.
 - It doesn't show that a page with no heading of its own belongs to this report. Such a page joins
   if its number is higher than the one before, and the paper can't show whether it's really from
   another report that lost its start.
-- It doesn't check totals whose labels aren't among those in NOTES.md.
-- Without form feeds, it relies on a guess at where one report ends and the next begins, which can
-  be wrong if their layouts differ.
-- The open questions in NOTES.md have the other known ways for a faulty report to pass.
 - It says nothing of output that's switched by any other code, which goes to the screen.
+
+## Limits
+A faulty report can be filed as complete in each of these cases, and in the first two of the open
+questions in NOTES.md.
+- **Mixed layouts without form feeds.** Unless the first report has an end mark, two cases are cut
+  wrongly. If the second has more lines above its page number, they're taken for the foot of the
+  first. Its pages then have the wrong heading, and unless totals tie page 1 to page 2, it may be
+  filed alone. And a lone page with its number in the header is taken for one page with the next, if
+  that has the same number in its footer.
+- **A report with no entries** and no form feed before it can pass for a footer of the page before.
+- **An entry that ends in `PAGE 2`,** in its own column, starts a page even between form feeds. So
+  it tears the report, or stands in for a lost page 2.
+- **A total's column** isn't compared, so 5.00 carried as a debit and brought as a credit passes if
+  only the column shows that. Totals on an unlabeled second line aren't compared at all.
+- **Other wordings** than those in NOTES.md promise no page, label no total and mark no side.
+- **Other printer commands** than the common ANSI, PCL and Epson ones, such as `ESC # 6`, show as
+  text, and a setting of 10 to 12 in one ends a line or a page. And on a raw terminal, a bare line
+  feed just after a setting of 13 doesn't end its line.
+- **The spool doesn't remember pauses.** Two reports that only a pause had parted, and that couldn't
+  be filed, may be recovered as one, under the first one's heading.
+
+A sound report can be marked incomplete at New Year, if it carries a total on `31 DEC 26` and brings
+it forward on `1 JAN 27`. A two-digit year that a space sets off could be a total, so it's compared.
 
 ## What's proved
 Each part says where its proof stops. None shows that the program can't crash, which is only
@@ -72,24 +92,29 @@ tested. The rule numbers are those of NOTES.md.
   character that was struck is in its column of one of them. An underscore may become underlining,
   which only report.html shows.
 - Only tested: the queue between the relay and filing, showing what's handed back, and putting the
-  text in report.txt. So are where a font command ends and how bytes outside ASCII are read, on
-  which the proofs take the program's word. They also trust the disk to keep what it accepted, and
-  a new spool to be empty. They don't cover a crash, or a rename that fails after taking effect,
-  and either can file a report twice.
+  text in report.txt. So are where a font command and its settings end, and how bytes outside ASCII
+  are read, on which the proofs take the program's word. They also trust the disk to keep what it
+  accepted, and a new spool to be empty. They don't cover a crash, or a rename that fails after
+  taking effect, and either can file a report twice.
 
 **A faulty report is marked (rules 2, 3 and 7).**
 - Given what was read from its pages, a report is complete exactly when its pages run 1, 2, 3 up to
-  any "of N", each brings forward just what the one before carried, the last either says that it's
-  the last or carries nothing, it doesn't stop at "continued" on a page that isn't marked as the
-  last, and any interruption came after its end mark or after its counted last page was fed out.
-- With page numbers or without, it's incomplete if a carried total differs, if an unmarked last page
-  carries a total or says "continued", or if it's interrupted partway down a page with no end mark.
+  any "of N", each brings forward just what the one before carried, with no other short year beside
+  it, the last either says that it's the last or carries nothing, it doesn't stop at "continued" on
+  a page that isn't marked as the last, and any interruption came after its end mark or after its
+  counted last page was fed out.
+- With page numbers or without, it's incomplete if a carried total or its short year differs, if an
+  unmarked last page carries a total or says "continued", or if it's interrupted partway down a page
+  with no end mark.
+- A sheet with only the end mark isn't counted among those pages, unless it's all there is. So it
+  never stands in for a page that a count, a carried total or "continued" has promised.
 - Its folder's name ends in `-INCOMPLETE`, `-UNCHECKED` or a digit, as the verdict calls for.
 - Its text starts with `*** INCOMPLETE` or `*** UNCHECKED`, or if it's complete, has nothing added.
 - Its web page starts with a header that's made from the same verdict.
-- Only tested: the words in that header, and reading page numbers, totals and "continued" from a
-  page. For that, reports are drawn in many layouts with up to three totals a page, and lose any of
-  their pages or a line of totals, or have a total that's a cent out or has the wrong sign.
+- Only tested: the words in that header, and reading page numbers, totals, years and "continued"
+  from a page. For that, reports are drawn in many layouts with up to three totals a page, and lose
+  any of their pages or a line of totals, or have a total that's a cent out, has overflowed, or has
+  the wrong sign, side or year.
 
 **Originals stay (rule 4).**
 - Filing a report writes and removes files only in a draft folder, and once its three files are
@@ -104,10 +129,11 @@ tested. The rule numbers are those of NOTES.md.
   to its foot and promises no more. Otherwise it leaves the pages as they are.
 - An interruption marks only the last report, and not one that has an end mark, or whose counted
   last page was fed out.
-- Only tested: where pages end, reading their headings and end marks, timing the pause, and telling
-  that a session was interrupted. In a drawn session, the exact split is expected except where a
-  first page is lost, or in the two cases without form feeds that NOTES.md leaves open. In one of
-  those, it lets a page 1 be filed alone as complete.
+- Only tested: where pages end, reading their headings, footers and end marks, timing the pause so
+  that a stalled screen or a printer that's on doesn't count, and telling that a session was
+  interrupted. In a drawn session, the exact split is expected except where a first page is lost, or
+  in the two mixed layouts under Limits. In one of those, it lets a page 1 be filed alone as
+  complete.
 
 ## What else is only tested
 - Bold and underlining, the pages of report.html, and leaving dates out of headings (rule 8).
