@@ -79,6 +79,11 @@ pub fn Report.printed(self) -> List<u8> {
 
 // An end sheet isn't counted, unless it's all there is.
 fn Report.page_count(self) -> Int {
+  // Nothing with a number or other words goes unchecked.
+  claim every page in @pages[result..] {
+    page.facts.number is none and not page.facts.has_other_words
+  }
+
   size = @pages.size
   if size > 1 and @pages[size - 1].facts.is_end_sheet() { size - 1 } else { size }
 }
