@@ -1,14 +1,12 @@
 # Notes
 
 ## Open questions
-- **Can a footer with words under it also have a carried total under it, or lack a form feed?** We
-  take such a line to start a page, unless its number is alone on it. That tears the report, and its
-  top may be filed as complete. Taking it for a footer would join two reports with no form feed
-  between them.
-- **Does an overflowed field keep its punctuation, as `**,***.**` does?** We only notice one that's
-  all `*` or `#`, so beside a total that can be read, the other kind passes.
-- **Does an end sheet ever follow `PAGE 3 OF 3`?** That page's form feed files the report, so the
-  sheet is filed alone. To join it, we'd have to hold every counted report open for longer.
+- **Does a report print a grand total after its subtotals?** Each sum starts again after a total, so
+  a grand total only has to equal the last subtotal, and marks the report. Until that's settled,
+  `skip` the subtotals or the grand total, which then goes unchecked.
+- **Can a layout's heading be a subheading of another report?** Among a later page's first three
+  lines, it starts a report unless page 1 has it too or the totals are carried. The rest is then
+  incomplete, but the pages before it may be filed as complete.
 
 ## Rules that must always hold
 1. Everything that the ledger sends shows up on my screen or in a report, once and in order, even
@@ -22,6 +20,9 @@
 6. I can keep working while a report prints, and I get my terminal back as it was.
 7. A report whose last page promises another is never filed as complete.
 8. The date that a report was printed on never changes the folder that it's filed under.
+9. A report with `sum` columns is complete only if each entry is in its spreadsheet once, in order,
+   and is part of a total that's right to the cent.
+10. A layout never hides a missing page or a carried total that's off.
 
 ## Other rules
 - Only `ESC [ 5 i` and `ESC [ 4 i` switch the printer.
@@ -66,10 +67,11 @@
   It isn't counted as a page, so if the page before promised more, the report stays incomplete. With
   no report open, it's filed alone. With a number, it's a page like any other.
 - Each total that a page carries forward has to be the one that the next page brings forward.
-  Entries aren't added up.
+  Entries are added up only under a layout with `sum` columns.
 - Totals are labeled `CARRIED FORWARD`, `CARRY FORWARD`, `C/F`, `BROUGHT FORWARD`, `BALANCE FORWARD`
   or `B/F`, and `FWD` may stand for `FORWARD` or `F`. A page's first run of brought lines and its
-  last run of carried lines count. Their amounts are compared in order, and not by column.
+  last run of carried lines count. Their amounts are compared in order, and under a layout with
+  `sum` columns, by column too.
 - A label may touch punctuation or an amount with cents, and may have a hyphen for its space, but
   `CARRY-FORWARD` and references such as `12/C/F` aren't labels. A whole number before a label is an
   account number, and one after `NEXT PAGE` or the like is a total.
@@ -97,7 +99,7 @@
 - "(continued)" above a page's entries promises nothing. On paper without form feeds, one that
   could end a page or start the next is taken to end the first.
 - A report needs no mark on its last page to be complete, so long as that page promises no more, by
-  "page 2 of 3", a carried total or "continued".
+  "page 2 of 3", a carried total, "continued" or entries that await their total.
 - A report is filed when the form feed after its marked last page arrives, when a page of the next
   one has ended, or when the session ends. A pause of `--wait` files it too, if it promises no more
   and its last page has a form feed, an end mark or a closing `TOTAL`. That pause is 30 seconds by
@@ -110,8 +112,8 @@
   one recovered after a crash.
 - A crash or a disk failure just as a report is filed may file it a second time. If a report is
   shown because it can't be saved, the next session still files any part that reached the spool.
-  Recovery uses the recovering session's `--heading-line`. A spool that can't be recovered is named
-  and left, and the ledger still starts.
+  Recovery uses the recovering session's `--heading-line` and layouts. A spool that can't be
+  recovered is named and left, and the ledger still starts.
 - Once the ledger has ended, a process that it left behind is heard for only half a second.
 - Different characters that are struck in one column are all kept, on extra lines. Font commands are
   dropped, and bytes that aren't UTF-8 are read as Latin-1. printed.prn has them all as they came.
@@ -122,3 +124,33 @@
   printer goes on can still be echoed into the report, as on a real terminal.
 - SIGTERM, SIGINT, SIGQUIT or a closed window hangs up on the ledger, which gets about 4 seconds to
   end. When standard input ends, the ledger gets Ctrl-D twice.
+
+### Layouts
+- The file is UTF-8, its keywords are in lower case, and its lines may be indented. A column's name
+  may have several words. The first line at fault is named, which for an overlap or a repeat is the
+  later one, and nothing is created in the reports folder.
+- A layout's heading is read as a page's is, without dates, page numbers or "continued". One with no
+  words left is malformed. It's only looked for in a page's first three lines of words, even if
+  `--heading-line` points further down.
+- A later page with a layout's heading doesn't join another report just because that one's first
+  page has the same words somewhere. The line that `--heading-line` gives has to be there too.
+- `total` and `skip` match a line's words as printed, or as stars, bars, leader dots and a colon
+  part them. So `total Total` matches `** TOTAL:`, but not a line that starts with a date.
+
+### Adding up
+- Any line with a brought or carried label is one, wherever it is on the page and whatever `total`
+  and `skip` say. Of several brought lines in a row, the sums start from the last.
+- An amount with cents that's in a `sum` column makes its line count even if it touches the next
+  column's contents, unless it's part of a date such as `06.01.27`.
+- A `sum` cell has one amount, with or without cents, and nothing else but signs, a currency mark,
+  one side and padding. `C` and `CREDIT` reverse it as `CR` does. Bars and leader dots are blank,
+  but stars alone can't be read, and nor can a cell in which different characters were struck.
+- A column with a cell that can't be read isn't compared until it starts again.
+- A minus, a bracket, `CR` or `OD` within two spaces of an amount is part of it, unless it's inside
+  a column of its own.
+- Columns are compared between the same carried and brought lines as amounts are, if those are
+  equal. A zero may move from one `sum` column to another.
+- Entries that await their total don't hold back a report that has an end mark, or a form feed after
+  `PAGE 3 OF 3`. It's filed as incomplete.
+- The spreadsheet's rows end in a line feed, and it has no byte-order mark. A column's name gets an
+  apostrophe as a cell does.

@@ -52,14 +52,18 @@ promises no more.
 - It says nothing of output that's switched by any other code, which goes to the screen.
 
 ## Limits
-A faulty report can be filed as complete in each of these cases, and in the first two of the open
-questions in NOTES.md.
+A faulty report can be filed as complete in each of these cases.
 - **Mixed layouts without form feeds.** Unless the first report has an end mark, two cases are cut
   wrongly. If the second has more lines above its page number, they're taken for the foot of the
   first. Its pages then have the wrong heading, and unless totals tie page 1 to page 2, it may be
   filed alone. And a lone page with its number in the header is taken for one page with the next, if
   that has the same number in its footer.
 - **A report with no entries** and no form feed before it can pass for a footer of the page before.
+- **A footer with words under it** is taken to start a page if a carried total is under it too, or
+  no form feed follows, unless its number is alone on its line. That tears the report, and its top
+  may be filed as complete. Taking it for a footer would join two reports with no form feed between.
+- **An overflowed field that keeps its punctuation,** as `**,***.**` does, passes beside a carried
+  total that can be read. Only one that's all `*` or `#` is noticed.
 - **An entry that ends in `PAGE 2`,** in its own column, starts a page even between form feeds. So
   it tears the report, or stands in for a lost page 2.
 - **A total's column** isn't compared, so 5.00 carried as a debit and brought as a credit passes if
@@ -73,6 +77,9 @@ questions in NOTES.md.
 
 A sound report can be marked incomplete at New Year, if it carries a total on `31 DEC 26` and brings
 it forward on `1 JAN 27`. A two-digit year that a space sets off could be a total, so it's compared.
+
+An end sheet after `PAGE 3 OF 3` is filed alone, since that page's form feed has filed the report.
+To join it, every counted report would have to be held open for longer.
 
 ## What's proved
 Each part says where its proof stops. None shows that the program can't crash, which is only
