@@ -24,3 +24,14 @@ pub fn report_of(text: Str) -> Report {
 pub fn paper(pages: [Str]) -> Text {
   pages.map(page => "{page.replace(" / ", "\r\n")}\r\n{form_feed}").join("")
 }
+
+pub const cash_layout = """
+  report CASH BOOK
+  text Date 1-8
+  text Details 10-33
+  sum Debit 34-45
+  sum Credit 46-57
+  total Total
+  skip Total for
+
+  """
