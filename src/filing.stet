@@ -2,6 +2,7 @@
 // the session, since the clerk may be in the middle of an entry. Reports wait for the next try.
 import io
 import ./archive { Filed }
+import ./layouts { Layout }
 import ./lines { is_blank }
 import ./printer { Printer, Report, bytes_in, held_by }
 import ./spool { Spool }
@@ -31,14 +32,14 @@ pub spec fn caught_by(desk: Desk) -> [u8] { bytes_filed(desk.filed) + unfiled_by
 // `failure` says why some reports aren't filed. They're in the spool, or else in `unsaved`.
 pub data Outcome { filed: List<Filed>, failure: io.Error?, unsaved: List<Report> }
 
-pub fn Desk.open(root: io.Folder, heading_line: Int) -> Desk {
+pub fn Desk.open(root: io.Folder, heading_line: Int, known: [Layout]) -> Desk {
   claim if succeeds { caught_by(result).size == 0 }
 
-  Desk { root, printer: Printer.new(heading_line), spool: Spool.create(root) }
+  Desk { root, printer: Printer.new(heading_line, known), spool: Spool.create(root) }
 }
 
 // Files what's in a spool, if its session has died.
-pub fn recover(root: io.Folder, spool_name: Str, heading_line: Int) -> Outcome? {
+pub fn recover(root: io.Folder, spool_name: Str, heading_line: Int, known: [Layout]) -> Outcome? {
   claim if succeeds and result is some(outcome) and outcome.failure is none {
     any Spool.read(_) returned bytes { is_all_but_blank(bytes_filed(outcome.filed), bytes) }
   }
@@ -46,7 +47,7 @@ pub fn recover(root: io.Folder, spool_name: Str, heading_line: Int) -> Outcome? 
   claim before Desk.close(_, was_interrupted) { was_interrupted }
 
   var left = try Spool.adopt(root, spool_name)
-  var printer = Printer.new(heading_line), waiting = Deque<Report>()
+  var printer = Printer.new(heading_line, known), waiting = Deque<Report>()
   line_up(printer.print(left.read()), edit waiting)
   var desk = Desk { root, printer, spool: left, waiting }
   desk.close(was_interrupted: true)

@@ -9,6 +9,7 @@ import tasks
 import ./archive
 import ./documents
 import ./filing { Desk, Outcome }
+import ./layouts { Layout }
 import ./ledger { Ledger }
 import ./relay { Ending }
 import ./spool
@@ -30,6 +31,7 @@ claim never uses files except [
 // Runs PROGRAM on this terminal, and files what it sends to the terminal's printer as reports.
 data Options {
   reports: cli.File?,            // where to file reports, if not in ./reports
+  layouts: cli.File?,            // the reports' headings and columns, for adding up their entries
   heading_line: LineNumber = 1,  // which line of words on a page is its heading
   wait: Wait = 30s,              // the pause in printing that ends a report which looks finished
   program: cli.Setting,
@@ -40,8 +42,13 @@ type LineNumber = Int where it >= 1
 type Wait = Duration where it > 0s
 
 Options is cli.Cli {
-  reports as "--reports FOLDER", program as "PROGRAM", arguments as "ARGUMENT"
+  reports as "--reports FOLDER",
+  layouts as "--layouts FILE",
+  program as "PROGRAM",
+  arguments as "ARGUMENT"
 }
+
+const bad_layouts: u8 = 2  // as for any other wrong option
 
 // These are the codes of env and timeout, which leave the lower ones to the program that they run.
 const relay_failed: u8 = 125
@@ -122,9 +129,9 @@ fn announce(outcome: Outcome, folder: Path) -> Bool {
 }
 
 // What crashed a session is still in its spool, and mustn't keep every later one from starting.
-fn recover_spools(root: io.Folder, folder: Path, heading_line: Int) {
+fn recover_spools(root: io.Folder, folder: Path, heading_line: Int, known: [Layout]) {
   for name in spool.names(root) {
-    found = tasks.isolated(() => filing.recover(root, name, heading_line)) catch e {
+    found = tasks.isolated(() => filing.recover(root, name, heading_line, known)) catch e {
       reason = match e {
         io.Error(error) => "{error.unquoted()}"
         tasks.StopReport(_) => "{folder}/.spool/{name}: reading it stops this program"
@@ -138,10 +145,10 @@ fn recover_spools(root: io.Folder, folder: Path, heading_line: Int) {
   }
 }
 
-fn run(options: Options, folder: Path) -> u8 {
+fn run(options: Options, folder: Path, known: [Layout]) -> u8 {
   root = io.Folder.open_or_create(folder)
-  var desk = Desk.open(root, options.heading_line)
-  recover_spools(root, folder, options.heading_line)
+  var desk = Desk.open(root, options.heading_line, known)
+  recover_spools(root, folder, options.heading_line, known)
 
   command = exec.any_program(options.program.setting(), options.arguments.texts())
   ledger = Ledger.start(command) catch reason {
@@ -172,9 +179,28 @@ fn run(options: Options, folder: Path) -> u8 {
   ending.exit_code
 }
 
+// Returns none if the file can't be used, after saying why.
+fn read_layouts(file: cli.File) -> List<Layout>? {
+  layouts.parse(io.read(file.path())) catch e {
+    reason = match e {
+      io.Error(error) => "{error.unquoted()}"
+      layouts.BadLine(line) => "{file.text()}: {line.text()}"
+    }
+
+    say("can't read the layouts in {reason}")
+    return none
+  }
+}
+
 fn main() -> u8 {
   options = cli.read<Options>("deskprinter") catch e { return cli.report(e) }
-  run(options, options.reports?.path() else "reports") catch e {
+  known = if options.layouts is some(file) {
+    read_layouts(file) else return bad_layouts
+  } else {
+    []
+  }
+
+  run(options, options.reports?.path() else "reports", known) catch e {
     say("can't file reports in {e.unquoted()}")
     relay_failed
   }

@@ -591,3 +591,31 @@ test "an end sheet with no report open is filed alone" {
   pages = ["DAY BOOK   PAGE 1 OF 1 / Pens 1.00", "*** END OF REPORT ***"]
   with_filed(pages, ["day-book/0001", "end-of-report/0001-UNCHECKED"], () => {})
 }
+
+test "a layout's heading names the folder, in a session and in recovery" {
+  report = paper(["ACME LTD   PAGE 1 / Cash book / Pens 1.00 / END OF REPORT"])
+  with_ledger([:stdout("{on}{report}{off}")], () => {
+    scenarios.write_file("layouts", "report CASH BOOK")
+    scenarios.write_file("reports/.spool/1/unfiled.prn", report)
+    expect run_command("--layouts layouts ledger").exit_code == 0
+    expect archived()
+      == ["reports/cash-book/0001/printed.prn", "reports/cash-book/0002/printed.prn"]
+  })
+}
+
+test "nothing is run without the layouts that were asked for" {
+  with_ledger([:stdout("Menu")], () => {
+    expect run_command("--layouts layouts ledger") == CommandResult {
+      exit_code: 2,
+      stderr: "deskprinter: can't read the layouts in layouts: no such file or folder\n",
+    }
+
+    scenarios.write_file("layouts", "report A\n\nreport a")
+    expect run_command("--layouts layouts ledger") == CommandResult {
+      exit_code: 2,
+      stderr: "deskprinter: can't read the layouts in layouts: line 3: an earlier layout has this heading\n",
+    }
+
+    expect Exec.calls.is_empty()
+  })
+}

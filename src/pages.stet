@@ -1,12 +1,16 @@
 // Splits what the printer gets into pages, and reads each page's heading, number and totals.
 import ./amounts { Amount }
 import ./commands { State, state_after }
+import ./layouts { Layout }
 import ./lines { Line, is_blank }
 
 pub const form_feed: u8 = 0x0c
 
 // A page number counts as part of the header if it's within this many lines of text from the top.
 const header_lines = 5
+
+// A layout's heading is looked for in this many lines of words from the top.
+const layout_lines = 3
 
 pub type Totals = absent | unreadable | amounts(List<Amount>)
 
@@ -15,6 +19,9 @@ pub data Facts {
   heading: Text = "",
   // Whether the line that would be the heading is absent, holds an amount or is the end mark.
   lacks_heading: Bool = false,
+  // The layout that gave the page its heading, and the heading that it would have had otherwise.
+  layout: Frozen<Layout>? = none,
+  displaced_heading: Text? = none,
   number: Size? = none,
   of: Size? = none,  // the 5 in "page 2 of 5"
   brought: Totals = :absent,
@@ -45,9 +52,15 @@ pub fn Page.titles(self) -> Set<Text> {
 
 pub spec fn bytes_of(pages: [Page]) -> [u8] { pages.flat_map(page => page.printed) }
 
+// How to find a page's heading.
+data Headings {
+  // Which line it is if no layout's is found, counting from 1 and only those with words.
+  line: Int,
+  layouts: List<Frozen<Layout>>,
+}
+
 pub type Pager {
-  // Which line of a page is its heading, counting from 1 and only those with words.
-  heading_line: Int,
+  headings: Headings,
   // What has been printed and isn't yet part of a page.
   pub readonly pending: List<u8> = [],
   // How much of `pending` is blank sheets, which stay with the page that follows them.
@@ -58,7 +71,11 @@ pub type Pager {
   claim @blank_size <= @pending.size and is_blank(@pending[..@blank_size])
   claim lines.is_fed_out(@pending[..@blank_size]) and @state == state_after(:text, @pending)
 
-pub fn Pager.new(heading_line: Int) -> Pager { Pager { heading_line } }
+pub fn Pager.new(heading_line: Int, known: [Layout] = []) -> Pager {
+  Pager {
+    headings: Headings { line: heading_line, layouts: known.map(layout => Frozen.of(layout)) },
+  }
+}
 
 // Returns the pages that form feeds in these bytes have finished.
 pub fn Pager.print(edit self, bytes: [u8]) -> List<Page> {
@@ -99,10 +116,7 @@ pub fn Pager.peek(self) -> List<Page> {
     lines.blank_sheets_join(@pending[..@blank_size], @pending[@blank_size..])
   }
 
-  cut(
-    @pending,
-    read_pages(@pending, @blank_size, @heading_line, has_form_feed: @state is :sheet_end),
-  )
+  cut(@pending, read_pages(@pending, @blank_size, @headings, has_form_feed: @state is :sheet_end))
 }
 
 // Cuts `printed` at the offset where each page starts.
@@ -126,7 +140,7 @@ fn cut(printed: [u8], found: [(Size, Facts)]) -> List<Page> {
 fn read_pages(
   printed: [u8],
   from: Size,
-  heading_line: Int,
+  headings: Headings,
   has_form_feed: Bool,
 ) -> List<(Size, Facts)> {
   require from <= printed.size
@@ -137,7 +151,7 @@ fn read_pages(
   List.filled_by(tops.size, index => {
     end = tops.get(index + 1) else sheet.size
     is_fed_out = end < sheet.size or has_form_feed
-    (offsets[tops[index]], facts_of(sheet[tops[index]..end], heading_line, is_fed_out))
+    (offsets[tops[index]], facts_of(sheet[tops[index]..end], headings, is_fed_out))
   })
 }
 
@@ -328,17 +342,21 @@ fn header_start(between: [Line], last_header: [Line], is_page_1: Bool) -> Int {
   max(start, (between.find_last_where(line => line.says_continued) else -1) + 1)
 }
 
-fn facts_of(page: [Line], heading_line: Int, is_fed_out: Bool) -> Facts {
+fn facts_of(page: [Line], headings: Headings, is_fed_out: Bool) -> Facts {
   label = page.first_where(line => line.label is not none)?.label
   titled = page.filter(line => not line.title.is_empty())
-  heading = titled.get(heading_line - 1)
+  heading = titled.get(headings.line - 1)
+  lacks_heading = heading.map(line => line.has_money or line.role is :end_mark) else true
+  layout = find_layout(titled, headings.layouts)
   has_end_mark = page.any(line => line.role is :end_mark)
   ends_with_total = page.last_where(line => line.has_money)?.role is some(:total | :carried(_))
   (brought, brought_years) = join_totals(brought_lines(page))
   (carried, carried_years) = join_totals(carried_lines(page))
   Facts {
-    heading: heading?.title else "",
-    lacks_heading: heading.map(line => line.has_money or line.role is :end_mark) else true,
+    heading: layout?.heading else heading?.title else "",
+    lacks_heading: lacks_heading and layout is none,
+    layout,
+    displaced_heading: if layout is none or lacks_heading { none } else { heading?.title },
     number: label?.number,
     of: page_count(page, label?.number),
     brought,
@@ -351,6 +369,14 @@ fn facts_of(page: [Line], heading_line: Int, is_fed_out: Bool) -> Facts {
     is_whole: is_fed_out or has_end_mark or ends_with_total,
     is_fed_out,
   }
+}
+
+fn find_layout(titled: [Line], known: [Frozen<Layout>]) -> Frozen<Layout>? {
+  for line in titled.first_items(layout_lines) {
+    if known.first_where(layout => layout.heading == line.title) is some(layout) { return layout }
+  }
+
+  none
 }
 
 fn ends_with_promise(page: [Line]) -> Bool {

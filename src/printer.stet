@@ -1,6 +1,7 @@
 // Gathers pages into reports. It never sees where a burst begins or ends, just as paper doesn't, so
 // how the ledger divides its output can't change the reports.
 import ./checks
+import ./layouts { Layout }
 import ./lines { is_blank }
 import ./pages { Facts, Page, Pager, bytes_of }
 
@@ -13,8 +14,11 @@ pub spec fn belongs(first: Page, previous: Facts, page: Facts) -> Bool {
   opaque
   comes_later = page.number is some(number) and number > 1 and number > (previous.number else 1)
   takes_over_totals = previous.carried is :amounts(_) and previous.carried == page.brought
-  has_no_heading =
-    page.lacks_heading or (titles_of(first) is some(titles) and titles.has(page.heading))
+  repeats_first = titles_of(first) is some(titles)
+    and titles.has(page.heading)
+    and (page.heading == first.facts.heading
+      or titles.has(page.displaced_heading else page.heading))
+  has_no_heading = page.lacks_heading or repeats_first
   if checks.is_marked_last(previous) {
     false
   } else if page.is_end_sheet() {
@@ -125,10 +129,10 @@ spec fn is_under_way(open: [Page], first_titles: Set<Text>) -> Bool {
     and (open.size == 1 or identical(some(first_titles), titles_of(open[0])))
 }
 
-pub fn Printer.new(heading_line: Int) -> Printer {
+pub fn Printer.new(heading_line: Int, known: [Layout] = []) -> Printer {
   claim held_by(result).size == 0
 
-  Printer { pager: Pager.new(heading_line) }
+  Printer { pager: Pager.new(heading_line, known) }
 }
 
 pub spec fn held_by(printer: Printer) -> [u8] { bytes_of(printer.open) + printer.pager.pending }
@@ -224,7 +228,8 @@ fn bind(edit open: List<Page>, edit first_titles: Set<Text>, pages: [Page]) -> L
     invariant latest_page(reports, open) == (old open + pages[..at]).last()?.facts
 
     if open.size == 1 { first_titles = open[0].titles() }
-    if open.last() is some(previous) and not follows(previous.facts, page.facts, first_titles) {
+    if open.last() is some(previous)
+        and not follows(open[0], previous.facts, page.facts, first_titles) {
       reports.push(Report { pages: replace(edit open, []) })
     }
 
@@ -237,19 +242,21 @@ fn bind(edit open: List<Page>, edit first_titles: Set<Text>, pages: [Page]) -> L
 
 // Whether `page` belongs to the same report as the one before it. A gap in the numbers doesn't part
 // them, so that a report which has lost a page is still filed in one piece.
-fn follows(previous: Facts, page: Facts, first_titles: Set<Text>) -> Bool {
-  claim every first: Page {
-    if identical(some(first_titles), titles_of(first)) and not checks.is_marked_last(previous) {
-      result == belongs(first, previous, page)
-    }
+fn follows(first: Page, previous: Facts, page: Facts, first_titles: Set<Text>) -> Bool {
+  claim if identical(some(first_titles), titles_of(first)) and not checks.is_marked_last(previous) {
+    result == belongs(first, previous, page)
   }
 
   if page.number is some(number) and number <= max(previous.number else 1, 1) { return false }
   if page.heading == previous.heading or page.is_end_sheet() { return true }
 
   // Some reports have their heading only on the first page, and go on with column titles or
-  // entries.
-  has_own_heading = not page.lacks_heading and not first_titles.has(page.heading)
+  // entries. But a mere mention of a layout's heading mustn't draw in a page of that report.
+  displaces_another = page.heading != first.facts.heading
+    and page.displaced_heading is some(displaced)
+    and not first_titles.has(displaced)
+  has_own_heading =
+    not page.lacks_heading and (not first_titles.has(page.heading) or displaces_another)
   if page.number is not none and not has_own_heading { return true }
   page.brought is :amounts(_) and page.brought == previous.carried
 }

@@ -438,3 +438,36 @@ test "an account's code in a heading isn't a date" {
   expect print_all(paper(["ACCOUNT 10-20-300  PAGE 1", "ACCOUNT 10-20-400  PAGE 2"]))
     == ["ACCOUNT 10-20-300, 1, complete", "ACCOUNT 10-20-400, 1, incomplete"]
 }
+
+fn print_by_layouts(pages: [Str], heading_line: Int = 1) -> List<Text> {
+  summaries(samples.reports_of(paper(pages), "report Cash book\nreport Day book", heading_line))
+}
+
+test "the highest layout's heading in the first three lines of words is the page's" {
+  top = each(
+    "Cash Book   06/01/27   PAGE 1",
+    "ACME / ----- / PAGE 1 / Leeds / *** cash  book ***",
+    "PAGE 1 / ACME / CASH BOOK / DAY BOOK",
+  )
+  expect print_by_layouts([top], heading_line: each(1..=4)) == ["CASH BOOK, 1, complete"]
+}
+
+test "any other page has the heading that it would have without layouts" {
+  top = each("ACME   PAGE 1 / Leeds / England / CASH BOOK", "ACME   PAGE 1 / PETTY CASH BOOK")
+  expect print_by_layouts([top]) == ["ACME, 1, complete"]
+}
+
+test "a layout's heading needn't be on every page" {
+  pages = ["ACME  PAGE 1 / CASH BOOK", "ACME  PAGE 2 / Pens 1.00", "Rent  PAGE 3 / CASH BOOK"]
+  expect print_by_layouts(pages) == ["CASH BOOK, 3, complete"]
+  expect print_by_layouts([pages[0], pages[2]]) == ["CASH BOOK, 2, incomplete"]
+  expect print_by_layouts([pages[0], "ACME  PAGE 2 / DAY BOOK"])
+    == ["CASH BOOK, 1, complete", "DAY BOOK, 1, incomplete"]
+}
+
+test "a mention of a layout's heading doesn't hide that its report has lost page 1" {
+  first = "INDEX  PAGE 1 / Rent / Tax / Cash book"
+  expect print_by_layouts([first, "ACME  PAGE 2 / CASH BOOK"])
+    == ["INDEX, 1, complete", "CASH BOOK, 1, incomplete"]
+  expect print_by_layouts([first, "INDEX  PAGE 2 / Cash book"]) == ["INDEX, 2, complete"]
+}

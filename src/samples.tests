@@ -1,4 +1,5 @@
 // Reports for tests to print.
+import ./layouts { Layout }
 import ./printer { Printer, Report }
 
 pub const form_feed = "\u{c}"
@@ -15,9 +16,15 @@ pub fn day_book(numbers: [Int] = [1, 2, 3]) -> Text {
 }
 
 // The first report in `text`.
-pub fn report_of(text: Str) -> Report {
-  var printer = Printer.new(1)
-  (printer.print(text) + printer.finish(was_interrupted: false))[0]
+pub fn report_of(text: Str) -> Report { reports_of(text, "")[0] }
+
+pub fn reports_of(text: Str, layouts_file: Str, heading_line: Int = 1) -> List<Report> {
+  var printer = Printer.new(heading_line, layouts_of(layouts_file))
+  printer.print(text) + printer.finish(was_interrupted: false)
+}
+
+pub fn layouts_of(file: Str) -> List<Layout> {
+  layouts.parse(file) catch e { panic("{e.text()}") }
 }
 
 // Each page ends in a form feed, and " / " parts its lines.
