@@ -3,11 +3,12 @@
 pub type Money = Decimal(2)
 
 // Ledgers disagree on which of debit and credit is negative, so the side is kept as it's printed.
-pub table Side | mark: Str {
-  unmarked     | ""
-  debit        | " DR"
-  credit       | " CR"
-  overdrawn    | " OD"
+// Only in adding up a column does it reverse the sign.
+pub table Side | mark: Str | reverses: Bool {
+  unmarked     | ""        | false
+  debit        | " DR"     | false
+  credit       | " CR"     | true
+  overdrawn    | " OD"     | true
 }
 
 pub data Amount { money: Money, side: Side = :unmarked }
@@ -121,6 +122,26 @@ pub fn read_all(words: [Str]) -> List<Amount>? {
 
   if edit found.last() is some(last) { last.add_signs(pending_signs) }
   found
+}
+
+// Reads upper-case words that are one amount, with its signs and at most one side, and nothing
+// else.
+pub fn read_one(words: [Str]) -> Amount? {
+  is_all_amount = words.all(word => {
+    has_digits(word) or word.chars.all(is_sign_or_currency) or lone_side(word) is not none
+  })
+
+  if not is_all_amount or words.count(word => word.bytes.any(byte => byte.is_letter())) > 1 {
+    return none
+  }
+
+  [amount] = try read_all(words) else return none
+  amount
+}
+
+// Whether the word would change the sign of an amount beside it.
+pub fn is_negating(word: Str) -> Bool {
+  word is "-" | "(" | ")" or lone_side(word)?.reverses == true
 }
 
 pub fn has_digits(word: Str) -> Bool { word.bytes.any(byte => byte.is_digit()) }

@@ -133,6 +133,13 @@ pub fn read(printed: [u8]) -> Line {
   Line { title, label, role, years: years.join(" and "), has_money, has_text }
 }
 
+// A line's words as `read` parts them, with each character left in its column and ASCII in
+// capitals.
+pub fn spaced_in_place(text: Str, role: Role) -> Text {
+  spaced = space_out(text.upper_ascii())
+  if role is :brought(_) | :carried(_) { space_out_leaders(spaced) } else { spaced }
+}
+
 // Leader dots, stars, bars and the colon or = after a label separate words as a space does.
 fn space_out(text: Str, keeps_stars: Bool = false) -> Text {
   var spaced = copy text.bytes
@@ -209,14 +216,16 @@ const label_punctuation = ascii_set(".,;()[]<>")
 
 // Parts the totals from any leader of dashes or underscores, and moves a minus that trails an
 // amount up to it, so that it isn't taken for the next one's.
-fn space_out_totals(text: Str) -> Text {
+fn space_out_totals(text: Str) -> Text { close_up_minuses(space_out_leaders(text)) }
+
+fn space_out_leaders(text: Str) -> Text {
   var spaced = copy text.bytes
   for at, byte in text.bytes {
     is_leader = byte == '-' and (text.get(at - 1) == '-' or text.get(at + 1) == '-')
     if is_leader or byte is '_' | '=' { spaced[at] = ' ' }
   }
 
-  close_up_minuses(spaced.utf8_lossy())
+  spaced.utf8_lossy()
 }
 
 // A trailing minus is one space from the amount before it, and further from anything after it.

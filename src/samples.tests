@@ -42,3 +42,9 @@ pub const cash_layout = """
   skip Total for
 
   """
+
+// Sets a line such as "a|b|c|d" out in the cash book's four columns, and leaves any other alone.
+pub fn in_columns(line: Str) -> Text {
+  [date, details, debit, credit] = line.split('|').list() else return line
+  "{date.pad_end(9)}{details.pad_end(24)}{debit.pad_start(12)}{credit.pad_start(12)}"
+}
