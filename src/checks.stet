@@ -15,8 +15,17 @@ pub type Problem =
   | carried_to_nowhere(page: Int)
   | continued_to_nowhere(page: Int)
   | cut_off
+  | sum_differs(page: Int, column: Text, sum_cents: i128, total_cents: i128)
+  | no_total(page: Int, brought_on: Int?)
+  | unreadable_cell(page: Int, column: Text, printed: Text)
+  | stray_amount(page: Int, printed: Text)
 
 pub data Findings { verdict: Verdict, problems: List<Problem> }
+
+pub fn Findings.add(edit self, take more: List<Problem>) {
+  if not more.is_empty() { @verdict = :incomplete }
+  @problems.append(more)
+}
 
 // Where a total has a year beside it on both pages, it's the same one.
 pub spec fn years_agree(page: Facts, next: Facts) -> Bool {
@@ -217,7 +226,22 @@ pub fn Problem.text(self) -> Text {
     :carried_to_nowhere(page) => "Page {page} carries a total forward, but no page follows it."
     :continued_to_nowhere(page) => "Page {page} promises another page, but no page follows it."
     :cut_off => "Printing was cut off before the report said that it had ended."
+    :sum_differs(page, column, sum, total) =>
+      "On page {page}, {column} adds up to {cents_text(sum)}, but its total is {cents_text(total)}."
+    :no_total(page, none) =>
+      "The entries on page {page} reach the end with no carried or total line."
+    :no_total(page, some(next)) => "The entries on page {page} reach a brought line on page {next} with no carried or total line."
+    :unreadable_cell(page, column, printed) =>
+      "On page {page}, \"{printed}\" under {column} can't be read as one amount."
+    :stray_amount(page, printed) =>
+      "On page {page}, the amount {printed} isn't wholly inside one column."
   }
+}
+
+// A sum may be too large for Money.
+fn cents_text(cents: i128) -> Text {
+  whole = (cents.abs() / 100).text().with_commas()
+  "{if cents < 0 { "-" } else { "" }}{whole}.{Int(cents.abs() % 100).zero_pad(2)}"
 }
 
 fn totals_text(totals: Totals) -> Text {

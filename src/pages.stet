@@ -50,6 +50,12 @@ pub fn Page.titles(self) -> Set<Text> {
   Set.of(read_lines(@printed, 0).0.map(line => copy line.title))
 }
 
+// The lines that have text, and the bytes of each.
+pub fn Page.lines(self) -> (List<Line>, List<[u8]>) {
+  (found, offsets) = read_lines(@printed, 0)
+  (found, offsets.map(at => @printed[at..at + lines.first_size(@printed[at..])]))
+}
+
 pub spec fn bytes_of(pages: [Page]) -> [u8] { pages.flat_map(page => page.printed) }
 
 // How to find a page's heading.

@@ -1,12 +1,18 @@
 // Gathers pages into reports. It never sees where a burst begins or ends, just as paper doesn't, so
 // how the ledger divides its output can't change the reports.
+import ./book { Book }
 import ./checks
 import ./layouts { Layout }
 import ./lines { is_blank }
 import ./pages { Facts, Page, Pager, bytes_of }
+import ./sums
 
-pub type Report { pub readonly pages: List<Page>, pub readonly was_interrupted: Bool = false }
-  where not pages.is_empty()
+pub type Report {
+  pub readonly pages: List<Page>,
+  // It has one if its first page's layout has columns to add up.
+  pub readonly book: Book?,
+  pub readonly was_interrupted: Bool = false,
+} where not pages.is_empty()
   claim is_one_report(@pages)
 
 // Whether `page` belongs to the report that began with `first` and has got as far as `previous`.
@@ -92,9 +98,15 @@ fn Report.page_count(self) -> Int {
   if size > 1 and @pages[size - 1].facts.is_end_sheet() { size - 1 } else { size }
 }
 
+pub spec fn adds_up(report: Report) -> Bool {
+  if report.book is some(book) { sums.adds_up(book.items, book.layout.columns.size) } else { true }
+}
+
 pub fn Report.check(self) -> checks.Findings {
   spec counted = @pages[..@page_count()].map(page => page.facts)
-  claim (result.verdict is :complete) == checks.is_sound(counted, @was_interrupted)
+  claim (result.verdict is :complete)
+    == (checks.is_sound(counted, @was_interrupted) and adds_up(self))
+  claim result.verdict is :incomplete or adds_up(self)
   claim if result.verdict is :unchecked {
     (every page in @pages { page.facts.number is none })
       and (every at in 1..counted.size { counted[at - 1].carried == counted[at].brought })
@@ -110,7 +122,9 @@ pub fn Report.check(self) -> checks.Findings {
     if counts_more or says_more or facts.carried is not :absent { result.verdict is :incomplete }
   }
 
-  checks.check(@pages[..@page_count()].map(page => page.facts), @was_interrupted)
+  var findings = checks.check(@pages[..@page_count()].map(page => page.facts), @was_interrupted)
+  if @book is some(book) { findings.add(book.problems()) }
+  findings
 }
 
 pub type Printer {
@@ -119,6 +133,7 @@ pub type Printer {
   open: List<Page> = [],
   // The titles on the first of those pages. They're read when the next page arrives.
   first_titles: Set<Text> = Set(),
+  book: Book? = none,
 }
   claim is_under_way(@open, @first_titles)
 
@@ -150,7 +165,7 @@ pub fn Printer.print(edit self, bytes: [u8]) -> List<Report> {
   claim are_over(result, @open)
   claim every report in result { not report.was_interrupted }
 
-  bind(edit @open, edit @first_titles, @pager.print(bytes))
+  bind(edit @open, edit @first_titles, edit @book, @pager.print(bytes))
 }
 
 // Whether a page says that it's the last, or was printed to its foot and promises no more.
@@ -198,8 +213,8 @@ pub fn Printer.finish(edit self, was_interrupted: Bool) -> List<Report> {
         and not checks.has_surely_ended(last_page(report)))
   }
 
-  var reports = bind(edit @open, edit @first_titles, @pager.eject())
-  if not @open.is_empty() { reports.push(Report { pages: replace(edit @open, []) }) }
+  var reports = bind(edit @open, edit @first_titles, edit @book, @pager.eject())
+  if not @open.is_empty() { reports.push(close(edit @open, edit @book)) }
   if was_interrupted and edit reports.last() is some(last) {
     last.was_interrupted = not checks.has_surely_ended(last.pages[last.pages.size - 1].facts)
   }
@@ -211,7 +226,12 @@ spec fn latest_page(reports: [Report], open: [Page]) -> Facts? {
   if open.last() is some(page) { page.facts } else { last_page(try reports.last()) }
 }
 
-fn bind(edit open: List<Page>, edit first_titles: Set<Text>, pages: [Page]) -> List<Report> {
+fn bind(
+  edit open: List<Page>,
+  edit first_titles: Set<Text>,
+  edit book: Book?,
+  pages: [Page],
+) -> List<Report> {
   proved require is_under_way(open, first_titles)
   claim bytes_in(result) + bytes_of(open) == bytes_of(old open) + bytes_of(pages)
   claim result.flat_map(report => report.pages) + open == old open + pages
@@ -230,14 +250,20 @@ fn bind(edit open: List<Page>, edit first_titles: Set<Text>, pages: [Page]) -> L
     if open.size == 1 { first_titles = open[0].titles() }
     if open.last() is some(previous)
         and not follows(open[0], previous.facts, page.facts, first_titles) {
-      reports.push(Report { pages: replace(edit open, []) })
+      reports.push(close(edit open, edit book))
     }
 
+    if open.is_empty() { book = Book.open(page) }
+    if edit book is some(so_far) { so_far.add(page) }
     open.push(page)
-    if checks.is_marked_last(page.facts) { reports.push(Report { pages: replace(edit open, []) }) }
+    if checks.is_marked_last(page.facts) { reports.push(close(edit open, edit book)) }
   }
 
   reports
+}
+
+inline fn close(edit open: List<Page>, edit book: Book?) -> Report {
+  Report { pages: replace(edit open, []), book: book.take() }
 }
 
 // Whether `page` belongs to the same report as the one before it. A gap in the numbers doesn't part

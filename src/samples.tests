@@ -48,3 +48,25 @@ pub fn in_columns(line: Str) -> Text {
   [date, details, debit, credit] = line.split('|').list() else return line
   "{date.pad_end(9)}{details.pad_end(24)}{debit.pad_start(12)}{credit.pad_start(12)}"
 }
+
+pub const h1 = "ACME LTD   PAGE 1; CASH BOOK"
+pub const h2 = "ACME LTD   PAGE 2; CASH BOOK"
+
+// Each page ends in a form feed. "; " parts its lines, which are set out by `in_columns`.
+pub fn cash_paper(pages: [Str]) -> Text {
+  pages
+    .map(
+      page => "{page.split_text("; ").map(line => "{in_columns(line)}\r\n").join("")}{form_feed}"
+    )
+    .join("")
+}
+
+pub const smith = "05/01/27|Smith, J|1,200.50|"
+
+// A sound cash book, unless `entries` differ from Smith's line.
+pub fn cash_book(entries: Str = smith) -> Text {
+  cash_paper([
+    "{h1}; |Brought forward|100.00|; {entries}; 05/01/27|Total Oil||30.00; |Carried forward|1,300.50|30.00",
+    "{h2}; |Total brought forward|1,300.50|30.00; 06/01/27|=Refund|(0.50)|-; |Total|1,300.00|30.00; END OF REPORT",
+  ])
+}

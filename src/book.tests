@@ -1,0 +1,92 @@
+import ./samples { cash_book, cash_layout, cash_paper, h1, h2, in_columns, reports_of, smith }
+
+// Also expects one report, which is complete just if it has no faults.
+fn faults_in(printed: Str, layout: Str = cash_layout) -> List<Text> {
+  [report] = reports_of(printed, layout) else panic("it's one report")
+  findings = report.check()
+  expect findings.verdict == if findings.problems.is_empty() { :complete } else { :incomplete }
+  findings.problems.map(problem => problem.text())
+}
+
+fn faults(pages: [Str]) -> List<Text> { faults_in(cash_paper(pages)) }
+
+test "a line that's lost, repeated, in the wrong column or a cent out is noticed" {
+  expect faults_in(cash_book()) == []
+  expect faults_in(cash_book(""))
+    == ["On page 1, Debit adds up to 100.00, but its total is 1,300.50."]
+  expect faults_in(cash_book("{smith}; {smith}"))
+    == ["On page 1, Debit adds up to 2,501.00, but its total is 1,300.50."]
+  expect faults_in(cash_book("05/01/27|Smith, J||1,200.50")) == [
+    "On page 1, Debit adds up to 100.00, but its total is 1,300.50.",
+    "On page 1, Credit adds up to 1,230.50, but its total is 30.00.",
+  ]
+
+  expect faults_in(cash_book(smith.replace("50", "51")))
+    == ["On page 1, Debit adds up to 1,300.51, but its total is 1,300.50."]
+}
+
+test "entries are added across pages, and need a total" {
+  first = "{h1}; |Pens|5.00|; |Total for Smith|5.00|"
+  expect faults([first, "{h2}; |Ink|2.00 CR|; |Total|3.00|"]) == []
+  expect faults([first]) == ["The entries on page 1 reach the end with no carried or total line."]
+}
+
+test "a sum starts again after its totals, or at a brought line" {
+  page = "{h1}; |Balance b/f|5.00|; |Pens|1.00|; @; |Totally Ink|2.00|; |TOTAL|2.00|; |Balance c/f|2.00|; END OF REPORT"
+  expect faults([page.replace("@", "|Total|6.00|")]) == []
+  expect faults([page.replace("@", "|Balance b/f|0.00|")])
+    == ["The entries on page 1 reach a brought line on page 1 with no carried or total line."]
+  expect faults([page.replace("@", "|Total|6.00|; |Total|-0.06|")])
+    == ["On page 1, Debit adds up to 6.00, but its total is -0.06."]
+}
+
+test "each amount has to be readable, and in a column" {
+  cases: List<(Text, List<Text>)> = [
+    ("|Pens at 2.50|5.00|", []),
+    ("|Pens|5.00|*****", [`On page 1, "*****" under Credit can't be read as one amount.`]),
+    ("|Pens|5.O0|0.00", [`On page 1, "5.O0" under Debit can't be read as one amount.`]),
+    (
+      " {in_columns("|Pens|5.00|")}",
+      [
+        `On page 1, "5.0" under Debit can't be read as one amount.`,
+        "On page 1, the amount 5.00 isn't wholly inside one column.",
+      ],
+    ),
+    (
+      "{in_columns("|Pens|5.00|")}  9.00",
+      ["On page 1, the amount 9.00 isn't wholly inside one column."],
+    ),
+    ("|Pens|5.00|; |Total for Smith|*****|9.00    9.00", []),
+  ]
+  (line, expected) = each(cases)
+  expect faults(["{h1}; {line}; |Total|5.00|"]) == expected
+}
+
+test "a sum may be larger than any amount" {
+  most = "92,233,720,368,547,758.07"
+  layout = "report CASH BOOK\nsum Debit 10-50\ntotal Total"
+  page = "{h1}; Pens     {most}; Ink      {most}; @Total    {most}"
+  expect faults_in(cash_paper([page.replace("@", "Refund   -{most}; ")]), layout) == []
+  expect faults_in(cash_paper([page.replace("@", "")]), layout)
+    == ["On page 1, Debit adds up to 184,467,440,737,095,516.14, but its total is {most}."]
+}
+
+test "a report is added up by its first page's layout, if that has a sum" {
+  pages = cash_paper([
+    "{h1}; |Pens|5.00|; |C/F|5.00|",
+    "DAY BOOK   PAGE 2; |B/F|5.00|; |Ink|1.00|; |Total|7.00|",
+  ])
+  expect faults_in(pages, "{cash_layout}report DAY BOOK")
+    == ["On page 2, Debit adds up to 6.00, but its total is 7.00."]
+  expect faults_in(pages, cash_layout.replace("CASH", "DAY")) == []
+  expect faults_in(pages, cash_layout.replace("sum", "text")) == []
+}
+
+test "no layout hides a missing page or a carried total that's off" {
+  layout = "{cash_layout}{each("", "skip C/F\nskip B/F\nskip ACME", "total C/F\ntotal B/F")}"
+  first = "{h1}; |Pens|5.00|; |C/F|5.00|"
+  expect faults_in(cash_paper([first, "{h2}; |B/F|5.01|; |Total|5.01|"]), layout)
+    == ["Page 1 carries forward 5.00, and page 2 brings forward 5.01."]
+  expect faults_in(cash_paper([first, "ACME LTD   PAGE 3; |B/F|5.00|; |Total|5.00|"]), layout)
+    == ["Page 2 is missing."]
+}
