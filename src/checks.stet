@@ -16,6 +16,7 @@ pub type Problem =
   | continued_to_nowhere(page: Int)
   | cut_off
   | sum_differs(page: Int, column: Text, sum_cents: i128, total_cents: i128)
+  | columns_differ(from: Int, carried: Text, to: Int, brought: Text)
   | no_total(page: Int, brought_on: Int?)
   | unreadable_cell(page: Int, column: Text, printed: Text)
   | stray_amount(page: Int, printed: Text)
@@ -211,7 +212,7 @@ fn ending_problems(pages: [Facts], was_interrupted: Bool) -> List<Problem> {
   problems
 }
 
-fn page_name(pages: [Facts], at: Int) -> Int { pages[at].number else (at + 1) }
+pub fn page_name(pages: [Facts], at: Int) -> Int { pages[at].number else (at + 1) }
 
 pub fn Problem.text(self) -> Text {
   match self {
@@ -228,6 +229,8 @@ pub fn Problem.text(self) -> Text {
     :cut_off => "Printing was cut off before the report said that it had ended."
     :sum_differs(page, column, sum, total) =>
       "On page {page}, {column} adds up to {cents_text(sum)}, but its total is {cents_text(total)}."
+    :columns_differ(from, carried, to, brought) =>
+      "Page {from} carries forward {carried}, and page {to} brings forward {brought}."
     :no_total(page, none) =>
       "The entries on page {page} reach the end with no carried or total line."
     :no_total(page, some(next)) => "The entries on page {page} reach a brought line on page {next} with no carried or total line."

@@ -356,8 +356,8 @@ fn facts_of(page: [Line], headings: Headings, is_fed_out: Bool) -> Facts {
   layout = find_layout(titled, headings.layouts)
   has_end_mark = page.any(line => line.role is :end_mark)
   ends_with_total = page.last_where(line => line.has_money)?.role is some(:total | :carried(_))
-  (brought, brought_years) = join_totals(brought_lines(page))
-  (carried, carried_years) = join_totals(carried_lines(page))
+  (brought, brought_years) = join_totals(page, brought_lines(page))
+  (carried, carried_years) = join_totals(page, carried_lines(page))
   Facts {
     heading: layout?.heading else heading?.title else "",
     lacks_heading: lacks_heading and layout is none,
@@ -401,26 +401,27 @@ fn page_count(page: [Line], number: Size?) -> Size? {
   page.first_where(line => line.label?.number == number and line.label?.of is not none)?.label?.of
 }
 
-// The totals that are brought forward at the top. Later ones, below an entry, open other accounts.
-fn brought_lines(page: [Line]) -> List<Line> {
+// Where totals are brought forward at the top. Later ones, below an entry, open other accounts.
+pub fn brought_lines(page: [Line]) -> List<Int> {
   first = page.find_where(line => line.role is :brought(_)) else return []
   size = page[first..].find_where(line => line.has_money and line.role is not :brought(_))
     else (page.size - first)
-  page[first..first + size].filter(line => line.role is :brought(_))
+  List.filled_by(size, at => first + at).filter(at => page[at].role is :brought(_))
 }
 
-fn carried_lines(page: [Line]) -> List<Line> {
+pub fn carried_lines(page: [Line]) -> List<Int> {
   last = page.find_last_where(line => line.role is :carried(_)) else return []
   entry =
     page[..last].find_last_where(line => line.has_money and line.role is not :carried(_)) else -1
-  page[entry + 1..=last].filter(line => line.role is :carried(_))
+  List.filled_by(last - entry, at => entry + 1 + at).filter(at => page[at].role is :carried(_))
 }
 
 // Also returns the years on each total's line.
-fn join_totals(carry_lines: [Line]) -> (Totals, List<Text>) {
+fn join_totals(page: [Line], carry_lines: [Int]) -> (Totals, List<Text>) {
   if carry_lines.is_empty() { return (:absent, []) }
   var all = List<Amount>(), years = List<Text>()
-  for line in carry_lines {
+  for at in carry_lines {
+    line = page[at]
     if line.role is not :brought(some(_)) | :carried(some(_)) { return (:unreadable, []) }
     if line.role is :brought(some(amounts)) | :carried(some(amounts)) { all.extend(amounts) }
     years.grow_to(all.size, line.years)

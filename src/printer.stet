@@ -1,11 +1,10 @@
 // Gathers pages into reports. It never sees where a burst begins or ends, just as paper doesn't, so
 // how the ledger divides its output can't change the reports.
-import ./book { Book }
+import ./books { Book }
 import ./checks
 import ./layouts { Layout }
 import ./lines { is_blank }
 import ./pages { Facts, Page, Pager, bytes_of }
-import ./sums
 
 pub type Report {
   pub readonly pages: List<Page>,
@@ -98,15 +97,11 @@ fn Report.page_count(self) -> Int {
   if size > 1 and @pages[size - 1].facts.is_end_sheet() { size - 1 } else { size }
 }
 
-pub spec fn adds_up(report: Report) -> Bool {
-  if report.book is some(book) { sums.adds_up(book.items, book.layout.columns.size) } else { true }
-}
-
 pub fn Report.check(self) -> checks.Findings {
   spec counted = @pages[..@page_count()].map(page => page.facts)
-  claim (result.verdict is :complete)
-    == (checks.is_sound(counted, @was_interrupted) and adds_up(self))
-  claim result.verdict is :incomplete or adds_up(self)
+  spec adds_up = if @book is some(book) { books.is_sound(book, counted) } else { true }
+  claim (result.verdict is :complete) == (checks.is_sound(counted, @was_interrupted) and adds_up)
+  claim result.verdict is :incomplete or adds_up
   claim if result.verdict is :unchecked {
     (every page in @pages { page.facts.number is none })
       and (every at in 1..counted.size { counted[at - 1].carried == counted[at].brought })
@@ -122,8 +117,9 @@ pub fn Report.check(self) -> checks.Findings {
     if counts_more or says_more or facts.carried is not :absent { result.verdict is :incomplete }
   }
 
-  var findings = checks.check(@pages[..@page_count()].map(page => page.facts), @was_interrupted)
-  if @book is some(book) { findings.add(book.problems()) }
+  checked = @pages[..@page_count()].map(page => page.facts)
+  var findings = checks.check(checked, @was_interrupted)
+  if @book is some(book) { findings.add(book.problems(checked)) }
   findings
 }
 

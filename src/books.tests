@@ -90,3 +90,27 @@ test "no layout hides a missing page or a carried total that's off" {
   expect faults_in(cash_paper([first, "ACME LTD   PAGE 3; |B/F|5.00|; |Total|5.00|"]), layout)
     == ["Page 2 is missing."]
 }
+
+test "a carried total has to be brought forward in its own column" {
+  first = "{h1}; |Pens|5.00|; |Carried forward|5.00|"
+  expect faults([first, "{h2}; |Brought forward||5.00; |Total||5.00"])
+    == ["Page 1 carries forward 5.00 under Debit, and page 2 brings forward 5.00 under Credit."]
+  expect faults([first, "{h2}; |Brought forward 5.00||; |Total|0.00|"])
+    == ["Page 1 carries forward 5.00 under Debit, and page 2 brings forward a total under Details."]
+  expect faults(["{h1}; |C/F 5.00||", "{h2}; 5.00|B/F||"]) == [
+    "Page 1 carries forward a total under Details, and page 2 brings forward a total under Date.",
+  ]
+  expect faults(["{h1}; |C/F|0.00|", "{h2}; |B/F||0.00"]) == []
+}
+
+test "an empty column's dash doesn't hide that a carried total has changed its sign" {
+  expect faults(["{h1}; |Pens|5.00|; |C/F|5.00|-", "{h2}; |B/F|-5.00|; |Total|-5.00|"])
+    == ["Page 1 carries forward 5.00 under Debit, and page 2 brings forward -5.00 under Debit."]
+}
+
+test "an account's own balances aren't compared with another page's" {
+  expect faults([
+    "{h1}; |B/F||1.00; |C/F||1.00; |B/F|5.00|; |C/F|5.00|",
+    "{h2}; |B/F|5.00|; |Total|5.00|; |B/F||2.00; |Total||2.00",
+  ]) == []
+}
