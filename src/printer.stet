@@ -86,6 +86,11 @@ pub fn Report.printed(self) -> List<u8> {
   @pages.flat_map(page => page.printed)
 }
 
+fn Report.awaits_total(self) -> Bool {
+  @book?.items.last()?.row.kind is some(:entry)
+    and not checks.has_surely_ended(@pages[@pages.size - 1].facts)
+}
+
 // An end sheet isn't counted, unless it's all there is.
 fn Report.page_count(self) -> Int {
   // Nothing with a number or other words goes unchecked.
@@ -177,8 +182,11 @@ pub fn Printer.go_quiet(edit self) -> List<Report> {
   claim bytes_in(result) + held_by(self) == held_by(old self)
   claim are_separate(result) and every report in result { not report.was_interrupted }
 
-  // A pause ends the report if its latest page may be its last, and otherwise changes nothing.
-  claim if (old @open + (old @pager).peek()).last() is some(page) and may_be_last(page.facts) {
+  // A pause ends the report if its latest page may be its last and no total is due, and otherwise
+  // changes nothing.
+  claim if (old @open + (old @pager).peek()).last() is some(page)
+      and may_be_last(page.facts)
+      and not (old self).is_total_due() {
     @open.is_empty()
       and is_blank(held_by(self))
       and result.last() is some(report)
@@ -189,7 +197,20 @@ pub fn Printer.go_quiet(edit self) -> List<Report> {
 
   unejected = @pager.peek()
   last = unejected.last() else @open.last() else return []
-  if looks_finished(last.facts) { @finish(was_interrupted: false) } else { [] }
+  if looks_finished(last.facts) and not @is_total_due() {
+    @finish(was_interrupted: false)
+  } else {
+    []
+  }
+}
+
+// Whether the report that's being printed has entries that await their total, and room for it.
+fn Printer.is_total_due(self) -> Bool {
+  if not @pager.has_layouts() { return false }  // This spares a long report the copy.
+
+  // The sheet in the printer may hold the total, or start another report.
+  var trial = copy self
+  trial.finish(was_interrupted: false).last() is some(report) and report.awaits_total()
 }
 
 // Returns every report, whether it's finished or not. Only blank paper stays behind.

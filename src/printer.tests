@@ -1,4 +1,4 @@
-import ./samples { day_book, form_feed, paper }
+import ./samples { cash_layout, cash_paper, day_book, form_feed, h1, h2, layouts_of, paper }
 
 fn summaries(reports: [Report]) -> List<Text> {
   reports.map(report => "{report.heading()}, {report.pages.size}, {report.check().verdict}")
@@ -470,4 +470,38 @@ test "a mention of a layout's heading doesn't hide that its report has lost page
   expect print_by_layouts([first, "ACME  PAGE 2 / CASH BOOK"])
     == ["INDEX, 1, complete", "CASH BOOK, 1, incomplete"]
   expect print_by_layouts([first, "INDEX  PAGE 2 / Cash book"]) == ["INDEX, 2, complete"]
+}
+
+test "a pause doesn't end a report whose entries await their total" {
+  first = "{h1}; |Pens|5.00|; |Total for Smith|5.00|"
+  cases: List<(List<Text>, List<Text>)> = [
+    ([first], []),
+    ([first, "{h2}; |Total for Jones|0.00|"], []),
+    ([first, "{h2}; |Total|5.00|"], ["CASH BOOK, 2, complete"]),
+    ([first, "{h2}; |Total|6.00|"], ["CASH BOOK, 2, incomplete"]),
+    (
+      [first, "TAX  PAGE 1; |Total for May|1.00|"],
+      ["CASH BOOK, 1, incomplete", "TAX, 1, complete"],
+    ),
+    (["{first}; END OF REPORT"], ["CASH BOOK, 1, incomplete"]),
+  ]
+  (pages, expected) = each(cases)
+  text = cash_paper(pages.map(page => page[..]))
+  var printer = Printer.new(1, layouts_of(cash_layout))
+  before_pause = printer.print(each(text[..], text.trim_suffix(form_feed)))
+  expect summaries(before_pause + printer.go_quiet()) == expected
+}
+
+test "a pause looks at the entries of a report that has only just begun" {
+  var printer = Printer.new(1, layouts_of(cash_layout))
+  pages = cash_paper(["TAX  PAGE 1", "{h1}; |Pens|5.00|; |Total for Smith|5.00|"])
+  expect printer.print(pages.trim_suffix(form_feed)).is_empty() and printer.go_quiet().is_empty()
+}
+
+test "a counted last page can still get its total, until it's fed out" {
+  page = cash_paper(["CASH BOOK   PAGE 1 OF 1; |Pens|5.00|; |Total for Smith|5.00|"])
+  var printer = Printer.new(1, layouts_of(cash_layout))
+  expect printer.print(page.trim_suffix(form_feed)).is_empty() and printer.go_quiet().is_empty()
+  (rest, verdict) = each((cash_paper(["|Total|5.00|"]), "complete"), (copy form_feed, "incomplete"))
+  expect summaries(printer.print(rest)) == ["CASH BOOK, 1, {verdict}"]
 }
