@@ -7,6 +7,7 @@ import ./checks { Verdict }
 import ./documents
 import ./pages { bytes_of }
 import ./printer { Report }
+import ./spreadsheet
 
 // A report is written here, and then moved into place whole. No heading's folder has a dot.
 const draft = ".draft"
@@ -25,6 +26,14 @@ spec fn is_named_for(path: Str, verdict: Verdict) -> Bool {
     :complete => path.bytes.last() is some('0'..='9')
     :incomplete => path.ends_with("-INCOMPLETE")
     :unchecked => path.ends_with("-UNCHECKED")
+  }
+}
+
+spec fn spreadsheet_path(verdict: Verdict) -> Str {
+  match verdict {
+    :complete => ".draft/entries.csv"
+    :incomplete => ".draft/entries-INCOMPLETE.csv"
+    :unchecked => ".draft/entries-UNCHECKED.csv"
   }
 }
 
@@ -53,6 +62,14 @@ pub fn file(archive: io.Folder, report: Report) -> Filed {
       and io.Folder.save_with(path: ".draft/report.html") returned _
   }
 
+  // So is its spreadsheet if it has columns to add up, under a name that tells the verdict too.
+  claim before io.Folder.rename_new(_, _, _, _, _) {
+    report.book is none or any io.Folder.save_with(_, path, _, _, _) returned _ {
+      path == spreadsheet_path(report.check().verdict)
+    }
+  }
+
+  claim before spreadsheet.write(written, _) { written == report.book }
   claim before documents.write_text(written, _) { written == report }
   claim before documents.write_html(written, _) { written == report }
   claim if succeeds {
@@ -73,6 +90,12 @@ pub fn file(archive: io.Folder, report: Report) -> Filed {
   archive.save_with(".draft/report.html", add => {
     documents.write_html(report, piece => add_and_yield(add, piece))
   })
+
+  if report.book is some(book) {
+    archive.save_with(".draft/entries{suffix(verdict)}.csv", add => {
+      spreadsheet.write(book, piece => add_and_yield(add, piece))
+    })
+  }
 
   folder = folder_name(report.heading())
   archive.make_folders(folder)

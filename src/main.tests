@@ -1,7 +1,9 @@
 // These tests run the real main on a simulated machine, with a scripted ledger.
 import exec { Script, ScriptStep }
 import server/scenarios { CommandResult, becomes_true, read_file, run_command, start_command }
-import ./samples { day_book, form_feed, paper }
+import ./samples {
+  cash_book, cash_layout, cash_paper, day_book, form_feed, h1, h2, in_columns, paper, smith,
+}
 
 const on = "\u{1b}[5i"
 const off = "\u{1b}[4i"
@@ -617,5 +619,138 @@ test "nothing is run without the layouts that were asked for" {
     }
 
     expect Exec.calls.is_empty()
+  })
+}
+
+// Prints the bursts 3 seconds apart, under the cash book's layout, and expects just these reports.
+fn with_cash_filed(bursts: [Text], reports: [Str], scene: fn()) {
+  with_ledger(bursts.flat_map(burst => [ScriptStep.stdout("{on}{burst}{off}"), :sleep(3s)]), () => {
+    scenarios.write_file("layouts", cash_layout)
+    expect run_command("--layouts layouts --wait 1s ledger").exit_code == 0
+    expect archived() == reports.map(report => "reports/{report}/printed.prn")
+    scene()
+  })
+}
+
+fn spreadsheets() -> List<Text> {
+  files = scenarios.main_host().edit_disk(disk => disk.files.keys())
+  files.filter(path => path.ends_with(".csv")).sorted()
+}
+
+// Expects one cash book with this mark, whose spreadsheet has these rows under its first.
+fn expect_cash_book(bursts: [Text], mark: Str, rows: [Str]) {
+  with_cash_filed(bursts, ["cash-book/0001{mark}"], () => {
+    path = "reports/cash-book/0001{mark}/entries{mark}.csv"
+    expect spreadsheets() == [path]
+    expect read_file(path)
+      == "Page,Date,Details,Debit,Credit\n{rows.map(row => "{row}\n").join("")}"
+  })
+}
+
+const smith_row = `1,05/01/27,"Smith, J",1200.50,`
+const oil_row = "1,05/01/27,Total Oil,,30.00"
+const refund_row = "2,06/01/27,'=Refund,-0.50,"
+
+test "a cash book that adds up is filed with its entries, in bold or not" {
+  bold = cash_book()
+    .split(0x0c)
+    .map(page => page.lines().map(line => "{line}\r{line}\r\n").join(""))
+    .join(form_feed)
+  expect_cash_book([each(cash_book(), bold)], "", [smith_row, oil_row, refund_row])
+}
+
+test "without its layout, a cash book is filed under its first line, with no spreadsheet" {
+  with_ledger([:stdout("{on}{cash_book()}{off}")], () => {
+    expect run_command("ledger").stderr == "deskprinter: filed reports/acme-ltd/0001\n"
+    expect spreadsheets() == []
+  })
+}
+
+test "a cash book that doesn't add up is incomplete, and so is its spreadsheet" {
+  cases: List<(Text, List<Str>)> = [
+    ("", []),
+    ("{smith}; {smith}", [smith_row, smith_row]),
+    ("05/01/27|Smith, J||1,200.50", [`1,05/01/27,"Smith, J",,1200.50`]),
+    (smith.replace("50", "51"), [`1,05/01/27,"Smith, J",1200.51,`]),
+  ]
+  (entries, rows) = each(cases)
+  expect_cash_book([cash_book(entries)], "-INCOMPLETE", rows + [oil_row, refund_row])
+}
+
+test "a sum that differs is given at the top of both documents" {
+  with_cash_filed([cash_book(smith.replace("50", "51"))], ["cash-book/0001-INCOMPLETE"], () => {
+    fault = "On page 1, Debit adds up to 1,300.51, but its total is 1,300.50."
+    expect text_of("cash-book/0001-INCOMPLETE").lines()[1..3] == ["*** {fault}", ""]
+    expect read_file("reports/cash-book/0001-INCOMPLETE/report.html")
+        ?.contains("</strong><p>{fault}</p></header>")
+      == true
+  })
+}
+
+test "a total that's brought forward in another column marks the cash book" {
+  pages = cash_paper([
+    "{h1}; |Pens|5.00|; |Carried forward|5.00|",
+    "{h2}; |Brought forward||5.00; |Total||5.00",
+  ])
+  expect_cash_book([pages], "-INCOMPLETE", ["1,,Pens,5.00,"])
+}
+
+test "entries wait for a total on a later page" {
+  first = cash_paper(["{h1}; |Pens|5.00|; |Total for Smith|5.00|"])
+  second = cash_paper(["{h2}; |Ink|2.00 CR|; |Total|3.00|"])
+  if each(true, false) {
+    bursts: List<Text> = each([first, second], [first + second])
+    expect_cash_book(bursts, "", ["1,,Pens,5.00,", "2,,Ink,-2.00,"])
+  } else {
+    expect_cash_book([first], "-INCOMPLETE", ["1,,Pens,5.00,"])
+  }
+}
+
+test "each run of entries needs its own total" {
+  (line, mark) = each(("|Total|6.00|", ""), ("|Balance b/f|0.00|", "-INCOMPLETE"))
+  page = "{h1}; |Balance b/f|5.00|; |Pens|1.00|; {line}; |Totally Ink|2.00|; |TOTAL|2.00|; |Balance c/f|2.00|; END OF REPORT"
+  expect_cash_book([cash_paper([page])], mark, ["1,,Pens,1.00,", "1,,Totally Ink,2.00,"])
+}
+
+test "an entry with an amount that's unreadable or out of place still has its row" {
+  pens = in_columns("|Pens|5.00|")
+  cases: List<(Text, Str, Str)> = [
+    ("|Pens at 2.50|5.00|", "", "1,,Pens at 2.50,5.00,"),
+    ("|Pens|5.00|*****", "-INCOMPLETE", "1,,Pens,5.00,*****"),
+    (pens.replace("5.00", " 5.00"), "-INCOMPLETE", "1,,Pens,5.0,0.00"),
+    ("{pens}  9.00", "-INCOMPLETE", "1,,Pens,5.00,"),
+  ]
+  (line, mark, row) = each(cases)
+  expect_cash_book([cash_paper(["{h1}; {line}; |Total|5.00|"])], mark, [row])
+}
+
+test "a cash book with no page numbers is unchecked, and another report has no spreadsheet" {
+  pages = cash_paper([
+    "Cash Book   06/01/27; |Pens|5.00|; |Total|5.00|; END OF REPORT",
+    "DAY BOOK   PAGE 1; |Pens|5.00|; |Total|6.00|",
+  ])
+  with_cash_filed([pages], ["cash-book/0001-UNCHECKED", "day-book/0001"], () => {
+    path = "reports/cash-book/0001-UNCHECKED/entries-UNCHECKED.csv"
+    expect spreadsheets() == [path]
+    expect read_file(path) == "Page,Date,Details,Debit,Credit\n1,,Pens,5.00,\n"
+  })
+}
+
+test "a spool is added up once the layouts can be read, and is left alone until then" {
+  with_ledger([:stdout("Menu")], () => {
+    scenarios.write_file("reports/.spool/1/unfiled.prn", cash_book(""))
+    scenarios.write_file("layouts", cash_layout.replace("46-57", "45-57"))
+    expect run_command("--layouts layouts ledger") == CommandResult {
+      exit_code: 2,
+      stderr: "deskprinter: can't read the layouts in layouts: line 5: this column overlaps Debit\n",
+    }
+
+    expect Exec.calls.is_empty() and archived() == ["reports/.spool/1/unfiled.prn"]
+    expect read_file("reports/.spool/1/unfiled.prn") == cash_book("")
+
+    scenarios.write_file("layouts", cash_layout)
+    expect run_command("--layouts layouts ledger").stderr
+      == "deskprinter: filed reports/cash-book/0001-INCOMPLETE\n"
+    expect spreadsheets() == ["reports/cash-book/0001-INCOMPLETE/entries-INCOMPLETE.csv"]
   })
 }
