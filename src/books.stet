@@ -21,24 +21,60 @@ pub type Book {
   pub readonly ends: List<Ends> = [],
 }
 
-// Returns an empty book for the report that starts with this page, if it has columns to add up.
-pub fn Book.open(first: Page) -> Book? {
-  layout = try first.facts.layout
-  if layout.columns.any(column => column.is_summed) { Book { layout } } else { none }
+// There's a book just if the first page's layout has a sum, and it has what's read from every page.
+pub spec fn is_book_of(book: Book?, pages: [Page]) -> Bool {
+  opaque
+  layout = pages.first()?.facts.layout else return book is none
+  kept = book else return every column in layout.columns { not column.is_summed }
+  kept.layout == layout
+    and (any column in layout.columns { column.is_summed })
+    and kept.items == items_on(layout, pages)
+    and kept.ends.size == pages.size
+    and every at, page in pages { reading_of(layout, page, at + 1)?.1 == kept.ends[at] }
 }
 
-pub fn Book.add(edit self, page: Page) {
+spec fn items_on(layout: Layout, pages: [Page]) -> [Item] {
+  if not 0 < pages.size <= 1 << 48 { return [] }  // No list is longer than that.
+  last = pages[pages.size - 1]
+  items_on(layout, pages[..pages.size - 1]) + (reading_of(layout, last, pages.size)?.0 else [])
+}
+
+// Adds the last of a report's pages to its book. The first page opens one if it has columns to add
+// up.
+pub fn add_last(edit book: Book?, pages: [Page]) {
+  require not pages.is_empty()
+  proved require is_book_of(book, pages[..pages.size - 1])
+  claim is_book_of(book, pages)
+
+  layout = pages[0].facts.layout else return
+  if pages.size == 1 and layout.columns.any(column => column.is_summed) { book = Book { layout } }
+  edit kept = book else return
+  (items, ends) = read_page(layout, pages[pages.size - 1], pages.size)
+  kept.items.append(items)
+  kept.ends.push(ends)
+}
+
+// It's optional for the prover's sake, to which a call that doesn't return is none.
+fn reading_of(layout: Layout, page: Page, position: Int) -> (List<Item>, Ends)? {
+  read_page(layout, page, position)
+}
+
+fn read_page(layout: Layout, page: Page, position: Int) -> (List<Item>, Ends) {
   (found, printed) = page.lines()
-  rows = List.filled_by(found.size, at => columns.read(@layout, printed[at], found[at]))
-  @ends.push(Ends {
+  rows = List.filled_by(found.size, at => columns.read(layout, printed[at], found[at]))
+  ends = Ends {
     brought: placed_on(rows, pages.brought_lines(found)),
     carried: placed_on(rows, pages.carried_lines(found)),
-  })
-
-  name = page.facts.number else @ends.size
-  for line in take rows {
-    if take line is some(row) { @items.push(Item { page: name, row }) }
   }
+
+  var items = List<Item>()
+  for line in take rows {
+    if take line is some(row) {
+      items.push(Item { page: page.facts.number else position, row })
+    }
+  }
+
+  (items, ends)
 }
 
 fn placed_on(rows: [Row?], carry_lines: [Int]) -> List<Placed> {

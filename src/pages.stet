@@ -83,8 +83,6 @@ pub fn Pager.new(heading_line: Int, known: [Layout] = []) -> Pager {
   }
 }
 
-pub fn Pager.has_layouts(self) -> Bool { not @headings.layouts.is_empty() }
-
 // Returns the pages that form feeds in these bytes have finished.
 pub fn Pager.print(edit self, bytes: [u8]) -> List<Page> {
   claim bytes_of(result) + @pending == old @pending + bytes

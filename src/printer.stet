@@ -1,6 +1,6 @@
 // Gathers pages into reports. It never sees where a burst begins or ends, just as paper doesn't, so
 // how the ledger divides its output can't change the reports.
-import ./books { Book }
+import ./books { Book, is_book_of }
 import ./checks
 import ./layouts { Layout }
 import ./lines { is_blank }
@@ -12,7 +12,7 @@ pub type Report {
   pub readonly book: Book?,
   pub readonly was_interrupted: Bool = false,
 } where not pages.is_empty()
-  claim is_one_report(@pages)
+  claim is_one_report(@pages) and is_book_of(@book, @pages)
 
 // Whether `page` belongs to the report that began with `first` and has got as far as `previous`.
 pub spec fn belongs(first: Page, previous: Facts, page: Facts) -> Bool {
@@ -106,13 +106,17 @@ pub fn Report.check(self) -> checks.Findings {
   spec counted = @pages[..@page_count()].map(page => page.facts)
   spec adds_up = if @book is some(book) { books.is_sound(book, counted) } else { true }
   claim (result.verdict is :complete) == (checks.is_sound(counted, @was_interrupted) and adds_up)
-  claim result.verdict is :incomplete or adds_up
   claim if result.verdict is :unchecked {
     (every page in @pages { page.facts.number is none })
       and (every at in 1..counted.size { counted[at - 1].carried == counted[at].brought })
       and (every at in 1..counted.size { checks.years_agree(counted[at - 1], counted[at]) })
       and (counted.last() is some(last) and (last.has_end_mark or not last.ends_with_continued))
   }
+
+  // A layout only ever adds to the faults that would be found without it.
+  spec without_sums = checks.check(counted, @was_interrupted)
+  claim without_sums.problems.is_prefix_of(result.problems)
+  claim result.verdict == if adds_up { without_sums.verdict } else { :incomplete }
 
   // An end sheet never stands in for a page that was promised.
   claim if @pages.last_items(2) is [page, sheet] and sheet.facts.is_end_sheet() {
@@ -136,7 +140,7 @@ pub type Printer {
   first_titles: Set<Text> = Set(),
   book: Book? = none,
 }
-  claim is_under_way(@open, @first_titles)
+  claim is_under_way(@open, @first_titles) and is_book_of(@book, @open)
 
 spec fn is_under_way(open: [Page], first_titles: Set<Text>) -> Bool {
   last = open.last() else return true
@@ -195,6 +199,11 @@ pub fn Printer.go_quiet(edit self) -> List<Report> {
     result.is_empty() and identical(self, old self)
   }
 
+  // It never files entries whose total could still come.
+  claim if result.last() is some(report) and report.book?.items.last()?.row.kind is some(:entry) {
+    checks.has_surely_ended(last_page(report))
+  }
+
   unejected = @pager.peek()
   last = unejected.last() else @open.last() else return []
   if looks_finished(last.facts) and not @is_total_due() {
@@ -206,7 +215,8 @@ pub fn Printer.go_quiet(edit self) -> List<Report> {
 
 // Whether the report that's being printed has entries that await their total, and room for it.
 fn Printer.is_total_due(self) -> Bool {
-  if not @pager.has_layouts() { return false }  // This spares a long report the copy.
+  // This spares a long report with no sums the copy.
+  if @book is none and @pager.peek().all(page => page.facts.layout is none) { return false }
 
   // The sheet in the printer may hold the total, or start another report.
   var trial = copy self
@@ -217,6 +227,10 @@ fn Printer.is_total_due(self) -> Bool {
 pub fn Printer.finish(edit self, was_interrupted: Bool) -> List<Report> {
   claim bytes_in(result) + held_by(self) == held_by(old self)
   claim @open.is_empty() and is_blank(held_by(self))
+  claim if has_no_sums(old @book, (old @pager).peek()) {
+    every report in result { report.book is none }
+  }
+
   claim are_separate(result)
   claim if (old @open + (old @pager).peek()).last() is some(page) {
     result.last() is some(report) and last_page(report) == page.facts
@@ -239,6 +253,10 @@ pub fn Printer.finish(edit self, was_interrupted: Bool) -> List<Report> {
   reports
 }
 
+pub spec fn has_no_sums(book: Book?, coming: [Page]) -> Bool {
+  book is none and every page in coming { page.facts.layout is none }
+}
+
 spec fn latest_page(reports: [Report], open: [Page]) -> Facts? {
   if open.last() is some(page) { page.facts } else { last_page(try reports.last()) }
 }
@@ -249,18 +267,26 @@ fn bind(
   edit book: Book?,
   pages: [Page],
 ) -> List<Report> {
-  proved require is_under_way(open, first_titles)
+  proved require is_under_way(open, first_titles) and is_book_of(book, open)
   claim bytes_in(result) + bytes_of(open) == bytes_of(old open) + bytes_of(pages)
   claim result.flat_map(report => report.pages) + open == old open + pages
-  claim is_under_way(open, first_titles) and are_over(result, open)
+  claim is_under_way(open, first_titles) and are_over(result, open) and is_book_of(book, open)
   claim latest_page(result, open) == (old open + pages).last()?.facts
   claim every report in result { not report.was_interrupted }
+  claim if has_no_sums(old book, pages) {
+    book is none and every report in result { report.book is none }
+  }
 
   var reports = List<Report>()
   for at, page in pages {
     invariant bytes_in(reports) + bytes_of(open) == bytes_of(old open) + bytes_of(pages[..at])
     invariant reports.flat_map(report => report.pages) + open == old open + pages[..at]
     invariant is_under_way(open, first_titles) and are_over(reports, open)
+    invariant is_book_of(book, open)
+    invariant if has_no_sums(old book, pages) {
+      book is none and every report in reports { report.book is none }
+    }
+
     invariant every report in reports { not report.was_interrupted }
     invariant latest_page(reports, open) == (old open + pages[..at]).last()?.facts
 
@@ -270,16 +296,17 @@ fn bind(
       reports.push(close(edit open, edit book))
     }
 
-    if open.is_empty() { book = Book.open(page) }
-    if edit book is some(so_far) { so_far.add(page) }
     open.push(page)
+    books.add_last(edit book, open)
     if checks.is_marked_last(page.facts) { reports.push(close(edit open, edit book)) }
   }
 
   reports
 }
 
-inline fn close(edit open: List<Page>, edit book: Book?) -> Report {
+fn close(edit open: List<Page>, edit book: Book?) -> Report {
+  proved require not open.is_empty() and is_one_report(open) and is_book_of(book, open)
+
   Report { pages: replace(edit open, []), book: book.take() }
 }
 

@@ -38,12 +38,13 @@ pub spec fn has_its_totals(items: [Item]) -> Bool {
   }
 }
 
+spec fn is_right(items: [Item], at: Int, column: Int) -> Bool {
+  items[at].row.kind is :brought | :entry
+    or cents_in(items[at], column) == sum_after(items[..at], column)
+}
+
 pub spec fn totals_are_right(items: [Item], column: Int) -> Bool {
-  every at, item in items {
-    if item.row.kind is :carried | :total {
-      cents_in(item, column) == sum_after(items[..at], column)
-    }
-  }
+  every at in 0..items.size { is_right(items, at, column) }
 }
 
 // What "adds up" means, in the clerk's terms.
@@ -51,6 +52,80 @@ pub spec fn adds_up(items: [Item], column_count: Int) -> Bool {
   is_legible(items)
     and has_its_totals(items)
     and every column in 0..column_count { totals_are_right(items, column) }
+}
+
+// Whether the line at `end` is a total, and is in each column just what the lines from `start` come
+// to. Those are all entries, but for a first that may be brought forward.
+pub spec fn is_totaled(items: [Item], start: Int, end: Int, column_count: Int) -> Bool {
+  0 <= start <= end < items.size
+    and items[end].row.kind is :carried | :total
+    and (every at in start..end {
+      items[at].row.kind is :entry or (at == start and items[at].row.kind is :brought)
+    })
+    and every column in 0..column_count {
+      cents_in(items[end], column) == items[start..end].sum(item => cents_in(item, column))
+    }
+}
+
+// No entry escapes: each is part of a total that's right to the cent.
+pub proof fn each_entry_is_totaled(items: [Item], column_count: Int, entry: Size) {
+  require adds_up(items, column_count), entry < items.size, items[entry].row.kind is :entry
+  claim run_start(items, entry) <= entry < run_end(items, entry)
+  claim is_totaled(items, run_start(items, entry), run_end(items, entry), column_count)
+
+  spec start = run_start(items, entry)
+  spec end = run_end(items, entry)
+  prove every column in 0..column_count {
+    sum_after(items[..end], column) == items[start..end].sum(item => cents_in(item, column))
+  } by {
+    run_adds_up(items, start, end, column)
+  }
+}
+
+// The first of the entries that lead up to this one, or the brought line just before them.
+pub spec fn run_start(items: [Item], at: Int) -> Int {
+  claim if 0 <= at < items.size and items[at].row.kind is :entry {
+    0 <= result <= at
+      and opens_run(items, result)
+      and every later in result + 1..=at { items[later].row.kind is :entry }
+  }
+
+  decreases at
+
+  if not 0 < at < items.size { return at }
+  match items[at - 1].row.kind {
+    :entry => run_start(items, at - 1)
+    :brought => at - 1
+    :carried | :total => at
+  }
+}
+
+spec fn opens_run(items: [Item], at: Int) -> Bool {
+  items[at].row.kind is :brought
+    or (items[at].row.kind is :entry and (at == 0 or items[at - 1].row.kind is :carried | :total))
+}
+
+// The first line from this one on that isn't an entry.
+pub spec fn run_end(items: [Item], at: Int) -> Int {
+  claim if 0 <= at <= items.size {
+    at <= result <= items.size
+      and (every earlier in at..result { items[earlier].row.kind is :entry })
+      and (result == items.size or items[result].row.kind is not :entry)
+  }
+
+  decreases items.size - at
+
+  if 0 <= at < items.size and items[at].row.kind is :entry { run_end(items, at + 1) } else { at }
+}
+
+proof fn run_adds_up(items: [Item], start: Int, end: Int, column: Int) {
+  require 0 <= start < end <= items.size, opens_run(items, start)
+  require every at in start + 1..end { items[at].row.kind is :entry }
+  claim sum_after(items[..end], column) == items[start..end].sum(item => cents_in(item, column))
+
+  decreases end
+
+  if end > start + 1 { run_adds_up(items, start, end - 1, column) }
 }
 
 pub fn problems(items: [Item], layout: [Column]) -> List<Problem> {
@@ -110,6 +185,14 @@ fn sum_problems(items: [Item], column: Int, name: Str) -> List<Problem> {
   // After a cell that can't be read, the sum is unknown until it starts again.
   var found = List<Problem>(), sum: i128? = 0
   for at, item in items {
+    invariant if is_legible(items) {
+      sum is some(added) and added == sum_after(items[..at], column)
+    }
+
+    invariant if is_legible(items) {
+      found.is_empty() == every earlier in 0..at { is_right(items, earlier, column) }
+    }
+
     cell = item.row.cells[column]
     if closes(item.row.kind) {
       if sum is some(added) and cents_of(cell) is some(total) and added != total {
