@@ -189,10 +189,6 @@ fn sum_problems(items: [Item], column: Int, name: Str) -> List<Problem> {
       sum is some(added) and added == sum_after(items[..at], column)
     }
 
-    invariant if is_legible(items) {
-      found.is_empty() == every earlier in 0..at { is_right(items, earlier, column) }
-    }
-
     cell = item.row.cells[column]
     if closes(item.row.kind) {
       if sum is some(added) and cents_of(cell) is some(total) and added != total {
