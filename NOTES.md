@@ -33,17 +33,18 @@
   `TO`, `FROM`, `ON` or `SEE`. On a line with an amount, it has to end the line, in its own column.
   The count may be in the footer alone, and may have commas, touch its `OF`, be in round brackets
   with it, or be followed by punctuation.
-- A footer may repeat the header's number. Rules, dates, carried totals, "continued" and the end mark
-  may come under it, and so may other words if only the footer has the number alone on its line.
+- A footer may repeat the header's number. Rules, dates, carried totals, "continued" and the end
+  mark may come under it, and so may other words if only the footer has the number alone on its
+  line.
 - A line that repeats its page's number, with no amount or page number between it and the form feed,
   is a footer whatever words follow, unless an end mark comes above it on that page.
 - Stars, `|`, `!`, box-drawing characters and no-break spaces part words, as a space does.
 - A heading leaves out page numbers, dates, times, "continued" and "continued from page 1". With
   none, it's `untitled`.
 - A date is `06/01/27`, `2027-01-06`, `06-JAN-27`, `6 JAN 2027`, `JANUARY 6, 2027` or `06JAN27`, in
-  brackets or not. The month is English, in full, its first three letters or `SEPT`, in any case, and
-  the year has two or four digits. Where spaces part them, the day may end in `ST`, `ND`, `RD` or
-  `TH`, and a comma before the year is optional. A weekday just before a date, in full or three
+  brackets or not. The month is English, in full, its first three letters or `SEPT`, in any case,
+  and the year has two or four digits. Where spaces part them, the day may end in `ST`, `ND`, `RD`
+  or `TH`, and a comma before the year is optional. A weekday just before a date, in full or three
   letters, goes with it, as do the labels `RUN`, `DATE`, `TIME` and `PRINTED`.
 - `1/ 6/27`, `JAN-06-27`, `2027-01-06T14:35` and `JAN 6 14:35:33 GMT 2027` are dates too. Three
   numbers that can't be a day, a month and a year, such as `10-20-300`, stay in a heading. So do

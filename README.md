@@ -7,21 +7,24 @@ pseudo-terminal, and the clerk works as usual. What the ledger sends between `ES
 ## Running it
 
     stet release -o out/deskprinter
-    out/deskprinter demo/ledger.sh
+    out/deskprinter --layouts demo/layouts.txt demo/ledger.sh
 
-That's a stand-in ledger. Print its reports with 1, 2 and 3, and quit with q. You then have:
+That's a stand-in ledger. Print its reports with 1 to 4, and quit with q. You then have:
 
     reports/day-book/0001/report.txt     plain text, with the overprinting resolved
     reports/day-book/0001/report.html    the same, with its bold and underlining
     reports/day-book/0001/printed.prn    the bytes that the printer got
+    reports/day-book/0001/entries.csv    its entries, for a spreadsheet
     reports/day-book/0002-INCOMPLETE/    a page is missing, as the top of its report says
     reports/day-book/0003-INCOMPLETE/    a carried total is a cent out
+    reports/day-book/0004-INCOMPLETE/    a line is lost, so the entries don't add up
 
 A report with no page numbers is marked `-UNCHECKED`. Options go before the program's name:
 
 | Option | |
 |-|-|
 | `--reports FOLDER` | Where to file reports, if not in `./reports`. Several sessions can share it. |
+| `--layouts FILE` | Your reports' headings and columns, for adding up their entries. |
 | `--heading-line N` | Which line of a page is its heading. Use 2 if the company's name comes first. |
 | `--wait TIME` | The pause, 30s by default, that ends a report which looks finished but doesn't say so. Only time with the printer off and the screen not stalled counts. |
 
@@ -30,14 +33,69 @@ pages are kept in `reports/.spool`, so after a crash or a failure to file, the n
 them. If even that can't be written, the report is shown on the screen at the end.
 
 The exit code is the ledger's, or 128 plus a signal's number. It's 125 if reports couldn't be filed
-or the screen was lost, 126 or 127 if the ledger couldn't be run, and 2 for a wrong option.
-NOTES.md lists the wording that's recognized on a page, and the open questions.
+or the screen was lost, 126 or 127 if the ledger couldn't be run, and 2 for a wrong option or
+layout. NOTES.md lists the wording that's recognized on a page, and the open questions.
+
+## Layouts
+A file of layouts describes any number of reports. The demo's is:
+
+    # The day book that demo/ledger.sh prints.
+    report DAY BOOK
+    text Details 1-32
+    sum Amount 33-44
+    total Total
+
+| Line | |
+|-|-|
+| `report HEADING` | Starts a layout. If one of a page's first three lines of words reads so, in any case, it's that page's heading, whatever `--heading-line` says. The highest such line wins, and a report uses its first page's layout. |
+| `text NAME 1-32` | A column, by its first and last character once overprinting is resolved. Columns can't overlap. |
+| `sum NAME 33-44` | A column to add up. A layout with none only sets the heading. |
+| `total WORDS` | Whole words that start a total line, in any case and spacing. It may repeat. |
+| `skip WORDS` | The same, for a line to leave out, as in `skip Total for`. The longest match wins, and `total` wins a tie. |
+
+Blank lines and those that start with `#` are ignored. If the file can't be read or a line is at
+fault, nothing is run or recovered.
+
+Only lines that hold an amount with cents count. Any that isn't brought, carried, a total or skipped
+is an entry. Each `sum` column starts from a brought line or from zero, and adds the entries, across
+pages, up to a carried or total line, which must equal it. So must any further one before the next
+entry or brought line, where the sum starts again. A blank cell or a lone `-` is zero, and `CR` or
+`OD` reverses a sign. The report is incomplete, and its top gives the page, if:
+- a sum differs;
+- a carried total is brought forward in another column;
+- entries reach a brought line or the end with no carried or total line, which a pause waits for;
+- on a line that counts and isn't skipped, a `sum` cell isn't one amount, or an amount with cents
+  isn't wholly inside one column.
+
+Such a report is filed with entries.csv, which takes the folder's mark, as in
+entries-INCOMPLETE.csv. It's in UTF-8, and has a row for each entry, with its page's number or else
+its position:
+
+    Page,Details,Amount
+    1,Invoice 101,950.00
+
+A `sum` cell is written as in `-1234.50`, or left empty. Other cells are as printed, but one that
+starts with `=`, `+`, `-` or `@` and isn't an amount gets an apostrophe, so that it can't run.
+
+### What adding up can't catch
+- Mistakes that cancel out within one total, such as a lost entry and its lost reversal, or a lost
+  or repeated entry of zero.
+- Entries that are lost or repeated together with their total, or are out of order.
+- Anything wrong in a `text` column, even a running balance, or in an opening balance.
+- An entry that the ledger itself left out of both the lines and the total.
+- Anything on a skipped line, or on one with no cents. Neither is added up or put in the
+  spreadsheet, so if it's really an entry, only the total can show that.
+- A report whose heading isn't found on its first page. It's filed as if it had no layout, with no
+  spreadsheet.
+
+A sound report is marked incomplete if it has a grand total after its subtotals, or a running total
+that isn't brought forward, since each sum starts again after a total. `skip` one kind or the other.
 
 ## What "complete" doesn't show
-It means that no fault was found in the page numbers or the carried totals, and that the last page
-promises no more.
-- It doesn't show that the entries add up. Totals are only compared from one page to the next, so
-  one that's wrong in the same way on both pages passes.
+It means that no fault was found in the page numbers, the carried totals or any `sum` columns, and
+that the last page promises no more.
+- With no `sum` columns, it doesn't show that the entries add up. Totals are then only compared from
+  one page to the next, so one that's wrong in the same way on both pages passes.
 - It doesn't show that the last page arrived, unless that's marked, as by `PAGE 3 OF 3` or
   `END OF REPORT`. Pages lost after one with no "of N", carried total or "continued" go unnoticed,
   even if a sheet with only the end mark follows.
@@ -63,11 +121,16 @@ A faulty report can be filed as complete in each of these cases.
   no form feed follows, unless its number is alone on its line. That tears the report, and its top
   may be filed as complete. Taking it for a footer would join two reports with no form feed between.
 - **An overflowed field that keeps its punctuation,** as `**,***.**` does, passes beside a carried
-  total that can be read. Only one that's all `*` or `#` is noticed.
+  total that can be read, unless it's in a `sum` column. Only one that's all `*` or `#` is noticed.
 - **An entry that ends in `PAGE 2`,** in its own column, starts a page even between form feeds. So
   it tears the report, or stands in for a lost page 2.
-- **A total's column** isn't compared, so 5.00 carried as a debit and brought as a credit passes if
-  only the column shows that. Totals on an unlabeled second line aren't compared at all.
+- **A total's column** isn't compared without `sum` columns, so 5.00 carried as a debit and brought
+  as a credit passes if only the column shows that. Totals on an unlabeled second line aren't
+  compared at all.
+- **A layout's heading** is taken at its word. Two reports that share it are told apart only by
+  their page numbers, whatever is above it. And as a subheading at the top of another report's later
+  page, it may tear that report, as NOTES.md's open questions say. With no page numbers, a later
+  page that lacks the heading joins only by a carried total.
 - **Other wordings** than those in NOTES.md promise no page, label no total and mark no side.
 - **Other printer commands** than the common ANSI, PCL and Epson ones, such as `ESC # 6`, show as
   text, and a setting of 10 to 12 in one ends a line or a page. And on a raw terminal, a bare line
@@ -109,7 +172,7 @@ tested. The rule numbers are those of NOTES.md.
   any "of N", each brings forward just what the one before carried, with no other short year beside
   it, the last either says that it's the last or carries nothing, it doesn't stop at "continued" on
   a page that isn't marked as the last, and any interruption came after its end mark or after its
-  counted last page was fed out.
+  counted last page was fed out. One with `sum` columns also has to add up, as below.
 - With page numbers or without, it's incomplete if a carried total or its short year differs, if an
   unmarked last page carries a total or says "continued", or if it's interrupted partway down a page
   with no end mark.
@@ -123,8 +186,26 @@ tested. The rule numbers are those of NOTES.md.
   any of their pages or a line of totals, or have a total that's a cent out, has overflowed, or has
   the wrong sign, side or year.
 
+**Entries add up (rules 9 and 10).**
+- A report is added up just if its first page's layout has a `sum` column, and then all that's read
+  from each of its pages is used, once and in order.
+- Given what was read, such a report adds up exactly when its `sum` cells are readable, its amounts
+  are in columns, its entries all reach a carried or total line, each of those lines equals its
+  sums, and each total that's carried to the next page keeps its column. Otherwise it's incomplete.
+- If it adds up, each entry is in an unbroken run of entries, perhaps after a brought line, that
+  comes to the carried or total line just under it, to the cent and in every column.
+- The spreadsheet has a row for each entry, once and in order, and no other but its first. It's
+  saved before the report is filed, under a name with the verdict's mark.
+- Adding up takes away none of the faults that are found in a report's page numbers and carried
+  totals, and no `total` or `skip` changes or hides a brought or carried line that has cents.
+- Only tested: reading the file of layouts, finding a page's layout, telling which lines count and
+  which are totals, reading their cells, how a row is written, and putting the rows in the file. For
+  that, books are drawn in many layouts, and have an entry lost, repeated, a cent out or in the
+  other column. Which pages join under a layout's heading is covered by rule 5's part, and by
+  Limits.
+
 **Originals stay (rule 4).**
-- Filing a report writes and removes files only in a draft folder, and once its three files are
+- Filing a report writes and removes files only in a draft folder, and once its files are
   saved, moves that into place by a rename that refuses to replace anything.
 - Only filing and the spool write or remove files, which the compiler checks. That the spool's
   writes stay in its own folder is only tested.
@@ -133,14 +214,15 @@ tested. The rule numbers are those of NOTES.md.
 - Given what was read from them, a page joins the open report exactly when the rules in NOTES.md say
   that it should. No report has a page 1 after its first page, or any page after its end mark.
 - A pause ends the open report exactly when its latest page is marked as the last, or was printed
-  to its foot and promises no more. Otherwise it leaves the pages as they are.
+  to its foot and promises no more, and no entries await a total. Those hold it open unless it has
+  an end mark, or its counted last page was fed out. Otherwise a pause leaves the pages as they are.
 - An interruption marks only the last report, and not one that has an end mark, or whose counted
   last page was fed out.
-- Only tested: where pages end, reading their headings, footers and end marks, timing the pause so
-  that a stalled screen or a printer that's on doesn't count, and telling that a session was
-  interrupted. In a drawn session, the exact split is expected except where a first page is lost, or
-  in the two mixed layouts under Limits. In one of those, it lets a page 1 be filed alone as
-  complete.
+- Only tested: where pages end, reading their headings, footers and end marks, that a report with
+  `sum` columns is held open only while a total is due, timing the pause so that a stalled screen or
+  a printer that's on doesn't count, and telling that a session was interrupted. In a drawn session,
+  the exact split is expected except where a first page is lost, or in the two mixed layouts under
+  Limits. In one of those, it lets a page 1 be filed alone as complete.
 
 ## What else is only tested
 - Bold and underlining, the pages of report.html, and leaving dates out of headings (rule 8).
@@ -150,3 +232,4 @@ tested. The rule numbers are those of NOTES.md.
 - Keys, signals, window sizes, a stalled screen, working while filing waits, and restoring the
   terminal (rule 6), on a real pseudo-terminal.
 - Two reports of 10,000 pages, 40 MB in all, which take about 5 seconds and 55 MB of memory.
+  Adding one up, with its 500,000 entries, takes about twice as long as filing it, and 130 MB.
