@@ -215,6 +215,8 @@ pub fn Printer.go_quiet(edit self) -> List<Report> {
 
 // Whether the report that's being printed has entries that await their total, and room for it.
 fn Printer.is_total_due(self) -> Bool {
+  claim if has_no_sums(@book, @pager.peek()) { not result }
+
   // This spares a long report with no sums the copy.
   if @book is none and @pager.peek().all(page => page.facts.layout is none) { return false }
 
