@@ -81,6 +81,8 @@ starts with `=`, `+`, `-` or `@` and isn't an amount gets an apostrophe, so that
 - Mistakes that cancel out within one total, such as a lost entry and its lost reversal, or a lost
   or repeated entry of zero.
 - Entries that are lost or repeated together with their total, or are out of order.
+- The loss of all the entries between two totals that are equal, as two months' rent may be. The
+  second total then passes for a repeat of the first.
 - Anything wrong in a `text` column, even a running balance, or in an opening balance.
 - An entry that the ledger itself left out of both the lines and the total.
 - Anything on a skipped line, or on one with no cents. Neither is added up or put in the

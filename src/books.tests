@@ -114,3 +114,9 @@ test "an account's own balances aren't compared with another page's" {
     "{h2}; |B/F|5.00|; |Total|5.00|; |B/F||2.00; |Total||2.00",
   ]) == []
 }
+
+test "a total whose entries are all lost passes only if it equals the total before it" {
+  expect faults(["{h1}; |Pens||0.01; |Total||0.01; |Total||0.01"]) == []
+  expect faults(["{h1}; |Pens||0.01; |Total||0.01; |Total||0.02"])
+    == ["On page 1, Credit adds up to 0.01, but its total is 0.02."]
+}

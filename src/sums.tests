@@ -76,15 +76,20 @@ fn rows_of(report: Report) -> List<Text> {
 type Step = debit(Cents) | credit(Cents) | subtotal | total | account(Cents) | new_page | carry
 type Steps = List<Step> where it.size <= 16
 
-data Entry { page: Int, line: Text, row: Text, cents: Int }
+// `repeats_total` means that it's alone between two totals that are equal. If it's lost, the second
+// passes for a further total of the entries before.
+data Entry { page: Int, line: Text, row: Text, cents: Int, repeats_total: Bool }
 
 // Returns a sound book's pages, and its entries.
 fn Style.draw(self, steps: [Step]) -> (List<Text>, List<Entry>) {
   var pages: List<Text> = [""], entries = List<Entry>(), debit = 0, credit = 0, is_closed = false
+  var is_after_entry = false
   for at, step in steps + [:total] {
     page = pages.size - 1
     match step {
       :debit(cents) | :credit(cents) => {
+        closed_at = if is_closed { some((debit, credit)) } else { none }
+        if is_after_entry { entries[entries.size - 1].repeats_total = false }
         if is_closed { (debit, credit, is_closed) = (0, 0, false) }
         name = "Invoice {at}"
         (line, cells) = if step is :debit(_) {
@@ -96,7 +101,13 @@ fn Style.draw(self, steps: [Step]) -> (List<Text>, List<Entry>) {
         }
 
         pages[page].add(line)
-        entries.push(Entry { page, line, row: "{page + 1},{name},{cells}", cents })
+        entries.push(Entry {
+          page,
+          line,
+          row: "{page + 1},{name},{cells}",
+          cents,
+          repeats_total: closed_at == (debit, credit),
+        })
       }
       :subtotal => pages[page].add(@line("Total for Smith", 123, none))
       :total => {
@@ -121,6 +132,8 @@ fn Style.draw(self, steps: [Step]) -> (List<Text>, List<Entry>) {
         is_closed = false
       }
     }
+
+    if step is not :subtotal | :new_page { is_after_entry = step is :debit(_) | :credit(_) }
   }
 
   (pages, entries)
@@ -154,7 +167,9 @@ test "it's incomplete if any entry is lost, repeated, a cent out or in the other
     ] {
       var damaged = copy pages
       damaged[entry.page] = pages[entry.page].replace(entry.line, wrong)
-      expect (wrong, style.report(damaged).check().verdict) == (wrong, :incomplete)
+      is_hidden = wrong.is_empty() and entry.repeats_total
+      expect (wrong, style.report(damaged).check().verdict)
+        == (wrong, if is_hidden { :complete } else { :incomplete })
     }
   }
 }
