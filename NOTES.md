@@ -1,12 +1,9 @@
 # Notes
 
 ## Open questions
-- **Does a report print a grand total after its subtotals?** Each sum starts again after a total, so
-  a grand total only has to equal the last subtotal, and marks the report. Until that's settled,
-  `skip` the subtotals or the grand total, which then goes unchecked.
-- **Can a layout's heading be a subheading of another report?** Among a later page's first three
-  lines, it starts a report unless page 1 has it too or the totals are carried. The rest is then
-  incomplete, but the pages before it may be filed as complete.
+- **Should an alert's title outlast the session?** The ticket doesn't say, and by rule 6 I get my
+  terminal back as it was. So the title is put back when the session ends and the reports are
+  listed.
 
 ## Rules that must always hold
 1. Everything that the ledger sends shows up on my screen or in a report, once and in order, even
@@ -23,6 +20,8 @@
 9. A report with `sum` columns is complete only if each entry is in its spreadsheet once, in order,
    and is part of a total that's right to the cent.
 10. A layout never hides a missing page or a carried total that's off.
+11. I'm alerted only to a report that's really filed as incomplete, and never twice to the same one.
+12. Alerts change nothing that's filed.
 
 ## Other rules
 - Only `ESC [ 5 i` and `ESC [ 4 i` switch the printer.
@@ -106,8 +105,8 @@
   and its last page has a form feed, an end mark or a closing `TOTAL`. That pause is 30 seconds by
   default, and pages that come after it are filed as another report.
 - Only time with the printer off and the screen not stalled counts toward that pause, and it adds up
-  from the last byte printed. The screen is stalled while it hasn't taken what it was sent, and from
-  Ctrl-S to Ctrl-Q if the ledger's terminal stops for those.
+  from the last byte printed. The screen is stalled while it hasn't taken the ledger's output, and
+  from Ctrl-S to Ctrl-Q if the ledger's terminal stops for those.
 - If the session ends with the printer on, by a signal or with an exit code other than 0, the report
   that's open is incomplete, unless it has an end mark, or a form feed after `PAGE 3 OF 3`. So is
   one recovered after a crash.
@@ -155,3 +154,16 @@
   `PAGE 3 OF 3`. It's filed as incomplete.
 - The spreadsheet's rows end in a line feed, and it has no byte-order mark. A column's name gets an
   apostrophe as a cell does.
+
+### Alerts
+- Each report that's filed as incomplete while the ledger runs gets one, in the order of filing.
+  It's sent at once, even while the printer is on or after Ctrl-S.
+- By rule 1, an alert never lands inside one of the ledger's escape sequences or UTF-8 characters.
+  It waits until a piece of output ends outside them, or the ledger ends. If the last character
+  outside ASCII wasn't UTF-8, the next isn't waited for, since it may be whole in Latin-1.
+- `ESC [ 22 ; 2 t` saves the window's title just before the first alert, and `ESC [ 23 ; 2 t` puts
+  it back at the end. A session with no alerts sends neither.
+- An alert that the screen hasn't taken doesn't hold up printing, or stop a pause from counting.
+  Once the ledger's output is over, the screen gets 3 seconds to take what's left.
+- If an alert can't be written, no more are sent. That alone doesn't end the session or change its
+  exit code.

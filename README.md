@@ -90,9 +90,6 @@ starts with `=`, `+`, `-` or `@` and isn't an amount gets an apostrophe, so that
 - A report whose heading isn't found on its first page. It's filed as if it had no layout, with no
   spreadsheet.
 
-A sound report is marked incomplete if it has a grand total after its subtotals, or a running total
-that isn't brought forward, since each sum starts again after a total. `skip` one kind or the other.
-
 ## What "complete" doesn't show
 It means that no fault was found in the page numbers, the carried totals or any `sum` columns, and
 that the last page promises no more.
@@ -130,15 +127,23 @@ A faulty report can be filed as complete in each of these cases.
   as a credit passes if only the column shows that. Totals on an unlabeled second line aren't
   compared at all.
 - **A layout's heading** is taken at its word. Two reports that share it are told apart only by
-  their page numbers, whatever is above it. And as a subheading at the top of another report's later
-  page, it may tear that report, as NOTES.md's open questions say. With no page numbers, a later
-  page that lacks the heading joins only by a carried total.
+  their page numbers, whatever is above it. With no page numbers, a later page that lacks the
+  heading joins only by a carried total.
+- **A layout's heading as a subheading** of another report, among a later page's first three lines,
+  starts a report unless page 1 has it too or the totals are carried. The rest is then incomplete,
+  but the pages before it may be filed as complete. Giving the other report a layout of its own
+  stops the subheading from tearing it, so long as its own heading is higher on that page.
 - **Other wordings** than those in NOTES.md promise no page, label no total and mark no side.
 - **Other printer commands** than the common ANSI, PCL and Epson ones, such as `ESC # 6`, show as
   text, and a setting of 10 to 12 in one ends a line or a page. And on a raw terminal, a bare line
   feed just after a setting of 13 doesn't end its line.
 - **The spool doesn't remember pauses.** Two reports that only a pause had parted, and that couldn't
   be filed, may be recovered as one, under the first one's heading.
+
+A sound report is marked incomplete if it has a grand total after its subtotals, or a running total
+that isn't brought forward, since each sum starts again after a total. `skip` one kind or the other.
+Skipping the subtotals keeps every entry checked against the grand total. What's skipped goes
+unchecked itself.
 
 A sound report can be marked incomplete at New Year, if it carries a total on `31 DEC 26` and brings
 it forward on `1 JAN 27`. A two-digit year that a space sets off could be a total, so it's compared.
