@@ -40,6 +40,13 @@ test "a sum starts again after its totals, or at a brought line" {
     == ["On page 1, Debit adds up to 6.00, but its total is -0.06."]
 }
 
+test "with its subtotals skipped, every entry is checked against the grand total" {
+  page =
+    "{h1}; |Pens|1.00|; |Total for Smith|1.00|; |Ink|2.00|; |Total for Jones|2.00|; |Total|3.00|"
+  expect faults([page]) == []
+  expect faults([page.replace(each("|Pens|1.00|; ", "|Ink|2.00|; "), "")]).size == 1
+}
+
 test "each amount has to be readable, and in a column" {
   cases: List<(Text, List<Text>)> = [
     ("|Pens at 2.50|5.00|", []),

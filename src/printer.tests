@@ -472,6 +472,15 @@ test "a mention of a layout's heading doesn't hide that its report has lost page
   expect print_by_layouts([first, "INDEX  PAGE 2 / Cash book"]) == ["INDEX, 2, complete"]
 }
 
+test "a report's own layout stops a subheading from tearing it, if its heading is higher" {
+  expect print_by_layouts(["DAY BOOK  PAGE 1", "DAY BOOK  PAGE 2 / CASH BOOK"])
+    == ["DAY BOOK, 2, complete"]
+  expect print_by_layouts(["DAY BOOK  PAGE 1", "PAGE 2 / CASH BOOK"])
+    == ["DAY BOOK, 1, complete", "CASH BOOK, 1, incomplete"]
+  expect print_by_layouts(["AUDIT  PAGE 1", "AUDIT  PAGE 2 / CASH BOOK"])
+    == ["AUDIT, 1, complete", "CASH BOOK, 1, incomplete"]
+}
+
 test "a pause doesn't end a report whose entries await their total" {
   first = "{h1}; |Pens|5.00|; |Total for Smith|5.00|"
   cases: List<(List<Text>, List<Text>)> = [
