@@ -19,7 +19,11 @@ const max_name_bytes = 120
 pub const lock_wait = 60s
 
 // Only `file` makes one, so it shows that these bytes were saved at this path.
-pub type Filed { pub readonly path: Text, pub readonly printed: ProofOnly<List<u8>> }
+pub type Filed {
+  pub readonly path: Text,
+  pub readonly verdict: Verdict,
+  pub readonly printed: ProofOnly<List<u8>>,
+}
 
 spec fn is_named_for(path: Str, verdict: Verdict) -> Bool {
   match verdict {
@@ -101,7 +105,7 @@ pub fn file(archive: io.Folder, report: Report) -> Filed {
   archive.make_folders(folder)
   path = "{folder}/{next_number(archive.list_names(folder)).zero_pad(4)}{suffix(verdict)}"
   archive.rename_new(draft, path)
-  Filed { path, printed: proof_only(bytes_of(report.pages)) }
+  Filed { path, verdict, printed: proof_only(bytes_of(report.pages)) }
 }
 
 // Lets the clerk's screen have a turn between the pages of a long report.

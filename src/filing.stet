@@ -53,7 +53,7 @@ pub fn recover(root: io.Folder, spool_name: Str, heading_line: Int, known: [Layo
   desk.close(was_interrupted: true)
 }
 
-pub fn Desk.print(edit self, bytes: [u8]) {
+pub fn Desk.print(edit self, bytes: [u8], tell: fn(Filed)) {
   claim caught_by(self) == caught_by(old self) + bytes
 
   if @is_spooled {
@@ -63,15 +63,15 @@ pub fn Desk.print(edit self, bytes: [u8]) {
   reports = @printer.print(bytes)
   if reports.is_empty() { return }
   line_up(reports, edit @waiting)
-  @file()
+  @file(tell)
 }
 
-pub fn Desk.go_quiet(edit self) {
+pub fn Desk.go_quiet(edit self, tell: fn(Filed)) {
   claim caught_by(self) == caught_by(old self)
   claim Printer.go_quiet called and (@failure is none) == @waiting.is_empty()
 
   line_up(@printer.go_quiet(), edit @waiting)
-  @file()
+  @file(tell)
 }
 
 // Whether `kept` is the whole of `caught`, but for blank paper at its end.
@@ -90,7 +90,7 @@ pub fn Desk.close(edit self, was_interrupted: Bool) -> Outcome {
   claim before Printer.finish(_, passed) { passed == was_interrupted }
 
   line_up(@printer.finish(was_interrupted), edit @waiting)
-  @file()
+  @file(_ => {})
 
   // If this fails, the next session finds the spool and removes it.
   if @waiting.is_empty() {
@@ -107,14 +107,15 @@ fn line_up(take reports: List<Report>, edit waiting: Deque<Report>) {
   for report in take reports { waiting.push_back(report) }
 }
 
-// A report leaves the spool only after it's filed, so a crash in between files it twice.
-pub fn Desk.file(edit self) {
+// A report leaves the spool only after it's filed, so a crash in between files it twice. `tell`
+// gets each one as soon as it's filed, since the next may take long.
+pub fn Desk.file(edit self, tell: fn(Filed)) {
   claim caught_by(self) == caught_by(old self) and identical(@printer, old @printer)
   claim (@failure is none) == @waiting.is_empty()
 
   count_before = @filed.size
   @failure = none
-  file_waiting(@root, edit @waiting, edit @filed) catch e { @failure = e }
+  file_waiting(@root, edit @waiting, edit @filed, tell) catch e { @failure = e }
   if @filed.size > count_before or not @is_spooled {
     @spool.replace(unfiled(@waiting, @printer)) catch _ {
       @is_spooled = false
@@ -125,14 +126,21 @@ pub fn Desk.file(edit self) {
   }
 }
 
-fn file_waiting(root: io.Folder, edit waiting: Deque<Report>, edit filed: List<Filed>) {
+fn file_waiting(
+  root: io.Folder,
+  edit waiting: Deque<Report>,
+  edit filed: List<Filed>,
+  tell: fn(Filed),
+) {
   claim bytes_filed(filed) + bytes_in(waiting.items())
     == bytes_filed(old filed) + bytes_in((old waiting).items())
   claim filed.size > (old filed).size or waiting.items() == (old waiting).items()
   claim succeeds == waiting.is_empty()
 
   while waiting.first() is some(report) {
-    filed.push(archive.file(root, report))
+    latest = archive.file(root, report)
+    tell(latest)
+    filed.push(latest)
     _ = waiting.pop_front()
   }
 }

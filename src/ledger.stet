@@ -107,6 +107,8 @@ pub fn Ledger.would_only_echo(self, keys: [u8]) -> Bool {
   modes.has(:echo) and not (modes.has(:isig) and interrupts)
 }
 
+pub fn Ledger.has_ended(self) -> Bool { Exec.has_ended(@child) }
+
 // Returns the exit code as a shell reports it, or none if the wait was canceled.
 pub fn Ledger.wait_for_exit(self) -> u8? { exit_code(exec.wait_for_end(@child)) }
 

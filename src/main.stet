@@ -6,7 +6,7 @@ import queue
 import sockets
 import system
 import tasks
-import ./archive
+import ./archive { Filed }
 import ./documents
 import ./filing { Desk, Outcome }
 import ./layouts { Layout }
@@ -34,6 +34,7 @@ data Options {
   layouts: cli.File?,            // the reports' headings and columns, for adding up their entries
   heading_line: LineNumber = 1,  // which line of words on a page is its heading
   wait: Wait = 30s,              // the pause in printing that ends a report which looks finished
+  alert: Bool,                   // ring and set the window's title when a report is incomplete
   program: cli.Setting,
   arguments: cli.Rest,
 }
@@ -66,48 +67,69 @@ type Event = printed(List<u8>) | paused
 
 // The desk and the relay each have a task, so that filing doesn't hold up the screen. A signal only
 // cancels the relay, and the desk goes on until it has all that was printed.
-fn serve(ledger: Ledger, edit desk: Desk, wait: Duration, signals: sockets.SignalQueue) -> Ending {
-  (_, ending) = queue.Queue<Event>.new(queue_size).with_handle(
-    cable => tasks.all(
-      () => tasks.uncanceled(forever, () => {
-        loop {
-          match tasks.limit_waits(wait, () => queue.pop_many(cable, queue_size)) {
-            :ok(events) => hand_over(events, edit desk)
-            :not_yet => desk.file()  // An earlier try may have failed.
-            :done => break
-          }
-        }
-      }),
-      () => {
-        ending = relay.run(
-          ledger,
-          signals,
-          wait,
-          bytes => send(cable, :printed(copy bytes)),
-          () => send(cable, :paused),
-        )
-        queue.close(cable)
-        ending
-      },
+fn serve(
+  ledger: Ledger,
+  edit desk: Desk,
+  options: Options,
+  signals: sockets.SignalQueue,
+) -> Ending {
+  // Filings have no limit, or a stalled screen could hold up the desk.
+  (_, ending) = queue.Queue<Filed>.new(system.no_limit).with_handle(filings => {
+    queue.Queue<Event>.new(queue_size).with_handle(
+      cable => tasks.all(
+        () => tasks.uncanceled(forever, () => {
+          work_desk(edit desk, cable, options.wait, filed => {
+            if options.alert and not ledger.has_ended() { send(filings, filed) }
+          })
+        }),
+        () => {
+          ending = relay.run(
+            ledger,
+            signals,
+            options.wait,
+            bytes => send(cable, :printed(copy bytes)),
+            () => send(cable, :paused),
+            filings,
+          )
+          queue.close(cable)
+          ending
+        },
+      )
     )
-  )
+  })
 
   ending
 }
 
-fn send(cable: fn(take queue.Request<Event>) -> queue.Response<Event>, take event: Event) {
-  if not tasks.uncanceled(forever, () => queue.put(cable, event)) {
+fn work_desk(
+  edit desk: Desk,
+  cable: fn(take queue.Request<Event>) -> queue.Response<Event>,
+  wait: Duration,
+  tell: fn(Filed),
+) {
+  loop {
+    match tasks.limit_waits(wait, () => queue.pop_many(cable, queue_size)) {
+      :ok(events) => hand_over(events, edit desk, tell)
+      :not_yet => desk.file(tell)  // An earlier try may have failed.
+      :done => break
+    }
+  }
+}
+
+fn send<T: Copy + Owned>(to: fn(take queue.Request<T>) -> queue.Response<T>, take item: T) {
+  if not tasks.uncanceled(forever, () => queue.put(to, item)) {
     panic("the queue is open until the relay ends")
   }
 }
 
 // Pieces with no pause between them go together, so that the spool is synced once for them all.
-fn hand_over(events: [Event], edit desk: Desk) {
+fn hand_over(events: [Event], edit desk: Desk, tell: fn(Filed)) {
   for run in events.chunks_by(event => event is :paused) {
     if run[0] is :paused {
-      desk.go_quiet()
+      desk.go_quiet(tell)
     } else {
-      desk.print(run.flat_map(event => if event is :printed(bytes) { bytes[..] } else { [] }))
+      printed = run.flat_map(event => if event is :printed(bytes) { bytes[..] } else { [] })
+      desk.print(printed, tell)
     }
   }
 }
@@ -162,7 +184,7 @@ fn run(options: Options, folder: Path, known: [Layout]) -> u8 {
     shutdown_time,
     () => {
       ending = sockets.receive_signals([:winch, :cont], signals => {
-        serve(ledger, edit desk, options.wait, signals)
+        serve(ledger, edit desk, options, signals)
       })
 
       (ending, tasks.uncanceled(forever, () => desk.close(was_interrupted: not ending.is_tidy)))

@@ -754,3 +754,93 @@ test "a spool is added up once the layouts can be read, and is left alone until 
     expect spreadsheets() == ["reports/cash-book/0001-INCOMPLETE/entries-INCOMPLETE.csv"]
   })
 }
+
+const p1 = paper(["DAY BOOK   PAGE 1 OF 2 / Pens   5.00"])
+const p2 = paper(["DAY BOOK   PAGE 2 OF 2 / Ink   2.00"])
+
+// What the screen gets for these reports of the day book, if they're the session's first alerts.
+fn alerts_for(numbers: [Int]) -> Text {
+  numbers
+    .map(number => "\u{7}\u{1b}]2;Reprint day-book/{number.zero_pad(4)}-INCOMPLETE\u{7}")
+    .join("")
+}
+
+// A ledger that shows its menu, prints `pages`, and sits for 3 seconds.
+fn with_menu(pages: Str, scene: fn()) {
+  with_ledger([:stdout("Menu{on}{pages}{off}"), :sleep(3s)], () => scene())
+}
+
+// Expects just these alerts while the ledger sits, and none later.
+fn expect_alerts(clerk: scenarios.HostProcess, numbers: [Int], exit_code: Int = 0) {
+  scenarios.wait(1s)
+  expect clerk.stdout() == "Menu{alerts_for(numbers)}"
+  expect clerk.wait_for_exit(1m) == exit_code
+  expect clerk.stdout() == "Menu{alerts_for(numbers)}"
+}
+
+test "an incomplete report gives an alert while the ledger sits, if that was asked for" {
+  cases: List<(Str, List<Int>)> = [("--alert ledger", [1]), ("ledger", [])]
+  (command, numbers) = each(cases)
+  with_menu(p2, () => {
+    clerk = start_command(command)
+    expect_alerts(clerk, numbers)
+    expect clerk.stderr() == filed_lines(["0001-INCOMPLETE"])
+    expect printed("day-book/0001-INCOMPLETE") == p2
+  })
+}
+
+test "complete and unchecked reports give no alert" {
+  with_menu(p1 + p2 + paper(["STOCK LIST / Pens   5.00 / END OF REPORT"]), () => {
+    expect_alerts(start_command("--alert ledger"), [])
+    expect archived()
+      == ["reports/day-book/0001/printed.prn", "reports/stock-list/0001-UNCHECKED/printed.prn"]
+  })
+}
+
+test "alerts come in the order of filing" {
+  with_menu(p2 + p1 + p2 + p2, () => expect_alerts(start_command("--alert ledger"), [1, 3]))
+}
+
+test "a report that a pause ends gives its alert after the pause" {
+  with_menu(paper(["DAY BOOK   PAGE 2 / Ink   2.00"]), () => {
+    clerk = start_command("--alert --wait 1s ledger")
+    scenarios.wait(900ms)
+    expect clerk.stdout() == "Menu"
+    expect_alerts(clerk, [1])
+  })
+}
+
+test "a report that waits for a page until the ledger ends gives no alert" {
+  with_menu(p1, () => {
+    clerk = start_command("--alert --wait 1s ledger")
+    expect_alerts(clerk, [])
+    expect clerk.stderr() == filed_lines(["0001-INCOMPLETE"])
+  })
+}
+
+test "a recovered report gives no alert" {
+  with_menu(p2, () => {
+    scenarios.write_file("reports/.spool/1/unfiled.prn", p2)
+    clerk = start_command("--alert ledger")
+    expect becomes_true(1s, () => clerk.stderr() == filed_lines(["0001-INCOMPLETE"]))
+    expect_alerts(clerk, [2])
+  })
+}
+
+test "a report that can't be filed gives no alert" {
+  with_menu(p2, () => {
+    scenarios.write_file("reports/day-book", "in the way")
+    expect_alerts(start_command("--alert ledger"), [], exit_code: 125)
+  })
+}
+
+test "a report that's filed at a later try gives its alert then" {
+  with_menu(p2, () => {
+    scenarios.write_file("reports/day-book", "in the way")
+    clerk = start_command("--alert --wait 1s ledger")
+    scenarios.wait(1500ms)
+    expect clerk.stdout() == "Menu"
+    scenarios.remove_file("reports/day-book")
+    expect_alerts(clerk, [1])
+  })
+}

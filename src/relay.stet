@@ -1,9 +1,12 @@
 // Stands between the ledger and the clerk's terminal. Keys go one way, and the other way, output is
 // divided between the screen and the printer.
+import queue
 import sockets
 import system
 import tasks
 import unix
+import ./alerts { Alerts }
+import ./archive { Filed }
 import ./ledger { Ledger, heard }
 import ./switching { Routed, Switch, share }
 
@@ -24,6 +27,9 @@ const write_grace_time = 2s
 // How long to go on reading after the ledger has ended, if something else still has its terminal.
 const drain_time = 500ms
 
+// How long the screen gets to take any alerts that are left at the end.
+const last_alerts_time = 3s
+
 // `is_tidy` means that the ledger succeeded, and left the printer off.
 pub data Ending { exit_code: u8, is_tidy: Bool, screen_failure: system.FsError? }
 
@@ -40,6 +46,7 @@ type Relay {
   has_keyboard: Bool = true,
   unshown: List<u8> = [],
   screen_failure: system.FsError? = none,
+  alerts: Alerts = Alerts.new(),
 }
 
 // All that standard output has taken.
@@ -71,13 +78,15 @@ spec fn has_relayed(start: Relay, now: Relay) -> Bool {
 }
 
 // Relays until the ledger ends, the screen goes away or this task is canceled. `print` gets what's
-// meant for the printer, and `pause` is called when printing has paused for `wait`.
+// meant for the printer, and `pause` is called when printing has paused for `wait`. The clerk is
+// alerted to the incomplete reports among `filings`.
 pub fn run(
   ledger: Ledger,
   signals: sockets.SignalQueue,
   wait: Duration,
   print: fn([u8]),
   pause: fn(),
+  filings: concurrent fn(take queue.Request<Filed>) -> queue.Response<Filed>,
 ) -> Ending {
   // Each device gets its share of all that's read, once and in order. If the screen stops short of
   // that, the result says so.
@@ -92,7 +101,7 @@ pub fn run(
     invariant relay.switch.stream == heard() and relay.switch.to_printer == printed()
     invariant relay.switch.to_screen == shown() + relay.unshown
 
-    exit_code = relay.take_turn(ledger, signals, print)
+    exit_code = relay.take_turn(ledger, signals, print, filings)
     if relay.paused_for is some(time) and time >= wait {
       relay.paused_for = none
       pause()
@@ -100,6 +109,11 @@ pub fn run(
   }
 
   ending = tasks.uncanceled(forever, () => relay.finish(ledger, exit_code, print))
+  relay.alerts.add(queue.drain(filings))
+  if relay.unshown.is_empty() {
+    tasks.uncanceled(last_alerts_time, () => relay.alerts.send())
+  }
+
   if mode_before is some(mode) { _ = Terminal.set_input_mode(mode) }
   ending
 }
@@ -117,6 +131,7 @@ fn Relay.take_turn(
   ledger: Ledger,
   signals: sockets.SignalQueue,
   print: fn([u8]),
+  filings: concurrent fn(take queue.Request<Filed>) -> queue.Response<Filed>,
 ) -> u8? {
   claim has_relayed(old self, self)
 
@@ -124,11 +139,12 @@ fn Relay.take_turn(
   paused_for = if @switch.device is :screen and not @is_stopped { @paused_for } else { none }
   until_pause = paused_for.map(time => @wait - time) else forever
   start = Clock.monotonic()
-  (output, typed, signal, exit_code, _) = tasks.race(
+  (output, typed, signal, exit_code, alerted, _) = tasks.race(
     () => ledger.read(),
     () => @wait_for_keys(),
     () => signals.next(),
     () => ledger.wait_for_exit(),
+    () => @wait_on_alerts(filings),
     () => tasks.sleep(
       if @keys.is_empty() { until_pause } else { min(until_pause, key_retry_time) }
     ),
@@ -136,6 +152,8 @@ fn Relay.take_turn(
 
   if paused_for is some(time) { @paused_for = time + (Clock.monotonic() - start) }
   if not output.is_empty() { @last_output = Clock.monotonic() }
+  @alerts.note(alerted)
+  @alerts.add(queue.drain(filings))
   @deliver(@switch.route(output), print)
   @show()
   @take_keys(typed)
@@ -180,6 +198,10 @@ fn Relay.show(edit self) {
   claim old @unshown == shown() + @unshown
 
   if @unshown.is_empty() or @screen_failure is not none { return }
+
+  // An alert goes first, since the screen may have part of it already.
+  @alerts.send()
+  if @alerts.is_due() { return }
   match Stdout.write_unbuffered(@unshown, write_grace_time.ms()) {
     :done => @unshown.clear()
     :torn(count) => @unshown.remove_range(0, count)
@@ -187,6 +209,17 @@ fn Relay.show(edit self) {
     :failed(reason) => @screen_failure = reason
     :malformed => @screen_failure = :other
   }
+}
+
+// Waits for the screen to take the alerts that are due, or else for a report to be filed. This is
+// part of a turn's wait, so that a stalled alert doesn't change where a pause ends a report.
+fn Relay.wait_on_alerts(
+  self,
+  filings: concurrent fn(take queue.Request<Filed>) -> queue.Response<Filed>,
+) -> Stdout.write_unbuffered {
+  if @alerts.is_due() { return @alerts.write() }
+  _ = queue.wait_for_item(filings)
+  :canceled
 }
 
 // Keys that are typed ahead wait while the printer is on, or their echo would land in the report.

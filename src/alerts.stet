@@ -1,0 +1,36 @@
+// Tells the clerk at once that a report was filed as incomplete, by the bell and the window's
+// title.
+import ./archive { Filed }
+
+// Alerts are kept apart from the ledger's output, so that a screen which doesn't take them can't
+// hold up or end the session.
+pub type Alerts { unsent: List<u8> = [], has_failed: Bool = false }
+
+pub fn Alerts.new() -> Alerts { Alerts {} }
+
+// A report's path has only letters, digits, hyphens and a slash, so it can't end the title early.
+fn alert(path: Str) -> Text { "\u{7}\u{1b}]2;Reprint {path}\u{7}" }
+
+pub fn Alerts.add(edit self, filings: [Filed]) {
+  for filed in filings {
+    if filed.verdict is :incomplete { @unsent.extend(alert(filed.path)) }
+  }
+}
+
+pub fn Alerts.is_due(self) -> Bool { not @unsent.is_empty() and not @has_failed }
+
+// Gives the screen as much as it takes before this is canceled. Pass the result to `note`.
+pub fn Alerts.write(self) -> Stdout.write_unbuffered { Stdout.write_unbuffered(@unsent, 0) }
+
+pub fn Alerts.note(edit self, written: Stdout.write_unbuffered) {
+  match written {
+    :done => @unsent.clear()
+    :torn(count) => @unsent.remove_range(0, count)
+    :canceled | :timed_out => {}
+    :failed(_) | :malformed => @has_failed = true
+  }
+}
+
+pub fn Alerts.send(edit self) {
+  if @is_due() { @note(@write()) }
+}
