@@ -1,6 +1,7 @@
 // Tells the clerk at once that a report was filed as incomplete, by the bell and the window's
 // title.
 import ./archive { Filed }
+import ./screen { Screen }
 
 // Alerts are kept apart from the ledger's output, so that a screen which doesn't take them can't
 // hold up or end the session.
@@ -17,7 +18,9 @@ pub fn Alerts.add(edit self, filings: [Filed]) {
   }
 }
 
-pub fn Alerts.is_due(self) -> Bool { not @unsent.is_empty() and not @has_failed }
+fn Alerts.has_more(self) -> Bool { not @unsent.is_empty() and not @has_failed }
+
+pub fn Alerts.is_due(self, on: Screen) -> Bool { @has_more() and not on.is_partway() }
 
 // Gives the screen as much as it takes before this is canceled. Pass the result to `note`.
 pub fn Alerts.write(self) -> Stdout.write_unbuffered { Stdout.write_unbuffered(@unsent, 0) }
@@ -31,6 +34,7 @@ pub fn Alerts.note(edit self, written: Stdout.write_unbuffered) {
   }
 }
 
-pub fn Alerts.send(edit self) {
-  if @is_due() { @note(@write()) }
+// Call this once the ledger's output is over, since nothing that it left partway will be finished.
+pub fn Alerts.finish(edit self) {
+  if @has_more() { @note(@write()) }
 }

@@ -844,3 +844,32 @@ test "a report that's filed at a later try gives its alert then" {
     expect_alerts(clerk, [1])
   })
 }
+
+test "an alert waits for the rest of an escape sequence" {
+  (start, rest) = each(("\u{1b}[1", "2;40H"), ("\u{1b}(", "B"), ("\u{1b}]0;Led", "ger\u{7}"))
+  steps: List<ScriptStep> = [:stdout("{start}{on}{p2}{off}"), :sleep(5s), :stdout(rest), :sleep(5s)]
+  with_ledger(steps, () => {
+    clerk = start_command("--alert ledger")
+    scenarios.wait(4s)
+    expect clerk.stdout() == start and printed("day-book/0001-INCOMPLETE") == p2
+    scenarios.wait(2s)
+    expect clerk.stdout() == "{start}{rest}{alerts_for([1])}"
+    expect clerk.wait_for_exit(1m) == 0
+  })
+}
+
+test "an alert that's still waiting is sent when the ledger ends" {
+  with_menu("{off}\u{1b}[1{on}{p2}", () => {
+    expect run_command("--alert ledger").stdout == "Menu\u{1b}[1{alerts_for([1])}"
+  })
+}
+
+test "an alert is sent while the printer is on, or a switching code is in pieces" {
+  rest = each("", "\u{1b}[4", "{off}\u{1b}[5")
+  with_ledger([:stdout("Menu{on}{p2}{rest}"), :sleep(3s), :stdout("i{off}")], () => {
+    clerk = start_command("--alert ledger")
+    expect becomes_true(1s, () => clerk.stdout() == "Menu{alerts_for([1])}")
+    expect clerk.wait_for_exit(1m) == 0
+    expect printed("day-book/0001-INCOMPLETE") == p2
+  })
+}

@@ -8,6 +8,7 @@ import unix
 import ./alerts { Alerts }
 import ./archive { Filed }
 import ./ledger { Ledger, heard }
+import ./screen { Screen }
 import ./switching { Routed, Switch, share }
 
 // No more is read from the keyboard while this many keys are waiting for the ledger to take them.
@@ -46,6 +47,7 @@ type Relay {
   has_keyboard: Bool = true,
   unshown: List<u8> = [],
   screen_failure: system.FsError? = none,
+  screen: Screen = Screen.new(),
   alerts: Alerts = Alerts.new(),
 }
 
@@ -111,7 +113,7 @@ pub fn run(
   ending = tasks.uncanceled(forever, () => relay.finish(ledger, exit_code, print))
   relay.alerts.add(queue.drain(filings))
   if relay.unshown.is_empty() {
-    tasks.uncanceled(last_alerts_time, () => relay.alerts.send())
+    tasks.uncanceled(last_alerts_time, () => relay.alerts.finish())
   }
 
   if mode_before is some(mode) { _ = Terminal.set_input_mode(mode) }
@@ -200,15 +202,20 @@ fn Relay.show(edit self) {
   if @unshown.is_empty() or @screen_failure is not none { return }
 
   // An alert goes first, since the screen may have part of it already.
-  @alerts.send()
-  if @alerts.is_due() { return }
+  if @alerts.is_due(@screen) { @alerts.note(@alerts.write()) }
+  if @alerts.is_due(@screen) { return }
   match Stdout.write_unbuffered(@unshown, write_grace_time.ms()) {
-    :done => @unshown.clear()
-    :torn(count) => @unshown.remove_range(0, count)
+    :done => @note_shown(@unshown.size)
+    :torn(count) => @note_shown(count)
     :canceled | :timed_out => {}
     :failed(reason) => @screen_failure = reason
     :malformed => @screen_failure = :other
   }
+}
+
+fn Relay.note_shown(edit self, count: Int) {
+  @screen.follow(@unshown[..count])
+  @unshown.remove_range(0, count)
 }
 
 // Waits for the screen to take the alerts that are due, or else for a report to be filed. This is
@@ -217,7 +224,7 @@ fn Relay.wait_on_alerts(
   self,
   filings: concurrent fn(take queue.Request<Filed>) -> queue.Response<Filed>,
 ) -> Stdout.write_unbuffered {
-  if @alerts.is_due() { return @alerts.write() }
+  if @alerts.is_due(@screen) { return @alerts.write() }
   _ = queue.wait_for_item(filings)
   :canceled
 }
