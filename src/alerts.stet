@@ -3,9 +3,13 @@
 import ./archive { Filed }
 import ./screen { Screen }
 
+// xterm's codes, which most terminals share, and the rest ignore.
+const save_title = "\u{1b}[22;2t"
+const restore_title = "\u{1b}[23;2t"
+
 // Alerts are kept apart from the ledger's output, so that a screen which doesn't take them can't
 // hold up or end the session.
-pub type Alerts { unsent: List<u8> = [], has_failed: Bool = false }
+pub type Alerts { unsent: List<u8> = [], has_saved_title: Bool = false, has_failed: Bool = false }
 
 pub fn Alerts.new() -> Alerts { Alerts {} }
 
@@ -14,7 +18,10 @@ fn alert(path: Str) -> Text { "\u{7}\u{1b}]2;Reprint {path}\u{7}" }
 
 pub fn Alerts.add(edit self, filings: [Filed]) {
   for filed in filings {
-    if filed.verdict is :incomplete { @unsent.extend(alert(filed.path)) }
+    if filed.verdict is not :incomplete { continue }
+    if not @has_saved_title { @unsent.extend(save_title) }
+    @has_saved_title = true
+    @unsent.extend(alert(filed.path))
   }
 }
 
@@ -34,7 +41,9 @@ pub fn Alerts.note(edit self, written: Stdout.write_unbuffered) {
   }
 }
 
-// Call this once the ledger's output is over, since nothing that it left partway will be finished.
+// Sends what's left, and puts the title back. Call it once the ledger's output is over, when
+// nothing that it left partway can be finished.
 pub fn Alerts.finish(edit self) {
+  if @has_saved_title { @unsent.extend(restore_title) }
   if @has_more() { @note(@write()) }
 }

@@ -758,11 +758,15 @@ test "a spool is added up once the layouts can be read, and is left alone until 
 const p1 = paper(["DAY BOOK   PAGE 1 OF 2 / Pens   5.00"])
 const p2 = paper(["DAY BOOK   PAGE 2 OF 2 / Ink   2.00"])
 
+const save_title = "\u{1b}[22;2t"
+const restore_title = "\u{1b}[23;2t"
+
+fn alert_for(report: Str) -> Text { "\u{7}\u{1b}]2;Reprint {report}\u{7}" }
+
 // What the screen gets for these reports of the day book, if they're the session's first alerts.
 fn alerts_for(numbers: [Int]) -> Text {
-  numbers
-    .map(number => "\u{7}\u{1b}]2;Reprint day-book/{number.zero_pad(4)}-INCOMPLETE\u{7}")
-    .join("")
+  alerts = numbers.map(number => alert_for("day-book/{number.zero_pad(4)}-INCOMPLETE"))
+  if alerts.is_empty() { "" } else { save_title + alerts.join("") }
 }
 
 // A ledger that shows its menu, prints `pages`, and sits for 3 seconds.
@@ -775,7 +779,8 @@ fn expect_alerts(clerk: scenarios.HostProcess, numbers: [Int], exit_code: Int = 
   scenarios.wait(1s)
   expect clerk.stdout() == "Menu{alerts_for(numbers)}"
   expect clerk.wait_for_exit(1m) == exit_code
-  expect clerk.stdout() == "Menu{alerts_for(numbers)}"
+  expect clerk.stdout()
+    == if numbers.is_empty() { "Menu" } else { "Menu{alerts_for(numbers)}{restore_title}" }
 }
 
 test "an incomplete report gives an alert while the ledger sits, if that was asked for" {
@@ -860,7 +865,7 @@ test "an alert waits for the rest of an escape sequence" {
 
 test "an alert that's still waiting is sent when the ledger ends" {
   with_menu("{off}\u{1b}[1{on}{p2}", () => {
-    expect run_command("--alert ledger").stdout == "Menu\u{1b}[1{alerts_for([1])}"
+    expect run_command("--alert ledger").stdout == "Menu\u{1b}[1{alerts_for([1])}{restore_title}"
   })
 }
 
@@ -871,5 +876,15 @@ test "an alert is sent while the printer is on, or a switching code is in pieces
     expect becomes_true(1s, () => clerk.stdout() == "Menu{alerts_for([1])}")
     expect clerk.wait_for_exit(1m) == 0
     expect printed("day-book/0001-INCOMPLETE") == p2
+  })
+}
+
+test "the title is put back after a signal too" {
+  with_menu(p2, () => {
+    clerk = start_command("--alert ledger")
+    scenarios.wait(1s)
+    clerk.signal(:term)
+    expect clerk.wait_for_exit(1m) == 143
+    expect clerk.stdout() == "Menu{alerts_for([1])}{restore_title}"
   })
 }
