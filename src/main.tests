@@ -888,3 +888,177 @@ test "the title is put back after a signal too" {
     expect clerk.stdout() == "Menu{alerts_for([1])}{restore_title}"
   })
 }
+
+test "an alert that can't be written doesn't end the session" {
+  steps: List<ScriptStep> = [
+    :sleep(2s),
+    :stdout("{on}{p2}{p1}{off}"),
+    :sleep(1m),
+    :stdout("{on}{p2}{off}"),
+  ]
+  with_ledger(steps, () => {
+    clerk = start_command("--alert ledger")
+    scenarios.wait(1s)
+    clerk.close_output()
+    expect clerk.wait_for_exit(2m) == 0
+    expect clerk.stderr() == filed_lines(["0001-INCOMPLETE", "0002"])
+  })
+}
+
+// It takes an alert a byte at a time, and a tenth of a second over each.
+type CrawlingScreen {}
+
+CrawlingScreen is system.Stdout {
+  fn write(self, data: [u8]) { Stdout.write(data) }
+
+  fn flush(self) -> Stdout.flush { Stdout.flush() }
+
+  fn write_unbuffered(self, data: [u8], more_ms: Int) -> Stdout.write_unbuffered {
+    if not data.has(7) { return Stdout.write_unbuffered(data, more_ms) }
+    for at in 0..data.size {
+      if tasks.sleep(100ms) is not :woke {
+        return if at == 0 { :canceled } else { :torn(at) }
+      }
+
+      expect Stdout.write_unbuffered(data[at..at + 1], more_ms) is :done
+    }
+
+    :done
+  }
+}
+
+fn main_on_crawling_screen() -> u8 {
+  with Stdout = CrawlingScreen {} { main() }
+}
+
+test "a slow alert doesn't hold up a pause, and is finished before the ledger's output" {
+  steps: List<ScriptStep> = [
+    :stdout("{on}{p2}{first_page}{off}"),
+    :sleep(2s),
+    :stdout("{on}{last_page}{off}Menu"),
+    :sleep(1m),
+  ]
+  scenarios.run(main_on_crawling_screen, autostart: false, () => {
+    Exec.register("ledger", Script { steps })
+    result = run_command("--alert --wait 1s ledger")
+    expect result.stderr == filed_lines(["0001-INCOMPLETE", "0002", "0003-INCOMPLETE"])
+    expect result.stdout
+      == "{alerts_for([1])}Menu{alert_for("day-book/0003-INCOMPLETE")}{restore_title}"
+  })
+}
+
+test "a slow screen gets an alert just if the report was filed before the ledger ended" {
+  ends_first = each(true, false)
+  steps: List<ScriptStep> = [
+    :stdout("{on}{p2}{off}##########"),
+    :sleep(if ends_first { 1s } else { 5s }),
+  ]
+  scenarios.run(main_on_slow_screen, autostart: false, () => {
+    Exec.register("ledger", Script { steps })
+    scenarios.write_file("reports/day-book", "in the way")
+    clerk = start_command("--alert --wait 1s ledger")
+    scenarios.wait(2500ms)
+    scenarios.remove_file("reports/day-book")
+    expect becomes_true(1s, () => printed("day-book/0001-INCOMPLETE") == p2)
+    expect clerk.wait_for_exit(1m) == 0
+    expect clerk.stdout()
+      == if ends_first { "##########" } else { "##########{alerts_for([1])}{restore_title}" }
+  })
+}
+
+test "an alert doesn't wait for the rest of its burst to be filed" {
+  with_ledger([:sleep(2s), :stdout("{on}{p2}{p2}{off}"), :sleep(1h)], () => {
+    clerk = start_command("--alert ledger")
+    scenarios.wait(1s)
+    scenarios.set_disk_fault(:slow(200ms))
+    expect becomes_true(1m, () => clerk.stdout() == alerts_for([1]))
+    expect printed("day-book/0002-INCOMPLETE") is none
+    expect becomes_true(1m, () => clerk.stdout() == alerts_for([1, 2]))
+  })
+}
+
+// The reports that a screen was alerted to, in order.
+fn alerted(screen: Str) -> List<Text> {
+  screen.split(7).filter_map(part => copy try part.strip_prefix("\u{1b}]2;Reprint "))
+}
+
+fn listed(result: CommandResult) -> List<Text> {
+  result.stderr.lines().map(line => copy line.trim_prefix("deskprinter: filed reports/"))
+}
+
+test "clerks who share a folder are each alerted to their own reports" {
+  with_menu(p2 + p1 + p2 + p2, () => {
+    for result in tasks.map_index(3, _ => run_command("--alert ledger")) {
+      [first, _, last] = listed(result) else panic("each files three")
+      expect alerted(result.stdout) == [first, last]
+    }
+
+    expect archived().size == 9
+  })
+}
+
+test "whatever fails, an alert is for a report that's filed as incomplete, and isn't repeated" {
+  steps: List<ScriptStep> = [:read_until("y"), :stdout("{on}{p2}{p1}{p2}{p2}{off}"), :sleep(2m)]
+  with_ledger(steps, () => {
+    clerk = start_command("--alert ledger")
+    scenarios.wait(1s)
+    simulate(() => {
+      clerk.type_text("y")
+      _ = clerk.wait_for_exit(5m)
+    })
+
+    reports = alerted(clerk.stdout())
+    expect Set.of(reports).size == reports.size
+    for report in reports {
+      expect report.ends_with("-INCOMPLETE") and printed(report) == p2
+    }
+  })
+}
+
+// A step of a session with alerts.
+type Activity = menu | split_code | page_1 | page_2 | uncounted_page | unnumbered | pause
+type Activities = List<Activity> where it.size <= 10
+
+fn steps_of(activity: Activity) -> List<ScriptStep> {
+  match activity {
+    :menu => [:stdout("Menu")]
+    :split_code => [:stdout("\u{1b}[3"), :sleep(1s), :stdout("1m")]
+    :page_1 => [:stdout("{on}{p1}{off}")]
+    :page_2 => [:stdout("{on}{p2}{off}")]
+    :uncounted_page => [:stdout("{on}TAX   PAGE 2\n{form_feed}{off}")]
+    :unnumbered => [:stdout("{on}STOCK\nEND OF REPORT\n{form_feed}{off}")]
+    :pause => [:sleep(40s)]
+  }
+}
+
+fn files_in(folder: Str) -> List<(Text, Text?)> {
+  paths = scenarios.main_host().edit_disk(disk => disk.files.keys()).sorted()
+  paths.filter_map(path => (copy try path.strip_prefix(folder), read_file(path)))
+}
+
+test "alerts are all that --alert changes, and each incomplete report gets one" (
+  activities: Activities,
+) {
+  set_time_limit(120s)
+
+  // The last page ends any report that's open, and is itself filed only when the ledger ends.
+  steps = activities.flat_map(activity => steps_of(activity))
+    + [:stdout("{on}LAST   PAGE 1 OF 2\n{form_feed}{off}"), :sleep(1s)]
+  with_ledger(steps, () => {
+    plain = run_command("--reports plain ledger")
+    result = run_command("--alert ledger")
+    expect result.exit_code == 0 and plain.exit_code == 0
+    expect result.stderr == plain.stderr.replace("plain/", "reports/")
+    expect files_in("reports/") == files_in("plain/")
+
+    reports = alerted(result.stdout)
+    expect reports + ["last/0001-INCOMPLETE"]
+      == listed(result).filter(report => report.ends_with("-INCOMPLETE"))
+    expect result.stdout.count("\u{1b}[31m") == activities.count(each => each is :split_code)
+
+    var rest = copy result.stdout
+    for report in reports { rest = rest.replace_first(alert_for(report), "") }
+    if not reports.is_empty() { rest = rest.replace_first(save_title, "") }
+    expect rest == plain.stdout + if reports.is_empty() { "" } else { restore_title }
+  })
+}
