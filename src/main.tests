@@ -889,6 +889,23 @@ test "the title is put back after a signal too" {
   })
 }
 
+test "the title is put back even if a signal cuts off the ledger's output" {
+  steps: List<ScriptStep> = [
+    :stdout("{on}{p2}{off}"),
+    :sleep(1s),
+    :stdout("#".repeat(60)),
+    :sleep(1h),
+  ]
+  scenarios.run(main_on_slow_screen, autostart: false, () => {
+    Exec.register("ledger", Script { steps })
+    clerk = start_command("--alert ledger")
+    scenarios.wait(2s)
+    clerk.signal(:term)
+    expect clerk.wait_for_exit(1m) == 143
+    expect clerk.stdout() == "{alerts_for([1])}{restore_title}"
+  })
+}
+
 test "an alert that can't be written doesn't end the session" {
   steps: List<ScriptStep> = [
     :sleep(2s),

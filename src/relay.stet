@@ -112,10 +112,7 @@ pub fn run(
 
   ending = tasks.uncanceled(forever, () => relay.finish(ledger, exit_code, print))
   relay.alerts.add(queue.drain(filings))
-  if relay.unshown.is_empty() {
-    tasks.uncanceled(last_alerts_time, () => relay.alerts.finish())
-  }
-
+  tasks.uncanceled(last_alerts_time, () => relay.alerts.finish())
   if mode_before is some(mode) { _ = Terminal.set_input_mode(mode) }
   ending
 }
