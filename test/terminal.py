@@ -17,6 +17,9 @@ ON, OFF = r"\033[5i", r"\033[4i"
 PATIENCE = 60
 FIRST_PAGE = rf"printf '{ON}DAY BOOK   PAGE 1\nPens 1.00\n\f{OFF}ready'"
 LAST_PAGE = rf"printf '{ON}DAY BOOK   PAGE 2\nInk 2.00\nEND OF REPORT\n\f{OFF}'"
+LONE_PAGE = rf"printf '{ON}DAY BOOK   PAGE 2 OF 2\nInk 2.00\n\f{OFF}'"
+ALERT = b"\033[22;2t\a\033]2;Reprint day-book/0001-INCOMPLETE\a"
+RESTORE_TITLE = b"\033[23;2t"
 
 
 class Session:
@@ -201,6 +204,44 @@ class RelayTest(unittest.TestCase):
             clerk.see(b"ready")
             clerk.type(keys)
             clerk.watch(lambda: len(self.reports()) == count)
+
+    def test_an_alert_needs_no_key(self):
+        clerk = self.start(f"stty -echo; printf Menu; {LONE_PAGE}; read key", "--alert")
+        clerk.see(ALERT)
+        self.assertEqual(list(self.reports()), ["day-book/0001-INCOMPLETE"])
+        clerk.type(b"\r")
+        self.assertEqual(clerk.end(), 0)
+        self.assertEqual(clerk.screen, b"Menu" + ALERT + RESTORE_TITLE)
+        self.assertEqual(termios.tcgetattr(clerk.slave), clerk.modes)
+
+    def test_an_alert_splits_no_character(self):
+        script = rf"stty -echo; printf '\342\202'; {LONE_PAGE}; read key; printf '\254'; read key"
+        clerk = self.start(script, "--alert")
+        clerk.watch(self.reports)
+        time.sleep(1)
+        clerk.type(b"\r")
+        clerk.see(ALERT)
+        self.assertEqual(clerk.screen, "€".encode() + ALERT)
+
+    def test_a_stalled_alert_changes_nothing_that_is_filed(self):
+        script = f"stty -echo; printf go; read key; {LONE_PAGE}; {FIRST_PAGE.replace('ready', '')}"
+        clerk = self.start(f"{script}; read key", "--alert", "--wait", "1s")
+        clerk.see(b"go")
+        termios.tcflow(clerk.slave, termios.TCOOFF)
+        clerk.type(b"\r")
+        clerk.watch(lambda: len(self.reports()) == 2)
+        self.assertEqual(clerk.screen, b"go")
+        termios.tcflow(clerk.slave, termios.TCOON)
+        clerk.see(ALERT)
+
+    def test_an_alert_to_a_closed_pipe_changes_nothing_that_is_filed(self):
+        script = f"{LONE_PAGE}; sleep 1; {FIRST_PAGE.replace('ready', '')}; sleep 1; {LAST_PAGE}"
+        reader, writer = os.pipe()
+        os.close(reader)
+        command = [PROGRAM, "--reports", self.folder, "--alert", "sh", "-c", script]
+        subprocess.run(command, input=b"", stdout=writer, timeout=PATIENCE, check=True)
+        os.close(writer)
+        self.assertEqual(sorted(self.reports()), ["day-book/0001-INCOMPLETE", "day-book/0002"])
 
     def test_closing_the_window(self):
         clerk = self.start(f"trap '' HUP; printf '{ON}TAX  Page 1\\n{OFF}ready'; sleep 100")
