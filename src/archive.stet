@@ -24,6 +24,7 @@ pub type Filed {
   pub readonly verdict: Verdict,
   pub readonly printed: ProofOnly<List<u8>>,
 }
+  claim is_named_for(@path, @verdict)
 
 spec fn is_named_for(path: Str, verdict: Verdict) -> Bool {
   match verdict {
@@ -81,6 +82,7 @@ pub fn file(archive: io.Folder, report: Report) -> Filed {
   }
 
   claim if succeeds { result.printed == bytes_of(report.pages) }
+  claim if succeeds { result.verdict == report.check().verdict }
 
   verdict = report.check().verdict
   _lock = archive.lock(lock_wait)

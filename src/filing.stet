@@ -29,6 +29,15 @@ spec fn unfiled_by(desk: Desk) -> [u8] { bytes_in(desk.waiting.items()) + held_b
 // All that the desk has been given, in order: what's filed, what's waiting and what's still open.
 pub spec fn caught_by(desk: Desk) -> [u8] { bytes_filed(desk.filed) + unfiled_by(desk) }
 
+// The reports that `tell` has been given.
+spec fn told() -> [Filed] { pass_on.calls.filter_map(call => call.result) }
+
+// Claims can't see a call of `tell`, so make each one through this.
+fn pass_on(take filed: Filed, tell: fn(Filed)) -> Filed {
+  tell(filed)
+  filed
+}
+
 // `failure` says why some reports aren't filed. They're in the spool, or else in `unsaved`.
 pub data Outcome { filed: List<Filed>, failure: io.Error?, unsaved: List<Report> }
 
@@ -55,6 +64,7 @@ pub fn recover(root: io.Folder, spool_name: Str, heading_line: Int, known: [Layo
 
 pub fn Desk.print(edit self, bytes: [u8], tell: fn(Filed)) {
   claim caught_by(self) == caught_by(old self) + bytes
+  claim @filed == old @filed + told()
 
   if @is_spooled {
     @spool.add(bytes) catch _ { @is_spooled = false }
@@ -68,6 +78,7 @@ pub fn Desk.print(edit self, bytes: [u8], tell: fn(Filed)) {
 
 pub fn Desk.go_quiet(edit self, tell: fn(Filed)) {
   claim caught_by(self) == caught_by(old self)
+  claim @filed == old @filed + told()
   claim Printer.go_quiet called and (@failure is none) == @waiting.is_empty()
 
   line_up(@printer.go_quiet(), edit @waiting)
@@ -112,6 +123,7 @@ fn line_up(take reports: List<Report>, edit waiting: Deque<Report>) {
 pub fn Desk.file(edit self, tell: fn(Filed)) {
   claim caught_by(self) == caught_by(old self) and identical(@printer, old @printer)
   claim (@failure is none) == @waiting.is_empty()
+  claim @filed == old @filed + told()
 
   count_before = @filed.size
   @failure = none
@@ -136,11 +148,10 @@ fn file_waiting(
     == bytes_filed(old filed) + bytes_in((old waiting).items())
   claim filed.size > (old filed).size or waiting.items() == (old waiting).items()
   claim succeeds == waiting.is_empty()
+  claim filed == old filed + told()
 
   while waiting.first() is some(report) {
-    latest = archive.file(root, report)
-    tell(latest)
-    filed.push(latest)
+    filed.push(pass_on(archive.file(root, report), tell))
     _ = waiting.pop_front()
   }
 }

@@ -5,10 +5,10 @@ import sockets
 import system
 import tasks
 import unix
-import ./alerts { Alerts }
+import ./alerts { Alerts, alerted, owed_in_all }
 import ./archive { Filed }
 import ./ledger { Ledger, heard }
-import ./screen { Screen }
+import ./screen { Screen, Written, part_taken }
 import ./switching { Routed, Switch, share }
 
 // No more is read from the keyboard while this many keys are waiting for the ledger to take them.
@@ -51,13 +51,16 @@ type Relay {
   alerts: Alerts = Alerts.new(),
 }
 
-// All that standard output has taken.
+// All that the screen has taken of the ledger's output.
 spec fn shown() -> [u8] {
-  Stdout.write_unbuffered.calls.flat_map(call => match call.result {
-    some(:done) => call.args.data
-    some(:torn(count)) => call.args.data[..count.clamp(0, call.args.data.size)]
-    else => []
-  })
+  write_output.calls.flat_map(call => call.result?.taken else [])
+}
+
+// Claims tell the ledger's output from alerts by this call.
+fn write_output(bytes: [u8]) -> Written {
+  claim result.taken == screen.all_taken()
+
+  screen.write(bytes, write_grace_time)
 }
 
 // All that `print` has been given.
@@ -71,12 +74,31 @@ fn pass_on(bytes: [u8], print: fn([u8])) -> Passed {
   Passed { bytes: proof_only(bytes) }
 }
 
+// All the reports that the desk has told of.
+spec fn collected() -> [Filed] { collect.calls.flat_map(call => call.result else []) }
+
+fn collect(
+  filings: fn(take queue.Request<Filed>) -> queue.Response<Filed>,
+  edit alerts: Alerts,
+) -> List<Filed> {
+  claim alerts.filings == (old alerts).filings + result and alerts.sent == (old alerts).sent
+
+  latest = queue.drain(filings)
+  for filed in latest { alerts.add(filed) }
+  latest
+}
+
 // Whether all that was heard since `start` went through the switch, and on to its device.
 spec fn has_relayed(start: Relay, now: Relay) -> Bool {
   now.switch.stream == start.switch.stream + heard()
     and now.switch.to_printer == start.switch.to_printer + printed()
     and start.switch.to_screen.is_prefix_of(now.switch.to_screen)
     and start.unshown + now.switch.to_screen[start.switch.to_screen.size..] == shown() + now.unshown
+}
+
+// Whether the alerts have kept count of all that was collected and sent since `start`.
+spec fn has_alerted(start: Alerts, now: Alerts) -> Bool {
+  now.filings == start.filings + collected() and now.sent == start.sent + alerted()
 }
 
 // Relays until the ledger ends, the screen goes away or this task is canceled. `print` gets what's
@@ -96,12 +118,17 @@ pub fn run(
   claim shown().is_prefix_of(share(heard(), :screen, :screen))
   claim if result.screen_failure is none { shown() == share(heard(), :screen, :screen) }
 
+  // All else that the screen gets is one alert for each incomplete report, in order.
+  claim alerted().is_prefix_of(owed_in_all(collected()))
+  claim never uses Stdout except [write_output, alerts.write]
+
   var relay = Relay { switch: Switch.new(), last_output: Clock.monotonic(), wait }
   var exit_code: u8? = none
   mode_before = take_keyboard()
   while exit_code is none and relay.screen_failure is none and not tasks.is_canceled() {
     invariant relay.switch.stream == heard() and relay.switch.to_printer == printed()
     invariant relay.switch.to_screen == shown() + relay.unshown
+    invariant relay.alerts.filings == collected() and relay.alerts.sent == alerted()
 
     exit_code = relay.take_turn(ledger, signals, print, filings)
     if relay.paused_for is some(time) and time >= wait {
@@ -111,7 +138,7 @@ pub fn run(
   }
 
   ending = tasks.uncanceled(forever, () => relay.finish(ledger, exit_code, print))
-  relay.alerts.add(queue.drain(filings))
+  _ = collect(filings, edit relay.alerts)
   tasks.uncanceled(last_alerts_time, () => relay.alerts.finish())
   if mode_before is some(mode) { _ = Terminal.set_input_mode(mode) }
   ending
@@ -132,13 +159,13 @@ fn Relay.take_turn(
   print: fn([u8]),
   filings: concurrent fn(take queue.Request<Filed>) -> queue.Response<Filed>,
 ) -> u8? {
-  claim has_relayed(old self, self)
+  claim has_relayed(old self, self) and has_alerted(old @alerts, @alerts)
 
   // Only this wait counts toward a pause. The rest of a turn is where a slow screen holds it up.
   paused_for = if @switch.device is :screen and not @is_stopped { @paused_for } else { none }
   until_pause = paused_for.map(time => @wait - time) else forever
   start = Clock.monotonic()
-  (output, typed, signal, exit_code, alerted, _) = tasks.race(
+  (output, typed, signal, exit_code, written, _) = tasks.race(
     () => ledger.read(),
     () => @wait_for_keys(),
     () => signals.next(),
@@ -151,8 +178,8 @@ fn Relay.take_turn(
 
   if paused_for is some(time) { @paused_for = time + (Clock.monotonic() - start) }
   if not output.is_empty() { @last_output = Clock.monotonic() }
-  @alerts.note(alerted)
-  @alerts.add(queue.drain(filings))
+  if written is some(part) { @alerts.note(part) }
+  _ = collect(filings, edit @alerts)
   @deliver(@switch.route(output), print)
   @show()
   @take_keys(typed)
@@ -172,6 +199,7 @@ fn Relay.finish(edit self, ledger: Ledger, own_exit_code: u8?, print: fn([u8])) 
         + share(old @switch.stream + heard(), :screen, :screen)[old @switch.to_screen.size..]
       == shown() + @unshown
   claim if result.screen_failure is none { @unshown.is_empty() }
+  claim has_alerted(old @alerts, @alerts)
 
   var output = List<u8>()
   exit_code = own_exit_code else ledger.hang_up(hang_up_time, edit output)
@@ -194,14 +222,14 @@ fn Relay.deliver(edit self, routed: Routed, print: fn([u8])) {
 }
 
 fn Relay.show(edit self) {
-  claim old @unshown == shown() + @unshown
+  claim old @unshown == shown() + @unshown and has_alerted(old @alerts, @alerts)
 
   if @unshown.is_empty() or @screen_failure is not none { return }
 
   // An alert goes first, since the screen may have part of it already.
-  if @alerts.is_due(@screen) { @alerts.note(@alerts.write()) }
+  if @alerts.is_due(@screen) { @alerts.note(@alerts.offer()) }
   if @alerts.is_due(@screen) { return }
-  match Stdout.write_unbuffered(@unshown, write_grace_time.ms()) {
+  match write_output(@unshown).status {
     :done => @note_shown(@unshown.size)
     :torn(count) => @note_shown(count)
     :canceled | :timed_out => {}
@@ -220,10 +248,13 @@ fn Relay.note_shown(edit self, count: Int) {
 fn Relay.wait_on_alerts(
   self,
   filings: concurrent fn(take queue.Request<Filed>) -> queue.Response<Filed>,
-) -> Stdout.write_unbuffered {
-  if @alerts.is_due(@screen) { return @alerts.write() }
+) -> Written? {
+  claim alerted() == (result?.taken else [])
+  claim if result is some(written) { written.taken == part_taken(@alerts.unsent, written.status) }
+
+  if @alerts.is_due(@screen) { return @alerts.offer() }
   _ = queue.wait_for_item(filings)
-  :canceled
+  none
 }
 
 // Keys that are typed ahead wait while the printer is on, or their echo would land in the report.

@@ -1,5 +1,5 @@
-// Follows what the screen is sent, to tell when it's partway through an escape sequence or a
-// character. Anything else that was sent just then would spoil it.
+// Writes to the screen, and follows the ledger's output to tell when it's partway through an escape
+// sequence or a character. Anything else that was sent just then would spoil it.
 
 // Where a terminal is in an escape sequence, by ECMA-48.
 type Sequence = outside | escape | intermediates | parameters | os_command | other_string
@@ -52,4 +52,30 @@ table bytes_after(first: u8) -> Int {
   0xe0..=0xef => 2
   0xf0..=0xf4 => 3
   else        => 0
+}
+
+// `taken` is the part of the bytes that reached the screen.
+pub data Written { status: Stdout.write_unbuffered, taken: ProofOnly<List<u8>> }
+
+pub spec fn part_taken(bytes: [u8], status: Stdout.write_unbuffered) -> [u8] {
+  match status {
+    :done => bytes
+    :torn(count) => bytes[..count.clamp(0, bytes.size)]
+    else => []
+  }
+}
+
+// All that standard output has taken.
+pub spec fn all_taken() -> [u8] {
+  Stdout.write_unbuffered.calls.flat_map(call => {
+    if call.result is some(status) { part_taken(call.args.data, status) } else { [] }
+  })
+}
+
+// If this is canceled after a start has been made, the rest gets `grace_time`.
+pub fn write(bytes: [u8], grace_time: Duration) -> Written {
+  claim result.taken == all_taken() and result.taken == part_taken(bytes, result.status)
+
+  status = Stdout.write_unbuffered(bytes, grace_time.ms())
+  Written { status, taken: proof_only(part_taken(bytes, status)) }
 }
