@@ -233,6 +233,9 @@ class RelayTest(unittest.TestCase):
         self.assertEqual(clerk.screen, b"go")
         termios.tcflow(clerk.slave, termios.TCOON)
         clerk.see(ALERT)
+        clerk.type(b"\r")
+        self.assertEqual(clerk.end(), 0)
+        self.assertEqual(clerk.screen, b"go" + ALERT + RESTORE_TITLE)
 
     def test_an_alert_to_a_closed_pipe_changes_nothing_that_is_filed(self):
         script = f"{LONE_PAGE}; sleep 1; {FIRST_PAGE.replace('ready', '')}; sleep 1; {LAST_PAGE}"
