@@ -27,14 +27,33 @@ A report with no page numbers is marked `-UNCHECKED`. Options go before the prog
 | `--layouts FILE` | Your reports' headings and columns, for adding up their entries. |
 | `--heading-line N` | Which line of a page is its heading. Use 2 if the company's name comes first. |
 | `--wait TIME` | The pause, 30s by default, that ends a report which looks finished but doesn't say so. Only time with the printer off and the screen not stalled counts. |
+| `--alert` | Ring the bell and set the window's title as soon as a report is filed as incomplete. |
 
-It adds nothing to the screen while the ledger runs, and lists what it filed at the end. Unfiled
-pages are kept in `reports/.spool`, so after a crash or a failure to file, the next session files
-them. If even that can't be written, the report is shown on the screen at the end.
+It adds nothing but alerts to the screen while the ledger runs, and lists what it filed at the end.
+Unfiled pages are kept in `reports/.spool`, so after a crash or a failure to file, the next session
+files them. If even that can't be written, the report is shown on the screen at the end.
 
 The exit code is the ledger's, or 128 plus a signal's number. It's 125 if reports couldn't be filed
 or the screen was lost, 126 or 127 if the ledger couldn't be run, and 2 for a wrong option or
-layout. NOTES.md lists the wording that's recognized on a page, and the open questions.
+layout. NOTES.md lists the wording that's recognized on a page, and any open question.
+
+## Alerts
+With `--alert`, each report that's filed as incomplete while the ledger runs rings the bell once,
+and the window's title names it:
+
+    Reprint day-book/0002-INCOMPLETE
+
+An alert is `BEL`, `ESC ] 2 ;`, the title and `BEL`, and goes to standard output whether or not
+that's a terminal. It needs no key, and comes within a second if the ledger is sitting at its menu.
+- **A report that's waiting for more pages, or that can't be filed yet, gets no alert until it's
+  filed.** One that stops at `PAGE 1 OF 2` waits until a page of another report has ended, or you
+  quit. So silence doesn't show that the last report is complete.
+- Complete and unchecked reports get none. Nor do those that are recovered at the start, or filed
+  once the ledger has ended, since they're named to you then.
+- If the ledger has stopped partway through an escape sequence or a character, the alert waits for
+  the rest, so that it doesn't spoil your screen. Only sequences that start with `ESC` are known.
+- The title names the latest such report, unless the ledger sets its own. The list at the end has
+  them all, and the title is then put back, on a terminal that can save it as xterm does.
 
 ## Layouts
 A file of layouts describes any number of reports. The demo's is:
@@ -230,6 +249,17 @@ tested. The rule numbers are those of NOTES.md.
   a printer that's on doesn't count, and telling that a session was interrupted. In a drawn session,
   the exact split is expected except where a first page is lost, or in the two mixed layouts under
   Limits. In one of those, it lets a page 1 be filed alone as complete.
+
+**Alerts are true (rule 11).**
+- Filing tells of each report that it files during a session, once and in order, and only after the
+  rename that files it has succeeded. It gives that report's own folder and verdict.
+- Besides the ledger's output, the relay writes only the alerts for the incomplete reports that it's
+  told of, in order and at most once each, between the codes that save and restore the title.
+- Only tested: the queue between those two, that an alert is sent at all and in time, that none is
+  sent without `--alert` or for a report that's filed after the ledger has ended, that none lands
+  inside the ledger's sequences or characters, and that the title is put back. So is rule 12, that
+  alerts change nothing that's filed. For that, drawn sessions are run with and without `--alert`,
+  and alerts are sent to screens that are slow, stalled or closed.
 
 ## What else is only tested
 - Bold and underlining, the pages of report.html, and leaving dates out of headings (rule 8).
