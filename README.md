@@ -251,8 +251,8 @@ tested. The rule numbers are those of NOTES.md.
   Limits. In one of those, it lets a page 1 be filed alone as complete.
 
 **Alerts are true (rule 11).**
-- Filing tells of each report that it files during a session, once and in order, and only after the
-  rename that files it has succeeded. It gives that report's own folder and verdict.
+- Filing tells of each report that it files before the session closes, once and in order, and only
+  after the rename that files it has succeeded. It gives that report's own folder and verdict.
 - Besides the ledger's output, the relay writes only the alerts for the incomplete reports that it's
   told of, in order and at most once each, between the codes that save and restore the title.
 - Only tested: the queue between those two, that an alert is sent at all and in time, that none is
