@@ -171,53 +171,61 @@ An end sheet after `PAGE 3 OF 3` is filed alone, since that page's form feed has
 To join it, every counted report would have to be held open for longer.
 
 ## What's proved
-Each part says where its proof stops. None shows that the program can't crash, which is only
-tested. The rule numbers are those of NOTES.md.
+Each part says where its proof stops, and the rule numbers are those of NOTES.md. Three gaps are
+shared:
+- That the program can't crash is only tested.
+- So is reading a page. The checks are proved on the numbers, totals and headings that were read,
+  so a page that's misread can still give a wrong verdict. REVIEWS.md has cases.
+- So is the handing over between the *relay*, which reads the ledger and writes the screen, and
+  *filing*, which saves reports. Each is proved alone.
 
 **Nothing is lost or repeated (rule 1).**
 - Of all that's read from the ledger, every byte but the switching codes goes to the screen or is
   passed on for filing, whichever is on, once and in order, however the output is cut into pieces.
   If the screen doesn't take it all, it gets the start, and the relay returns a failure.
 - All that filing is given is in a filed report, waiting to be filed or still open, once and in
-  order, whichever writes fail. The spool has been sent just what's unfiled, unless its last write
-  failed. A report's printed.prn is saved with just its bytes.
+  order, whichever writes fail. A report's printed.prn is saved with just its bytes.
+- Whenever filing counts the spool as up to date, the spool has been sent just what's unfiled. That
+  it's kept up to date while you print, so that a crash loses nothing, is only tested.
 - When a session ends, all is filed but for blank paper, on which no character is struck. Otherwise
   filing returns a failure, and keeps the rest in the spool or hands it back to be shown. A
   recovery that has no failure files all that it read from the spool, but for blank paper.
 - A report's text has the rows of each line that has a character on it, in order, and each
   character that was struck is in its column of one of them. An underscore may become underlining,
-  which only report.html shows.
-- Only tested: the queue between the relay and filing, showing what's handed back, and putting the
-  text in report.txt. So are where a font command and its settings end, and how bytes outside ASCII
-  are read, on which the proofs take the program's word. They also trust the disk to keep what it
-  accepted, and a new spool to be empty. They don't cover a crash, or a rename that fails after
-  taking effect, and either can file a report twice.
+  which only report.html shows. The columns ignore any `ESC` command that moves the print head, so
+  two figures that only such a command parts run together.
+- Only tested: that all the ledger's output is read, showing what's handed back, putting the text in
+  report.txt, where a printer command ends, and how bytes outside ASCII are read.
+- The proofs trust the disk to keep what it accepted, and a new spool to be empty. They don't cover
+  a crash, or a rename that fails after taking effect, and either can file a report twice.
 
 **A faulty report is marked (rules 2, 3 and 7).**
-- Given what was read from its pages, a report is complete exactly when its pages run 1, 2, 3 up to
-  any "of N", each brings forward just what the one before carried, with no other short year beside
-  it, the last either says that it's the last or carries nothing, it doesn't stop at "continued" on
-  a page that isn't marked as the last, and any interruption came after its end mark or after its
-  counted last page was fed out. One with `sum` columns also has to add up, as below.
-- With page numbers or without, it's incomplete if a carried total or its short year differs, if an
+- A report is complete exactly when all of these hold:
+  - Its pages run 1, 2, 3, up to any "of N".
+  - Each later page brings forward just what the one before carried, and those totals can be read.
+    Where both have a two-digit year beside them, as in `31 JAN 12`, the years agree.
+  - Its last page is marked as the last, or neither carries a total nor says "continued".
+  - Any interruption came after its end mark, such as `END OF REPORT`, or after the form feed that
+    ends `PAGE 3 OF 3`.
+  - If it has `sum` columns, it adds up, as below.
+- With page numbers or without, it's incomplete if a carried total or such a year differs, if an
   unmarked last page carries a total or says "continued", or if it's interrupted partway down a page
   with no end mark.
-- A sheet with only the end mark isn't counted among those pages, unless it's all there is. So it
-  never stands in for a page that a count, a carried total or "continued" has promised.
+- A sheet with only the end mark isn't counted as a page, unless it's all there is. So it never
+  stands in for a page that a count, a carried total or "continued" has promised.
 - Its folder's name ends in `-INCOMPLETE`, `-UNCHECKED` or a digit, as the verdict calls for.
 - Its text starts with `*** INCOMPLETE` or `*** UNCHECKED`, or if it's complete, has nothing added.
 - Its web page starts with a header that's made from the same verdict.
-- Only tested: the words in that header, and reading page numbers, totals, years and "continued"
-  from a page. For that, reports are drawn in many layouts with up to three totals a page, and lose
-  any of their pages or a line of totals, or have a total that's a cent out, has overflowed, or has
-  the wrong sign, side or year.
+- Only tested: the words in that header. To test the reading of pages, reports are generated in many
+  layouts with up to three totals a page. They lose any of their pages or a line of totals, or have
+  a total that's a cent out, has overflowed, or has the wrong sign, side or year.
 
 **Entries add up (rules 9 and 10).**
 - A report is added up just if its first page's layout has a `sum` column, and then all that's read
   from each of its pages is used, once and in order.
-- Given what was read, such a report adds up exactly when its `sum` cells are readable, its amounts
-  are in columns, its entries all reach a carried or total line, each of those lines equals its
-  sums, and each total that's carried to the next page keeps its column. Otherwise it's incomplete.
+- Such a report adds up exactly when its `sum` cells are readable, its amounts are in columns, its
+  entries all reach a carried or total line, each of those lines equals its sums, and each total
+  that's carried to the next page keeps its column. Otherwise it's incomplete.
 - If it adds up, each entry is in an unbroken run of entries, perhaps after a brought line, that
   comes to the carried or total line just under it, to the cent and in every column.
 - The spreadsheet has a row for each entry, once and in order, and no other but its first. It's
@@ -226,9 +234,9 @@ tested. The rule numbers are those of NOTES.md.
   totals, and no `total` or `skip` changes or hides a brought or carried line that has cents.
 - Only tested: reading the file of layouts, finding a page's layout, telling which lines count and
   which are totals, reading their cells, how a row is written, and putting the rows in the file. For
-  that, books are drawn in many layouts, and have an entry lost, repeated, a cent out or in the
-  other column. Which pages join under a layout's heading is covered by rule 5's part, and by
-  Limits.
+  that, books are generated in many layouts, and have an entry lost, repeated, a cent out or in the
+  other column. A layout's heading also changes which pages join, and Limits says how that can hide
+  a missing page.
 
 **Originals stay (rule 4).**
 - Filing a report writes and removes files only in a draft folder, and once its files are
@@ -237,33 +245,34 @@ tested. The rule numbers are those of NOTES.md.
   writes stay in its own folder is only tested.
 
 **One report is filed as one (rule 5).**
-- Given what was read from them, a page joins the open report exactly when the rules in NOTES.md say
-  that it should. No report has a page 1 after its first page, or any page after its end mark.
-- A pause ends the open report exactly when its latest page is marked as the last, or was printed
-  to its foot and promises no more, and no entries await a total. Those hold it open unless it has
-  an end mark, or its counted last page was fed out. Otherwise a pause leaves the pages as they are.
-- An interruption marks only the last report, and not one that has an end mark, or whose counted
-  last page was fed out.
-- Only tested: where pages end, reading their headings, footers and end marks, that a report with
-  `sum` columns is held open only while a total is due, timing the pause so that a stalled screen or
-  a printer that's on doesn't count, and telling that a session was interrupted. In a drawn session,
-  the exact split is expected except where a first page is lost, or in the two mixed layouts under
-  Limits. In one of those, it lets a page 1 be filed alone as complete.
+- A page joins the open report exactly when the rules in NOTES.md say that it should. No report has
+  a page 1 after its first page, or any page after its end mark.
+- A pause ends the open report if its latest page is marked as the last, or was printed to its foot
+  and promises no more. Otherwise a pause ends nothing. Nor does it while entries await their total,
+  unless the report has surely ended, by an end mark or a form feed after `PAGE 3 OF 3`.
+- An interruption marks only the last report, and not one that has surely ended.
+- Only tested: where pages end, that a report with `sum` columns is held open only while a total is
+  due, timing the pause so that a stalled screen or a printer that's on doesn't count, and telling
+  that a session was interrupted. The tests expect the exact split into reports, except where a
+  first page is lost, or in the two mixed layouts under Limits. In one of those, they let a page 1
+  be filed alone as complete.
 
 **Alerts are true (rule 11).**
-- Filing tells of each report that it files before the session closes, once and in order, and only
-  after the rename that files it has succeeded. It gives that report's own folder and verdict.
+- Filing has one notice for each report that it files before the session closes, in order. A notice
+  is made only once its report is in place, and gives that report's own folder and verdict.
 - Besides the ledger's output, the relay writes only the alerts for the incomplete reports that it's
   told of, in order and at most once each, between the codes that save and restore the title.
-- Only tested: the queue between those two, that an alert is sent at all and in time, that none is
-  sent without `--alert` or for a report that's filed after the ledger has ended, that none lands
-  inside the ledger's sequences or characters, and that the title is put back. So is rule 12, that
-  alerts change nothing that's filed. For that, drawn sessions are run with and without `--alert`,
-  and alerts are sent to screens that are slow, stalled or closed.
+- Nothing proves that you'll be alerted. That a faulty report is filed while the ledger runs, and
+  that its alert arrives whole and in time, is only tested, and REVIEWS.md has cases where it fails.
+- Also only tested: that each notice reaches the relay just once, that no alert is sent without
+  `--alert` or for a report that's filed after the ledger has ended, that none lands inside the
+  ledger's sequences or characters, and that the title is put back. So is rule 12, that alerts
+  change nothing that's filed. For that, generated sessions are run with and without `--alert`, and
+  alerts are sent to screens that are slow, stalled or closed.
 
 ## What else is only tested
 - Bold and underlining, the pages of report.html, and leaving dates out of headings (rule 8).
-- Whole drawn sessions, from the ledger's output to the screen and the files, with pauses and a
+- Whole generated sessions, from the ledger's output to the screen and the files, with pauses and a
   disk that fills up for a while.
 - Recovery from kills, power cuts and a full disk, and sessions that share a folder, in simulation.
 - Keys, signals, window sizes, a stalled screen, working while filing waits, and restoring the
