@@ -2,7 +2,8 @@
 import exec { Script, ScriptStep }
 import server/scenarios { CommandResult, becomes_true, read_file, run_command, start_command }
 import ./samples {
-  cash_book, cash_layout, cash_paper, day_book, form_feed, h1, h2, in_columns, paper, smith,
+  cash_book, cash_layout, cash_paper, day_book, day_layout, day_line, form_feed, h1, h2, in_columns,
+  paper, smith,
 }
 
 const on = "\u{1b}[5i"
@@ -752,6 +753,34 @@ test "a spool is added up once the layouts can be read, and is left alone until 
     expect run_command("--layouts layouts ledger").stderr
       == "deskprinter: filed reports/cash-book/0001-INCOMPLETE\n"
     expect spreadsheets() == ["reports/cash-book/0001-INCOMPLETE/entries-INCOMPLETE.csv"]
+  })
+}
+
+// Prints one page of these lines under the day book's layout, and expects just this report.
+fn with_day_book_filed(lines: [Text], report: Str, scene: fn()) {
+  page = paper(["DAY BOOK   PAGE 1 OF 1 / {lines.join(" / ")}"])
+  with_ledger([:stdout("{on}{page}{off}")], () => {
+    scenarios.write_file("layouts", day_layout)
+    expect run_command("--layouts layouts ledger").stderr == "deskprinter: filed reports/{report}\n"
+    scene()
+  })
+}
+
+test "a day book whose figures have an unknown mark is incomplete, and its top names the page" {
+  form = each("R#", "US$#", "₹#", "#F", "<#>", "−#")
+  (entry, total) = (form.replace("#", "5.00"), form.replace("#", "7.00"))
+  plain: List<Text> = each([], [day_line("Pens", "5.00"), day_line("Total", "5.00")])
+  lines = plain + [day_line("Refund", entry), day_line("Total", total)]
+  with_day_book_filed(lines, "day-book/0001-INCOMPLETE", () => {
+    expect text_of("day-book/0001-INCOMPLETE").lines()[1]
+      == "*** On page 1, \"{entry}\" under Amount can't be read as one amount."
+  })
+}
+
+test "a percentage in a sum column isn't an entry" {
+  lines = [day_line("Details", "VAT 17.50%"), day_line("Pens", "5.00"), day_line("Total", "5.00")]
+  with_day_book_filed(lines, "day-book/0001", () => {
+    expect read_file("reports/day-book/0001/entries.csv") == "Page,Details,Amount\n1,Pens,5.00\n"
   })
 }
 

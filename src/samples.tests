@@ -70,3 +70,10 @@ pub fn cash_book(entries: Str = smith) -> Text {
     "{h2}; |Total brought forward|1,300.50|30.00; 06/01/27|=Refund|(0.50)|-; |Total|1,300.00|30.00; END OF REPORT",
   ])
 }
+
+pub const day_layout = "report DAY BOOK\ntext Details 1-20\nsum Amount 21-34\ntotal Total\n"
+
+// A line whose `cell` ends with the day book's `sum` column.
+pub fn day_line(words: Str, cell: Str) -> Text {
+  "{words}{" ".repeat(34 - words.char_count() - cell.char_count())}{cell}"
+}
