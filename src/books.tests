@@ -1,4 +1,8 @@
-import ./samples { cash_book, cash_layout, cash_paper, h1, h2, in_columns, reports_of, smith }
+import ./printer { Printer }
+import ./samples {
+  cash_book, cash_layout, cash_paper, day_layout, day_line, h1, h2, in_columns, paper, reports_of,
+  smith,
+}
 
 // Also expects one report, which is complete just if it has no faults.
 fn faults_in(printed: Str, layout: Str = cash_layout) -> List<Text> {
@@ -126,4 +130,127 @@ test "a total whose entries are all lost passes only if it equals the total befo
   expect faults(["{h1}; |Pens||0.01; |Total||0.01; |Total||0.01"]) == []
   expect faults(["{h1}; |Pens||0.01; |Total||0.01; |Total||0.02"])
     == ["On page 1, Credit adds up to 0.01, but its total is 0.02."]
+}
+
+// Where a line, at the @, may be in a day book that's sound without it. It's on the last page.
+table Place     | text: Str {
+  alone         | "DAY BOOK   PAGE 1 / @"
+  above_footer  | "DAY BOOK / @ / PAGE 1"
+  first         | "DAY BOOK   PAGE 1 / @ / %"
+  last          | "DAY BOOK   PAGE 1 / % / @"
+  later_page    | "DAY BOOK   PAGE 1 / % / \u{c}DAY BOOK   PAGE 2 / @"
+  headless_page | "DAY BOOK   PAGE 1 / % / \u{c}PAGE 2 / @"
+}
+
+// The pages that the faults are on, for each report.
+fn Place.faulty_pages(self, line: [u8]) -> List<List<Text>> {
+  sound = "{day_line("Pens", "5.00")} / {day_line("Total", "5.00")}"
+  printed = paper([@text.replace("%", sound)]).bytes.replace("@", line)
+  var printer = Printer.new(1, samples.layouts_of(day_layout))
+  (printer.print(printed) + printer.finish(was_interrupted: false)).map(report => {
+    texts = report.check().problems.map(fault => fault.text())
+    Set.of(texts.map(text => copy (text.cut_text("page ").1 else text).first_bytes(1))).keys()
+  })
+}
+
+fn Place.expect_counted(self, line: [u8]) {
+  page = if @text.contains("PAGE 2") { "2" } else { "1" }
+  expect (line.utf8_lossy(), @faulty_pages(line)) == (line.utf8_lossy(), [[page]])
+}
+
+// A character of a one-byte code page. It can't start one of UTF-8, or make a percentage.
+type Mark = u8 where it > ' ' and it != 0x7f and it is not '0'..='9' | '%' | 0xc2..=0xf4
+type Marks = List<Mark> where it.size <= 2
+type Offset = Int where -3 <= it <= 3
+
+table Digits  | text: Str {
+  plain       | "2.00"
+  grouped     | "1,234.56"
+  continental | "1.234,56"
+  misgrouped  | "12,34.56"
+  two_at_once | "1.002.00"
+}
+
+test "a figure with cents in a sum column counts, whatever touches it and wherever its line is" (
+  before: Marks,
+  digits: Digits,
+  after: Marks,
+  place: Place,
+  offset: Offset,
+) {
+  if after is ['A' | 'a' | 'P' | 'p', 'M' | 'm'] { return }  // It's a time.
+  for end in [24 + offset, 30, 34 + offset] {
+    start = "Refund".pad_end(end - digits.text.size - before.size)
+    place.expect_counted(concat([
+      start,
+      before.map(mark => u8(mark)),
+      digits.text,
+      after.map(mark => u8(mark)),
+    ]))
+  }
+}
+
+test "so does one with any one mark, or that's too large, is struck over or runs into a number" {
+  place = each(Place.all)
+  for byte in 0x21..=0xff {
+    mark = Mark.of(u8(byte)) else continue
+    for cell in [concat([[mark], "2.00"]), concat(["2.00", [mark]])] {
+      place.expect_counted(concat(["Refund".pad_end(29), cell]))
+    }
+  }
+
+  for line in [
+    day_line("Refund", "R.50"),
+    day_line("Refund", "Rs.2.00"),
+    "Refund {"9".repeat(24)}.00",
+    "{"Refund".pad_end(34, '.')}\r{day_line("", "2.00")}",
+    "{"Refund".pad_end(16)}1001-2.00",
+    "{day_line("Refund", "R2.00")}06.01.27",
+    "{day_line("Refund", "2.00")}17.50%",
+  ] {
+    place.expect_counted(line)
+  }
+}
+
+test "a figure that a column's edge cuts isn't added up as what's left of it" {
+  (figure, indent) = each(("R15.00", 18), ("₹15.00", 16), ("15.00F", 19), ("15.00F", 32))
+  lines = ["Pens", "Total"].map(words => "{words.pad_end(indent)}{figure}")
+  expect faults_in(paper(["DAY BOOK   PAGE 1 / {lines.join(" / ")}"]), day_layout)
+    .has("On page 1, the amount {figure} isn't wholly inside one column.")
+}
+
+test "a date, a time, a percentage or an abbreviation's number doesn't count, wherever it is" {
+  word = each(
+    "06.01.27",
+    "(6.1.2027)",
+    "01.01.27-31.01.27",
+    "06.JAN.27",
+    "14:35:22.10",
+    "2.35pm",
+    "17.50%",
+    "(17.50%)",
+    "No.10",
+  )
+  for indent in 8..40 {
+    expect (indent, Place.first.faulty_pages("Details{" ".repeat(indent - 7)}{word}"))
+      == (indent, [[]])
+  }
+}
+
+test "nor does a reference in a text column, or in the heading" {
+  expect Place.first.faulty_pages("Ledger V2.10") == [[]]
+  body = "{day_line("Pens", "5.00")} / {day_line("Total", "5.00")}"
+  (top, heading) = each(
+    ("{day_line("DAY BOOK", "V2.10")}   PAGE 1", "DAY BOOK V2.10"),
+    ("{day_line("ACME", "Rel-2.10")} / DAY BOOK   PAGE 1", "DAY BOOK"),
+    ("DAY BOOK / {day_line("", "V2.10")}   PAGE 1", "DAY BOOK"),
+  )
+  [report] = reports_of(paper(["{top} / {body}"]), day_layout.replace("DAY BOOK", heading))
+    else panic("it's one report")
+  expect report.check().verdict == :complete and report.book?.items.size == 2
+}
+
+test "a reference in another report's heading doesn't make its page this one's" {
+  pages = paper(["DAY BOOK   PAGE 1", "{day_line("STOCK LIST", "V2.10")}   PAGE 2"])
+  expect reports_of(pages, day_layout).size == 2
 }
