@@ -1,9 +1,7 @@
 # Notes
 
 ## Open questions
-- **Should an alert's title outlast the session?** The ticket doesn't say, and by rule 6 I get my
-  terminal back as it was. So the title is put back when the session ends and the reports are
-  listed.
+None.
 
 ## Rules that must always hold
 1. Everything that the ledger sends shows up on my screen or in a report, once and in order, even
@@ -22,6 +20,8 @@
 10. A layout never hides a missing page or a carried total that's off.
 11. I'm alerted only to a report that's really filed as incomplete, and never twice to the same one.
 12. Alerts change nothing that's filed.
+13. Under a layout, no figure with cents in a `sum` column escapes being added up, unless it's
+    skipped, is a reference in a heading, or the report is marked incomplete.
 
 ## Other rules
 - Only `ESC [ 5 i` and `ESC [ 4 i` switch the printer.
@@ -60,9 +60,9 @@
   heading as the page before or brings forward the totals that were carried. Page 1 always starts a
   report, and so does the page after one that's marked as the last.
 - A page has no heading of its own if the line that would be its heading is absent, holds an amount
-  with cents, is the end mark, or has the same words as a line of the report's first page. Such a
-  page also joins, but only if it has a number, and that's higher than the one before. A page before
-  it with no number counts as page 1.
+  with cents, counts under the report's layout, is the end mark, or has the same words as a line of
+  the report's first page. Such a page also joins, but only if it has a number, and that's higher
+  than the one before. A page before it with no number counts as page 1.
 - A sheet with no page number and no words but the end mark belongs to the open report, and ends it.
   It isn't counted as a page, so if the page before promised more, the report stays incomplete. With
   no report open, it's filed alone. With a number, it's a page like any other.
@@ -140,11 +140,18 @@
 ### Adding up
 - Any line with a brought or carried label is one, wherever it is on the page and whatever `total`
   and `skip` say. Of several brought lines in a row, the sums start from the last.
-- An amount with cents that's in a `sum` column makes its line count even if it touches the next
-  column's contents, unless it's part of a date such as `06.01.27`.
-- A `sum` cell has one amount, with or without cents, and nothing else but signs, a currency mark,
-  one side and padding. `C` and `CREDIT` reverse it as `CR` does. Bars and leader dots are blank,
-  but stars alone can't be read, and nor can a cell in which different characters were struck.
+- A figure with cents that's even partly in a `sum` column makes its line count, whatever touches it
+  or is struck under it. A date or a code such as `06.01.27`, a time such as `2.35PM`, a percentage,
+  and the number after a full stop that ends two or more letters, as in `NO.10`, aren't figures.
+- In a heading, a figure with a letter in its word is a reference. For this, the heading reaches
+  down to the layout's, or to a page number that's on or above the page's first line of words, or is
+  within five lines of the top with amounts under it and none above.
+- A figure that a `sum` column's edge cuts is at fault, unless the digits outside could be the next
+  column's, as they could after another number or two letters.
+- A `sum` cell has one amount, with or without cents, and nothing else but signs, `$`, `£`, `€` or
+  `¥`, one side and padding. `C` and `CREDIT` reverse it as `CR` does. Bars and leader dots are
+  blank, but stars alone can't be read, and nor can a cell in which different characters were
+  struck.
 - A column with a cell that can't be read isn't compared until it starts again.
 - A minus, a bracket, `CR` or `OD` within two spaces of an amount is part of it, unless it's inside
   a column of its own.
@@ -162,7 +169,7 @@
   It waits until a piece of output ends outside them, or the ledger ends. If the last character
   outside ASCII wasn't UTF-8, the next isn't waited for, since it may be whole in Latin-1.
 - `ESC [ 22 ; 2 t` saves the window's title just before the first alert, and `ESC [ 23 ; 2 t` puts
-  it back at the end. A session with no alerts sends neither.
+  it back when the session ends. A session with no alerts sends neither.
 - An alert that the screen hasn't taken doesn't hold up printing, or stop a pause from counting.
   Once the ledger's output is over, the screen gets 3 seconds to take what's left.
 - If an alert can't be written, no more are sent. That alone doesn't end the session or change its

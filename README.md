@@ -75,16 +75,20 @@ A file of layouts describes any number of reports. The demo's is:
 Blank lines and those that start with `#` are ignored. If the file can't be read or a line is at
 fault, nothing is run or recovered.
 
-Only lines that hold an amount with cents count. Any that isn't brought, carried, a total or skipped
-is an entry. Each `sum` column starts from a brought line or from zero, and adds the entries, across
-pages, up to a carried or total line, which must equal it. So must any further one before the next
-entry or brought line, where the sum starts again. A blank cell or a lone `-` is zero, and `CR` or
-`OD` reverses a sign. The report is incomplete, and its top gives the page, if:
+A line counts if it holds an amount with cents, or in a `sum` column, any figure with cents,
+whatever touches it. A date, a percentage and a heading's reference, such as `V2.10`, don't count.
+Any line that counts and isn't brought, carried, a total or skipped is an entry.
+
+Each `sum` column starts from a brought line or from zero, and adds the entries, across pages, up to
+a carried or total line, which must equal it. So must any further one before the next entry or
+brought line, where the sum starts again. A blank cell or a lone `-` is zero, and `CR` or `OD`
+reverses a sign. The report is incomplete, and its top gives the page, if:
 - a sum differs;
 - a carried total is brought forward in another column;
 - entries reach a brought line or the end with no carried or total line, which a pause waits for;
 - on a line that counts and isn't skipped, a `sum` cell isn't one amount, or an amount with cents
-  isn't wholly inside one column.
+  isn't wholly inside one column. The only currency marks that can be read are `$`, `£`, `€` and
+  `¥`, so `R5.00`, `₹5.00` and `<5.00>` can't be, even if they'd add up.
 
 Such a report is filed with entries.csv, which takes the folder's mark, as in
 entries-INCOMPLETE.csv. It's in UTF-8, and has a row for each entry, with its page's number or else

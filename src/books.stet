@@ -4,7 +4,7 @@ import ./amounts { Money }
 import ./checks { Problem, page_name }
 import ./columns { Row }
 import ./layouts { Layout }
-import ./lines
+import ./lines { Line }
 import ./pages { Facts, Page }
 import ./sums { Item }
 
@@ -59,9 +59,25 @@ fn reading_of(layout: Layout, page: Page, position: Int) -> (List<Item>, Ends)? 
   read_page(layout, page, position)
 }
 
-fn read_page(layout: Layout, page: Page, position: Int) -> (List<Item>, Ends) {
+// The page's lines, and a row for each one that counts.
+fn rows_on(layout: Layout, page: Page) -> (List<Line>, List<Row?>) {
   (found, printed) = page.lines()
-  rows = List.filled_by(found.size, at => columns.read(layout, printed[at], found[at]))
+  heading_size = pages.heading_size(found, page.facts.layout)
+  rows = List.filled_by(found.size, at => {
+    columns.read(layout, printed[at], found[at], is_in_heading: at < heading_size)
+  })
+
+  (found, rows)
+}
+
+// Whether the line that would be the page's heading counts, as "Refund  R2.00" may.
+pub fn counts_heading(layout: Layout, page: Page) -> Bool {
+  (found, rows) = rows_on(layout, page)
+  found.find_where(line => line.title == page.facts.heading) is some(at) and rows[at] is not none
+}
+
+fn read_page(layout: Layout, page: Page, position: Int) -> (List<Item>, Ends) {
+  (found, rows) = rows_on(layout, page)
   ends = Ends {
     brought: placed_on(rows, pages.brought_lines(found)),
     carried: placed_on(rows, pages.carried_lines(found)),

@@ -213,7 +213,8 @@ test "so does one with any one mark, or that's too large, is struck over or runs
 }
 
 test "a figure that a column's edge cuts isn't added up as what's left of it" {
-  (figure, indent) = each(("R15.00", 18), ("₹15.00", 16), ("15.00F", 19), ("15.00F", 32))
+  (figure, indent) =
+    each(("R15.00", 18), ("₹15.00", 16), ("15.00F", 19), ("15.00F", 32), ("1.002.00", 15))
   lines = ["Pens", "Total"].map(words => "{words.pad_end(indent)}{figure}")
   expect faults_in(paper(["DAY BOOK   PAGE 1 / {lines.join(" / ")}"]), day_layout)
     .has("On page 1, the amount {figure} isn't wholly inside one column.")

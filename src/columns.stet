@@ -1,7 +1,7 @@
 // Cuts a printed line into a layout's columns, and tells what part it has in adding up.
 import unicode
 import ./amounts { Money }
-import ./dates
+import ./figures { Figure }
 import ./layouts { Column, Layout }
 import ./lines { Line }
 import ./overprint
@@ -11,7 +11,7 @@ pub type Kind = brought | entry | carried | total
 // A `text` column's cells are all text, and no others are.
 pub type Cell = text(Text) | blank | amount(Money) | unreadable(Text)
 
-// A line that holds an amount with cents. `strays` are those that aren't wholly inside one column.
+// A line that counts. `strays` are its amounts with cents that aren't wholly inside one column.
 pub data Row { kind: Kind, cells: List<Cell>, strays: List<Text> = [] }
 
 // `start` and `end` count characters, as a column's do.
@@ -20,9 +20,9 @@ data Word { text: Str, start: Int, end: Int }
 // A sign that's further than this many spaces from an amount isn't part of it.
 const sign_gap = 2
 
-// `line` is what `lines.read` makes of `printed`. Returns none if it holds no amount with cents, or
-// is skipped.
-pub fn read(layout: Layout, printed: [u8], line: Line) -> Row? {
+// `line` is what `lines.read` makes of `printed`. Returns none if it's skipped, or has neither an
+// amount with cents nor, in a `sum` column, any other figure with cents.
+pub fn read(layout: Layout, printed: [u8], line: Line, is_in_heading: Bool = false) -> Row? {
   claim if result is some(row) { row.cells.size == layout.columns.size }
   claim if line.has_money and (layout.skips.is_empty() or line.role is :brought(_) | :carried(_)) {
     result is not none
@@ -37,8 +37,11 @@ pub fn read(layout: Layout, printed: [u8], line: Line) -> Row? {
   struck = overprint.resolve(printed)
   text = struck[0].text()
   spaced = lines.spaced_in_place(text, line.role)
-  words = words_of(spaced)
-  if not line.has_money and not words.any(word => hides_money(layout, word)) { return none }
+  struck_over = struck[1..].map(row => lines.spaced_in_place(row.text_over(struck[0]), line.role))
+  var found = figures_on(layout, spaced, struck_over)
+  if is_in_heading { found.retain(figure => not figure.could_be_reference()) }
+  is_summed = found.any(figure => layout.columns.any(column => sums_part_of(column, figure)))
+  if not line.has_money and not is_summed { return none }
   kind: Kind = match line.role {
     :brought(_) => :brought
     :carried(_) => :carried
@@ -46,7 +49,15 @@ pub fn read(layout: Layout, printed: [u8], line: Line) -> Row? {
   }
 
   cells = layout.columns.map(column => cell_in(column, text, spaced, struck[1..]))
-  Row { kind, cells, strays: strays_in(layout, words) }
+  Row { kind, cells, strays: strays_in(layout, words_of(spaced), found) }
+}
+
+// Takes in those that were struck over other characters, such as a leader's.
+fn figures_on(layout: Layout, spaced: Str, struck_over: [Text]) -> List<Figure> {
+  edges = layout.columns.filter_map(column => if column.is_summed { column.end } else { none })
+  var found = figures.find(spaced, edges)
+  for text in struck_over { found.append(figures.find(text, edges)) }
+  found
 }
 
 fn words_of(spaced: Str) -> List<Word> {
@@ -70,21 +81,24 @@ fn offset_of(text: Str, character: Int) -> Int {
   unicode.char_indices(text).get(character)?.0 else text.size
 }
 
-// An amount that fills its column runs into the next one's, and the two make a word that isn't
-// money.
-fn hides_money(layout: Layout, word: Word) -> Bool {
-  is_cut_out = layout.columns.any(column => {
-    (start, end) = (max(column.start, word.start), min(column.end, word.end))
-    column.is_summed
-      and start < end
-      and amounts.is_money(characters(word.text, start - word.start, end - word.start))
-  })
+fn sums_part_of(column: Column, figure: Figure) -> Bool {
+  column.is_summed and column.start < figure.end and figure.start < column.end
+}
 
-  is_cut_out and dates.word_count(word.text, is_among_totals: true) is none
+// Whether a `sum` column has only part of the figure. An amount that fills its column may run into
+// its neighbor's digits, so if the rest could be those, it's enough that the cell has an amount.
+fn is_cut_by(column: Column, figure: Figure, all: [Figure]) -> Bool {
+  if not sums_part_of(column, figure) { return false }
+  if column.start <= figure.start and figure.end <= column.end { return false }
+  figure.owns_its_digits()
+    or not all.any(other => column.start + "0.00".size <= other.end <= column.end)
 }
 
 // Returns none if the line is skipped.
 fn kind_by_start(layout: Layout, text: Str, spaced: Str) -> Kind? {
+  claim if layout.skips.is_empty() { result is not none }
+  claim result is none | some(:entry | :total)
+
   readings = [text, spaced].map(each => "{unicode.upper(each).words().list().join(" ")} ")
   (total, skip) = (longest_start(layout.totals, readings), longest_start(layout.skips, readings))
   if skip > total { none } else if total > 0 { :total } else { :entry }
@@ -116,7 +130,7 @@ fn cell_in(column: Column, text: Str, spaced: Str, struck_over: [overprint.Row])
   :amount(if amount.side.reverses { -amount.money } else { amount.money })
 }
 
-fn strays_in(layout: Layout, words: [Word]) -> List<Text> {
+fn strays_in(layout: Layout, words: [Word], found: [Figure]) -> List<Text> {
   var strays = List<Text>()
   for at, word in words {
     if not amounts.is_money(word.text) { continue }
@@ -127,6 +141,12 @@ fn strays_in(layout: Layout, words: [Word]) -> List<Text> {
     })
 
     if has_stray_sign or not is_in_a_column(layout, word) { strays.push(word.text) }
+  }
+
+  for figure in found {
+    if layout.columns.any(column => is_cut_by(column, figure, found)) {
+      strays.push_unique(figure.word)
+    }
   }
 
   strays

@@ -27,6 +27,17 @@ pub fn Row.text(self) -> Text {
   text
 }
 
+// With the characters of the row `under` it in its gaps.
+pub fn Row.text_over(self, under: Row) -> Text {
+  var both = copy under
+  both.cells.grow_to(@cells.size, Cell {})
+  for column, cell in @cells {
+    if cell.strikes > 0 { both.cells[column] = cell }
+  }
+
+  both.text()
+}
+
 pub spec data Strike { column: Int, char: Char }
 
 // The characters that a print head strikes for this line.

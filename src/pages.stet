@@ -385,6 +385,21 @@ fn find_layout(titled: [Line], known: [Frozen<Layout>]) -> Frozen<Layout>? {
   none
 }
 
+// How many of a page's lines are its heading, for telling a reference from an entry. It reaches
+// down to the layout's heading, or to a page number that's at the top or above the amounts.
+pub fn heading_size(page: [Line], layout: Frozen<Layout>?) -> Int {
+  named = page.find_where(line => layout?.heading == line.title) else -1
+  numbered = page.find_where(line => line.label is not none) else return named + 1
+  is_in_header = page[..numbered].all(line => line.title.is_empty())
+    or (could_be_header(page[..numbered]) and has_own_amounts(page[numbered + 1..]))
+  max(named, if is_in_header { numbered } else { -1 }) + 1
+}
+
+// A carried total doesn't count, since it may come under a footer.
+fn has_own_amounts(below_number: [Line]) -> Bool {
+  below_number.any(line => line.has_money and line.role is not :carried(_))
+}
+
 fn ends_with_promise(page: [Line]) -> Bool {
   page.last_where(line => line.has_words())?.says_continued == true
 }

@@ -15,15 +15,16 @@ pub type Report {
   claim is_one_report(@pages) and is_book_of(@book, @pages)
 
 // Whether `page` belongs to the report that began with `first` and has got as far as `previous`.
-pub spec fn belongs(first: Page, previous: Facts, page: Facts) -> Bool {
+pub spec fn belongs(first: Page, previous: Facts, next: Page) -> Bool {
   opaque
+  page = next.facts
   comes_later = page.number is some(number) and number > 1 and number > (previous.number else 1)
   takes_over_totals = previous.carried is :amounts(_) and previous.carried == page.brought
   repeats_first = titles_of(first) is some(titles)
     and titles.has(page.heading)
     and (page.heading == first.facts.heading
       or titles.has(page.displaced_heading else page.heading))
-  has_no_heading = page.lacks_heading or repeats_first
+  has_no_heading = page.lacks_heading or repeats_first or opens_with_entry(first, next) == true
   if checks.is_marked_last(previous) {
     false
   } else if page.is_end_sheet() {
@@ -38,14 +39,19 @@ pub spec fn belongs(first: Page, previous: Facts, page: Facts) -> Bool {
 // It's optional for the prover's sake, to which a call that doesn't return is none.
 fn titles_of(page: Page) -> Set<Text>? { page.titles() }
 
+// It's none if the report has no layout to tell by.
+fn opens_with_entry(first: Page, page: Page) -> Bool? {
+  books.counts_heading(try first.facts.layout, page)
+}
+
 pub spec fn is_one_report(pages: [Page]) -> Bool {
-  every at in 1..pages.size { belongs(pages[0], pages[at - 1].facts, pages[at].facts) }
+  every at in 1..pages.size { belongs(pages[0], pages[at - 1].facts, pages[at]) }
 }
 
 pub spec fn last_page(report: Report) -> Facts { report.pages[report.pages.size - 1].facts }
 
 pub spec fn ends_before(report: Report, page: Page) -> Bool {
-  not belongs(report.pages[0], last_page(report), page.facts)
+  not belongs(report.pages[0], last_page(report), page)
 }
 
 // None of these reports is the rest of the one before it.
@@ -293,8 +299,7 @@ fn bind(
     invariant latest_page(reports, open) == (old open + pages[..at]).last()?.facts
 
     if open.size == 1 { first_titles = open[0].titles() }
-    if open.last() is some(previous)
-        and not follows(open[0], previous.facts, page.facts, first_titles) {
+    if open.last() is some(previous) and not follows(open[0], previous.facts, page, first_titles) {
       reports.push(close(edit open, edit book))
     }
 
@@ -314,11 +319,12 @@ fn close(edit open: List<Page>, edit book: Book?) -> Report {
 
 // Whether `page` belongs to the same report as the one before it. A gap in the numbers doesn't part
 // them, so that a report which has lost a page is still filed in one piece.
-fn follows(first: Page, previous: Facts, page: Facts, first_titles: Set<Text>) -> Bool {
+fn follows(first: Page, previous: Facts, next: Page, first_titles: Set<Text>) -> Bool {
   claim if identical(some(first_titles), titles_of(first)) and not checks.is_marked_last(previous) {
-    result == belongs(first, previous, page)
+    result == belongs(first, previous, next)
   }
 
+  page = next.facts
   if page.number is some(number) and number <= max(previous.number else 1, 1) { return false }
   if page.heading == previous.heading or page.is_end_sheet() { return true }
 
@@ -329,7 +335,10 @@ fn follows(first: Page, previous: Facts, page: Facts, first_titles: Set<Text>) -
     and not first_titles.has(displaced)
   has_own_heading =
     not page.lacks_heading and (not first_titles.has(page.heading) or displaces_another)
-  if page.number is not none and not has_own_heading { return true }
+  if page.number is not none and (not has_own_heading or opens_with_entry(first, next) == true) {
+    return true
+  }
+
   page.brought is :amounts(_) and page.brought == previous.carried
 }
 
