@@ -595,6 +595,49 @@ test "an end sheet with no report open is filed alone" {
   with_filed(pages, ["day-book/0001", "end-of-report/0001-UNCHECKED"], () => {})
 }
 
+// Prints the reports with no form feeds, and expects each in its folder. " / " parts their lines.
+fn expect_parted(reports: [(Str, Str)]) {
+  texts = reports.map(((lines, _)) => "{lines.replace(" / ", "\r\n")}\r\n")
+  with_ledger([:stdout("{on}{texts.join("")}{off}")], () => {
+    expect run_command("ledger").stderr
+      == reports.map(((_, folder)) => "deskprinter: filed reports/{folder}\n").join("")
+    for at, (_, folder) in reports { expect printed(folder) == texts[at] }
+  })
+}
+
+test "each statement keeps its own entries, though it has an amount above its page number" {
+  expect_parted([
+    (
+      "STATEMENT / Ann   Credit limit 500.00 / PAGE 1 OF 1 / Pens   5.00 / END OF REPORT",
+      "statement/0001",
+    ),
+    (
+      "STATEMENT / Bob   Credit limit 900.00 / PAGE 1 OF 1 / Ink   2.00 / END OF REPORT",
+      "statement/0002",
+    ),
+  ])
+}
+
+test "an end mark parts a report with no page numbers from another" {
+  stock = ("STOCK LIST / Pens   5.00 / END OF REPORT", "stock-list/0001-UNCHECKED")
+  book = ("DAY BOOK   PAGE 1 / Ink   2.00 / END OF REPORT", "day-book/0001")
+  expect_parted(each([stock, book], [book, stock]))
+}
+
+test "a closing remark, or the page's own footer, stays with the end mark" {
+  if each(true, false) {
+    page = "DAY BOOK   PAGE 1 OF 1 / Pens   5.00 / END OF REPORT / 2 records printed"
+    with_filed([page], ["day-book/0001"], () => {
+      expect printed("day-book/0001") == paper([page])
+    })
+  } else {
+    expect_parted([
+      ("DAY BOOK / Pens   5.00 / END OF REPORT / PAGE 1 OF 1", "day-book/0001"),
+      ("STOCK LIST / Ink   2.00 / END OF REPORT / PAGE 1 OF 1", "stock-list/0001"),
+    ])
+  }
+}
+
 test "a layout's heading names the folder, in a session and in recovery" {
   report = paper(["ACME LTD   PAGE 1 / Cash book / Pens 1.00 / END OF REPORT"])
   with_ledger([:stdout("{on}{report}{off}")], () => {
