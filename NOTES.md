@@ -22,6 +22,7 @@ None.
 12. Alerts change nothing that's filed.
 13. Under a layout, no figure with cents in a `sum` column escapes being added up, unless it's
     skipped, is a reference in a heading, or the report is marked incomplete.
+14. A report that has an end mark keeps all of its own entries, and gets none of the next one's.
 
 ## Other rules
 - Only `ESC [ 5 i` and `ESC [ 4 i` switch the printer.
@@ -37,6 +38,20 @@ None.
   line.
 - A line that repeats its page's number, with no amount or page number between it and the form feed,
   is a footer whatever words follow, unless an end mark comes above it on that page.
+- A page number is in the header if it's within five lines of the top, with no amount above it. So
+  is a deeper one whose header comes again under the page's entries, or whose report has amounts
+  between its last page number and its end mark.
+- Totals and further end marks just under an end mark stay with it. So do the other lines down to
+  the form feed, unless they have another end mark, another page's number, or an amount or a figure
+  with cents below their first line of words. They're then the next report's, all but the page's own
+  footer and the lines above that.
+- Where a report follows, a number under an end mark isn't a footer if it counts more pages, as
+  `PAGE 1 OF 2` does. On a page with no number, it's the footer if the next report has a number of
+  its own, or if a heading follows and it's alone under the mark or above 1.
+- There, a number that repeats its page's is the footer if the next report's comes at once, or that
+  has the same header. So it is if two of these hold: the next report has a number of its own; this
+  one is alone under the mark, and the page's first wasn't alone at its top; it's above 1. But one
+  above 1 is a header if a brought total comes next.
 - Stars, `|`, `!`, box-drawing characters and no-break spaces part words, as a space does.
 - A heading leaves out page numbers, dates, times, "continued" and "continued from page 1". With
   none, it's `untitled`.

@@ -133,11 +133,21 @@ that the last page promises no more.
 
 ## Limits
 A faulty report can be filed as complete in each of these cases.
-- **Mixed layouts without form feeds.** Unless the first report has an end mark, two cases are cut
-  wrongly. If the second has more lines above its page number, they're taken for the foot of the
-  first. Its pages then have the wrong heading, and unless totals tie page 1 to page 2, it may be
-  filed alone. And a lone page with its number in the header is taken for one page with the next, if
-  that has the same number in its footer.
+- **Mixed layouts without form feeds.** Unless the first report has an end mark, three cases are cut
+  wrongly. If either has no page numbers, they're filed as one. If the second has more lines above
+  its page number, they're taken for the foot of the first. Its pages then have the wrong heading,
+  and unless totals tie page 1 to page 2, it may be filed alone. And a lone page with its number in
+  the header is taken for one page with the next, if that has the same number in its footer.
+- **Lines under an end mark,** with no form feed before the next report. The paper can't show a
+  closing remark from a heading, so the rule is that **if a report follows, it gets every line but
+  the page's own footer and any totals just under the mark.** A remark may then name its folder, and
+  tears it if it has no page numbers. A report follows if there's another end mark, another page's
+  number, or an amount with cents below the first line of words. So one that shows none of those
+  passes for a remark, and a second line of remarks that has an amount is filed as a report.
+- **A page number under an end mark** may be that page's footer or the next report's header. Where
+  nothing shows which, it's the footer just if it's alone under the mark on a page with no number.
+  If that's wrong, the wrong page has the number, which can tear its report or stand in for a lost
+  page 1. It takes two reports that are numbered differently, with no form feed between.
 - **A report with no entries** and no form feed before it can pass for a footer of the page before.
 - **A footer with words under it** is taken to start a page if a carried total is under it too, or
   no form feed follows, unless its number is alone on its line. That tears the report, and its top

@@ -4,6 +4,7 @@ import unicode
 import ./amounts { Amount, Side, is_number }
 import ./commands { State, state_after }
 import ./dates
+import ./figures
 import ./overprint
 
 // "Page 2 of 5". `stands_apart` means that it ends the line, in a column of its own.
@@ -20,6 +21,8 @@ pub data Line {
   // The years beside its totals that could be totals themselves, as in "C/F 31 JAN 12  5.00".
   years: Text = "",
   has_money: Bool,
+  // Whether it has no money, but has a figure with cents all the same, such as R5.00.
+  has_figure: Bool = false,
   has_text: Bool,
   // Whether it's "Continued", "Cont'd on page 3" or the like, but for a date, a time or its label.
   says_continued: Bool = false,
@@ -130,7 +133,8 @@ pub fn read(printed: [u8]) -> Line {
   title = title_of(words)
   is_legible = rows.size == 1 and not has_overflow(text, carry_label?.end else 0)
   role = role_of(spaced, words, title, has_money, is_legible)
-  Line { title, label, role, years: years.join(" and "), has_money, has_text }
+  has_figure = not has_money and not figures.find(spaced).is_empty()
+  Line { title, label, role, years: years.join(" and "), has_money, has_figure, has_text }
 }
 
 // A line's words as `read` parts them, with each character left in its column and ASCII in

@@ -1,6 +1,7 @@
 // Splits what the printer gets into pages, and reads each page's heading, number and totals.
 import ./amounts { Amount }
 import ./commands { State, state_after }
+import ./end_marks
 import ./layouts { Layout }
 import ./lines { Line, is_blank }
 
@@ -153,7 +154,7 @@ fn read_pages(
   claim result.is_empty() == is_blank(printed[from..])
 
   (sheet, offsets) = read_lines(printed, from)
-  tops = page_tops(sheet, has_form_feed)
+  tops = sheet_tops(sheet, has_form_feed)
   List.filled_by(tops.size, index => {
     end = tops.get(index + 1) else sheet.size
     is_fed_out = end < sheet.size or has_form_feed
@@ -183,15 +184,30 @@ fn read_lines(printed: [u8], from: Size) -> (List<Line>, List<Size>) {
   (sheet, offsets)
 }
 
-// The lines at which pages start. Continuous paper has no form feeds, and a ledger may leave out
-// the one between two reports, so a sheet may have several page numbers, each on a page of its own.
-fn page_tops(sheet: [Line], has_form_feed: Bool) -> List<Int> {
+// The lines at which pages start. A ledger may leave out the form feed between two reports, so the
+// sheet is cut under its end marks first.
+fn sheet_tops(sheet: [Line], has_form_feed: Bool) -> List<Int> {
+  claim result.is_empty() == sheet.is_empty()
+
+  var tops = List<Int>(), start = 0
+  for end in end_marks.next_reports(sheet) {
+    tops.append(page_tops(sheet[start..end], has_form_feed: false).map(top => start + top))
+    start = end
+  }
+
+  tops + page_tops(sheet[start..], has_form_feed).map(top => start + top)
+}
+
+// Continuous paper has no form feeds, so a sheet may have several page numbers, each on a page of
+// its own.
+pub fn page_tops(sheet: [Line], has_form_feed: Bool) -> List<Int> {
   claim result.is_empty() == sheet.is_empty()
 
   if sheet.is_empty() { return [] }
   var tops: List<Int> = [0]
   var numbered = sheet.find_where(line => line.label is not none) else return tops
-  var is_in_header = could_be_header(sheet[..numbered])
+  headed_from = first_header_of_marked(sheet)
+  var is_in_header = is_header(sheet[..numbered], sheet[numbered + 1..], numbered >= headed_from)
   var is_below_entries = has_entries(sheet[..numbered])
   footers = plain_footers(sheet)
   for at in numbered + 1..sheet.size {
@@ -209,8 +225,8 @@ fn page_tops(sheet: [Line], has_form_feed: Bool) -> List<Int> {
         sheet[tops[tops.size - 1]..numbered],
         is_page_1: sheet[at].label?.number == 1,
       )
-    } else if between.first()?.role is some(:end_mark) {
-      1
+    } else if between.first_where(line => line.has_words())?.role is some(:end_mark) {
+      (between.find_where(line => line.has_words()) else 0) + 1
     } else {
       continued_size(between)
     }
@@ -219,8 +235,8 @@ fn page_tops(sheet: [Line], has_form_feed: Bool) -> List<Int> {
     // they may not begin again, but it then brings a total forward.
     begins_again = (sheet[at].label?.number else 0) <= (sheet[numbered].label?.number else 0)
     if not is_in_header {
-      is_in_header =
-        could_be_header(between[start..]) and (begins_again or opens_with_brought(sheet[at + 1..]))
+      is_in_header = is_header(between[start..], sheet[at + 1..], at >= headed_from)
+        and (begins_again or opens_with_brought(sheet[at + 1..]))
     } else if footed_top is some(top) and (begins_again or has_lost_start) {
       (start, is_in_header) = (top, false)
     }
@@ -237,6 +253,46 @@ fn could_be_header(above_number: [Line]) -> Bool {
   above_number.size < header_lines and not above_number.any(line => line.has_money)
 }
 
+// Whether the page number between these lines is in a header. A deep one, or one with an amount,
+// shows itself by coming again under the page's entries, or else by `leads_to_mark`.
+fn is_header(above: [Line], below: [Line], leads_to_mark: Bool) -> Bool {
+  if could_be_header(above) { return true }
+  if above.any(line => line.role is :carried(_) and line.has_amount()) { return false }
+  rest = below[..below.find_where(line => line.label is not none) else below.size]
+  if leads_to_mark { return not opens_alike(above, rest) }
+  rest.size < below.size
+    and ends_with_header(rest, above)
+    and has_own_amounts(rest[..rest.size - above.size])
+}
+
+// If there are amounts between the last page number and an end mark, it isn't in a footer, and nor
+// are those that count up to it. Returns the line of the first of them, or else the sheet's size.
+fn first_header_of_marked(sheet: [Line]) -> Int {
+  var first = sheet.find_last_where(line => line.label is not none) else return sheet.size
+  rest = sheet[first + 1..]
+  if not has_own_amounts(rest[..rest.find_where(line => line.role is :end_mark) else 0]) {
+    return sheet.size
+  }
+
+  for at in reverse 0..first {
+    label = sheet[at].label else continue
+    if label.number >= (sheet[first].label?.number else 0) { break }
+    first = at
+  }
+
+  first
+}
+
+fn ends_with_header(between: [Line], header: [Line]) -> Bool {
+  between.size >= header.size and opens_alike(header, between.last_items(header.size))
+}
+
+// Whether both have the same first line of words.
+pub fn opens_alike(some_lines: [Line], others: [Line]) -> Bool {
+  first = some_lines.first_where(line => line.has_words()) else return false
+  others.first_where(line => line.has_words())?.title == first.title
+}
+
 // Whether the page before the one that's numbered on this line is of the same report, and has its
 // number only once.
 fn has_no_footers(sheet: [Line], tops: [Int], numbered: Int) -> Bool {
@@ -250,7 +306,7 @@ fn first_entry(rest: [Line]) -> read Line? {
   if line.has_money { line } else { none }
 }
 
-fn opens_with_brought(rest: [Line]) -> Bool { first_entry(rest)?.role is some(:brought(_)) }
+pub fn opens_with_brought(rest: [Line]) -> Bool { first_entry(rest)?.role is some(:brought(_)) }
 
 fn has_entries(page: [Line]) -> Bool {
   page.any(line => line.has_money and line.role is not :brought(_))
@@ -301,7 +357,10 @@ fn numbers_another_page(
   label = line.label else return false
   if label.number == first.label?.number and is_at_foot {
     // It repeats the header's number, unless the first was just such a footer, below the entries.
-    has_page_between = sheet[numbered + 1..at].any(each => not each.title.is_empty())
+    // A report's second page needs no heading, but a second report does.
+    opening = sheet[numbered + 1..at].first_where(each => not each.title.is_empty())
+    is_first_number = sheet[..numbered].all(each => each.label is none)
+    has_page_between = opening is some(top) and not (top.has_money and is_first_number)
     return line.title == first.title and is_below_entries and has_page_between
   }
 
@@ -340,6 +399,7 @@ fn continued_size(next: [Line]) -> Int {
 // have as many lines over its page number as the last one did, or all that follow an end mark.
 fn header_start(between: [Line], last_header: [Line], is_page_1: Bool) -> Int {
   if between.find_last_where(line => line.role is :end_mark) is some(mark) { return mark + 1 }
+  if ends_with_header(between, last_header) { return between.size - last_header.size }
   body_size = between.find_last_where(line => line.has_money or line.role is not :other) else -1
   start = max(body_size + 1, between.size - last_header.size)
 

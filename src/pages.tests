@@ -67,6 +67,30 @@ test "without form feeds, each page number has a page of its own" {
   expect texts(pages.join("")) == pages
 }
 
+test "a number under an end mark that could be either report's goes to the page with none" {
+  pages: List<Text> = each(
+    ["Book\nPens 1.00\nEnd of report\nPage 1\n", "Tax\nInk 2.00\n"],
+    ["Book  Page 1\nPens 1.00\nEnd of report\n", "Page 1\nTax\nInk 2.00\n"],
+    ["Book\nPens 1.00\nEnd of report\n", "Page 1 of 2\nTax\nInk 2.00\n"],
+    ["Book\nPens 1.00\nEnd of report\n", "Acme  Page 1\nTax\nInk 2.00\n"],
+    ["Book\nPens 1.00\nEnd of report\n", "Tax  Page 1\nEnd of report\n"],
+  )
+  expect texts(pages.join("")) == pages
+}
+
+test "a remark between two reports goes to the second, but a total stays with the first" {
+  pages: List<Text> = [
+    "Book  Page 1\nEnd of report\nTotal 1.00\n",
+    "2 records\nTax  Page 1\nInk 2.00\n",
+  ]
+  expect texts(pages.join("")) == pages
+}
+
+test "without an end mark, a header with an amount is known by coming again" {
+  pages: List<Text> = ["Book\nAnn 9.00\nPage 1\nPens 1.00\n", "Book\nBob 8.00\nPage 1\nInk 2.00\n"]
+  expect texts(pages.join("")) == pages
+}
+
 test "a footer or a memo doesn't start a page" {
   expect split("Book  Page 1\nPens 1.00\n- Page 1 -\nC/F 1.00\n^L").size == 1
   expect split("Book  Page 2\nTotal 1.00\nRent\nB/F 2.00\nPage 2\n^L").size == 1
