@@ -827,6 +827,24 @@ test "a percentage in a sum column isn't an entry" {
   })
 }
 
+test "figures that a move of the print head parts are apart in both documents" {
+  page = paper(["STOCK LIST   PAGE 1 OF 1 / Pens   10\u{1b}[8C5.00"])
+  with_ledger([:stdout("{on}{page}{off}")], () => {
+    expect run_command("ledger").stderr == "deskprinter: filed reports/stock-list/0001\n"
+    line = "\nPens   10{" ".repeat(8)}5.00\n"
+    expect text_of("stock-list/0001").contains(line)
+    expect read_file("reports/stock-list/0001/report.html")?.contains(line) == true
+    expect printed("stock-list/0001") == page
+  })
+}
+
+test "a move puts a figure in its column" {
+  pens = "Pens\u{1b}{each("[31G", "&a30C", "[26C")}5.00"
+  with_day_book_filed([pens, day_line("Total", "5.00")], "day-book/0001", () => {
+    expect read_file("reports/day-book/0001/entries.csv") == "Page,Details,Amount\n1,Pens,5.00\n"
+  })
+}
+
 const p1 = paper(["DAY BOOK   PAGE 1 OF 2 / Pens   5.00"])
 const p2 = paper(["DAY BOOK   PAGE 2 OF 2 / Ink   2.00"])
 

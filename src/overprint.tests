@@ -40,6 +40,10 @@ test "printer commands print nothing" {
   expect texts("\u{1b}[12 apples") == ["[12 apples"]
 }
 
+test "a move that isn't measured still parts two figures" {
+  expect texts(concat(["Pens   10", [escape, '$', 180, 0], "5.00"])) == ["Pens   10 5.00"]
+}
+
 test "an amount in double height gains no digits" {
   expect texts("\u{1b}w1500.00\u{1b}w0") == ["500.00"]
 }
