@@ -255,3 +255,12 @@ test "a reference in another report's heading doesn't make its page this one's" 
   pages = paper(["DAY BOOK   PAGE 1", "{day_line("STOCK LIST", "V2.10")}   PAGE 2"])
   expect reports_of(pages, day_layout).size == 2
 }
+
+test "a figure whose column isn't known, after a move that isn't measured, marks the report" {
+  move = each("\u{1b}&a2160H", "\u{1b}*p900X", "\u{1b}$x\u{1}")
+  figure = each("5.00", "R5.00")
+  for place in Place.all { place.expect_counted("Pens{move}{figure}") }
+
+  expect faults_in(paper(["DAY BOOK   PAGE 1 / Pens{move}{figure} / Total{move}7.00"]), day_layout)
+    .has("On page 1, the amount {figure} isn't wholly inside one column.")
+}

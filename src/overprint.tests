@@ -44,6 +44,62 @@ test "a move that isn't measured still parts two figures" {
   expect texts(concat(["Pens   10", [escape, '$', 180, 0], "5.00"])) == ["Pens   10 5.00"]
 }
 
+// How the head may get from one column to a later one. Columns count from 0.
+type Move = spaces | forward | relative | absolute | position | pcl | pcl_relative | pcl_with_row
+
+fn Move.command(self, from: Int, to: Int) -> Text {
+  match self {
+    :spaces => " ".repeat(to - from)
+    :forward => "\u{1b}[{if to - from == 1 { "" } else { "{to - from}" }}C"
+    :relative => "\u{1b}[{to - from}a"
+    :absolute => "\u{1b}[{to + 1}G"
+    :position => "\u{1b}[0{to + 1}`"
+    :pcl => "\u{1b}&a{to}C"
+    :pcl_relative => "\u{1b}&a+{to - from}C"
+    :pcl_with_row => "\u{1b}&a{to}c+0R"
+  }
+}
+
+type Gap = Int where 1 <= it <= 40
+
+test "a line reads the same, whether spaces or moves set it out" (fields: List<(Gap, Move, u16)>) {
+  var plain = "", moved = "", bold = ""
+  for (gap, move, number) in fields {
+    (from, to) = (plain.size, plain.size + gap)
+    plain.add("{" ".repeat(gap)}{number}")
+    moved.add("{move.command(from, to)}{number}")
+    bold.add("{move.command(from, to)}{number}{Move.absolute.command(from, to)}{number}")
+  }
+
+  expect texts(moved) == [plain]
+  expect resolve(bold) == resolve("{plain}\r{plain}")
+}
+
+type High = u8 where it < 0x20 or it >= 0x80
+
+test "no other move along the line lets two figures touch" (low: u8, high: High, n: u16) {
+  var moves: List<List<u8>> = [
+    [escape, '$', low, high],
+    [escape, '\\', low, high],
+    [escape, 'f', 0, low],
+  ]
+  for form in [
+    "[#D", "[#j", "[#I", "[#Z", "[1;#H", "[1;#f", "&a#H", "&a-#C", "&a#.5C", "*p#X", "*p#x9Y",
+    "[99999999999999999999#C", "[99999#G",
+  ] {
+    moves.push(concat([[escape], form.replace("#", "{n}")]))
+  }
+
+  for move in moves {
+    expect (move, texts(concat(["10", move, "5.00"]))) == (move, ["10 5.00"])
+  }
+}
+
+test "a command that only looks like a move isn't one" {
+  expect texts("1\u{1b}{each("[5m", "[?5h", "&l5C", "&a5R", "(s5C", "*p5Y", "\\")}0.00")
+    == ["10.00"]
+}
+
 test "an amount in double height gains no digits" {
   expect texts("\u{1b}w1500.00\u{1b}w0") == ["500.00"]
 }
