@@ -132,6 +132,8 @@ None.
 - Once the ledger has ended, a process that it left behind is heard for only half a second.
 - Different characters that are struck in one column are all kept, on extra lines. Font commands are
   dropped, and bytes that aren't UTF-8 are read as Latin-1. printed.prn has them all as they came.
+- Moves along the line are as in README.md. In ANSI's, 0 or no number counts as 1. `ESC \` has two
+  settings, unless the second would be printable ASCII, which no move is long enough for.
 - The setting of a command that's dropped, such as the 12 in `ESC A 12`, never ends a line or a
   page. If a command ends in 13 and 10, those are one setting, since that's how a terminal sends 10.
 - While the printer is on and the terminal echoes, typed keys wait, unless they include Ctrl-C or

@@ -37,6 +37,16 @@ The exit code is the ledger's, or 128 plus a signal's number. It's 125 if report
 or the screen was lost, 126 or 127 if the ledger couldn't be run, and 2 for a wrong option or
 layout. NOTES.md lists the wording that's recognized on a page, and any open question.
 
+## Moves of the print head
+`ESC [ n C`, `ESC [ n a` and PCL's `ESC & a + n C` move n columns to the right. `ESC [ n G` and
+``ESC [ n ` `` go to column n, and so does PCL's `ESC & a n C`, which counts from 0.
+
+**Other moves along the line aren't measured, and each leaves one space.** Those are Epson's
+`ESC $`, `ESC \` and `ESC f 0`, PCL's moves to the left or by less than a column, ANSI's
+`ESC [ n D`, `H`, `I`, `Z`, `f` and `j`, and any move past column 10,000. Figures stay apart, but
+the rest of that line may not be in its columns. So under a layout, any figure with cents on it that
+doesn't land in a `sum` column makes the report incomplete.
+
 ## Alerts
 With `--alert`, each report that's filed as incomplete while the ledger runs rings the bell once,
 and the window's title names it:
@@ -168,8 +178,9 @@ A faulty report can be filed as complete in each of these cases.
   stops the subheading from tearing it, so long as its own heading is higher on that page.
 - **Other wordings** than those in NOTES.md promise no page, label no total and mark no side.
 - **Other printer commands** than the common ANSI, PCL and Epson ones, such as `ESC # 6`, show as
-  text, and a setting of 10 to 12 in one ends a line or a page. And on a raw terminal, a bare line
-  feed just after a setting of 13 doesn't end its line.
+  text, and a setting of 10 to 12 in one ends a line or a page. ANSI's `ESC \`, which ends a string,
+  is taken for Epson's move if a line ends just after it, which joins two lines. And on a raw
+  terminal, a bare line feed just after a setting of 13 doesn't end its line.
 - **The spool doesn't remember pauses.** Two reports that only a pause had parted, and that couldn't
   be filed, may be recovered as one, under the first one's heading.
 
@@ -206,10 +217,10 @@ shared:
   recovery that has no failure files all that it read from the spool, but for blank paper.
 - A report's text has the rows of each line that has a character on it, in order, and each
   character that was struck is in its column of one of them. An underscore may become underlining,
-  which only report.html shows. The columns ignore any `ESC` command that moves the print head, so
-  two figures that only such a command parts run together.
+  which only report.html shows. Its column follows the moves of the print head, as they were read.
 - Only tested: that all the ledger's output is read, showing what's handed back, putting the text in
-  report.txt, where a printer command ends, and how bytes outside ASCII are read.
+  report.txt, where a printer command ends, what move it makes, and how bytes outside ASCII are
+  read.
 - The proofs trust the disk to keep what it accepted, and a new spool to be empty. They don't cover
   a crash, or a rename that fails after taking effect, and either can file a report twice.
 

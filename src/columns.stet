@@ -1,6 +1,7 @@
 // Cuts a printed line into a layout's columns, and tells what part it has in adding up.
 import unicode
 import ./amounts { Money }
+import ./commands
 import ./figures { Figure }
 import ./layouts { Column, Layout }
 import ./lines { Line }
@@ -40,8 +41,10 @@ pub fn read(layout: Layout, printed: [u8], line: Line, is_in_heading: Bool = fal
   struck_over = struck[1..].map(row => lines.spaced_in_place(row.text_over(struck[0]), line.role))
   var found = figures_on(layout, spaced, struck_over)
   if is_in_heading { found.retain(figure => not figure.could_be_reference()) }
-  is_summed = found.any(figure => layout.columns.any(column => sums_part_of(column, figure)))
-  if not line.has_money and not is_summed { return none }
+
+  // After a move that isn't measured, any figure may be in a `sum` column on paper.
+  if not commands.has_unmeasured_move(printed) { found.retain(figure => is_summed(layout, figure)) }
+  if not line.has_money and found.is_empty() { return none }
   kind: Kind = match line.role {
     :brought(_) => :brought
     :carried(_) => :carried
@@ -79,6 +82,10 @@ fn characters(text: Str, start: Int, end: Int) -> Str {
 fn offset_of(text: Str, character: Int) -> Int {
   if text.is_ascii() { return min(character, text.size) }
   unicode.char_indices(text).get(character)?.0 else text.size
+}
+
+fn is_summed(layout: Layout, figure: Figure) -> Bool {
+  layout.columns.any(column => sums_part_of(column, figure))
 }
 
 fn sums_part_of(column: Column, figure: Figure) -> Bool {
@@ -130,6 +137,7 @@ fn cell_in(column: Column, text: Str, spaced: Str, struck_over: [overprint.Row])
   :amount(if amount.side.reverses { -amount.money } else { amount.money })
 }
 
+// `found` are the figures that belong in a `sum` column.
 fn strays_in(layout: Layout, words: [Word], found: [Figure]) -> List<Text> {
   var strays = List<Text>()
   for at, word in words {
@@ -144,9 +152,8 @@ fn strays_in(layout: Layout, words: [Word], found: [Figure]) -> List<Text> {
   }
 
   for figure in found {
-    if layout.columns.any(column => is_cut_by(column, figure, found)) {
-      strays.push_unique(figure.word)
-    }
+    is_cut = layout.columns.any(column => is_cut_by(column, figure, found))
+    if is_cut or not is_summed(layout, figure) { strays.push_unique(figure.word) }
   }
 
   strays

@@ -7,7 +7,7 @@ const pcl_parameters = ascii_set_where(c => c is '0'..='9' | 'a'..='z' | '.' | '
 const epson_settings = ascii_set(" !+-/3ACIJNQRSUWaijklmpqrstwx")
 
 // The size of the command that follows an ESC, for an ANSI, PCL or Epson printer. Such commands
-// choose a font or a pitch, and print nothing.
+// choose a font or a pitch, or move the print head, and print nothing.
 pub fn size(after: [u8]) -> Int {
   claim 0 <= result <= after.size
 
@@ -15,7 +15,9 @@ pub fn size(after: [u8]) -> Int {
   match first {
     '[' => size_with_final(after, after.skip(1, ansi_parameters), '~')
     '&' | '(' | ')' | '*' => size_with_final(after, after.skip(1, pcl_parameters), 'Z')
-    '$' => min(3, after.size)
+    // No move is that long, so this is ANSI's end of a string.
+    '\\' if after.get(2) is some(' '..='~') => 1
+    '$' | '\\' | 'f' => min(3, after.size)
     'C' if after.get(1) == 0 => min(3, after.size)
     _ if epson_settings.has(first) => min(2, after.size)
     '0'..='~' => 1
@@ -26,6 +28,73 @@ pub fn size(after: [u8]) -> Int {
 // What has no proper final byte isn't a command, and is printed.
 fn size_with_final(after: [u8], final_at: Int, highest: u8) -> Int {
   if after.get(final_at) is some(final) and '@' <= final <= highest { final_at + 1 } else { 0 }
+}
+
+// No paper is this wide, so a move that goes further isn't measured.
+pub const last_column = 10_000
+
+type Column = Int where 0 <= it <= last_column
+
+// A move of the print head along its line. Columns count from 0.
+pub type Move = right_by(Column) | to(Column) | unmeasured
+
+// The move that the command after an ESC makes, if any.
+pub fn move_of(after: [u8]) -> Move? {
+  command = after[..size(after)]
+  match command {
+    ['[', ..] => ansi_move(command[1..command.size - 1], command[command.size - 1])
+    ['&', 'a', ..] => pcl_move(command[2..], "CH")
+    ['*', 'p', ..] => pcl_move(command[2..], "X")
+    ['$' | '\\', _, _] | ['f', 0 | '0', _] => :unmeasured
+    else => none
+  }
+}
+
+// Whether the columns on this line may differ from the paper's.
+pub fn has_unmeasured_move(line: [u8]) -> Bool {
+  var rest = line
+  while rest.cut(0x1b).1 is some(after) {
+    if move_of(after) is some(:unmeasured) { return true }
+    rest = after[size(after)..]
+  }
+
+  false
+}
+
+fn ansi_move(number: [u8], final: u8) -> Move? {
+  if final is 'D' | 'H' | 'I' | 'Z' | 'f' | 'j' { return :unmeasured }
+  if final is not 'C' | 'a' | 'G' | '`' { return none }
+  count = max(columns_in(number) else return :unmeasured, 1)  // A printer takes 0 for 1.
+  if final is 'C' | 'a' { :right_by(count) } else { :to(count - 1) }
+}
+
+// One command may have several settings, as in 30c5R. Each is a number and a letter, and those of
+// `across` move the head along the line.
+fn pcl_move(settings: [u8], across: [u8]) -> Move? {
+  var move: Move? = none, start = 0
+  for at, byte in settings {
+    if not byte.is_letter() { continue }
+    if across.has(byte.upper_ascii()) {
+      move = if move is none and byte is 'C' | 'c' {
+        pcl_columns(settings[start..at])
+      } else {
+        :unmeasured
+      }
+    }
+
+    start = at + 1
+  }
+
+  move
+}
+
+fn pcl_columns(number: [u8]) -> Move {
+  count = columns_in(number.strip_prefix("+") else number) else return :unmeasured
+  if number.starts_with("+") { :right_by(count) } else { :to(count) }
+}
+
+fn columns_in(digits: [u8]) -> Column? {
+  if digits.is_empty() { 0 } else { Column.of(try digits.parse_digits(10)) }
 }
 
 // What the bytes so far have left the printer at. It follows only the commands that take settings,
@@ -50,7 +119,7 @@ pub fn State.next(self, byte: u8) -> State {
     (_, 0x0a | 0x0b) => :line_end
     (_, 0x0c) => :sheet_end
     (_, 0x1b) => :escape
-    (:escape, '$') => :two_settings_due
+    (:escape, '$' | '\\' | 'f') => :two_settings_due
     (:escape, 'C') => :page_length_due
     (:escape, _) if epson_settings.has(byte) => :one_setting_due
     else => :text

@@ -1,5 +1,5 @@
 import ./printer { Printer }
-import ./samples { day_book, form_feed, report_of }
+import ./samples { day_book, form_feed, report_of, reports_of }
 
 fn text_of(printed: Str) -> Text { text(report_of(printed)).utf8_lossy() }
 
@@ -58,7 +58,11 @@ test "both documents have just the characters that were put on paper" (strokes: 
 
 // Small settings are the ones that look like a line's end or another command.
 type Setting = u8 where it <= 31
-type Command = one(letter: u8, Setting) | inches(Setting) | position(Setting, Setting)
+
+type Command =
+  | one(letter: u8, Setting)
+  | inches(Setting)
+  | position(is_relative: Bool, Setting, Setting)
 
 const letters = " !+-/3AIJNQRSUWaijklmpqrstwx"
 
@@ -68,30 +72,39 @@ fn Command.bytes(self, is_raw: Bool) -> List<u8> {
     :one(letter, setting) => [0x1b, letters[Int(letter) % letters.size], setting]
     :inches(setting) => [0x1b, 'C', 0, setting]
     // No paper is wide enough for a high byte above 3.
-    :position(low, high) => [0x1b, '$', low, if is_raw { high } else { high % 4 }]
+    :position(is_relative, low, high) => [
+      0x1b,
+      if is_relative { '\\' } else { '$' },
+      low,
+      if is_raw { high } else { high % 4 },
+    ]
   }
 
   if is_raw { sent } else { sent.replace("\n", "\r\n") }
 }
 
-test "commands change nothing that's filed, whatever their settings and wherever they are" (
+test "a command leaves a space if it's a move, or else changes nothing, whatever its settings" (
   commands: List<(u8, Command)>,
   is_raw: Bool,
   burst_size: u8,
 ) {
   plain = day_book()
-  var sent = List<u8>()
+  var sent = List<u8>(), spaced = ""
   for at, byte in plain.bytes {
     // A setting of 13 between the two bytes of a line's end can't be told from a 10.
     for (place, command) in commands {
-      if Int(place) == at and byte != '\n' { sent.extend(command.bytes(is_raw)) }
+      if Int(place) != at or byte == '\n' { continue }
+      sent.extend(command.bytes(is_raw))
+      if command is :position(_, _, _) { spaced.add(" ") }
     }
 
     sent.push(byte)
+    spaced.push_char(Char(byte))
   }
 
   var printer = Printer.new(1), reports = List<Report>()
   for burst in sent.chunks(Int(burst_size) + 1) { reports.append(printer.print(burst)) }
-  expect reports.map(report => report.printed()) == [sent]
-  expect text(reports[0]).utf8_lossy() == text_of(plain)
+  reports.append(printer.finish(was_interrupted: false))
+  expect reports.flat_map(report => report.printed()) == sent
+  expect reports.map(report => text(report)) == reports_of(spaced, "").map(report => text(report))
 }

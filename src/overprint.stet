@@ -54,10 +54,23 @@ spec fn strikes_from(line: [u8], at: Int, column: Int) -> [Strike] {
     '\r' => strikes_from(line, at + 1, 0)
     '\t' => strikes_from(line, at + 1, column + 8 - column % 8)
     0x08 => strikes_from(line, at + 1, max(column - 1, 0))
-    0x1b => strikes_from(line, at + 1 + commands.size(line[at + 1..]), column)
+    0x1b => {
+      after = line[at + 1..]
+      strikes_from(line, at + 1 + commands.size(after), head_after(commands.move_of(after), column))
+    }
     0..=0x1f | 0x7f => strikes_from(line, at + 1, column)
     ' ' => strikes_from(line, at + 1, column + 1)
     else => [Strike { column, char }] + strikes_from(line, at + size, column + 1)
+  }
+}
+
+// A move that isn't measured leaves one space.
+spec fn head_after(move: commands.Move?, column: Int) -> Int {
+  match move {
+    none => column
+    some(:to(target)) => target
+    some(:right_by(count)) if column + count <= commands.last_column => column + count
+    some(_) => column + 1
   }
 }
 
@@ -90,7 +103,10 @@ pub fn resolve(line: [u8]) -> List<Row> {
       '\r' => column = 0
       '\t' => column += tab_width - column % tab_width
       overprint.backspace => if column > 0 { column -= 1 }
-      overprint.escape => at += commands.size(line[at + 1..])
+      overprint.escape => {
+        if commands.move_of(line[at + 1..]) is some(move) { column = moved(column, move) }
+        at += commands.size(line[at + 1..])
+      }
       0..=0x1f | 0x7f => {}
       ' ' => column += 1
       else => {
@@ -105,6 +121,14 @@ pub fn resolve(line: [u8]) -> List<Row> {
 
   rows[0].restore_underscores()
   rows
+}
+
+fn moved(column: Int, move: commands.Move) -> Int {
+  match move {
+    :to(target) => target
+    :right_by(count) if column <= commands.last_column - count => column + count
+    :right_by(_) | :unmeasured => column + 1
+  }
 }
 
 // A byte that isn't UTF-8 is read as Latin-1, which has the pound sign of most old programs.

@@ -109,7 +109,7 @@ test "no setting of an Epson's type or spacing is printed" (first: u8, second: u
     expect texts(concat(["a", [escape, letter, first], "b"])) == ["ab"]
   }
 
-  expect texts(concat(["a", [escape, '$', first, second], "b"])) == ["ab"]
+  expect texts(concat(["a", [escape, '$', first, second], "b"])) == ["a b"]
   expect texts(concat(["a", [escape, 'C', 0, first], "b"])) == ["ab"]
 }
 
