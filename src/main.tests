@@ -389,6 +389,24 @@ test "a date stays out of the folder's name as Unix and fixed-width fields print
   with_filed(["DAY BOOK   {date}   PAGE 1"], ["day-book/0001"], () => {})
 }
 
+// Pages 1 to `count` but for `lost`, each with its number set right in `width` columns.
+fn numbered_pages(label: Str, width: Int, count: Int, lost: Int = 0) -> List<Text> {
+  numbers = List.filled_by(count, at => at + 1).filter(number => number != lost)
+  numbers.map(number => "DAY BOOK   {label}{"{number}".pad_start(width)} / Pens   5.00")
+}
+
+test "a report isn't torn where its page number fills its field" {
+  pages = each(numbered_pages("PAGE", 3, 102), numbered_pages("PAGE NO.", 2, 11))
+  with_filed(pages.map(page => page[..]), ["day-book/0001"], () => {})
+}
+
+test "a page that's lost after that is missed" {
+  pages = numbered_pages("PAGE", 3, 102, lost: 101)
+  with_filed(pages.map(page => page[..]), ["day-book/0001-INCOMPLETE"], () => {
+    expect text_of("day-book/0001-INCOMPLETE").lines()[1..3] == ["*** Page 101 is missing.", ""]
+  })
+}
+
 test "a month with no day stays in the folder's name" {
   with_filed(["BUDGET MAY 2027   PAGE 1 OF 1"], ["budget-may-2027/0001"], () => {})
 }
