@@ -48,6 +48,41 @@ test "a page's number and count are read, however they're spaced and closed" (
   }
 }
 
+// @ is a page's label and number.
+table Mention | text: Str {
+  alone       | "@"
+  header      | "Day book   06/01/27   @"
+  counted     | "Day book   @ of 70,000"
+  slashed     | "(@/70000)  Day book"
+  framed      | "*@*....Day book"
+  period      | "Budget  @ May 2027"
+  promise     | "--Continued on @--"
+  beside      | "Continued   @"
+  resumed     | "Day book (continued from @)"
+  carried     | "Carried forward to @   5.00"
+  onward      | "C/F to next @"
+  entry       | "Advert, back @   150.00"
+  last_column | "Advert   150.00   @"
+  end_mark    | "End of report @"
+}
+
+test "a number that touches its label reads just as it does after a space" (number: u16) {
+  for label in ["Page", "PAGE NO.", "Page  no", "Page: No.", "page #"] {
+    for digits in ["{number}", Int(number).with_commas()] {
+      for mention in Mention.all {
+        touching = mention.text.replace("@", "{label}{digits}")
+        expect (touching, read(touching))
+          == (touching, read(mention.text.replace("@", "{label} {digits}")))
+      }
+    }
+  }
+}
+
+test "other words that have PAGE and a number in them stay as they are" {
+  text = each("HOMEPAGE2", "PAGE2A", "PAGE5.00", "INVOICE NO.10")
+  expect read(text).title == text and page_of(text) is none
+}
+
 test "a mention of a page doesn't number this one" {
   text = each("Continued on page 3", "Back page 2  150.00", "PAGE TOTAL 5", "Homepage 2", "PAGE")
   expect page_of(text) is none
