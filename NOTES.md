@@ -31,8 +31,9 @@ None.
   blank paper after the last report isn't filed.
 - A page number is `PAGE 2`, `PAGE NO. 2`, `PAGE 2 OF 5` or `PAGE 2/5`, in any case, and not after
   `TO`, `FROM`, `ON` or `SEE`. On a line with an amount, it has to end the line, in its own column.
-  The count may be in the footer alone, and may have commas, touch its `OF`, be in round brackets
-  with it, or be followed by punctuation.
+  The number may touch `PAGE`, `NO.` or `#`, as in `PAGE100`, and then counts as it does after a
+  space. The count may be in the footer alone, and may have commas, touch its `OF`, be in round
+  brackets with it, or be followed by punctuation.
 - A footer may repeat the header's number. Rules, dates, carried totals, "continued" and the end
   mark may come under it, and so may other words if only the footer has the number alone on its
   line.

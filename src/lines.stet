@@ -111,7 +111,7 @@ pub fn read(printed: [u8]) -> Line {
 
   rows = overprint.resolve(printed)
   has_text = not rows[0].cells.is_empty()
-  text = unicode.upper(rows[0].text())
+  text = with_page_numbers_apart(unicode.upper(rows[0].text()))
   if beside_promise(text) is some(beside) {
     var rest = beside.words().list()
     return Line {
@@ -136,6 +136,36 @@ pub fn read(printed: [u8]) -> Line {
   has_figure = not has_money and not figures.find(spaced).is_empty()
   Line { title, label, role, years: years.join(" and "), has_money, has_figure, has_text }
 }
+
+// A page's number that fills its field touches its label, as in PAGE100 or PAGE NO.10.
+fn with_page_numbers_apart(take text: Text) -> Text {
+  if not text.contains("PAGE") { return text }  // This spares most lines the search.
+  var parted = "", start = 0
+  for at, byte in text.bytes {
+    if byte.is_digit() and ends_with_page_label(text[..at]) and starts_with_count(text[at..]) {
+      parted.add("{text[start..at]} ")
+      start = at
+    }
+  }
+
+  parted + text[start..]
+}
+
+fn ends_with_page_label(text: Str) -> Bool {
+  label = text.trim_suffix(".")
+  page = (label.strip_suffix("NO") else label.strip_suffix("#"))?.trim_end_chars(marks) else label
+  before = page.strip_suffix("PAGE") else return false
+  before.bytes.last_items(1).all(byte => marks.has(byte))
+}
+
+// As 12 is, and 12A and 12.00 aren't.
+fn starts_with_count(text: Str) -> Bool {
+  count = text[..text.skip(0, count_bytes)].trim_suffix(",")
+  read_count(count) is not none
+    and text.bytes[count.size..] is not ['A'..='Z', ..] | ['.', '0'..='9', ..]
+}
+
+const count_bytes = ascii_set("0123456789,")
 
 // A line's words as `read` parts them, with each character left in its column and ASCII in
 // capitals.
