@@ -592,6 +592,21 @@ test "totals that only differ in how they're dated or set out are equal" {
   with_totals_filed(carried, brought, "day-book/0001")
 }
 
+test "a trial balance's column titles label no total, and the totals under them are checked" {
+  titles = "Account   Balance B/F   Movement   Balance C/F"
+  (carried, brought, mark) = each(
+    ("", "", ""),
+    ("Carried forward   3.00", "Brought forward   3.00", ""),
+    ("Carried forward   3.00", "Brought forward   3.01", "-INCOMPLETE"),
+    ("Carried forward   3.00", "Brought forward", "-INCOMPLETE"),
+    ("Carried forward", "Brought forward   3.00", "-INCOMPLETE"),
+    ("Carried forward", "Brought forward", "-INCOMPLETE"),
+  )
+  first = "TRIAL BALANCE   PAGE 1 OF 2 / {titles} / Cash   1.00   2.00   3.00 / {carried}"
+  second = "TRIAL BALANCE   PAGE 2 OF 2 / {titles} / {brought} / Bank   1.00   2.00   3.00"
+  with_filed([first, second], ["trial-balance/0001{mark}"], () => {})
+}
+
 test "a sheet with only the end mark is filed with its report" {
   pages = ["DAY BOOK   PAGE 1 / Pens 1.00", "*** END OF REPORT ***"]
   with_filed(pages, ["day-book/0001"], () => {
