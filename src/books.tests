@@ -119,6 +119,14 @@ test "an empty column's dash doesn't hide that a carried total has changed its s
     == ["Page 1 carries forward 5.00 under Debit, and page 2 brings forward -5.00 under Debit."]
 }
 
+test "column titles don't hide that a total is brought forward in another column" {
+  titles = "||Balance B/F|Balance C/F"
+  first = "{h1}; {titles}; |Pens|5.00|; |C/F|5.00|"
+  expect faults([first, "{h2}; {titles}; |Ink|0.00|; |Total|0.00|; |B/F|5.00|; |Total|5.00|"]) == []
+  expect faults([first, "{h2}; {titles}; |B/F||5.00; |Total||5.00"])
+    == ["Page 1 carries forward 5.00 under Debit, and page 2 brings forward 5.00 under Credit."]
+}
+
 test "an account's own balances aren't compared with another page's" {
   expect faults([
     "{h1}; |B/F||1.00; |C/F||1.00; |B/F|5.00|; |C/F|5.00|",

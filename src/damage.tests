@@ -193,6 +193,69 @@ test "a report that's interrupted partway down its last page is incomplete" (
   expect reports.map(report => report.check().verdict) == List.filled(count, Verdict.incomplete)
 }
 
+// A heading, at the @, with words that would label a total elsewhere.
+table Titling   | text: Str {
+  both_columns  | "Account   Balance B/F   Movement   Balance C/F\n@"
+  carried_first | "C/Fwd 31/12/26   Debit   Credit\n@"
+  in_heading    | "Leave carried forward @"
+  with_version  | "Balance forward V2.10 @"
+}
+
+test "a heading or column titles with a total's label change neither the pages nor the verdict" (
+  layout: Layout,
+  drawn: Job,
+  titling: Titling,
+  is_over_amounts: Bool,
+  has_form_feeds: Bool,
+) {
+  for damage in Damage.all {
+    job = Job { ..drawn, damage }
+    plain = layout.text(job, if has_form_feeds { form_feed } else { "" })
+    text = if is_over_amounts and titling is :both_columns | :carried_first {
+      plain.replace("Details  Amount", titling.text.replace("@", "-----"))
+    } else {
+      plain.replace(job.heading.name, titling.text.replace("@", job.heading.name))
+    }
+
+    expect reports_in(text, 255) == [(text, job.verdict())]
+  }
+}
+
+table Row  | text: Str {
+  entry    | "Pens 1.00"
+  brought  | "Brought forward"
+  carried  | "Carried forward"
+  overflow | "Brought forward *****"
+}
+
+type Rows = List<Row> where it.size <= 4
+
+// The ticket's rule.
+fn is_title(page: [Row], at: Int, first_page: [Row]) -> Bool {
+  has_its_words = first_page.has(page[at]) or (page[at] is :brought and first_page.has(:overflow))
+  page[at] is :brought | :carried
+    and not page[..at].has(:entry)
+    and page[at..].has(:entry)
+    and has_its_words
+}
+
+test "a label with no amount is a total that can't be read, unless it's a title" (
+  first: Rows,
+  second: Rows,
+) {
+  var text = "", is_sound = true
+  for number, page in [first, second] {
+    text.add("BOOK  PAGE {number + 1}\n{page.map(row => "{row.text}\n").join("")}{form_feed}")
+    for at, row in page {
+      // The first page's opening balance isn't checked.
+      is_checked = row is :carried or (row is :brought | :overflow and number > 0)
+      if is_checked and not is_title(page, at, first) { is_sound = false }
+    }
+  }
+
+  expect reports_in(text, 255) == [(text, if is_sound { :complete } else { :incomplete })]
+}
+
 // What may touch a label at either end.
 const marks = " .,;:-_=+*#~'\"!|()[]<>¦│║\u{a0}"
 

@@ -53,6 +53,15 @@ test "a pause doesn't end a report that promises more" {
   expect printer.go_quiet().is_empty()
 }
 
+test "a pause waits for the page that a label promises, unless the label is a title" {
+  (top, expected) = each(("Carried forward / ", 1), ("", 0))
+  var printer = Printer.new(1)
+  pages = paper(["TAX  Page 1 / {top}Due 1.00", "TAX  Page 2 / Carried forward / Due 2.00"])
+  unfed = "{pages.trim_suffix(form_feed)}Total 3.00\n"
+  expect printer.print(each(pages, unfed)).is_empty()
+  expect printer.go_quiet().size == expected
+}
+
 test "a pause inside a font command doesn't turn it into text" {
   var printer = Printer.new(1)
   expect printer.print("TAX  Page 1{form_feed}\u{1b}").is_empty()
