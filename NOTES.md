@@ -88,6 +88,10 @@ None.
   or `B/F`, and `FWD` may stand for `FORWARD` or `F`. A page's first run of brought lines and its
   last run of carried lines count. Their amounts are compared in order, and under a layout with
   `sum` columns, by column too.
+- A heading or a line of column titles labels no total. A line is one if it has no amount, its
+  page's first amount is still to come, and it has the words of a line on the report's first page.
+  For this, a figure such as `R5.00` is an amount, except in the heading, and so is a whole number
+  after a label. A line whose total has overflowed is never one.
 - A label may touch punctuation or an amount with cents, and may have a hyphen for its space, but
   `CARRY-FORWARD` and references such as `12/C/F` aren't labels. A whole number before a label is an
   account number, and one after `NEXT PAGE` or the like is a total.

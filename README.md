@@ -189,6 +189,14 @@ that isn't brought forward, since each sum starts again after a total. `skip` on
 Skipping the subtotals keeps every entry checked against the grand total. What's skipped goes
 unchecked itself.
 
+A heading or a line of column titles, such as `Account   Balance B/F   Balance C/F`, labels no
+total. **A line is taken for one if it has no amount, has its page's first amount still to come, and
+has the words of a line on page 1.** So a real `Brought forward` whose amount is blank passes for a
+title if page 1 has such a line too, and so does a blank `Carried forward` above page 1's first
+amount. And a sound report is still marked incomplete if its titles aren't on page 1, come under an
+amount, have a whole number after the label, as `Balance B/F 2026` does, or are on a page with no
+amounts.
+
 A sound report can be marked incomplete at New Year, if it carries a total on `31 DEC 26` and brings
 it forward on `1 JAN 27`. A two-digit year that a space sets off could be a total, so it's compared.
 

@@ -24,6 +24,8 @@ pub data Line {
   // Whether it has no money, but has a figure with cents all the same, such as R5.00.
   has_figure: Bool = false,
   has_text: Bool,
+  // It isn't if different characters were struck in one column, or a total has overflowed.
+  is_legible: Bool = true,
   // Whether it's "Continued", "Cont'd on page 3" or the like, but for a date, a time or its label.
   says_continued: Bool = false,
 }
@@ -134,7 +136,16 @@ pub fn read(printed: [u8]) -> Line {
   is_legible = rows.size == 1 and not has_overflow(text, carry_label?.end else 0)
   role = role_of(spaced, words, title, has_money, is_legible)
   has_figure = not has_money and not figures.find(spaced).is_empty()
-  Line { title, label, role, years: years.join(" and "), has_money, has_figure, has_text }
+  Line {
+    title,
+    label,
+    role,
+    years: years.join(" and "),
+    has_money,
+    has_figure,
+    has_text,
+    is_legible,
+  }
 }
 
 // A page's number that fills its field touches its label, as in PAGE100 or PAGE NO.10.

@@ -30,6 +30,9 @@ pub data Facts {
   // For each of those totals, any years on its line that could be totals too.
   brought_years: List<Text> = [],
   carried_years: List<Text> = [],
+  // The words of the lines that were left out of those totals, as titles. See `Facts.under`.
+  brought_titles: List<Text> = [],
+  carried_titles: List<Text> = [],
   has_end_mark: Bool = false,
   has_other_words: Bool = true,       // than the end mark
   ends_with_continued: Bool = false,  // as in "Continued on page 3"
@@ -42,6 +45,21 @@ pub data Facts {
 // It ends a report without being one of its pages.
 pub fn Facts.is_end_sheet(self) -> Bool {
   @has_end_mark and not @has_other_words and @number is none
+}
+
+// The page's facts in a report that starts with `first`. A label with no amount is only a title if
+// that page has its words too. Otherwise it's a total that can't be read.
+pub fn Facts.under(self, first: Page) -> Facts {
+  claim result == Facts { ..self, brought: result.brought, carried: result.carried }
+  claim result.brought == @brought or result.brought is :unreadable
+  claim result.carried == @carried or result.carried is :unreadable
+
+  var facts = copy self
+  if @brought_titles.is_empty() and @carried_titles.is_empty() { return facts }
+  known = first.titles()
+  if not @brought_titles.all(title => known.has(title)) { facts.brought = :unreadable }
+  if not @carried_titles.all(title => known.has(title)) { facts.carried = :unreadable }
+  facts
 }
 
 pub data Page { printed: List<u8>, facts: Facts }
@@ -400,12 +418,18 @@ fn continued_size(next: [Line]) -> Int {
 fn header_start(between: [Line], last_header: [Line], is_page_1: Bool) -> Int {
   if between.find_last_where(line => line.role is :end_mark) is some(mark) { return mark + 1 }
   if ends_with_header(between, last_header) { return between.size - last_header.size }
-  body_size = between.find_last_where(line => line.has_money or line.role is not :other) else -1
+  body_size = between.find_last_where(line => is_body(line, last_header)) else -1
   start = max(body_size + 1, between.size - last_header.size)
 
   // A "continued" is the foot of the page before, unless it's under a later page's heading.
   if not is_page_1 { return start + continued_size(between[start..]) }
   max(start, (between.find_last_where(line => line.says_continued) else -1) + 1)
+}
+
+// A total's label in the last header's words is only a title.
+fn is_body(line: Line, last_header: [Line]) -> Bool {
+  line.has_amount()
+    or (line.role is not :other and last_header.all(each => each.title != line.title))
 }
 
 fn facts_of(page: [Line], headings: Headings, is_fed_out: Bool) -> Facts {
@@ -418,6 +442,7 @@ fn facts_of(page: [Line], headings: Headings, is_fed_out: Bool) -> Facts {
   ends_with_total = page.last_where(line => line.has_money)?.role is some(:total | :carried(_))
   (brought, brought_years) = join_totals(page, brought_lines(page))
   (carried, carried_years) = join_totals(page, carried_lines(page))
+  titles = title_lines(page)
   Facts {
     heading: layout?.heading else heading?.title else "",
     lacks_heading: lacks_heading and layout is none,
@@ -429,6 +454,12 @@ fn facts_of(page: [Line], headings: Headings, is_fed_out: Bool) -> Facts {
     carried,
     brought_years,
     carried_years,
+    brought_titles: titles.keys()
+      .filter(at => page[at].role is :brought(_))
+      .map(at => copy page[at].title),
+    carried_titles: last_carried_run(page)
+      .filter(at => titles.has(at))
+      .map(at => copy page[at].title),
     has_end_mark,
     has_other_words: page.any(line => line.has_words() and line.role is not :end_mark),
     ends_with_continued: ends_with_promise(page) or ends_with_promise(above_footer(page)),
@@ -476,15 +507,41 @@ fn page_count(page: [Line], number: Size?) -> Size? {
   page.first_where(line => line.label?.number == number and line.label?.of is not none)?.label?.of
 }
 
+// The lines that have a total's label, but could be a heading or column titles, since they have no
+// amount and the page's first is still to come.
+fn title_lines(page: [Line]) -> Set<Int> {
+  first_words = page.find_where(line => not line.title.is_empty()) else 0
+  heading_end = max(heading_size(page, layout: none), first_words + 1)  // V2.10 is no amount there.
+  var titles = Set<Int>()
+  for at, line in page {
+    if line.has_amount() or (line.has_figure and at >= heading_end) { return titles }
+    if line.role is :brought(_) | :carried(_) and line.is_legible { titles.add(at) }
+  }
+
+  Set()
+}
+
 // Where totals are brought forward at the top. Later ones, below an entry, open other accounts.
 pub fn brought_lines(page: [Line]) -> List<Int> {
-  first = page.find_where(line => line.role is :brought(_)) else return []
-  size = page[first..].find_where(line => line.has_money and line.role is not :brought(_))
-    else (page.size - first)
-  List.filled_by(size, at => first + at).filter(at => page[at].role is :brought(_))
+  titles = title_lines(page)
+  var run = List<Int>()
+  for at, line in page {
+    if line.role is :brought(_) {
+      if not titles.has(at) { run.push(at) }
+    } else if line.has_money and not run.is_empty() {
+      break
+    }
+  }
+
+  run
 }
 
 pub fn carried_lines(page: [Line]) -> List<Int> {
+  titles = title_lines(page)
+  last_carried_run(page).filter(at => not titles.has(at))
+}
+
+fn last_carried_run(page: [Line]) -> List<Int> {
   last = page.find_last_where(line => line.role is :carried(_)) else return []
   entry =
     page[..last].find_last_where(line => line.has_money and line.role is not :carried(_)) else -1

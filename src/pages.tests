@@ -52,6 +52,7 @@ test "without form feeds, each page number has a page of its own" {
     ["Book\nPens 1.00\nPage 1\n", "Book\nInk 2.00\nPage 2\nEnd of report\n", "Tax\nPage 1\n"],
     ["Book\nPens 1.00\nPage 1\n", "Tax\nInk 2.00\nPage 1\n"],
     ["Book\nPens 1.00\nPage 1\n<< Continued on page 2 >>\n", "Tax\nInk 2.00\nPage 1\n"],
+    ["Acme\nLeave c/f\nPage 1\nPens 1.00\n", "Leave c/f\nPage 2\nInk 2.00\n"],
     ["Acme\nBook  Page 1\nPens 1.00\nContinued\n", "Page 2\nInk 2.00\n"],
     ["Acme\nBook\nPage 1\nmemo\nContinued\n", "Tax  Page 1\nInk 2.00\n"],
     ["Acme\nBook\nPage 1\nPens 1.00\n", "Tax\n(continued)\nPage 2\nInk 2.00\n"],

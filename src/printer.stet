@@ -93,8 +93,10 @@ pub fn Report.printed(self) -> List<u8> {
 }
 
 fn Report.awaits_total(self) -> Bool {
-  @book?.items.last()?.row.kind is some(:entry)
-    and not checks.has_surely_ended(@pages[@pages.size - 1].facts)
+  last = @pages[@pages.size - 1].facts
+  has_open_entries = @book?.items.last()?.row.kind is some(:entry)
+  (has_open_entries and not checks.has_surely_ended(last))
+    or (last.under(@pages[0]).carried is :unreadable and not checks.is_marked_last(last))
 }
 
 // An end sheet isn't counted, unless it's all there is.
@@ -108,8 +110,20 @@ fn Report.page_count(self) -> Int {
   if size > 1 and @pages[size - 1].facts.is_end_sheet() { size - 1 } else { size }
 }
 
+fn Report.counted_facts(self) -> List<Facts> {
+  claim result.size == @page_count()
+  claim every at, facts in result {
+    printed = @pages[at].facts
+    facts == Facts { ..printed, brought: facts.brought, carried: facts.carried }
+      and (facts.brought == printed.brought or facts.brought is :unreadable)
+      and (facts.carried == printed.carried or facts.carried is :unreadable)
+  }
+
+  @pages[..@page_count()].map(page => page.facts.under(@pages[0]))
+}
+
 pub fn Report.check(self) -> checks.Findings {
-  spec counted = @pages[..@page_count()].map(page => page.facts)
+  spec counted = @counted_facts()
   spec adds_up = if @book is some(book) { books.is_sound(book, counted) } else { true }
   claim (result.verdict is :complete) == (checks.is_sound(counted, @was_interrupted) and adds_up)
   claim if result.verdict is :unchecked {
@@ -132,7 +146,7 @@ pub fn Report.check(self) -> checks.Findings {
     if counts_more or says_more or facts.carried is not :absent { result.verdict is :incomplete }
   }
 
-  checked = @pages[..@page_count()].map(page => page.facts)
+  checked = @counted_facts()
   var findings = checks.check(checked, @was_interrupted)
   if @book is some(book) { findings.add(book.problems(checked)) }
   findings
@@ -219,16 +233,26 @@ pub fn Printer.go_quiet(edit self) -> List<Report> {
   }
 }
 
-// Whether the report that's being printed has entries that await their total, and room for it.
+// Whether the report that's being printed has room for a total that it awaits: its entries', or one
+// that a label with no amount carries.
 fn Printer.is_total_due(self) -> Bool {
-  claim if has_no_sums(@book, @pager.peek()) { not result }
+  claim if has_no_sums(@book, @pager.peek()) and not ends_with_titles(@open, @pager.peek()) {
+    not result
+  }
 
-  // This spares a long report with no sums the copy.
-  if @book is none and @pager.peek().all(page => page.facts.layout is none) { return false }
+  // This spares most long reports the copy.
+  unejected = @pager.peek()
+  lacks_sums = @book is none and unejected.all(page => page.facts.layout is none)
+  if lacks_sums and not ends_with_titles(@open, unejected) { return false }
 
   // The sheet in the printer may hold the total, or start another report.
   var trial = copy self
   trial.finish(was_interrupted: false).last() is some(report) and report.awaits_total()
+}
+
+fn ends_with_titles(open: [Page], unejected: [Page]) -> Bool {
+  last = unejected.last() else open.last() else return false
+  not last.facts.carried_titles.is_empty()
 }
 
 // Returns every report, whether it's finished or not. Only blank paper stays behind.
