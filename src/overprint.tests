@@ -66,6 +66,7 @@ test "a line reads the same, whether spaces or moves set it out" (fields: List<(
   var plain = "", moved = "", bold = ""
   for (gap, move, number) in fields {
     (from, to) = (plain.size, plain.size + gap)
+    if to >= commands.last_column { break }  // The next test has the moves that go further.
     plain.add("{" ".repeat(gap)}{number}")
     moved.add("{move.command(from, to)}{number}")
     bold.add("{move.command(from, to)}{number}{Move.absolute.command(from, to)}{number}")
@@ -73,6 +74,13 @@ test "a line reads the same, whether spaces or moves set it out" (fields: List<(
 
   expect texts(moved) == [plain]
   expect resolve(bold) == resolve("{plain}\r{plain}")
+}
+
+test "a move past the last column leaves one space, however it gets there" {
+  move = each(Move.all[1..])
+  far = "{Move.absolute.command(0, 9_990)}10"
+  expect texts("{far}{move.command(9_992, 9_999)}0")[0].trim() == "10       0"
+  expect texts("{far}{move.command(9_992, 10_031)}0")[0].trim() == "10 0"
 }
 
 type High = u8 where it < 0x20 or it >= 0x80
