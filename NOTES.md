@@ -47,8 +47,9 @@ None.
   with cents below their first line of words. They're then the next report's, all but the page's own
   footer and the lines above that.
 - Where a report follows, a number under an end mark isn't a footer if it counts more pages, as
-  `PAGE 1 OF 2` does. On a page with no number, it's the footer if the next report has a number of
-  its own, or if a heading follows and it's alone under the mark or above 1.
+  `PAGE 1 OF 2` does, or is 1 and under nothing but the mark. On a page with no number, it's the
+  footer if the next report has a number of its own, or if a heading follows and it's alone under
+  the mark or above 1.
 - There, a number that repeats its page's is the footer if the next report's comes at once, or that
   has the same header. So it is if two of these hold: the next report has a number of its own; this
   one is alone under the mark, and the page's first wasn't alone at its top; it's above 1. But one

@@ -85,6 +85,8 @@ data Number {
 fn Number.is_footer_of(self, page: [Line], earlier: [Line]) -> Bool {
   if (@label.of else 0) > @label.number { return false }  // That page isn't the last.
   if page.any(line => line.label is not none) { return @is_repeated_by(page) }
+  is_end_sheet = page.all(line => not has_title(line) or line.role is :end_mark)
+  if is_end_sheet and @label.number == 1 { return false }
   previous = earlier.last_where(line => line.label is not none)?.label?.number else 0
   @is_spare
     or (@label.number > previous and has_heading(@below) and (@is_bare or @label.number > 1))

@@ -133,3 +133,8 @@ test "lines under an end mark stay with it, unless they show that they're a repo
     expect filed(job.text(0) + next) == [(job.text(0), job.verdict()), (next, :unchecked)]
   }
 }
+
+test "a sheet with only the end mark takes no line of the next report" (next: Job) {
+  first = "BOOK  PAGE 1\nPens 1.00\n{form_feed}END OF REPORT\n"
+  expect filed(first + next.text(1)) == [(first, :complete), (next.text(1), next.verdict())]
+}
