@@ -1,7 +1,11 @@
 # Notes
 
 ## Open questions
-None.
+- **How far may the print head move?** The ticket gives no limit, but a few bytes could then ask for
+  more memory than there is. So a move past column 10,000 isn't measured, and leaves one space.
+- **Should `R5.00` and `₹5.00` be read as amounts?** The ticket only says that they count. They
+  can't be read for certain, since `R5.00` looks like a reference, so a report that has them in a
+  `sum` column is always incomplete.
 
 ## Rules that must always hold
 1. Everything that the ledger sends shows up on my screen or in a report, once and in order, even
@@ -131,9 +135,9 @@ None.
 - If the session ends with the printer on, by a signal or with an exit code other than 0, the report
   that's open is incomplete, unless it has an end mark, or a form feed after `PAGE 3 OF 3`. So is
   one recovered after a crash.
-- A crash or a disk failure just as a report is filed may file it a second time. If a report is
-  shown because it can't be saved, the next session still files any part that reached the spool.
-  Recovery uses the recovering session's `--heading-line` and layouts. A spool that can't be
+- A crash or a disk failure while a burst's reports are filed may file them a second time. If a
+  report is shown because it can't be saved, the next session still files any part that reached the
+  spool. Recovery uses the recovering session's `--heading-line` and layouts. A spool that can't be
   recovered is named and left, and the ledger still starts.
 - Once the ledger has ended, a process that it left behind is heard for only half a second.
 - Different characters that are struck in one column are all kept, on extra lines. Font commands are

@@ -142,7 +142,10 @@ that the last page promises no more.
 - It says nothing of output that's switched by any other code, which goes to the screen.
 
 ## Limits
-A faulty report can be filed as complete in each of these cases.
+Besides what adding up can't catch and what "complete" doesn't show, above, these can put a wrong
+report or figure on file, or file one twice. REVIEWS.md has inputs for many of them.
+
+### A faulty or torn report can be filed as complete
 - **Mixed layouts without form feeds.** Unless the first report has an end mark, three cases are cut
   wrongly. If either has no page numbers, they're filed as one. If the second has more lines above
   its page number, they're taken for the foot of the first. Its pages then have the wrong heading,
@@ -155,9 +158,13 @@ A faulty report can be filed as complete in each of these cases.
   number, or an amount with cents below the first line of words. So one that shows none of those
   passes for a remark, and a second line of remarks that has an amount is filed as a report.
 - **A page number under an end mark** may be that page's footer or the next report's header. Where
-  nothing shows which, it's the footer just if it's alone under the mark on a page with no number.
-  If that's wrong, the wrong page has the number, which can tear its report or stand in for a lost
-  page 1. It takes two reports that are numbered differently, with no form feed between.
+  nothing shows which, it's the footer if it's alone under the mark on a page with no number.
+  NOTES.md has the details. If that's wrong, the wrong page has the number, which can tear its
+  report or stand in for a lost page 1. It takes two reports that are numbered differently, with no
+  form feed between.
+- **A header with an amount, or five lines, above its page number** passes for a page with a footer,
+  unless it comes again or its report has an end mark. Its entries can then go to the next report.
+  If the page repeats its number in a footer, and has words above its entries, it's cut in two.
 - **A report with no entries** and no form feed before it can pass for a footer of the page before.
 - **A footer with words under it** is taken to start a page if a carried total is under it too, or
   no form feed follows, unless its number is alone on its line. That tears the report, and its top
@@ -165,26 +172,71 @@ A faulty report can be filed as complete in each of these cases.
 - **An overflowed field that keeps its punctuation,** as `**,***.**` does, passes beside a carried
   total that can be read, unless it's in a `sum` column. Only one that's all `*` or `#` is noticed.
 - **An entry that ends in `PAGE 2`,** in its own column, starts a page even between form feeds. So
-  it tears the report, or stands in for a lost page 2.
+  it tears the report, or stands in for a lost page 2. `Items on this page: 12` above a footer is
+  taken for the page's number too, and if it says 1, a later page may be filed alone as complete.
+- **A heading that changes between pages** tears a report that carries no totals, and with no "of
+  N", its start is complete. So does a page that's printed twice, as after a jam. A heading changes
+  if it names each page's account, or has a time such as `2:35p.m.`, `2:35p`, `14.35.22` or
+  `14:35:22.10`.
+- **A print that's canceled** with Ctrl-C passes for a short report, if the ledger survives and
+  turns the printer off, and the last page promises no more. So does one whose rest comes from a
+  process that prints over half a second after the ledger has ended, since that's lost.
 - **A total's column** isn't compared without `sum` columns, so 5.00 carried as a debit and brought
   as a credit passes if only the column shows that. Totals on an unlabeled second line aren't
   compared at all.
+- **A total's sign or thousands** can be missed. The marks in `<  5.00 >` and a Unicode minus that's
+  set apart are ignored, and the 1 in `1 234,56  Carried forward` passes for an account number.
 - **A layout's heading** is taken at its word. Two reports that share it are told apart only by
-  their page numbers, whatever is above it. With no page numbers, a later page that lacks the
-  heading joins only by a carried total.
+  their page numbers, whatever is above it, so another company's page can stand in for a lost one.
+  With no page numbers, a later page that lacks the heading joins only by a carried total.
 - **A layout's heading as a subheading** of another report, among a later page's first three lines,
   starts a report unless page 1 has it too or the totals are carried. The rest is then incomplete,
   but the pages before it may be filed as complete. Giving the other report a layout of its own
   stops the subheading from tearing it, so long as its own heading is higher on that page.
-- **Other wordings** than those in NOTES.md promise no page, label no total and mark no side.
+- **A layout that isn't used,** because the heading is `DAYBOOK` or the file's lines end in a bare
+  carriage return, adds nothing up, and nothing says so.
+- **Entries that are lost with their total** after a brought line go unnoticed under a layout. So
+  does a section whose only entry and total are both stars, and an entry such as `Pens  R5.00`
+  that's above the layout's heading or a header's page number, where it passes for a reference.
+- **Other wordings** than those in NOTES.md, such as `Balance c/d`, promise no page, label no total
+  and mark no side.
 - **Other printer commands** than the common ANSI, PCL and Epson ones, such as `ESC # 6`, show as
-  text, and a setting of 10 to 12 in one ends a line or a page. ANSI's `ESC \`, which ends a string,
-  is taken for Epson's move if a line ends just after it, which joins two lines. And on a raw
-  terminal, a bare line feed just after a setting of 13 doesn't end its line.
+  text, and a setting of 10 to 12 in one ends a line or a page. In a heading, `ESC [ ! p` or
+  `ESC D 12 24 0` tears the report, and so does `ESC ) 0`, which takes the next letter with it.
+  ANSI's `ESC \`, which ends a string, is taken for Epson's move if a line ends just after it, which
+  joins two lines. And on a raw terminal, a bare line feed just after a setting of 13 doesn't end
+  its line.
+
+### A figure or a row can be wrong in a complete report
+- **Typed keys** can be echoed into a report, so that `42` makes `5.00` into `425.00`. That happens
+  if the ledger is silent for 10 seconds with the printer on, if a key comes in the instant before
+  the printer goes on, or if keys were typed during one burst and the next follows within a
+  millisecond.
+- **A move up or down the page,** such as `ESC [ 1 B`, is dropped, so the figures on either side of
+  it run together.
+- **A leader of dashes** that runs into a `sum` column reverses the sign of an entry or a total in
+  the spreadsheet. An unknown sign that's just outside the column, as a Unicode minus may be, is
+  ignored.
+- **A figure with three decimals** is read as thousands, so `0.500` in a `sum` column is written as
+  `500.00`.
+- **An entry that starts with a label,** as `B/F Goodrich tyres` does, is taken for a brought line,
+  and has no row if it's the first. A line such as `VAT rate 20.00` in a `text` column gets a row.
+
+### A report can be filed twice, joined to another or misfiled
+- **Stopping while reports are being filed,** by a crash, a kill or Ctrl-C twice, makes the next
+  session file again all of that burst's reports that were already filed. That may be thousands, and
+  nothing tells the copies from reprints.
+- **A report with no page numbers or end mark** that's printed twice running is filed as one, with
+  every row twice.
+- **A page number after `ON`,** as in `TORONTO ON      PAGE 1 OF 3`, isn't read. The report is only
+  unchecked, even if it has lost a page.
+- **Some dates stay in the folder's name,** such as `20270107`, `07 01 27`, `07/01/127`, `7 JAN`,
+  `2027 JAN 06` and the weekday in `07/01/27 THU`.
 - **The spool doesn't remember pauses.** Two reports that only a pause had parted, and that couldn't
   be filed, may be recovered as one, under the first one's heading.
 
-A sound report is marked incomplete if it has a grand total after its subtotals, or a running total
+### A sound report can be marked incomplete
+It is if it has a grand total after its subtotals, or a running total
 that isn't brought forward, since each sum starts again after a total. `skip` one kind or the other.
 Skipping the subtotals keeps every entry checked against the grand total. What's skipped goes
 unchecked itself.
@@ -196,6 +248,13 @@ title if page 1 has such a line too, and so does a blank `Carried forward` above
 amount. And a sound report is still marked incomplete if its titles aren't on page 1, come under an
 amount, have a whole number after the label, as `Balance B/F 2026` does, or are on a page with no
 amounts.
+
+Under a layout, so is a report with a reference such as `V2.10` in a `sum` column below its heading,
+since nothing tells that from `R2.10`. `skip` that line. So it is with spaced leader dots, or a
+supplier whose name starts as a total line does. With a layout or without, so it is if it carries
+`NIL` or a total with an unknown mark, has `Page total` on its carried line, opens a page with an
+entry such as `Rent brought forward from March`, is boxed in code page 437's bars, or has no number
+on its first page.
 
 A sound report can be marked incomplete at New Year, if it carries a total on `31 DEC 26` and brings
 it forward on `1 JAN 27`. A two-digit year that a space sets off could be a total, so it's compared.
@@ -249,11 +308,12 @@ shared:
 - Its folder's name ends in `-INCOMPLETE`, `-UNCHECKED` or a digit, as the verdict calls for.
 - Its text starts with `*** INCOMPLETE` or `*** UNCHECKED`, or if it's complete, has nothing added.
 - Its web page starts with a header that's made from the same verdict.
-- Only tested: the words in that header. To test the reading of pages, reports are generated in many
-  layouts with up to three totals a page. They lose any of their pages or a line of totals, or have
-  a total that's a cent out, has overflowed, or has the wrong sign, side or year.
+- Only tested: the words in that header, and telling a column's title from a total's label. To test
+  the reading of pages, reports are generated in many layouts with up to three totals a page. They
+  lose any of their pages or a line of totals, or have a total that's a cent out, has overflowed, or
+  has the wrong sign, side or year.
 
-**Entries add up (rules 9 and 10).**
+**Entries add up (rules 9, 10 and 13).**
 - A report is added up just if its first page's layout has a `sum` column, and then all that's read
   from each of its pages is used, once and in order.
 - Such a report adds up exactly when its `sum` cells are readable, its amounts are in columns, its
@@ -268,8 +328,8 @@ shared:
 - Only tested: reading the file of layouts, finding a page's layout, telling which lines count and
   which are totals, reading their cells, how a row is written, and putting the rows in the file. For
   that, books are generated in many layouts, and have an entry lost, repeated, a cent out or in the
-  other column. A layout's heading also changes which pages join, and Limits says how that can hide
-  a missing page.
+  other column. Figures are drawn with any marks around them, and each has to count. A layout's
+  heading also changes which pages join, and Limits says how that can hide a missing page.
 
 **Originals stay (rule 4).**
 - Filing a report writes and removes files only in a draft folder, and once its files are
@@ -277,18 +337,20 @@ shared:
 - Only filing and the spool write or remove files, which the compiler checks. That the spool's
   writes stay in its own folder is only tested.
 
-**One report is filed as one (rule 5).**
+**One report is filed as one (rules 5 and 14).**
 - A page joins the open report exactly when the rules in NOTES.md say that it should. No report has
   a page 1 after its first page, or any page after its end mark.
 - A pause ends the open report if its latest page is marked as the last, or was printed to its foot
   and promises no more. Otherwise a pause ends nothing. Nor does it while entries await their total,
-  unless the report has surely ended, by an end mark or a form feed after `PAGE 3 OF 3`.
+  unless the report has surely ended, by an end mark or a form feed after `PAGE 3 OF 3`. That it
+  also waits for the page that a `Carried forward` with no amount promises is only tested.
 - An interruption marks only the last report, and not one that has surely ended.
-- Only tested: where pages end, that a report with `sum` columns is held open only while a total is
-  due, timing the pause so that a stalled screen or a printer that's on doesn't count, and telling
-  that a session was interrupted. The tests expect the exact split into reports, except where a
-  first page is lost, or in the two mixed layouts under Limits. In one of those, they let a page 1
-  be filed alone as complete.
+- Only tested: where pages end, which lines go with an end mark, that a report with `sum` columns is
+  held open only while a total is due, timing the pause so that a stalled screen or a printer that's
+  on doesn't count, and telling that a session was interrupted. The tests expect the exact split
+  into reports, except where a first page is lost, or in the mixed layouts under Limits. In one of
+  those, they let a page 1 be filed alone as complete. Where a number under an end mark could be
+  either report's, they only expect that no report has another's entries.
 
 **Alerts are true (rule 11).**
 - Filing has one notice for each report that it files before the session closes, in order. A notice

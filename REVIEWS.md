@@ -1,4 +1,7 @@
 # Reviews
+Each review says what was so when it was made. Since then, bugs 1, 2 and 4 of the first and bugs 1,
+2, 3 and 7 of the second have been fixed. README.md's limits have those that can still put a wrong
+report or figure on file.
 
 ## 2027-01-07, after `--alert`
 I ran the built program on the ticket's seven cases, which all pass, and on ordinary text that looks
