@@ -47,19 +47,28 @@ pub fn Facts.is_end_sheet(self) -> Bool {
   @has_end_mark and not @has_other_words and @number is none
 }
 
-// The page's facts in a report that starts with `first`. A label with no amount is only a title if
-// that page has its words too. Otherwise it's a total that can't be read.
-pub fn Facts.under(self, first: Page) -> Facts {
-  claim result == Facts { ..self, brought: result.brought, carried: result.carried }
-  claim result.brought == @brought or result.brought is :unreadable
-  claim result.carried == @carried or result.carried is :unreadable
+pub fn Facts.has_titles(self) -> Bool {
+  not @brought_titles.is_empty() or not @carried_titles.is_empty()
+}
+
+// The page's facts in a report whose first page has `first_titles`. A label with no amount is only
+// a title if it's among those. Otherwise it's a total that can't be read.
+pub fn Facts.under(self, first_titles: Set<Text>) -> Facts {
+  claim is_settled(result, self)
 
   var facts = copy self
-  if @brought_titles.is_empty() and @carried_titles.is_empty() { return facts }
-  known = first.titles()
-  if not @brought_titles.all(title => known.has(title)) { facts.brought = :unreadable }
-  if not @carried_titles.all(title => known.has(title)) { facts.carried = :unreadable }
+  if not @brought_titles.all(title => first_titles.has(title)) { facts.brought = :unreadable }
+  if not @carried_titles.all(title => first_titles.has(title)) { facts.carried = :unreadable }
   facts
+}
+
+// Nothing changes but that a total may become unreadable, and only where a label was left out.
+pub spec fn is_settled(facts: Facts, printed: Facts) -> Bool {
+  facts == Facts { ..printed, brought: facts.brought, carried: facts.carried }
+    and (facts.brought == printed.brought
+      or (facts.brought is :unreadable and printed.brought_titles.size > 0))
+    and (facts.carried == printed.carried
+      or (facts.carried is :unreadable and printed.carried_titles.size > 0))
 }
 
 pub data Page { printed: List<u8>, facts: Facts }

@@ -4,7 +4,7 @@ import ./books { Book, is_book_of }
 import ./checks
 import ./layouts { Layout }
 import ./lines { is_blank }
-import ./pages { Facts, Page, Pager, bytes_of }
+import ./pages { Facts, Page, Pager, bytes_of, is_settled }
 
 pub type Report {
   pub readonly pages: List<Page>,
@@ -14,7 +14,7 @@ pub type Report {
 } where not pages.is_empty()
   claim is_one_report(@pages) and is_book_of(@book, @pages)
 
-// Whether `page` belongs to the report that began with `first` and has got as far as `previous`.
+// Whether `next` belongs to the report that began with `first` and has got as far as `previous`.
 pub spec fn belongs(first: Page, previous: Facts, next: Page) -> Bool {
   opaque
   page = next.facts
@@ -96,7 +96,7 @@ fn Report.awaits_total(self) -> Bool {
   last = @pages[@pages.size - 1].facts
   has_open_entries = @book?.items.last()?.row.kind is some(:entry)
   (has_open_entries and not checks.has_surely_ended(last))
-    or (last.under(@pages[0]).carried is :unreadable and not checks.is_marked_last(last))
+    or (last.under(@pages[0].titles()).carried is :unreadable and not checks.is_marked_last(last))
 }
 
 // An end sheet isn't counted, unless it's all there is.
@@ -112,14 +112,12 @@ fn Report.page_count(self) -> Int {
 
 fn Report.counted_facts(self) -> List<Facts> {
   claim result.size == @page_count()
-  claim every at, facts in result {
-    printed = @pages[at].facts
-    facts == Facts { ..printed, brought: facts.brought, carried: facts.carried }
-      and (facts.brought == printed.brought or facts.brought is :unreadable)
-      and (facts.carried == printed.carried or facts.carried is :unreadable)
-  }
+  claim every at, facts in result { is_settled(facts, @pages[at].facts) }
 
-  @pages[..@page_count()].map(page => page.facts.under(@pages[0]))
+  // This spares most reports a second reading of their first page.
+  has_titles = @pages.any(page => page.facts.has_titles())
+  first_titles = if has_titles { @pages[0].titles() } else { Set() }
+  @pages[..@page_count()].map(page => page.facts.under(first_titles))
 }
 
 pub fn Report.check(self) -> checks.Findings {
@@ -341,7 +339,7 @@ fn close(edit open: List<Page>, edit book: Book?) -> Report {
   Report { pages: replace(edit open, []), book: book.take() }
 }
 
-// Whether `page` belongs to the same report as the one before it. A gap in the numbers doesn't part
+// Whether `next` belongs to the same report as the one before it. A gap in the numbers doesn't part
 // them, so that a report which has lost a page is still filed in one piece.
 fn follows(first: Page, previous: Facts, next: Page, first_titles: Set<Text>) -> Bool {
   claim if identical(some(first_titles), titles_of(first)) and not checks.is_marked_last(previous) {
