@@ -236,8 +236,8 @@ report or figure on file, or file one twice. REVIEWS.md has inputs for many of t
   be filed, may be recovered as one, under the first one's heading.
 
 ### A sound report can be marked incomplete
-It is if it has a grand total after its subtotals, or a running total
-that isn't brought forward, since each sum starts again after a total. `skip` one kind or the other.
+Under a layout, that happens if it has a grand total after its subtotals, or a running total that
+isn't brought forward, since each sum starts again after a total. `skip` one kind or the other.
 Skipping the subtotals keeps every entry checked against the grand total. What's skipped goes
 unchecked itself.
 
@@ -249,12 +249,12 @@ amount. And a sound report is still marked incomplete if its titles aren't on pa
 amount, have a whole number after the label, as `Balance B/F 2026` does, or are on a page with no
 amounts.
 
-Under a layout, so is a report with a reference such as `V2.10` in a `sum` column below its heading,
-since nothing tells that from `R2.10`. `skip` that line. So it is with spaced leader dots, or a
-supplier whose name starts as a total line does. With a layout or without, so it is if it carries
-`NIL` or a total with an unknown mark, has `Page total` on its carried line, opens a page with an
-entry such as `Rent brought forward from March`, is boxed in code page 437's bars, or has no number
-on its first page.
+Under a layout, a report is incomplete if it has a reference such as `V2.10` in a `sum` column below
+its heading, since nothing tells that from `R2.10`. `skip` that line. So it is with spaced leader
+dots, or a supplier whose name starts as a total line does. With a layout or without, so it is if it
+carries `NIL` or a total with an unknown mark, has `Page total` on its carried line, opens a page
+with an entry such as `Rent brought forward from March`, is boxed in code page 437's bars, or has no
+number on its first page.
 
 A sound report can be marked incomplete at New Year, if it carries a total on `31 DEC 26` and brings
 it forward on `1 JAN 27`. A two-digit year that a space sets off could be a total, so it's compared.
