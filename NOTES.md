@@ -1,32 +1,24 @@
 # Notes
 
-## Open questions
-- **How far may the print head move?** The ticket gives no limit, but a few bytes could then ask for
-  more memory than there is. So a move past column 10,000 isn't measured, and leaves one space.
-- **Should `R5.00` and `₹5.00` be read as amounts?** The ticket only says that they count. They
-  can't be read for certain, since `R5.00` looks like a reference, so a report that has them in a
-  `sum` column is always incomplete.
-
 ## Rules that must always hold
 1. Everything that the ledger sends shows up on my screen or in a report, once and in order, even
    when a switching code arrives in pieces.
-2. A report with a missing page is never filed as complete.
-3. A report whose carried total is off, even by one cent, is never filed as complete.
+2. A report is never filed as complete if a page is missing, or if its last page promises another.
+   A layout never hides a missing page.
+3. A report whose carried total is off, even by one cent, is never filed as complete, whatever its
+   layout says.
 4. A reprint never overwrites or changes a report that's already filed.
 5. One report is filed as one, even if it's printed in several bursts or has its heading only on
-   page 1, and however long my screen holds it up. Two reports aren't filed as one. A page with
-   another report's heading joins only if it brings forward the totals that were carried.
+   page 1, and however long my screen holds it up. Two reports aren't filed as one: a page with
+   another report's heading joins only if it brings forward the totals that were carried, and a
+   report with an end mark keeps all of its own entries and gets none of the next one's.
 6. I can keep working while a report prints, and I get my terminal back as it was.
-7. A report whose last page promises another is never filed as complete.
-8. The date that a report was printed on never changes the folder that it's filed under.
-9. A report with `sum` columns is complete only if each entry is in its spreadsheet once, in order,
-   and is part of a total that's right to the cent.
-10. A layout never hides a missing page or a carried total that's off.
-11. I'm alerted only to a report that's really filed as incomplete, and never twice to the same one.
-12. Alerts change nothing that's filed.
-13. Under a layout, no figure with cents in a `sum` column escapes being added up, unless it's
-    skipped, is a reference in a heading, or the report is marked incomplete.
-14. A report that has an end mark keeps all of its own entries, and gets none of the next one's.
+7. The date that a report was printed on never changes the folder that it's filed under.
+8. A report with `sum` columns is complete only if each entry is in its spreadsheet once, in order,
+   and is part of a total that's right to the cent. No figure with cents in such a column escapes
+   that, unless it's skipped or is a reference in a heading.
+9. I'm alerted only to a report that's really filed as incomplete, and never twice to the same one.
+   Alerts change nothing that's filed.
 
 ## Other rules
 - Only `ESC [ 5 i` and `ESC [ 4 i` switch the printer.

@@ -35,7 +35,7 @@ files them. If even that can't be written, the report is shown on the screen at 
 
 The exit code is the ledger's, or 128 plus a signal's number. It's 125 if reports couldn't be filed
 or the screen was lost, 126 or 127 if the ledger couldn't be run, and 2 for a wrong option or
-layout. NOTES.md lists the wording that's recognized on a page, and any open question.
+layout. NOTES.md lists the wording that's recognized on a page.
 
 ## Moves of the print head
 `ESC [ n C`, `ESC [ n a` and PCL's `ESC & a + n C` move n columns to the right. `ESC [ n G` and
@@ -291,7 +291,7 @@ shared:
 - The proofs trust the disk to keep what it accepted, and a new spool to be empty. They don't cover
   a crash, or a rename that fails after taking effect, and either can file a report twice.
 
-**A faulty report is marked (rules 2, 3 and 7).**
+**A faulty report is marked (rules 2 and 3).**
 - A report is complete exactly when all of these hold:
   - Its pages run 1, 2, 3, up to any "of N".
   - Each later page brings forward just what the one before carried, and those totals can be read.
@@ -313,7 +313,7 @@ shared:
   lose any of their pages or a line of totals, or have a total that's a cent out, has overflowed, or
   has the wrong sign, side or year.
 
-**Entries add up (rules 9, 10 and 13).**
+**Entries add up (rule 8).**
 - A report is added up just if its first page's layout has a `sum` column, and then all that's read
   from each of its pages is used, once and in order.
 - Such a report adds up exactly when its `sum` cells are readable, its amounts are in columns, its
@@ -337,7 +337,7 @@ shared:
 - Only filing and the spool write or remove files, which the compiler checks. That the spool's
   writes stay in its own folder is only tested.
 
-**One report is filed as one (rules 5 and 14).**
+**One report is filed as one (rule 5).**
 - A page joins the open report exactly when the rules in NOTES.md say that it should. No report has
   a page 1 after its first page, or any page after its end mark.
 - A pause ends the open report if its latest page is marked as the last, or was printed to its foot
@@ -352,7 +352,7 @@ shared:
   those, they let a page 1 be filed alone as complete. Where a number under an end mark could be
   either report's, they only expect that no report has another's entries.
 
-**Alerts are true (rule 11).**
+**Alerts are true (rule 9).**
 - Filing has one notice for each report that it files before the session closes, in order. A notice
   is made only once its report is in place, and gives that report's own folder and verdict.
 - Besides the ledger's output, the relay writes only the alerts for the incomplete reports that it's
@@ -361,12 +361,12 @@ shared:
   that its alert arrives whole and in time, is only tested, and REVIEWS.md has cases where it fails.
 - Also only tested: that each notice reaches the relay just once, that no alert is sent without
   `--alert` or for a report that's filed after the ledger has ended, that none lands inside the
-  ledger's sequences or characters, and that the title is put back. So is rule 12, that alerts
+  ledger's sequences or characters, and that the title is put back. So is that alerts
   change nothing that's filed. For that, generated sessions are run with and without `--alert`, and
   alerts are sent to screens that are slow, stalled or closed.
 
 ## What else is only tested
-- Bold and underlining, the pages of report.html, and leaving dates out of headings (rule 8).
+- Bold and underlining, the pages of report.html, and leaving dates out of headings (rule 7).
 - Whole generated sessions, from the ledger's output to the screen and the files, with pauses and a
   disk that fills up for a while.
 - Recovery from kills, power cuts and a full disk, and sessions that share a folder, in simulation.
