@@ -1,5 +1,5 @@
 import system { FakeDisk }
-import ./samples { day_book, report_of }
+import ./samples { day_book, day_layout, day_line, paper, report_of, reports_of }
 
 with Fs, Disk, FileInfo, FileControl = FakeDisk.new()
 
@@ -12,6 +12,16 @@ test "a report is filed under its heading, with the bytes that were printed" {
   expect io.list_names("reports") == ["day-book"]
   expect io.list_names("reports/day-book/0001") == ["printed.prn", "report.html", "report.txt"]
   expect io.read_text("reports/day-book/0001/printed.prn") == day_book()
+}
+
+test "a report that's sent in Latin-1 is filed in UTF-8, beside the bytes as they came" {
+  lines = "{day_line("Café", "£5.00")} / {day_line("Total", "£5.00")}"
+  sent = paper(["DAY BOOK   PAGE 1 OF 1 / {lines}"]).char_list().map(char => u8(Int(char)))
+  [report] = reports_of(sent, day_layout) else panic("it's one report")
+  expect file(io.Folder.open_or_create("reports"), report).path == "day-book/0001"
+  expect io.read_text("reports/day-book/0001/entries.csv") == "Page,Details,Amount\n1,Café,5.00\n"
+  expect io.read_text("reports/day-book/0001/report.txt").contains("£5.00")
+  expect io.read("reports/day-book/0001/printed.prn") == sent
 }
 
 test "a reprint gets the next number, and leaves the original as it was" {

@@ -407,8 +407,36 @@ test "a page that's lost after that is missed" {
   })
 }
 
+test "a count of pages is read where it touches its OF, and the number touches its PAGE" {
+  pages = List.filled_by(11, at => "DAY BOOK   PAGE{"{at + 1}".pad_start(2)} OF11 / Pens   5.00")
+  if each(true, false) {
+    with_filed(pages.map(page => page[..]), ["day-book/0001"], () => {})
+  } else {
+    with_filed(pages[..10].map(page => page[..]), ["day-book/0001-INCOMPLETE"], () => {
+      expect text_of("day-book/0001-INCOMPLETE").lines()[1..3] == ["*** Page 11 is missing.", ""]
+    })
+  }
+}
+
 test "a month with no day stays in the folder's name" {
   with_filed(["BUDGET MAY 2027   PAGE 1 OF 1"], ["budget-may-2027/0001"], () => {})
+}
+
+test "a page with too few lines for --heading-line is untitled" {
+  with_ledger([:stdout("{on}{paper(["DAY BOOK   PAGE 1 OF 1 / Pens   5.00"])}{off}")], () => {
+    expect run_command("--heading-line 3 ledger").stderr
+      == "deskprinter: filed reports/untitled/0001\n"
+  })
+}
+
+test "a report's number follows the highest in its folder, whatever else is there" {
+  with_ledger([:stdout("{on}{paper(["DAY BOOK   PAGE 1 OF 1 / Pens   5.00"])}{off}")], () => {
+    scenarios.write_file("reports/day-book/9999-INCOMPLETE/report.txt", "first")
+    scenarios.write_file("reports/day-book/old/report.txt", "second")
+    expect run_command("ledger").stderr == filed_lines(["10000"])
+    expect files_in("reports/day-book/").filter(file => not file.0.starts_with("10000/"))
+      == [("9999-INCOMPLETE/report.txt", "first"), ("old/report.txt", "second")]
+  })
 }
 
 test "a numbered end mark just under a footer is the last page" {
@@ -621,6 +649,18 @@ test "an end sheet isn't the page that was promised" {
     "DAY BOOK   PAGE 1 OF 2 / Pens 1.00",
   )
   with_filed([first, "*** END OF REPORT ***"], ["day-book/0001-INCOMPLETE"], () => {})
+}
+
+test "a Carried forward with no amount promises a page, which an end sheet isn't" {
+  pages = [
+    "TAX   PAGE 1 / Due   1.00",
+    "TAX   PAGE 2 / Carried forward / Due   2.00",
+    "END OF REPORT",
+  ]
+  with_filed(pages, ["tax/0001-INCOMPLETE"], () => {
+    expect text_of("tax/0001-INCOMPLETE").lines()[1..3]
+      == ["*** Page 2 carries a total forward, but no page follows it.", ""]
+  })
 }
 
 test "an end sheet with no report open is filed alone" {
@@ -860,6 +900,33 @@ test "a percentage in a sum column isn't an entry" {
   })
 }
 
+test "a reference in a sum column below the heading marks the report, unless it's skipped" {
+  lines = [day_line("Ledger", "V2.10"), day_line("Pens", "5.00"), day_line("Total", "5.00")]
+  if each(true, false) {
+    with_day_book_filed(lines, "day-book/0001-INCOMPLETE", () => {})
+  } else {
+    page = paper(["DAY BOOK   PAGE 1 OF 1 / {lines.join(" / ")}"])
+    with_ledger([:stdout("{on}{page}{off}")], () => {
+      scenarios.write_file("layouts", "{day_layout}skip Ledger")
+      expect run_command("--layouts layouts ledger").stderr == filed_lines(["0001"])
+      expect read_file("reports/day-book/0001/entries.csv") == "Page,Details,Amount\n1,Pens,5.00\n"
+    })
+  }
+}
+
+test "a total under an end mark is added up with its report, and not with the next" {
+  book = "DAY BOOK   PAGE 1 OF 1\n{day_line("Pens", "5.00")}\nEND OF REPORT\n{day_line("Total", "5.00")}\n"
+  stock = "STOCK LIST   PAGE 1 OF 1\n{day_line("Ink", "2.00")}\nEND OF REPORT\n"
+  with_ledger([:stdout("{on}{book}{stock}{off}")], () => {
+    scenarios.write_file("layouts", day_layout)
+    expect run_command("--layouts layouts ledger").exit_code == 0
+    expect archived()
+      == ["reports/day-book/0001/printed.prn", "reports/stock-list/0001/printed.prn"]
+    expect printed("day-book/0001") == book and printed("stock-list/0001") == stock
+    expect read_file("reports/day-book/0001/entries.csv") == "Page,Details,Amount\n1,Pens,5.00\n"
+  })
+}
+
 test "figures that a move of the print head parts are apart in both documents" {
   page = paper(["STOCK LIST   PAGE 1 OF 1 / Pens   10\u{1b}[8C5.00"])
   with_ledger([:stdout("{on}{page}{off}")], () => {
@@ -922,6 +989,14 @@ test "complete and unchecked reports give no alert" {
     expect_alerts(start_command("--alert ledger"), [])
     expect archived()
       == ["reports/day-book/0001/printed.prn", "reports/stock-list/0001-UNCHECKED/printed.prn"]
+  })
+}
+
+test "a report that doesn't add up gives an alert" {
+  lines = [day_line("Pens", "5.00"), day_line("Total", "7.00")]
+  with_menu(paper(["DAY BOOK   PAGE 1 OF 1 / {lines.join(" / ")}"]), () => {
+    scenarios.write_file("layouts", day_layout)
+    expect_alerts(start_command("--layouts layouts --alert ledger"), [1])
   })
 }
 

@@ -18,9 +18,9 @@ pub fn day_book(numbers: [Int] = [1, 2, 3]) -> Text {
 // The first report in `text`.
 pub fn report_of(text: Str) -> Report { reports_of(text, "")[0] }
 
-pub fn reports_of(text: Str, layouts_file: Str, heading_line: Int = 1) -> List<Report> {
+pub fn reports_of(printed: [u8], layouts_file: Str, heading_line: Int = 1) -> List<Report> {
   var printer = Printer.new(heading_line, layouts_of(layouts_file))
-  printer.print(text) + printer.finish(was_interrupted: false)
+  printer.print(printed) + printer.finish(was_interrupted: false)
 }
 
 pub fn layouts_of(file: Str) -> List<Layout> {
