@@ -73,7 +73,7 @@ fn rows_on(layout: Layout, page: Page) -> (List<Line>, List<Row?>) {
 // Whether the line that would be the page's heading counts, as "Refund  R2.00" may.
 pub fn counts_heading(layout: Layout, page: Page) -> Bool {
   (found, rows) = rows_on(layout, page)
-  found.find_where(line => line.title == page.facts.heading) is some(at) and rows[at] is not none
+  found.find_where(line => line.wording == page.facts.heading) is some(at) and rows[at] is not none
 }
 
 fn read_page(layout: Layout, page: Page, position: Int) -> (List<Item>, Ends) {

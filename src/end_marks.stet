@@ -23,7 +23,7 @@ fn next_report(sheet: [Line], top: Int, footers: Set<Int>) -> Int? {
   label = sheet[at].label else return end
   if sheet[at].role is :end_mark { return end }
 
-  is_bare = not sheet[end..=at].any(line => has_title(line))
+  is_bare = not sheet[end..=at].any(line => line.has_wording())
   footer_end = at + 1 + if is_bare { closing_size(sheet[at + 1..]) } else { 0 }
   below = sheet[footer_end..]
   is_last = if is_bare {
@@ -51,9 +51,7 @@ fn first_sign(next: [Line]) -> Int? {
   first + 1 + try next[first + 1..].find_where(line => shows_report(line))
 }
 
-fn has_title(line: Line) -> Bool { not line.title.is_empty() }
-
-fn says_something(line: Line) -> Bool { has_title(line) or line.label is not none }
+fn says_something(line: Line) -> Bool { line.has_wording() or line.label is not none }
 
 // Whether the line is more than a closing remark would be.
 fn shows_report(line: Line) -> Bool {
@@ -62,7 +60,8 @@ fn shows_report(line: Line) -> Bool {
 
 // How many lines it takes to get past any totals and further end marks that come next.
 fn closing_size(next: [Line]) -> Int {
-  size = next.find_where(line => line.label is not none or (has_title(line) and not closes(line)))
+  size =
+    next.find_where(line => line.label is not none or (line.has_wording() and not closes(line)))
   (next[..size else next.size].find_last_where(line => closes(line)) else -1) + 1
 }
 
@@ -85,7 +84,7 @@ data Number {
 fn Number.is_footer_of(self, page: [Line], earlier: [Line]) -> Bool {
   if (@label.of else 0) > @label.number { return false }  // That page isn't the last.
   if page.any(line => line.label is not none) { return @is_repeated_by(page) }
-  is_end_sheet = page.all(line => not has_title(line) or line.role is :end_mark)
+  is_end_sheet = page.all(line => not line.has_wording() or line.role is :end_mark)
   if is_end_sheet and @label.number == 1 { return false }
   previous = earlier.last_where(line => line.label is not none)?.label?.number else 0
   @is_spare
@@ -100,12 +99,12 @@ fn Number.is_repeated_by(self, page: [Line]) -> Bool {
   if has_same_header(page, @below) { return true }
 
   // Any one of these could be so of a header too.
-  is_unlike_own_header = @is_bare and (page[0].label is none or has_title(page[0]))
+  is_unlike_own_header = @is_bare and (page[0].label is none or page[0].has_wording())
   [@is_spare, is_unlike_own_header, @label.number > 1].count(reason => reason) >= 2
 }
 
 fn has_heading(below_number: [Line]) -> Bool {
-  below_number.first_where(line => has_title(line)) is some(first)
+  below_number.first_where(line => line.has_wording()) is some(first)
     and not first.has_money
     and not closes(first)
 }
@@ -124,7 +123,7 @@ fn footer_runs(sheet: [Line]) -> Set<Int> {
   for at in reverse 0..sheet.size {
     if sheet[at].label is none { continue }
     below = sheet[at + 1..next]
-    is_like_next = footers.has(next) and (has_title(sheet[next]) or not has_title(sheet[at]))
+    is_like_next = footers.has(next) and (sheet[next].has_wording() or not sheet[at].has_wording())
     has_only_remarks = not below[closing_size(below)..].any(line => shows_report(line))
     mark = below.find_where(line => line.role is :end_mark)
     is_one_page =

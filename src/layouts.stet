@@ -45,7 +45,7 @@ fn add_line(edit layouts: List<Layout>, line: [u8]) {
   rest = words[1..]
   if keyword == "report" {
     // Its spacing is kept, since that tells "STORE 12   MAY 2027" from a date.
-    heading = lines.read(unicode.trim(text)[keyword.size..]).title
+    heading = lines.read(unicode.trim(text)[keyword.size..]).wording
     if heading.is_empty() { fail Mistake.no_heading }
     if layouts.any(layout => layout.heading == heading) { fail Mistake.repeated_heading }
     layouts.push(Layout { heading })

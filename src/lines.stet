@@ -15,7 +15,7 @@ pub type Role = brought(List<Amount>?) | carried(List<Amount>?) | total | end_ma
 
 pub data Line {
   // The words in capitals, less those that vary from page to page, such as the time.
-  title: Text,
+  wording: Text,
   label: PageLabel?,
   role: Role,
   // The years beside its totals that could be totals themselves, as in "C/F 31 JAN 12  5.00".
@@ -30,8 +30,10 @@ pub data Line {
   says_continued: Bool = false,
 }
 
-// A page number, a date or a row of dashes doesn't count.
-pub fn Line.has_words(self) -> Bool { @says_continued or not @title.is_empty() }
+// A line with only a page number, a date or a row of dashes has none.
+pub fn Line.has_wording(self) -> Bool { not @wording.is_empty() }
+
+pub fn Line.has_wording_or_promise(self) -> Bool { @says_continued or @has_wording() }
 
 // A carried total is an amount even if it has no cents.
 pub fn Line.has_amount(self) -> Bool {
@@ -117,7 +119,7 @@ pub fn read(printed: [u8]) -> Line {
   if beside_promise(text) is some(beside) {
     var rest = beside.words().list()
     return Line {
-      title: "",
+      wording: "",
       label: take_page_label(edit rest, text),
       role: :other,
       has_money: false,
@@ -132,12 +134,12 @@ pub fn read(printed: [u8]) -> Line {
   var years = List<Text>(), words = words_without_stamps(spaced, edit years)
   label = take_page_label(edit words, text)
   has_money = words.any(word => amounts.is_money(word))
-  title = title_of(words)
+  wording = wording_of(words)
   is_legible = rows.size == 1 and not has_overflow(text, carry_label?.end else 0)
-  role = role_of(spaced, words, title, has_money, is_legible)
+  role = role_of(spaced, words, wording, has_money, is_legible)
   has_figure = not has_money and not figures.find(spaced).is_empty()
   Line {
-    title,
+    wording,
     label,
     role,
     years: years.join(" and "),
@@ -356,11 +358,11 @@ fn is_continued(word: Str) -> Bool { word is "CONTINUED" | "CONT" | "CONT'D" | "
 
 fn is_alphanumeric(char: Char) -> Bool { char.is_digit() or unicode.is_letter(char) }
 
-fn title_of(words: [Str]) -> Text {
+fn wording_of(words: [Str]) -> Text {
   var kept = List<Str>()
   for word in words {
     start = before_continued(word)
-    if is_title_word(start else word) { kept.push(start else word) }
+    if is_part_of_wording(start else word) { kept.push(start else word) }
     if start is not none and kept.pop() is some(last) { kept.push(last.trim_end_chars(joiners)) }
   }
 
@@ -378,7 +380,7 @@ fn before_continued(word: Str) -> Str? {
   if is_apart and is_continued(word[at..].trim_end_chars(marks)) { start } else { none }
 }
 
-fn is_title_word(word: Str) -> Bool { word == "&" or word.chars.any(is_alphanumeric) }
+fn is_part_of_wording(word: Str) -> Bool { word == "&" or word.chars.any(is_alphanumeric) }
 
 const brackets = ascii_set("().")
 
@@ -459,7 +461,7 @@ fn take_page_label(edit words: List<Str>, text: Str) -> PageLabel? {
 }
 
 fn is_heading(words: [Str]) -> Bool {
-  not title_of(words).is_empty() and not words.any(word => amounts.is_money(word))
+  not wording_of(words).is_empty() and not words.any(word => amounts.is_money(word))
 }
 
 // Reads PAGE 2, PAGE NO. 2, PAGE 2 OF 5 or PAGE 2/5, and also returns how many words that took.
@@ -496,7 +498,7 @@ fn read_count(word: Str) -> Size? {
   if digits.has(',') and digits != count.with_commas() { none } else { count }
 }
 
-fn role_of(text: Str, words: [Str], title: Str, has_money: Bool, is_legible: Bool) -> Role {
+fn role_of(text: Str, words: [Str], wording: Str, has_money: Bool, is_legible: Bool) -> Role {
   for at in 0..words.size {
     (direction, size) = carry_label_at(words[at..]) else continue
     totals = if is_legible { read_totals(words, at, size) } else { none }
@@ -510,12 +512,12 @@ fn role_of(text: Str, words: [Str], title: Str, has_money: Bool, is_legible: Boo
     return if words.any(word => word is "TOTAL" | "TOTALS") { :total } else { :other }
   }
 
-  if is_end_mark(text, title) { :end_mark } else { :other }
+  if is_end_mark(text, wording) { :end_mark } else { :other }
 }
 
 // A code such as GL100 may follow it, but not more of the phrase, as in "END OF REPORT PERIOD".
-fn is_end_mark(text: Str, title: Str) -> Bool {
-  words = title.words().list()
+fn is_end_mark(text: Str, wording: Str) -> Bool {
+  words = wording.words().list()
   if words is not ["END", "OF", "REPORT" | "LISTING", ..] { return false }
   next = words.get(3) else return true
   size = next.skip(0, letters)

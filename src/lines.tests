@@ -17,7 +17,7 @@ fn totals_text(totals: List<Amount>?) -> Text {
   (totals else return "unreadable").map(amount => amount.text()).join(" ")
 }
 
-test "a title leaves out what varies from page to page" {
+test "a line's wording leaves out what varies from page to page" {
   text = each(
     "Profit & Loss",
     "*** PROFIT & LOSS ***   PAGE   12",
@@ -25,7 +25,7 @@ test "a title leaves out what varies from page to page" {
     "06-Jan-27 14:30:59  --- PROFIT & LOSS ---\r\n",
     "P\u{8}PROFIT & LOSS\r_____________",
   )
-  expect read(text).title == "PROFIT & LOSS"
+  expect read(text).wording == "PROFIT & LOSS"
 }
 
 test "page numbers" {
@@ -43,7 +43,7 @@ test "a page's number and count are read, however they're spaced and closed" (
   for middle in [" of ", " of", " (of ", "/", " /", "/  ", " / "] {
     for mark in " .,;:-_=+*#~'\"!|()[]<>│".chars {
       line = read("Book  Page {number}{middle}{of}{mark}")
-      expect (line.title, line.label?.number, line.label?.of) == ("BOOK", Size(number), Size(of))
+      expect (line.wording, line.label?.number, line.label?.of) == ("BOOK", Size(number), Size(of))
     }
   }
 }
@@ -80,7 +80,7 @@ test "a number that touches its label reads just as it does after a space" (numb
 
 test "other words that have PAGE and a number in them stay as they are" {
   text = each("HOMEPAGE2", "PAGE2A", "PAGE5.00", "INVOICE NO.10")
-  expect read(text).title == text and page_of(text) is none
+  expect read(text).wording == text and page_of(text) is none
 }
 
 test "a mention of a page doesn't number this one" {
@@ -244,11 +244,11 @@ test "a date changes nothing that's read from a line, but for a short year besid
 test "dates as ledgers space and punctuate them" {
   date =
     each("Jan  6,  2027", "6 MAY       2027", "MAY       16, 2027", "Jan 6,2027", "Wed. 6 Sept. 27")
-  expect read("Day book   {date}").title == "DAY BOOK"
-  expect read("Week 12 Jan 16, 2027").title == "WEEK 12"
+  expect read("Day book   {date}").wording == "DAY BOOK"
+  expect read("Week 12 Jan 16, 2027").wording == "WEEK 12"
 }
 
-test "what only looks like part of a date stays in a title" {
+test "what only looks like part of a date stays in the wording" {
   text = each(
     "BUDGET MAY 27",
     "ACCOUNT 45 MAY 2027",
@@ -263,10 +263,10 @@ test "what only looks like part of a date stays in a title" {
     "RENT 6 JAN 27.00",
     "RENT JAN 12,50",
   )
-  expect read(text).title == text.words().list().join(" ")
+  expect read(text).wording == text.words().list().join(" ")
 }
 
-test "three numbers stay in a title unless they can be a day, a month and a year" {
+test "three numbers stay in the wording unless they can be a day, a month and a year" {
   parts = ["00", "1", "12", "13", "31", "45", "300", "2027", "4010"]
   (a, b, c) = (each(parts), each(parts), each(parts))
   could_be_date = [(a, b, c), (b, a, c), (c, b, a)].any(((day, month, year)) => {
@@ -275,13 +275,13 @@ test "three numbers stay in a title unless they can be a day, a month and a year
 
   for separator in ["-", "/", "."] {
     text = "ACCOUNT {[a, b, c].join(separator)}"
-    expect read(text).title == if could_be_date { "ACCOUNT" } else { text[..] }
+    expect read(text).wording == if could_be_date { "ACCOUNT" } else { text[..] }
   }
 }
 
 test "a page's number isn't the day of the period after it" {
   line = read("Budget  {each("Page 2", "Page 2 of 3")} May 2027")
-  expect line.title == "BUDGET MAY 2027" and line.label?.number == 2
+  expect line.wording == "BUDGET MAY 2027" and line.label?.number == 2
 }
 
 test "a carried total isn't the year of a date" {

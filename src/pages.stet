@@ -30,9 +30,9 @@ pub data Facts {
   // For each of those totals, any years on its line that could be totals too.
   brought_years: List<Text> = [],
   carried_years: List<Text> = [],
-  // The words of the lines that were left out of those totals, as titles. See `Facts.under`.
-  brought_titles: List<Text> = [],
-  carried_titles: List<Text> = [],
+  // The wording of the labels with no amount that were left out of those totals. See `Facts.under`.
+  blank_brought_labels: List<Text> = [],
+  blank_carried_labels: List<Text> = [],
   has_end_mark: Bool = false,
   has_other_words: Bool = true,       // than the end mark
   ends_with_continued: Bool = false,  // as in "Continued on page 3"
@@ -47,18 +47,24 @@ pub fn Facts.is_end_sheet(self) -> Bool {
   @has_end_mark and not @has_other_words and @number is none
 }
 
-pub fn Facts.has_titles(self) -> Bool {
-  not @brought_titles.is_empty() or not @carried_titles.is_empty()
+pub fn Facts.has_blank_labels(self) -> Bool {
+  not @blank_brought_labels.is_empty() or not @blank_carried_labels.is_empty()
 }
 
-// The page's facts in a report whose first page has `first_titles`. A label with no amount is only
-// a title if it's among those. Otherwise it's a total that can't be read.
-pub fn Facts.under(self, first_titles: Set<Text>) -> Facts {
+// The page's facts in a report whose first page has `first_wordings`. A label with no amount is
+// only a title if it's among those. Otherwise it's a total that can't be read.
+pub fn Facts.under(self, first_wordings: Set<Text>) -> Facts {
   claim is_settled(result, self)
 
   var facts = copy self
-  if not @brought_titles.all(title => first_titles.has(title)) { facts.brought = :unreadable }
-  if not @carried_titles.all(title => first_titles.has(title)) { facts.carried = :unreadable }
+  if not @blank_brought_labels.all(label => first_wordings.has(label)) {
+    facts.brought = :unreadable
+  }
+
+  if not @blank_carried_labels.all(label => first_wordings.has(label)) {
+    facts.carried = :unreadable
+  }
+
   facts
 }
 
@@ -66,16 +72,16 @@ pub fn Facts.under(self, first_titles: Set<Text>) -> Facts {
 pub spec fn is_settled(facts: Facts, printed: Facts) -> Bool {
   facts == Facts { ..printed, brought: facts.brought, carried: facts.carried }
     and (facts.brought == printed.brought
-      or (facts.brought is :unreadable and printed.brought_titles.size > 0))
+      or (facts.brought is :unreadable and printed.blank_brought_labels.size > 0))
     and (facts.carried == printed.carried
-      or (facts.carried is :unreadable and printed.carried_titles.size > 0))
+      or (facts.carried is :unreadable and printed.blank_carried_labels.size > 0))
 }
 
 pub data Page { printed: List<u8>, facts: Facts }
 
 // The words of each of the page's lines, as a heading would have them.
-pub fn Page.titles(self) -> Set<Text> {
-  Set.of(read_lines(@printed, 0).0.map(line => copy line.title))
+pub fn Page.wordings(self) -> Set<Text> {
+  Set.of(read_lines(@printed, 0).0.map(line => copy line.wording))
 }
 
 // The lines that have text, and the bytes of each.
@@ -252,8 +258,8 @@ pub fn page_tops(sheet: [Line], has_form_feed: Bool) -> List<Int> {
         sheet[tops[tops.size - 1]..numbered],
         is_page_1: sheet[at].label?.number == 1,
       )
-    } else if between.first_where(line => line.has_words())?.role is some(:end_mark) {
-      (between.find_where(line => line.has_words()) else 0) + 1
+    } else if between.first_where(line => line.has_wording_or_promise())?.role is some(:end_mark) {
+      (between.find_where(line => line.has_wording_or_promise()) else 0) + 1
     } else {
       continued_size(between)
     }
@@ -316,8 +322,8 @@ fn ends_with_header(between: [Line], header: [Line]) -> Bool {
 
 // Whether both have the same first line of words.
 pub fn opens_alike(some_lines: [Line], others: [Line]) -> Bool {
-  first = some_lines.first_where(line => line.has_words()) else return false
-  others.first_where(line => line.has_words())?.title == first.title
+  first = some_lines.first_where(line => line.has_wording_or_promise()) else return false
+  others.first_where(line => line.has_wording_or_promise())?.wording == first.wording
 }
 
 // Whether the page before the one that's numbered on this line is of the same report, and has its
@@ -350,7 +356,7 @@ fn plain_footers(sheet: [Line]) -> Set<Int> {
       continue
     }
 
-    is_under_entries = line.title.is_empty() and (above.has_money or above.says_continued)
+    is_under_entries = not line.has_wording() and (above.has_money or above.says_continued)
     is_next_a_footer = is_under_entries and (is_next_a_footer or not has_entries_below)
     if is_next_a_footer { footers.add(at) }
     has_entries_below = false
@@ -385,14 +391,14 @@ fn numbers_another_page(
   if label.number == first.label?.number and is_at_foot {
     // It repeats the header's number, unless the first was just such a footer, below the entries.
     // A report's second page needs no heading, but a second report does.
-    opening = sheet[numbered + 1..at].first_where(each => not each.title.is_empty())
+    opening = sheet[numbered + 1..at].first_where(each => each.has_wording())
     is_first_number = sheet[..numbered].all(each => each.label is none)
     has_page_between = opening is some(top) and not (top.has_money and is_first_number)
-    return line.title == first.title and is_below_entries and has_page_between
+    return line.wording == first.wording and is_below_entries and has_page_between
   }
 
-  if line.title == first.title { return true }
-  if not line.title.is_empty() { return label.stands_apart }
+  if line.wording == first.wording { return true }
+  if line.has_wording() { return label.stands_apart }
 
   // Alone on its line, as "- Page 1 -" is, it's this page's footer or else another page's number.
   next = first_entry(sheet[at + 1..])?.role
@@ -409,16 +415,18 @@ fn is_footer(above: [Line], below: [Line], has_form_feed: Bool) -> Bool {
   is_last = below.all(line => line.label is none and only_closes(line))
     or (has_form_feed and below.all(line => line.label is none and not line.has_amount()))
   if not is_last { return false }
-  not below.any(line => line.has_words()) or not above.any(line => line.role is :end_mark)
+  not below.any(line => line.has_wording_or_promise())
+    or not above.any(line => line.role is :end_mark)
 }
 
 fn only_closes(line: Line) -> Bool {
-  line.title.is_empty() or line.role is :end_mark | :carried(_)
+  not line.has_wording() or line.role is :end_mark | :carried(_)
 }
 
 // How many lines it takes to get past a "continued" that's the next thing said, or 0 if it isn't.
 fn continued_size(next: [Line]) -> Int {
-  at = next.find_where(line => line.has_words() or line.label is not none) else return 0
+  at = next.find_where(line => line.has_wording_or_promise() or line.label is not none)
+    else return 0
   if next[at].says_continued { at + 1 } else { 0 }
 }
 
@@ -435,51 +443,51 @@ fn header_start(between: [Line], last_header: [Line], is_page_1: Bool) -> Int {
   max(start, (between.find_last_where(line => line.says_continued) else -1) + 1)
 }
 
-// A total's label in the last header's words is only a title.
+// A total's label in the last header's words is only a column's title.
 fn is_body(line: Line, last_header: [Line]) -> Bool {
   line.has_amount()
-    or (line.role is not :other and last_header.all(each => each.title != line.title))
+    or (line.role is not :other and last_header.all(each => each.wording != line.wording))
 }
 
 fn facts_of(page: [Line], headings: Headings, is_fed_out: Bool) -> Facts {
   label = page.first_where(line => line.label is not none)?.label
-  titled = page.filter(line => not line.title.is_empty())
-  heading = titled.get(headings.line - 1)
+  worded = page.filter(line => line.has_wording())
+  heading = worded.get(headings.line - 1)
   lacks_heading = heading.map(line => line.has_money or line.role is :end_mark) else true
-  layout = find_layout(titled, headings.layouts)
+  layout = find_layout(worded, headings.layouts)
   has_end_mark = page.any(line => line.role is :end_mark)
   ends_with_total = page.last_where(line => line.has_money)?.role is some(:total | :carried(_))
   (brought, brought_years) = join_totals(page, brought_lines(page))
   (carried, carried_years) = join_totals(page, carried_lines(page))
-  titles = title_lines(page)
+  blank_labels = blank_label_lines(page)
   Facts {
-    heading: layout?.heading else heading?.title else "",
+    heading: layout?.heading else heading?.wording else "",
     lacks_heading: lacks_heading and layout is none,
     layout,
-    displaced_heading: if layout is none or lacks_heading { none } else { heading?.title },
+    displaced_heading: if layout is none or lacks_heading { none } else { heading?.wording },
     number: label?.number,
     of: page_count(page, label?.number),
     brought,
     carried,
     brought_years,
     carried_years,
-    brought_titles: titles.keys()
+    blank_brought_labels: blank_labels.keys()
       .filter(at => page[at].role is :brought(_))
-      .map(at => copy page[at].title),
-    carried_titles: last_carried_run(page)
-      .filter(at => titles.has(at))
-      .map(at => copy page[at].title),
+      .map(at => copy page[at].wording),
+    blank_carried_labels: last_carried_run(page)
+      .filter(at => blank_labels.has(at))
+      .map(at => copy page[at].wording),
     has_end_mark,
-    has_other_words: page.any(line => line.has_words() and line.role is not :end_mark),
+    has_other_words: page.any(line => line.has_wording_or_promise() and line.role is not :end_mark),
     ends_with_continued: ends_with_promise(page) or ends_with_promise(above_footer(page)),
     is_whole: is_fed_out or has_end_mark or ends_with_total,
     is_fed_out,
   }
 }
 
-fn find_layout(titled: [Line], known: [Frozen<Layout>]) -> Frozen<Layout>? {
-  for line in titled.first_items(layout_lines) {
-    if known.first_where(layout => layout.heading == line.title) is some(layout) { return layout }
+fn find_layout(worded: [Line], known: [Frozen<Layout>]) -> Frozen<Layout>? {
+  for line in worded.first_items(layout_lines) {
+    if known.first_where(layout => layout.heading == line.wording) is some(layout) { return layout }
   }
 
   none
@@ -488,9 +496,9 @@ fn find_layout(titled: [Line], known: [Frozen<Layout>]) -> Frozen<Layout>? {
 // How many of a page's lines are its heading, for telling a reference from an entry. It reaches
 // down to the layout's heading, or to a page number that's at the top or above the amounts.
 pub fn heading_size(page: [Line], layout: Frozen<Layout>?) -> Int {
-  named = page.find_where(line => layout?.heading == line.title) else -1
+  named = page.find_where(line => layout?.heading == line.wording) else -1
   numbered = page.find_where(line => line.label is not none) else return named + 1
-  is_in_header = page[..numbered].all(line => line.title.is_empty())
+  is_in_header = page[..numbered].all(line => not line.has_wording())
     or (could_be_header(page[..numbered]) and has_own_amounts(page[numbered + 1..]))
   max(named, if is_in_header { numbered } else { -1 }) + 1
 }
@@ -501,7 +509,7 @@ fn has_own_amounts(below_number: [Line]) -> Bool {
 }
 
 fn ends_with_promise(page: [Line]) -> Bool {
-  page.last_where(line => line.has_words())?.says_continued == true
+  page.last_where(line => line.has_wording_or_promise())?.says_continued == true
 }
 
 // The page without any footer that repeats its number, and the small print under that.
@@ -518,13 +526,13 @@ fn page_count(page: [Line], number: Size?) -> Size? {
 
 // The lines that have a total's label, but could be a heading or column titles, since they have no
 // amount and the page's first is still to come.
-fn title_lines(page: [Line]) -> Set<Int> {
-  first_words = page.find_where(line => not line.title.is_empty()) else 0
+fn blank_label_lines(page: [Line]) -> Set<Int> {
+  first_words = page.find_where(line => line.has_wording()) else 0
   heading_end = max(heading_size(page, layout: none), first_words + 1)  // V2.10 is no amount there.
-  var titles = Set<Int>()
+  var blank_labels = Set<Int>()
   for at, line in page {
-    if line.has_amount() or (line.has_figure and at >= heading_end) { return titles }
-    if line.role is :brought(_) | :carried(_) and line.is_legible { titles.add(at) }
+    if line.has_amount() or (line.has_figure and at >= heading_end) { return blank_labels }
+    if line.role is :brought(_) | :carried(_) and line.is_legible { blank_labels.add(at) }
   }
 
   Set()
@@ -532,11 +540,11 @@ fn title_lines(page: [Line]) -> Set<Int> {
 
 // Where totals are brought forward at the top. Later ones, below an entry, open other accounts.
 pub fn brought_lines(page: [Line]) -> List<Int> {
-  titles = title_lines(page)
+  blank_labels = blank_label_lines(page)
   var run = List<Int>()
   for at, line in page {
     if line.role is :brought(_) {
-      if not titles.has(at) { run.push(at) }
+      if not blank_labels.has(at) { run.push(at) }
     } else if line.has_money and not run.is_empty() {
       break
     }
@@ -546,8 +554,8 @@ pub fn brought_lines(page: [Line]) -> List<Int> {
 }
 
 pub fn carried_lines(page: [Line]) -> List<Int> {
-  titles = title_lines(page)
-  last_carried_run(page).filter(at => not titles.has(at))
+  blank_labels = blank_label_lines(page)
+  last_carried_run(page).filter(at => not blank_labels.has(at))
 }
 
 fn last_carried_run(page: [Line]) -> List<Int> {

@@ -20,10 +20,10 @@ pub spec fn belongs(first: Page, previous: Facts, next: Page) -> Bool {
   page = next.facts
   comes_later = page.number is some(number) and number > 1 and number > (previous.number else 1)
   takes_over_totals = previous.carried is :amounts(_) and previous.carried == page.brought
-  repeats_first = titles_of(first) is some(titles)
-    and titles.has(page.heading)
+  repeats_first = wordings_of(first) is some(wordings)
+    and wordings.has(page.heading)
     and (page.heading == first.facts.heading
-      or titles.has(page.displaced_heading else page.heading))
+      or wordings.has(page.displaced_heading else page.heading))
   has_no_heading = page.lacks_heading or repeats_first or opens_with_entry(first, next) == true
   if checks.is_marked_last(previous) {
     false
@@ -37,7 +37,7 @@ pub spec fn belongs(first: Page, previous: Facts, next: Page) -> Bool {
 }
 
 // It's optional for the prover's sake, to which a call that doesn't return is none.
-fn titles_of(page: Page) -> Set<Text>? { page.titles() }
+fn wordings_of(page: Page) -> Set<Text>? { page.wordings() }
 
 // It's none if the report has no layout to tell by.
 fn opens_with_entry(first: Page, page: Page) -> Bool? {
@@ -96,7 +96,7 @@ fn Report.awaits_total(self) -> Bool {
   last = @pages[@pages.size - 1].facts
   has_open_entries = @book?.items.last()?.row.kind is some(:entry)
   (has_open_entries and not checks.has_surely_ended(last))
-    or (last.under(@pages[0].titles()).carried is :unreadable and not checks.is_marked_last(last))
+    or (last.under(@pages[0].wordings()).carried is :unreadable and not checks.is_marked_last(last))
 }
 
 // An end sheet isn't counted, unless it's all there is.
@@ -115,9 +115,9 @@ fn Report.counted_facts(self) -> List<Facts> {
   claim every at, facts in result { is_settled(facts, @pages[at].facts) }
 
   // This spares most reports a second reading of their first page.
-  has_titles = @pages.any(page => page.facts.has_titles())
-  first_titles = if has_titles { @pages[0].titles() } else { Set() }
-  @pages[..@page_count()].map(page => page.facts.under(first_titles))
+  has_blank_labels = @pages.any(page => page.facts.has_blank_labels())
+  first_wordings = if has_blank_labels { @pages[0].wordings() } else { Set() }
+  @pages[..@page_count()].map(page => page.facts.under(first_wordings))
 }
 
 pub fn Report.check(self) -> checks.Findings {
@@ -154,17 +154,17 @@ pub type Printer {
   pager: Pager,
   // The pages so far of the report that's being printed.
   open: List<Page> = [],
-  // The titles on the first of those pages. They're read when the next page arrives.
-  first_titles: Set<Text> = Set(),
+  // The wordings on the first of those pages. They're read when the next page arrives.
+  first_wordings: Set<Text> = Set(),
   book: Book? = none,
 }
-  claim is_under_way(@open, @first_titles) and is_book_of(@book, @open)
+  claim is_under_way(@open, @first_wordings) and is_book_of(@book, @open)
 
-spec fn is_under_way(open: [Page], first_titles: Set<Text>) -> Bool {
+spec fn is_under_way(open: [Page], first_wordings: Set<Text>) -> Bool {
   last = open.last() else return true
   is_one_report(open)
     and not checks.is_marked_last(last.facts)
-    and (open.size == 1 or identical(some(first_titles), titles_of(open[0])))
+    and (open.size == 1 or identical(some(first_wordings), wordings_of(open[0])))
 }
 
 pub fn Printer.new(heading_line: Int, known: [Layout] = []) -> Printer {
@@ -188,7 +188,7 @@ pub fn Printer.print(edit self, bytes: [u8]) -> List<Report> {
   claim are_over(result, @open)
   claim every report in result { not report.was_interrupted }
 
-  bind(edit @open, edit @first_titles, edit @book, @pager.print(bytes))
+  bind(edit @open, edit @first_wordings, edit @book, @pager.print(bytes))
 }
 
 // Whether a page says that it's the last, or was printed to its foot and promises no more.
@@ -234,23 +234,23 @@ pub fn Printer.go_quiet(edit self) -> List<Report> {
 // Whether the report that's being printed has room for a total that it awaits: its entries', or one
 // that a label with no amount carries.
 fn Printer.is_total_due(self) -> Bool {
-  claim if has_no_sums(@book, @pager.peek()) and not ends_with_titles(@open, @pager.peek()) {
+  claim if has_no_sums(@book, @pager.peek()) and not ends_with_blank_label(@open, @pager.peek()) {
     not result
   }
 
   // This spares most long reports the copy.
   unejected = @pager.peek()
   lacks_sums = @book is none and unejected.all(page => page.facts.layout is none)
-  if lacks_sums and not ends_with_titles(@open, unejected) { return false }
+  if lacks_sums and not ends_with_blank_label(@open, unejected) { return false }
 
   // The sheet in the printer may hold the total, or start another report.
   var trial = copy self
   trial.finish(was_interrupted: false).last() is some(report) and report.awaits_total()
 }
 
-fn ends_with_titles(open: [Page], unejected: [Page]) -> Bool {
+fn ends_with_blank_label(open: [Page], unejected: [Page]) -> Bool {
   last = unejected.last() else open.last() else return false
-  not last.facts.carried_titles.is_empty()
+  not last.facts.blank_carried_labels.is_empty()
 }
 
 // Returns every report, whether it's finished or not. Only blank paper stays behind.
@@ -274,7 +274,7 @@ pub fn Printer.finish(edit self, was_interrupted: Bool) -> List<Report> {
         and not checks.has_surely_ended(last_page(report)))
   }
 
-  var reports = bind(edit @open, edit @first_titles, edit @book, @pager.eject())
+  var reports = bind(edit @open, edit @first_wordings, edit @book, @pager.eject())
   if not @open.is_empty() { reports.push(close(edit @open, edit @book)) }
   if was_interrupted and edit reports.last() is some(last) {
     last.was_interrupted = not checks.has_surely_ended(last.pages[last.pages.size - 1].facts)
@@ -293,14 +293,14 @@ spec fn latest_page(reports: [Report], open: [Page]) -> Facts? {
 
 fn bind(
   edit open: List<Page>,
-  edit first_titles: Set<Text>,
+  edit first_wordings: Set<Text>,
   edit book: Book?,
   pages: [Page],
 ) -> List<Report> {
-  proved require is_under_way(open, first_titles) and is_book_of(book, open)
+  proved require is_under_way(open, first_wordings) and is_book_of(book, open)
   claim bytes_in(result) + bytes_of(open) == bytes_of(old open) + bytes_of(pages)
   claim result.flat_map(report => report.pages) + open == old open + pages
-  claim is_under_way(open, first_titles) and are_over(result, open) and is_book_of(book, open)
+  claim is_under_way(open, first_wordings) and are_over(result, open) and is_book_of(book, open)
   claim latest_page(result, open) == (old open + pages).last()?.facts
   claim every report in result { not report.was_interrupted }
   claim if has_no_sums(old book, pages) {
@@ -311,7 +311,7 @@ fn bind(
   for at, page in pages {
     invariant bytes_in(reports) + bytes_of(open) == bytes_of(old open) + bytes_of(pages[..at])
     invariant reports.flat_map(report => report.pages) + open == old open + pages[..at]
-    invariant is_under_way(open, first_titles) and are_over(reports, open)
+    invariant is_under_way(open, first_wordings) and are_over(reports, open)
     invariant is_book_of(book, open)
     invariant if has_no_sums(old book, pages) {
       book is none and every report in reports { report.book is none }
@@ -320,8 +320,9 @@ fn bind(
     invariant every report in reports { not report.was_interrupted }
     invariant latest_page(reports, open) == (old open + pages[..at]).last()?.facts
 
-    if open.size == 1 { first_titles = open[0].titles() }
-    if open.last() is some(previous) and not follows(open[0], previous.facts, page, first_titles) {
+    if open.size == 1 { first_wordings = open[0].wordings() }
+    if open.last() is some(previous)
+        and not follows(open[0], previous.facts, page, first_wordings) {
       reports.push(close(edit open, edit book))
     }
 
@@ -341,8 +342,9 @@ fn close(edit open: List<Page>, edit book: Book?) -> Report {
 
 // Whether `next` belongs to the same report as the one before it. A gap in the numbers doesn't part
 // them, so that a report which has lost a page is still filed in one piece.
-fn follows(first: Page, previous: Facts, next: Page, first_titles: Set<Text>) -> Bool {
-  claim if identical(some(first_titles), titles_of(first)) and not checks.is_marked_last(previous) {
+fn follows(first: Page, previous: Facts, next: Page, first_wordings: Set<Text>) -> Bool {
+  claim if identical(some(first_wordings), wordings_of(first))
+      and not checks.is_marked_last(previous) {
     result == belongs(first, previous, next)
   }
 
@@ -354,9 +356,9 @@ fn follows(first: Page, previous: Facts, next: Page, first_titles: Set<Text>) ->
   // entries. But a mere mention of a layout's heading mustn't draw in a page of that report.
   displaces_another = page.heading != first.facts.heading
     and page.displaced_heading is some(displaced)
-    and not first_titles.has(displaced)
+    and not first_wordings.has(displaced)
   has_own_heading =
-    not page.lacks_heading and (not first_titles.has(page.heading) or displaces_another)
+    not page.lacks_heading and (not first_wordings.has(page.heading) or displaces_another)
   if page.number is not none and (not has_own_heading or opens_with_entry(first, next) == true) {
     return true
   }

@@ -249,7 +249,7 @@ test "no way of adding the word to a heading changes it" (continued: Continued, 
   for heading in ["DAY BOOK", "SALES (UK)", "ACME LTD.", "DISCONT CONTROL"] {
     for gap in [" ", ", ", "; ", "-", " - ", "/"] {
       said = "{frame.before.trim()}{continued.text}{frame.after.trim()}"
-      expect lines.read("{heading}{gap}{said}  Page 2").title == heading
+      expect lines.read("{heading}{gap}{said}  Page 2").wording == heading
     }
   }
 }
