@@ -1,7 +1,7 @@
 // Parts a sheet's reports at their end marks. All down to a mark is the first report's, so the only
 // question is how many of the lines under it are too.
 import ./lines { Line, PageLabel }
-import ./pages
+import ./page_tops
 
 // The lines at which a report starts under another's end mark.
 pub fn next_reports(sheet: [Line]) -> List<Int> {
@@ -35,7 +35,7 @@ fn next_report(sheet: [Line], top: Int, footers: Set<Int>) -> Int? {
   if is_last { return none }
 
   // A number that starts a page of its own isn't this one's footer.
-  page_top = top + (pages.page_tops(sheet[top..=at], has_form_feed: false).last() else 0)
+  page_top = top + (page_tops.find(sheet[top..=at], has_form_feed: false).last() else 0)
   if page_top > mark { return end }
   is_spare = (footers.has(at) and has_heading(below))
     or below.first_where(line => shows_report(line))?.label is not none
@@ -93,7 +93,7 @@ fn Number.is_footer_of(self, page: [Line], earlier: [Line]) -> Bool {
 
 // A page that has its number already needs better reasons to take it again.
 fn Number.is_repeated_by(self, page: [Line]) -> Bool {
-  if @label.number > 1 and pages.opens_with_brought(@below) { return false }
+  if @label.number > 1 and page_tops.opens_with_brought(@below) { return false }
   next_number = @below.first_where(line => says_something(line))?.label?.number
   if next_number is some(number) and number <= @label.number { return true }
   if has_same_header(page, @below) { return true }
@@ -112,7 +112,7 @@ fn has_heading(below_number: [Line]) -> Bool {
 // Whether the next lines start as the page does, and have their number on the same line.
 fn has_same_header(page: [Line], next: [Line]) -> Bool {
   at = page.find_where(line => line.label is not none) else return false
-  pages.opens_alike(page[..=at], next) and next.get(at)?.label is not none
+  page_tops.opens_alike(page[..=at], next) and next.get(at)?.label is not none
 }
 
 // The lines whose page numbers can't be headers. Each has only remarks between it and the next

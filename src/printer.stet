@@ -4,7 +4,8 @@ import ./books { Book, is_book_of }
 import ./checks
 import ./layouts { Layout }
 import ./lines { is_blank }
-import ./pages { Facts, Page, Pager, bytes_of, is_settled }
+import ./pager { Pager }
+import ./pages { Facts, Page, bytes_of, is_settled }
 
 pub type Report {
   pub readonly pages: List<Page>,

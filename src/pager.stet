@@ -1,0 +1,117 @@
+// Splits what the printer gets into sheets at its form feeds, and each sheet into pages.
+import ./commands { State, state_after }
+import ./end_marks
+import ./layouts { Layout }
+import ./lines { Line, is_blank }
+import ./page_tops
+import ./pages { Facts, Headings, Page, bytes_of, facts_of, read_lines }
+
+pub type Pager {
+  headings: Headings,
+  // What has been printed and isn't yet part of a page.
+  pub readonly pending: List<u8> = [],
+  // How much of `pending` is blank sheets, which stay with the page that follows them.
+  blank_size: Size = 0,
+  // Where `pending` leaves the printer, which tells a form feed from a command's setting.
+  state: State = :text,
+}
+  claim @blank_size <= @pending.size and is_blank(@pending[..@blank_size])
+  claim lines.is_fed_out(@pending[..@blank_size]) and @state == state_after(:text, @pending)
+
+pub fn Pager.new(heading_line: Int, known: [Layout] = []) -> Pager {
+  Pager {
+    headings: Headings { line: heading_line, layouts: known.map(layout => Frozen.of(layout)) },
+  }
+}
+
+// Returns the pages that form feeds in these bytes have finished.
+pub fn Pager.print(edit self, bytes: [u8]) -> List<Page> {
+  claim bytes_of(result) + @pending == old @pending + bytes
+
+  var finished = List<Page>()
+  for byte in bytes {
+    proof commands.states_join(:text, @pending, [byte])
+    @pending.push(byte)
+    @state = @state.next(byte)
+    if @state is :sheet_end { finished.append(@eject()) }
+  }
+
+  finished
+}
+
+// Takes what's pending as pages, unless it's blank.
+pub fn Pager.eject(edit self) -> List<Page> {
+  claim bytes_of(result) + @pending == old @pending
+  claim result == (old self).peek()
+  claim is_blank(@pending)
+
+  made = @peek()
+  if not made.is_empty() {
+    @pending.clear()
+    @state = :text
+  }
+
+  // An unfinished sheet is read again from its top, since it may stop inside a font command.
+  if @pending.is_empty() or @state is :sheet_end { @blank_size = @pending.size }
+  made
+}
+
+// The pages that `eject` would return.
+pub fn Pager.peek(self) -> List<Page> {
+  claim result.is_empty() or bytes_of(result) == @pending
+  claim if result.is_empty() { is_blank(@pending) } by {
+    lines.blank_sheets_join(@pending[..@blank_size], @pending[@blank_size..])
+  }
+
+  cut(@pending, read_pages(@pending, @blank_size, @headings, has_form_feed: @state is :sheet_end))
+}
+
+// Cuts `printed` at the offset where each page starts.
+fn cut(printed: [u8], found: [(Size, Facts)]) -> List<Page> {
+  claim result.is_empty() or bytes_of(result) == printed
+  claim result.size == found.size
+
+  var made = List<Page>(), start = 0
+  for index, (_, facts) in found {
+    invariant 0 <= start <= printed.size and bytes_of(made) == printed[..start]
+
+    end = if index + 1 < found.size { found[index + 1].0 } else { printed.size }
+    made.push(Page { printed: printed[start..end], facts })
+    start = end
+  }
+
+  made
+}
+
+// Returns each page's offset and facts. There's no form feed after `from`, but for any at the end.
+fn read_pages(
+  printed: [u8],
+  from: Size,
+  headings: Headings,
+  has_form_feed: Bool,
+) -> List<(Size, Facts)> {
+  require from <= printed.size
+  claim result.is_empty() == is_blank(printed[from..])
+
+  (sheet, offsets) = read_lines(printed, from)
+  tops = sheet_tops(sheet, has_form_feed)
+  List.filled_by(tops.size, index => {
+    end = tops.get(index + 1) else sheet.size
+    is_fed_out = end < sheet.size or has_form_feed
+    (offsets[tops[index]], facts_of(sheet[tops[index]..end], headings, is_fed_out))
+  })
+}
+
+// The lines at which pages start. A ledger may leave out the form feed between two reports, so the
+// sheet is cut under its end marks first.
+fn sheet_tops(sheet: [Line], has_form_feed: Bool) -> List<Int> {
+  claim result.is_empty() == sheet.is_empty()
+
+  var tops = List<Int>(), start = 0
+  for end in end_marks.next_reports(sheet) {
+    tops.append(page_tops.find(sheet[start..end], has_form_feed: false).map(top => start + top))
+    start = end
+  }
+
+  tops + page_tops.find(sheet[start..], has_form_feed).map(top => start + top)
+}
