@@ -5,7 +5,6 @@ import ./checks { Problem, page_name }
 import ./columns { Row }
 import ./layouts { Layout }
 import ./lines { Line }
-import ./page_tops
 import ./pages { Facts, Page }
 import ./sums { Item }
 
@@ -63,7 +62,7 @@ fn reading_of(layout: Layout, page: Page, position: Int) -> (List<Item>, Ends)? 
 // The page's lines, and a row for each one that counts.
 fn rows_on(layout: Layout, page: Page) -> (List<Line>, List<Row?>) {
   (found, printed) = page.lines()
-  heading_size = page_tops.heading_size(found, page.facts.layout)
+  heading_size = pages.heading_size(found, page.facts.layout)
   rows = List.filled_by(found.size, at => {
     columns.read(layout, printed[at], found[at], is_in_heading: at < heading_size)
   })

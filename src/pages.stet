@@ -2,7 +2,7 @@
 import ./amounts { Amount }
 import ./layouts { Layout }
 import ./lines { Line, is_blank }
-import ./page_tops
+import ./margins
 
 pub const form_feed: u8 = 0x0c
 
@@ -161,6 +161,14 @@ fn find_layout(worded: [Line], known: [Frozen<Layout>]) -> Frozen<Layout>? {
   none
 }
 
+// How many of a page's lines are its heading, for telling a reference from an entry. It reaches
+// down to the layout's heading, or to a page number that's in the header.
+pub fn heading_size(page: [Line], layout: Frozen<Layout>?) -> Int {
+  named = page.find_where(line => layout?.heading == line.wording) else -1
+  numbered = page.find_where(line => line.label is not none) else return named + 1
+  max(named, if margins.is_in_heading(page, numbered) { numbered } else { -1 }) + 1
+}
+
 fn ends_with_promise(page: [Line]) -> Bool {
   page.last_where(line => line.has_wording_or_promise())?.says_continued == true
 }
@@ -183,7 +191,7 @@ fn blank_label_lines(page: [Line]) -> Set<Int> {
   first_words = page.find_where(line => line.has_wording()) else 0
 
   // V2.10 is no amount there.
-  heading_end = max(page_tops.heading_size(page, layout: none), first_words + 1)
+  heading_end = max(heading_size(page, layout: none), first_words + 1)
   var blank_labels = Set<Int>()
   for at, line in page {
     if line.has_amount() or (line.has_figure and at >= heading_end) { return blank_labels }
