@@ -342,8 +342,8 @@ shared:
   a page 1 after its first page, or any page after its end mark.
 - A pause ends the open report if its latest page is marked as the last, or was printed to its foot
   and promises no more. Otherwise a pause ends nothing. Nor does it while entries await their total,
-  unless the report has surely ended, by an end mark or a form feed after `PAGE 3 OF 3`. That it
-  also waits for the page that a `Carried forward` with no amount promises is only tested.
+  unless the report has surely ended, by an end mark or a form feed after `PAGE 3 OF 3`. A
+  `Carried forward` with no amount promises more too, unless its report's first page has its words.
 - An interruption marks only the last report, and not one that has surely ended.
 - Only tested: where pages end, which lines go with an end mark, that a report with `sum` columns is
   held open only while a total is due, timing the pause so that a stalled screen or a printer that's

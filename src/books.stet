@@ -5,7 +5,8 @@ import ./checks { Problem, page_name }
 import ./columns { Row }
 import ./layouts { Layout }
 import ./lines { Line }
-import ./pages { Facts, Page }
+import ./pages { Page }
+import ./settling { SettledPage }
 import ./sums { Item }
 
 // A total in its column. Only a `sum` column's is read as money, and there a zero isn't listed.
@@ -78,11 +79,8 @@ pub fn counts_heading(layout: Layout, page: Page) -> Bool {
 
 fn read_page(layout: Layout, page: Page, position: Int) -> (List<Item>, Ends) {
   (found, rows) = rows_on(layout, page)
-  ends = Ends {
-    brought: placed_on(rows, pages.brought_lines(found)),
-    carried: placed_on(rows, pages.carried_lines(found)),
-  }
-
+  (at_top, at_foot) = pages.carry_lines(found)
+  ends = Ends { brought: placed_on(rows, at_top.totals), carried: placed_on(rows, at_foot.totals) }
   var items = List<Item>()
   for line in take rows {
     if take line is some(row) {
@@ -111,7 +109,7 @@ fn placed_on(rows: [Row?], carry_lines: [Int]) -> List<Placed> {
 }
 
 // Totals that differ are a fault already, so only equal ones have their columns compared.
-pub spec fn keeps_columns(book: Book, pages: [Facts]) -> Bool {
+pub spec fn keeps_columns(book: Book, pages: [SettledPage]) -> Bool {
   every at in 1..pages.size {
     if pages[at - 1].carried == pages[at].brought {
       book.ends.get(at - 1)?.carried == book.ends.get(at)?.brought
@@ -119,18 +117,18 @@ pub spec fn keeps_columns(book: Book, pages: [Facts]) -> Bool {
   }
 }
 
-pub spec fn is_sound(book: Book, pages: [Facts]) -> Bool {
+pub spec fn is_sound(book: Book, pages: [SettledPage]) -> Bool {
   sums.adds_up(book.items, book.layout.columns.size) and keeps_columns(book, pages)
 }
 
 // `pages` are the report's, without any end sheet.
-pub fn Book.problems(self, pages: [Facts]) -> List<Problem> {
+pub fn Book.problems(self, pages: [SettledPage]) -> List<Problem> {
   claim result.is_empty() == is_sound(self, pages)
 
   @column_problems(pages) + sums.problems(@items, @layout.columns)
 }
 
-fn Book.column_problems(self, pages: [Facts]) -> List<Problem> {
+fn Book.column_problems(self, pages: [SettledPage]) -> List<Problem> {
   claim result.is_empty() == keeps_columns(self, pages)
 
   var found = List<Problem>()

@@ -1,5 +1,6 @@
 // Checks a report's page numbers and the totals carried between its pages.
-import ./pages { Facts, Totals }
+import ./pages { Facts }
+import ./settling { SettledPage, Totals }
 
 // A report is unchecked if nothing is wrong with it, but it has no page numbers to go by.
 pub type Verdict = complete | incomplete | unchecked
@@ -38,31 +39,35 @@ pub spec fn years_agree(page: Facts, next: Facts) -> Bool {
 }
 
 // What "complete" means, in the clerk's terms.
-pub spec fn is_sound(pages: [Facts], was_interrupted: Bool) -> Bool {
+pub spec fn is_sound(pages: [SettledPage], was_interrupted: Bool) -> Bool {
   last = pages.last() else return false
-  says_it_is_last = last.has_end_mark or (last.of == pages.size and last.is_whole)
+  says_it_is_last = last.facts.has_end_mark or (last.facts.of == pages.size and last.facts.is_whole)
   (every at, page in pages {
-    page.number == at + 1 and (page.of is none or page.of == pages.size)
+    page.facts.number == at + 1 and (page.facts.of is none or page.facts.of == pages.size)
   })
     and (every at in 1..pages.size {
       pages[at - 1].carried == pages[at].brought and pages[at].brought is not :unreadable
     })
-    and (every at in 1..pages.size { years_agree(pages[at - 1], pages[at]) })
+    and (every at in 1..pages.size { years_agree(pages[at - 1].facts, pages[at].facts) })
     and (says_it_is_last or last.carried is :absent)
-    and (not was_interrupted or last.has_end_mark or (says_it_is_last and last.is_fed_out))
-    and (not last.ends_with_continued or last.has_end_mark or last.of == pages.size)
+    and (not was_interrupted
+      or last.facts.has_end_mark
+      or (says_it_is_last and last.facts.is_fed_out))
+    and (not last.facts.ends_with_continued
+      or last.facts.has_end_mark
+      or last.facts.of == pages.size)
 }
 
 // `was_interrupted` means that printing stopped for some other reason than that the ledger was
 // done.
-pub fn check(pages: [Facts], was_interrupted: Bool) -> Findings {
+pub fn check(pages: [SettledPage], was_interrupted: Bool) -> Findings {
   require not pages.is_empty()
   claim (result.verdict is :complete) == is_sound(pages, was_interrupted)
   claim (result.verdict is :incomplete) == not result.problems.is_empty()
 
   // Only a report with no page numbers at all is let off without being sound.
   claim if result.verdict is :unchecked {
-    every page in pages { page.number is none }
+    every page in pages { page.facts.number is none }
   }
 
   // A total that changes between two pages always marks the report, with page numbers or without.
@@ -72,25 +77,31 @@ pub fn check(pages: [Facts], was_interrupted: Bool) -> Findings {
 
   // So does a year beside it that changes, which may really be a total.
   claim every at in 1..pages.size {
-    if not years_agree(pages[at - 1], pages[at]) { result.verdict is :incomplete }
+    if not years_agree(pages[at - 1].facts, pages[at].facts) { result.verdict is :incomplete }
   }
 
   // So does a last page that says "continued" and isn't marked as the last.
-  claim if pages.last() is some(last) and last.ends_with_continued and not last.has_end_mark {
-    result.verdict is :incomplete or (last.of is not none and last.of == last.number)
+  claim if pages.last() is some(last)
+      and last.facts.ends_with_continued
+      and not last.facts.has_end_mark {
+    result.verdict is :incomplete
+      or (last.facts.of is not none and last.facts.of == last.facts.number)
   }
 
   // So does a total that's carried to no page, unless its page is marked as the last.
-  claim if pages.last() is some(last) and last.carried is not :absent and not last.has_end_mark {
-    result.verdict is :incomplete or (last.of is not none and last.of == last.number)
+  claim if pages.last() is some(last)
+      and last.carried is not :absent
+      and not last.facts.has_end_mark {
+    result.verdict is :incomplete
+      or (last.facts.of is not none and last.facts.of == last.facts.number)
   }
 
   // And so does an interruption partway down a page, whatever its number and totals say.
-  claim if was_interrupted and pages.last() is some(last) and not last.is_fed_out {
-    result.verdict is :incomplete or last.has_end_mark
+  claim if was_interrupted and pages.last() is some(last) and not last.facts.is_fed_out {
+    result.verdict is :incomplete or last.facts.has_end_mark
   }
 
-  is_numbered = pages.any(page => page.number is not none)
+  is_numbered = pages.any(page => page.facts.number is not none)
   numbering = if is_numbered { numbering_problems(pages) } else { [] }
   problems = numbering + carry_problems(pages) + ending_problems(pages, was_interrupted)
   verdict: Verdict = if not problems.is_empty() {
@@ -105,10 +116,15 @@ pub fn check(pages: [Facts], was_interrupted: Bool) -> Findings {
 }
 
 // No page that the report mentions, by its number or by "of N", is absent from a complete report.
-pub proof fn no_page_is_missing(pages: [Facts], was_interrupted: Bool, at: Size, wanted: Size) {
+pub proof fn no_page_is_missing(
+  pages: [SettledPage],
+  was_interrupted: Bool,
+  at: Size,
+  wanted: Size,
+) {
   require at < pages.size and is_sound(pages, was_interrupted)
-  require 1 <= wanted <= max(pages[at].number else 0, pages[at].of else 0)
-  claim wanted <= pages.size and pages[wanted - 1].number == wanted
+  require 1 <= wanted <= max(pages[at].facts.number else 0, pages[at].facts.of else 0)
+  claim wanted <= pages.size and pages[wanted - 1].facts.number == wanted
 }
 
 // Whether the report says that this page ends it.
@@ -127,16 +143,16 @@ pub fn has_surely_ended(page: Facts) -> Bool {
   page.has_end_mark or (page.is_fed_out and is_marked_last(page))
 }
 
-fn numbering_problems(pages: [Facts]) -> List<Problem> {
+fn numbering_problems(pages: [SettledPage]) -> List<Problem> {
   claim result.is_empty() == every at, page in pages {
-    page.number == at + 1 and (page.of is none or page.of == pages.size)
+    page.facts.number == at + 1 and (page.facts.of is none or page.facts.of == pages.size)
   }
 
   var problems = List<Problem>(), highest = 0
   for at, page in pages {
     invariant if problems.is_empty() { highest == at }
 
-    number = page.number else {
+    number = page.facts.number else {
       highest += 1
       problems.push(:no_number(highest))
       continue
@@ -147,8 +163,8 @@ fn numbering_problems(pages: [Facts]) -> List<Problem> {
     highest = max(highest, number)
   }
 
-  if pages.find_where(page => page.of is some(of) and of != highest) is some(at) {
-    of = pages[at].of else panic("that page has a count")
+  if pages.find_where(page => page.facts.of is some(of) and of != highest) is some(at) {
+    of = pages[at].facts.of else panic("that page has a count")
     page = page_name(pages, at)
     problems.push(
       if of > highest { :missing_pages(highest + 1, of) } else { :wrong_count(page, of) }
@@ -158,11 +174,11 @@ fn numbering_problems(pages: [Facts]) -> List<Problem> {
   problems
 }
 
-fn carry_problems(pages: [Facts]) -> List<Problem> {
+fn carry_problems(pages: [SettledPage]) -> List<Problem> {
   claim result.is_empty() == every at in 1..pages.size {
     pages[at - 1].carried == pages[at].brought
       and pages[at].brought is not :unreadable
-      and years_agree(pages[at - 1], pages[at])
+      and years_agree(pages[at - 1].facts, pages[at].facts)
   }
 
   var problems = List<Problem>()
@@ -172,7 +188,7 @@ fn carry_problems(pages: [Facts]) -> List<Problem> {
       problems.push(
         :totals_differ(page_name(pages, at - 1), carried, page_name(pages, at), brought)
       )
-    } else if changed_year(pages[at - 1], pages[at]) is some((before, after)) {
+    } else if changed_year(pages[at - 1].facts, pages[at].facts) is some((before, after)) {
       problems.push(:years_differ(page_name(pages, at - 1), before, page_name(pages, at), after))
     }
   }
@@ -194,17 +210,18 @@ fn changed_year(page: Facts, next: Facts) -> (Text, Text)? {
 }
 
 // A last page may carry a balance to the next period, but only if it says that it's the last.
-fn ending_problems(pages: [Facts], was_interrupted: Bool) -> List<Problem> {
+fn ending_problems(pages: [SettledPage], was_interrupted: Bool) -> List<Problem> {
   at = pages.size - 1
+  last = pages[at].facts
   var problems = List<Problem>()
-  if has_surely_ended(pages[at]) { return problems }
-  if pages[at].carried is not :absent and not is_marked_last(pages[at]) {
+  if has_surely_ended(last) { return problems }
+  if pages[at].carried is not :absent and not is_marked_last(last) {
     problems.push(:carried_to_nowhere(page_name(pages, at)))
   }
 
   // "Page 3 of 3" outranks "continued", even if no form feed has followed it.
-  is_counted_last = pages[at].of is not none and pages[at].of == pages[at].number
-  if pages[at].ends_with_continued and not is_counted_last {
+  is_counted_last = last.of is not none and last.of == last.number
+  if last.ends_with_continued and not is_counted_last {
     problems.push(:continued_to_nowhere(page_name(pages, at)))
   }
 
@@ -212,7 +229,7 @@ fn ending_problems(pages: [Facts], was_interrupted: Bool) -> List<Problem> {
   problems
 }
 
-pub fn page_name(pages: [Facts], at: Int) -> Int { pages[at].number else (at + 1) }
+pub fn page_name(pages: [SettledPage], at: Int) -> Int { pages[at].facts.number else (at + 1) }
 
 pub fn Problem.text(self) -> Text {
   match self {

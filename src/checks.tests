@@ -2,12 +2,18 @@ import ./amounts { Amount, Money }
 
 fn cents(n: Int) -> Totals { :amounts([Amount { money: Money.units(n) }]) }
 
-fn problems(pages: [Facts], was_interrupted: Bool = false) -> List<Text> {
+fn problems(pages: [SettledPage], was_interrupted: Bool = false) -> List<Text> {
   check(pages, was_interrupted).problems.map(problem => problem.text())
 }
 
-fn numbered(numbers: [Size], of: Size? = none) -> List<Facts> {
-  numbers.map(number => Facts { number, of })
+fn page_of(facts: Facts, brought: Totals = :absent, carried: Totals = :absent) -> SettledPage {
+  SettledPage { facts, brought, carried }
+}
+
+const unnumbered = SettledPage { facts: Facts {} }
+
+fn numbered(numbers: [Size], of: Size? = none) -> List<SettledPage> {
+  numbers.map(number => page_of(Facts { number, of }))
 }
 
 test "page numbers" {
@@ -17,12 +23,13 @@ test "page numbers" {
   expect problems(numbered([1, 2, 2])) == ["Page 2 is out of order."]
   expect problems(numbered([1, 2], of: 1))
     == ["Page 1 says that the report has 1 page, but it has more."]
-  expect problems([Facts {}, Facts { number: 2 }]) == ["What should be page 1 has no page number."]
-  expect check([Facts {}, Facts {}], false).verdict == :unchecked
+  expect problems([unnumbered, page_of(Facts { number: 2 })])
+    == ["What should be page 1 has no page number."]
+  expect check([unnumbered, unnumbered], false).verdict == :unchecked
 }
 
 fn carrying(carried: Totals, brought: Totals) -> List<Text> {
-  problems([Facts { number: 1, carried }, Facts { number: 2, brought }])
+  problems([page_of(Facts { number: 1 }, carried: carried), page_of(Facts { number: 2 }, brought)])
 }
 
 test "carried totals" {
@@ -35,15 +42,15 @@ test "carried totals" {
 }
 
 test "an opening balance is fine, and a closing one needs a page that's marked as the last" {
-  page = Facts { number: 1, brought: cents(1), carried: cents(2) }
+  page = page_of(Facts { number: 1 }, brought: cents(1), carried: cents(2))
   expect problems([page]) == ["Page 1 carries a total forward, but no page follows it."]
-  expect problems([Facts { ..page, of: 1 }]) == []
-  expect problems([Facts { ..page, has_end_mark: true }]) == []
+  expect problems([SettledPage { ..page, facts: Facts { number: 1, of: 1 } }]) == []
+  expect problems([SettledPage { ..page, facts: Facts { number: 1, has_end_mark: true } }]) == []
 }
 
 test "an interruption marks a report unless it had visibly ended" {
   cut_off = "Printing was cut off before the report said that it had ended."
   expect problems(numbered([1]), true) == [cut_off]
-  expect problems([Facts { number: 1, of: 1, is_whole: false }], true) == [cut_off]
+  expect problems([page_of(Facts { number: 1, of: 1, is_whole: false })], true) == [cut_off]
   expect problems(numbered([1], of: 1), true) == []
 }

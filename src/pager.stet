@@ -4,7 +4,7 @@ import ./end_marks
 import ./layouts { Layout }
 import ./lines { Line, is_blank }
 import ./page_tops
-import ./pages { Facts, Headings, Page, bytes_of, facts_of, read_lines }
+import ./pages { Headings, Page, bytes_of }
 
 pub type Pager {
   headings: Headings,
@@ -45,15 +45,15 @@ pub fn Pager.eject(edit self) -> List<Page> {
   claim result == (old self).peek()
   claim is_blank(@pending)
 
-  made = @peek()
-  if not made.is_empty() {
+  ejected = @peek()
+  if not ejected.is_empty() {
     @pending.clear()
     @state = :text
   }
 
   // An unfinished sheet is read again from its top, since it may stop inside a font command.
   if @pending.is_empty() or @state is :sheet_end { @blank_size = @pending.size }
-  made
+  ejected
 }
 
 // The pages that `eject` would return.
@@ -63,43 +63,32 @@ pub fn Pager.peek(self) -> List<Page> {
     lines.blank_sheets_join(@pending[..@blank_size], @pending[@blank_size..])
   }
 
-  cut(@pending, read_pages(@pending, @blank_size, @headings, has_form_feed: @state is :sheet_end))
+  read_pages(@pending, @blank_size, @headings, has_form_feed: @state is :sheet_end)
 }
 
-// Cuts `printed` at the offset where each page starts.
-fn cut(printed: [u8], found: [(Size, Facts)]) -> List<Page> {
+// There's no form feed after `from`, but for any at the end.
+fn read_pages(printed: [u8], from: Size, headings: Headings, has_form_feed: Bool) -> List<Page> {
+  require from <= printed.size
+  claim result.is_empty() == is_blank(printed[from..])
   claim result.is_empty() or bytes_of(result) == printed
-  claim result.size == found.size
 
-  var made = List<Page>(), start = 0
-  for index, (_, facts) in found {
-    invariant 0 <= start <= printed.size and bytes_of(made) == printed[..start]
+  (sheet, offsets) = pages.read_lines(printed, from)
+  tops = sheet_tops(sheet, has_form_feed)
+  var found = List<Page>(), start = 0
+  for index, top in tops {
+    invariant found.size == index
+    invariant 0 <= start <= printed.size and bytes_of(found) == printed[..start]
+    invariant index == 0 or index < tops.size or start == printed.size
 
-    end = if index + 1 < found.size { found[index + 1].0 } else { printed.size }
-    made.push(Page { printed: printed[start..end], facts })
+    next = tops.get(index + 1)
+    end = if next is some(line) { offsets[line] } else { printed.size }
+    page = sheet[top..next else sheet.size]
+    is_fed_out = next is not none or has_form_feed
+    found.push(pages.read(printed[start..end], page, headings, is_fed_out))
     start = end
   }
 
-  made
-}
-
-// Returns each page's offset and facts. There's no form feed after `from`, but for any at the end.
-fn read_pages(
-  printed: [u8],
-  from: Size,
-  headings: Headings,
-  has_form_feed: Bool,
-) -> List<(Size, Facts)> {
-  require from <= printed.size
-  claim result.is_empty() == is_blank(printed[from..])
-
-  (sheet, offsets) = read_lines(printed, from)
-  tops = sheet_tops(sheet, has_form_feed)
-  List.filled_by(tops.size, index => {
-    end = tops.get(index + 1) else sheet.size
-    is_fed_out = end < sheet.size or has_form_feed
-    (offsets[tops[index]], facts_of(sheet[tops[index]..end], headings, is_fed_out))
-  })
+  found
 }
 
 // The lines at which pages start. A ledger may leave out the form feed between two reports, so the

@@ -9,9 +9,7 @@ pub const form_feed: u8 = 0x0c
 // A layout's heading is looked for in this many lines of words from the top.
 const layout_lines = 3
 
-pub type Totals = absent | unreadable | amounts(List<Amount>)
-
-// What a page says about itself.
+// What a page says about itself, but for its totals.
 pub data Facts {
   heading: Text = "",
   // Whether the line that would be the heading is absent, holds an amount or is the end mark.
@@ -21,14 +19,9 @@ pub data Facts {
   displaced_heading: Text? = none,
   number: Size? = none,
   of: Size? = none,  // the 5 in "page 2 of 5"
-  brought: Totals = :absent,
-  carried: Totals = :absent,
-  // For each of those totals, any years on its line that could be totals too.
+  // For each total that it brings or carries, any years on its line that could be totals too.
   brought_years: List<Text> = [],
   carried_years: List<Text> = [],
-  // The wording of the labels with no amount that were left out of those totals. See `Facts.under`.
-  blank_brought_labels: List<Text> = [],
-  blank_carried_labels: List<Text> = [],
   has_end_mark: Bool = false,
   has_other_words: Bool = true,       // than the end mark
   ends_with_continued: Bool = false,  // as in "Continued on page 3"
@@ -43,42 +36,28 @@ pub fn Facts.is_end_sheet(self) -> Bool {
   @has_end_mark and not @has_other_words and @number is none
 }
 
-pub fn Facts.has_blank_labels(self) -> Bool {
-  not @blank_brought_labels.is_empty() or not @blank_carried_labels.is_empty()
+// The totals at a page's top or foot, as far as that page alone shows them. settling.stet makes
+// them into the `Totals` that are checked.
+pub data TotalsAsRead {
+  // It's none if one of them can't be read.
+  amounts: List<Amount>?,
+  // The wording of each label that has no amount, and may only be a column's title.
+  blank_labels: List<Text>,
 }
 
-// The page's facts in a report whose first page has `first_wordings`. A label with no amount is
-// only a title if it's among those. Otherwise it's a total that can't be read.
-pub fn Facts.under(self, first_wordings: Set<Text>) -> Facts {
-  claim is_settled(result, self)
+pub data Page { printed: List<u8>, facts: Facts, brought: TotalsAsRead, carried: TotalsAsRead }
 
-  var facts = copy self
-  if not @blank_brought_labels.all(label => first_wordings.has(label)) {
-    facts.brought = :unreadable
-  }
-
-  if not @blank_carried_labels.all(label => first_wordings.has(label)) {
-    facts.carried = :unreadable
-  }
-
-  facts
+pub fn Page.has_blank_labels(self) -> Bool {
+  not @brought.blank_labels.is_empty() or not @carried.blank_labels.is_empty()
 }
-
-// Nothing changes but that a total may become unreadable, and only where a label was left out.
-pub spec fn is_settled(facts: Facts, printed: Facts) -> Bool {
-  facts == Facts { ..printed, brought: facts.brought, carried: facts.carried }
-    and (facts.brought == printed.brought
-      or (facts.brought is :unreadable and printed.blank_brought_labels.size > 0))
-    and (facts.carried == printed.carried
-      or (facts.carried is :unreadable and printed.blank_carried_labels.size > 0))
-}
-
-pub data Page { printed: List<u8>, facts: Facts }
 
 // The words of each of the page's lines, as a heading would have them.
 pub fn Page.wordings(self) -> Set<Text> {
   Set.of(read_lines(@printed, 0).0.map(line => copy line.wording))
 }
+
+// It's optional for the prover's sake, to which a call that doesn't return is none.
+pub fn wordings_of(page: Page) -> Set<Text>? { page.wordings() }
 
 // The lines that have text, and the bytes of each.
 pub fn Page.lines(self) -> (List<Line>, List<[u8]>) {
@@ -117,7 +96,10 @@ pub fn read_lines(printed: [u8], from: Size) -> (List<Line>, List<Size>) {
   (sheet, offsets)
 }
 
-pub fn facts_of(page: [Line], headings: Headings, is_fed_out: Bool) -> Facts {
+// `page` is the lines of `printed` that have text.
+pub fn read(printed: [u8], page: [Line], headings: Headings, is_fed_out: Bool) -> Page {
+  claim result.printed == printed
+
   label = page.first_where(line => line.label is not none)?.label
   worded = page.filter(line => line.has_wording())
   heading = worded.get(headings.line - 1)
@@ -125,32 +107,26 @@ pub fn facts_of(page: [Line], headings: Headings, is_fed_out: Bool) -> Facts {
   layout = find_layout(worded, headings.layouts)
   has_end_mark = page.any(line => line.role is :end_mark)
   ends_with_total = page.last_where(line => line.has_money)?.role is some(:total | :carried(_))
-  (brought, brought_years) = join_totals(page, brought_lines(page))
-  (carried, carried_years) = join_totals(page, carried_lines(page))
-  blank_labels = blank_label_lines(page)
-  Facts {
+  (at_top, at_foot) = carry_lines(page)
+  (brought, brought_years) = totals_on(page, at_top)
+  (carried, carried_years) = totals_on(page, at_foot)
+  facts = Facts {
     heading: layout?.heading else heading?.wording else "",
     lacks_heading: lacks_heading and layout is none,
     layout,
     displaced_heading: if layout is none or lacks_heading { none } else { heading?.wording },
     number: label?.number,
     of: page_count(page, label?.number),
-    brought,
-    carried,
     brought_years,
     carried_years,
-    blank_brought_labels: blank_labels.keys()
-      .filter(at => page[at].role is :brought(_))
-      .map(at => copy page[at].wording),
-    blank_carried_labels: last_carried_run(page)
-      .filter(at => blank_labels.has(at))
-      .map(at => copy page[at].wording),
     has_end_mark,
     has_other_words: page.any(line => line.has_wording_or_promise() and line.role is not :end_mark),
     ends_with_continued: ends_with_promise(page) or ends_with_promise(above_footer(page)),
     is_whole: is_fed_out or has_end_mark or ends_with_total,
     is_fed_out,
   }
+
+  Page { printed, facts, brought, carried }
 }
 
 fn find_layout(worded: [Line], known: [Frozen<Layout>]) -> Frozen<Layout>? {
@@ -185,6 +161,26 @@ fn page_count(page: [Line], number: Size?) -> Size? {
   page.first_where(line => line.label?.number == number and line.label?.of is not none)?.label?.of
 }
 
+// The lines that have a page's totals, and those beside them that have only a label.
+pub data CarryLines { totals: List<Int>, blank_labels: List<Int> }
+
+// Those that bring totals forward, and those that carry them.
+pub fn carry_lines(page: [Line]) -> (CarryLines, CarryLines) {
+  blank = blank_label_lines(page)
+  carried = last_carried_run(page)
+  at_top = CarryLines {
+    totals: first_brought_run(page, blank),
+    blank_labels: blank.keys().filter(at => page[at].role is :brought(_)),
+  }
+
+  at_foot = CarryLines {
+    totals: carried.filter(at => not blank.has(at)),
+    blank_labels: carried.filter(at => blank.has(at)),
+  }
+
+  (at_top, at_foot)
+}
+
 // The lines that have a total's label, but could be a heading or column titles, since they have no
 // amount and the page's first is still to come.
 fn blank_label_lines(page: [Line]) -> Set<Int> {
@@ -201,24 +197,18 @@ fn blank_label_lines(page: [Line]) -> Set<Int> {
   Set()
 }
 
-// Where totals are brought forward at the top. Later ones, below an entry, open other accounts.
-pub fn brought_lines(page: [Line]) -> List<Int> {
-  blank_labels = blank_label_lines(page)
+// Later brought lines, below an entry, open other accounts.
+fn first_brought_run(page: [Line], blank: Set<Int>) -> List<Int> {
   var run = List<Int>()
   for at, line in page {
     if line.role is :brought(_) {
-      if not blank_labels.has(at) { run.push(at) }
+      if not blank.has(at) { run.push(at) }
     } else if line.has_money and not run.is_empty() {
       break
     }
   }
 
   run
-}
-
-pub fn carried_lines(page: [Line]) -> List<Int> {
-  blank_labels = blank_label_lines(page)
-  last_carried_run(page).filter(at => not blank_labels.has(at))
 }
 
 fn last_carried_run(page: [Line]) -> List<Int> {
@@ -229,15 +219,16 @@ fn last_carried_run(page: [Line]) -> List<Int> {
 }
 
 // Also returns the years on each total's line.
-fn join_totals(page: [Line], carry_lines: [Int]) -> (Totals, List<Text>) {
-  if carry_lines.is_empty() { return (:absent, []) }
+fn totals_on(page: [Line], found: CarryLines) -> (TotalsAsRead, List<Text>) {
+  blank_labels = found.blank_labels.map(at => copy page[at].wording)
   var all = List<Amount>(), years = List<Text>()
-  for at in carry_lines {
-    line = page[at]
-    if line.role is not :brought(some(_)) | :carried(some(_)) { return (:unreadable, []) }
-    if line.role is :brought(some(amounts)) | :carried(some(amounts)) { all.extend(amounts) }
-    years.grow_to(all.size, line.years)
+  for at in found.totals {
+    :brought(some(amounts)) | :carried(some(amounts)) =
+      page[at].role else return (TotalsAsRead { amounts: none, blank_labels }, [])
+
+    all.extend(amounts)
+    years.grow_to(all.size, page[at].years)
   }
 
-  (:amounts(all), years)
+  (TotalsAsRead { amounts: all, blank_labels }, years)
 }

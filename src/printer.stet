@@ -5,7 +5,8 @@ import ./checks
 import ./layouts { Layout }
 import ./lines { is_blank }
 import ./pager { Pager }
-import ./pages { Facts, Page, bytes_of, is_settled }
+import ./pages { Page, bytes_of, wordings_of }
+import ./settling { SettledPage, has_totals, is_settled, settle }
 
 pub type Report {
   pub readonly pages: List<Page>,
@@ -16,29 +17,30 @@ pub type Report {
   claim is_one_report(@pages) and is_book_of(@book, @pages)
 
 // Whether `next` belongs to the report that began with `first` and has got as far as `previous`.
-pub spec fn belongs(first: Page, previous: Facts, next: Page) -> Bool {
+// Its totals can't be settled until that's known, so only the amounts that were read count here.
+pub spec fn belongs(first: Page, previous: Page, next: Page) -> Bool {
   opaque
   page = next.facts
-  comes_later = page.number is some(number) and number > 1 and number > (previous.number else 1)
-  takes_over_totals = previous.carried is :amounts(_) and previous.carried == page.brought
+  comes_later =
+    page.number is some(number) and number > 1 and number > (previous.facts.number else 1)
+  takes_over_totals = previous.carried.amounts is some(carried)
+    and carried.size > 0
+    and next.brought.amounts == carried
   repeats_first = wordings_of(first) is some(wordings)
     and wordings.has(page.heading)
     and (page.heading == first.facts.heading
       or wordings.has(page.displaced_heading else page.heading))
   has_no_heading = page.lacks_heading or repeats_first or opens_with_entry(first, next) == true
-  if checks.is_marked_last(previous) {
+  if checks.is_marked_last(previous.facts) {
     false
   } else if page.is_end_sheet() {
     true
-  } else if page.heading == previous.heading or takes_over_totals {
+  } else if page.heading == previous.facts.heading or takes_over_totals {
     comes_later or page.number is none
   } else {
     comes_later and has_no_heading
   }
 }
-
-// It's optional for the prover's sake, to which a call that doesn't return is none.
-fn wordings_of(page: Page) -> Set<Text>? { page.wordings() }
 
 // It's none if the report has no layout to tell by.
 fn opens_with_entry(first: Page, page: Page) -> Bool? {
@@ -46,10 +48,10 @@ fn opens_with_entry(first: Page, page: Page) -> Bool? {
 }
 
 pub spec fn is_one_report(pages: [Page]) -> Bool {
-  every at in 1..pages.size { belongs(pages[0], pages[at - 1].facts, pages[at]) }
+  every at in 1..pages.size { belongs(pages[0], pages[at - 1], pages[at]) }
 }
 
-pub spec fn last_page(report: Report) -> Facts { report.pages[report.pages.size - 1].facts }
+pub spec fn last_page(report: Report) -> Page { report.pages[report.pages.size - 1] }
 
 pub spec fn ends_before(report: Report, page: Page) -> Bool {
   not belongs(report.pages[0], last_page(report), page)
@@ -65,7 +67,7 @@ pub spec fn are_over(reports: [Report], open: [Page]) -> Bool {
   report = reports.last() else return true
   are_separate(reports)
     and if open.size == 0 {
-      checks.is_marked_last(last_page(report))
+      checks.is_marked_last(last_page(report).facts)
     } else {
       ends_before(report, open[0])
     }
@@ -94,10 +96,8 @@ pub fn Report.printed(self) -> List<u8> {
 }
 
 fn Report.awaits_total(self) -> Bool {
-  last = @pages[@pages.size - 1].facts
-  has_open_entries = @book?.items.last()?.row.kind is some(:entry)
-  (has_open_entries and not checks.has_surely_ended(last))
-    or (last.under(@pages[0].wordings()).carried is :unreadable and not checks.is_marked_last(last))
+  @book?.items.last()?.row.kind is some(:entry)
+    and not checks.has_surely_ended(@pages[@pages.size - 1].facts)
 }
 
 // An end sheet isn't counted, unless it's all there is.
@@ -111,25 +111,28 @@ fn Report.page_count(self) -> Int {
   if size > 1 and @pages[size - 1].facts.is_end_sheet() { size - 1 } else { size }
 }
 
-fn Report.counted_facts(self) -> List<Facts> {
+fn Report.counted_pages(self) -> List<SettledPage> {
   claim result.size == @page_count()
-  claim every at, facts in result { is_settled(facts, @pages[at].facts) }
+  claim every at, settled in result { is_settled(settled, @pages[at], @pages[0]) }
 
   // This spares most reports a second reading of their first page.
-  has_blank_labels = @pages.any(page => page.facts.has_blank_labels())
+  has_blank_labels = @pages.any(page => page.has_blank_labels())
   first_wordings = if has_blank_labels { @pages[0].wordings() } else { Set() }
-  @pages[..@page_count()].map(page => page.facts.under(first_wordings))
+  @pages[..@page_count()].map(page => settle(page, first_wordings))
 }
 
 pub fn Report.check(self) -> checks.Findings {
-  spec counted = @counted_facts()
+  spec counted = @counted_pages()
   spec adds_up = if @book is some(book) { books.is_sound(book, counted) } else { true }
   claim (result.verdict is :complete) == (checks.is_sound(counted, @was_interrupted) and adds_up)
   claim if result.verdict is :unchecked {
     (every page in @pages { page.facts.number is none })
       and (every at in 1..counted.size { counted[at - 1].carried == counted[at].brought })
-      and (every at in 1..counted.size { checks.years_agree(counted[at - 1], counted[at]) })
-      and (counted.last() is some(last) and (last.has_end_mark or not last.ends_with_continued))
+      and (every at in 1..counted.size {
+        checks.years_agree(counted[at - 1].facts, counted[at].facts)
+      })
+      and (counted.last()?.facts is some(last)
+        and (last.has_end_mark or not last.ends_with_continued))
   }
 
   // A layout only ever adds to the faults that would be found without it.
@@ -142,10 +145,12 @@ pub fn Report.check(self) -> checks.Findings {
     facts = page.facts
     counts_more = facts.number is some(number) and facts.of is some(of) and of > number
     says_more = facts.ends_with_continued and (facts.of is none or facts.of != facts.number)
-    if counts_more or says_more or facts.carried is not :absent { result.verdict is :incomplete }
+    if counts_more or says_more or has_totals(page.carried, @pages[0]) {
+      result.verdict is :incomplete
+    }
   }
 
-  checked = @counted_facts()
+  checked = @counted_pages()
   var findings = checks.check(checked, @was_interrupted)
   if @book is some(book) { findings.add(book.problems(checked)) }
   findings
@@ -192,11 +197,22 @@ pub fn Printer.print(edit self, bytes: [u8]) -> List<Report> {
   bind(edit @open, edit @first_wordings, edit @book, @pager.print(bytes))
 }
 
-// Whether a page says that it's the last, or was printed to its foot and promises no more.
-pub spec fn may_be_last(page: Facts) -> Bool {
-  counts_more = page.of is some(of) and of > (page.number else 0)
-  promises_more = counts_more or page.carried is not :absent or page.ends_with_continued
-  checks.is_marked_last(page) or (page.is_whole and not promises_more)
+// Whether a page says that it's the last, or was printed to its foot and promises no more. A
+// "Carried forward" with no amount promises more, unless it's a title that `first` has too.
+pub spec fn may_be_last(page: Page, first: Page) -> Bool {
+  facts = page.facts
+  counts_more = facts.of is some(of) and of > (facts.number else 0)
+  promises_more = counts_more or has_totals(page.carried, first) or facts.ends_with_continued
+  checks.is_marked_last(facts) or (facts.is_whole and not promises_more)
+}
+
+// The first page of the last report, once the `coming` pages have followed the `open` ones.
+pub spec fn first_of_last(open: [Page], coming: [Page]) -> Page? {
+  next = coming.last() else return open.first()
+  earlier = coming[..coming.size - 1]
+  first = first_of_last(open, earlier) else return next
+  previous = (open + earlier).last() else return next
+  if belongs(first, previous, next) { first } else { next }
 }
 
 // Call this when nothing has been printed for a while. A report that looks unfinished stays open,
@@ -208,50 +224,66 @@ pub fn Printer.go_quiet(edit self) -> List<Report> {
   // A pause ends the report if its latest page may be its last and no total is due, and otherwise
   // changes nothing.
   claim if (old @open + (old @pager).peek()).last() is some(page)
-      and may_be_last(page.facts)
+      and first_of_last(old @open, (old @pager).peek()) is some(first)
+      and may_be_last(page, first)
       and not (old self).is_total_due() {
     @open.is_empty()
       and is_blank(held_by(self))
       and result.last() is some(report)
-      and last_page(report) == page.facts
+      and report.pages[0] == first
+      and last_page(report) == page
   } else {
     result.is_empty() and identical(self, old self)
   }
 
   // It never files entries whose total could still come.
   claim if result.last() is some(report) and report.book?.items.last()?.row.kind is some(:entry) {
-    checks.has_surely_ended(last_page(report))
+    checks.has_surely_ended(last_page(report).facts)
   }
 
-  unejected = @pager.peek()
-  last = unejected.last() else @open.last() else return []
-  if looks_finished(last.facts) and not @is_total_due() {
-    @finish(was_interrupted: false)
-  } else {
-    []
-  }
+  last = @settled_last_page() else return []
+  if looks_finished(last) and not @is_total_due() { @finish(was_interrupted: false) } else { [] }
 }
 
-// Whether the report that's being printed has room for a total that it awaits: its entries', or one
-// that a label with no amount carries.
-fn Printer.is_total_due(self) -> Bool {
-  claim if has_no_sums(@book, @pager.peek()) and not ends_with_blank_label(@open, @pager.peek()) {
-    not result
+// The page that was printed last, even if it's still in the printer.
+fn Printer.settled_last_page(self) -> SettledPage? {
+  unejected = @pager.peek()
+  last = unejected.last() else @open.last() else return none
+  settle(
+    last,
+    if last.has_blank_labels() { first_wordings_of_last(@open, unejected) } else { Set() },
+  )
+}
+
+// The sheet in the printer may go on with the open report, or start others.
+fn first_wordings_of_last(open: [Page], coming: [Page]) -> Set<Text> {
+  claim first_of_last(open, coming) is some(first) and identical(some(result), wordings_of(first))
+
+  var first = copy (open.first() else coming[0])
+  var wordings = first.wordings()
+  for at, page in coming {
+    invariant first == (first_of_last(open, coming[..at]) else coming[0])
+    invariant identical(some(wordings), wordings_of(first))
+
+    previous = coming[..at].last() else open.last() else continue
+    if checks.is_marked_last(previous.facts) or not follows(first, previous, page, wordings) {
+      (first, wordings) = (page, page.wordings())
+    }
   }
 
-  // This spares most long reports the copy.
-  unejected = @pager.peek()
-  lacks_sums = @book is none and unejected.all(page => page.facts.layout is none)
-  if lacks_sums and not ends_with_blank_label(@open, unejected) { return false }
+  wordings
+}
+
+// Whether the report that's being printed has entries that await their total, and room for it.
+fn Printer.is_total_due(self) -> Bool {
+  claim if has_no_sums(@book, @pager.peek()) { not result }
+
+  // This spares a long report with no sums the copy.
+  if @book is none and @pager.peek().all(page => page.facts.layout is none) { return false }
 
   // The sheet in the printer may hold the total, or start another report.
   var trial = copy self
   trial.finish(was_interrupted: false).last() is some(report) and report.awaits_total()
-}
-
-fn ends_with_blank_label(open: [Page], unejected: [Page]) -> Bool {
-  last = unejected.last() else open.last() else return false
-  not last.facts.blank_carried_labels.is_empty()
 }
 
 // Returns every report, whether it's finished or not. Only blank paper stays behind.
@@ -264,7 +296,9 @@ pub fn Printer.finish(edit self, was_interrupted: Bool) -> List<Report> {
 
   claim are_separate(result)
   claim if (old @open + (old @pager).peek()).last() is some(page) {
-    result.last() is some(report) and last_page(report) == page.facts
+    result.last() is some(report)
+      and report.pages[0] == first_of_last(old @open, (old @pager).peek())
+      and last_page(report) == page
   }
 
   // An interruption falls on the last report alone, and not on one that has surely ended.
@@ -272,7 +306,7 @@ pub fn Printer.finish(edit self, was_interrupted: Bool) -> List<Report> {
     report.was_interrupted
       == (was_interrupted
         and at == result.size - 1
-        and not checks.has_surely_ended(last_page(report)))
+        and not checks.has_surely_ended(last_page(report).facts))
   }
 
   var reports = bind(edit @open, edit @first_wordings, edit @book, @pager.eject())
@@ -288,8 +322,12 @@ pub spec fn has_no_sums(book: Book?, coming: [Page]) -> Bool {
   book is none and every page in coming { page.facts.layout is none }
 }
 
-spec fn latest_page(reports: [Report], open: [Page]) -> Facts? {
-  if open.last() is some(page) { page.facts } else { last_page(try reports.last()) }
+spec fn latest_page(reports: [Report], open: [Page]) -> Page? {
+  if open.last() is some(page) { page } else { last_page(try reports.last()) }
+}
+
+spec fn latest_start(reports: [Report], open: [Page]) -> Page? {
+  if open.first() is some(page) { page } else { (try reports.last()).pages[0] }
 }
 
 fn bind(
@@ -302,7 +340,8 @@ fn bind(
   claim bytes_in(result) + bytes_of(open) == bytes_of(old open) + bytes_of(pages)
   claim result.flat_map(report => report.pages) + open == old open + pages
   claim is_under_way(open, first_wordings) and are_over(result, open) and is_book_of(book, open)
-  claim latest_page(result, open) == (old open + pages).last()?.facts
+  claim latest_page(result, open) == (old open + pages).last()
+  claim latest_start(result, open) == first_of_last(old open, pages)
   claim every report in result { not report.was_interrupted }
   claim if has_no_sums(old book, pages) {
     book is none and every report in result { report.book is none }
@@ -319,11 +358,11 @@ fn bind(
     }
 
     invariant every report in reports { not report.was_interrupted }
-    invariant latest_page(reports, open) == (old open + pages[..at]).last()?.facts
+    invariant latest_page(reports, open) == (old open + pages[..at]).last()
+    invariant latest_start(reports, open) == first_of_last(old open, pages[..at])
 
     if open.size == 1 { first_wordings = open[0].wordings() }
-    if open.last() is some(previous)
-        and not follows(open[0], previous.facts, page, first_wordings) {
+    if open.last() is some(previous) and not follows(open[0], previous, page, first_wordings) {
       reports.push(close(edit open, edit book))
     }
 
@@ -343,15 +382,15 @@ fn close(edit open: List<Page>, edit book: Book?) -> Report {
 
 // Whether `next` belongs to the same report as the one before it. A gap in the numbers doesn't part
 // them, so that a report which has lost a page is still filed in one piece.
-fn follows(first: Page, previous: Facts, next: Page, first_wordings: Set<Text>) -> Bool {
+fn follows(first: Page, previous: Page, next: Page, first_wordings: Set<Text>) -> Bool {
   claim if identical(some(first_wordings), wordings_of(first))
-      and not checks.is_marked_last(previous) {
+      and not checks.is_marked_last(previous.facts) {
     result == belongs(first, previous, next)
   }
 
   page = next.facts
-  if page.number is some(number) and number <= max(previous.number else 1, 1) { return false }
-  if page.heading == previous.heading or page.is_end_sheet() { return true }
+  if page.number is some(number) and number <= max(previous.facts.number else 1, 1) { return false }
+  if page.heading == previous.facts.heading or page.is_end_sheet() { return true }
 
   // Some reports have their heading only on the first page, and go on with column titles or
   // entries. But a mere mention of a layout's heading mustn't draw in a page of that report.
@@ -364,13 +403,14 @@ fn follows(first: Page, previous: Facts, next: Page, first_wordings: Set<Text>) 
     return true
   }
 
-  page.brought is :amounts(_) and page.brought == previous.carried
+  next.brought.amounts is some([_, ..]) and next.brought.amounts == previous.carried.amounts
 }
 
-fn looks_finished(last: Facts) -> Bool {
-  claim if last.ends_with_continued { result == checks.is_marked_last(last) }
+fn looks_finished(page: SettledPage) -> Bool {
+  claim if page.facts.ends_with_continued { result == checks.is_marked_last(page.facts) }
 
+  last = page.facts
   if checks.is_marked_last(last) { return true }
   if last.ends_with_continued { return false }
-  last.is_whole and last.carried is :absent and (last.of else 0) <= (last.number else 0)
+  last.is_whole and page.carried is :absent and (last.of else 0) <= (last.number else 0)
 }

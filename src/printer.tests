@@ -62,6 +62,20 @@ test "a pause waits for the page that a label promises, unless the label is a ti
   expect printer.go_quiet().size == expected
 }
 
+test "a label is a title by its own report's first page, even one that's still in the printer" {
+  (earlier, own, expected) = each(("Carried forward\n", "", 0), ("", "Carried forward\n", 2))
+  var printer = Printer.new(1)
+  book = "BOOK  Page 1\n{earlier}Pens 1.00\n{each("", form_feed)}"
+  tax = "TAX  Page 1\n{own}Due 1.00\nTAX  Page 2\nCarried forward\nDue 2.00\nTotal 3.00\n"
+  expect printer.print(book + tax).is_empty()
+  expect printer.go_quiet().size == expected
+}
+
+test "a page joins by the amounts that it brings forward, even beside a label that has none" {
+  expect print_all(paper(["BOOK  PAGE 1 / C/F 1.00", "TAX  PAGE 2 / Brought forward / B/F 1.00"]))
+    == ["BOOK, 2, incomplete"]
+}
+
 test "a pause inside a font command doesn't turn it into text" {
   var printer = Printer.new(1)
   expect printer.print("TAX  Page 1{form_feed}\u{1b}").is_empty()
