@@ -2,7 +2,7 @@
 // underlining. Both come a piece at a time, since a report may have thousands of pages.
 import markup
 import ./checks { Findings }
-import ./lines
+import ./line_ends
 import ./overprint { Row }
 import ./pages { Page }
 import ./printer { Report }
@@ -129,7 +129,7 @@ spec fn rows_on(printed: [u8], gap: Int) -> [Row] {
   decreases printed.size
 
   if not 0 < printed.size <= 1 << 48 { return [] }  // No list is longer than that.
-  size = lines.line_size(printed)
+  size = line_ends.line_size(printed)
   if overprint.strikes(printed[..size]).size == 0 {
     return rows_on(printed[size..], if printed[size - 1] == 0x0c { 0 } else { gap + 1 })
   }
@@ -141,7 +141,7 @@ spec fn rows_on(printed: [u8], gap: Int) -> [Row] {
 
 spec fn struck_on(printed: [u8]) -> [overprint.Strike] {
   opaque
-  size = lines.line_size(printed)
+  size = line_ends.line_size(printed)
   if size == 0 {
     []
   } else {
@@ -170,7 +170,7 @@ fn next_rows(printed: [u8], edit at: Int) -> List<Row> {
     invariant rows_on(printed[old at..], 0) == rows_on(printed[at..], blank_lines)
     invariant struck_on(printed[old at..]) == struck_on(printed[at..])
 
-    line = printed[at..at + lines.first_size(printed[at..])]
+    line = printed[at..at + line_ends.first_size(printed[at..])]
     at += line.size
     rows = overprint.resolve(line)
     if not rows[0].cells.is_empty() { return List.filled(blank_lines, Row {}) + rows }

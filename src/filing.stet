@@ -3,7 +3,7 @@
 import io
 import ./archive { Filed }
 import ./layouts { Layout }
-import ./lines { is_blank }
+import ./line_ends { is_blank }
 import ./printer { Printer, Report, bytes_in, held_by }
 import ./spool { Spool }
 

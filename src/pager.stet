@@ -2,7 +2,8 @@
 import ./commands { State, state_after }
 import ./end_marks
 import ./layouts { Layout }
-import ./lines { Line, is_blank }
+import ./line_ends { is_blank }
+import ./lines { Line }
 import ./page_tops
 import ./pages { Headings, Page, bytes_of }
 
@@ -16,7 +17,7 @@ pub type Pager {
   state: State = :text,
 }
   claim @blank_size <= @pending.size and is_blank(@pending[..@blank_size])
-  claim lines.is_fed_out(@pending[..@blank_size]) and @state == state_after(:text, @pending)
+  claim line_ends.is_fed_out(@pending[..@blank_size]) and @state == state_after(:text, @pending)
 
 pub fn Pager.new(heading_line: Int, known: [Layout] = []) -> Pager {
   Pager {
@@ -60,7 +61,7 @@ pub fn Pager.eject(edit self) -> List<Page> {
 pub fn Pager.peek(self) -> List<Page> {
   claim result.is_empty() or bytes_of(result) == @pending
   claim if result.is_empty() { is_blank(@pending) } by {
-    lines.blank_sheets_join(@pending[..@blank_size], @pending[@blank_size..])
+    line_ends.blank_sheets_join(@pending[..@blank_size], @pending[@blank_size..])
   }
 
   read_pages(@pending, @blank_size, @headings, has_form_feed: @state is :sheet_end)

@@ -1,7 +1,8 @@
 // A page, and what it says about itself: its heading, its number and its totals.
 import ./amounts { Amount }
 import ./layouts { Layout }
-import ./lines { Line, is_blank }
+import ./line_ends { is_blank }
+import ./lines { Line }
 import ./margins
 
 pub const form_feed: u8 = 0x0c
@@ -62,7 +63,7 @@ pub fn wordings_of(page: Page) -> Set<Text>? { page.wordings() }
 // The lines that have text, and the bytes of each.
 pub fn Page.lines(self) -> (List<Line>, List<[u8]>) {
   (found, offsets) = read_lines(@printed, 0)
-  (found, offsets.map(at => @printed[at..at + lines.first_size(@printed[at..])]))
+  (found, offsets.map(at => @printed[at..at + line_ends.first_size(@printed[at..])]))
 }
 
 pub spec fn bytes_of(pages: [Page]) -> [u8] { pages.flat_map(page => page.printed) }
@@ -83,7 +84,7 @@ pub fn read_lines(printed: [u8], from: Size) -> (List<Line>, List<Size>) {
   while at < printed.size {
     invariant is_blank(printed[from..]) == (sheet.is_empty() and is_blank(printed[at..]))
 
-    size = lines.first_size(printed[at..])
+    size = line_ends.first_size(printed[at..])
     line = lines.read(printed[at..at + size])
     if line.has_text {
       sheet.push(line)

@@ -3,7 +3,7 @@
 import ./books { Book, is_book_of }
 import ./checks
 import ./layouts { Layout }
-import ./lines { is_blank }
+import ./line_ends { is_blank }
 import ./pager { Pager }
 import ./pages { Page, bytes_of, wordings_of }
 import ./settling { SettledPage, has_totals, is_settled, settle }

@@ -1,4 +1,5 @@
 import ./samples { cash_layout, cash_paper, day_book, form_feed, h1, h2, layouts_of, paper }
+import ./lines
 
 fn summaries(reports: [Report]) -> List<Text> {
   reports.map(report => "{report.heading()}, {report.pages.size}, {report.check().verdict}")
