@@ -1,4 +1,5 @@
 // Reads sums of money as ledgers print them, exactly.
+import ./characters { number_bytes, number_punctuation }
 
 pub type Money = Decimal(2)
 
@@ -27,9 +28,7 @@ table side_of(mark: Str) -> Side? {
 }
 
 const number_start = ascii_set("0123456789.")
-const number_bytes = ascii_set("0123456789.,'")
 const side_punctuation = ascii_set("()[].,")
-const separators = ascii_set(".,'")
 
 fn is_sign_or_currency(char: Char) -> Bool { char is '-' | '+' | '(' | ')' | '$' | '£' | '€' | '¥' }
 
@@ -64,7 +63,7 @@ fn read_cents(number: Str) -> (Int, Bool)? {
 
   if has_cents and whole.has(number[mark_at]) { return none }  // It's a date, such as 06.01.27.
 
-  groups = whole.split_in(separators).list()
+  groups = whole.split_in(number_punctuation).list()
   if groups.size > 1 and groups[groups.size - 1].size != 3 { return none }
   (try Int.of(try "{groups.join("")}{cents}".parse_digits(10)), has_cents)
 }

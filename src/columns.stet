@@ -6,6 +6,7 @@ import ./figures { Figure }
 import ./layouts { Column, Layout }
 import ./lines { Line }
 import ./overprint
+import ./spacing
 
 pub type Kind = brought | entry | carried | total
 
@@ -37,8 +38,10 @@ pub fn read(layout: Layout, printed: [u8], line: Line, is_in_heading: Bool = fal
 
   struck = overprint.resolve(printed)
   text = struck[0].text()
-  spaced = lines.spaced_in_place(text, line.role)
-  struck_over = struck[1..].map(row => lines.spaced_in_place(row.text_over(struck[0]), line.role))
+  has_carry_label = line.role is :brought(_) | :carried(_)
+  spaced = spacing.for_columns(text, has_carry_label)
+  struck_over =
+    struck[1..].map(row => spacing.for_columns(row.text_over(struck[0]), has_carry_label))
   var found = figures_on(layout, spaced, struck_over)
   if is_in_heading { found.retain(figure => not figure.could_be_reference()) }
 

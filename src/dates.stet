@@ -1,5 +1,6 @@
 // Recognizes dates in a line that's in capitals.
 import ./amounts { is_number }
+import ./characters { letters }
 
 const months: List<Text> = [
   "JANUARY", "FEBRUARY", "MARCH", "APRIL", "MAY", "JUNE", "JULY", "AUGUST", "SEPTEMBER", "OCTOBER",
@@ -11,7 +12,6 @@ const weekdays: List<Text> = [
 ]
 
 const digits = ascii_set("0123456789")
-const letters = ascii_set_where(c => c is 'A'..='Z')
 const alphanumerics = ascii_set_where(c => c is '0'..='9' | 'A'..='Z')
 const separators = ascii_set("/-.")
 const padding = ascii_set(" ,.")

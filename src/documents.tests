@@ -64,12 +64,12 @@ type Command =
   | inches(Setting)
   | position(is_relative: Bool, Setting, Setting)
 
-const letters = " !+-/3AIJNQRSUWaijklmpqrstwx"
+const setting_letters = " !+-/3AIJNQRSUWaijklmpqrstwx"
 
 // A terminal that isn't raw adds a carriage return to each byte 10.
 fn Command.bytes(self, is_raw: Bool) -> List<u8> {
   sent: List<u8> = match self {
-    :one(letter, setting) => [0x1b, letters[Int(letter) % letters.size], setting]
+    :one(letter, setting) => [0x1b, setting_letters[Int(letter) % setting_letters.size], setting]
     :inches(setting) => [0x1b, 'C', 0, setting]
     // No paper is wide enough for a high byte above 3.
     :position(is_relative, low, high) => [

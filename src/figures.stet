@@ -1,6 +1,7 @@
 // Finds the figures with cents on a line, whatever touches them, so that none is passed over just
 // because it can't be read as an amount.
 import ./amounts
+import ./characters { letters, number_bytes, number_punctuation }
 import ./dates
 
 // `start` and `end` count characters, and take in only the digits and their punctuation.
@@ -21,10 +22,6 @@ pub fn Figure.owns_its_digits(self) -> Bool {
   amounts.is_money(digits) and not amounts.has_digits(@lead) and not ends_with_letters(@lead)
 }
 
-const letters = ascii_set_where(c => c is 'A'..='Z')
-const number_bytes = ascii_set("0123456789.,'")
-const punctuation = ascii_set(".,'")
-
 // `spaced` is in capitals, with spaces for its leaders. Cents that reach one of the `edges` end
 // there, even if the next column's digits follow.
 pub fn find(spaced: Str, edges: [Int] = []) -> List<Figure> {
@@ -43,7 +40,7 @@ fn find_in_word(word: Str, column: Int, edges: [Int]) -> List<Figure> {
     start += word[at..at + gap].char_count()
     (lead, rest) = (word[..at + gap], word[at + gap..])
     run = rest[..rest.skip(0, number_bytes)]
-    number = run.trim_end_chars(punctuation)
+    number = run.trim_end_chars(number_punctuation)
     for size in 3..=number.size {
       if size < number.size and not edges.has(start + size) { continue }
       if has_cents(lead, number[..size], rest[size..]) and not is_in_parts(number) {

@@ -2,12 +2,13 @@
 // carried, that it's continued, or the end.
 import unicode
 import ./amounts { Amount, Side, is_number }
+import ./characters { brackets, is_alphanumeric, letters, marks }
 import ./dates
 import ./figures
 import ./overprint
-
-// "Page 2 of 5". `stands_apart` means that it ends the line, in a column of its own.
-pub data PageLabel { number: Size, of: Size?, stands_apart: Bool }
+import ./page_numbers { PageLabel }
+import ./spacing { Span }
+import ./wordings { is_continued, wording_of }
 
 // The list is none if the line's amounts can't be read.
 pub type Role = brought(List<Amount>?) | carried(List<Amount>?) | total | end_mark | other
@@ -44,12 +45,12 @@ pub fn read(printed: [u8]) -> Line {
 
   rows = overprint.resolve(printed)
   has_text = not rows[0].cells.is_empty()
-  text = with_page_numbers_apart(unicode.upper(rows[0].text()))
+  text = page_numbers.set_apart(unicode.upper(rows[0].text()))
   if beside_promise(text) is some(beside) {
     var rest = beside.words().list()
     return Line {
       wording: "",
-      label: take_page_label(edit rest, text),
+      label: page_numbers.take_label(edit rest, text),
       role: :other,
       has_money: false,
       has_text,
@@ -57,11 +58,11 @@ pub fn read(printed: [u8]) -> Line {
     }
   }
 
-  var spaced = space_out(text)
+  var spaced = spacing.for_words(text)
   carry_label = find_carry_label(spaced)
-  if carry_label is some(span) { spaced = space_out_totals(set_apart(spaced, span)) }
+  if carry_label is some(span) { spaced = spacing.for_totals(spaced, span) }
   var years = List<Text>(), words = words_without_stamps(spaced, edit years)
-  label = take_page_label(edit words, text)
+  label = page_numbers.take_label(edit words, text)
   has_money = words.any(word => amounts.is_money(word))
   wording = wording_of(words)
   is_legible = rows.size == 1 and not has_overflow(text, carry_label?.end else 0)
@@ -79,74 +80,17 @@ pub fn read(printed: [u8]) -> Line {
   }
 }
 
-// A page's number that fills its field touches its label, as in PAGE100 or PAGE NO.10.
-fn with_page_numbers_apart(take text: Text) -> Text {
-  if not text.contains("PAGE") { return text }  // This spares most lines the search.
-  var parted = "", start = 0
-  for at, byte in text.bytes {
-    if byte.is_digit() and ends_with_page_label(text[..at]) and starts_with_count(text[at..]) {
-      parted.add("{text[start..at]} ")
-      start = at
-    }
-  }
-
-  parted + text[start..]
-}
-
-fn ends_with_page_label(text: Str) -> Bool {
-  label = text.trim_suffix(".")
-  page = (label.strip_suffix("NO") else label.strip_suffix("#"))?.trim_end_chars(marks) else label
-  before = page.strip_suffix("PAGE") else return false
-  before.bytes.last_items(1).all(byte => marks.has(byte))
-}
-
-// As 12 is, and 12A and 12.00 aren't.
-fn starts_with_count(text: Str) -> Bool {
-  count = text[..text.skip(0, count_bytes)].trim_suffix(",")
-  read_count(count) is not none
-    and text.bytes[count.size..] is not ['A'..='Z', ..] | ['.', '0'..='9', ..]
-}
-
-const count_bytes = ascii_set("0123456789,")
-
-// A line's words as `read` parts them, with each character left in its column and ASCII in
-// capitals.
-pub fn spaced_in_place(text: Str, role: Role) -> Text {
-  spaced = space_out(text.upper_ascii())
-  if role is :brought(_) | :carried(_) { space_out_leaders(spaced) } else { spaced }
-}
-
-// Leader dots, stars, bars and the colon or = after a label separate words as a space does.
-fn space_out(text: Str, keeps_stars: Bool = false) -> Text {
-  var spaced = copy text.bytes
-  for at, byte in text.bytes {
-    before = text.get(at - 1)
-    is_leader = byte == '.' and (before == '.' or text.get(at + 1) == '.')
-    ends_label = (byte == ':' and not (before is some('0'..='9')))
-      or (byte == '=' and text[..at].last_bytes(4) is "DATE" | "TIME")
-    is_divider = byte is '|' | '!' or (byte == '*' and not keeps_stars)
-    if is_leader or ends_label or is_divider { spaced[at] = ' ' }
-  }
-
-  if text.is_ascii() { return spaced.utf8_lossy() }
-  unicode.split_where(spaced.utf8_lossy(), char => char is '\u{a0}' | '¦' | '─'..='╿').join(" ")
-}
-
 // Whether a field after the label is filled with stars or #, as one is when its total doesn't fit.
 // If the line starts with the same mark, they only frame it.
 fn has_overflow(text: Str, label_end: Int) -> Bool {
   if not text.contains("*****") and not text.contains("#####") { return false }
-  fields = space_out_totals(
-    space_out(text, keeps_stars: true)[label_end..].trim_start_chars(label_closers)
-  )
+  fields = spacing.for_overflow(text, label_end)
   fields.words().any(word => {
     word.size >= 5
       and word.bytes.all(byte => byte is '*' | '#')
       and unicode.trim(text)[0] != word[0]
   })
 }
-
-data Span { start: Int, end: Int }
 
 fn find_carry_label(text: Str) -> Span? {
   if not text.has('F') { return none }  // This spares most lines the search.
@@ -159,13 +103,6 @@ fn find_carry_label(text: Str) -> Span? {
   }
 
   none
-}
-
-// Parts a total's label from whatever touches it.
-fn set_apart(text: Str, label: Span) -> Text {
-  before = text[..label.start].trim_end_chars(label_openers)
-  after = text[label.end..].trim_start_chars(label_closers)
-  "{before} {text[label.start..label.end].replace("-", " ")} {after}"
 }
 
 // How many bytes the label at the start of `text` takes, if there is one.
@@ -184,37 +121,8 @@ fn is_inside_a_reference(before: Str, after: Str) -> Bool {
     or (after.get(0) is some('0'..='9') and not amounts.is_money(after))
 }
 
-const letters = ascii_set_where(c => c is 'A'..='Z')
 const label_separators = ascii_set(" -_=")
-const label_openers = ascii_set("([<")
-const label_closers = ascii_set(".,;)]>")
 const label_punctuation = ascii_set(".,;()[]<>")
-
-// Parts the totals from any leader of dashes or underscores, and moves a minus that trails an
-// amount up to it, so that it isn't taken for the next one's.
-fn space_out_totals(text: Str) -> Text { close_up_minuses(space_out_leaders(text)) }
-
-fn space_out_leaders(text: Str) -> Text {
-  var spaced = copy text.bytes
-  for at, byte in text.bytes {
-    is_leader = byte == '-' and (text.get(at - 1) == '-' or text.get(at + 1) == '-')
-    if is_leader or byte is '_' | '=' { spaced[at] = ' ' }
-  }
-
-  spaced.utf8_lossy()
-}
-
-// A trailing minus is one space from the amount before it, and further from anything after it.
-fn close_up_minuses(text: Str) -> Text {
-  var closed = "", rest = text
-  while rest.cut_text(" -  ") is (before, some(after)) {
-    is_trailing = before.split(' ').last() is some(word) and amounts.is_money(word)
-    closed.add("{before}{if is_trailing { "-   " } else { " -  " }}")
-    rest = after
-  }
-
-  closed + rest
-}
 
 // If the line is a promise of another page, returns any page number that's beside it.
 fn beside_promise(line: Str) -> Text? {
@@ -260,10 +168,10 @@ fn text_of(text: Str, runs: [Span]) -> Str {
 
 // The text without its dates and times, unless it has other words than a page number.
 fn only_page_number(text: Str) -> Text? {
-  spaced = space_out(text)
+  spaced = spacing.for_words(text)
   var years = List<Text>(), words = words_without_stamps(spaced, edit years)
   unstamped = words.join(" ")
-  _ = take_page_label(edit words, text)
+  _ = page_numbers.take_label(edit words, text)
   if words.any(word => word.chars.any(is_alphanumeric)) { none } else { unstamped }
 }
 
@@ -272,46 +180,10 @@ fn is_promise(text: Str) -> Bool {
   match alphanumeric_runs(text)[1..].map(run => text[run.start..run.end]) {
     [] | ["OVERLEAF"] | ["ON", "NEXT", "PAGE"] | ["ON", "THE", "NEXT", "PAGE"] => true
     ["ON", "PAGE", number] => is_number(number)
-    ["ON", "PAGE", ..] => ends_with_page_number(text)
+    ["ON", "PAGE", ..] => page_numbers.ends_with_one(text)
     else => false
   }
 }
-
-fn ends_with_page_number(text: Str) -> Bool {
-  start = text.bytes.find_bytes("PAGE") else return false
-  words = text[start..].words().list()
-  page_number_at(words) is some((_, _, size)) and size == words.size
-}
-
-fn is_continued(word: Str) -> Bool { word is "CONTINUED" | "CONT" | "CONT'D" | "CONT/D" | "CONTD" }
-
-fn is_alphanumeric(char: Char) -> Bool { char.is_digit() or unicode.is_letter(char) }
-
-fn wording_of(words: [Str]) -> Text {
-  var kept = List<Str>()
-  for word in words {
-    start = before_continued(word)
-    if is_part_of_wording(start else word) { kept.push(start else word) }
-    if start is not none and kept.pop() is some(last) { kept.push(last.trim_end_chars(joiners)) }
-  }
-
-  kept.join(" ")
-}
-
-// What may join "continued" to the heading before it.
-const joiners = ascii_set(",;-/([<")
-
-// The rest of a word that ends in "continued", such as "BOOK(CONT'D)" or "[CONTINUED]".
-fn before_continued(word: Str) -> Str? {
-  at = try word.bytes.find_last_bytes("CONT")
-  start = word[..at]
-  is_apart = start.bytes.last_items(1).all(byte => joiners.has(byte) or byte == '.')
-  if is_apart and is_continued(word[at..].trim_end_chars(marks)) { start } else { none }
-}
-
-fn is_part_of_wording(word: Str) -> Bool { word == "&" or word.chars.any(is_alphanumeric) }
-
-const brackets = ascii_set("().")
 
 // Leaves out dates and times, with labels such as "RUN DATE", and the numbers of other pages. On a
 // line of totals, it adds each new short year to `years`.
@@ -322,9 +194,9 @@ fn words_without_stamps(text: Str, edit years: List<Text>) -> List<Str> {
   while at < words.size {
     before: Str = if at > 0 { words[at - 1] } else { "" }
     var size = 1
-    if has_totals and words[at].trim_chars(brackets) == "PAGE" and names_a_page(before) {
+    if has_totals and page_numbers.is_page_word(words[at]) and names_a_page(before) {
       // This word is left out, so that the total in "TO NEXT PAGE  12" isn't a page number.
-    } else if page_number_at(words[at..]) is some((_, _, page_size)) {
+    } else if page_numbers.size_at(words[at..]) is some(page_size) {
       // It's taken whole, so that "PAGE 1  MAY 2027" has no date.
       size = page_size
       if before is not "TO" | "FROM" | "ON" | "SEE" {
@@ -362,69 +234,6 @@ fn names_a_page(word: Str) -> Bool {
 
 fn drop_stamp_labels(edit words: List<Str>) {
   while words.last() is some("RUN" | "DATE" | "TIME" | "PRINTED") { _ = words.pop() }
-}
-
-// Removes each "PAGE 2" from the words, and returns the one that numbers this page, if any does.
-fn take_page_label(edit words: List<Str>, text: Str) -> PageLabel? {
-  if not text.contains("PAGE") { return none }
-  var kept = List<Str>(), label: PageLabel? = none, at = 0
-  while at < words.size {
-    (number, of, size) = page_number_at(words[at..]) else {
-      kept.push(words[at])
-      at += 1
-      continue
-    }
-
-    at += size
-    has_own_column = text.starts_with("PAGE")
-      or text.contains("  PAGE")
-      or (text.contains("  (PAGE") and is_heading(kept))
-    label = PageLabel { number, of, stands_apart: at == words.size and has_own_column }
-  }
-
-  words = kept
-  found = try label
-
-  // An entry may mention a page, as in "Advert, back page 2   150.00".
-  if found.stands_apart or not words.any(word => amounts.is_money(word)) { found } else { none }
-}
-
-fn is_heading(words: [Str]) -> Bool {
-  not wording_of(words).is_empty() and not words.any(word => amounts.is_money(word))
-}
-
-// Reads PAGE 2, PAGE NO. 2, PAGE 2 OF 5 or PAGE 2/5, and also returns how many words that took.
-fn page_number_at(words: [Str]) -> (Size, Size?, Size)? {
-  if words[0].trim_chars(brackets) != "PAGE" { return none }
-  at = if words.get(1) is some("NO" | "NO." | "#") { 2 } else { 1 }
-  (digits, after_slash) = (try words.get(at)).cut('/')
-  number = try read_count(digits)
-  if after_slash is some(touching) {
-    (of, size) = try page_count_at(touching, words.get(at + 1))
-    return (number, of, at + size)
-  }
-
-  link = (words.get(at + 1) else "").trim_prefix("(")
-  touching = link.strip_prefix("OF") else link.strip_prefix("/") else return (number, none, at + 1)
-  (of, size) = page_count_at(touching, words.get(at + 2)) else return (number, none, at + 1)
-  (number, of, at + 1 + size)
-}
-
-// Reads the count that's `touching` an OF or a slash, or else is the `next` word. Also returns how
-// many words the two take.
-fn page_count_at(touching: Str, next: Str?) -> (Size, Size)? {
-  (word, size) = if touching.is_empty() { (try next, 2) } else { (touching, 1) }
-
-  // Punctuation mustn't hide the count, or the report's last pages could be lost unnoticed.
-  (try read_count(word.trim_end_chars(marks)), size)
-}
-
-const marks = ascii_set_where(c => c is not '0'..='9' | 'A'..='Z')
-
-fn read_count(word: Str) -> Size? {
-  digits = word.trim_chars(brackets)
-  count = try Size.of(try digits.replace(",", "").parse_digits(10))
-  if digits.has(',') and digits != count.with_commas() { none } else { count }
 }
 
 fn role_of(text: Str, words: [Str], wording: Str, has_money: Bool, is_legible: Bool) -> Role {

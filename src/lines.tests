@@ -121,8 +121,8 @@ test "the end of a report" {
 
 type Letter = u8 where 'a' <= it <= 'z'
 
-test "an end mark has only a code, a stamp or another column after it" (letters: List<Letter>) {
-  word = "x{letters.map(letter => "{Char(letter)}").join("")}"
+test "an end mark has only a code, a stamp or another column after it" (rest: List<Letter>) {
+  word = "x{rest.map(letter => "{Char(letter)}").join("")}"
   for mark in ["End of report", "*** END OF LISTING"] {
     for after in [" @", " @: 31/12/26", " @=12", " for @ ***"] {
       expect role_text(mark + after.replace("@", word)) == "other"
@@ -180,8 +180,8 @@ data Date {
 }
 
 fn Date.text(self) -> Text {
-  letters = if @has_short_names { 3 } else { 9 }
-  month = @month.name.first_bytes(letters)
+  name_size = if @has_short_names { 3 } else { 9 }
+  month = @month.name.first_bytes(name_size)
   ordinal = match @day {
     1 | 21 | 31 => "st"
     2 | 22 => "nd"
@@ -206,7 +206,7 @@ fn Date.text(self) -> Text {
   }
 
   weekday = @weekday else return date
-  "{weekday.name.first_bytes(letters)}{comma} {date}"
+  "{weekday.name.first_bytes(name_size)}{comma} {date}"
 }
 
 // @ is where the date goes, and `undated` says the same without it.

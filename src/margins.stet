@@ -6,7 +6,8 @@
 // - one that repeats its page's: `Stretch.is_closing_footer`
 // - the first under an end mark: `Sheet.is_footer_under_mark`
 // - the one on a page that has been cut, to tell where its heading ends: `is_in_heading`
-import ./lines { Line, PageLabel }
+import ./lines { Line }
+import ./page_numbers { PageLabel }
 import ./passages {
   closing_size, ends_with_header, first_sign, has_heading, has_own_amounts, opens_alike,
   opens_with_brought, says_something, shows_report,
