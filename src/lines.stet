@@ -1,8 +1,9 @@
 // Recognizes what one printed line says about its report: a heading, a page number, a total that's
 // carried, that it's continued, or the end.
 import unicode
-import ./amounts { Amount, Side, is_number }
-import ./characters { brackets, is_alphanumeric, letters, marks }
+import ./amounts { Amount, is_number }
+import ./carry_labels
+import ./characters { brackets, is_alphanumeric, letters }
 import ./dates
 import ./figures
 import ./overprint
@@ -59,13 +60,13 @@ pub fn read(printed: [u8]) -> Line {
   }
 
   var spaced = spacing.for_words(text)
-  carry_label = find_carry_label(spaced)
+  carry_label = carry_labels.find_in_text(spaced)
   if carry_label is some(span) { spaced = spacing.for_totals(spaced, span) }
   var years = List<Text>(), words = words_without_stamps(spaced, edit years)
   label = page_numbers.take_label(edit words, text)
   has_money = words.any(word => amounts.is_money(word))
   wording = wording_of(words)
-  is_legible = rows.size == 1 and not has_overflow(text, carry_label?.end else 0)
+  is_legible = rows.size == 1 and not carry_labels.has_overflow(text, carry_label?.end else 0)
   role = role_of(spaced, words, wording, has_money, is_legible)
   has_figure = not has_money and not figures.find(spaced).is_empty()
   Line {
@@ -79,50 +80,6 @@ pub fn read(printed: [u8]) -> Line {
     is_legible,
   }
 }
-
-// Whether a field after the label is filled with stars or #, as one is when its total doesn't fit.
-// If the line starts with the same mark, they only frame it.
-fn has_overflow(text: Str, label_end: Int) -> Bool {
-  if not text.contains("*****") and not text.contains("#####") { return false }
-  fields = spacing.for_overflow(text, label_end)
-  fields.words().any(word => {
-    word.size >= 5
-      and word.bytes.all(byte => byte is '*' | '#')
-      and unicode.trim(text)[0] != word[0]
-  })
-}
-
-fn find_carry_label(text: Str) -> Span? {
-  if not text.has('F') { return none }  // This spares most lines the search.
-  for start, byte in text.bytes {
-    if byte is not 'B' | 'C' { continue }
-    end = start + (carry_label_size(text[start..]) else continue)
-    (before, after) = (text[..start], text[end..])
-    if is_inside_a_reference(before.cut_last(' ').1 else before, after.cut(' ').0) { continue }
-    return Span { start, end }
-  }
-
-  none
-}
-
-// How many bytes the label at the start of `text` takes, if there is one.
-fn carry_label_size(text: Str) -> Int? {
-  if text.starts_with("CARRY-FORWARD") { return none }  // It's a noun, as in "loss carry-forward".
-  first_end = text.skip(if text.get(1) == '/' { 2 } else { 0 }, letters)
-  second_at = text.skip(first_end, label_separators)
-  second_end = text.skip(second_at, letters)
-  (_, word_count) = try carry_label_at([text[..first_end], text[second_at..second_end]])
-  if word_count == 1 { first_end } else { second_end }
-}
-
-// As C/F is in AC/F, 12/C/F or C/F123.
-fn is_inside_a_reference(before: Str, after: Str) -> Bool {
-  (before.bytes.last() is some('A'..='Z' | '0'..='9' | '/') and not amounts.is_money(before))
-    or (after.get(0) is some('0'..='9') and not amounts.is_money(after))
-}
-
-const label_separators = ascii_set(" -_=")
-const label_punctuation = ascii_set(".,;()[]<>")
 
 // If the line is a promise of another page, returns any page number that's beside it.
 fn beside_promise(line: Str) -> Text? {
@@ -189,7 +146,7 @@ fn is_promise(text: Str) -> Bool {
 // line of totals, it adds each new short year to `years`.
 fn words_without_stamps(text: Str, edit years: List<Text>) -> List<Str> {
   words = text.words().list()
-  has_totals = any at in 0..words.size { carry_label_at(words[at..]) is not none }
+  has_totals = carry_labels.find_in_words(words) is not none
   var kept = List<Str>(), at = 0, rest = text.trim_start()
   while at < words.size {
     before: Str = if at > 0 { words[at - 1] } else { "" }
@@ -237,10 +194,9 @@ fn drop_stamp_labels(edit words: List<Str>) {
 }
 
 fn role_of(text: Str, words: [Str], wording: Str, has_money: Bool, is_legible: Bool) -> Role {
-  for at in 0..words.size {
-    (direction, size) = carry_label_at(words[at..]) else continue
-    totals = if is_legible { read_totals(words, at, size) } else { none }
-    return match direction {
+  if carry_labels.find_in_words(words) is some(label) {
+    totals = if is_legible { carry_labels.read_totals(words, label) } else { none }
+    return match label.direction {
       :brought => :brought(totals)
       :carried => :carried(totals)
     }
@@ -260,60 +216,4 @@ fn is_end_mark(text: Str, wording: Str) -> Bool {
   next = words.get(3) else return true
   size = next.skip(0, letters)
   size == 0 or next.get(size) is some('0'..='9') or not text.contains("{words[2]} {next}")
-}
-
-fn read_totals(words: [Str], label_at: Int, label_size: Int) -> List<Amount>? {
-  // Other numbers before the label are account numbers and the like.
-  start = amounts.find_money(words[..label_at]) else label_at
-  var kept = List<Str>(), balances = List<Side>(), balances_before = List<Int>()
-  for at, word in words {
-    if balance_side(words[at..]) is some(side) {
-      balances.push(side)
-    } else if at >= start and not label_at <= at < label_at + label_size {
-      kept.push(word)
-      if amounts.has_digits(word) { balances_before.push(balances.size) }
-    }
-  }
-
-  var totals = try amounts.read_all(kept)
-  if totals.is_empty() { return none }
-  if balances.is_empty() { return totals }
-
-  // If there are several, each comes before its totals or else each after them, as the first does.
-  for index, count in balances_before {
-    nearest = if balances_before[0] > 0 { count - 1 } else { min(count, balances.size - 1) }
-    if totals[index].side is :unmarked { totals[index].side = balances[nearest] }
-  }
-
-  totals
-}
-
-// The side, if the words start with DEBIT BALANCE or CREDIT BALANCE.
-fn balance_side(words: [Str]) -> Side? {
-  if (try words.get(1)).trim_chars(marks) != "BALANCE" { return none }
-  match words[0].trim_chars(marks) {
-    "DEBIT" => :debit
-    "CREDIT" => :credit
-    else => none
-  }
-}
-
-type Direction = brought | carried
-
-// Also returns how many words the label takes.
-fn carry_label_at(words: [Str]) -> (Direction, Size)? {
-  first = words[0].trim_chars(label_punctuation)
-  if first is "B/F" | "B/FWD" { return (:brought, 1) }
-  if first is "C/F" | "C/FWD" { return (:carried, 1) }
-  direction: Direction = match first {
-    "BROUGHT" | "BALANCE" => :brought
-    "CARRIED" | "CARRY" => :carried
-    else => return none
-  }
-
-  if (try words.get(1)).trim_chars(label_punctuation) is "FORWARD" | "FWD" {
-    (direction, 2)
-  } else {
-    none
-  }
 }
