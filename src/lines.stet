@@ -3,11 +3,11 @@
 import unicode
 import ./amounts { Amount, is_number }
 import ./carry_labels
-import ./characters { brackets, is_alphanumeric, letters }
-import ./dates
+import ./characters { is_alphanumeric, letters }
 import ./figures
 import ./overprint
 import ./page_numbers { PageLabel }
+import ./phrases { Phrases }
 import ./spacing { Span }
 import ./wordings { is_continued, wording_of }
 
@@ -62,7 +62,8 @@ pub fn read(printed: [u8]) -> Line {
   var spaced = spacing.for_words(text)
   carry_label = carry_labels.find_in_text(spaced)
   if carry_label is some(span) { spaced = spacing.for_totals(spaced, span) }
-  var years = List<Text>(), words = words_without_stamps(spaced, edit years)
+  found = Phrases.new(spaced)
+  var words = found.kept_words()
   label = page_numbers.take_label(edit words, text)
   has_money = words.any(word => amounts.is_money(word))
   wording = wording_of(words)
@@ -73,7 +74,7 @@ pub fn read(printed: [u8]) -> Line {
     wording,
     label,
     role,
-    years: years.join(" and "),
+    years: found.short_years(),
     has_money,
     has_figure,
     has_text,
@@ -126,7 +127,8 @@ fn text_of(text: Str, runs: [Span]) -> Str {
 // The text without its dates and times, unless it has other words than a page number.
 fn only_page_number(text: Str) -> Text? {
   spaced = spacing.for_words(text)
-  var years = List<Text>(), words = words_without_stamps(spaced, edit years)
+  found = Phrases.new(spaced)
+  var words = found.kept_words()
   unstamped = words.join(" ")
   _ = page_numbers.take_label(edit words, text)
   if words.any(word => word.chars.any(is_alphanumeric)) { none } else { unstamped }
@@ -140,57 +142,6 @@ fn is_promise(text: Str) -> Bool {
     ["ON", "PAGE", ..] => page_numbers.ends_with_one(text)
     else => false
   }
-}
-
-// Leaves out dates and times, with labels such as "RUN DATE", and the numbers of other pages. On a
-// line of totals, it adds each new short year to `years`.
-fn words_without_stamps(text: Str, edit years: List<Text>) -> List<Str> {
-  words = text.words().list()
-  has_totals = carry_labels.find_in_words(words) is not none
-  var kept = List<Str>(), at = 0, rest = text.trim_start()
-  while at < words.size {
-    before: Str = if at > 0 { words[at - 1] } else { "" }
-    var size = 1
-    if has_totals and page_numbers.is_page_word(words[at]) and names_a_page(before) {
-      // This word is left out, so that the total in "TO NEXT PAGE  12" isn't a page number.
-    } else if page_numbers.size_at(words[at..]) is some(page_size) {
-      // It's taken whole, so that "PAGE 1  MAY 2027" has no date.
-      size = page_size
-      if before is not "TO" | "FROM" | "ON" | "SEE" {
-        kept.extend(words[at..at + size])
-      } else if kept.last_items(2) is [word, "FROM"] and is_continued(word.trim_chars(brackets)) {
-        _ = kept.pop()  // Or it would be the heading of a page that's "continued from page 1".
-      }
-    } else if dates.word_count(rest, is_among_totals: has_totals) is some(date_size) {
-      size = date_size
-      if has_totals
-          and dates.short_year(words[at..at + size]) is some(year)
-          and years.last() != year {
-        years.push(year)
-      }
-
-      if kept.last() is some(word) and dates.is_weekday(word) { _ = kept.pop() }
-      drop_stamp_labels(edit kept)
-    } else if dates.is_time(words[at]) {
-      drop_stamp_labels(edit kept)
-    } else if not (dates.is_am_or_pm(words[at]) and dates.is_time(before)) {
-      kept.push(words[at])
-    }
-
-    for word in words[at..at + size] { rest = rest[word.size..].trim_start() }
-    at += size
-  }
-
-  kept
-}
-
-fn names_a_page(word: Str) -> Bool {
-  word.trim_chars(brackets) is "NEXT" | "FOLLOWING" | "THIS" | "LAST" | "PREVIOUS" | "PREV"
-    | "PRECEDING" | "PRIOR"
-}
-
-fn drop_stamp_labels(edit words: List<Str>) {
-  while words.last() is some("RUN" | "DATE" | "TIME" | "PRINTED") { _ = words.pop() }
 }
 
 fn role_of(text: Str, words: [Str], wording: Str, has_money: Bool, is_legible: Bool) -> Role {
