@@ -17,7 +17,7 @@ pub data Amount { money: Money, side: Side = :unmarked }
 pub fn Amount.text(self) -> Text { "{@money.text().with_commas()}{@side.mark}" }
 
 // One word that's a number. `has_cents` tells 12.00 from a count or an account number such as 12.
-data Figure { amount: Amount, has_cents: Bool }
+data Numeral { amount: Amount, has_cents: Bool }
 
 table side_of(mark: Str) -> Side? {
   ""                             => :unmarked
@@ -35,7 +35,7 @@ fn is_sign_or_currency(char: Char) -> Bool { char is '-' | '+' | '(' | ')' | '$'
 fn has_minus(marks: Str) -> Bool { marks.chars.any(char => char is '-' | '(' | ')') }
 
 // Reads an upper-case word such as 1,234.56, ($5.00), 12.50-, 1.234,56 or 7.00CR.
-fn read_figure(word: Str) -> Figure? {
+fn read_numeral(word: Str) -> Numeral? {
   start = try word.find_in(number_start)
   end = word.skip(start, number_bytes)
   (before, after) = (word[..start], word[end..])
@@ -48,7 +48,7 @@ fn read_figure(word: Str) -> Figure? {
   side = try side_of(letters)
   (cents, has_cents) = try read_cents(word[start..end])
   money = Money.units(if has_minus(signs) { -cents } else { cents })
-  Figure { amount: Amount { money, side }, has_cents }
+  Numeral { amount: Amount { money, side }, has_cents }
 }
 
 // Also says whether the cents were written out.
@@ -74,7 +74,7 @@ pub fn is_number(word: Str) -> Bool {
 }
 
 // Whether the word is surely money, and not just a number.
-pub fn is_money(word: Str) -> Bool { read_figure(word) is some(figure) and figure.has_cents }
+pub fn is_money(word: Str) -> Bool { read_numeral(word) is some(numeral) and numeral.has_cents }
 
 // Where the first sum of money starts, with any sign or side that stands just before it.
 pub fn find_money(words: [Str]) -> Int? {
@@ -95,7 +95,7 @@ pub fn read_all(words: [Str]) -> List<Amount>? {
   are_sides_first = has_sides_first(words)
   for word in words {
     if has_digits(word) {
-      var amount = (try read_figure(word)).amount
+      var amount = (try read_numeral(word)).amount
       amount.add_signs(pending_signs)
       pending_signs.clear()
       if pending_side.take() is some(side) {

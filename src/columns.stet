@@ -127,7 +127,7 @@ fn longest_start(starts: [Text], readings: [Text]) -> Int {
 }
 
 // `struck_over` has the characters that were struck on top of different ones.
-fn cell_in(column: Column, text: Str, spaced: Str, struck_over: [overprint.Row]) -> Cell {
+fn cell_in(column: Column, text: Str, spaced: Str, struck_over: [overprint.PaperRow]) -> Cell {
   printed = unicode.trim(characters(text, column.start, column.end))
   if not column.is_summed { return :text(printed) }
   if struck_over.any(row => not characters(row.text(), column.start, column.end).is_blank()) {

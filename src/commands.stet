@@ -33,10 +33,11 @@ fn size_with_final(after: [u8], final_at: Int, highest: u8) -> Int {
 // No paper is this wide, so a move that goes further isn't measured.
 pub const last_column = 10_000
 
-type Column = Int where 0 <= it <= last_column
+// A number of columns, from the head or from the margin.
+type Distance = Int where 0 <= it <= last_column
 
 // A move of the print head along its line. Columns count from 0.
-pub type Move = right_by(Column) | to(Column) | unmeasured
+pub type Move = right_by(Distance) | to(Distance) | unmeasured
 
 // The move that the command after an ESC makes, if any.
 pub fn move_of(after: [u8]) -> Move? {
@@ -93,8 +94,8 @@ fn pcl_columns(number: [u8]) -> Move {
   if number.starts_with("+") { :right_by(count) } else { :to(count) }
 }
 
-fn columns_in(digits: [u8]) -> Column? {
-  if digits.is_empty() { 0 } else { Column.of(try digits.parse_digits(10)) }
+fn columns_in(digits: [u8]) -> Distance? {
+  if digits.is_empty() { 0 } else { Distance.of(try digits.parse_digits(10)) }
 }
 
 // What the bytes so far have left the printer at. It follows only the commands that take settings,

@@ -3,7 +3,7 @@
 import markup
 import ./checks { Findings }
 import ./line_ends
-import ./overprint { Row }
+import ./overprint { PaperRow }
 import ./pages { Page }
 import ./printer { Report }
 
@@ -50,7 +50,7 @@ fn warning(findings: Findings) -> Text {
 // A page's rows, with a character for each column.
 pub spec fn typed(page: Page) -> [u8] { as_lines(rows_on(page.printed, 0)) + [0x0c] }
 
-spec fn as_lines(rows: [Row]) -> [u8] { rows.flat_map(row => overprint.spelled(row) + ['\n']) }
+spec fn as_lines(rows: [PaperRow]) -> [u8] { rows.flat_map(row => overprint.spelled(row) + ['\n']) }
 
 fn page_text(page: Page) -> Text {
   claim result.bytes == typed(page)
@@ -66,7 +66,7 @@ fn page_text(page: Page) -> Text {
   written + "\u{c}"
 }
 
-fn add_lines(rows: [Row], edit written: Text) {
+fn add_lines(rows: [PaperRow], edit written: Text) {
   claim written.bytes == (old written).bytes + as_lines(rows)
 
   for row in rows { written.add("{row.text()}\n") }
@@ -109,13 +109,13 @@ fn page_html(page: Page) -> Html {
   "<pre>\n{runs}</pre>\n"
 }
 
-fn add_runs(row: Row, edit runs: List<Html>) {
-  for cells in row.cells.chunks_by(cell => (cell.is_bold(), cell.is_underlined())) {
+fn add_runs(row: PaperRow, edit runs: List<Html>) {
+  for spots in row.spots.chunks_by(spot => (spot.is_bold(), spot.is_underlined())) {
     var text = ""
-    for cell in cells { text.push_char(cell.shown()) }
+    for spot in spots { text.push_char(spot.shown()) }
     var run: Html = "{text}"
-    if cells[0].is_underlined() { run = "<u>{run}</u>" }
-    if cells[0].is_bold() { run = "<b>{run}</b>" }
+    if spots[0].is_underlined() { run = "<u>{run}</u>" }
+    if spots[0].is_bold() { run = "<b>{run}</b>" }
     runs.push(run)
   }
 
@@ -123,7 +123,7 @@ fn add_runs(row: Row, edit runs: List<Html>) {
 }
 
 // All the rows of each line that has a character on it, after the `gap` of blank lines above it.
-spec fn rows_on(printed: [u8], gap: Int) -> [Row] {
+spec fn rows_on(printed: [u8], gap: Int) -> [PaperRow] {
   opaque
 
   decreases printed.size
@@ -134,7 +134,7 @@ spec fn rows_on(printed: [u8], gap: Int) -> [Row] {
     return rows_on(printed[size..], if printed[size - 1] == 0x0c { 0 } else { gap + 1 })
   }
 
-  range_list(0, gap).map(_ => Row {})
+  range_list(0, gap).map(_ => PaperRow {})
     + (resolved(printed[..size]) else [])
     + rows_on(printed[size..], 0)
 }
@@ -150,11 +150,11 @@ spec fn struck_on(printed: [u8]) -> [overprint.Strike] {
 }
 
 // It's optional for the prover's sake, to which a call that doesn't return is none.
-fn resolved(line: [u8]) -> List<Row>? { overprint.resolve(line) }
+fn resolved(line: [u8]) -> List<PaperRow>? { overprint.resolve(line) }
 
 // Takes the next line that has text, and returns its rows, after any blank ones above it. That
 // leaves out the blank sheets before a page, and the blank lines at its foot.
-fn next_rows(printed: [u8], edit at: Int) -> List<Row> {
+fn next_rows(printed: [u8], edit at: Int) -> List<PaperRow> {
   require 0 <= at <= printed.size
   claim 0 <= at <= printed.size
   claim rows_on(printed[old at..], 0) == result + rows_on(printed[at..], 0)
@@ -173,7 +173,7 @@ fn next_rows(printed: [u8], edit at: Int) -> List<Row> {
     line = printed[at..at + line_ends.first_size(printed[at..])]
     at += line.size
     rows = overprint.resolve(line)
-    if not rows[0].cells.is_empty() { return List.filled(blank_lines, Row {}) + rows }
+    if not rows[0].spots.is_empty() { return List.filled(blank_lines, PaperRow {}) + rows }
     blank_lines = if line.last() == pages.form_feed { 0 } else { blank_lines + 1 }
   }
 

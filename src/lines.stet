@@ -46,7 +46,7 @@ pub fn read(printed: [u8]) -> Line {
   claim result.has_text == (overprint.strikes(printed).size > 0)
 
   rows = overprint.resolve(printed)
-  has_text = not rows[0].cells.is_empty()
+  has_text = not rows[0].spots.is_empty()
   text = page_numbers.set_apart(unicode.upper(rows[0].text()))
   if promises.beside_promise(text) is some(beside) {
     var rest = beside.words().list()

@@ -7,32 +7,33 @@ const escape: u8 = 0x1b
 const tab_width = 8
 
 // One column of a row. Underscores are counted apart from the character that they're struck under.
-pub type Cell { char: Char = ' ', strikes: Size = 0, underscores: Size = 0 }
+pub type Spot { char: Char = ' ', strikes: Size = 0, underscores: Size = 0 }
 
-pub data Row { cells: List<Cell> = [] }
+// A line as it looks on paper, or a further row for what was struck over it.
+pub data PaperRow { spots: List<Spot> = [] }
 
-pub fn Cell.shown(self) -> Char { @char }
+pub fn Spot.shown(self) -> Char { @char }
 
-pub fn Cell.is_bold(self) -> Bool { @strikes > 1 }
+pub fn Spot.is_bold(self) -> Bool { @strikes > 1 }
 
-pub fn Cell.is_underlined(self) -> Bool { @underscores > 0 }
+pub fn Spot.is_underlined(self) -> Bool { @underscores > 0 }
 
-pub spec fn spelled(row: Row) -> [u8] { row.cells.flat_map(cell => "{cell.char}".bytes) }
+pub spec fn spelled(row: PaperRow) -> [u8] { row.spots.flat_map(spot => "{spot.char}".bytes) }
 
-pub fn Row.text(self) -> Text {
+pub fn PaperRow.text(self) -> Text {
   claim result.bytes == spelled(self)
 
   var text = ""
-  for cell in @cells { text.push_char(cell.char) }
+  for spot in @spots { text.push_char(spot.char) }
   text
 }
 
 // With the characters of the row `under` it in its gaps.
-pub fn Row.text_over(self, under: Row) -> Text {
+pub fn PaperRow.text_over(self, under: PaperRow) -> Text {
   var both = copy under
-  both.cells.grow_to(@cells.size, Cell {})
-  for column, cell in @cells {
-    if cell.strikes > 0 { both.cells[column] = cell }
+  both.spots.grow_to(@spots.size, Spot {})
+  for column, spot in @spots {
+    if spot.strikes > 0 { both.spots[column] = spot }
   }
 
   both.text()
@@ -75,28 +76,28 @@ spec fn head_after(move: commands.Move?, column: Int) -> Int {
 }
 
 // Whether the character is in its column of this row. An underscore may be there as underlining.
-pub spec fn shows(row: Row, struck: Strike) -> Bool {
-  if not 0 <= struck.column < row.cells.size { return false }
-  cell = row.cells[struck.column]
-  (cell.strikes > 0 and cell.char == struck.char) or (struck.char == '_' and cell.underscores > 0)
+pub spec fn shows(row: PaperRow, struck: Strike) -> Bool {
+  if not 0 <= struck.column < row.spots.size { return false }
+  spot = row.spots[struck.column]
+  (spot.strikes > 0 and spot.char == struck.char) or (struck.char == '_' and spot.underscores > 0)
 }
 
-pub spec fn is_shown(rows: [Row], struck: Strike) -> Bool {
+pub spec fn is_shown(rows: [PaperRow], struck: Strike) -> Bool {
   any row in rows { shows(row, struck) }
 }
 
 // Returns one row, unless different characters were struck in the same column. The later ones then
 // go in further rows, so that none is lost.
-pub fn resolve(line: [u8]) -> List<Row> {
+pub fn resolve(line: [u8]) -> List<PaperRow> {
   claim every struck in strikes(line) { is_shown(result, struck) }
-  claim result.size > 0 and result[0].cells.is_empty() == (strikes(line).size == 0)
+  claim result.size > 0 and result[0].spots.is_empty() == (strikes(line).size == 0)
 
-  var rows: List<Row> = [Row {}], column = 0, at = 0
+  var rows: List<PaperRow> = [PaperRow {}], column = 0, at = 0
   spec var done: List<Strike> = []
   while at < line.size {
     invariant at >= 0 and column >= 0 and strikes(line) == done + strikes_from(line, at, column)
     invariant every struck in done { is_shown(rows, struck) }
-    invariant rows.size > 0 and rows[0].cells.is_empty() == (done.size == 0)
+    invariant rows.size > 0 and rows[0].spots.is_empty() == (done.size == 0)
 
     (char, size) = next_char(line, at)
     match line[at] {
@@ -141,58 +142,58 @@ fn next_char(line: [u8], at: Int) -> (Char, Size) {
   (if 0x80 <= Int(char) < 0xa0 { '\u{fffd}' } else { char }, size)
 }
 
-fn strike(edit rows: List<Row>, column: Int, char: Char) {
+fn strike(edit rows: List<PaperRow>, column: Int, char: Char) {
   claim is_shown(rows, Strike { column, char })
   claim every struck: Strike {
     if is_shown(old rows, struck) { is_shown(rows, struck) }
   }
 
-  claim rows.size > 0 and not rows[0].cells.is_empty()
+  claim rows.size > 0 and not rows[0].spots.is_empty()
 
   if char == '_' {
-    rows[0].cells.grow_to(column + 1, Cell {})
-    rows[0].cells[column].underscores += 1
+    rows[0].spots.grow_to(column + 1, Spot {})
+    rows[0].spots[column].underscores += 1
     return
   }
 
   index = rows.find_where(row => row.has_room(column, char)) else rows.size
-  rows.grow_to(index + 1, Row {})
-  edit cells = rows[index].cells
-  cells.grow_to(column + 1, Cell {})
-  cells[column].char = char
-  cells[column].strikes += 1
+  rows.grow_to(index + 1, PaperRow {})
+  edit spots = rows[index].spots
+  spots.grow_to(column + 1, Spot {})
+  spots[column].char = char
+  spots[column].strikes += 1
 }
 
-fn Row.has_room(self, column: Int, char: Char) -> Bool {
-  cell = @cells.get(column) else return true
-  cell.strikes == 0 or cell.char == char
+fn PaperRow.has_room(self, column: Int, char: Char) -> Bool {
+  spot = @spots.get(column) else return true
+  spot.strikes == 0 or spot.char == char
 }
 
 // An underscore with nothing over it is a character of its own, as in GL_100, unless it continues
 // the underlining of a word next to it, as it does between two words.
-fn Row.restore_underscores(edit self) {
-  claim @cells.size == old @cells.size
+fn PaperRow.restore_underscores(edit self) {
+  claim @spots.size == old @spots.size
   claim every struck: Strike {
     if shows(old self, struck) { shows(self, struck) }
   }
 
-  if @cells.all(cell => cell.underscores == 0) { return }
-  from_left = underlining_reach(@cells)
-  from_right = underlining_reach(@cells.reversed()).reversed()
-  for column in 0..@cells.size {
-    edit cell = @cells[column]
+  if @spots.all(spot => spot.underscores == 0) { return }
+  from_left = underlining_reach(@spots)
+  from_right = underlining_reach(@spots.reversed()).reversed()
+  for column in 0..@spots.size {
+    edit spot = @spots[column]
     underscores = max(from_left[column], from_right[column])
-    if cell.strikes == 0 and cell.underscores > underscores {
-      cell = Cell { char: '_', strikes: cell.underscores - underscores, underscores }
+    if spot.strikes == 0 and spot.underscores > underscores {
+      spot = Spot { char: '_', strikes: spot.underscores - underscores, underscores }
     }
   }
 }
 
-// For each cell, how many times the word before it was underlined, if that line reaches the cell.
-fn underlining_reach(cells: [Cell]) -> List<Size> {
+// For each spot, how many times the word before it was underlined, if that line reaches the spot.
+fn underlining_reach(spots: [Spot]) -> List<Size> {
   var reach = List<Size>(), passes: Size = 0
-  for cell in cells {
-    passes = if cell.strikes > 0 { cell.underscores } else { min(passes, cell.underscores) }
+  for spot in spots {
+    passes = if spot.strikes > 0 { spot.underscores } else { min(passes, spot.underscores) }
     reach.push(passes)
   }
 

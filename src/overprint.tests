@@ -2,7 +2,7 @@ fn texts(line: [u8]) -> List<Text> { resolve(line).map(row => row.text()) }
 
 // One letter for each column: b for bold, u for underlined, B for both, and a dot for neither.
 fn styles(line: [u8]) -> Text {
-  resolve(line)[0].cells.map(cell => style_letter(cell.is_bold(), cell.is_underlined())).join("")
+  resolve(line)[0].spots.map(spot => style_letter(spot.is_bold(), spot.is_underlined())).join("")
 }
 
 table style_letter(is_bold: Bool, is_underlined: Bool) -> Str {
