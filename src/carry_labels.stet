@@ -12,7 +12,12 @@ pub data CarryLabel { direction: Direction, at: Int, size: Int }
 const label_separators = ascii_set(" -_=")
 const label_punctuation = ascii_set(".,;()[]<>")
 
-pub fn find_in_words(words: [Str]) -> CarryLabel? {
+// Every label has an F, so this spares most lines the search.
+fn may_have_label(text: Str) -> Bool { text.has('F') }
+
+// The `words` are from `text`.
+pub fn find_in_words(words: [Str], text: Str) -> CarryLabel? {
+  if not may_have_label(text) { return none }
   for at in 0..words.size {
     (direction, size) = label_at(words[at..]) else continue
     return CarryLabel { direction, at, size }
@@ -41,7 +46,7 @@ fn label_at(words: [Str]) -> (Direction, Size)? {
 
 // Finds a label that may still touch other things. `text` is spaced `for_words`.
 pub fn find_in_text(text: Str) -> Span? {
-  if not text.has('F') { return none }  // This spares most lines the search.
+  if not may_have_label(text) { return none }
   for start, byte in text.bytes {
     if byte is not 'B' | 'C' { continue }
     end = start + (label_size(text[start..]) else continue)

@@ -84,7 +84,7 @@ pub fn read(printed: [u8]) -> Line {
 }
 
 fn role_of(text: Str, words: [Str], wording: Str, has_money: Bool, is_legible: Bool) -> Role {
-  if carry_labels.find_in_words(words) is some(label) {
+  if carry_labels.find_in_words(words, text) is some(label) {
     totals = if is_legible { carry_labels.read_totals(words, label) } else { none }
     return match label.direction {
       :brought => :brought(totals)

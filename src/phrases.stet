@@ -6,7 +6,7 @@ import ./dates
 import ./page_numbers
 import ./wordings { is_continued }
 
-type Kind =
+type PhraseKind =
   | word
   | own_page    // "PAGE 2 OF 3"
   | other_page  // "PAGE 2", after a word such as TO
@@ -16,13 +16,13 @@ type Kind =
   | am_or_pm
 
 // It takes the line's words from `start` up to `end`.
-data Phrase { kind: Kind, start: Int, end: Int }
+data Phrase { kind: PhraseKind, start: Int, end: Int }
 
 pub type Phrases { words: List<Str>, all: List<Phrase>, has_totals: Bool }
 
 pub fn Phrases.new(spaced: Str) -> Phrases {
   words = spaced.words().list()
-  has_totals = spaced.has('F') and carry_labels.find_in_words(words) is not none
+  has_totals = carry_labels.find_in_words(words, spaced) is not none
   var all = List<Phrase>(), at = 0, rest = spaced.trim_start()
   all.reserve(words.size)
   while at < words.size {
@@ -37,7 +37,7 @@ pub fn Phrases.new(spaced: Str) -> Phrases {
 
 // Also returns how many words it takes. `rest` is the line's text from there, since a date is known
 // by its spacing too. A page's number comes first, so that "PAGE 1  MAY 2027" has no date.
-fn phrase_at(words: [Str], at: Int, rest: Str, has_totals: Bool) -> (Kind, Size) {
+fn phrase_at(words: [Str], at: Int, rest: Str, has_totals: Bool) -> (PhraseKind, Size) {
   before: Str = if at > 0 { words[at - 1] } else { "" }
   if has_totals and page_numbers.is_page_word(words[at]) and names_a_page(before) {
     return (:named_page, 1)

@@ -226,7 +226,7 @@ pub fn Printer.go_quiet(edit self) -> List<Report> {
   claim if (old @open + (old @pager).peek()).last() is some(page)
       and first_of_last(old @open, (old @pager).peek()) is some(first)
       and may_be_last(page, first)
-      and not (old self).is_total_due() {
+      and not (old self).is_total_due((old @pager).peek()) {
     @open.is_empty()
       and is_blank(held_by(self))
       and result.last() is some(report)
@@ -241,31 +241,32 @@ pub fn Printer.go_quiet(edit self) -> List<Report> {
     checks.has_surely_ended(last_page(report).facts)
   }
 
-  last = @settled_last_page() else return []
-  if looks_finished(last) and not @is_total_due() { @finish(was_interrupted: false) } else { [] }
-}
-
-// The page that was printed last, even if it's still in the printer.
-fn Printer.settled_last_page(self) -> SettledPage? {
   unejected = @pager.peek()
-  last = unejected.last() else @open.last() else return none
-  settle(
-    last,
-    if last.has_blank_labels() { first_wordings_of_last(@open, unejected) } else { Set() },
-  )
+  last = @settled_last_page(unejected) else return []
+  if looks_finished(last) and not @is_total_due(unejected) {
+    @finish(was_interrupted: false)
+  } else {
+    []
+  }
 }
 
-// The sheet in the printer may go on with the open report, or start others.
-fn first_wordings_of_last(open: [Page], coming: [Page]) -> Set<Text> {
-  claim first_of_last(open, coming) is some(first) and identical(some(result), wordings_of(first))
+// The page that was printed last, which may be among those still in the printer.
+fn Printer.settled_last_page(self, unejected: [Page]) -> SettledPage? {
+  last = unejected.last() else @open.last() else return none
+  settle(last, if last.has_blank_labels() { @first_wordings_after(unejected) } else { Set() })
+}
 
-  var first = copy (open.first() else coming[0])
-  var wordings = first.wordings()
+// The `coming` pages may go on with the open report, or start others.
+fn Printer.first_wordings_after(self, coming: [Page]) -> Set<Text> {
+  claim first_of_last(@open, coming) is some(first) and identical(some(result), wordings_of(first))
+
+  var first = copy (@open.first() else coming[0])
+  var wordings = if @open.size > 1 { copy @first_wordings } else { first.wordings() }
   for at, page in coming {
-    invariant first == (first_of_last(open, coming[..at]) else coming[0])
+    invariant first == (first_of_last(@open, coming[..at]) else coming[0])
     invariant identical(some(wordings), wordings_of(first))
 
-    previous = coming[..at].last() else open.last() else continue
+    previous = coming[..at].last() else @open.last() else continue
     if checks.is_marked_last(previous.facts) or not follows(first, previous, page, wordings) {
       (first, wordings) = (page, page.wordings())
     }
@@ -275,11 +276,11 @@ fn first_wordings_of_last(open: [Page], coming: [Page]) -> Set<Text> {
 }
 
 // Whether the report that's being printed has entries that await their total, and room for it.
-fn Printer.is_total_due(self) -> Bool {
-  claim if has_no_sums(@book, @pager.peek()) { not result }
+fn Printer.is_total_due(self, unejected: [Page]) -> Bool {
+  claim if has_no_sums(@book, unejected) { not result }
 
   // This spares a long report with no sums the copy.
-  if @book is none and @pager.peek().all(page => page.facts.layout is none) { return false }
+  if @book is none and unejected.all(page => page.facts.layout is none) { return false }
 
   // The sheet in the printer may hold the total, or start another report.
   var trial = copy self
