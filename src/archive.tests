@@ -1,5 +1,6 @@
 import system { FakeDisk }
-import ./samples { day_book, day_layout, day_line, paper, report_of, reports_of }
+import ./printing { report_of, reports_of }
+import ./samples { day_book, day_layout, day_line, paper }
 
 with Fs, Disk, FileInfo, FileControl = FakeDisk.new()
 

@@ -1,6 +1,6 @@
-import ./printer { Printer }
+import ./printing { reports_of }
 import ./samples {
-  cash_book, cash_layout, cash_paper, day_layout, day_line, h1, h2, in_columns, paper, reports_of,
+  cash_book, cash_header_1, cash_header_2, cash_layout, day_layout, day_line, in_columns, paper,
   smith,
 }
 
@@ -12,13 +12,13 @@ fn faults_in(printed: Str, layout: Str = cash_layout) -> List<Text> {
   findings.problems.map(problem => problem.text())
 }
 
-fn faults(pages: [Str]) -> List<Text> { faults_in(cash_paper(pages)) }
+fn faults(pages: [Text]) -> List<Text> { faults_in(paper(pages)) }
 
 test "a line that's lost, repeated, in the wrong column or a cent out is noticed" {
   expect faults_in(cash_book()) == []
   expect faults_in(cash_book(""))
     == ["On page 1, Debit adds up to 100.00, but its total is 1,300.50."]
-  expect faults_in(cash_book("{smith}; {smith}"))
+  expect faults_in(cash_book("{smith} / {smith}"))
     == ["On page 1, Debit adds up to 2,501.00, but its total is 1,300.50."]
   expect faults_in(cash_book("05/01/27|Smith, J||1,200.50")) == [
     "On page 1, Debit adds up to 100.00, but its total is 1,300.50.",
@@ -30,25 +30,24 @@ test "a line that's lost, repeated, in the wrong column or a cent out is noticed
 }
 
 test "entries are added across pages, and need a total" {
-  first = "{h1}; |Pens|5.00|; |Total for Smith|5.00|"
-  expect faults([first, "{h2}; |Ink|2.00 CR|; |Total|3.00|"]) == []
+  first = "{cash_header_1} / |Pens|5.00| / |Total for Smith|5.00|"
+  expect faults([first, "{cash_header_2} / |Ink|2.00 CR| / |Total|3.00|"]) == []
   expect faults([first]) == ["The entries on page 1 reach the end with no carried or total line."]
 }
 
 test "a sum starts again after its totals, or at a brought line" {
-  page = "{h1}; |Balance b/f|5.00|; |Pens|1.00|; @; |Totally Ink|2.00|; |TOTAL|2.00|; |Balance c/f|2.00|; END OF REPORT"
+  page = "{cash_header_1} / |Balance b/f|5.00| / |Pens|1.00| / @ / |Totally Ink|2.00| / |TOTAL|2.00| / |Balance c/f|2.00| / END OF REPORT"
   expect faults([page.replace("@", "|Total|6.00|")]) == []
   expect faults([page.replace("@", "|Balance b/f|0.00|")])
     == ["The entries on page 1 reach a brought line on page 1 with no carried or total line."]
-  expect faults([page.replace("@", "|Total|6.00|; |Total|-0.06|")])
+  expect faults([page.replace("@", "|Total|6.00| / |Total|-0.06|")])
     == ["On page 1, Debit adds up to 6.00, but its total is -0.06."]
 }
 
 test "with its subtotals skipped, every entry is checked against the grand total" {
-  page =
-    "{h1}; |Pens|1.00|; |Total for Smith|1.00|; |Ink|2.00|; |Total for Jones|2.00|; |Total|3.00|"
+  page = "{cash_header_1} / |Pens|1.00| / |Total for Smith|1.00| / |Ink|2.00| / |Total for Jones|2.00| / |Total|3.00|"
   expect faults([page]) == []
-  expect faults([page.replace(each("|Pens|1.00|; ", "|Ink|2.00|; "), "")]).size == 1
+  expect faults([page.replace(each("|Pens|1.00| / ", "|Ink|2.00| / "), "")]).size == 1
 }
 
 test "each amount has to be readable, and in a column" {
@@ -67,25 +66,25 @@ test "each amount has to be readable, and in a column" {
       "{in_columns("|Pens|5.00|")}  9.00",
       ["On page 1, the amount 9.00 isn't wholly inside one column."],
     ),
-    ("|Pens|5.00|; |Total for Smith|*****|9.00    9.00", []),
+    ("|Pens|5.00| / |Total for Smith|*****|9.00    9.00", []),
   ]
   (line, expected) = each(cases)
-  expect faults(["{h1}; {line}; |Total|5.00|"]) == expected
+  expect faults(["{cash_header_1} / {line} / |Total|5.00|"]) == expected
 }
 
 test "a sum may be larger than any amount" {
   most = "92,233,720,368,547,758.07"
   layout = "report CASH BOOK\nsum Debit 10-50\ntotal Total"
-  page = "{h1}; Pens     {most}; Ink      {most}; @Total    {most}"
-  expect faults_in(cash_paper([page.replace("@", "Refund   -{most}; ")]), layout) == []
-  expect faults_in(cash_paper([page.replace("@", "")]), layout)
+  page = "{cash_header_1} / Pens     {most} / Ink      {most} / @Total    {most}"
+  expect faults_in(paper([page.replace("@", "Refund   -{most} / ")]), layout) == []
+  expect faults_in(paper([page.replace("@", "")]), layout)
     == ["On page 1, Debit adds up to 184,467,440,737,095,516.14, but its total is {most}."]
 }
 
 test "a report is added up by its first page's layout, if that has a sum" {
-  pages = cash_paper([
-    "{h1}; |Pens|5.00|; |C/F|5.00|",
-    "DAY BOOK   PAGE 2; |B/F|5.00|; |Ink|1.00|; |Total|7.00|",
+  pages = paper([
+    "{cash_header_1} / |Pens|5.00| / |C/F|5.00|",
+    "DAY BOOK   PAGE 2 / |B/F|5.00| / |Ink|1.00| / |Total|7.00|",
   ])
   expect faults_in(pages, "{cash_layout}report DAY BOOK")
     == ["On page 2, Debit adds up to 6.00, but its total is 7.00."]
@@ -95,48 +94,53 @@ test "a report is added up by its first page's layout, if that has a sum" {
 
 test "no layout hides a missing page or a carried total that's off" {
   layout = "{cash_layout}{each("", "skip C/F\nskip B/F\nskip ACME", "total C/F\ntotal B/F")}"
-  first = "{h1}; |Pens|5.00|; |C/F|5.00|"
-  expect faults_in(cash_paper([first, "{h2}; |B/F|5.01|; |Total|5.01|"]), layout)
+  first = "{cash_header_1} / |Pens|5.00| / |C/F|5.00|"
+  expect faults_in(paper([first, "{cash_header_2} / |B/F|5.01| / |Total|5.01|"]), layout)
     == ["Page 1 carries forward 5.00, and page 2 brings forward 5.01."]
-  expect faults_in(cash_paper([first, "ACME LTD   PAGE 3; |B/F|5.00|; |Total|5.00|"]), layout)
+  expect faults_in(paper([first, "ACME LTD   PAGE 3 / |B/F|5.00| / |Total|5.00|"]), layout)
     == ["Page 2 is missing."]
 }
 
 test "a carried total has to be brought forward in its own column" {
-  first = "{h1}; |Pens|5.00|; |Carried forward|5.00|"
-  expect faults([first, "{h2}; |Brought forward||5.00; |Total||5.00"])
+  first = "{cash_header_1} / |Pens|5.00| / |Carried forward|5.00|"
+  expect faults([first, "{cash_header_2} / |Brought forward||5.00 / |Total||5.00"])
     == ["Page 1 carries forward 5.00 under Debit, and page 2 brings forward 5.00 under Credit."]
-  expect faults([first, "{h2}; |Brought forward 5.00||; |Total|0.00|"])
+  expect faults([first, "{cash_header_2} / |Brought forward 5.00|| / |Total|0.00|"])
     == ["Page 1 carries forward 5.00 under Debit, and page 2 brings forward a total under Details."]
-  expect faults(["{h1}; |C/F 5.00||", "{h2}; 5.00|B/F||"]) == [
+  expect faults(["{cash_header_1} / |C/F 5.00||", "{cash_header_2} / 5.00|B/F||"]) == [
     "Page 1 carries forward a total under Details, and page 2 brings forward a total under Date.",
   ]
-  expect faults(["{h1}; |C/F|0.00|", "{h2}; |B/F||0.00"]) == []
+  expect faults(["{cash_header_1} / |C/F|0.00|", "{cash_header_2} / |B/F||0.00"]) == []
 }
 
 test "an empty column's dash doesn't hide that a carried total has changed its sign" {
-  expect faults(["{h1}; |Pens|5.00|; |C/F|5.00|-", "{h2}; |B/F|-5.00|; |Total|-5.00|"])
-    == ["Page 1 carries forward 5.00 under Debit, and page 2 brings forward -5.00 under Debit."]
+  expect faults([
+    "{cash_header_1} / |Pens|5.00| / |C/F|5.00|-",
+    "{cash_header_2} / |B/F|-5.00| / |Total|-5.00|",
+  ]) == ["Page 1 carries forward 5.00 under Debit, and page 2 brings forward -5.00 under Debit."]
 }
 
 test "column titles don't hide that a total is brought forward in another column" {
   titles = "||Balance B/F|Balance C/F"
-  first = "{h1}; {titles}; |Pens|5.00|; |C/F|5.00|"
-  expect faults([first, "{h2}; {titles}; |Ink|0.00|; |Total|0.00|; |B/F|5.00|; |Total|5.00|"]) == []
-  expect faults([first, "{h2}; {titles}; |B/F||5.00; |Total||5.00"])
+  first = "{cash_header_1} / {titles} / |Pens|5.00| / |C/F|5.00|"
+  expect faults([
+    first,
+    "{cash_header_2} / {titles} / |Ink|0.00| / |Total|0.00| / |B/F|5.00| / |Total|5.00|",
+  ]) == []
+  expect faults([first, "{cash_header_2} / {titles} / |B/F||5.00 / |Total||5.00"])
     == ["Page 1 carries forward 5.00 under Debit, and page 2 brings forward 5.00 under Credit."]
 }
 
 test "an account's own balances aren't compared with another page's" {
   expect faults([
-    "{h1}; |B/F||1.00; |C/F||1.00; |B/F|5.00|; |C/F|5.00|",
-    "{h2}; |B/F|5.00|; |Total|5.00|; |B/F||2.00; |Total||2.00",
+    "{cash_header_1} / |B/F||1.00 / |C/F||1.00 / |B/F|5.00| / |C/F|5.00|",
+    "{cash_header_2} / |B/F|5.00| / |Total|5.00| / |B/F||2.00 / |Total||2.00",
   ]) == []
 }
 
 test "a total whose entries are all lost passes only if it equals the total before it" {
-  expect faults(["{h1}; |Pens||0.01; |Total||0.01; |Total||0.01"]) == []
-  expect faults(["{h1}; |Pens||0.01; |Total||0.01; |Total||0.02"])
+  expect faults(["{cash_header_1} / |Pens||0.01 / |Total||0.01 / |Total||0.01"]) == []
+  expect faults(["{cash_header_1} / |Pens||0.01 / |Total||0.01 / |Total||0.02"])
     == ["On page 1, Credit adds up to 0.01, but its total is 0.02."]
 }
 
@@ -154,8 +158,7 @@ table Place     | text: Str {
 fn Place.faulty_pages(self, line: [u8]) -> List<List<Text>> {
   sound = "{day_line("Pens", "5.00")} / {day_line("Total", "5.00")}"
   printed = paper([@text.replace("%", sound)]).bytes.replace("@", line)
-  var printer = Printer.new(1, samples.layouts_of(day_layout))
-  (printer.print(printed) + printer.finish(was_interrupted: false)).map(report => {
+  reports_of(printed, day_layout).map(report => {
     texts = report.check().problems.map(fault => fault.text())
     Set.of(texts.map(text => copy (text.cut_text("page ").1 else text).first_bytes(1))).keys()
   })

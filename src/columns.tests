@@ -1,4 +1,5 @@
-import ./samples { cash_layout, in_columns, layouts_of }
+import ./printing { layouts_of }
+import ./samples { cash_layout, in_columns }
 
 // `more` is added to the cash book's layout.
 fn row_of(printed: Str, more: Str = "") -> Row? {

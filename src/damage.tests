@@ -1,8 +1,8 @@
 // The verdict is proved from what's read off the pages. These tests cover the reading: they draw
 // reports in many layouts, damage them, and judge by what was done to them.
 import ./checks { Verdict }
-import ./printer { Printer, Report }
-import ./samples { form_feed }
+import ./printing { reports_of, verdicts_in }
+import ./samples { Heading, form_feed }
 
 // @ is the heading, # the page's number, and % the lines with amounts.
 table Frame      | text: Str {
@@ -66,7 +66,6 @@ data Layout {
 
 type Damage = undamaged | lost_pages | wrong_carried | wrong_brought | lost_carried | lost_brought
 type Slip = cent_more | cent_less | other_sign
-type Heading = rent | sales
 type PageCount = Int where 2 <= it <= 5
 type Choice = Int where 0 <= it < 12
 
@@ -156,13 +155,6 @@ fn Job.verdict(self) -> Verdict {
   if @damage is :undamaged { :complete } else { :incomplete }
 }
 
-fn reports_in(text: Str, burst_size: u8) -> List<(Text, Verdict)> {
-  var printer = Printer.new(1), reports = List<Report>()
-  for burst in text.bytes.chunks(Int(burst_size) + 1) { reports.append(printer.print(burst)) }
-  reports.append(printer.finish(was_interrupted: false))
-  reports.map(report => (report.printed().utf8_lossy(), report.check().verdict))
-}
-
 test "in any layout, a report is filed as one, and is complete only if it's undamaged" (
   layout: Layout,
   drawn: Job,
@@ -172,7 +164,7 @@ test "in any layout, a report is filed as one, and is complete only if it's unda
   for damage in Damage.all {
     job = Job { ..drawn, damage }
     text = layout.text(job, if has_form_feeds { form_feed } else { "" })
-    expect reports_in(text, burst_size) == [(text, job.verdict())]
+    expect verdicts_in(text, burst_size) == [(text, job.verdict())]
   }
 }
 
@@ -185,8 +177,7 @@ test "a report that's interrupted partway down its last page is incomplete" (
   pages = layout.text(Job { ..job, damage: :undamaged }, form_feed).trim_suffix(form_feed)
   text = "{pages}Rates\nDue  1,234.56\nTotal  1,234.56\n"
   printed = text.bytes[..text.size - Int(lost_size) % 64]
-  var printer = Printer.new(1)
-  reports = printer.print(printed) + printer.finish(was_interrupted: true)
+  reports = reports_of(printed, was_interrupted: true)
 
   // A page number that's cut short at a zero is lower than the one before, so it starts a report.
   count = if printed.ends_with("NO. 0") or printed.ends_with("NO. 00") { 2 } else { 1 }
@@ -217,7 +208,7 @@ test "a heading or column titles with a total's label change neither the pages n
       plain.replace(job.heading.name, titling.text.replace("@", job.heading.name))
     }
 
-    expect reports_in(text, 255) == [(text, job.verdict())]
+    expect verdicts_in(text, 255) == [(text, job.verdict())]
   }
 }
 
@@ -253,7 +244,7 @@ test "a label with no amount is a total that can't be read, unless it's a title"
     }
   }
 
-  expect reports_in(text, 255) == [(text, if is_sound { :complete } else { :incomplete })]
+  expect verdicts_in(text, 255) == [(text, if is_sound { :complete } else { :incomplete })]
 }
 
 // What may touch a label at either end.
@@ -275,7 +266,7 @@ test "a total is compared, whichever side of it the label is on, and whatever to
     for next in [total, total + 1, -total] {
       second = "BOOK  PAGE 2\n{line.replace("@", brought).replace("%", layout.money(next))}"
       text = "{first}{form_feed}{second}"
-      expect reports_in(text, 255) == [(text, if next == total { :complete } else { :incomplete })]
+      expect verdicts_in(text, 255) == [(text, if next == total { :complete } else { :incomplete })]
     }
   }
 }
@@ -362,7 +353,7 @@ test "two lines of totals match just when they say the same, however each is set
       text = "{first}{form_feed}BOOK  PAGE 2\n{brought.text("b/f", year, other_sides, bottom)}"
       years_differ = year != 12 and carried.dating.sets_year_off and brought.dating.sets_year_off
       differs = other_sides != sides or years_differ or top.overflows or bottom.overflows
-      expect reports_in(text, 255) == [(text, if differs { :incomplete } else { :complete })]
+      expect verdicts_in(text, 255) == [(text, if differs { :incomplete } else { :complete })]
     }
   }
 }
@@ -393,7 +384,7 @@ test "a footer that repeats the header's number changes neither the pages nor th
     text.add(page + form_feed)
   }
 
-  expect reports_in(text, 255) == [(text, job.verdict())]
+  expect verdicts_in(text, 255) == [(text, job.verdict())]
 }
 
 // What may be beside a footer's number, or on a line under it.
@@ -437,7 +428,7 @@ test "no words in or under a footer change the pages or the verdict" (
   }
 
   is_sound = job.damage is :undamaged or (not carries_totals and job.damage is not :lost_pages)
-  expect reports_in(text, burst_size) == [(text, if is_sound { :complete } else { :incomplete })]
+  expect verdicts_in(text, burst_size) == [(text, if is_sound { :complete } else { :incomplete })]
 }
 
 table EndSheet | text: Str {
@@ -470,7 +461,7 @@ test "an end sheet ends the open report, and neither mends nor spoils it" (
   text.add(sheet.text + form_feed)
   next = "{job.heading}   Page 9\n"
   is_sound = job.damage is :undamaged or (not carries_totals and job.damage is not :lost_pages)
-  expect reports_in(text + next, burst_size)
+  expect verdicts_in(text + next, burst_size)
     == [(text, if is_sound { :complete } else { :incomplete }), (next, :incomplete)]
 }
 
@@ -513,7 +504,7 @@ test "among other reports, only a whole and undamaged one is complete" (
     }
   }
 
-  reports = reports_in(expected.map(each => copy each.0).join(""), burst_size)
+  reports = verdicts_in(expected.map(each => copy each.0).join(""), burst_size)
   for (text, verdict) in reports {
     if not sound.has(without_headings(text)) { expect (text, verdict) == (text, :incomplete) }
   }

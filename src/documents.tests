@@ -1,5 +1,5 @@
-import ./printer { Printer }
-import ./samples { day_book, form_feed, report_of, reports_of }
+import ./printing { report_of, reports_of }
+import ./samples { day_book, form_feed }
 
 fn text_of(printed: Str) -> Text { text(report_of(printed)).utf8_lossy() }
 
@@ -102,9 +102,7 @@ test "a command leaves a space if it's a move, or else changes nothing, whatever
     spaced.push_char(Char(byte))
   }
 
-  var printer = Printer.new(1), reports = List<Report>()
-  for burst in sent.chunks(Int(burst_size) + 1) { reports.append(printer.print(burst)) }
-  reports.append(printer.finish(was_interrupted: false))
+  reports = reports_of(sent, burst_size: burst_size)
   expect reports.flat_map(report => report.printed()) == sent
-  expect reports.map(report => text(report)) == reports_of(spaced, "").map(report => text(report))
+  expect reports.map(report => text(report)) == reports_of(spaced).map(report => text(report))
 }

@@ -1,7 +1,8 @@
 // These tests draw runs of reports that have end marks, and judge by which report printed each
 // line.
 import ./checks { Verdict }
-import ./samples { form_feed, reports_of }
+import ./printing { verdicts_in }
+import ./samples { Heading, form_feed }
 
 // @ is the heading, # the page's number, % its entries, and $ the end mark if it's the last page.
 table Frame      | first: Str                                     | later: Str {
@@ -21,7 +22,6 @@ table Frame      | first: Str                                     | later: Str {
   repeated_deep  | "@\nAnn  Limit 500.00\n#\n%$#\n"               | ""
 }
 
-type Heading = rent | sales
 type PageCount = Int where 1 <= it <= 3
 
 data Job {
@@ -68,10 +68,6 @@ fn Job.is_clear_of(self, next: Job) -> Bool {
   }
 }
 
-fn filed(text: Str) -> List<(Text, Verdict)> {
-  reports_of(text, "").map(report => (report.printed().utf8_lossy(), report.check().verdict))
-}
-
 fn entries_in(text: Str) -> List<Text> {
   text.lines().filter(line => line.starts_with("Entry")).map(line => copy line)
 }
@@ -83,7 +79,7 @@ test "no report with an end mark gets another's entries, whatever its header and
   ends_with_feed: Bool,
 ) {
   texts = List.filled_by(jobs.size, at => jobs[at].text(at))
-  reports = filed(texts.join("") + if ends_with_feed { form_feed } else { "" })
+  reports = verdicts_in(texts.join("") + if ends_with_feed { form_feed } else { "" })
   for (printed, _) in reports {
     entries = entries_in(printed)
     expect entries.is_empty()
@@ -98,7 +94,7 @@ test "each keeps all its own lines, wherever the paper shows whose they are" (
   jobs = drawn.map(job => Job { ..job, frame: frame else job.frame })
   if any at in 1..jobs.size { not jobs[at - 1].is_clear_of(jobs[at]) } { return }
   expected = List.filled_by(jobs.size, at => (jobs[at].text(at), jobs[at].verdict()))
-  expect filed(expected.map(each => copy each.0).join("")) == expected
+  expect verdicts_in(expected.map(each => copy each.0).join("")) == expected
 }
 
 test "what's under an end mark never stands in for the next report's lost page" (
@@ -108,7 +104,7 @@ test "what's under an end mark never stands in for the next report's lost page" 
   if not first.is_clear_of(second) { return }
   for lost in 1..second.pages {
     text = first.text(0) + second.text(1, lost)
-    for (printed, verdict) in filed(text) {
+    for (printed, verdict) in verdicts_in(text) {
       if printed.contains("Entry 1") { expect (text, verdict is :complete) == (text, false) }
     }
   }
@@ -125,16 +121,16 @@ test "lines under an end mark stay with it, unless they show that they're a repo
     // Under other words, or a repeated number, these could be a report.
     if job.frame is :worded_footer | :under_remark | :repeated | :repeated_deep { break }
     text = job.text(0) + remark + form_feed
-    expect filed(text) == [(text, job.verdict())]
+    expect verdicts_in(text) == [(text, job.verdict())]
   }
 
   for next in ["STOCK\nInk 2.00\n", "STOCK\nInk R2.00\n", "STOCK\nNone\nEND OF REPORT\n"] {
     if not job.is_clear_of(Job { ..job, frame: :unnumbered }) { continue }
-    expect filed(job.text(0) + next) == [(job.text(0), job.verdict()), (next, :unchecked)]
+    expect verdicts_in(job.text(0) + next) == [(job.text(0), job.verdict()), (next, :unchecked)]
   }
 }
 
 test "a sheet with only the end mark takes no line of the next report" (next: Job) {
   first = "BOOK  PAGE 1\nPens 1.00\n{form_feed}END OF REPORT\n"
-  expect filed(first + next.text(1)) == [(first, :complete), (next.text(1), next.verdict())]
+  expect verdicts_in(first + next.text(1)) == [(first, :complete), (next.text(1), next.verdict())]
 }

@@ -2,8 +2,8 @@
 import exec { Script, ScriptStep }
 import server/scenarios { CommandResult, becomes_true, read_file, run_command, start_command }
 import ./samples {
-  cash_book, cash_layout, cash_paper, day_book, day_layout, day_line, form_feed, h1, h2, in_columns,
-  paper, smith,
+  cash_book, cash_header_1, cash_header_2, cash_layout, day_book, day_layout, day_line, form_feed,
+  in_columns, paper, smith,
 }
 
 const on = "\u{1b}[5i"
@@ -291,7 +291,7 @@ test "two clerks who print the same report at once get a copy each" {
 }
 
 // Prints the pages in one session, which has to file just these reports, and then runs `scene`.
-fn with_filed(pages: [Str], reports: [Str], scene: fn()) {
+fn with_filed(pages: [Text], reports: [Str], scene: fn()) {
   with_ledger([:stdout("{on}{paper(pages)}{off}")], () => {
     expect run_command("ledger").exit_code == 0
     expect archived() == reports.map(report => "reports/{report}/printed.prn")
@@ -352,7 +352,7 @@ const page_with_column_titles = "PAGE 2 / Details  Amount / Ink 2.00"
 const page_with_only_entries = "PAGE 3 / Tape 3.00 / END OF REPORT"
 
 test "a report with its heading only on page 1 is filed as one" {
-  pages = [headed_page, page_with_column_titles, page_with_only_entries]
+  pages: List<Text> = [headed_page, page_with_column_titles, page_with_only_entries]
   with_filed(pages, ["day-book/0001"], () => { expect printed("day-book/0001") == paper(pages) })
 }
 
@@ -363,7 +363,7 @@ test "a report with its heading only on page 1 is incomplete if it loses a page"
 }
 
 test "a page with a heading of its own stays out of the report before it" {
-  pages = ["DAY BOOK   PAGE 1 / Pens 1.00", "VAT RETURN   PAGE 2 / Ink 2.00"]
+  pages: List<Text> = ["DAY BOOK   PAGE 1 / Pens 1.00", "VAT RETURN   PAGE 2 / Ink 2.00"]
   with_filed(pages, ["day-book/0001", "vat-return/0001-INCOMPLETE"], () => {})
 }
 
@@ -371,13 +371,13 @@ test "a date with its month in letters stays in the text, and out of the folder'
   dates = ["6 JAN 2027", "Thursday, January 7, 2027", "RUN DATE 08JAN27", "9th January 27"]
   pages = dates.map(date => "DAY BOOK   {date}   PAGE 1 OF 1")
   reports = ["day-book/0001", "day-book/0002", "day-book/0003", "day-book/0004"]
-  with_filed(pages.map(page => page[..]), reports, () => {
+  with_filed(pages, reports, () => {
     for at, report in reports { expect text_of(report).contains(dates[at]) }
   })
 }
 
 test "a report that prints over midnight is filed as one" {
-  pages = [
+  pages: List<Text> = [
     "DAY BOOK   31 DEC 2026   PAGE 1 / Pens 1.00",
     "DAY BOOK   1 JAN 2027   PAGE 2 / Ink 2.00",
   ]
@@ -397,12 +397,12 @@ fn numbered_pages(label: Str, width: Int, count: Int, lost: Int = 0) -> List<Tex
 
 test "a report isn't torn where its page number fills its field" {
   pages = each(numbered_pages("PAGE", 3, 102), numbered_pages("PAGE NO.", 2, 11))
-  with_filed(pages.map(page => page[..]), ["day-book/0001"], () => {})
+  with_filed(pages, ["day-book/0001"], () => {})
 }
 
 test "a page that's lost after that is missed" {
   pages = numbered_pages("PAGE", 3, 102, lost: 101)
-  with_filed(pages.map(page => page[..]), ["day-book/0001-INCOMPLETE"], () => {
+  with_filed(pages, ["day-book/0001-INCOMPLETE"], () => {
     expect text_of("day-book/0001-INCOMPLETE").lines()[1..3] == ["*** Page 101 is missing.", ""]
   })
 }
@@ -410,9 +410,9 @@ test "a page that's lost after that is missed" {
 test "a count of pages is read where it touches its OF, and the number touches its PAGE" {
   pages = List.filled_by(11, at => "DAY BOOK   PAGE{"{at + 1}".pad_start(2)} OF11 / Pens   5.00")
   if each(true, false) {
-    with_filed(pages.map(page => page[..]), ["day-book/0001"], () => {})
+    with_filed(pages, ["day-book/0001"], () => {})
   } else {
-    with_filed(pages[..10].map(page => page[..]), ["day-book/0001-INCOMPLETE"], () => {
+    with_filed(pages[..10], ["day-book/0001-INCOMPLETE"], () => {
       expect text_of("day-book/0001-INCOMPLETE").lines()[1..3] == ["*** Page 11 is missing.", ""]
     })
   }
@@ -446,7 +446,7 @@ test "a numbered end mark just under a footer is the last page" {
 fn page_count(report: Str) -> Int { text_of(report).count(form_feed) }
 
 test "a footer with words under it stays on its page" {
-  pages = [
+  pages: List<Text> = [
     "DAY BOOK   PAGE 1 / Pens 1.00 / ACME   PAGE 1 / Registered in England",
     "DAY BOOK   PAGE 2 / Ink 2.00 / ACME   PAGE 2 / Registered in England",
   ]
@@ -588,7 +588,7 @@ test "such a promise is kept by the next page" {
 }
 
 test "a page that's headed as continued keeps its number, and promises nothing" {
-  pages = ["DAY BOOK   PAGE 1 / Pens 1.00", "CONTINUED   PAGE 2 / Ink 2.00"]
+  pages: List<Text> = ["DAY BOOK   PAGE 1 / Pens 1.00", "CONTINUED   PAGE 2 / Ink 2.00"]
   with_filed(pages, ["day-book/0001"], () => {})
 }
 
@@ -636,7 +636,7 @@ test "a trial balance's column titles label no total, and the totals under them 
 }
 
 test "a sheet with only the end mark is filed with its report" {
-  pages = ["DAY BOOK   PAGE 1 / Pens 1.00", "*** END OF REPORT ***"]
+  pages: List<Text> = ["DAY BOOK   PAGE 1 / Pens 1.00", "*** END OF REPORT ***"]
   with_filed(pages, ["day-book/0001"], () => {
     expect text_of("day-book/0001").contains("*** END OF REPORT ***")
   })
@@ -652,7 +652,7 @@ test "an end sheet isn't the page that was promised" {
 }
 
 test "a Carried forward with no amount promises a page, which an end sheet isn't" {
-  pages = [
+  pages: List<Text> = [
     "TAX   PAGE 1 / Due   1.00",
     "TAX   PAGE 2 / Carried forward / Due   2.00",
     "END OF REPORT",
@@ -664,7 +664,7 @@ test "a Carried forward with no amount promises a page, which an end sheet isn't
 }
 
 test "an end sheet with no report open is filed alone" {
-  pages = ["DAY BOOK   PAGE 1 OF 1 / Pens 1.00", "*** END OF REPORT ***"]
+  pages: List<Text> = ["DAY BOOK   PAGE 1 OF 1 / Pens 1.00", "*** END OF REPORT ***"]
   with_filed(pages, ["day-book/0001", "end-of-report/0001-UNCHECKED"], () => {})
 }
 
@@ -786,7 +786,7 @@ test "without its layout, a cash book is filed under its first line, with no spr
 test "a cash book that doesn't add up is incomplete, and so is its spreadsheet" {
   cases: List<(Text, List<Str>)> = [
     ("", []),
-    ("{smith}; {smith}", [smith_row, smith_row]),
+    ("{smith} / {smith}", [smith_row, smith_row]),
     ("05/01/27|Smith, J||1,200.50", [`1,05/01/27,"Smith, J",,1200.50`]),
     (smith.replace("50", "51"), [`1,05/01/27,"Smith, J",1200.51,`]),
   ]
@@ -805,16 +805,16 @@ test "a sum that differs is given at the top of both documents" {
 }
 
 test "a total that's brought forward in another column marks the cash book" {
-  pages = cash_paper([
-    "{h1}; |Pens|5.00|; |Carried forward|5.00|",
-    "{h2}; |Brought forward||5.00; |Total||5.00",
+  pages = paper([
+    "{cash_header_1} / |Pens|5.00| / |Carried forward|5.00|",
+    "{cash_header_2} / |Brought forward||5.00 / |Total||5.00",
   ])
   expect_cash_book([pages], "-INCOMPLETE", ["1,,Pens,5.00,"])
 }
 
 test "entries wait for a total on a later page" {
-  first = cash_paper(["{h1}; |Pens|5.00|; |Total for Smith|5.00|"])
-  second = cash_paper(["{h2}; |Ink|2.00 CR|; |Total|3.00|"])
+  first = paper(["{cash_header_1} / |Pens|5.00| / |Total for Smith|5.00|"])
+  second = paper(["{cash_header_2} / |Ink|2.00 CR| / |Total|3.00|"])
   if each(true, false) {
     bursts: List<Text> = each([first, second], [first + second])
     expect_cash_book(bursts, "", ["1,,Pens,5.00,", "2,,Ink,-2.00,"])
@@ -825,8 +825,8 @@ test "entries wait for a total on a later page" {
 
 test "each run of entries needs its own total" {
   (line, mark) = each(("|Total|6.00|", ""), ("|Balance b/f|0.00|", "-INCOMPLETE"))
-  page = "{h1}; |Balance b/f|5.00|; |Pens|1.00|; {line}; |Totally Ink|2.00|; |TOTAL|2.00|; |Balance c/f|2.00|; END OF REPORT"
-  expect_cash_book([cash_paper([page])], mark, ["1,,Pens,1.00,", "1,,Totally Ink,2.00,"])
+  page = "{cash_header_1} / |Balance b/f|5.00| / |Pens|1.00| / {line} / |Totally Ink|2.00| / |TOTAL|2.00| / |Balance c/f|2.00| / END OF REPORT"
+  expect_cash_book([paper([page])], mark, ["1,,Pens,1.00,", "1,,Totally Ink,2.00,"])
 }
 
 test "an entry with an amount that's unreadable or out of place still has its row" {
@@ -838,13 +838,13 @@ test "an entry with an amount that's unreadable or out of place still has its ro
     ("{pens}  9.00", "-INCOMPLETE", "1,,Pens,5.00,"),
   ]
   (line, mark, row) = each(cases)
-  expect_cash_book([cash_paper(["{h1}; {line}; |Total|5.00|"])], mark, [row])
+  expect_cash_book([paper(["{cash_header_1} / {line} / |Total|5.00|"])], mark, [row])
 }
 
 test "a cash book with no page numbers is unchecked, and another report has no spreadsheet" {
-  pages = cash_paper([
-    "Cash Book   06/01/27; |Pens|5.00|; |Total|5.00|; END OF REPORT",
-    "DAY BOOK   PAGE 1; |Pens|5.00|; |Total|6.00|",
+  pages = paper([
+    "Cash Book   06/01/27 / |Pens|5.00| / |Total|5.00| / END OF REPORT",
+    "DAY BOOK   PAGE 1 / |Pens|5.00| / |Total|6.00|",
   ])
   with_cash_filed([pages], ["cash-book/0001-UNCHECKED", "day-book/0001"], () => {
     path = "reports/cash-book/0001-UNCHECKED/entries-UNCHECKED.csv"
@@ -945,8 +945,8 @@ test "a move puts a figure in its column" {
   })
 }
 
-const p1 = paper(["DAY BOOK   PAGE 1 OF 2 / Pens   5.00"])
-const p2 = paper(["DAY BOOK   PAGE 2 OF 2 / Ink   2.00"])
+const page_1_of_2 = paper(["DAY BOOK   PAGE 1 OF 2 / Pens   5.00"])
+const page_2_of_2 = paper(["DAY BOOK   PAGE 2 OF 2 / Ink   2.00"])
 
 const save_title = "\u{1b}[22;2t"
 const restore_title = "\u{1b}[23;2t"
@@ -976,16 +976,16 @@ fn expect_alerts(clerk: scenarios.HostProcess, numbers: [Int], exit_code: Int = 
 test "an incomplete report gives an alert while the ledger sits, if that was asked for" {
   cases: List<(Str, List<Int>)> = [("--alert ledger", [1]), ("ledger", [])]
   (command, numbers) = each(cases)
-  with_menu(p2, () => {
+  with_menu(page_2_of_2, () => {
     clerk = start_command(command)
     expect_alerts(clerk, numbers)
     expect clerk.stderr() == filed_lines(["0001-INCOMPLETE"])
-    expect printed("day-book/0001-INCOMPLETE") == p2
+    expect printed("day-book/0001-INCOMPLETE") == page_2_of_2
   })
 }
 
 test "complete and unchecked reports give no alert" {
-  with_menu(p1 + p2 + paper(["STOCK LIST / Pens   5.00 / END OF REPORT"]), () => {
+  with_menu(page_1_of_2 + page_2_of_2 + paper(["STOCK LIST / Pens   5.00 / END OF REPORT"]), () => {
     expect_alerts(start_command("--alert ledger"), [])
     expect archived()
       == ["reports/day-book/0001/printed.prn", "reports/stock-list/0001-UNCHECKED/printed.prn"]
@@ -1001,7 +1001,10 @@ test "a report that doesn't add up gives an alert" {
 }
 
 test "alerts come in the order of filing" {
-  with_menu(p2 + p1 + p2 + p2, () => expect_alerts(start_command("--alert ledger"), [1, 3]))
+  with_menu(
+    page_2_of_2 + page_1_of_2 + page_2_of_2 + page_2_of_2,
+    () => expect_alerts(start_command("--alert ledger"), [1, 3]),
+  )
 }
 
 test "a report that a pause ends gives its alert after the pause" {
@@ -1014,7 +1017,7 @@ test "a report that a pause ends gives its alert after the pause" {
 }
 
 test "a report that waits for a page until the ledger ends gives no alert" {
-  with_menu(p1, () => {
+  with_menu(page_1_of_2, () => {
     clerk = start_command("--alert --wait 1s ledger")
     expect_alerts(clerk, [])
     expect clerk.stderr() == filed_lines(["0001-INCOMPLETE"])
@@ -1022,8 +1025,8 @@ test "a report that waits for a page until the ledger ends gives no alert" {
 }
 
 test "a recovered report gives no alert" {
-  with_menu(p2, () => {
-    scenarios.write_file("reports/.spool/1/unfiled.prn", p2)
+  with_menu(page_2_of_2, () => {
+    scenarios.write_file("reports/.spool/1/unfiled.prn", page_2_of_2)
     clerk = start_command("--alert ledger")
     expect becomes_true(1s, () => clerk.stderr() == filed_lines(["0001-INCOMPLETE"]))
     expect_alerts(clerk, [2])
@@ -1031,14 +1034,14 @@ test "a recovered report gives no alert" {
 }
 
 test "a report that can't be filed gives no alert" {
-  with_menu(p2, () => {
+  with_menu(page_2_of_2, () => {
     scenarios.write_file("reports/day-book", "in the way")
     expect_alerts(start_command("--alert ledger"), [], exit_code: 125)
   })
 }
 
 test "a report that's filed at a later try gives its alert then" {
-  with_menu(p2, () => {
+  with_menu(page_2_of_2, () => {
     scenarios.write_file("reports/day-book", "in the way")
     clerk = start_command("--alert --wait 1s ledger")
     scenarios.wait(1500ms)
@@ -1050,11 +1053,16 @@ test "a report that's filed at a later try gives its alert then" {
 
 test "an alert waits for the rest of an escape sequence" {
   (start, rest) = each(("\u{1b}[1", "2;40H"), ("\u{1b}(", "B"), ("\u{1b}]0;Led", "ger\u{7}"))
-  steps: List<ScriptStep> = [:stdout("{start}{on}{p2}{off}"), :sleep(5s), :stdout(rest), :sleep(5s)]
+  steps: List<ScriptStep> = [
+    :stdout("{start}{on}{page_2_of_2}{off}"),
+    :sleep(5s),
+    :stdout(rest),
+    :sleep(5s),
+  ]
   with_ledger(steps, () => {
     clerk = start_command("--alert ledger")
     scenarios.wait(4s)
-    expect clerk.stdout() == start and printed("day-book/0001-INCOMPLETE") == p2
+    expect clerk.stdout() == start and printed("day-book/0001-INCOMPLETE") == page_2_of_2
     scenarios.wait(2s)
     expect clerk.stdout() == "{start}{rest}{alerts_for([1])}"
     expect clerk.wait_for_exit(1m) == 0
@@ -1062,23 +1070,23 @@ test "an alert waits for the rest of an escape sequence" {
 }
 
 test "an alert that's still waiting is sent when the ledger ends" {
-  with_menu("{off}\u{1b}[1{on}{p2}", () => {
+  with_menu("{off}\u{1b}[1{on}{page_2_of_2}", () => {
     expect run_command("--alert ledger").stdout == "Menu\u{1b}[1{alerts_for([1])}{restore_title}"
   })
 }
 
 test "an alert is sent while the printer is on, or a switching code is in pieces" {
   rest = each("", "\u{1b}[4", "{off}\u{1b}[5")
-  with_ledger([:stdout("Menu{on}{p2}{rest}"), :sleep(3s), :stdout("i{off}")], () => {
+  with_ledger([:stdout("Menu{on}{page_2_of_2}{rest}"), :sleep(3s), :stdout("i{off}")], () => {
     clerk = start_command("--alert ledger")
     expect becomes_true(1s, () => clerk.stdout() == "Menu{alerts_for([1])}")
     expect clerk.wait_for_exit(1m) == 0
-    expect printed("day-book/0001-INCOMPLETE") == p2
+    expect printed("day-book/0001-INCOMPLETE") == page_2_of_2
   })
 }
 
 test "the title is put back after a signal too" {
-  with_menu(p2, () => {
+  with_menu(page_2_of_2, () => {
     clerk = start_command("--alert ledger")
     scenarios.wait(1s)
     clerk.signal(:term)
@@ -1089,7 +1097,7 @@ test "the title is put back after a signal too" {
 
 test "the title is put back even if a signal cuts off the ledger's output" {
   steps: List<ScriptStep> = [
-    :stdout("{on}{p2}{off}"),
+    :stdout("{on}{page_2_of_2}{off}"),
     :sleep(1s),
     :stdout("#".repeat(60)),
     :sleep(1h),
@@ -1107,9 +1115,9 @@ test "the title is put back even if a signal cuts off the ledger's output" {
 test "an alert that can't be written doesn't end the session" {
   steps: List<ScriptStep> = [
     :sleep(2s),
-    :stdout("{on}{p2}{p1}{off}"),
+    :stdout("{on}{page_2_of_2}{page_1_of_2}{off}"),
     :sleep(1m),
-    :stdout("{on}{p2}{off}"),
+    :stdout("{on}{page_2_of_2}{off}"),
   ]
   with_ledger(steps, () => {
     clerk = start_command("--alert ledger")
@@ -1148,7 +1156,7 @@ fn main_on_crawling_screen() -> u8 {
 
 test "a slow alert doesn't hold up a pause, and is finished before the ledger's output" {
   steps: List<ScriptStep> = [
-    :stdout("{on}{p2}{first_page}{off}"),
+    :stdout("{on}{page_2_of_2}{first_page}{off}"),
     :sleep(2s),
     :stdout("{on}{last_page}{off}Menu"),
     :sleep(1m),
@@ -1165,7 +1173,7 @@ test "a slow alert doesn't hold up a pause, and is finished before the ledger's 
 test "a slow screen gets an alert just if the report was filed before the ledger ended" {
   ends_first = each(true, false)
   steps: List<ScriptStep> = [
-    :stdout("{on}{p2}{off}##########"),
+    :stdout("{on}{page_2_of_2}{off}##########"),
     :sleep(if ends_first { 1s } else { 5s }),
   ]
   scenarios.run(main_on_slow_screen, autostart: false, () => {
@@ -1174,7 +1182,7 @@ test "a slow screen gets an alert just if the report was filed before the ledger
     clerk = start_command("--alert --wait 1s ledger")
     scenarios.wait(2500ms)
     scenarios.remove_file("reports/day-book")
-    expect becomes_true(1s, () => printed("day-book/0001-INCOMPLETE") == p2)
+    expect becomes_true(1s, () => printed("day-book/0001-INCOMPLETE") == page_2_of_2)
     expect clerk.wait_for_exit(1m) == 0
     expect clerk.stdout()
       == if ends_first { "##########" } else { "##########{alerts_for([1])}{restore_title}" }
@@ -1182,7 +1190,7 @@ test "a slow screen gets an alert just if the report was filed before the ledger
 }
 
 test "an alert doesn't wait for the rest of its burst to be filed" {
-  with_ledger([:sleep(2s), :stdout("{on}{p2}{p2}{off}"), :sleep(1h)], () => {
+  with_ledger([:sleep(2s), :stdout("{on}{page_2_of_2}{page_2_of_2}{off}"), :sleep(1h)], () => {
     clerk = start_command("--alert ledger")
     scenarios.wait(1s)
     scenarios.set_disk_fault(:slow(200ms))
@@ -1202,7 +1210,7 @@ fn listed(result: CommandResult) -> List<Text> {
 }
 
 test "clerks who share a folder are each alerted to their own reports" {
-  with_menu(p2 + p1 + p2 + p2, () => {
+  with_menu(page_2_of_2 + page_1_of_2 + page_2_of_2 + page_2_of_2, () => {
     for result in tasks.map_index(3, _ => run_command("--alert ledger")) {
       [first, _, last] = listed(result) else panic("each files three")
       expect alerted(result.stdout) == [first, last]
@@ -1213,7 +1221,11 @@ test "clerks who share a folder are each alerted to their own reports" {
 }
 
 test "whatever fails, an alert is for a report that's filed as incomplete, and isn't repeated" {
-  steps: List<ScriptStep> = [:read_until("y"), :stdout("{on}{p2}{p1}{p2}{p2}{off}"), :sleep(2m)]
+  steps: List<ScriptStep> = [
+    :read_until("y"),
+    :stdout("{on}{page_2_of_2}{page_1_of_2}{page_2_of_2}{page_2_of_2}{off}"),
+    :sleep(2m),
+  ]
   with_ledger(steps, () => {
     clerk = start_command("--alert ledger")
     scenarios.wait(1s)
@@ -1225,7 +1237,7 @@ test "whatever fails, an alert is for a report that's filed as incomplete, and i
     reports = alerted(clerk.stdout())
     expect Set.of(reports).size == reports.size
     for report in reports {
-      expect report.ends_with("-INCOMPLETE") and printed(report) == p2
+      expect report.ends_with("-INCOMPLETE") and printed(report) == page_2_of_2
     }
   })
 }
@@ -1238,8 +1250,8 @@ fn steps_of(activity: Activity) -> List<ScriptStep> {
   match activity {
     :menu => [:stdout("Menu")]
     :split_code => [:stdout("\u{1b}[3"), :sleep(1s), :stdout("1m")]
-    :page_1 => [:stdout("{on}{p1}{off}")]
-    :page_2 => [:stdout("{on}{p2}{off}")]
+    :page_1 => [:stdout("{on}{page_1_of_2}{off}")]
+    :page_2 => [:stdout("{on}{page_2_of_2}{off}")]
     :uncounted_page => [:stdout("{on}TAX   PAGE 2\n{form_feed}{off}")]
     :unnumbered => [:stdout("{on}STOCK\nEND OF REPORT\n{form_feed}{off}")]
     :pause => [:sleep(40s)]

@@ -1,14 +1,12 @@
-import ./samples { cash_layout, cash_paper, day_book, form_feed, h1, h2, layouts_of, paper }
 import ./lines
+import ./printing { layouts_of, report_of, reports_of, verdicts_in }
+import ./samples { Heading, cash_header_1, cash_header_2, cash_layout, day_book, form_feed, paper }
 
 fn summaries(reports: [Report]) -> List<Text> {
   reports.map(report => "{report.heading()}, {report.pages.size}, {report.check().verdict}")
 }
 
-fn print_all(text: Str) -> List<Text> {
-  var printer = Printer.new(1)
-  summaries(printer.print(text) + printer.finish(was_interrupted: false))
-}
+fn print_all(text: Str) -> List<Text> { summaries(reports_of(text)) }
 
 test "a report is over as soon as its last page is, however long the pause between its bursts" {
   text = day_book()
@@ -92,7 +90,6 @@ table Damage | verdict: checks.Verdict {
 }
 
 type PageCount = Int where 3 <= it <= 6
-type Heading = rent | sales
 
 data Job {
   heading: Heading,
@@ -131,13 +128,7 @@ test "each job comes out as one report, with the verdict that its damage calls f
   burst_size: u8,
 ) {
   texts = jobs.map(job => job.text(if has_form_feeds { form_feed } else { "" }))
-  var printer = Printer.new(1), reports = List<Report>()
-  for burst in texts.join("").bytes.chunks(Int(burst_size) + 1) {
-    reports.append(printer.print(burst))
-  }
-
-  reports.append(printer.finish(was_interrupted: false))
-
+  reports = reports_of(texts.join(""), burst_size: burst_size)
   expect reports.map(report => report.printed().utf8_lossy()) == texts
   expect reports.map(report => report.check().verdict) == jobs.map(job => job.damage.verdict)
   expect reports.map(report => copy report.heading())
@@ -342,10 +333,7 @@ test "a report is filed as one however its later pages begin, and takes no other
     }
   }
 
-  var printer = Printer.new(1)
-  reports = printer.print(expected.map(each => copy each.0).join(""))
-    + printer.finish(was_interrupted: false)
-  expect reports.map(report => (report.printed().utf8_lossy(), report.check().verdict)) == expected
+  expect verdicts_in(expected.map(each => copy each.0).join("")) == expected
 }
 
 test "a page with no heading of its own joins only by a higher number" {
@@ -413,7 +401,7 @@ test "each total is compared with the years on its own line" {
   first = "BOOK  PAGE 1 / C/F 5.00 / C/F 31 JAN 12  6.00  7.00"
   second = "BOOK  PAGE 2 / B/F 1 JAN 11  5.00 / B/F 6.00 / B/F 1 FEB #  7.00"
   expect print_all(paper([first, second.replace("#", "12")])) == ["BOOK, 2, complete"]
-  problems = samples.report_of(paper([first, second.replace("#", "13")])).check().problems
+  problems = report_of(paper([first, second.replace("#", "13")])).check().problems
   expect problems.map(problem => problem.text())
     == ["Page 1 carries forward a year or a total of 12, and page 2 brings forward 13."]
 }
@@ -463,8 +451,8 @@ test "an account's code in a heading isn't a date" {
     == ["ACCOUNT 10-20-300, 1, complete", "ACCOUNT 10-20-400, 1, incomplete"]
 }
 
-fn print_by_layouts(pages: [Str], heading_line: Int = 1) -> List<Text> {
-  summaries(samples.reports_of(paper(pages), "report Cash book\nreport Day book", heading_line))
+fn print_by_layouts(pages: [Text], heading_line: Int = 1) -> List<Text> {
+  summaries(reports_of(paper(pages), "report Cash book\nreport Day book", heading_line))
 }
 
 test "the highest layout's heading in the first three lines of words is the page's" {
@@ -482,7 +470,11 @@ test "any other page has the heading that it would have without layouts" {
 }
 
 test "a layout's heading needn't be on every page" {
-  pages = ["ACME  PAGE 1 / CASH BOOK", "ACME  PAGE 2 / Pens 1.00", "Rent  PAGE 3 / CASH BOOK"]
+  pages: List<Text> = [
+    "ACME  PAGE 1 / CASH BOOK",
+    "ACME  PAGE 2 / Pens 1.00",
+    "Rent  PAGE 3 / CASH BOOK",
+  ]
   expect print_by_layouts(pages) == ["CASH BOOK, 3, complete"]
   expect print_by_layouts([pages[0], pages[2]]) == ["CASH BOOK, 2, incomplete"]
   expect print_by_layouts([pages[0], "ACME  PAGE 2 / DAY BOOK"])
@@ -506,20 +498,20 @@ test "a report's own layout stops a subheading from tearing it, if its heading i
 }
 
 test "a pause doesn't end a report whose entries await their total" {
-  first = "{h1}; |Pens|5.00|; |Total for Smith|5.00|"
+  first = "{cash_header_1} / |Pens|5.00| / |Total for Smith|5.00|"
   cases: List<(List<Text>, List<Text>)> = [
     ([first], []),
-    ([first, "{h2}; |Total for Jones|0.00|"], []),
-    ([first, "{h2}; |Total|5.00|"], ["CASH BOOK, 2, complete"]),
-    ([first, "{h2}; |Total|6.00|"], ["CASH BOOK, 2, incomplete"]),
+    ([first, "{cash_header_2} / |Total for Jones|0.00|"], []),
+    ([first, "{cash_header_2} / |Total|5.00|"], ["CASH BOOK, 2, complete"]),
+    ([first, "{cash_header_2} / |Total|6.00|"], ["CASH BOOK, 2, incomplete"]),
     (
-      [first, "TAX  PAGE 1; |Total for May|1.00|"],
+      [first, "TAX  PAGE 1 / |Total for May|1.00|"],
       ["CASH BOOK, 1, incomplete", "TAX, 1, complete"],
     ),
-    (["{first}; END OF REPORT"], ["CASH BOOK, 1, incomplete"]),
+    (["{first} / END OF REPORT"], ["CASH BOOK, 1, incomplete"]),
   ]
   (pages, expected) = each(cases)
-  text = cash_paper(pages.map(page => page[..]))
+  text = paper(pages)
   var printer = Printer.new(1, layouts_of(cash_layout))
   before_pause = printer.print(each(text[..], text.trim_suffix(form_feed)))
   expect summaries(before_pause + printer.go_quiet()) == expected
@@ -527,14 +519,14 @@ test "a pause doesn't end a report whose entries await their total" {
 
 test "a pause looks at the entries of a report that has only just begun" {
   var printer = Printer.new(1, layouts_of(cash_layout))
-  pages = cash_paper(["TAX  PAGE 1", "{h1}; |Pens|5.00|; |Total for Smith|5.00|"])
+  pages = paper(["TAX  PAGE 1", "{cash_header_1} / |Pens|5.00| / |Total for Smith|5.00|"])
   expect printer.print(pages.trim_suffix(form_feed)).is_empty() and printer.go_quiet().is_empty()
 }
 
 test "a counted last page can still get its total, until it's fed out" {
-  page = cash_paper(["CASH BOOK   PAGE 1 OF 1; |Pens|5.00|; |Total for Smith|5.00|"])
+  page = paper(["CASH BOOK   PAGE 1 OF 1 / |Pens|5.00| / |Total for Smith|5.00|"])
   var printer = Printer.new(1, layouts_of(cash_layout))
   expect printer.print(page.trim_suffix(form_feed)).is_empty() and printer.go_quiet().is_empty()
-  (rest, verdict) = each((cash_paper(["|Total|5.00|"]), "complete"), (copy form_feed, "incomplete"))
+  (rest, verdict) = each((paper(["|Total|5.00|"]), "complete"), (copy form_feed, "incomplete"))
   expect summaries(printer.print(rest)) == ["CASH BOOK, 1, {verdict}"]
 }

@@ -1,8 +1,20 @@
 // Reports for tests to print.
-import ./layouts { Layout }
-import ./printer { Printer, Report }
 
 pub const form_feed = "\u{c}"
+
+// Each page ends in a form feed. " / " parts its lines, which are set out by `in_columns`.
+pub fn paper(pages: [Text]) -> Text {
+  var text = ""
+  for page in pages {
+    for line in page.split_text(" / ") { text.add("{in_columns(line)}\r\n") }
+    text.add(form_feed)
+  }
+
+  text
+}
+
+// For drawing reports whose headings may be the same or differ.
+pub type Heading = rent | sales
 
 // Page `number` of a three-page day book, which carries 100.00 more from each page to the next.
 pub fn day_book_page(number: Int) -> Text {
@@ -13,23 +25,6 @@ pub fn day_book_page(number: Int) -> Text {
 
 pub fn day_book(numbers: [Int] = [1, 2, 3]) -> Text {
   numbers.map(number => day_book_page(number)).join("")
-}
-
-// The first report in `text`.
-pub fn report_of(text: Str) -> Report { reports_of(text, "")[0] }
-
-pub fn reports_of(printed: [u8], layouts_file: Str, heading_line: Int = 1) -> List<Report> {
-  var printer = Printer.new(heading_line, layouts_of(layouts_file))
-  printer.print(printed) + printer.finish(was_interrupted: false)
-}
-
-pub fn layouts_of(file: Str) -> List<Layout> {
-  layouts.parse(file) catch e { panic("{e.text()}") }
-}
-
-// Each page ends in a form feed, and " / " parts its lines.
-pub fn paper(pages: [Str]) -> Text {
-  pages.map(page => "{page.replace(" / ", "\r\n")}\r\n{form_feed}").join("")
 }
 
 pub const cash_layout = """
@@ -49,25 +44,16 @@ pub fn in_columns(line: Str) -> Text {
   "{date.pad_end(9)}{details.pad_end(24)}{debit.pad_start(12)}{credit.pad_start(12)}"
 }
 
-pub const h1 = "ACME LTD   PAGE 1; CASH BOOK"
-pub const h2 = "ACME LTD   PAGE 2; CASH BOOK"
-
-// Each page ends in a form feed. "; " parts its lines, which are set out by `in_columns`.
-pub fn cash_paper(pages: [Str]) -> Text {
-  pages
-    .map(
-      page => "{page.split_text("; ").map(line => "{in_columns(line)}\r\n").join("")}{form_feed}"
-    )
-    .join("")
-}
+pub const cash_header_1 = "ACME LTD   PAGE 1 / CASH BOOK"
+pub const cash_header_2 = "ACME LTD   PAGE 2 / CASH BOOK"
 
 pub const smith = "05/01/27|Smith, J|1,200.50|"
 
 // A sound cash book, unless `entries` differ from Smith's line.
 pub fn cash_book(entries: Str = smith) -> Text {
-  cash_paper([
-    "{h1}; |Brought forward|100.00|; {entries}; 05/01/27|Total Oil||30.00; |Carried forward|1,300.50|30.00",
-    "{h2}; |Total brought forward|1,300.50|30.00; 06/01/27|=Refund|(0.50)|-; |Total|1,300.00|30.00; END OF REPORT",
+  paper([
+    "{cash_header_1} / |Brought forward|100.00| / {entries} / 05/01/27|Total Oil||30.00 / |Carried forward|1,300.50|30.00",
+    "{cash_header_2} / |Total brought forward|1,300.50|30.00 / 06/01/27|=Refund|(0.50)|- / |Total|1,300.00|30.00 / END OF REPORT",
   ])
 }
 

@@ -1,6 +1,7 @@
 // These tests draw cash books, print them in many layouts, and judge by what was drawn.
 import ./printer { Printer, Report }
-import ./samples { form_feed, layouts_of }
+import ./printing { layouts_of }
+import ./samples { form_feed }
 import ./spreadsheet
 
 // % is the digits.
