@@ -1,12 +1,13 @@
 // The verdict is proved from what's read off the pages. These tests cover the reading: they draw
-// reports in many layouts, damage them, and judge by what was done to them.
+// reports in many styles, damage them, and judge by what was done to them.
 import ./checks { Verdict }
 import ./printing { reports_of, verdicts_in }
 import ./samples { Heading, form_feed }
 
-// @ is the heading, # the page's number, and % the lines with amounts.
+// @ is the heading, # the page's number, & a time that moves on, and % the lines with amounts.
 table Frame      | text: Str {
   beside_heading | "@   06/01/27   #\n%"
+  beside_time    | "@   &   #\n%"
   below_heading  | "@\nRun date: 6 Jan 2027 9:05 PM\n#\n\nDetails  Amount\n-------\n%"
   above_heading  | "#\n@\n%"
   footer         | "@\nDetails  Amount\n%\n- # -\n"
@@ -34,7 +35,8 @@ table Wording | carried: Str                      | brought: Str {
 // % is the digits.
 table Sign    | positive: Str | negative: Str {
   leading     | "%"           | "-%"
-  trailing    | "£%"          | "£%-"
+  trailing    | "%"           | "%-"
+  pounds      | "£%"          | "£%-"
   brackets    | "$%"          | "($%)"
   credit      | "%"           | "%CR"
   sides       | "% Dr."       | "% Cr."
@@ -51,7 +53,7 @@ table Digits | thousands: Str | point: Str {
 type Emphasis = plain | struck_twice | backspaced | underlined | font_command
 type Columns = Int where 1 <= it <= 3
 
-data Layout {
+data Style {
   frame: Frame,
   numbering: Numbering,
   wording: Wording,
@@ -66,7 +68,7 @@ data Layout {
 
 type Damage = undamaged | lost_pages | wrong_carried | wrong_brought | lost_carried | lost_brought
 type Slip = cent_more | cent_less | other_sign
-type PageCount = Int where 2 <= it <= 5
+type PageCount = Int where 2 <= it <= 6
 type Choice = Int where 0 <= it < 12
 
 data Job {
@@ -88,9 +90,8 @@ fn Job.has_lost(self, number: Int) -> Bool {
 
 // The totals at the foot of page `number`, as a line with these kinds of damage shows them.
 fn Job.totals(self, number: Int, columns: Int, wrong: Damage, lost: Damage) -> List<Int> {
-  // They're odd, so none is its own negative.
   var totals =
-    List.filled_by(columns, column => 2 * (Int(@start) + 500 * number - 70_000 * column) + 1)
+    List.filled_by(columns, column => Int(@start) + 1000 * (number - 1) - 140_000 * column)
   if number != 1 + @at % (@pages - 1) { return totals }
   if @damage == lost { return [] }
   if @damage == wrong {
@@ -98,14 +99,14 @@ fn Job.totals(self, number: Int, columns: Int, wrong: Damage, lost: Damage) -> L
     total = match @slip {
       :cent_more => total + 1
       :cent_less => total - 1
-      :other_sign => -total
+      :other_sign => if total == 0 { -1 } else { -total }  // Zero is its own negative.
     }
   }
 
   totals
 }
 
-fn Layout.money(self, cents: Int) -> Text {
+fn Style.money(self, cents: Int) -> Text {
   whole = (cents.abs() / 100).with_commas().replace(",", @digits.thousands)
   form = if cents < 0 { @sign.negative } else { @sign.positive }
   form.replace("%", "{whole}{@digits.point}{(cents.abs() % 100).zero_pad(2)}")
@@ -121,7 +122,7 @@ fn Emphasis.line(self, text: Str) -> Text {
   }
 }
 
-fn Layout.total_lines(self, wording: Str, totals: [Int]) -> Text {
+fn Style.total_lines(self, wording: Str, totals: [Int]) -> Text {
   var text = ""
   for group in totals.chunks(if @has_line_per_total { 1 } else { @columns }) {
     text.add(@emphasis.line(wording.replace("%", group.map(cents => @money(cents)).join("   "))))
@@ -130,7 +131,12 @@ fn Layout.total_lines(self, wording: Str, totals: [Int]) -> Text {
   text
 }
 
-fn Layout.page(self, job: Job, number: Int) -> Text {
+fn Frame.page(self, job: Job, number: Int, label: Str, body: Str) -> Text {
+  framed = @text.replace("@", job.heading.name).replace("&", "10:0{number}")
+  framed.replace("#", label).replace("%", body)
+}
+
+fn Style.page(self, job: Job, number: Int) -> Text {
   brought = job.totals(number - 1, @columns, :wrong_brought, :lost_brought)
   carried = job.totals(number, @columns, :wrong_carried, :lost_carried)
   var body = ""
@@ -138,11 +144,11 @@ fn Layout.page(self, job: Job, number: Int) -> Text {
   body.add("Advert, back page 7   {@money(1000)}\n")
   body.add(@total_lines(if number < job.pages { @wording.carried } else { "Total  %" }, carried))
   label = @numbering.text.replace("#", "{number}").replace("%", "{job.pages}")
-  page = @frame.text.replace("@", job.heading.name).replace("#", label).replace("%", body)
+  page = @frame.page(job, number, label, body)
   if @has_end_mark and number == job.pages { "{page}*** End of report ***\n" } else { page }
 }
 
-fn Layout.text(self, job: Job, feed: Str) -> Text {
+fn Style.text(self, job: Job, feed: Str) -> Text {
   var text = ""
   for number in 1..=job.pages {
     if not job.has_lost(number) { text.add(@page(job, number) + feed) }
@@ -155,26 +161,42 @@ fn Job.verdict(self) -> Verdict {
   if @damage is :undamaged { :complete } else { :incomplete }
 }
 
-test "in any layout, a report is filed as one, and is complete only if it's undamaged" (
-  layout: Layout,
+test "in any style, a report is filed as one, and is complete only if it's undamaged" (
+  style: Style,
   drawn: Job,
   has_form_feeds: Bool,
   burst_size: u8,
 ) {
   for damage in Damage.all {
     job = Job { ..drawn, damage }
-    text = layout.text(job, if has_form_feeds { form_feed } else { "" })
+    text = style.text(job, if has_form_feeds { form_feed } else { "" })
     expect verdicts_in(text, burst_size) == [(text, job.verdict())]
   }
 }
 
+test "each job of a run comes out as one report, under its heading, if it has its first page" (
+  style: Style,
+  drawn: List<Job>,
+  has_form_feeds: Bool,
+  burst_size: u8,
+) {
+  // An odd `lost` keeps page 1. Without that page, a job can pass for part of the one before it.
+  jobs = drawn.map(job => Job { ..job, lost: job.lost | 1 })
+  texts = jobs.map(job => style.text(job, if has_form_feeds { form_feed } else { "" }))
+  reports = reports_of(texts.join(""), burst_size: burst_size)
+  expect reports.map(report => report.printed().utf8_lossy()) == texts
+  expect reports.map(report => report.check().verdict) == jobs.map(job => job.verdict())
+  expect reports.map(report => copy report.heading())
+    == jobs.map(job => job.heading.name.upper_ascii())
+}
+
 test "a report that's interrupted partway down its last page is incomplete" (
-  drawn: Layout,
+  drawn: Style,
   job: Job,
   lost_size: u8,
 ) {
-  layout = Layout { ..drawn, has_end_mark: false }
-  pages = layout.text(Job { ..job, damage: :undamaged }, form_feed).trim_suffix(form_feed)
+  style = Style { ..drawn, has_end_mark: false }
+  pages = style.text(Job { ..job, damage: :undamaged }, form_feed).trim_suffix(form_feed)
   text = "{pages}Rates\nDue  1,234.56\nTotal  1,234.56\n"
   printed = text.bytes[..text.size - Int(lost_size) % 64]
   reports = reports_of(printed, was_interrupted: true)
@@ -193,7 +215,7 @@ table Titling   | text: Str {
 }
 
 test "a heading or column titles with a total's label change neither the pages nor the verdict" (
-  layout: Layout,
+  style: Style,
   drawn: Job,
   titling: Titling,
   is_over_amounts: Bool,
@@ -201,7 +223,7 @@ test "a heading or column titles with a total's label change neither the pages n
 ) {
   for damage in Damage.all {
     job = Job { ..drawn, damage }
-    plain = layout.text(job, if has_form_feeds { form_feed } else { "" })
+    plain = style.text(job, if has_form_feeds { form_feed } else { "" })
     text = if is_over_amounts and titling is :both_columns | :carried_first {
       plain.replace("Details  Amount", titling.text.replace("@", "-----"))
     } else {
@@ -212,17 +234,18 @@ test "a heading or column titles with a total's label change neither the pages n
   }
 }
 
-table Row  | text: Str {
-  entry    | "Pens 1.00"
-  brought  | "Brought forward"
-  carried  | "Carried forward"
-  overflow | "Brought forward *****"
+table LabeledLine | text: Str {
+  entry           | "Pens 1.00"
+  brought         | "Brought forward"
+  carried         | "Carried forward"
+  overflow        | "Brought forward *****"
 }
 
-type Rows = List<Row> where it.size <= 4
+type LabeledLines = List<LabeledLine> where it.size <= 4
 
-// The ticket's rule.
-fn is_title(page: [Row], at: Int, first_page: [Row]) -> Bool {
+// A label is a title if it has no amount, its page's first amount is still to come, and page 1 has
+// its words.
+fn is_title(page: [LabeledLine], at: Int, first_page: [LabeledLine]) -> Bool {
   has_its_words = first_page.has(page[at]) or (page[at] is :brought and first_page.has(:overflow))
   page[at] is :brought | :carried
     and not page[..at].has(:entry)
@@ -231,15 +254,15 @@ fn is_title(page: [Row], at: Int, first_page: [Row]) -> Bool {
 }
 
 test "a label with no amount is a total that can't be read, unless it's a title" (
-  first: Rows,
-  second: Rows,
+  first: LabeledLines,
+  second: LabeledLines,
 ) {
   var text = "", is_sound = true
   for number, page in [first, second] {
-    text.add("BOOK  PAGE {number + 1}\n{page.map(row => "{row.text}\n").join("")}{form_feed}")
-    for at, row in page {
+    text.add("BOOK  PAGE {number + 1}\n{page.map(line => "{line.text}\n").join("")}{form_feed}")
+    for at, line in page {
       // The first page's opening balance isn't checked.
-      is_checked = row is :carried or (row is :brought | :overflow and number > 0)
+      is_checked = line is :carried or (line is :brought | :overflow and number > 0)
       if is_checked and not is_title(page, at, first) { is_sound = false }
     }
   }
@@ -251,7 +274,7 @@ test "a label with no amount is a total that can't be read, unless it's a title"
 const marks = " .,;:-_=+*#~'\"!|()[]<>¦│║\u{a0}"
 
 test "a total is compared, whichever side of it the label is on, and whatever touches the label" (
-  layout: Layout,
+  style: Style,
   cents: i32,
   is_label_last: Bool,
   words: u8,
@@ -262,9 +285,9 @@ test "a total is compared, whichever side of it the label is on, and whatever to
   for mark in marks.chars {
     label = "{mark}@{if mark == '(' { ')' } else { mark }}"
     line = if is_label_last { "%  Forward sales{label}" } else { "Bal{label}  %" }
-    first = "BOOK  PAGE 1\n{line.replace("@", carried).replace("%", layout.money(total))}"
+    first = "BOOK  PAGE 1\n{line.replace("@", carried).replace("%", style.money(total))}"
     for next in [total, total + 1, -total] {
-      second = "BOOK  PAGE 2\n{line.replace("@", brought).replace("%", layout.money(next))}"
+      second = "BOOK  PAGE 2\n{line.replace("@", brought).replace("%", style.money(next))}"
       text = "{first}{form_feed}{second}"
       expect verdicts_in(text, 255) == [(text, if next == total { :complete } else { :incomplete })]
     }
@@ -368,18 +391,18 @@ table Footer | text: Str {
 }
 
 test "a footer that repeats the header's number changes neither the pages nor the verdict" (
-  drawn: Layout,
+  drawn: Style,
   job: Job,
   footer: Footer,
   is_above_total: Bool,
 ) {
-  layout = Layout { ..drawn, frame: :beside_heading }
+  style = Style { ..drawn, frame: :beside_heading }
   var text = ""
   for number in 1..=job.pages {
     if job.has_lost(number) { continue }
-    var page = layout.page(job, number)
-    carried = job.totals(number, layout.columns, :wrong_carried, :lost_carried)
-    total = if is_above_total { layout.total_lines(layout.wording.carried, carried) } else { "" }
+    var page = style.page(job, number)
+    carried = job.totals(number, style.columns, :wrong_carried, :lost_carried)
+    total = if is_above_total { style.total_lines(style.wording.carried, carried) } else { "" }
     page.insert(page.trim_suffix(total).size, footer.text.replace("#", "Page {number}"))
     text.add(page + form_feed)
   }
@@ -398,13 +421,13 @@ table SmallPrint | text: Str {
 }
 
 // A page that says "Continued" in place of carrying totals.
-fn Layout.promising_page(self, job: Job, number: Int) -> Text {
+fn Style.promising_page(self, job: Job, number: Int) -> Text {
   body = "Pens 1.00\n{if number < job.pages { "Continued\n" } else { "" }}"
-  @frame.text.replace("@", job.heading.name).replace("#", "Page {number}").replace("%", body)
+  @frame.page(job, number, "Page {number}", body)
 }
 
 test "no words in or under a footer change the pages or the verdict" (
-  drawn: Layout,
+  drawn: Style,
   job: Job,
   beside: SmallPrint,
   under: List<SmallPrint>,
@@ -412,17 +435,13 @@ test "no words in or under a footer change the pages or the verdict" (
   burst_size: u8,
 ) {
   // The end mark is left out, since a page number under it may start another report.
-  layout = Layout { ..drawn, has_end_mark: false }
-  if layout.frame is :footer { return }  // It has no number for a footer to repeat.
+  style = Style { ..drawn, has_end_mark: false }
+  if style.frame is :footer { return }  // It has no number for a footer to repeat.
   small_print = under.map(line => "{line.text}\n").join("")
   var text = ""
   for number in 1..=job.pages {
     if job.has_lost(number) { continue }
-    page = if carries_totals {
-      layout.page(job, number)
-    } else {
-      layout.promising_page(job, number)
-    }
+    page = if carries_totals { style.page(job, number) } else { style.promising_page(job, number) }
 
     text.add("{page}{beside.text}   Page {number}\n{small_print}{form_feed}")
   }
@@ -438,22 +457,18 @@ table EndSheet | text: Str {
 }
 
 test "an end sheet ends the open report, and neither mends nor spoils it" (
-  drawn: Layout,
+  drawn: Style,
   job: Job,
   sheet: EndSheet,
   carries_totals: Bool,
   burst_size: u8,
 ) {
   // A report whose last page is marked is no longer open.
-  layout = Layout { ..drawn, numbering: :plain, has_end_mark: false }
+  style = Style { ..drawn, numbering: :plain, has_end_mark: false }
   var text = ""
   for number in 1..=job.pages {
     if job.has_lost(number) { continue }
-    page = if carries_totals {
-      layout.page(job, number)
-    } else {
-      layout.promising_page(job, number)
-    }
+    page = if carries_totals { style.page(job, number) } else { style.promising_page(job, number) }
 
     text.add(page + form_feed)
   }
@@ -465,7 +480,7 @@ test "an end sheet ends the open report, and neither mends nor spoils it" (
     == [(text, if is_sound { :complete } else { :incomplete }), (next, :incomplete)]
 }
 
-type Session = List<(Layout, Job)> where it.size <= 6
+type Session = List<(Style, Job)> where it.size <= 6
 
 // Leaves out the lines above a page number. Without form feeds, the paper can't show whether those
 // head one report or close the one before.
@@ -481,26 +496,26 @@ test "among other reports, only a whole and undamaged one is complete" (
   burst_size: u8,
 ) {
   var expected = List<(Text, Verdict)>(), sound = List<Text>(), is_split_clear = true
-  for at, (layout, drawn) in session {
+  for at, (style, drawn) in session {
     // With the same totals, the start of one job and the end of the next would make a sound report.
-    job = Job { ..drawn, start: drawn.start / 100 * 10 + i32(at) }
-    text = layout.text(job, if has_form_feeds { form_feed } else { "" })
+    job = Job { ..drawn, start: drawn.start / 100 * 20 + 2 * i32(at) + 1 }
+    text = style.text(job, if has_form_feeds { form_feed } else { "" })
     expected.push((text, job.verdict()))
     if job.damage is :undamaged { sound.push(without_headings(text)) }
 
     // What's left of a job that has lost its start can pass for part of the one before it.
     if job.has_lost(1) { is_split_clear = false }
 
-    if has_form_feeds or at == 0 or session[at - 1].0.frame == layout.frame { continue }
+    if has_form_feeds or at == 0 or session[at - 1].0.frame == style.frame { continue }
 
     // A lone page with a header, and then a footer with the same number, can pass for one page.
-    if layout.frame is :footer and session[at - 1].1.has_lost(2) { is_split_clear = false }
+    if style.frame is :footer and session[at - 1].1.has_lost(2) { is_split_clear = false }
 
     // If its heading is taken for the foot of the job before, only a total ties page 1 to the rest.
-    if layout.frame is :below_heading {
+    if style.frame is :below_heading {
       is_split_clear = false
       carries_nothing = job.totals(1, 1, :wrong_carried, :lost_carried).is_empty()
-      if carries_nothing { sound.push(without_headings(layout.page(job, 1))) }
+      if carries_nothing { sound.push(without_headings(style.page(job, 1))) }
     }
   }
 

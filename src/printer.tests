@@ -82,59 +82,6 @@ test "a pause inside a font command doesn't turn it into text" {
   expect summaries(printer.print("E{day_book()}")) == ["DAY BOOK, 3, complete"]
 }
 
-table Damage | verdict: checks.Verdict {
-  undamaged  | :complete
-  lost_page  | :incomplete
-  cent_out   | :incomplete
-  cent_in    | :incomplete
-}
-
-type PageCount = Int where 3 <= it <= 6
-
-data Job {
-  heading: Heading,
-  pages: PageCount,
-  says_count: Bool,
-  damage: Damage,
-  at: u8,
-  start: i32,
-}
-
-fn money(cents: Int) -> Text {
-  "{(cents.abs() / 100).with_commas()}.{(cents.abs() % 100).zero_pad(2)}{if cents < 0 { "-" } else { "" }}"
-}
-
-// A first page is never lost here, since the rest could then pass for part of the job before it.
-fn Job.text(self, separator: Str) -> Text {
-  damaged = 2 + Int(@at) % (@pages - 1)
-  var text = ""
-  for number in 1..=@pages {
-    if @damage is :lost_page and number == damaged { continue }
-    count = if @says_count { " of {@pages}" } else { "" }
-    brought = Int(@start) + number - 1 + Int(@damage is :cent_in and number == damaged)
-    carried = Int(@start) + number - Int(@damage is :cent_out and number + 1 == damaged)
-    text.add("{@heading}   10:0{number}   Page {number}{count}\r\n")
-    text.add("Brought forward {money(brought)}\r\nEntry 0.01\r\n")
-    foot = "{if number < @pages { "Carried forward" } else { "Total" }} {money(carried)}"
-    text.add("{foot}\r{foot}\r\n{separator}")
-  }
-
-  text
-}
-
-test "each job comes out as one report, with the verdict that its damage calls for" (
-  jobs: List<Job>,
-  has_form_feeds: Bool,
-  burst_size: u8,
-) {
-  texts = jobs.map(job => job.text(if has_form_feeds { form_feed } else { "" }))
-  reports = reports_of(texts.join(""), burst_size: burst_size)
-  expect reports.map(report => report.printed().utf8_lossy()) == texts
-  expect reports.map(report => report.check().verdict) == jobs.map(job => job.damage.verdict)
-  expect reports.map(report => copy report.heading())
-    == jobs.map(job => job.heading.name.upper_ascii())
-}
-
 table Continued | text: Str {
   continued     | "Continued"
   cont          | "CONT"

@@ -182,7 +182,8 @@ table Label | words: Str {
   carried   | "C/F"
 }
 
-// The ticket's rule, run by run: a brought line or none, any entries, and then any totals.
+// The lines come in runs: a brought line or none, any entries, and then totals. Entries need at
+// least one total, and each total has to be what its run comes to.
 fn model_adds_up(lines: [(Label, Int)]) -> Bool {
   if lines.is_empty() { return true }
   first = Int(lines[0].0 is :brought)
