@@ -214,7 +214,7 @@ fn read_layouts(file: cli.File) -> List<Layout>? {
   }
 }
 
-fn main() -> u8 {
+pub fn main() -> u8 {
   options = cli.read<Options>("deskprinter") catch e { return cli.report(e) }
   known = if options.layouts is some(file) {
     read_layouts(file) else return bad_layouts

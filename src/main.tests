@@ -3,22 +3,13 @@ import exec { Script, ScriptStep }
 import server/scenarios { CommandResult, becomes_true, read_file, run_command, start_command }
 import ./samples {
   cash_book, cash_header_1, cash_header_2, cash_layout, day_book, day_layout, day_line, form_feed,
-  in_columns, paper, smith,
+  in_columns, one_page_day_book, paper, smith,
 }
-
-const on = "\u{1b}[5i"
-const off = "\u{1b}[4i"
+import ./sessions {
+  contents_of, listing, off, on, paths_ending, printed, text_of, with_filed, with_ledger,
+}
 
 with scenarios
-
-fn with_ledger(steps: [ScriptStep], code: Int = 0, scene: fn()) {
-  scenarios.run(main, autostart: false, () => {
-    Exec.register("ledger", Script { steps: copy steps, code })
-    scene()
-  })
-}
-
-fn printed(report: Str) -> Text? { read_file("reports/{report}/printed.prn") }
 
 test "the screen gets the menus, and the archive gets the report" {
   steps: List<ScriptStep> = [
@@ -89,7 +80,7 @@ test "all of a session's output is on the screen or in a report, once and in ord
 
     paths =
       clerk.stderr().lines().map(line => "{line.trim_prefix("deskprinter: filed ")}/printed.prn")
-    expect paths.sorted() == archived()
+    expect paths.sorted() == paths_ending(".prn")
     expect paths.map(path => read_file(path) else panic("it was listed")).join("") == caught
   })
 }
@@ -183,11 +174,6 @@ fn with_report_under_way(scene: fn(scenarios.HostProcess)) {
   })
 }
 
-fn archived() -> List<Text> {
-  files = scenarios.main_host().edit_disk(disk => disk.files.keys())
-  files.filter(path => path.ends_with(".prn")).sorted()
-}
-
 test "the next session files what a dead one had caught" {
   with_report_under_way(clerk => {
     if each(true, false) { clerk.signal(:kill) } else { scenarios.main_host().power_loss() }
@@ -211,7 +197,7 @@ test "a spool that can't be recovered is named and left, and the others are file
       "deskprinter: filed reports/day-book/0001",
     ]
 
-    expect archived() == ["reports/day-book/0001/printed.prn"]
+    expect paths_ending(".prn") == ["reports/day-book/0001/printed.prn"]
     expect printed("day-book/0001") == report
     expect read_file("reports/.spool/{broken}/unfiled.prn/inside") == "kept"
   })
@@ -222,7 +208,7 @@ test "a session leaves a live one's spool alone" {
     expect run_command("idle") == CommandResult {}
     clerk.type_text("y")
     expect clerk.wait_for_exit(1m) == 0
-    expect archived() == ["reports/day-book/0001/printed.prn"]
+    expect paths_ending(".prn") == ["reports/day-book/0001/printed.prn"]
   })
 }
 
@@ -272,7 +258,7 @@ test "whatever fails, the original stays, and what was caught is filed" {
 
     expect run_command("idle").exit_code == 0
     expect printed("day-book/0001") == "DAY BOOK  Page 1"
-    reprints = archived().filter(path => not path.contains("/0001/"))
+    reprints = paths_ending(".prn").filter(path => not path.contains("/0001/"))
     expect not reprints.is_empty()
     for path in reprints {
       text = read_file(path) else panic("it was listed")
@@ -286,21 +272,9 @@ test "two clerks who print the same report at once get a copy each" {
   with_ledger([:stdout("{on}{day_book()}{off}")], () => {
     results = tasks.map_index(2, _ => run_command("ledger"))
     expect results.all(result => result.exit_code == 0)
-    expect archived() == ["reports/day-book/0001/printed.prn", "reports/day-book/0002/printed.prn"]
+    expect paths_ending(".prn")
+      == ["reports/day-book/0001/printed.prn", "reports/day-book/0002/printed.prn"]
   })
-}
-
-// Prints the pages in one session, which has to file just these reports, and then runs `scene`.
-fn with_filed(pages: [Text], reports: [Str], scene: fn()) {
-  with_ledger([:stdout("{on}{paper(pages)}{off}")], () => {
-    expect run_command("ledger").exit_code == 0
-    expect archived() == reports.map(report => "reports/{report}/printed.prn")
-    scene()
-  })
-}
-
-fn text_of(report: Str) -> Text {
-  read_file("reports/{report}/report.txt") else panic("it was filed")
 }
 
 test "the folder's name and both documents give the same verdict" {
@@ -316,8 +290,7 @@ test "the folder's name and both documents give the same verdict" {
     ("DAY BOOK", "0001-UNCHECKED", "UNCHECKED"),
   ]
   (report, name, word) = each(cases)
-  with_ledger([:stdout("{on}{report}{off}")], () => {
-    expect run_command("ledger").stderr == "deskprinter: filed reports/day-book/{name}\n"
+  with_filed([report], ["day-book/{name}"], () => {
     expect text_of("day-book/{name}")
       .starts_with(if name == "0001" { "DAY BOOK" } else { "*** {word}:" })
     html = read_file("reports/day-book/{name}/report.html") else panic("it was filed")
@@ -328,7 +301,7 @@ test "the folder's name and both documents give the same verdict" {
 
 test "a report that stops at a promise of more is incomplete" {
   with_filed(
-    ["DAY BOOK   PAGE 1 / Pens 1.00 / Continued on page 2"],
+    [paper(["DAY BOOK   PAGE 1 / Pens 1.00 / Continued on page 2"])],
     ["day-book/0001-INCOMPLETE"],
     () => {
       expect text_of("day-book/0001-INCOMPLETE").lines()[1]
@@ -340,11 +313,7 @@ test "a report that stops at a promise of more is incomplete" {
 test "a promised page is waited for" {
   first = paper(["DAY BOOK   PAGE 1 / Pens 1.00 / *** CONTINUED ***"])
   second = paper(["DAY BOOK   PAGE 2 / (continued) / Ink 2.00"])
-  with_ledger([:stdout("{on}{first}{off}"), :sleep(3s), :stdout("{on}{second}{off}")], () => {
-    expect run_command("--wait 1s ledger").exit_code == 0
-    expect archived() == ["reports/day-book/0001/printed.prn"]
-    expect printed("day-book/0001") == first + second
-  })
+  with_filed([first, second], ["day-book/0001"], options: "--wait 1s", pause: 3s, () => {})
 }
 
 const headed_page = "DAY BOOK   PAGE 1 / Details  Amount / Pens 1.00"
@@ -353,25 +322,25 @@ const page_with_only_entries = "PAGE 3 / Tape 3.00 / END OF REPORT"
 
 test "a report with its heading only on page 1 is filed as one" {
   pages: List<Text> = [headed_page, page_with_column_titles, page_with_only_entries]
-  with_filed(pages, ["day-book/0001"], () => { expect printed("day-book/0001") == paper(pages) })
+  with_filed([paper(pages)], ["day-book/0001"], () => {})
 }
 
 test "a report with its heading only on page 1 is incomplete if it loses a page" {
-  with_filed([headed_page, page_with_only_entries], ["day-book/0001-INCOMPLETE"], () => {
+  with_filed([paper([headed_page, page_with_only_entries])], ["day-book/0001-INCOMPLETE"], () => {
     expect text_of("day-book/0001-INCOMPLETE").lines()[1] == "*** Page 2 is missing."
   })
 }
 
 test "a page with a heading of its own stays out of the report before it" {
   pages: List<Text> = ["DAY BOOK   PAGE 1 / Pens 1.00", "VAT RETURN   PAGE 2 / Ink 2.00"]
-  with_filed(pages, ["day-book/0001", "vat-return/0001-INCOMPLETE"], () => {})
+  with_filed([paper(pages)], ["day-book/0001", "vat-return/0001-INCOMPLETE"], () => {})
 }
 
 test "a date with its month in letters stays in the text, and out of the folder's name" {
   dates = ["6 JAN 2027", "Thursday, January 7, 2027", "RUN DATE 08JAN27", "9th January 27"]
   pages = dates.map(date => "DAY BOOK   {date}   PAGE 1 OF 1")
   reports = ["day-book/0001", "day-book/0002", "day-book/0003", "day-book/0004"]
-  with_filed(pages, reports, () => {
+  with_filed([paper(pages)], reports, () => {
     for at, report in reports { expect text_of(report).contains(dates[at]) }
   })
 }
@@ -381,12 +350,12 @@ test "a report that prints over midnight is filed as one" {
     "DAY BOOK   31 DEC 2026   PAGE 1 / Pens 1.00",
     "DAY BOOK   1 JAN 2027   PAGE 2 / Ink 2.00",
   ]
-  with_filed(pages, ["day-book/0001"], () => {})
+  with_filed([paper(pages)], ["day-book/0001"], () => {})
 }
 
 test "a date stays out of the folder's name as Unix and fixed-width fields print it" {
   date = each("Wed Jan  6 14:35:33 2027", " 1/ 6/27", "2027-01-06T14:35:33", "DATE=06/01/27")
-  with_filed(["DAY BOOK   {date}   PAGE 1"], ["day-book/0001"], () => {})
+  with_filed([paper(["DAY BOOK   {date}   PAGE 1"])], ["day-book/0001"], () => {})
 }
 
 // Pages 1 to `count` but for `lost`, each with its number set right in `width` columns.
@@ -397,12 +366,12 @@ fn numbered_pages(label: Str, width: Int, count: Int, lost: Int = 0) -> List<Tex
 
 test "a report isn't torn where its page number fills its field" {
   pages = each(numbered_pages("PAGE", 3, 102), numbered_pages("PAGE NO.", 2, 11))
-  with_filed(pages, ["day-book/0001"], () => {})
+  with_filed([paper(pages)], ["day-book/0001"], () => {})
 }
 
 test "a page that's lost after that is missed" {
   pages = numbered_pages("PAGE", 3, 102, lost: 101)
-  with_filed(pages, ["day-book/0001-INCOMPLETE"], () => {
+  with_filed([paper(pages)], ["day-book/0001-INCOMPLETE"], () => {
     expect text_of("day-book/0001-INCOMPLETE").lines()[1..3] == ["*** Page 101 is missing.", ""]
   })
 }
@@ -410,37 +379,39 @@ test "a page that's lost after that is missed" {
 test "a count of pages is read where it touches its OF, and the number touches its PAGE" {
   pages = List.filled_by(11, at => "DAY BOOK   PAGE{"{at + 1}".pad_start(2)} OF11 / Pens   5.00")
   if each(true, false) {
-    with_filed(pages, ["day-book/0001"], () => {})
+    with_filed([paper(pages)], ["day-book/0001"], () => {})
   } else {
-    with_filed(pages[..10], ["day-book/0001-INCOMPLETE"], () => {
+    with_filed([paper(pages[..10])], ["day-book/0001-INCOMPLETE"], () => {
       expect text_of("day-book/0001-INCOMPLETE").lines()[1..3] == ["*** Page 11 is missing.", ""]
     })
   }
 }
 
 test "a month with no day stays in the folder's name" {
-  with_filed(["BUDGET MAY 2027   PAGE 1 OF 1"], ["budget-may-2027/0001"], () => {})
+  with_filed([paper(["BUDGET MAY 2027   PAGE 1 OF 1"])], ["budget-may-2027/0001"], () => {})
 }
 
 test "a page with too few lines for --heading-line is untitled" {
-  with_ledger([:stdout("{on}{paper(["DAY BOOK   PAGE 1 OF 1 / Pens   5.00"])}{off}")], () => {
-    expect run_command("--heading-line 3 ledger").stderr
-      == "deskprinter: filed reports/untitled/0001\n"
-  })
+  page = one_page_day_book(["Pens   5.00"])
+  with_filed([page], ["untitled/0001"], options: "--heading-line 3", () => {})
 }
 
 test "a report's number follows the highest in its folder, whatever else is there" {
-  with_ledger([:stdout("{on}{paper(["DAY BOOK   PAGE 1 OF 1 / Pens   5.00"])}{off}")], () => {
+  with_ledger([:stdout("{on}{one_page_day_book(["Pens   5.00"])}{off}")], () => {
     scenarios.write_file("reports/day-book/9999-INCOMPLETE/report.txt", "first")
     scenarios.write_file("reports/day-book/old/report.txt", "second")
-    expect run_command("ledger").stderr == filed_lines(["10000"])
-    expect files_in("reports/day-book/").filter(file => not file.0.starts_with("10000/"))
+    expect run_command("ledger").stderr == listing(["day-book/10000"])
+    expect contents_of("reports/day-book/").filter(file => not file.0.starts_with("10000/"))
       == [("9999-INCOMPLETE/report.txt", "first"), ("old/report.txt", "second")]
   })
 }
 
 test "a numbered end mark just under a footer is the last page" {
-  with_filed(["BOOK / Pens 1.00 / PAGE 1 / END OF REPORT  PAGE 2"], ["book/0001"], () => {})
+  with_filed(
+    [paper(["BOOK / Pens 1.00 / PAGE 1 / END OF REPORT  PAGE 2"])],
+    ["book/0001"],
+    () => {},
+  )
 }
 
 fn page_count(report: Str) -> Int { text_of(report).count(form_feed) }
@@ -450,17 +421,7 @@ test "a footer with words under it stays on its page" {
     "DAY BOOK   PAGE 1 / Pens 1.00 / ACME   PAGE 1 / Registered in England",
     "DAY BOOK   PAGE 2 / Ink 2.00 / ACME   PAGE 2 / Registered in England",
   ]
-  with_filed(pages, ["day-book/0001"], () => { expect page_count("day-book/0001") == 2 })
-}
-
-// Prints each part in a burst of its own, and expects one complete day book of `count` pages.
-fn expect_one_day_book(bursts: [Text], count: Int) {
-  steps = bursts.flat_map(burst => [ScriptStep.stdout("{on}{burst}{off}"), :sleep(1m)])
-  with_ledger(steps, () => {
-    expect run_command("ledger").stderr == "deskprinter: filed reports/day-book/0001\n"
-    expect printed("day-book/0001") == bursts.join("")
-    expect page_count("day-book/0001") == count
-  })
+  with_filed([paper(pages)], ["day-book/0001"], () => { expect page_count("day-book/0001") == 2 })
 }
 
 test "a printer's setting ends neither a page nor a line, even in a burst of its own" {
@@ -485,15 +446,14 @@ test "a printer's setting ends neither a page nor a line, even in a burst of its
     ),
   ]
   (bursts, count) = each(cases)
-  expect_one_day_book(if each(true, false) { bursts } else { [bursts.join("")] }, count)
+  sent = if each(true, false) { bursts } else { [bursts.join("")] }
+  with_filed(sent, ["day-book/0001"], pause: 1m, () => {
+    expect page_count("day-book/0001") == count
+  })
 }
 
 const first_page = "DAY BOOK   PAGE 1\r\nPens 1.00\r\n\u{c}"
 const last_page = "DAY BOOK   PAGE 2\r\nInk 2.00\r\nEND OF REPORT\r\n\u{c}"
-
-fn filed_lines(reports: [Str]) -> Text {
-  reports.map(report => "deskprinter: filed reports/day-book/{report}\n").join("")
-}
 
 test "a pause between two pages ends the report only if the printer is off" {
   is_on = each(true, false)
@@ -505,7 +465,11 @@ test "a pause between two pages ends the report only if the printer is off" {
   ]
   with_ledger(steps, () => {
     expect run_command("--wait 1s ledger").stderr
-      == if is_on { filed_lines(["0001"]) } else { filed_lines(["0001", "0002-INCOMPLETE"]) }
+      == if is_on {
+        listing(["day-book/0001"])
+      } else {
+        listing(["day-book/0001", "day-book/0002-INCOMPLETE"])
+      }
   })
 }
 
@@ -563,7 +527,11 @@ test "a report is ended just when the printer has been off, and the screen free,
     expect clerk.wait_for_exit(5m) == 0
     pause = delays.sum(((delay, seconds)) => if delay is :idle | :working { seconds } else { 0 })
     expect clerk.stderr()
-      == if pause <= 10 { filed_lines(["0001"]) } else { filed_lines(["0001", "0002-INCOMPLETE"]) }
+      == if pause <= 10 {
+        listing(["day-book/0001"])
+      } else {
+        listing(["day-book/0001", "day-book/0002-INCOMPLETE"])
+      }
   })
 }
 
@@ -578,23 +546,23 @@ const promises: List<Text> = [
 test "a promise in other words, or beside a date or its page's number, needs its page" {
   promise = each(promises)
   first = "{each("DAY BOOK   PAGE 1", "DAY BOOK")} / Pens 1.00 / {promise}"
-  with_filed([first], ["day-book/0001-INCOMPLETE"], () => {})
+  with_filed([paper([first])], ["day-book/0001-INCOMPLETE"], () => {})
 }
 
 test "such a promise is kept by the next page" {
   promise = each(promises)
   first = "DAY BOOK   PAGE 1 / Pens 1.00 / {promise}"
-  with_filed([first, "DAY BOOK   PAGE 2 / Ink 2.00"], ["day-book/0001"], () => {})
+  with_filed([paper([first, "DAY BOOK   PAGE 2 / Ink 2.00"])], ["day-book/0001"], () => {})
 }
 
 test "a page that's headed as continued keeps its number, and promises nothing" {
   pages: List<Text> = ["DAY BOOK   PAGE 1 / Pens 1.00", "CONTINUED   PAGE 2 / Ink 2.00"]
-  with_filed(pages, ["day-book/0001"], () => {})
+  with_filed([paper(pages)], ["day-book/0001"], () => {})
 }
 
-fn with_totals_filed(carried: Str, brought: Str, report: Str) {
-  first = "DAY BOOK   PAGE 1 / {carried}"
-  with_filed([first, "DAY BOOK   PAGE 2 / {brought} / END OF REPORT"], [report], () => {})
+// A day book of two pages, with only these lines for its totals.
+fn carrying(carried: Str, brought: Str) -> Text {
+  paper(["DAY BOOK   PAGE 1 / {carried}", "DAY BOOK   PAGE 2 / {brought} / END OF REPORT"])
 }
 
 test "totals that differ in a year or a side, or that have overflowed, mark the report" {
@@ -605,7 +573,7 @@ test "totals that differ in a year or a side, or that have overflowed, mark the 
     ("C/F  5.00  ********", "B/F  5.00  ********"),
     ("C/F  5.00  ########", "B/F  5.00  ########"),
   )
-  with_totals_filed(carried, brought, "day-book/0001-INCOMPLETE")
+  with_filed([carrying(carried, brought)], ["day-book/0001-INCOMPLETE"], () => {})
 }
 
 test "totals that only differ in how they're dated or set out are equal" {
@@ -617,7 +585,7 @@ test "totals that only differ in how they're dated or set out are equal" {
     ("Credit card c/f 5.00", "B/F 5.00"),
     ("***** C/F  5.00 *****", "B/F  *****5.00"),
   )
-  with_totals_filed(carried, brought, "day-book/0001")
+  with_filed([carrying(carried, brought)], ["day-book/0001"], () => {})
 }
 
 test "a trial balance's column titles label no total, and the totals under them are checked" {
@@ -632,12 +600,12 @@ test "a trial balance's column titles label no total, and the totals under them 
   )
   first = "TRIAL BALANCE   PAGE 1 OF 2 / {titles} / Cash   1.00   2.00   3.00 / {carried}"
   second = "TRIAL BALANCE   PAGE 2 OF 2 / {titles} / {brought} / Bank   1.00   2.00   3.00"
-  with_filed([first, second], ["trial-balance/0001{mark}"], () => {})
+  with_filed([paper([first, second])], ["trial-balance/0001{mark}"], () => {})
 }
 
 test "a sheet with only the end mark is filed with its report" {
   pages: List<Text> = ["DAY BOOK   PAGE 1 / Pens 1.00", "*** END OF REPORT ***"]
-  with_filed(pages, ["day-book/0001"], () => {
+  with_filed([paper(pages)], ["day-book/0001"], () => {
     expect text_of("day-book/0001").contains("*** END OF REPORT ***")
   })
 }
@@ -648,7 +616,7 @@ test "an end sheet isn't the page that was promised" {
     "DAY BOOK   PAGE 1 / Pens 1.00 / Continued",
     "DAY BOOK   PAGE 1 OF 2 / Pens 1.00",
   )
-  with_filed([first, "*** END OF REPORT ***"], ["day-book/0001-INCOMPLETE"], () => {})
+  with_filed([paper([first, "*** END OF REPORT ***"])], ["day-book/0001-INCOMPLETE"], () => {})
 }
 
 test "a Carried forward with no amount promises a page, which an end sheet isn't" {
@@ -657,7 +625,7 @@ test "a Carried forward with no amount promises a page, which an end sheet isn't
     "TAX   PAGE 2 / Carried forward / Due   2.00",
     "END OF REPORT",
   ]
-  with_filed(pages, ["tax/0001-INCOMPLETE"], () => {
+  with_filed([paper(pages)], ["tax/0001-INCOMPLETE"], () => {
     expect text_of("tax/0001-INCOMPLETE").lines()[1..3]
       == ["*** Page 2 carries a total forward, but no page follows it.", ""]
   })
@@ -665,50 +633,40 @@ test "a Carried forward with no amount promises a page, which an end sheet isn't
 
 test "an end sheet with no report open is filed alone" {
   pages: List<Text> = ["DAY BOOK   PAGE 1 OF 1 / Pens 1.00", "*** END OF REPORT ***"]
-  with_filed(pages, ["day-book/0001", "end-of-report/0001-UNCHECKED"], () => {})
+  with_filed([paper(pages)], ["day-book/0001", "end-of-report/0001-UNCHECKED"], () => {})
 }
 
-// Prints the reports with no form feeds, and expects each in its folder. " / " parts their lines.
-fn expect_parted(reports: [(Str, Str)]) {
-  texts = reports.map(((lines, _)) => "{lines.replace(" / ", "\r\n")}\r\n")
-  with_ledger([:stdout("{on}{texts.join("")}{off}")], () => {
-    expect run_command("ledger").stderr
-      == reports.map(((_, folder)) => "deskprinter: filed reports/{folder}\n").join("")
-    for at, (_, folder) in reports { expect printed(folder) == texts[at] }
+// Lines that " / " parts, with no form feed after them.
+fn unfed(page: Str) -> Text { paper([page]).trim_suffix(form_feed) }
+
+test "each statement keeps its own entries, though it has an amount above its page number" {
+  ann = unfed("STATEMENT / Ann   Credit limit 500.00 / PAGE 1 OF 1 / Pens   5.00 / END OF REPORT")
+  bob = unfed("STATEMENT / Bob   Credit limit 900.00 / PAGE 1 OF 1 / Ink   2.00 / END OF REPORT")
+  with_filed([ann + bob], ["statement/0001", "statement/0002"], () => {
+    expect printed("statement/0001") == ann and printed("statement/0002") == bob
   })
 }
 
-test "each statement keeps its own entries, though it has an amount above its page number" {
-  expect_parted([
-    (
-      "STATEMENT / Ann   Credit limit 500.00 / PAGE 1 OF 1 / Pens   5.00 / END OF REPORT",
-      "statement/0001",
-    ),
-    (
-      "STATEMENT / Bob   Credit limit 900.00 / PAGE 1 OF 1 / Ink   2.00 / END OF REPORT",
-      "statement/0002",
-    ),
-  ])
-}
-
 test "an end mark parts a report with no page numbers from another" {
-  stock = ("STOCK LIST / Pens   5.00 / END OF REPORT", "stock-list/0001-UNCHECKED")
-  book = ("DAY BOOK   PAGE 1 / Ink   2.00 / END OF REPORT", "day-book/0001")
-  expect_parted(each([stock, book], [book, stock]))
+  stock = (unfed("STOCK LIST / Pens   5.00 / END OF REPORT"), "stock-list/0001-UNCHECKED")
+  book = (unfed("DAY BOOK   PAGE 1 / Ink   2.00 / END OF REPORT"), "day-book/0001")
+  ((first, first_folder), (second, second_folder)) = each((stock, book), (book, stock))
+  with_filed([first + second], [first_folder, second_folder], () => {
+    expect printed(first_folder) == first and printed(second_folder) == second
+  })
 }
 
-test "a closing remark, or the page's own footer, stays with the end mark" {
-  if each(true, false) {
-    page = "DAY BOOK   PAGE 1 OF 1 / Pens   5.00 / END OF REPORT / 2 records printed"
-    with_filed([page], ["day-book/0001"], () => {
-      expect printed("day-book/0001") == paper([page])
-    })
-  } else {
-    expect_parted([
-      ("DAY BOOK / Pens   5.00 / END OF REPORT / PAGE 1 OF 1", "day-book/0001"),
-      ("STOCK LIST / Ink   2.00 / END OF REPORT / PAGE 1 OF 1", "stock-list/0001"),
-    ])
-  }
+test "a closing remark stays with the end mark" {
+  page = "DAY BOOK   PAGE 1 OF 1 / Pens   5.00 / END OF REPORT / 2 records printed"
+  with_filed([paper([page])], ["day-book/0001"], () => {})
+}
+
+test "a page's own footer stays with the end mark above it" {
+  book = unfed("DAY BOOK / Pens   5.00 / END OF REPORT / PAGE 1 OF 1")
+  stock = unfed("STOCK LIST / Ink   2.00 / END OF REPORT / PAGE 1 OF 1")
+  with_filed([book + stock], ["day-book/0001", "stock-list/0001"], () => {
+    expect printed("day-book/0001") == book and printed("stock-list/0001") == stock
+  })
 }
 
 test "a layout's heading names the folder, in a session and in recovery" {
@@ -717,7 +675,7 @@ test "a layout's heading names the folder, in a session and in recovery" {
     scenarios.write_file("layouts", "report CASH BOOK")
     scenarios.write_file("reports/.spool/1/unfiled.prn", report)
     expect run_command("--layouts layouts ledger").exit_code == 0
-    expect archived()
+    expect paths_ending(".prn")
       == ["reports/cash-book/0001/printed.prn", "reports/cash-book/0002/printed.prn"]
   })
 }
@@ -739,26 +697,11 @@ test "nothing is run without the layouts that were asked for" {
   })
 }
 
-// Prints the bursts 3 seconds apart, under the cash book's layout, and expects just these reports.
-fn with_cash_filed(bursts: [Text], reports: [Str], scene: fn()) {
-  with_ledger(bursts.flat_map(burst => [ScriptStep.stdout("{on}{burst}{off}"), :sleep(3s)]), () => {
-    scenarios.write_file("layouts", cash_layout)
-    expect run_command("--layouts layouts --wait 1s ledger").exit_code == 0
-    expect archived() == reports.map(report => "reports/{report}/printed.prn")
-    scene()
-  })
-}
-
-fn spreadsheets() -> List<Text> {
-  files = scenarios.main_host().edit_disk(disk => disk.files.keys())
-  files.filter(path => path.ends_with(".csv")).sorted()
-}
-
 // Expects one cash book with this mark, whose spreadsheet has these rows under its first.
 fn expect_cash_book(bursts: [Text], mark: Str, rows: [Str]) {
-  with_cash_filed(bursts, ["cash-book/0001{mark}"], () => {
+  with_filed(bursts, ["cash-book/0001{mark}"], cash_layout, pause: 1m, () => {
     path = "reports/cash-book/0001{mark}/entries{mark}.csv"
-    expect spreadsheets() == [path]
+    expect paths_ending(".csv") == [path]
     expect read_file(path)
       == "Page,Date,Details,Debit,Credit\n{rows.map(row => "{row}\n").join("")}"
   })
@@ -777,10 +720,7 @@ test "a cash book that adds up is filed with its entries, in bold or not" {
 }
 
 test "without its layout, a cash book is filed under its first line, with no spreadsheet" {
-  with_ledger([:stdout("{on}{cash_book()}{off}")], () => {
-    expect run_command("ledger").stderr == "deskprinter: filed reports/acme-ltd/0001\n"
-    expect spreadsheets() == []
-  })
+  with_filed([cash_book()], ["acme-ltd/0001"], () => { expect paths_ending(".csv") == [] })
 }
 
 test "a cash book that doesn't add up is incomplete, and so is its spreadsheet" {
@@ -795,13 +735,19 @@ test "a cash book that doesn't add up is incomplete, and so is its spreadsheet" 
 }
 
 test "a sum that differs is given at the top of both documents" {
-  with_cash_filed([cash_book(smith.replace("50", "51"))], ["cash-book/0001-INCOMPLETE"], () => {
-    fault = "On page 1, Debit adds up to 1,300.51, but its total is 1,300.50."
-    expect text_of("cash-book/0001-INCOMPLETE").lines()[1..3] == ["*** {fault}", ""]
-    expect read_file("reports/cash-book/0001-INCOMPLETE/report.html")
-        ?.contains("</strong><p>{fault}</p></header>")
-      == true
-  })
+  with_filed(
+    [cash_book(smith.replace("50", "51"))],
+    ["cash-book/0001-INCOMPLETE"],
+    cash_layout,
+    pause: 1m,
+    () => {
+      fault = "On page 1, Debit adds up to 1,300.51, but its total is 1,300.50."
+      expect text_of("cash-book/0001-INCOMPLETE").lines()[1..3] == ["*** {fault}", ""]
+      expect read_file("reports/cash-book/0001-INCOMPLETE/report.html")
+          ?.contains("</strong><p>{fault}</p></header>")
+        == true
+    },
+  )
 }
 
 test "a total that's brought forward in another column marks the cash book" {
@@ -846,9 +792,9 @@ test "a cash book with no page numbers is unchecked, and another report has no s
     "Cash Book   06/01/27 / |Pens|5.00| / |Total|5.00| / END OF REPORT",
     "DAY BOOK   PAGE 1 / |Pens|5.00| / |Total|6.00|",
   ])
-  with_cash_filed([pages], ["cash-book/0001-UNCHECKED", "day-book/0001"], () => {
+  with_filed([pages], ["cash-book/0001-UNCHECKED", "day-book/0001"], cash_layout, pause: 1m, () => {
     path = "reports/cash-book/0001-UNCHECKED/entries-UNCHECKED.csv"
-    expect spreadsheets() == [path]
+    expect paths_ending(".csv") == [path]
     expect read_file(path) == "Page,Date,Details,Debit,Credit\n1,,Pens,5.00,\n"
   })
 }
@@ -862,23 +808,13 @@ test "a spool is added up once the layouts can be read, and is left alone until 
       stderr: "deskprinter: can't read the layouts in layouts: line 5: this column overlaps Debit\n",
     }
 
-    expect Exec.calls.is_empty() and archived() == ["reports/.spool/1/unfiled.prn"]
+    expect Exec.calls.is_empty() and paths_ending(".prn") == ["reports/.spool/1/unfiled.prn"]
     expect read_file("reports/.spool/1/unfiled.prn") == cash_book("")
 
     scenarios.write_file("layouts", cash_layout)
     expect run_command("--layouts layouts ledger").stderr
       == "deskprinter: filed reports/cash-book/0001-INCOMPLETE\n"
-    expect spreadsheets() == ["reports/cash-book/0001-INCOMPLETE/entries-INCOMPLETE.csv"]
-  })
-}
-
-// Prints one page of these lines under the day book's layout, and expects just this report.
-fn with_day_book_filed(lines: [Text], report: Str, scene: fn()) {
-  page = paper(["DAY BOOK   PAGE 1 OF 1 / {lines.join(" / ")}"])
-  with_ledger([:stdout("{on}{page}{off}")], () => {
-    scenarios.write_file("layouts", day_layout)
-    expect run_command("--layouts layouts ledger").stderr == "deskprinter: filed reports/{report}\n"
-    scene()
+    expect paths_ending(".csv") == ["reports/cash-book/0001-INCOMPLETE/entries-INCOMPLETE.csv"]
   })
 }
 
@@ -887,62 +823,58 @@ test "a day book whose figures have an unknown mark is incomplete, and its top n
   (entry, total) = (form.replace("#", "5.00"), form.replace("#", "7.00"))
   plain: List<Text> = each([], [day_line("Pens", "5.00"), day_line("Total", "5.00")])
   lines = plain + [day_line("Refund", entry), day_line("Total", total)]
-  with_day_book_filed(lines, "day-book/0001-INCOMPLETE", () => {
+  with_filed([one_page_day_book(lines)], ["day-book/0001-INCOMPLETE"], day_layout, () => {
     expect text_of("day-book/0001-INCOMPLETE").lines()[1]
       == "*** On page 1, \"{entry}\" under Amount can't be read as one amount."
   })
 }
 
+fn expect_only_pens() {
+  expect read_file("reports/day-book/0001/entries.csv") == "Page,Details,Amount\n1,Pens,5.00\n"
+}
+
 test "a percentage in a sum column isn't an entry" {
   lines = [day_line("Details", "VAT 17.50%"), day_line("Pens", "5.00"), day_line("Total", "5.00")]
-  with_day_book_filed(lines, "day-book/0001", () => {
-    expect read_file("reports/day-book/0001/entries.csv") == "Page,Details,Amount\n1,Pens,5.00\n"
-  })
+  with_filed([one_page_day_book(lines)], ["day-book/0001"], day_layout, () => expect_only_pens())
 }
 
 test "a reference in a sum column below the heading marks the report, unless it's skipped" {
   lines = [day_line("Ledger", "V2.10"), day_line("Pens", "5.00"), day_line("Total", "5.00")]
+  page = one_page_day_book(lines)
   if each(true, false) {
-    with_day_book_filed(lines, "day-book/0001-INCOMPLETE", () => {})
+    with_filed([page], ["day-book/0001-INCOMPLETE"], day_layout, () => {})
   } else {
-    page = paper(["DAY BOOK   PAGE 1 OF 1 / {lines.join(" / ")}"])
-    with_ledger([:stdout("{on}{page}{off}")], () => {
-      scenarios.write_file("layouts", "{day_layout}skip Ledger")
-      expect run_command("--layouts layouts ledger").stderr == filed_lines(["0001"])
-      expect read_file("reports/day-book/0001/entries.csv") == "Page,Details,Amount\n1,Pens,5.00\n"
-    })
+    with_filed([page], ["day-book/0001"], "{day_layout}skip Ledger", () => expect_only_pens())
   }
 }
 
 test "a total under an end mark is added up with its report, and not with the next" {
-  book = "DAY BOOK   PAGE 1 OF 1\n{day_line("Pens", "5.00")}\nEND OF REPORT\n{day_line("Total", "5.00")}\n"
-  stock = "STOCK LIST   PAGE 1 OF 1\n{day_line("Ink", "2.00")}\nEND OF REPORT\n"
-  with_ledger([:stdout("{on}{book}{stock}{off}")], () => {
-    scenarios.write_file("layouts", day_layout)
-    expect run_command("--layouts layouts ledger").exit_code == 0
-    expect archived()
-      == ["reports/day-book/0001/printed.prn", "reports/stock-list/0001/printed.prn"]
+  lines = [day_line("Pens", "5.00"), "END OF REPORT", day_line("Total", "5.00")]
+  book = one_page_day_book(lines).trim_suffix(form_feed)
+  stock = "STOCK LIST   PAGE 1 OF 1\r\n{day_line("Ink", "2.00")}\r\nEND OF REPORT\r\n"
+  with_filed(["{book}{stock}"], ["day-book/0001", "stock-list/0001"], day_layout, () => {
     expect printed("day-book/0001") == book and printed("stock-list/0001") == stock
-    expect read_file("reports/day-book/0001/entries.csv") == "Page,Details,Amount\n1,Pens,5.00\n"
+    expect_only_pens()
   })
 }
 
 test "figures that a move of the print head parts are apart in both documents" {
   page = paper(["STOCK LIST   PAGE 1 OF 1 / Pens   10\u{1b}[8C5.00"])
-  with_ledger([:stdout("{on}{page}{off}")], () => {
-    expect run_command("ledger").stderr == "deskprinter: filed reports/stock-list/0001\n"
+  with_filed([page], ["stock-list/0001"], () => {
     line = "\nPens   10{" ".repeat(8)}5.00\n"
     expect text_of("stock-list/0001").contains(line)
     expect read_file("reports/stock-list/0001/report.html")?.contains(line) == true
-    expect printed("stock-list/0001") == page
   })
 }
 
 test "a move puts a figure in its column" {
   pens = "Pens\u{1b}{each("[31G", "&a30C", "[26C")}5.00"
-  with_day_book_filed([pens, day_line("Total", "5.00")], "day-book/0001", () => {
-    expect read_file("reports/day-book/0001/entries.csv") == "Page,Details,Amount\n1,Pens,5.00\n"
-  })
+  with_filed(
+    [one_page_day_book([pens, day_line("Total", "5.00")])],
+    ["day-book/0001"],
+    day_layout,
+    () => expect_only_pens(),
+  )
 }
 
 const page_1_of_2 = paper(["DAY BOOK   PAGE 1 OF 2 / Pens   5.00"])
@@ -979,7 +911,7 @@ test "an incomplete report gives an alert while the ledger sits, if that was ask
   with_menu(page_2_of_2, () => {
     clerk = start_command(command)
     expect_alerts(clerk, numbers)
-    expect clerk.stderr() == filed_lines(["0001-INCOMPLETE"])
+    expect clerk.stderr() == listing(["day-book/0001-INCOMPLETE"])
     expect printed("day-book/0001-INCOMPLETE") == page_2_of_2
   })
 }
@@ -987,14 +919,14 @@ test "an incomplete report gives an alert while the ledger sits, if that was ask
 test "complete and unchecked reports give no alert" {
   with_menu(page_1_of_2 + page_2_of_2 + paper(["STOCK LIST / Pens   5.00 / END OF REPORT"]), () => {
     expect_alerts(start_command("--alert ledger"), [])
-    expect archived()
+    expect paths_ending(".prn")
       == ["reports/day-book/0001/printed.prn", "reports/stock-list/0001-UNCHECKED/printed.prn"]
   })
 }
 
 test "a report that doesn't add up gives an alert" {
   lines = [day_line("Pens", "5.00"), day_line("Total", "7.00")]
-  with_menu(paper(["DAY BOOK   PAGE 1 OF 1 / {lines.join(" / ")}"]), () => {
+  with_menu(one_page_day_book(lines), () => {
     scenarios.write_file("layouts", day_layout)
     expect_alerts(start_command("--layouts layouts --alert ledger"), [1])
   })
@@ -1020,7 +952,7 @@ test "a report that waits for a page until the ledger ends gives no alert" {
   with_menu(page_1_of_2, () => {
     clerk = start_command("--alert --wait 1s ledger")
     expect_alerts(clerk, [])
-    expect clerk.stderr() == filed_lines(["0001-INCOMPLETE"])
+    expect clerk.stderr() == listing(["day-book/0001-INCOMPLETE"])
   })
 }
 
@@ -1028,7 +960,7 @@ test "a recovered report gives no alert" {
   with_menu(page_2_of_2, () => {
     scenarios.write_file("reports/.spool/1/unfiled.prn", page_2_of_2)
     clerk = start_command("--alert ledger")
-    expect becomes_true(1s, () => clerk.stderr() == filed_lines(["0001-INCOMPLETE"]))
+    expect becomes_true(1s, () => clerk.stderr() == listing(["day-book/0001-INCOMPLETE"]))
     expect_alerts(clerk, [2])
   })
 }
@@ -1124,7 +1056,7 @@ test "an alert that can't be written doesn't end the session" {
     scenarios.wait(1s)
     clerk.close_output()
     expect clerk.wait_for_exit(2m) == 0
-    expect clerk.stderr() == filed_lines(["0001-INCOMPLETE", "0002"])
+    expect clerk.stderr() == listing(["day-book/0001-INCOMPLETE", "day-book/0002"])
   })
 }
 
@@ -1164,7 +1096,8 @@ test "a slow alert doesn't hold up a pause, and is finished before the ledger's 
   scenarios.run(main_on_crawling_screen, autostart: false, () => {
     Exec.register("ledger", Script { steps })
     result = run_command("--alert --wait 1s ledger")
-    expect result.stderr == filed_lines(["0001-INCOMPLETE", "0002", "0003-INCOMPLETE"])
+    expect result.stderr
+      == listing(["day-book/0001-INCOMPLETE", "day-book/0002", "day-book/0003-INCOMPLETE"])
     expect result.stdout
       == "{alerts_for([1])}Menu{alert_for("day-book/0003-INCOMPLETE")}{restore_title}"
   })
@@ -1216,7 +1149,7 @@ test "clerks who share a folder are each alerted to their own reports" {
       expect alerted(result.stdout) == [first, last]
     }
 
-    expect archived().size == 9
+    expect paths_ending(".prn").size == 9
   })
 }
 
@@ -1258,11 +1191,6 @@ fn steps_of(activity: Activity) -> List<ScriptStep> {
   }
 }
 
-fn files_in(folder: Str) -> List<(Text, Text?)> {
-  paths = scenarios.main_host().edit_disk(disk => disk.files.keys()).sorted()
-  paths.filter_map(path => (copy try path.strip_prefix(folder), read_file(path)))
-}
-
 test "alerts are all that --alert changes, and each incomplete report gets one" (
   activities: Activities,
 ) {
@@ -1276,7 +1204,7 @@ test "alerts are all that --alert changes, and each incomplete report gets one" 
     result = run_command("--alert ledger")
     expect result.exit_code == 0 and plain.exit_code == 0
     expect result.stderr == plain.stderr.replace("plain/", "reports/")
-    expect files_in("reports/") == files_in("plain/")
+    expect contents_of("reports/") == contents_of("plain/")
 
     reports = alerted(result.stdout)
     expect reports + ["last/0001-INCOMPLETE"]

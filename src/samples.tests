@@ -63,3 +63,8 @@ pub const day_layout = "report DAY BOOK\ntext Details 1-20\nsum Amount 21-34\nto
 pub fn day_line(words: Str, cell: Str) -> Text {
   "{words}{" ".repeat(34 - words.char_count() - cell.char_count())}{cell}"
 }
+
+// A day book that has these lines under its heading.
+pub fn one_page_day_book(lines: [Text]) -> Text {
+  paper(["DAY BOOK   PAGE 1 OF 1 / {lines.join(" / ")}"])
+}
