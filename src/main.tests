@@ -1,6 +1,6 @@
 // These tests run the real main on a simulated machine, with a scripted ledger.
-import exec { Script, ScriptStep }
-import server/scenarios { CommandResult, becomes_true, read_file, run_command, start_command }
+import exec { ScriptStep }
+import server/scenarios { CommandResult, read_file, run_command, start_command }
 import ./samples {
   cash_book, cash_header_1, cash_header_2, cash_layout, day_book, day_layout, day_line, form_feed,
   in_columns, one_page_day_book, paper, smith,
@@ -85,17 +85,6 @@ test "all of a session's output is on the screen or in a report, once and in ord
   })
 }
 
-test "a report with no marked end is filed after a pause, while the clerk works" {
-  report = "Acme\nTAX  Page 1\n{form_feed}"
-  with_ledger([:stdout("{on}{report}{off}"), :read_until("quit")], () => {
-    clerk = start_command("--wait 10s --heading-line 2 ledger", has_terminal: true)
-    expect not becomes_true(9s, () => printed("tax/0001") is not none)
-    expect becomes_true(2s, () => printed("tax/0001") == report)
-    clerk.type_text("quit")
-    expect clerk.wait_for_exit(10s) == 0
-  })
-}
-
 test "a ledger that fails, or leaves the printer on, has cut its report off" {
   (last, code) = each((off, 3), ("", 0))
   with_ledger([:stdout("{on}TAX  Page 1\n{last}")], code, () => {
@@ -159,124 +148,6 @@ test "a wrong command line" {
   })
 }
 
-// Starts a session that has printed the day book's first page, and prints the rest after a key.
-fn with_report_under_way(scene: fn(scenarios.HostProcess)) {
-  steps: List<ScriptStep> = [
-    :stdout("{on}{day_book([1])}{off}"),
-    :read_until("y"),
-    :stdout("{on}{day_book([2, 3])}{off}"),
-  ]
-  with_ledger(steps, () => {
-    Exec.register("idle", Script {})
-    clerk = start_command("ledger")
-    scenarios.wait(1s)
-    scene(clerk)
-  })
-}
-
-test "the next session files what a dead one had caught" {
-  with_report_under_way(clerk => {
-    if each(true, false) { clerk.signal(:kill) } else { scenarios.main_host().power_loss() }
-    scenarios.wait(1s)
-    expect run_command("idle").stderr == "deskprinter: filed reports/day-book/0001-INCOMPLETE\n"
-    expect printed("day-book/0001-INCOMPLETE") == day_book([1])
-    expect run_command("idle") == CommandResult {}
-  })
-}
-
-test "a spool that can't be recovered is named and left, and the others are filed by their heading" {
-  (broken, sound) = each((1, 2), (2, 1))
-  report = paper(["ACME LTD / DAY BOOK   PAGE 1 / Pens 1.00 / END OF REPORT"])
-  with_ledger([:stdout("Menu")], () => {
-    scenarios.write_file("reports/.spool/{broken}/unfiled.prn/inside", "kept")
-    scenarios.write_file("reports/.spool/{sound}/unfiled.prn", report)
-    result = run_command("--heading-line 2 ledger")
-    expect result.exit_code == 0 and result.stdout == "Menu"
-    expect result.stderr.lines().sorted() == [
-      "deskprinter: can't recover what an earlier session printed: reports/.spool/{broken}/unfiled.prn: it's a folder",
-      "deskprinter: filed reports/day-book/0001",
-    ]
-
-    expect paths_ending(".prn") == ["reports/day-book/0001/printed.prn"]
-    expect printed("day-book/0001") == report
-    expect read_file("reports/.spool/{broken}/unfiled.prn/inside") == "kept"
-  })
-}
-
-test "a session leaves a live one's spool alone" {
-  with_report_under_way(clerk => {
-    expect run_command("idle") == CommandResult {}
-    clerk.type_text("y")
-    expect clerk.wait_for_exit(1m) == 0
-    expect paths_ending(".prn") == ["reports/day-book/0001/printed.prn"]
-  })
-}
-
-test "a report that can't be filed is kept for the next session" {
-  with_report_under_way(clerk => {
-    scenarios.write_file("reports/day-book", "in the way")
-    clerk.type_text("y")
-    expect clerk.wait_for_exit(1m) == 125
-    expect clerk.stderr().contains("kept for the next session")
-    scenarios.remove_file("reports/day-book")
-    expect run_command("idle").exit_code == 0
-    expect printed("day-book/0001") == day_book()
-  })
-}
-
-test "a report that can't be saved at all goes to the screen" {
-  with_report_under_way(clerk => {
-    scenarios.set_disk_fault(:full)
-    clerk.type_text("y")
-    expect clerk.wait_for_exit(1m) == 125
-    expect clerk.stdout() == day_book().replace("\r", "")
-  })
-}
-
-test "filing is tried again once the disk has room" {
-  output = "{on}{day_book()}{each(off, "")}"
-  with_ledger([:sleep(2s), :stdout(output), :read_until("quit")], () => {
-    clerk = start_command("ledger")
-    scenarios.wait(1s)
-    scenarios.set_disk_fault(:full)
-    scenarios.wait(1m)
-    scenarios.set_disk_fault(:ok)
-    expect becomes_true(1m, () => printed("day-book/0001") == day_book())
-    clerk.type_text("quit")
-    expect clerk.wait_for_exit(1m) == 0
-  })
-}
-
-test "whatever fails, the original stays, and what was caught is filed" {
-  with_report_under_way(clerk => {
-    Exec.register("original", Script { steps: [:stdout("{on}DAY BOOK  Page 1{off}")] })
-    expect run_command("original").exit_code == 0
-    simulate(() => {
-      clerk.type_text("y")
-      _ = clerk.wait_for_exit(5m)
-    })
-
-    expect run_command("idle").exit_code == 0
-    expect printed("day-book/0001") == "DAY BOOK  Page 1"
-    reprints = paths_ending(".prn").filter(path => not path.contains("/0001/"))
-    expect not reprints.is_empty()
-    for path in reprints {
-      text = read_file(path) else panic("it was listed")
-      expect text.starts_with(day_book([1]))
-      expect text == day_book() or path.contains("INCOMPLETE")
-    }
-  })
-}
-
-test "two clerks who print the same report at once get a copy each" {
-  with_ledger([:stdout("{on}{day_book()}{off}")], () => {
-    results = tasks.map_index(2, _ => run_command("ledger"))
-    expect results.all(result => result.exit_code == 0)
-    expect paths_ending(".prn")
-      == ["reports/day-book/0001/printed.prn", "reports/day-book/0002/printed.prn"]
-  })
-}
-
 test "the folder's name and both documents give the same verdict" {
   cases: List<(Text, Text, Text)> = [
     (day_book(), "0001", "Complete"),
@@ -308,12 +179,6 @@ test "a report that stops at a promise of more is incomplete" {
         == "*** Page 1 promises another page, but no page follows it."
     },
   )
-}
-
-test "a promised page is waited for" {
-  first = paper(["DAY BOOK   PAGE 1 / Pens 1.00 / *** CONTINUED ***"])
-  second = paper(["DAY BOOK   PAGE 2 / (continued) / Ink 2.00"])
-  with_filed([first, second], ["day-book/0001"], options: "--wait 1s", pause: 3s, () => {})
 }
 
 const headed_page = "DAY BOOK   PAGE 1 / Details  Amount / Pens 1.00"
@@ -449,89 +314,6 @@ test "a printer's setting ends neither a page nor a line, even in a burst of its
   sent = if each(true, false) { bursts } else { [bursts.join("")] }
   with_filed(sent, ["day-book/0001"], pause: 1m, () => {
     expect page_count("day-book/0001") == count
-  })
-}
-
-const first_page = "DAY BOOK   PAGE 1\r\nPens 1.00\r\n\u{c}"
-const last_page = "DAY BOOK   PAGE 2\r\nInk 2.00\r\nEND OF REPORT\r\n\u{c}"
-
-test "a pause between two pages ends the report only if the printer is off" {
-  is_on = each(true, false)
-  (before, after) = if is_on { ("", "") } else { (off, on) }
-  steps: List<ScriptStep> = [
-    :stdout("{on}{first_page}{before}"),
-    :sleep(3s),
-    :stdout("{after}{last_page}{off}"),
-  ]
-  with_ledger(steps, () => {
-    expect run_command("--wait 1s ledger").stderr
-      == if is_on {
-        listing(["day-book/0001"])
-      } else {
-        listing(["day-book/0001", "day-book/0002-INCOMPLETE"])
-      }
-  })
-}
-
-// It takes a second over each #.
-type SlowScreen {}
-
-SlowScreen is system.Stdout {
-  fn write(self, data: [u8]) { Stdout.write(data) }
-
-  fn flush(self) -> Stdout.flush { Stdout.flush() }
-
-  fn write_unbuffered(self, data: [u8], more_ms: Int) -> Stdout.write_unbuffered {
-    _ = tasks.sleep(1s * data.count(byte => byte == '#'))
-    Stdout.write_unbuffered(data, more_ms)
-  }
-}
-
-fn main_on_slow_screen() -> u8 {
-  with Stdout = SlowScreen {} { main() }
-}
-
-// How the time between two pages is spent.
-type Delay = idle | working | printer_on | stalled | stopped_by_key
-type Seconds = Int where 1 <= it <= 12
-type Delays = List<(Delay, Seconds)> where it.size <= 8
-
-test "a report is ended just when the printer has been off, and the screen free, for the wait" (
-  delays: Delays,
-) {
-  set_time_limit(120s)
-  var steps: List<ScriptStep> = [:read_until("go"), :stdout("{on}{first_page}{off}")]
-  for (delay, seconds) in delays {
-    // A scripted ledger is never held up, so it sleeps for as long as a real one would be.
-    sleep = ScriptStep.sleep(1s * seconds)
-    match delay {
-      :idle | :stopped_by_key => steps.push(sleep)
-      :working => for _ in 0..seconds { steps.extend([:stdout("Menu"), :sleep(1s)]) }
-      :printer_on => steps.extend([:stdout(on), sleep, :stdout(off)])
-      :stalled => steps.extend([:stdout("#".repeat(seconds)), sleep])
-    }
-  }
-
-  steps.push(:stdout("{on}{last_page}{off}"))
-  scenarios.run(main_on_slow_screen, autostart: false, () => {
-    Exec.register("ledger", Script { steps })
-    clerk = start_command("--wait 10500ms ledger")
-    scenarios.wait(1s)
-    clerk.type_text("go")
-    for (delay, seconds) in delays {
-      if delay is :stopped_by_key { clerk.type_text("\u{13}") }
-      scenarios.wait(1s * seconds)
-      if delay is :stopped_by_key { clerk.type_text("\u{11}") }
-    }
-
-    expect clerk.wait_for_exit(5m) == 0
-    pause = delays.sum(((delay, seconds)) => if delay is :idle | :working { seconds } else { 0 })
-    expect clerk.stderr()
-      == if pause <= 10 {
-        listing(["day-book/0001"])
-      } else {
-        listing(["day-book/0001", "day-book/0002-INCOMPLETE"])
-      }
   })
 }
 
@@ -875,345 +657,4 @@ test "a move puts a figure in its column" {
     day_layout,
     () => expect_only_pens(),
   )
-}
-
-const page_1_of_2 = paper(["DAY BOOK   PAGE 1 OF 2 / Pens   5.00"])
-const page_2_of_2 = paper(["DAY BOOK   PAGE 2 OF 2 / Ink   2.00"])
-
-const save_title = "\u{1b}[22;2t"
-const restore_title = "\u{1b}[23;2t"
-
-fn alert_for(report: Str) -> Text { "\u{7}\u{1b}]2;Reprint {report}\u{7}" }
-
-// What the screen gets for these reports of the day book, if they're the session's first alerts.
-fn alerts_for(numbers: [Int]) -> Text {
-  alerts = numbers.map(number => alert_for("day-book/{number.zero_pad(4)}-INCOMPLETE"))
-  if alerts.is_empty() { "" } else { save_title + alerts.join("") }
-}
-
-// A ledger that shows its menu, prints `pages`, and sits for 3 seconds.
-fn with_menu(pages: Str, scene: fn()) {
-  with_ledger([:stdout("Menu{on}{pages}{off}"), :sleep(3s)], () => scene())
-}
-
-// Expects just these alerts while the ledger sits, and none later.
-fn expect_alerts(clerk: scenarios.HostProcess, numbers: [Int], exit_code: Int = 0) {
-  scenarios.wait(1s)
-  expect clerk.stdout() == "Menu{alerts_for(numbers)}"
-  expect clerk.wait_for_exit(1m) == exit_code
-  expect clerk.stdout()
-    == if numbers.is_empty() { "Menu" } else { "Menu{alerts_for(numbers)}{restore_title}" }
-}
-
-test "an incomplete report gives an alert while the ledger sits, if that was asked for" {
-  cases: List<(Str, List<Int>)> = [("--alert ledger", [1]), ("ledger", [])]
-  (command, numbers) = each(cases)
-  with_menu(page_2_of_2, () => {
-    clerk = start_command(command)
-    expect_alerts(clerk, numbers)
-    expect clerk.stderr() == listing(["day-book/0001-INCOMPLETE"])
-    expect printed("day-book/0001-INCOMPLETE") == page_2_of_2
-  })
-}
-
-test "complete and unchecked reports give no alert" {
-  with_menu(page_1_of_2 + page_2_of_2 + paper(["STOCK LIST / Pens   5.00 / END OF REPORT"]), () => {
-    expect_alerts(start_command("--alert ledger"), [])
-    expect paths_ending(".prn")
-      == ["reports/day-book/0001/printed.prn", "reports/stock-list/0001-UNCHECKED/printed.prn"]
-  })
-}
-
-test "a report that doesn't add up gives an alert" {
-  lines = [day_line("Pens", "5.00"), day_line("Total", "7.00")]
-  with_menu(one_page_day_book(lines), () => {
-    scenarios.write_file("layouts", day_layout)
-    expect_alerts(start_command("--layouts layouts --alert ledger"), [1])
-  })
-}
-
-test "alerts come in the order of filing" {
-  with_menu(
-    page_2_of_2 + page_1_of_2 + page_2_of_2 + page_2_of_2,
-    () => expect_alerts(start_command("--alert ledger"), [1, 3]),
-  )
-}
-
-test "a report that a pause ends gives its alert after the pause" {
-  with_menu(paper(["DAY BOOK   PAGE 2 / Ink   2.00"]), () => {
-    clerk = start_command("--alert --wait 1s ledger")
-    scenarios.wait(900ms)
-    expect clerk.stdout() == "Menu"
-    expect_alerts(clerk, [1])
-  })
-}
-
-test "a report that waits for a page until the ledger ends gives no alert" {
-  with_menu(page_1_of_2, () => {
-    clerk = start_command("--alert --wait 1s ledger")
-    expect_alerts(clerk, [])
-    expect clerk.stderr() == listing(["day-book/0001-INCOMPLETE"])
-  })
-}
-
-test "a recovered report gives no alert" {
-  with_menu(page_2_of_2, () => {
-    scenarios.write_file("reports/.spool/1/unfiled.prn", page_2_of_2)
-    clerk = start_command("--alert ledger")
-    expect becomes_true(1s, () => clerk.stderr() == listing(["day-book/0001-INCOMPLETE"]))
-    expect_alerts(clerk, [2])
-  })
-}
-
-test "a report that can't be filed gives no alert" {
-  with_menu(page_2_of_2, () => {
-    scenarios.write_file("reports/day-book", "in the way")
-    expect_alerts(start_command("--alert ledger"), [], exit_code: 125)
-  })
-}
-
-test "a report that's filed at a later try gives its alert then" {
-  with_menu(page_2_of_2, () => {
-    scenarios.write_file("reports/day-book", "in the way")
-    clerk = start_command("--alert --wait 1s ledger")
-    scenarios.wait(1500ms)
-    expect clerk.stdout() == "Menu"
-    scenarios.remove_file("reports/day-book")
-    expect_alerts(clerk, [1])
-  })
-}
-
-test "an alert waits for the rest of an escape sequence" {
-  (start, rest) = each(("\u{1b}[1", "2;40H"), ("\u{1b}(", "B"), ("\u{1b}]0;Led", "ger\u{7}"))
-  steps: List<ScriptStep> = [
-    :stdout("{start}{on}{page_2_of_2}{off}"),
-    :sleep(5s),
-    :stdout(rest),
-    :sleep(5s),
-  ]
-  with_ledger(steps, () => {
-    clerk = start_command("--alert ledger")
-    scenarios.wait(4s)
-    expect clerk.stdout() == start and printed("day-book/0001-INCOMPLETE") == page_2_of_2
-    scenarios.wait(2s)
-    expect clerk.stdout() == "{start}{rest}{alerts_for([1])}"
-    expect clerk.wait_for_exit(1m) == 0
-  })
-}
-
-test "an alert that's still waiting is sent when the ledger ends" {
-  with_menu("{off}\u{1b}[1{on}{page_2_of_2}", () => {
-    expect run_command("--alert ledger").stdout == "Menu\u{1b}[1{alerts_for([1])}{restore_title}"
-  })
-}
-
-test "an alert is sent while the printer is on, or a switching code is in pieces" {
-  rest = each("", "\u{1b}[4", "{off}\u{1b}[5")
-  with_ledger([:stdout("Menu{on}{page_2_of_2}{rest}"), :sleep(3s), :stdout("i{off}")], () => {
-    clerk = start_command("--alert ledger")
-    expect becomes_true(1s, () => clerk.stdout() == "Menu{alerts_for([1])}")
-    expect clerk.wait_for_exit(1m) == 0
-    expect printed("day-book/0001-INCOMPLETE") == page_2_of_2
-  })
-}
-
-test "the title is put back after a signal too" {
-  with_menu(page_2_of_2, () => {
-    clerk = start_command("--alert ledger")
-    scenarios.wait(1s)
-    clerk.signal(:term)
-    expect clerk.wait_for_exit(1m) == 143
-    expect clerk.stdout() == "Menu{alerts_for([1])}{restore_title}"
-  })
-}
-
-test "the title is put back even if a signal cuts off the ledger's output" {
-  steps: List<ScriptStep> = [
-    :stdout("{on}{page_2_of_2}{off}"),
-    :sleep(1s),
-    :stdout("#".repeat(60)),
-    :sleep(1h),
-  ]
-  scenarios.run(main_on_slow_screen, autostart: false, () => {
-    Exec.register("ledger", Script { steps })
-    clerk = start_command("--alert ledger")
-    scenarios.wait(2s)
-    clerk.signal(:term)
-    expect clerk.wait_for_exit(1m) == 143
-    expect clerk.stdout() == "{alerts_for([1])}{restore_title}"
-  })
-}
-
-test "an alert that can't be written doesn't end the session" {
-  steps: List<ScriptStep> = [
-    :sleep(2s),
-    :stdout("{on}{page_2_of_2}{page_1_of_2}{off}"),
-    :sleep(1m),
-    :stdout("{on}{page_2_of_2}{off}"),
-  ]
-  with_ledger(steps, () => {
-    clerk = start_command("--alert ledger")
-    scenarios.wait(1s)
-    clerk.close_output()
-    expect clerk.wait_for_exit(2m) == 0
-    expect clerk.stderr() == listing(["day-book/0001-INCOMPLETE", "day-book/0002"])
-  })
-}
-
-// It takes an alert a byte at a time, and a tenth of a second over each.
-type CrawlingScreen {}
-
-CrawlingScreen is system.Stdout {
-  fn write(self, data: [u8]) { Stdout.write(data) }
-
-  fn flush(self) -> Stdout.flush { Stdout.flush() }
-
-  fn write_unbuffered(self, data: [u8], more_ms: Int) -> Stdout.write_unbuffered {
-    if not data.has(7) { return Stdout.write_unbuffered(data, more_ms) }
-    for at in 0..data.size {
-      if tasks.sleep(100ms) is not :woke {
-        return if at == 0 { :canceled } else { :torn(at) }
-      }
-
-      expect Stdout.write_unbuffered(data[at..at + 1], more_ms) is :done
-    }
-
-    :done
-  }
-}
-
-fn main_on_crawling_screen() -> u8 {
-  with Stdout = CrawlingScreen {} { main() }
-}
-
-test "a slow alert doesn't hold up a pause, and is finished before the ledger's output" {
-  steps: List<ScriptStep> = [
-    :stdout("{on}{page_2_of_2}{first_page}{off}"),
-    :sleep(2s),
-    :stdout("{on}{last_page}{off}Menu"),
-    :sleep(1m),
-  ]
-  scenarios.run(main_on_crawling_screen, autostart: false, () => {
-    Exec.register("ledger", Script { steps })
-    result = run_command("--alert --wait 1s ledger")
-    expect result.stderr
-      == listing(["day-book/0001-INCOMPLETE", "day-book/0002", "day-book/0003-INCOMPLETE"])
-    expect result.stdout
-      == "{alerts_for([1])}Menu{alert_for("day-book/0003-INCOMPLETE")}{restore_title}"
-  })
-}
-
-test "a slow screen gets an alert just if the report was filed before the ledger ended" {
-  ends_first = each(true, false)
-  steps: List<ScriptStep> = [
-    :stdout("{on}{page_2_of_2}{off}##########"),
-    :sleep(if ends_first { 1s } else { 5s }),
-  ]
-  scenarios.run(main_on_slow_screen, autostart: false, () => {
-    Exec.register("ledger", Script { steps })
-    scenarios.write_file("reports/day-book", "in the way")
-    clerk = start_command("--alert --wait 1s ledger")
-    scenarios.wait(2500ms)
-    scenarios.remove_file("reports/day-book")
-    expect becomes_true(1s, () => printed("day-book/0001-INCOMPLETE") == page_2_of_2)
-    expect clerk.wait_for_exit(1m) == 0
-    expect clerk.stdout()
-      == if ends_first { "##########" } else { "##########{alerts_for([1])}{restore_title}" }
-  })
-}
-
-test "an alert doesn't wait for the rest of its burst to be filed" {
-  with_ledger([:sleep(2s), :stdout("{on}{page_2_of_2}{page_2_of_2}{off}"), :sleep(1h)], () => {
-    clerk = start_command("--alert ledger")
-    scenarios.wait(1s)
-    scenarios.set_disk_fault(:slow(200ms))
-    expect becomes_true(1m, () => clerk.stdout() == alerts_for([1]))
-    expect printed("day-book/0002-INCOMPLETE") is none
-    expect becomes_true(1m, () => clerk.stdout() == alerts_for([1, 2]))
-  })
-}
-
-// The reports that a screen was alerted to, in order.
-fn alerted(screen: Str) -> List<Text> {
-  screen.split(7).filter_map(part => copy try part.strip_prefix("\u{1b}]2;Reprint "))
-}
-
-fn listed(result: CommandResult) -> List<Text> {
-  result.stderr.lines().map(line => copy line.trim_prefix("deskprinter: filed reports/"))
-}
-
-test "clerks who share a folder are each alerted to their own reports" {
-  with_menu(page_2_of_2 + page_1_of_2 + page_2_of_2 + page_2_of_2, () => {
-    for result in tasks.map_index(3, _ => run_command("--alert ledger")) {
-      [first, _, last] = listed(result) else panic("each files three")
-      expect alerted(result.stdout) == [first, last]
-    }
-
-    expect paths_ending(".prn").size == 9
-  })
-}
-
-test "whatever fails, an alert is for a report that's filed as incomplete, and isn't repeated" {
-  steps: List<ScriptStep> = [
-    :read_until("y"),
-    :stdout("{on}{page_2_of_2}{page_1_of_2}{page_2_of_2}{page_2_of_2}{off}"),
-    :sleep(2m),
-  ]
-  with_ledger(steps, () => {
-    clerk = start_command("--alert ledger")
-    scenarios.wait(1s)
-    simulate(() => {
-      clerk.type_text("y")
-      _ = clerk.wait_for_exit(5m)
-    })
-
-    reports = alerted(clerk.stdout())
-    expect Set.of(reports).size == reports.size
-    for report in reports {
-      expect report.ends_with("-INCOMPLETE") and printed(report) == page_2_of_2
-    }
-  })
-}
-
-// A step of a session with alerts.
-type Activity = menu | split_code | page_1 | page_2 | uncounted_page | unnumbered | pause
-type Activities = List<Activity> where it.size <= 10
-
-fn steps_of(activity: Activity) -> List<ScriptStep> {
-  match activity {
-    :menu => [:stdout("Menu")]
-    :split_code => [:stdout("\u{1b}[3"), :sleep(1s), :stdout("1m")]
-    :page_1 => [:stdout("{on}{page_1_of_2}{off}")]
-    :page_2 => [:stdout("{on}{page_2_of_2}{off}")]
-    :uncounted_page => [:stdout("{on}TAX   PAGE 2\n{form_feed}{off}")]
-    :unnumbered => [:stdout("{on}STOCK\nEND OF REPORT\n{form_feed}{off}")]
-    :pause => [:sleep(40s)]
-  }
-}
-
-test "alerts are all that --alert changes, and each incomplete report gets one" (
-  activities: Activities,
-) {
-  set_time_limit(120s)
-
-  // The last page ends any report that's open, and is itself filed only when the ledger ends.
-  steps = activities.flat_map(activity => steps_of(activity))
-    + [:stdout("{on}LAST   PAGE 1 OF 2\n{form_feed}{off}"), :sleep(1s)]
-  with_ledger(steps, () => {
-    plain = run_command("--reports plain ledger")
-    result = run_command("--alert ledger")
-    expect result.exit_code == 0 and plain.exit_code == 0
-    expect result.stderr == plain.stderr.replace("plain/", "reports/")
-    expect contents_of("reports/") == contents_of("plain/")
-
-    reports = alerted(result.stdout)
-    expect reports + ["last/0001-INCOMPLETE"]
-      == listed(result).filter(report => report.ends_with("-INCOMPLETE"))
-    expect result.stdout.count("\u{1b}[31m") == activities.count(each => each is :split_code)
-
-    var rest = copy result.stdout
-    for report in reports { rest = rest.replace_first(alert_for(report), "") }
-    if not reports.is_empty() { rest = rest.replace_first(save_title, "") }
-    expect rest == plain.stdout + if reports.is_empty() { "" } else { restore_title }
-  })
 }

@@ -68,3 +68,7 @@ pub fn day_line(words: Str, cell: Str) -> Text {
 pub fn one_page_day_book(lines: [Text]) -> Text {
   paper(["DAY BOOK   PAGE 1 OF 1 / {lines.join(" / ")}"])
 }
+
+// A day book whose first page doesn't say that more is to come.
+pub const page_1_uncounted = paper(["DAY BOOK   PAGE 1 / Pens 1.00"])
+pub const page_2_with_end_mark = paper(["DAY BOOK   PAGE 2 / Ink 2.00 / END OF REPORT"])

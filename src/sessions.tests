@@ -1,5 +1,7 @@
 // Runs the real main on a simulated machine, with a scripted ledger, and reads what it has filed.
 import exec { Script, ScriptStep }
+import system
+import tasks
 import server/scenarios { CommandResult, read_file, run_command }
 import ./main
 
@@ -60,4 +62,29 @@ pub fn paths_ending(suffix: Str) -> List<Text> {
 // Each file's path below the folder, and its text.
 pub fn contents_of(folder: Str) -> List<(Text, Text?)> {
   paths_ending("").filter_map(path => (copy try path.strip_prefix(folder), read_file(path)))
+}
+
+// It takes a second over each #.
+type SlowScreen {}
+
+SlowScreen is system.Stdout {
+  fn write(self, data: [u8]) { Stdout.write(data) }
+
+  fn flush(self) -> Stdout.flush { Stdout.flush() }
+
+  fn write_unbuffered(self, data: [u8], more_ms: Int) -> Stdout.write_unbuffered {
+    _ = tasks.sleep(1s * data.count(byte => byte == '#'))
+    Stdout.write_unbuffered(data, more_ms)
+  }
+}
+
+fn main_on_slow_screen() -> u8 {
+  with Stdout = SlowScreen {} { main.main() }
+}
+
+pub fn with_slow_screen(steps: [ScriptStep], scene: fn()) {
+  scenarios.run(main_on_slow_screen, autostart: false, () => {
+    Exec.register("ledger", Script { steps: copy steps })
+    scene()
+  })
 }
