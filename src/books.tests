@@ -201,7 +201,7 @@ test "a figure with cents in a sum column counts, whatever touches it and wherev
   }
 }
 
-test "so does one with any one mark, or that's too large, is struck over or runs into a number" {
+test "a figure counts with any one mark, or if it's too large, struck over or run into a number" {
   place = each(Place.all)
   for byte in 0x21..=0xff {
     mark = Mark.of(u8(byte)) else continue
@@ -249,7 +249,7 @@ test "a date, a time, a percentage or an abbreviation's number doesn't count, wh
   }
 }
 
-test "nor does a reference in a text column, or in the heading" {
+test "a reference doesn't count in a text column, or in the heading" {
   expect Place.first.faulty_pages("Ledger V2.10") == [[]]
   body = "{day_line("Pens", "5.00")} / {day_line("Total", "5.00")}"
   (top, heading) = each(

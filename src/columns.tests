@@ -84,7 +84,7 @@ test "an amount is a stray unless it's wholly inside one column" {
   expect row_of("{" ".repeat(at)}9.00")?.strays == if is_inside { [] } else { ["9.00"] }
 }
 
-test "so is one whose sign is in no column" {
+test "an amount whose sign is in no column is a stray" {
   line = in_columns("|Pens||5.00")
   sign = each("-", " -", " CR", "  OD")
   expect row_of(line + sign)?.strays.size == 1

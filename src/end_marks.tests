@@ -87,7 +87,7 @@ test "no report with an end mark gets another's entries, whatever its header and
   }
 }
 
-test "each keeps all its own lines, wherever the paper shows whose they are" (
+test "a report with an end mark keeps all its lines, wherever the paper shows whose they are" (
   drawn: Run,
   frame: Frame?,
 ) {

@@ -78,7 +78,7 @@ test "a number that touches its label reads just as it does after a space" (numb
   }
 }
 
-test "other words that have PAGE and a number in them stay as they are" {
+test "a word that only looks like a page's label and number stays as it is" {
   text = each("HOMEPAGE2", "PAGE2A", "PAGE5.00", "INVOICE NO.10")
   expect read(text).wording == text and page_of(text) is none
 }

@@ -152,7 +152,7 @@ test "an alert is sent while the printer is on, or a switching code is in pieces
   })
 }
 
-test "the title is put back after a signal too" {
+test "the window's title is put back after a signal" {
   with_menu(page_2_of_2, () => {
     clerk = start_command("--alert ledger")
     scenarios.wait(1s)
@@ -162,7 +162,7 @@ test "the title is put back after a signal too" {
   })
 }
 
-test "the title is put back even if a signal cuts off the ledger's output" {
+test "the window's title is put back even if a signal cuts off the ledger's output" {
   steps: List<ScriptStep> = [
     :stdout("{on}{page_2_of_2}{off}"),
     :sleep(1s),

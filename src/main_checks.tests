@@ -30,7 +30,7 @@ test "a promise in other words, or beside a date or its page's number, needs its
   with_filed([paper([first])], ["day-book/0001-INCOMPLETE"], () => {})
 }
 
-test "such a promise is kept by the next page" {
+test "a promise in other words, or beside a date or a number, is kept by the next page" {
   promise = each(promises)
   first = "DAY BOOK   PAGE 1 / Pens 1.00 / {promise}"
   with_filed([paper([first, "DAY BOOK   PAGE 2 / Ink 2.00"])], ["day-book/0001"], () => {})

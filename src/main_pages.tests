@@ -36,7 +36,7 @@ test "a report isn't torn where its page number fills its field" {
   with_filed([paper(pages)], ["day-book/0001"], () => {})
 }
 
-test "a page that's lost after that is missed" {
+test "a lost page is missed where the page numbers fill their field" {
   pages = numbered_pages("PAGE", 3, 102, lost: 101)
   with_filed([paper(pages)], ["day-book/0001-INCOMPLETE"], () => {
     expect text_of("day-book/0001-INCOMPLETE").lines()[1..3] == ["*** Page 101 is missing.", ""]

@@ -85,7 +85,7 @@ test "a move past the last column leaves one space, however it gets there" {
 
 type High = u8 where it < 0x20 or it >= 0x80
 
-test "no other move along the line lets two figures touch" (low: u8, high: High, n: u16) {
+test "no unmeasured move along the line lets two figures touch" (low: u8, high: High, n: u16) {
   var moves: List<List<u8>> = [
     [escape, '$', low, high],
     [escape, '\\', low, high],

@@ -198,7 +198,10 @@ test "a footer that repeats the header's number doesn't hide the promise above i
     == ["BOOK, 2, complete"]
 }
 
-test "no way of adding the word to a heading changes it" (continued: Continued, frame: Frame) {
+test "no way of saying that a heading is continued changes it" (
+  continued: Continued,
+  frame: Frame,
+) {
   for heading in ["DAY BOOK", "SALES (UK)", "ACME LTD.", "DISCONT CONTROL"] {
     for gap in [" ", ", ", "; ", "-", " - ", "/"] {
       said = "{frame.before.trim()}{continued.text}{frame.after.trim()}"
@@ -207,7 +210,7 @@ test "no way of adding the word to a heading changes it" (continued: Continued, 
   }
 }
 
-test "other uses of the word promise nothing, and a marked last page stays the last" {
+test "only a closing Continued promises a page, and a marked last page stays the last" {
   page = each(
     "BOOK  Page 1\n(continued)\nPens 1.00\n",
     "BOOK  Page 1\nPens 1.00\nContinued\nSigned for Acme\n",
@@ -411,7 +414,7 @@ test "the highest layout's heading in the first three lines of words is the page
   expect print_by_layouts([top], heading_line: each(1..=4)) == ["CASH BOOK, 1, complete"]
 }
 
-test "any other page has the heading that it would have without layouts" {
+test "a page with no layout's heading near its top has the heading that it has without layouts" {
   top = each("ACME   PAGE 1 / Leeds / England / CASH BOOK", "ACME   PAGE 1 / PETTY CASH BOOK")
   expect print_by_layouts([top]) == ["ACME, 1, complete"]
 }

@@ -151,7 +151,7 @@ test "a sound book is complete, and its spreadsheet has each entry once, in orde
   expect rows_of(report) == entries.map(entry => copy entry.row)
 }
 
-test "it's incomplete if any entry is lost, repeated, a cent out or in the other column" (
+test "a book is incomplete if any entry is lost, repeated, a cent out or in the other column" (
   style: Style,
   steps: Steps,
 ) {

@@ -16,7 +16,7 @@ test "the codes work wherever the stream is cut" {
     == ("menudone", "report")
 }
 
-test "other escape sequences are content" {
+test "escape sequences that aren't switching codes are content" {
   other = each("\u{1b}[5m", "\u{1b}[4h", "\u{1b}[55i", "\u{1b}[?5i", "\u{1b}", "\u{1b}[5")
   expect route_all([other, "\u{1b}[5i", other]) == (other, other)
 }
