@@ -143,7 +143,7 @@ that the last page promises no more.
 
 ## Limits
 Besides what adding up can't catch and what "complete" doesn't show, above, these can put a wrong
-report or figure on file, or file one twice. REVIEWS.md has inputs for many of them.
+report or figure on file, or file one twice.
 
 ### A faulty or torn report can be filed as complete
 - **Mixed layouts without form feeds.** Unless the first report has an end mark, three cases are cut
@@ -262,12 +262,27 @@ it forward on `1 JAN 27`. A two-digit year that a space sets off could be a tota
 An end sheet after `PAGE 3 OF 3` is filed alone, since that page's form feed has filed the report.
 To join it, every counted report would have to be held open for longer.
 
+### An alert or a report can be late, and files can be deleted
+- Without form feeds, pages aren't read until a pause finds the latest report finished. Until then,
+  an incomplete report above it isn't filed and gets no alert.
+- An alert waits, perhaps until you quit, after the Linux console's `ESC ] R` or `ESC ] P`, a title
+  that ends with the byte 0x9c, or a menu whose only byte outside ASCII is its last.
+- One report that can't be filed holds back all later ones, and nothing is said until you quit. A
+  file or a link with the name of its heading's folder does that.
+- Recovered reports are named only before the ledger starts, so clearing the screen wipes that out.
+- Filing slows as a heading's folder fills: 1,000 reports take 2 seconds in an empty one, and 24
+  beside 50,000 others. After a signal it gets 2 minutes, and the rest stay in the spool, unlisted.
+- If the ledger stops itself with SIGSTOP, the session hangs, and Ctrl-C doesn't end it.
+- If the reports folder is renamed during a session, the list at the end gives the old paths.
+- Anything else in that folder's `.draft`, or in a folder inside its `.spool`, is deleted without a
+  word. So give the reports a folder of their own.
+
 ## What's proved
 Each part says where its proof stops, and the rule numbers are those of NOTES.md. Three gaps are
 shared:
 - That the program can't crash is only tested.
 - So is reading a page. The checks are proved on the numbers, totals and headings that were read,
-  so a page that's misread can still give a wrong verdict. REVIEWS.md has cases.
+  so a page that's misread can still give a wrong verdict.
 - So is the handing over between the *relay*, which reads the ledger and writes the screen, and
   *filing*, which saves reports. Each is proved alone.
 
@@ -358,7 +373,7 @@ shared:
 - Besides the ledger's output, the relay writes only the alerts for the incomplete reports that it's
   told of, in order and at most once each, between the codes that save and restore the title.
 - Nothing proves that you'll be alerted. That a faulty report is filed while the ledger runs, and
-  that its alert arrives whole and in time, is only tested, and REVIEWS.md has cases where it fails.
+  that its alert arrives whole and in time, is only tested, and Limits has cases where it fails.
 - Also only tested: that each notice reaches the relay just once, that no alert is sent without
   `--alert` or for a report that's filed after the ledger has ended, that none lands inside the
   ledger's sequences or characters, and that the title is put back. So is that alerts
