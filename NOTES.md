@@ -21,7 +21,9 @@
    Alerts change nothing that's filed.
 
 ## Other rules
-- Only `ESC [ 5 i` and `ESC [ 4 i` switch the printer.
+These are the ones that neither SPEC.md nor README.md gives.
+
+### Pages and their numbers
 - A page ends at a form feed. On paper without them, each page number starts a page, or ends one if
   it's in the footer, which may differ from one report to the next. Blank pages aren't counted, and
   blank paper after the last report isn't filed.
@@ -30,14 +32,16 @@
   The number may touch `PAGE`, `NO.` or `#`, as in `PAGE100`, and then counts as it does after a
   space. The count may be in the footer alone, and may have commas, touch its `OF`, be in round
   brackets with it, or be followed by punctuation.
-- A footer may repeat the header's number. Rules, dates, carried totals, "continued" and the end
-  mark may come under it, and so may other words if only the footer has the number alone on its
-  line.
-- A line that repeats its page's number, with no amount or page number between it and the form feed,
-  is a footer whatever words follow, unless an end mark comes above it on that page.
 - A page number is in the header if it's within five lines of the top, with no amount above it. So
   is a deeper one whose header comes again under the page's entries, or whose report has amounts
   between its last page number and its end mark.
+- A footer may repeat the header's number. Rules, dates, carried totals, "continued" and the end
+  mark may come under it. So may other words, if only the footer has the number alone on its line,
+  or if no amount or page number comes before the form feed and no end mark is above it on its page.
+
+### End marks
+- An end mark is `END OF REPORT` or `END OF LISTING`, unless a word of letters follows after one
+  space, as in `END OF REPORT PERIOD`.
 - Totals and further end marks just under an end mark stay with it. So do the other lines down to
   the form feed, unless they have another end mark, another page's number, or an amount or a figure
   with cents below their first line of words. They're then the next report's, all but the page's own
@@ -50,6 +54,10 @@
   has the same header. So it is if two of these hold: the next report has a number of its own; this
   one is alone under the mark, and the page's first wasn't alone at its top; it's above 1. But one
   above 1 is a header if a brought total comes next.
+- A sheet with no page number and no words but the end mark belongs to the open report, and ends it.
+  It isn't counted as a page. With no report open, it's filed alone.
+
+### Headings and dates
 - Stars, `|`, `!`, box-drawing characters and no-break spaces part words, as a space does.
 - A heading leaves out page numbers, dates, times, "continued" and "continued from page 1". With
   none, it's `untitled`.
@@ -59,39 +67,27 @@
   or `TH`, and a comma before the year is optional. A weekday just before a date, in full or three
   letters, goes with it, as do the labels `RUN`, `DATE`, `TIME` and `PRINTED`.
 - `1/ 6/27`, `JAN-06-27`, `2027-01-06T14:35` and `JAN 6 14:35:33 GMT 2027` are dates too. Three
-  numbers that can't be a day, a month and a year, such as `10-20-300`, stay in a heading. So do
-  `2027 JAN 06`, and a weekday or a time zone after a date.
+  numbers that can't be a day, a month and a year, such as `10-20-300`, stay in a heading. So does a
+  time zone after a date.
 - A month with no day names a period, and stays in the heading. A page's number isn't a day, and nor
   is a number above 31, or one with three or more spaces after it. Where two readings overlap, as in
   `WEEK 12 JAN 16, 2027`, the date is the one with fewer spaces, or else the one with a comma or a
   four-digit year, or else the first.
-- A date beside a carried total isn't among its amounts. There, a number is only a year if it's at
-  most one space from the rest of the date, and has two digits or begins with 19 or 20.
-- Where a total's carried and brought lines both have a two-digit year that a space sets off, as in
-  `31 JAN 12`, those must be equal. If a line has several different ones, they're compared in order.
-- A page joins the report before it if its number is higher, or it has none, and it has the same
-  heading as the page before or brings forward the totals that were carried. Page 1 always starts a
-  report, and so does the page after one that's marked as the last.
-- A page has no heading of its own if the line that would be its heading is absent, holds an amount
-  with cents, counts under the report's layout, is the end mark, or has the same words as a line of
-  the report's first page. Such a page also joins, but only if it has a number, and that's higher
-  than the one before. A page before it with no number counts as page 1.
-- A sheet with no page number and no words but the end mark belongs to the open report, and ends it.
-  It isn't counted as a page, so if the page before promised more, the report stays incomplete. With
-  no report open, it's filed alone. With a number, it's a page like any other.
-- Each total that a page carries forward has to be the one that the next page brings forward.
-  Entries are added up only under a layout with `sum` columns.
+
+### Totals
 - Totals are labeled `CARRIED FORWARD`, `CARRY FORWARD`, `C/F`, `BROUGHT FORWARD`, `BALANCE FORWARD`
   or `B/F`, and `FWD` may stand for `FORWARD` or `F`. A page's first run of brought lines and its
-  last run of carried lines count. Their amounts are compared in order, and under a layout with
-  `sum` columns, by column too.
+  last run of carried lines count, and their amounts are compared in order. The first page may bring
+  an opening balance forward.
+- A label may touch punctuation or an amount with cents, and may have a hyphen for its space, but
+  `CARRY-FORWARD` and references such as `12/C/F` aren't labels. A whole number before a label is an
+  account number, and one after `NEXT PAGE` or the like is a total.
 - A heading or a line of column titles labels no total. A line is one if it has no amount, its
   page's first amount is still to come, and it has the words of a line on the report's first page.
   For this, a figure such as `R5.00` is an amount, except in the heading, and so is a whole number
   after a label. A line whose total has overflowed is never one.
-- A label may touch punctuation or an amount with cents, and may have a hyphen for its space, but
-  `CARRY-FORWARD` and references such as `12/C/F` aren't labels. A whole number before a label is an
-  account number, and one after `NEXT PAGE` or the like is a total.
+- An amount has two decimal places or none. `-5.00`, `5.00-` and `(5.00)` are equal, and `5.00 CR`
+  only equals `5.00 CR`.
 - A side is `DR`, `DB`, `D`, `DEBIT`, `CR`, `C`, `CREDIT` or `OD`, and as a word of its own it may
   have a full stop or brackets. It goes with the amount before it, unless a line has one just before
   its first amount and none after its last. A lone minus goes with the next amount, unless there's
@@ -101,76 +97,88 @@
   a line has both, each goes with the totals after it, or before it if a total comes first.
 - After the label, a word of five or more `*` or `#` is a total that can't be read, unless the line
   starts with that mark too. It may touch the label. The stars in `*****5.00` are only padding.
-- An amount has two decimal places or none. `-5.00`, `5.00-` and `(5.00)` are equal, and `5.00 CR`
-  only equals `5.00 CR`. A total that can't be read, or that's on only one of the two pages, makes
-  the report incomplete.
-- The first page may bring an opening balance forward. The last may carry a closing one only if it's
-  marked as the last, by `PAGE 3 OF 3`, `END OF REPORT` or `END OF LISTING`. Those two mark nothing
-  if a word of letters follows after one space, as in `END OF REPORT PERIOD`.
+- A date beside a carried total isn't among its amounts. There, a number is only a year if it's at
+  most one space from the rest of the date, and has two digits or begins with 19 or 20. Two-digit
+  years are compared only if a space sets them off, and in order if a line has different ones.
+
+### Promises
 - A page promises another if its last line of words is `CONTINUED`, `TO BE CONTINUED`, `CONT`,
   `CONTD`, `CONT'D` or `CONT/D`, alone or followed by `ON PAGE n`, `ON NEXT PAGE`,
   `ON THE NEXT PAGE` or `OVERLEAF`, in any case and with any punctuation. A date, a time or the
-  page's own number may be beside it, and lines with only those don't count. If no page follows, the
-  report is incomplete and its top names that page, unless the page is marked as the last.
-- A footer that repeats the page's number doesn't hide a promise just above it, whatever its words.
+  page's own number may be beside it, and lines with only those don't count. Nor does a footer
+  that repeats the page's number, whatever its words. A broken promise's page is named at the top.
 - "(continued)" above a page's entries promises nothing. On paper without form feeds, one that
   could end a page or start the next is taken to end the first.
-- A report needs no mark on its last page to be complete, so long as that page promises no more, by
-  "page 2 of 3", a carried total, "continued" or entries that await their total.
+
+### Joining and filing
+- A page joins the report before it if its number is higher, or it has none, and it has the same
+  heading as the page before or brings forward the totals that were carried. Page 1 always starts a
+  report, and so does the page after one that's marked as the last.
+- A page has no heading of its own if the line that would be its heading is absent, holds an amount
+  with cents, counts under the report's layout, is the end mark, or has the same words as a line of
+  the report's first page. Such a page also joins, but only if it has a number, and that's higher
+  than the one before. A page before it with no number counts as page 1.
 - A report is filed when the form feed after its marked last page arrives, when a page of the next
-  one has ended, or when the session ends. A pause of `--wait` files it too, if it promises no more
-  and its last page has a form feed, an end mark or a closing `TOTAL`. That pause is 30 seconds by
-  default, and pages that come after it are filed as another report.
+  one has ended, or when the session ends. For a pause to file it, its last page needs a form feed,
+  an end mark or a closing `TOTAL`.
 - Only time with the printer off and the screen not stalled counts toward that pause, and it adds up
   from the last byte printed. The screen is stalled while it hasn't taken the ledger's output, and
   from Ctrl-S to Ctrl-Q if the ledger's terminal stops for those.
-- If the session ends with the printer on, by a signal or with an exit code other than 0, the report
-  that's open is incomplete, unless it has an end mark, or a form feed after `PAGE 3 OF 3`. So is
-  one recovered after a crash.
-- A crash or a disk failure while a burst's reports are filed may file them a second time. If a
-  report is shown because it can't be saved, the next session still files any part that reached the
-  spool. Recovery uses the recovering session's `--heading-line` and layouts. A spool that can't be
-  recovered is named and left, and the ledger still starts.
-- Once the ledger has ended, a process that it left behind is heard for only half a second.
+- Printing is cut off if the session ends with the printer on, by a signal or with an exit code
+  other than 0, or if the report is recovered after a crash.
+- If a report is shown because it can't be saved, the next session still files any part that reached
+  the spool. Recovery uses the recovering session's `--heading-line` and layouts. A spool that can't
+  be recovered is named and left, and the ledger still starts.
+
+### The printer and the terminal
 - Different characters that are struck in one column are all kept, on extra lines. Font commands are
-  dropped, and bytes that aren't UTF-8 are read as Latin-1. printed.prn has them all as they came.
-- Moves along the line are as in README.md. In ANSI's, 0 or no number counts as 1. `ESC \` has two
+  dropped, and bytes that aren't UTF-8 are read as Latin-1.
+- `ESC [ n C`, `ESC [ n a` and PCL's `ESC & a + n C` move the print head n columns to the right.
+  `ESC [ n G` and ``ESC [ n ` `` go to column n, and so does PCL's `ESC & a n C`, which counts from
+  0. In ANSI's, 0 or no number counts as 1.
+- The moves that aren't measured are Epson's `ESC $`, `ESC \` and `ESC f 0`, PCL's moves to the left
+  or by less than a column, and ANSI's `ESC [ n D`, `H`, `I`, `Z`, `f` and `j`. `ESC \` has two
   settings, unless the second would be printable ASCII, which no move is long enough for.
 - The setting of a command that's dropped, such as the 12 in `ESC A 12`, never ends a line or a
   page. If a command ends in 13 and 10, those are one setting, since that's how a terminal sends 10.
 - While the printer is on and the terminal echoes, typed keys wait, unless they include Ctrl-C or
-  Ctrl-\ or the ledger has been silent for 10 seconds. A key that's typed in the instant before the
-  printer goes on can still be echoed into the report, as on a real terminal.
+  Ctrl-\. Nothing but alerts is added to the screen while the ledger runs.
 - SIGTERM, SIGINT, SIGQUIT or a closed window hangs up on the ledger, which gets about 4 seconds to
   end. When standard input ends, the ledger gets Ctrl-D twice.
 
 ### Layouts
-- The file is UTF-8, its keywords are in lower case, and its lines may be indented. A column's name
-  may have several words. The first line at fault is named, which for an overlap or a repeat is the
-  later one, and nothing is created in the reports folder.
-- A layout's heading is read as a page's is, without dates, page numbers or "continued". One with no
-  words left is malformed. It's only looked for in a page's first three lines of words, even if
-  `--heading-line` points further down.
+- The file is UTF-8, its keywords are in lower case, and its lines may be indented. Blank lines and
+  those that start with `#` are ignored. A column's name may have several words, and its characters
+  are counted once overprinting is resolved.
+- If the file can't be read or a line is at fault, nothing is run, recovered or created. The first
+  line at fault is named, which for an overlap or a repeat is the later one.
+- A layout's heading is read as a page's is, in any case, and one with no words left is malformed.
+  The highest line that has one is its page's heading, whatever `--heading-line` says. A report uses
+  its first page's layout.
 - A later page with a layout's heading doesn't join another report just because that one's first
   page has the same words somewhere. The line that `--heading-line` gives has to be there too.
-- `total` and `skip` match a line's words as printed, or as stars, bars, leader dots and a colon
-  part them. So `total Total` matches `** TOTAL:`, but not a line that starts with a date.
+- `total` and `skip` match whole words in any case and spacing, as printed or as stars, bars, leader
+  dots and a colon part them. So `total Total` matches `** TOTAL:`, but not a line that starts with
+  a date. The longest match wins, and `total` wins a tie.
 
 ### Adding up
+- A line counts if it holds an amount with cents, or if any figure with cents is even partly in a
+  `sum` column, whatever touches it or is struck under it. A date or a code such as `06.01.27`, a
+  time such as `2.35PM`, a percentage, and the number after a full stop that ends two or more
+  letters, as in `NO.10`, aren't figures.
 - Any line with a brought or carried label is one, wherever it is on the page and whatever `total`
   and `skip` say. Of several brought lines in a row, the sums start from the last.
-- A figure with cents that's even partly in a `sum` column makes its line count, whatever touches it
-  or is struck under it. A date or a code such as `06.01.27`, a time such as `2.35PM`, a percentage,
-  and the number after a full stop that ends two or more letters, as in `NO.10`, aren't figures.
+- Several carried or total lines in a row each have to equal the sum. It starts again at the next
+  entry or brought line.
 - In a heading, a figure with a letter in its word is a reference. For this, the heading reaches
   down to the layout's, or to a page number that's on or above the page's first line of words, or is
   within five lines of the top with amounts under it and none above.
 - A figure that a `sum` column's edge cuts is at fault, unless the digits outside could be the next
   column's, as they could after another number or two letters.
-- A `sum` cell has one amount, with or without cents, and nothing else but signs, `$`, `£`, `€` or
-  `¥`, one side and padding. `C` and `CREDIT` reverse it as `CR` does. Bars and leader dots are
-  blank, but stars alone can't be read, and nor can a cell in which different characters were
-  struck.
+- A `sum` cell has one amount, with or without cents, and nothing else but signs, a currency mark,
+  one side and padding. `CR`, `C`, `CREDIT` and `OD` reverse it. A blank cell or a lone `-` is zero,
+  and bars and leader dots are blank. Stars alone can't be read, and nor can a cell in which
+  different characters were struck.
 - A column with a cell that can't be read isn't compared until it starts again.
 - A minus, a bracket, `CR` or `OD` within two spaces of an amount is part of it, unless it's inside
   a column of its own.
@@ -178,17 +186,22 @@
   equal. A zero may move from one `sum` column to another.
 - Entries that await their total don't hold back a report that has an end mark, or a form feed after
   `PAGE 3 OF 3`. It's filed as incomplete.
-- The spreadsheet's rows end in a line feed, and it has no byte-order mark. A column's name gets an
-  apostrophe as a cell does.
+- The spreadsheet is UTF-8 with no byte-order mark, and its rows end in a line feed. Each starts
+  with its page's number, or else that page's position. A `sum` cell is written as in `-1234.50`, or
+  left empty. Other cells and the columns' names are as printed, but one that starts with `=`, `+`,
+  `-` or `@` and isn't an amount gets an apostrophe, so that it can't run.
 
 ### Alerts
-- Each report that's filed as incomplete while the ledger runs gets one, in the order of filing.
-  It's sent at once, even while the printer is on or after Ctrl-S.
-- By rule 1, an alert never lands inside one of the ledger's escape sequences or UTF-8 characters.
-  It waits until a piece of output ends outside them, or the ledger ends. If the last character
-  outside ASCII wasn't UTF-8, the next isn't waited for, since it may be whole in Latin-1.
+- An alert is `BEL`, `ESC ] 2 ;`, the title and `BEL`, and goes to standard output whether or not
+  that's a terminal. It needs no key, and is sent at once, even while the printer is on or after
+  Ctrl-S, so it comes within a second if the ledger is sitting at its menu.
+- Reports that are recovered at the start, or filed once the ledger has ended, get no alert.
+- An alert never lands inside one of the ledger's UTF-8 characters, or a sequence that starts with
+  `ESC`. It waits until a piece of output ends outside them, or the ledger ends. If the last
+  character outside ASCII wasn't UTF-8, the next isn't waited for, since it may be whole in Latin-1.
 - `ESC [ 22 ; 2 t` saves the window's title just before the first alert, and `ESC [ 23 ; 2 t` puts
-  it back when the session ends. A session with no alerts sends neither.
+  it back when the session ends. A session with no alerts sends neither. In between, the title
+  names the latest incomplete report, unless the ledger sets its own.
 - An alert that the screen hasn't taken doesn't hold up printing, or stop a pause from counting.
   Once the ledger's output is over, the screen gets 3 seconds to take what's left.
 - If an alert can't be written, no more are sent. That alone doesn't end the session or change its
