@@ -35,6 +35,10 @@ pub spec fn is_settled(settled: SettledPage, page: Page, first: Page) -> Bool {
 
 // `first_wordings` are those of the report's first page. Only a page with blank labels needs them.
 pub fn settle(page: Page, first_wordings: Set<Text>) -> SettledPage {
+  claim every first: Page {
+    if identical(some(first_wordings), wordings_of(first)) { is_settled(result, page, first) }
+  }
+
   SettledPage {
     facts: page.facts,
     brought: settle_totals(page.brought, first_wordings),
