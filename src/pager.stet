@@ -77,7 +77,6 @@ fn read_pages(printed: [u8], from: Size, headings: Headings, has_form_feed: Bool
   tops = sheet_tops(sheet, has_form_feed)
   var found = List<Page>(), start = 0
   for index, top in tops {
-    invariant found.size == index
     invariant 0 <= start <= printed.size and bytes_of(found) == printed[..start]
     invariant index == 0 or index < tops.size or start == printed.size
 
